@@ -1,0 +1,16 @@
+# Notes
+
+## Open questions
+The spec leaves these open. Each says what the package does today.
+- **Is a table that leaves out a pair refused?** No. The pair is never compatible, which is the safe reading. That goes for a kind paired with itself too.
+- **What contradicts itself?** A table that gives one pair two answers, in either order, or that says "on different keys" of a kind that has no key. Saying the same thing twice is allowed.
+- **Can an operation have several arguments?** No. It has one key, an Int, or none.
+- **Does overtaking count arrivals or groups?** Arrivals. Each conflicting operation that came later and gets in first counts once, whether or not it had to wait too.
+- **Whom does a protected waiter hold back?** Only conflicting operations that came after it. If it held back earlier ones too, two waiters could block each other forever.
+
+## Rules that must always hold
+1. Two incompatible operations are never inside together.
+2. No waiter is overtaken by conflicting arrivals more than the chosen number of times.
+3. Nobody waits unless a conflicting operation is inside, or a conflicting waiter that came earlier is protected, which means that it has been overtaken as often as it may be.
+4. A table that contradicts itself is refused, and any other means just what it says.
+5. A caller that fails, panics, times out or is canceled gives up its place.
