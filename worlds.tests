@@ -1,0 +1,44 @@
+// Small generated tables, and what they mean in the spec's words.
+import ./conflicts { Compatible, Conflicts, Rule }
+import ./holders { Operation }
+
+// There are few kinds and keys, so that operations often meet.
+pub type KindPick = a | b | c | d
+pub type KeyPick = low | zero | high
+pub data Pick { kind: KindPick, key: KeyPick }
+
+// The kinds are spread over several words of a mask. The last of them has no key.
+const kind_numbers: [Size; 4] = [0, 63, 64, 129]
+const keys = [Int.min_value(), 0, Int.max_value()]
+
+pub fn Pick.operation(self) -> Operation {
+  Operation { kind: kind_numbers[Int(@kind)], key: if @kind is :d { 0 } else { keys[Int(@key)] } }
+}
+
+// An answer for each of the ten pairs of kinds.
+pub data World { answers: [Compatible; 10] }
+
+fn World.answer(self, one: KindPick, other: KindPick) -> Compatible {
+  (low, high) = (min(Int(one), Int(other)), max(Int(one), Int(other)))
+  answer = @answers[high * (high + 1) / 2 + low]
+  if answer is :on_different_keys and (one is :d or other is :d) { :never } else { answer }
+}
+
+pub fn World.conflict(self, one: Pick, other: Pick) -> Bool {
+  match @answer(one.kind, other.kind) {
+    :always => false
+    :on_different_keys => one.key == other.key
+    :never => true
+  }
+}
+
+pub fn World.compile(self) -> List<Conflicts> {
+  rules = KindPick.all.flat_map(one => KindPick.all.map(other => Rule {
+    first: kind_numbers[Int(one)],
+    second: kind_numbers[Int(other)],
+    compatible: @answer(one, other),
+  }))
+
+  has_key = List.filled_by(130, kind => kind != 129)
+  conflicts.compile(has_key, rules) catch _ { panic("a World has no contradictions") }
+}
