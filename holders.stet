@@ -16,13 +16,16 @@ pub fn Holders.new(kind_count: Size) -> Holders {
   Holders { kinds: BitSet.new(), by_kind: List.filled(kind_count, 0) }
 }
 
-// Whether anything inside conflicts with `operation`. Keys are looked up only if the masks can't
-// decide.
-pub fn Holders.conflict_with(self, operation: Operation, conflicts: Conflicts) -> Bool {
-  if conflicts.on_any_key.has_any(@kinds) { return true }
-  if not conflicts.on_same_key.has_any(@kinds) { return false }
-  conflicts.on_same_key.iter().any(kind => {
-    @kinds.has(kind) and @by_operation.has(Operation { kind, key: operation.key })
+// Whether a holder conflicts with an operation, whatever its key is.
+pub fn Holders.block_kind(self, conflicts: Conflicts) -> Bool {
+  conflicts.on_any_key.has_any(@kinds)
+}
+
+// Whether a holder conflicts with an operation over its key. The key is looked up only if the masks
+// can't decide.
+pub fn Holders.block_key(self, key: Int, conflicts: Conflicts) -> Bool {
+  conflicts.on_same_key.has_any(@kinds) and conflicts.on_same_key.iter().any(kind => {
+    @kinds.has(kind) and @by_operation.has(Operation { kind, key })
   })
 }
 

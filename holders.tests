@@ -21,7 +21,8 @@ test "it finds the conflicts that a plain list does" (
       }
     }
 
-    found = holders.conflict_with(probe.operation(), masks[probe.operation().kind])
+    Operation { kind, key } = probe.operation()
+    found = holders.block_kind(masks[kind]) or holders.block_key(key, masks[kind])
     expect found == model.any(holder => world.conflict(holder, probe))
   }
 }

@@ -1,0 +1,139 @@
+// Decides who enters a gate, and when. It's a plain value, with no locks and no waits.
+//
+// There's one rule. An operation enters as soon as it conflicts with no holder, and with no
+// protected waiter that arrived before it.
+import ./conflicts { Conflicts }
+import ./holders { Holders, Operation }
+import ./line { Line, Ticket }
+
+pub type Scheduler {
+  conflicts: List<Conflicts>,  // Indexed by kind.
+  holders: Holders,
+  line: Line,
+  visitors: List<Visitor?> = [],  // Indexed by slot.
+  free_slots: List<Size> = [],
+  arrivals: Int = 0,
+}
+
+// Someone who has arrived and hasn't left.
+type Visitor { ticket: Ticket, operation: Operation, is_inside: Bool }
+
+// What keeps an operation out. If it's `by_kind`, it also keeps out every later one of that kind.
+type Blocked = by_kind | by_key
+
+// A waiter who might enter now that another operation has left. `scope` says who else might: the
+// rest of its kind, or only the rest of its queue.
+type Candidate { ticket: Ticket, scope: Scope }
+type Scope = kind | queue
+
+pub fn Scheduler.new(take conflicts: List<Conflicts>, max_overtakes: Size) -> Scheduler {
+  kind_count = conflicts.size
+  Scheduler {
+    conflicts,
+    holders: Holders.new(kind_count),
+    line: Line.new(kind_count, max_overtakes),
+  }
+}
+
+pub fn Scheduler.is_inside(self, ticket: Ticket) -> Bool {
+  @visitor(ticket) is some(visitor) and visitor.is_inside
+}
+
+// Admits an operation if it may enter, and otherwise puts it in line.
+pub fn Scheduler.arrive(edit self, operation: Operation) -> Ticket {
+  ticket = Ticket { number: @arrivals, slot: @take_slot() }
+  @arrivals += 1
+  is_inside = @blocked(ticket, operation) is none
+  @visitors[ticket.slot] = Visitor { ticket, operation, is_inside }
+  if is_inside { @admit(ticket, operation) } else { @line.add(ticket, operation) }
+  ticket
+}
+
+// Removes a holder or a waiter, and calls `on_admit` for each waiter who enters as a result. It
+// does nothing if the ticket has left already.
+pub fn Scheduler.leave(edit self, ticket: Ticket, on_admit: fn(Ticket)) {
+  Visitor { operation, is_inside, .. } = @visitor(ticket) else return
+  @visitors[ticket.slot] = none
+  @free_slots.push(ticket.slot)
+  if is_inside {
+    @holders.remove(operation, @conflicts[operation.kind])
+  } else {
+    @line.remove(ticket, operation)
+  }
+
+  if not @line.is_empty() { @admit_group(operation, on_admit) }
+}
+
+// Admits every waiter that only `departed` was keeping out, oldest first. One pass is enough,
+// because a waiter who enters still keeps out all that it kept out before.
+fn Scheduler.admit_group(edit self, departed: Operation, on_admit: fn(Ticket)) {
+  var candidates = Heap.of(@first_rivals(departed), is_earlier)
+  while candidates.pop(is_earlier) is some(Candidate { ticket, scope }) {
+    operation = @visitor(ticket)?.operation else panic("a waiter hasn't left")
+    blocked = @blocked(ticket, operation)
+    if blocked is none {
+      @line.remove(ticket, operation)
+      @visitors[ticket.slot] = Visitor { ticket, operation, is_inside: true }
+      @admit(ticket, operation)
+      on_admit(ticket)
+    }
+
+    next = match (scope, blocked) {
+      (:kind, none | some(:by_key)) => @line.next_front(operation.kind, after: ticket)
+      (:queue, none) => @line.front_for(operation)
+      (:kind, some(:by_kind)) | (:queue, some(_)) => none
+    }
+
+    if next is some(front) {
+      candidates.push(Candidate { ticket: front, scope }, is_earlier)
+    }
+  }
+}
+
+// Returns the earliest waiter of each kind that conflicts with `operation`.
+fn Scheduler.first_rivals(self, operation: Operation) -> List<Candidate> {
+  masks = @conflicts[operation.kind]
+  var rivals = List<Candidate>()
+  @line.each_waiting_kind(masks.on_any_key, kind => {
+    ticket = @line.next_front(kind) else return
+    rivals.push(Candidate { ticket, scope: :kind })
+  })
+
+  @line.each_waiting_kind(masks.on_same_key, kind => {
+    ticket = @line.front_for(Operation { kind, key: operation.key }) else return
+    rivals.push(Candidate { ticket, scope: :queue })
+  })
+
+  rivals
+}
+
+fn is_earlier(a: Candidate, b: Candidate) -> Bool { a.ticket < b.ticket }
+
+// The rule. It returns none if the operation may enter.
+fn Scheduler.blocked(self, ticket: Ticket, operation: Operation) -> Blocked? {
+  masks = @conflicts[operation.kind]
+  if @holders.block_kind(masks) or @line.blocks_kind(ticket, masks) { return :by_kind }
+  if @holders.block_key(operation.key, masks) or @line.blocks_key(ticket, operation.key, masks) {
+    return :by_key
+  }
+
+  none
+}
+
+fn Scheduler.admit(edit self, ticket: Ticket, operation: Operation) {
+  masks = @conflicts[operation.kind]
+  @holders.add(operation, masks)
+  @line.record_overtakes(ticket, operation.key, masks)
+}
+
+// Returns none if the ticket has left, even if someone else now has its slot.
+fn Scheduler.visitor(self, ticket: Ticket) -> Visitor? {
+  visitor = try @visitors[ticket.slot]
+  if visitor.ticket == ticket { visitor } else { none }
+}
+
+fn Scheduler.take_slot(edit self) -> Size {
+  if @free_slots.pop() is some(slot) { return slot }
+  @visitors.push(none)
+  @visitors.size - 1
+}

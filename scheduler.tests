@@ -1,0 +1,75 @@
+import ./conflicts { Rule }
+
+// A tally. Additions commute, and so do reads, but one of each only on different counters.
+fn add(key: Int) -> Operation { Operation { kind: 0, key } }
+
+fn get(key: Int) -> Operation { Operation { kind: 1, key } }
+
+const reset = Operation { kind: 2 }
+
+fn tally(max_overtakes: Size) -> Scheduler {
+  rules = [
+    Rule { first: 0, second: 0, compatible: :always },
+    Rule { first: 1, second: 1, compatible: :always },
+    Rule { first: 0, second: 1, compatible: :on_different_keys },
+  ]
+
+  Scheduler.new(conflicts.compile([true, true, false], rules), max_overtakes)
+}
+
+fn Scheduler.arrive_all(edit self, operations: [Operation]) -> List<Ticket> {
+  operations.map(operation => @arrive(operation))
+}
+
+// Has a ticket leave, and returns the numbers of those that enter as a result.
+fn Scheduler.admitted_after(edit self, ticket: Ticket) -> List<Int> {
+  var admitted = List<Int>()
+  @leave(ticket, each => admitted.push(each.number))
+  admitted
+}
+
+test "operations share the gate just when they commute" {
+  var gate = tally(9)
+  tickets = gate.arrive_all([add(1), add(1), get(2), get(1), reset])
+  expect tickets.map(ticket => gate.is_inside(ticket)) == [true, true, true, false, false]
+}
+
+test "more overtaking makes a larger group" {
+  max_overtakes = each(0..4)
+  var gate = tally(max_overtakes)
+  tickets = gate.arrive_all([reset, add(1), reset, add(1), add(2), add(1), add(3)])
+  expect gate.admitted_after(tickets[0]) == [1, 3, 4, 5][..max_overtakes + 1]
+}
+
+test "a stream of additions can't keep a reset out" {
+  var gate = tally(1)
+  tickets = gate.arrive_all([add(1), reset, add(1), add(1), add(2)])
+  expect gate.admitted_after(tickets[0]).is_empty()
+  expect gate.admitted_after(tickets[2]) == [1]
+  expect gate.admitted_after(tickets[1]) == [3, 4]
+}
+
+test "a protected waiter holds back only its rivals, and only until it gives up" {
+  var gate = tally(0)
+  tickets = gate.arrive_all([add(1), get(1), add(1), add(2)])
+  expect tickets.map(ticket => gate.is_inside(ticket)) == [true, false, false, true]
+  expect gate.admitted_after(tickets[1]) == [2]
+}
+
+test "leaving twice doesn't evict whoever has the slot now" {
+  var gate = tally(0)
+  first = gate.arrive(reset)
+  _ = gate.admitted_after(first)
+  tickets = gate.arrive_all([reset, reset])
+  expect tickets[0].slot == first.slot
+  expect gate.admitted_after(first).is_empty() and gate.is_inside(tickets[0])
+}
+
+test "a steady turnover needs no more slots" {
+  var gate = tally(0)
+  for key in 0..100 {
+    for ticket in gate.arrive_all([add(key), get(key)]) { _ = gate.admitted_after(ticket) }
+  }
+
+  expect gate.visitors.size == 2
+}
