@@ -13,6 +13,15 @@ pub data Rule { first: Size, second: Size, compatible: Compatible }
 // - `no_key`: a rule compares the keys of this kind, which has none.
 pub type Contradiction<K> = two_answers(K, K) | no_key(K)
 
+Contradiction<K: Shown> is Shown {
+  fn text(self) -> LogLine {
+    match self {
+      :two_answers(first, second) => "the table gives two answers for {first} and {second}"
+      :no_key(kind) => "the table compares the keys of {kind}, which has none"
+    }
+  }
+}
+
 // The kinds that one kind conflicts with. No kind is in both masks.
 pub data Conflicts { on_any_key: BitSet, on_same_key: BitSet }
 
