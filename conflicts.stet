@@ -6,7 +6,7 @@ import bitset { BitSet }
 pub type Compatible = always | on_different_keys | never
 
 // One row of a table. The order of its two kinds doesn't matter.
-pub data Rule { first: Size, second: Size, compatible: Compatible }
+internal data Rule { first: Size, second: Size, compatible: Compatible }
 
 // Why a table was refused.
 // - `two_answers`: its rules disagree about this pair of kinds.
@@ -23,11 +23,11 @@ Contradiction<K: Shown> is Shown {
 }
 
 // The kinds that one kind conflicts with. No kind is in both masks.
-pub data Conflicts { on_any_key: BitSet, on_same_key: BitSet }
+internal data Conflicts { on_any_key: BitSet, on_same_key: BitSet }
 
 // Returns each kind's conflicts. `has_key` has an item for each kind. A pair that no rule names is
 // never compatible.
-pub fn compile(has_key: [Bool], rules: [Rule]) -> List<Conflicts> fails Contradiction<Size> {
+internal fn compile(has_key: [Bool], rules: [Rule]) -> List<Conflicts> fails Contradiction<Size> {
   require rules.all(rule => rule.first < has_key.size and rule.second < has_key.size)
 
   claim succeeds == (compares_only_keys(has_key, rules) and all_agree(rules))

@@ -2,7 +2,13 @@
 
 pub module
 
+part stripes
+
+import tasks
 import ./conflicts { Conflicts }
+import ./holders { Operation }
+import ./line { Ticket }
+import ./scheduler { Scheduler }
 
 // A kind of operation, which is usually a case of your own variant.
 pub trait Kind: Plain + Equal {
@@ -45,3 +51,62 @@ pub fn compile<K: Kind>(kinds: [K], rules: [(K, K, Compatible)]) -> Table<K>
 }
 
 fn is_listed<K: Kind>(kind: K, kinds: [K]) -> Bool { kinds.get(kind.index()) == kind }
+
+// Holds the state of a program's gates. Provide it once, around the call that starts the threads,
+// as in `with gate.Gates = gate.provider() { … }`.
+pub locked port Gates = Stripe
+
+// Gates take the stripes in turn, so this many in a row share no lock.
+const stripe_count = 64
+
+pub fn provider() -> List<Stripe> { List.filled_by(stripe_count, _ => Stripe {}) }
+
+// Guards one shared structure. Tasks and threads borrow it, and dropping it frees its memory.
+pub unique type Gate<K: Kind> { stripe: Int, id: GateId, kinds: List<K> }
+  cleanup Gates.close(stripe, id)
+
+// A caller's place, in line or inside. It's given up however the caller ends.
+unique type Place { stripe: Int, id: GateId, ticket: Ticket }
+  cleanup Gates.leave(stripe, id, ticket)
+
+// Opens a gate at which a waiter is overtaken by at most `max_overtakes` conflicting arrivals. With
+// 0, operations that conflict enter in the order that they arrived. More makes larger groups.
+pub fn Gate.new(rules: Table<K>, max_overtakes: Size) -> Gate<K> uses Gates, tasks {
+  gate = Gate { stripe: Gates.next_number(0), id: GateId.new(), kinds: rules.kinds }
+  Gates.open(gate.stripe, gate.id, Scheduler.new(rules.conflicts, max_overtakes))
+  gate
+}
+
+// Waits until an operation may enter, calls `work`, and returns its result. Give a `key` if the
+// kind has one, and not otherwise. The operation leaves however `work` ends, even by a panic.
+//
+// It fails without calling `work` if the task is canceled, or with `:timed_out` if `timeout` or the
+// task's deadline passes first. `timeout` limits only the wait, so with 0s it enters now or never.
+//
+// Careful: a call on the same gate from inside `work` is a new arrival. It can wait forever for its
+// own caller, even if the two are compatible, since a protected waiter may have come between them.
+pub fn Gate.run<K: Kind, R: Any, E>(
+  self,
+  kind: K,
+  key: Int? = none,
+  timeout: Duration = forever,
+  work: fn() -> R fails E,
+) -> R fails E | tasks.CancelReason uses Gates, tasks {
+  require is_listed(kind, @kinds), kind.has_key() == (key is not none)
+
+  if not tasks.may_wait() { fail why_interrupted() }
+  operation = Operation { kind: kind.index(), key: key else 0 }
+  Arrival { ticket, wake } = Gates.arrive(@stripe, @id, operation)
+    else panic("a gate has to be used under the `with` that it was made under")
+  _place = Place { stripe: @stripe, id: @id, ticket }
+
+  if wake is some(entered)
+      and not entered.wait_until(timeout, () => Gates.is_inside(@stripe, @id, ticket)) {
+    fail why_interrupted()
+  }
+
+  work()
+}
+
+// If the task wasn't canceled, it was the wait's own time that ran out.
+fn why_interrupted() -> tasks.CancelReason { tasks.cancel_reason() else :timed_out }

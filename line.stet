@@ -10,12 +10,12 @@ import ./holders { Operation }
 
 // Identifies one arrival. Numbers rise, so an earlier arrival has a smaller ticket. A slot is a
 // small index that's used again once its owner has left.
-pub data Ticket { number: Int, slot: Size }
+internal data Ticket { number: Int, slot: Size }
 
 Ticket is Ordered
 
 // A method that takes `conflicts` wants those of its operation's kind.
-pub type Line {
+internal type Line {
   max_overtakes: Size,
   waiters: List<Waiter> = [],             // Indexed by slot. An item that's in no queue is stale.
   queues: Map<Operation, Queue> = Map(),  // No queue is empty.
@@ -29,14 +29,14 @@ type Waiter { ticket: Ticket, overtakes_left: Size, previous: Size? = none, next
 
 fn Waiter.is_protected(self) -> Bool { @overtakes_left == 0 }
 
-pub fn Line.new(kind_count: Size, max_overtakes: Size) -> Line {
+internal fn Line.new(kind_count: Size, max_overtakes: Size) -> Line {
   Line { max_overtakes, fronts: Roster.new(kind_count), protected: Roster.new(kind_count) }
 }
 
-pub fn Line.is_empty(self) -> Bool { @queues.is_empty() }
+internal fn Line.is_empty(self) -> Bool { @queues.is_empty() }
 
 // Adds a waiter, whose ticket has to be the latest.
-pub fn Line.add(edit self, ticket: Ticket, operation: Operation) {
+internal fn Line.add(edit self, ticket: Ticket, operation: Operation) {
   var waiter = Waiter { ticket, overtakes_left: @max_overtakes }
   if edit @queues.get(operation) is some(queue) {
     waiter.previous = queue.last
@@ -53,7 +53,7 @@ pub fn Line.add(edit self, ticket: Ticket, operation: Operation) {
 }
 
 // Removes a waiter, who has to be in line.
-pub fn Line.remove(edit self, ticket: Ticket, operation: Operation) {
+internal fn Line.remove(edit self, ticket: Ticket, operation: Operation) {
   waiter = @waiters[ticket.slot]
   if waiter.is_protected() { @protected.remove(operation.kind, ticket) }
   if waiter.previous is some(previous) { @waiters[previous].next = waiter.next }
@@ -73,25 +73,25 @@ pub fn Line.remove(edit self, ticket: Ticket, operation: Operation) {
 }
 
 // Calls `visit` with each of `kinds` that has a waiter.
-pub inline fn Line.each_waiting_kind(self, kinds: BitSet, visit: fn(Size)) {
+internal inline fn Line.each_waiting_kind(self, kinds: BitSet, visit: fn(Size)) {
   for kind in @fronts.kinds.iter() {
     if kinds.has(kind) { visit(kind) }
   }
 }
 
 // Returns the earliest waiter for `operation`.
-pub fn Line.front_for(self, operation: Operation) -> Ticket? {
+internal fn Line.front_for(self, operation: Operation) -> Ticket? {
   @waiters[(try @queues.get(operation)).first].ticket
 }
 
 // Returns the earliest front of a kind, or the earliest that arrived after `after`.
-pub fn Line.next_front(self, kind: Size, after: Ticket? = none) -> Ticket? {
+internal fn Line.next_front(self, kind: Size, after: Ticket? = none) -> Ticket? {
   fronts = @fronts.by_kind[kind]
   if after is some(ticket) { fronts.iter().greater_than(ticket).first() } else { fronts.first() }
 }
 
 // Whether a protected waiter arrived before `ticket`, and conflicts with it whatever its key is.
-pub fn Line.blocks_kind(self, ticket: Ticket, conflicts: Conflicts) -> Bool {
+internal fn Line.blocks_kind(self, ticket: Ticket, conflicts: Conflicts) -> Bool {
   @protected.kinds.iter().any(kind => {
     conflicts.on_any_key.has(kind)
       and @protected.by_kind[kind].first() is some(earliest)
@@ -100,7 +100,7 @@ pub fn Line.blocks_kind(self, ticket: Ticket, conflicts: Conflicts) -> Bool {
 }
 
 // Whether a protected waiter arrived before `ticket`, and conflicts with it over its key.
-pub fn Line.blocks_key(self, ticket: Ticket, key: Int, conflicts: Conflicts) -> Bool {
+internal fn Line.blocks_key(self, ticket: Ticket, key: Int, conflicts: Conflicts) -> Bool {
   @protected.kinds.iter().any(kind => {
     conflicts.on_same_key.has(kind)
       and @front_for(Operation { kind, key }) is some(front)
@@ -111,7 +111,7 @@ pub fn Line.blocks_key(self, ticket: Ticket, key: Int, conflicts: Conflicts) -> 
 
 // Counts an overtake for each earlier waiter that `ticket` conflicts with. None of them may be
 // protected.
-pub fn Line.record_overtakes(edit self, ticket: Ticket, key: Int, conflicts: Conflicts) {
+internal fn Line.record_overtakes(edit self, ticket: Ticket, key: Int, conflicts: Conflicts) {
   for kind in @fronts.kinds.iter() {
     if conflicts.on_any_key.has(kind) {
       for front in @fronts.by_kind[kind].iter().less_than(ticket) {

@@ -6,7 +6,7 @@ import ./conflicts { Conflicts }
 import ./holders { Holders, Operation }
 import ./line { Line, Ticket }
 
-pub type Scheduler {
+internal type Scheduler {
   conflicts: List<Conflicts>,  // Indexed by kind.
   holders: Holders,
   line: Line,
@@ -26,7 +26,7 @@ type Blocked = by_kind | by_key
 type Candidate { ticket: Ticket, scope: Scope }
 type Scope = kind | queue
 
-pub fn Scheduler.new(take conflicts: List<Conflicts>, max_overtakes: Size) -> Scheduler {
+internal fn Scheduler.new(take conflicts: List<Conflicts>, max_overtakes: Size) -> Scheduler {
   kind_count = conflicts.size
   Scheduler {
     conflicts,
@@ -35,12 +35,12 @@ pub fn Scheduler.new(take conflicts: List<Conflicts>, max_overtakes: Size) -> Sc
   }
 }
 
-pub fn Scheduler.is_inside(self, ticket: Ticket) -> Bool {
+internal fn Scheduler.is_inside(self, ticket: Ticket) -> Bool {
   @visitor(ticket) is some(visitor) and visitor.is_inside
 }
 
 // Admits an operation if it may enter, and otherwise puts it in line.
-pub fn Scheduler.arrive(edit self, operation: Operation) -> Ticket {
+internal fn Scheduler.arrive(edit self, operation: Operation) -> Ticket {
   ticket = Ticket { number: @arrivals, slot: @take_slot() }
   @arrivals += 1
   is_inside = @blocked(ticket, operation) is none
@@ -51,7 +51,7 @@ pub fn Scheduler.arrive(edit self, operation: Operation) -> Ticket {
 
 // Removes a holder or a waiter, and calls `on_admit` for each waiter who enters as a result. It
 // does nothing if the ticket has left already.
-pub fn Scheduler.leave(edit self, ticket: Ticket, on_admit: fn(Ticket)) {
+internal fn Scheduler.leave(edit self, ticket: Ticket, on_admit: fn(Ticket)) {
   Visitor { operation, is_inside, .. } = @visitor(ticket) else return
   @visitors[ticket.slot] = none
   @free_slots.push(ticket.slot)
