@@ -18,8 +18,8 @@ internal type Scheduler {
 // Someone who has arrived and hasn't left.
 type Visitor { ticket: Ticket, operation: Operation, is_inside: Bool }
 
-// What keeps an operation out. If it's `by_kind`, it also keeps out every later one of that kind.
-type Blocked = by_kind | by_key
+// If an operation is `blocked_by_kind`, then so is every later one of that kind.
+type Verdict = admitted | blocked_by_kind | blocked_by_key
 
 // A waiter who might enter now that another operation has left. `scope` says who else might: the
 // rest of its kind, or only the rest of its queue.
@@ -43,9 +43,9 @@ internal fn Scheduler.is_inside(self, ticket: Ticket) -> Bool {
 internal fn Scheduler.arrive(edit self, operation: Operation) -> Ticket {
   ticket = Ticket { number: @arrivals, slot: @take_slot() }
   @arrivals += 1
-  is_inside = @blocked(ticket, operation) is none
+  is_inside = @try_to_admit(ticket, operation) is :admitted
   @visitors[ticket.slot] = Visitor { ticket, operation, is_inside }
-  if is_inside { @admit(ticket, operation) } else { @line.add(ticket, operation) }
+  if not is_inside { @line.add(ticket, operation) }
   ticket
 }
 
@@ -70,18 +70,17 @@ fn Scheduler.admit_group(edit self, departed: Operation, on_admit: fn(Ticket)) {
   var candidates = Heap.of(@first_rivals(departed), is_earlier)
   while candidates.pop(is_earlier) is some(Candidate { ticket, scope }) {
     operation = @visitor(ticket)?.operation else panic("a waiter hasn't left")
-    blocked = @blocked(ticket, operation)
-    if blocked is none {
+    verdict = @try_to_admit(ticket, operation)
+    if verdict is :admitted {
       @line.remove(ticket, operation)
       @visitors[ticket.slot] = Visitor { ticket, operation, is_inside: true }
-      @admit(ticket, operation)
       on_admit(ticket)
     }
 
-    next = match (scope, blocked) {
-      (:kind, none | some(:by_key)) => @line.next_front(operation.kind, after: ticket)
-      (:queue, none) => @line.front_for(operation)
-      (:kind, some(:by_kind)) | (:queue, some(_)) => none
+    next = match (scope, verdict) {
+      (:kind, :admitted | :blocked_by_key) => @line.next_front(operation.kind, after: ticket)
+      (:queue, :admitted) => @line.front_for(operation)
+      (_, :blocked_by_kind) | (:queue, :blocked_by_key) => none
     }
 
     if next is some(front) {
@@ -95,7 +94,7 @@ fn Scheduler.first_rivals(self, operation: Operation) -> List<Candidate> {
   masks = @conflicts[operation.kind]
   var rivals = List<Candidate>()
   @line.each_waiting_kind(masks.on_any_key, kind => {
-    ticket = @line.next_front(kind) else return
+    ticket = @line.next_front(kind) else panic("a waiting kind has a front")
     rivals.push(Candidate { ticket, scope: :kind })
   })
 
@@ -109,21 +108,22 @@ fn Scheduler.first_rivals(self, operation: Operation) -> List<Candidate> {
 
 fn is_earlier(a: Candidate, b: Candidate) -> Bool { a.ticket < b.ticket }
 
-// The rule. It returns none if the operation may enter.
-fn Scheduler.blocked(self, ticket: Ticket, operation: Operation) -> Blocked? {
+// Applies the rule, and makes the operation a holder if it may enter.
+inline fn Scheduler.try_to_admit(edit self, ticket: Ticket, operation: Operation) -> Verdict {
   masks = @conflicts[operation.kind]
-  if @holders.block_kind(masks) or @line.blocks_kind(ticket, masks) { return :by_kind }
-  if @holders.block_key(operation.key, masks) or @line.blocks_key(ticket, operation.key, masks) {
-    return :by_key
+  if @holders.block_kind(masks) { return :blocked_by_kind }
+
+  // Usually nobody is waiting, and then the holders alone decide.
+  has_waiters = not @line.is_empty()
+  if has_waiters and @line.blocks_kind(ticket, masks) { return :blocked_by_kind }
+  if @holders.block_key(operation.key, masks) { return :blocked_by_key }
+  if has_waiters {
+    if @line.blocks_key(ticket, operation.key, masks) { return :blocked_by_key }
+    @line.record_overtakes(ticket, operation.key, masks)
   }
 
-  none
-}
-
-fn Scheduler.admit(edit self, ticket: Ticket, operation: Operation) {
-  masks = @conflicts[operation.kind]
   @holders.add(operation, masks)
-  @line.record_overtakes(ticket, operation.key, masks)
+  :admitted
 }
 
 // Returns none if the ticket has left, even if someone else now has its slot.
