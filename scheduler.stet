@@ -41,6 +41,8 @@ internal fn Scheduler.is_inside(self, ticket: Ticket) -> Bool {
 
 // Admits an operation if it may enter, and otherwise puts it in line.
 internal fn Scheduler.arrive(edit self, operation: Operation) -> Ticket {
+  tested claim @has_no_clash() and @has_no_needless_wait()
+
   ticket = Ticket { number: @arrivals, slot: @take_slot() }
   @arrivals += 1
   is_inside = @try_to_admit(ticket, operation) is :admitted
@@ -52,6 +54,8 @@ internal fn Scheduler.arrive(edit self, operation: Operation) -> Ticket {
 // Removes a holder or a waiter, and calls `on_admit` for each waiter who enters as a result. It
 // does nothing if the ticket has left already.
 internal fn Scheduler.leave(edit self, ticket: Ticket, on_admit: fn(Ticket)) {
+  tested claim @has_no_clash() and @has_no_needless_wait()
+
   Visitor { operation, is_inside, .. } = @visitor(ticket) else return
   @visitors[ticket.slot] = none
   @free_slots.push(ticket.slot)
@@ -136,4 +140,35 @@ fn Scheduler.take_slot(edit self) -> Size {
   if @free_slots.pop() is some(slot) { return slot }
   @visitors.push(none)
   @visitors.size - 1
+}
+
+// The claims above are written in terms of these definitions.
+
+spec fn Scheduler.has_no_clash(self) -> Bool {
+  every entry in @visitors {
+    if entry is some(holder) and holder.is_inside {
+      not any other in @visitors {
+        other is some(rival) and rival.is_inside and @clash(holder, rival)
+      }
+    }
+  }
+}
+
+spec fn Scheduler.has_no_needless_wait(self) -> Bool {
+  every entry in @visitors {
+    if entry is some(waiter) and not waiter.is_inside {
+      any other in @visitors { other is some(rival) and @keeps_out(rival, waiter) }
+    }
+  }
+}
+
+spec fn Scheduler.keeps_out(self, rival: Visitor, waiter: Visitor) -> Bool {
+  @clash(rival, waiter)
+    and (rival.is_inside or (rival.ticket < waiter.ticket and @line.is_protected(rival.ticket)))
+}
+
+spec fn Scheduler.clash(self, a: Visitor, b: Visitor) -> Bool {
+  masks = @conflicts[a.operation.kind]
+  is_over_key = a.operation.key == b.operation.key and masks.on_same_key.has(b.operation.kind)
+  a.ticket != b.ticket and (is_over_key or masks.on_any_key.has(b.operation.kind))
 }
