@@ -1,6 +1,5 @@
 // Runs the scheduler through generated arrivals and departures. After each, what it did is checked
 // in two separate ways: against the first three rules in NOTES.md, and against a plain gate.
-import arrays
 import random
 import ../conflicts { Compatible }
 import ../line { Ticket }
@@ -98,7 +97,8 @@ test "the rules hold in short runs" (world: World, max_overtakes: Limit, steps: 
 
 test "the rules hold as a crowd builds up and drains" (seed: u32, max_overtakes: Limit) {
   var rng = random.new(seed)
-  world = World { answers: arrays.map([0; 10], _ => Compatible.all[rng.below(3)]) }
+  var world = World { answers: [:never; 10] }
+  for edit answer in world.answers { answer = Compatible.all[rng.below(3)] }
   steps = List<Step>.filled_by(200, at => {
     if rng.below(200) >= at {
       :arrive(Pick { kind: KindPick.all[rng.below(4)], key: KeyPick.all[rng.below(3)] })
