@@ -35,9 +35,7 @@ internal fn Line.new(kind_count: Size, max_overtakes: Size) -> Line {
 
 internal fn Line.is_empty(self) -> Bool { @queues.is_empty() }
 
-internal spec fn Line.is_protected(self, waiter: Ticket) -> Bool {
-  @waiters[waiter.slot].is_protected()
-}
+internal fn Line.is_protected(self, waiter: Ticket) -> Bool { @waiters[waiter.slot].is_protected() }
 
 // Adds a waiter, whose ticket has to be the latest.
 internal fn Line.add(edit self, ticket: Ticket, operation: Operation) {

@@ -59,13 +59,14 @@ internal fn Scheduler.leave(edit self, ticket: Ticket, on_admit: fn(Ticket)) {
   Visitor { operation, is_inside, .. } = @visitor(ticket) else return
   @visitors[ticket.slot] = none
   @free_slots.push(ticket.slot)
+  could_block = is_inside or @line.is_protected(ticket)
   if is_inside {
     @holders.remove(operation, @conflicts[operation.kind])
   } else {
     @line.remove(ticket, operation)
   }
 
-  if not @line.is_empty() { @admit_group(operation, on_admit) }
+  if could_block and not @line.is_empty() { @admit_group(operation, on_admit) }
 }
 
 // Admits every waiter that only `departed` was keeping out, oldest first. One pass is enough,
