@@ -146,3 +146,30 @@ test "gates are independent, even if they share a lock" {
   doors = List.filled_by(130, _ => open())
   expect doors[0].run(:reset, () => doors.count(is_idle)) == 129
 }
+
+test "a gate isn't mistaken for one of another provider's" {
+  sim.allow_panics(1)
+  door = open()
+  with Gates = gate.provider() {
+    other = open()
+    expect tasks.isolated(() => is_idle(door)) fails tasks.StopReport { reason: :panic, .. }
+    expect is_idle(other)
+  }
+}
+
+unique type SlowUndo { seconds: Int } cleanup pause(seconds)
+
+test "a holder that panics stays inside until its own cleanups have run" {
+  sim.allow_panics(1)
+  door = open()
+  (times, _) = tasks.all(
+    () => entry_times(door, [reset]),
+    () => tasks.isolated(() => door.run(:reset, () => {
+      _undo = SlowUndo { seconds: 2 }
+      pause(1)
+      panic("on purpose")
+    })) catch _ {},
+  )
+
+  expect times == [3]
+}
