@@ -14,3 +14,10 @@ The spec leaves these open. Each says what the package does today.
 3. Nobody waits unless a conflicting operation is inside, or a conflicting waiter that came earlier is protected, which means that it has been overtaken as often as it may be.
 4. A table that contradicts itself is refused, and any other means just what it says.
 5. A caller that fails, panics, times out or is canceled gives up its place.
+
+## Other rules
+- When several waiters may enter, the oldest goes first.
+- A caller that's already canceled or past its deadline doesn't enter, even an empty gate.
+- A timeout limits only the wait. With 0s, a caller enters at once or fails.
+- A holder that panics stays inside until the cleanups of its own values have run. The gate undoes nothing, and doesn't tell the next holder.
+- A gate keeps the memory of its largest crowd until it's dropped.

@@ -1,4 +1,10 @@
 // A gate that admits threads together whenever their operations commute.
+//
+//     rules = gate.compile(Op.all, [(:add, :add, :always), (:add, :get, :on_different_keys)])
+//     with Gates = gate.provider() {
+//       door = Gate.new(rules, max_overtakes: 4)
+//       cores.each(4, _ => door.run(:add, key: 7, () => add_to_counter(7)))
+//     }
 
 pub module
 
