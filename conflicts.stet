@@ -96,6 +96,7 @@ fn conflicts_of(kind: Int, kind_count: Size, answers: Answers) -> Conflicts {
 
   var conflicts = Conflicts { on_any_key: BitSet.new(), on_same_key: BitSet.new() }
   for other in 0..kind_count {
+    // The bits so far are right, and the rest are still clear.
     invariant every done in 0..other { follows(conflicts, answers, kind, done) }
     invariant every later in other..kind_count {
       not conflicts.on_any_key.has(later) and not conflicts.on_same_key.has(later)
