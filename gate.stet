@@ -62,24 +62,21 @@ fn is_listed<K: Kind>(kind: K, kinds: [K]) -> Bool { kinds.get(kind.index()) == 
 // as in `with gate.Gates = gate.provider() { … }`.
 pub locked port Gates = Stripe
 
-// Gates take the stripes in turn, so this many in a row share no lock.
-const stripe_count = 64
-
 pub fn provider() -> List<Stripe> { List.filled_by(stripe_count, _ => Stripe {}) }
 
 // Guards one shared structure. Tasks and threads borrow it, and dropping it frees its memory.
-pub unique type Gate<K: Kind> { stripe: Int, id: GateId, kinds: List<K> }
-  cleanup Gates.close(stripe, id)
+pub unique type Gate<K: Kind> { address: Address, id: GateId, kinds: List<K> }
+  cleanup close(address, id)
 
 // A caller's place, in line or inside. It's given up however the caller ends.
-unique type Place { stripe: Int, id: GateId, ticket: Ticket }
-  cleanup Gates.leave(stripe, id, ticket)
+unique type Place { address: Address, id: GateId, ticket: Ticket }
+  cleanup Gates.leave(address, id, ticket)
 
 // Opens a gate at which a waiter is overtaken by at most `max_overtakes` conflicting arrivals. With
 // 0, operations that conflict enter in the order that they arrived. More makes larger groups.
 pub fn Gate.new(rules: Table<K>, max_overtakes: Size) -> Gate<K> uses Gates, tasks {
-  gate = Gate { stripe: Gates.next_number(0), id: GateId.new(), kinds: rules.kinds }
-  Gates.open(gate.stripe, gate.id, Scheduler.new(rules.conflicts, max_overtakes))
+  gate = Gate { address: Gates.take_address(0), id: GateId.new(), kinds: rules.kinds }
+  Gates.open(gate.address, gate.id, Scheduler.new(rules.conflicts, max_overtakes))
   gate
 }
 
@@ -102,16 +99,40 @@ pub fn Gate.run<K: Kind, R: Any, E>(
 
   if not tasks.may_wait() { fail why_interrupted() }
   operation = Operation { kind: kind.index(), key: key else 0 }
-  Arrival { ticket, wake } = Gates.arrive(@stripe, @id, operation)
+  Arrival { ticket, wake } = Gates.arrive(@address, @id, operation)
     else panic("a gate has to be used under the `with` that it was made under")
-  _place = Place { stripe: @stripe, id: @id, ticket }
+  _place = Place { address: @address, id: @id, ticket }
 
-  if wake is some(entered)
-      and not entered.wait_until(timeout, () => Gates.is_inside(@stripe, @id, ticket)) {
+  if wake is some(entered) and not wait_for_turn(@address, @id, ticket, entered, timeout) {
     fail why_interrupted()
   }
 
   work()
+}
+
+// Returns false if the wait ended before the caller had entered. There mustn't be a wait between
+// the arrival and this call, or the wake could be missed.
+fn wait_for_turn(
+  address: Address,
+  id: GateId,
+  ticket: Ticket,
+  entered: tasks.Notify,
+  timeout: Duration,
+) -> Bool {
+  if timeout < forever {
+    return entered.wait_until(timeout, () => Gates.is_inside(address, id, ticket))
+  }
+
+  // `wait_until` would take the lock once more, just to see that the caller is still in line.
+  while entered.wait() is :woke {
+    if Gates.is_inside(address, id, ticket) { return true }
+  }
+
+  false
+}
+
+fn close(address: Address, id: GateId) {
+  if Gates.close(address, id) { Gates.give_back_address(0, address) }
 }
 
 // If the task wasn't canceled, it was the wait's own time that ran out.

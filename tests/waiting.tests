@@ -147,6 +147,15 @@ test "gates are independent, even if they share a lock" {
   expect doors[0].run(:reset, () => doors.count(is_idle)) == 129
 }
 
+test "a new gate can take the place of one that has closed" {
+  kept = open()
+  for _ in 0..3 {
+    door = open()
+    expect kept.run(:reset, () => is_idle(door))
+    expect door.run(:reset, () => is_idle(kept) and not is_idle(door))
+  }
+}
+
 test "a gate isn't mistaken for one of another provider's" {
   sim.allow_panics(1)
   door = open()
