@@ -12,7 +12,7 @@ part stripes
 
 import tasks
 import ./conflicts { Conflicts }
-import ./holders { Operation }
+import ./groups { Operation }
 import ./line { Ticket }
 import ./scheduler { Scheduler }
 

@@ -7,22 +7,22 @@ test "it finds the conflicts that a plain list does" (
   steps: List<Step>,
   probe: Pick,
 ) {
-  masks = world.compile()
-  var holders = Holders.new(masks.size), model = List<Pick>()
+  masks = Masks.new(world.compile())
+  var holders = Holders.new(masks.kind_count()), model = List<Pick>()
   for step in steps {
     match step {
       :add(pick) => {
-        holders.add(pick.operation(), masks[pick.operation().kind])
+        holders.add(pick.operation())
         model.push(pick)
       }
       :remove(choice) => if not model.is_empty() {
         operation = model.remove(Int(choice) % model.size).operation()
-        holders.remove(operation, masks[operation.kind])
+        holders.remove(operation)
       }
     }
 
-    Operation { kind, key } = probe.operation()
-    found = holders.block_kind(masks[kind]) or holders.block_key(key, masks[kind])
+    asked = probe.operation()
+    found = holders.block_kind(masks, asked.kind) or holders.block_key(masks, asked)
     expect found == model.any(holder => world.conflict(holder, probe))
   }
 }

@@ -6,7 +6,7 @@
 import bitset { BitSet }
 import sorted { SortedSet }
 import ./conflicts { Conflicts }
-import ./holders { Operation }
+import ./groups { Operation }
 
 // Identifies one arrival. Numbers rise, so an earlier arrival has a smaller ticket. A slot is a
 // small index that's used again once its owner has left.

@@ -3,11 +3,13 @@
 // There's one rule. An operation enters as soon as it conflicts with no holder, and with no
 // protected waiter that arrived before it.
 import ./conflicts { Conflicts }
-import ./holders { Holders, Operation }
+import ./groups { Operation }
+import ./holders { Holders }
+import ./masks { Masks }
 import ./line { Line, Ticket }
 
 internal type Scheduler {
-  conflicts: List<Conflicts>,  // Indexed by kind.
+  masks: Masks,
   holders: Holders,
   line: Line,
   visitors: List<Visitor?> = [],  // Indexed by slot.
@@ -29,7 +31,7 @@ type Scope = kind | queue
 internal fn Scheduler.new(take conflicts: List<Conflicts>, max_overtakes: Size) -> Scheduler {
   kind_count = conflicts.size
   Scheduler {
-    conflicts,
+    masks: Masks.new(conflicts),
     holders: Holders.new(kind_count),
     line: Line.new(kind_count, max_overtakes),
   }
@@ -60,11 +62,7 @@ internal fn Scheduler.leave(edit self, ticket: Ticket, on_admit: fn(Ticket)) {
   @visitors[ticket.slot] = none
   @free_slots.push(ticket.slot)
   could_block = is_inside or @line.is_protected(ticket)
-  if is_inside {
-    @holders.remove(operation, @conflicts[operation.kind])
-  } else {
-    @line.remove(ticket, operation)
-  }
+  if is_inside { @holders.remove(operation) } else { @line.remove(ticket, operation) }
 
   if could_block and not @line.is_empty() { @admit_group(operation, on_admit) }
 }
@@ -96,7 +94,7 @@ fn Scheduler.admit_group(edit self, departed: Operation, on_admit: fn(Ticket)) {
 
 // Returns the earliest waiter of each kind that conflicts with `operation`.
 fn Scheduler.first_rivals(self, operation: Operation) -> List<Candidate> {
-  masks = @conflicts[operation.kind]
+  masks = @masks.conflicts[operation.kind]
   var rivals = List<Candidate>()
   @line.each_waiting_kind(masks.on_any_key, kind => {
     ticket = @line.next_front(kind) else panic("a waiting kind has a front")
@@ -115,19 +113,19 @@ fn is_earlier(a: Candidate, b: Candidate) -> Bool { a.ticket < b.ticket }
 
 // Applies the rule, and makes the operation a holder if it may enter.
 inline fn Scheduler.try_to_admit(edit self, ticket: Ticket, operation: Operation) -> Verdict {
-  masks = @conflicts[operation.kind]
-  if @holders.block_kind(masks) { return :blocked_by_kind }
+  masks = @masks.conflicts[operation.kind]
+  if @holders.block_kind(@masks, operation.kind) { return :blocked_by_kind }
 
   // Usually nobody is waiting, and then the holders alone decide.
   has_waiters = not @line.is_empty()
   if has_waiters and @line.blocks_kind(ticket, masks) { return :blocked_by_kind }
-  if @holders.block_key(operation.key, masks) { return :blocked_by_key }
+  if @holders.block_key(@masks, operation) { return :blocked_by_key }
   if has_waiters {
     if @line.blocks_key(ticket, operation.key, masks) { return :blocked_by_key }
     @line.record_overtakes(ticket, operation.key, masks)
   }
 
-  @holders.add(operation, masks)
+  @holders.add(operation)
   :admitted
 }
 
@@ -169,7 +167,7 @@ spec fn Scheduler.keeps_out(self, rival: Visitor, waiter: Visitor) -> Bool {
 }
 
 spec fn Scheduler.clash(self, a: Visitor, b: Visitor) -> Bool {
-  masks = @conflicts[a.operation.kind]
+  masks = @masks.conflicts[a.operation.kind]
   is_over_key = a.operation.key == b.operation.key and masks.on_same_key.has(b.operation.kind)
   a.ticket != b.ticket and (is_over_key or masks.on_any_key.has(b.operation.kind))
 }

@@ -1,6 +1,6 @@
 // Small generated tables, and what they mean in the spec's words.
 import ./conflicts { Compatible, Conflicts, Rule }
-import ./holders { Operation }
+import ./groups { Operation }
 
 // There are few kinds and keys, so that operations often meet.
 pub type KindPick = a | b | c | d

@@ -1,0 +1,90 @@
+// Folds a compiled table into masks of one word each, so that one AND usually decides.
+//
+// Kind k has bit k % 64. With more than 64 kinds some share a bit, so a clear bit means no, and a
+// set one is checked against the table.
+import ./conflicts { Conflicts }
+
+internal type Mask = u64
+
+internal fn bit_of(kind: Int) -> Mask { u64(1) << (kind & 63) }
+
+// Both lists are indexed by kind.
+internal type Masks { internal readonly conflicts: List<Conflicts>, on_any_key: List<Mask> }
+
+internal fn Masks.new(take conflicts: List<Conflicts>) -> Masks {
+  on_any_key = conflicts.map(row => {
+    var mask: Mask = 0
+    for kind in row.on_any_key.iter() { mask |= bit_of(kind) }
+    mask
+  })
+
+  Masks { conflicts, on_any_key }
+}
+
+internal fn Masks.kind_count(self) -> Size { @conflicts.size }
+
+// A kind's *rivals* are those that it conflicts with whatever their keys are.
+internal fn Masks.rivals(self, kind: Int) -> Mask { @on_any_key[kind] }
+
+internal fn Masks.are_rivals(self, kind: Int, other: Int) -> Bool {
+  @conflicts[kind].on_any_key.has(other)
+}
+
+// Whether two kinds conflict just when their keys are equal.
+internal fn Masks.compare_keys(self, kind: Int, other: Int) -> Bool {
+  @conflicts[kind].on_same_key.has(other)
+}
+
+// Loops over every kind that has one of these bits.
+internal fn Masks.kinds_in(self, mask: Mask) -> Kinds {
+  Kinds { mask, kind_count: @kind_count(), left: mask }
+}
+
+// `left` has the bits that are still to come, of the 64 kinds from `base` on.
+internal type Kinds { mask: Mask, kind_count: Size, left: Mask, base: Int = 0 }
+
+pub Kinds is Iterator {
+  fn next(edit self) -> Int? {
+    if @left == 0 {
+      if @mask == 0 or @base + 64 >= @kind_count { return none }
+      (@left, @base) = (@mask, @base + 64)
+    }
+
+    kind = @base + @left.trailing_zeros()
+    @left &= @left - 1
+    if kind < @kind_count { kind } else { none }
+  }
+}
+
+// A count for each kind. `mask` has the bits of those whose count isn't 0.
+internal type KindCounts { internal readonly mask: Mask = 0, counts: List<u32> }
+
+internal fn KindCounts.new(kind_count: Size) -> KindCounts {
+  KindCounts { counts: List.filled(kind_count, 0) }
+}
+
+internal fn KindCounts.count(self, kind: Int) -> Int { @counts[kind] }
+
+internal fn KindCounts.add(edit self, kind: Int) {
+  @counts[kind] += 1
+  @mask |= bit_of(kind)
+}
+
+internal fn KindCounts.remove(edit self, kind: Int) {
+  @counts[kind] -= 1
+  var sharing_bit = @counts[kind]
+  if @counts.size > 64 {
+    for other in kind % 64..@counts.size by 64 { sharing_bit |= @counts[other] }
+  }
+
+  // A branch on this would often be mispredicted.
+  @mask &= ~(u64(Int(sharing_bit == 0)) << (kind & 63))
+}
+
+internal inline fn KindCounts.has_rival(self, masks: Masks, kind: Int) -> Bool {
+  for other in masks.kinds_in(masks.rivals(kind) & @mask) {
+    if @counts[other] > 0 and masks.are_rivals(kind, other) { return true }
+  }
+
+  false
+}
