@@ -11,9 +11,10 @@ pub module
 part stripes
 
 import tasks
-import ./conflicts { Conflicts }
+import ./conflicts
 import ./groups { Operation }
 import ./line { Ticket }
+import ./masks { Masks }
 import ./scheduler { Scheduler }
 
 // A kind of operation, which is usually a case of your own variant.
@@ -32,7 +33,7 @@ pub type Compatible = conflicts.Compatible
 pub type Contradiction<K> = conflicts.Contradiction<K>
 
 // Rules that have been checked, and compiled into bit masks. Any number of gates can use one table.
-pub type Table<K: Kind> { kinds: List<K>, conflicts: List<Conflicts> }
+pub type Table<K: Kind> { kinds: List<K>, masks: Frozen<Masks> }
 
 // Compiles a table. `kinds` lists every kind, in the order of their indexes. A rule holds for its
 // two kinds in either order. A pair that no rule names is never compatible, and that includes a
@@ -46,14 +47,14 @@ pub fn compile<K: Kind>(kinds: [K], rules: [(K, K, Compatible)]) -> Table<K>
     conflicts.Rule { first: first.index(), second: second.index(), compatible }
   })
 
-  masks = conflicts.compile(kinds.map(kind => kind.has_key()), numbered) catch contradiction {
+  rows = conflicts.compile(kinds.map(kind => kind.has_key()), numbered) catch contradiction {
     match contradiction {
       :two_answers(first, second) => fail :two_answers(kinds[first], kinds[second])
       :no_key(kind) => fail :no_key(kinds[kind])
     }
   }
 
-  Table { kinds: copy kinds, conflicts: masks }
+  Table { kinds: copy kinds, masks: Frozen.of(Masks.new(rows)) }
 }
 
 fn is_listed<K: Kind>(kind: K, kinds: [K]) -> Bool { kinds.get(kind.index()) == kind }
@@ -76,7 +77,7 @@ unique type Place { address: Address, id: GateId, ticket: Ticket }
 // 0, operations that conflict enter in the order that they arrived. More makes larger groups.
 pub fn Gate.new(rules: Table<K>, max_overtakes: Size) -> Gate<K> uses Gates, tasks {
   gate = Gate { address: Gates.take_address(0), id: GateId.new(), kinds: rules.kinds }
-  Gates.open(gate.address, gate.id, Scheduler.new(rules.conflicts, max_overtakes))
+  Gates.open(gate.address, gate.id, Scheduler.new(rules.masks, max_overtakes))
   gate
 }
 

@@ -6,8 +6,18 @@ import hint
 // What a caller wants to do. If its kind has no key, `key` is 0.
 internal data Operation { kind: Size, key: Int = 0 }
 
+// Where a caller's record is. Each caller is a task, so memory would run out long before these.
+internal type Slot = u32
+
+internal const nobody: Slot = 0
+
+// The ends of a list of waiters.
+internal data Queue { first: Slot = nobody, last: Slot = nobody }
+
 // The callers of one operation.
-internal data Group { key: Int = 0, kind: u32 = vacant, holders: u32 = 0 }
+internal data Group { key: Int = 0, kind: u32 = vacant, holders: u32 = 0, queue: Queue = Queue {} }
+
+internal fn Group.is_empty(self) -> Bool { @holders == 0 and @queue.first == nobody }
 
 const vacant = u32.max_value()
 
@@ -39,6 +49,13 @@ internal inline fn Groups.any_with_key(self, key: Int, test: fn(Group) -> Bool) 
   }
 
   false
+}
+
+internal inline fn Groups.each_with_key(self, key: Int, visit: fn(Group)) {
+  _ = @any_with_key(key, group => {
+    visit(group)
+    false
+  })
 }
 
 // Returns the position of an operation's group, or else of the vacant cell where it would go.

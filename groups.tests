@@ -15,9 +15,8 @@ test "it holds what a Map does, as it grows and empties" (seed: u32) {
 
     var found = Map<Operation, u32>()
     key = rng.below(24) * stride
-    _ = groups.any_with_key(key, group => {
+    groups.each_with_key(key, group => {
       expect found.put(Operation { kind: group.kind, key }, group.holders) is none
-      false
     })
 
     expect found == model.filter((other, _) => other.key == key) and groups.used == model.size

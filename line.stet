@@ -1,160 +1,253 @@
-// Tracks who is waiting at a gate, and how often each has been overtaken.
+// Tracks who is at a gate, the order of those who wait, and how often each has been overtaken.
 //
-// Waiters for the same operation form a queue. Whatever blocks the queue's *front* blocks the rest,
-// and whatever overtakes one of the rest overtakes the front. So only fronts are ever searched,
-// however long the queues are.
-import bitset { BitSet }
-import sorted { SortedSet }
-import ./conflicts { Conflicts }
-import ./groups { Operation }
+// A waiter is in two lists, both in order of arrival: its kind's *lane*, and the *queue* for its
+// kind and key. Whatever blocks a queue's front blocks the rest of it.
+//
+// A waiter that's found to be blocked over its key is *parked*, and searches skip it until
+// something with that key leaves. So no search is slowed by a long queue.
+import hint
+import ./groups { Operation, Queue, Slot, nobody }
+import ./masks { KindCounts, Mask, Masks }
 
-// Identifies one arrival. Numbers rise, so an earlier arrival has a smaller ticket. A slot is a
-// small index that's used again once its owner has left.
-internal data Ticket { number: Int, slot: Size }
+// Identifies one arrival. Numbers rise, so an earlier arrival has a smaller one. A slot is a small
+// index that's used again once its owner has left.
+internal data Ticket { number: Int, slot: Slot }
 
-Ticket is Ordered
+// A waiter is `unseen` until a search reaches it, and `unparked` once it's worth another look.
+internal type State = gone | inside | unseen | parked | unparked
 
-// A method that takes `conflicts` wants those of its operation's kind.
+// The lists are linked both ways, since a waiter can give up from the middle.
+internal data Visitor {
+  number: Int = 0,
+  key: Int = 0,
+  overtakes_left: Size = 0,
+  kind: u32 = 0,
+  state: State = :gone,
+  in_lane: Links = Links {},  // Once it has gone, `next` is the next free slot.
+  in_queue: Links = Links {},
+}
+
+internal data Links { previous: Slot = nobody, next: Slot = nobody }
+
+internal fn Visitor.operation(self) -> Operation { Operation { kind: @kind, key: @key } }
+
+internal fn Visitor.is_waiting(self) -> Bool { @state is :unseen | :parked | :unparked }
+
+internal fn Visitor.is_protected(self) -> Bool { @is_waiting() and @overtakes_left == 0 }
+
+// The heaps may have tickets that aren't waiting any more, but not at the top of `protected`.
+type Lane {
+  first: Slot = nobody,
+  last: Slot = nobody,
+  first_unseen: Slot = nobody,  // Everyone after it is unseen too.
+  unparked: Heap<Ticket> = Heap(),
+  protected: Heap<Ticket> = Heap(),
+}
+
+fn is_earlier(a: Ticket, b: Ticket) -> Bool { a.number < b.number }
+
 internal type Line {
+  free_slot: Slot = nobody,
+  internal readonly visitors: List<Visitor>,  // Indexed by slot. The first stands for nobody.
+  internal readonly waiting: KindCounts,
+  protected: KindCounts,
+  lanes: List<Lane>,  // Indexed by kind.
+}
+
+internal fn Line.new(kind_count: Size) -> Line {
+  Line {
+    visitors: [Visitor {}],
+    waiting: KindCounts.new(kind_count),
+    protected: KindCounts.new(kind_count),
+    lanes: List.filled_by(kind_count, _ => Lane {}),
+  }
+}
+
+// Whether a ticket hasn't left. Someone else may have its slot by now.
+internal fn Line.has(self, ticket: Ticket) -> Bool {
+  @visitors[ticket.slot].number == ticket.number and @visitors[ticket.slot].state is not :gone
+}
+
+fn is_waiting(visitors: [Visitor], ticket: Ticket) -> Bool {
+  visitors[ticket.slot].number == ticket.number and visitors[ticket.slot].is_waiting()
+}
+
+// Adds a visitor who is inside, unless `start_waiting` is called next.
+internal inline fn Line.add(edit self, number: Int, operation: Operation) -> Slot {
+  if @free_slot == nobody { @add_slot() }
+  slot = @free_slot
+  edit visitor = @visitors[slot]
+  @free_slot = visitor.in_lane.next
+  (visitor.number, visitor.key, visitor.kind) = (number, operation.key, u32(operation.kind))
+  visitor.state = :inside
+  slot
+}
+
+fn Line.add_slot(edit self) {
+  hint.no_inline()
+  @free_slot = u32(@visitors.size)
+  @visitors.push(Visitor {})
+}
+
+// Removes a visitor who isn't waiting.
+internal fn Line.remove(edit self, slot: Slot) {
+  @visitors[slot].state = :gone
+  @visitors[slot].in_lane.next = @free_slot
+  @free_slot = slot
+}
+
+// Puts the latest visitor at the end of its lane and its queue.
+internal fn Line.start_waiting(
+  edit self,
+  slot: Slot,
+  edit queue: Queue,
   max_overtakes: Size,
-  waiters: List<Waiter> = [],             // Indexed by slot. An item that's in no queue is stale.
-  queues: Map<Operation, Queue> = Map(),  // No queue is empty.
-  fronts: Roster,
-  protected: Roster,  // The waiters who have been overtaken `max_overtakes` times.
-}
-
-// A queue is linked both ways by slot, since a waiter can give up from the middle of it.
-type Queue { first: Size, last: Size }
-type Waiter { ticket: Ticket, overtakes_left: Size, previous: Size? = none, next: Size? = none }
-
-fn Waiter.is_protected(self) -> Bool { @overtakes_left == 0 }
-
-internal fn Line.new(kind_count: Size, max_overtakes: Size) -> Line {
-  Line { max_overtakes, fronts: Roster.new(kind_count), protected: Roster.new(kind_count) }
-}
-
-internal fn Line.is_empty(self) -> Bool { @queues.is_empty() }
-
-internal fn Line.is_protected(self, waiter: Ticket) -> Bool { @waiters[waiter.slot].is_protected() }
-
-// Adds a waiter, whose ticket has to be the latest.
-internal fn Line.add(edit self, ticket: Ticket, operation: Operation) {
-  var waiter = Waiter { ticket, overtakes_left: @max_overtakes }
-  if edit @queues.get(operation) is some(queue) {
-    waiter.previous = queue.last
-    @waiters[queue.last].next = ticket.slot
-    queue.last = ticket.slot
-  } else {
-    @queues[operation] = Queue { first: ticket.slot, last: ticket.slot }
-    @fronts.add(operation.kind, ticket)
-  }
-
-  if waiter.is_protected() { @protected.add(operation.kind, ticket) }
-  @waiters.grow_to(ticket.slot + 1, waiter)
-  @waiters[ticket.slot] = waiter
-}
-
-// Removes a waiter, who has to be in line.
-internal fn Line.remove(edit self, ticket: Ticket, operation: Operation) {
-  waiter = @waiters[ticket.slot]
-  if waiter.is_protected() { @protected.remove(operation.kind, ticket) }
-  if waiter.previous is some(previous) { @waiters[previous].next = waiter.next }
-  if waiter.next is some(next) { @waiters[next].previous = waiter.previous }
-
-  match (waiter.previous, waiter.next) {
-    (none, none) => @queues.swap_remove(operation)
-    (none, some(next)) => {
-      @queues[operation].first = next
-      @fronts.add(operation.kind, @waiters[next].ticket)
-    }
-    (some(previous), none) => @queues[operation].last = previous
-    (some(_), some(_)) => {}
-  }
-
-  if waiter.previous is none { @fronts.remove(operation.kind, ticket) }
-}
-
-// Calls `visit` with each of `kinds` that has a waiter.
-internal inline fn Line.each_waiting_kind(self, kinds: BitSet, visit: fn(Size)) {
-  for kind in @fronts.kinds.iter() {
-    if kinds.has(kind) { visit(kind) }
-  }
-}
-
-// Returns the earliest waiter for `operation`.
-internal fn Line.front_for(self, operation: Operation) -> Ticket? {
-  @waiters[(try @queues.get(operation)).first].ticket
-}
-
-// Returns the earliest front of a kind, or the earliest that arrived after `after`.
-internal fn Line.next_front(self, kind: Size, after: Ticket? = none) -> Ticket? {
-  fronts = @fronts.by_kind[kind]
-  if after is some(ticket) { fronts.iter().greater_than(ticket).first() } else { fronts.first() }
-}
-
-// Whether a protected waiter arrived before `ticket`, and conflicts with it whatever its key is.
-internal fn Line.blocks_kind(self, ticket: Ticket, conflicts: Conflicts) -> Bool {
-  @protected.kinds.iter().any(kind => {
-    conflicts.on_any_key.has(kind)
-      and @protected.by_kind[kind].first() is some(earliest)
-      and earliest < ticket
-  })
-}
-
-// Whether a protected waiter arrived before `ticket`, and conflicts with it over its key.
-internal fn Line.blocks_key(self, ticket: Ticket, key: Int, conflicts: Conflicts) -> Bool {
-  @protected.kinds.iter().any(kind => {
-    conflicts.on_same_key.has(kind)
-      and @front_for(Operation { kind, key }) is some(front)
-      and front < ticket
-      and @waiters[front.slot].is_protected()
-  })
-}
-
-// Counts an overtake for each earlier waiter that `ticket` conflicts with. None of them may be
-// protected.
-internal fn Line.record_overtakes(edit self, ticket: Ticket, key: Int, conflicts: Conflicts) {
-  for kind in @fronts.kinds.iter() {
-    if conflicts.on_any_key.has(kind) {
-      for front in @fronts.by_kind[kind].iter().less_than(ticket) {
-        overtake_queue(edit @waiters, edit @protected, kind, front, ticket)
-      }
-    } else if conflicts.on_same_key.has(kind)
-        and @front_for(Operation { kind, key }) is some(front) {
-      overtake_queue(edit @waiters, edit @protected, kind, front, ticket)
-    }
-  }
-}
-
-fn overtake_queue(
-  edit waiters: [Waiter],
-  edit protected: Roster,
-  kind: Size,
-  front: Ticket,
-  overtaker: Ticket,
+  is_blocked_by_key: Bool,
 ) {
-  var at: Size? = front.slot
-  while at is some(slot) and waiters[slot].ticket < overtaker {
-    edit waiter = waiters[slot]
-    waiter.overtakes_left -= 1
-    if waiter.is_protected() { protected.add(kind, waiter.ticket) }
-    at = waiter.next
+  kind = @visitors[slot].kind
+  edit lane = @lanes[kind]
+  edit waiter = @visitors[slot]
+  waiter.overtakes_left = max_overtakes
+  (waiter.in_lane, waiter.in_queue) =
+    (Links { previous: lane.last }, Links { previous: queue.last })
+  waiter.state = if is_blocked_by_key and lane.first_unseen == nobody { :parked } else { :unseen }
+  if waiter.state is :unseen and lane.first_unseen == nobody { lane.first_unseen = slot }
+
+  if lane.last == nobody { lane.first = slot } else { @visitors[lane.last].in_lane.next = slot }
+  if queue.last == nobody { queue.first = slot } else { @visitors[queue.last].in_queue.next = slot }
+  (lane.last, queue.last) = (slot, slot)
+  @waiting.add(kind)
+  if max_overtakes == 0 { @protect(slot) }
+}
+
+// Takes a waiter out of both lists. It counts as inside, unless `remove` is called next.
+internal fn Line.stop_waiting(edit self, slot: Slot, edit queue: Queue) {
+  Visitor { kind, state, overtakes_left, in_lane, in_queue, .. } = @visitors[slot]
+  @visitors[slot].state = :inside
+  @waiting.remove(kind)
+
+  edit lane = @lanes[kind]
+  if lane.first_unseen == slot { lane.first_unseen = in_lane.next }
+  if in_lane.previous == nobody {
+    lane.first = in_lane.next
+  } else {
+    @visitors[in_lane.previous].in_lane.next = in_lane.next
+  }
+
+  if in_lane.next == nobody {
+    lane.last = in_lane.previous
+  } else {
+    @visitors[in_lane.next].in_lane.previous = in_lane.previous
+  }
+
+  if in_queue.next == nobody {
+    queue.last = in_queue.previous
+  } else {
+    @visitors[in_queue.next].in_queue.previous = in_queue.previous
+  }
+
+  if in_queue.previous == nobody {
+    queue.first = in_queue.next
+  } else {
+    @visitors[in_queue.previous].in_queue.next = in_queue.next
+  }
+
+  // Only a front is unparked. The look that it was due passes to the next in its queue.
+  if state is :unparked { @unpark(in_queue.next) }
+  if overtakes_left == 0 { @forget_protected(kind) }
+}
+
+// Returns the earliest waiter of a kind that isn't parked.
+internal fn Line.first_unparked(edit self, kind: Int) -> Slot {
+  edit lane = @lanes[kind]
+  while lane.unparked.peek() is some(ticket) {
+    if is_waiting(@visitors, ticket) { return ticket.slot }
+    lane.unparked.pop(is_earlier)
+  }
+
+  lane.first_unseen
+}
+
+// Parks the waiter that `first_unparked` has just returned.
+internal fn Line.park(edit self, slot: Slot) {
+  edit waiter = @visitors[slot]
+  edit lane = @lanes[waiter.kind]
+  if waiter.state is :unseen {
+    lane.first_unseen = waiter.in_lane.next
+  } else {
+    lane.unparked.pop(is_earlier)
+  }
+
+  waiter.state = :parked
+}
+
+internal fn Line.unpark(edit self, slot: Slot) {
+  edit waiter = @visitors[slot]
+  if waiter.state is not :parked { return }
+  waiter.state = :unparked
+  @lanes[waiter.kind].unparked.push(Ticket { number: waiter.number, slot }, is_earlier)
+}
+
+// Whether a protected waiter of a rival kind arrived before `number`.
+internal inline fn Line.has_protected_rival(self, masks: Masks, kind: Int, number: Int) -> Bool {
+  for rival in masks.kinds_in(masks.rivals(kind) & @protected.mask) {
+    if masks.are_rivals(kind, rival)
+        and @lanes[rival].protected.peek() is some(earliest)
+        and earliest.number < number {
+      return true
+    }
+  }
+
+  false
+}
+
+internal fn Line.has_protected_front(self, queue: Queue, number: Int) -> Bool {
+  queue.first != nobody
+    and @visitors[queue.first].overtakes_left == 0
+    and @visitors[queue.first].number < number
+}
+
+// Counts an overtake for each waiter of a rival kind that arrived before `number`. None of them may
+// be protected, so a waiter is visited at most `max_overtakes` times.
+internal inline fn Line.overtake_rivals(edit self, masks: Masks, kind: Int, number: Int) {
+  for rival in masks.kinds_in(masks.rivals(kind) & @waiting.mask) {
+    if not masks.are_rivals(kind, rival) { continue }
+    var at = @lanes[rival].first
+    while at != nobody and @visitors[at].number < number {
+      @overtake(at)
+      at = @visitors[at].in_lane.next
+    }
   }
 }
 
-// Some of the waiters, by kind and in order of arrival. `kinds` has each kind that has any.
-type Roster { kinds: BitSet, by_kind: List<SortedSet<Ticket>> }
-
-fn Roster.new(kind_count: Size) -> Roster {
-  Roster { kinds: BitSet.new(), by_kind: List.filled_by(kind_count, _ => SortedSet<Ticket>.new()) }
+// The same, for a queue.
+internal inline fn Line.overtake_queue(edit self, queue: Queue, number: Int) {
+  var at = queue.first
+  while at != nobody and @visitors[at].number < number {
+    @overtake(at)
+    at = @visitors[at].in_queue.next
+  }
 }
 
-fn Roster.add(edit self, kind: Size, ticket: Ticket) {
-  @kinds.add(kind)
-  _ = @by_kind[kind].add(ticket)
+inline fn Line.overtake(edit self, slot: Slot) {
+  @visitors[slot].overtakes_left -= 1
+  if @visitors[slot].overtakes_left == 0 { @protect(slot) }
 }
 
-fn Roster.remove(edit self, kind: Size, ticket: Ticket) {
-  _ = @by_kind[kind].remove(ticket)
-  if @by_kind[kind].is_empty() { @kinds.remove(kind) }
+fn Line.protect(edit self, slot: Slot) {
+  Visitor { number, kind, .. } = @visitors[slot]
+  @protected.add(kind)
+  @lanes[kind].protected.push(Ticket { number, slot }, is_earlier)
+}
+
+// Call it when a protected waiter has stopped waiting. Old tickets are swept out once they're the
+// majority, so a long wait at the top can't make the heap grow without end.
+fn Line.forget_protected(edit self, kind: Int) {
+  @protected.remove(kind)
+  edit heap = @lanes[kind].protected
+  if heap.size > 2 * @protected.count(kind) {
+    heap.retain(ticket => is_waiting(@visitors, ticket), is_earlier)
+  }
+
+  while heap.peek() is some(top) and not is_waiting(@visitors, top) { heap.pop(is_earlier) }
 }

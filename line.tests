@@ -1,48 +1,72 @@
-// Everyone who waits in these tests is of kind 0. These are the masks of two other kinds.
-fn rival_on_any_key() -> Conflicts {
-  Conflicts { on_any_key: BitSet.of([0]), on_same_key: BitSet.new() }
+import ./conflicts { Rule }
+
+// Everyone who waits in these tests is of kind 0, and has one key. Kind 1 is its rival, and kind 2
+// isn't.
+fn three_kinds() -> Masks {
+  Masks.new(conflicts.compile([true; 3], [Rule { first: 0, second: 2, compatible: :always }]))
 }
 
-fn rival_on_same_key() -> Conflicts {
-  Conflicts { on_any_key: BitSet.new(), on_same_key: BitSet.of([0]) }
+fn Line.wait(edit self, edit queue: Queue, number: Int, max_overtakes: Size = 0) -> Slot {
+  slot = @add(number, Operation { kind: 0, key: 7 })
+  @start_waiting(slot, edit queue, max_overtakes, is_blocked_by_key: false)
+  slot
 }
 
-// The slots run backward, to show that only the numbers set the order.
-fn ticket(number: Int) -> Ticket { Ticket { number, slot: 9 - number } }
-
-fn on_key(key: Int) -> Operation { Operation { kind: 0, key } }
+fn Line.give_up(edit self, edit queue: Queue, slot: Slot) {
+  @stop_waiting(slot, edit queue)
+  @remove(slot)
+}
 
 test "a queue keeps its order, whoever gives up" {
-  var line = Line.new(1, 0), expected: List<Int> = [0, 1, 2, 3]
-  for number in 0..3 { line.add(ticket(number), on_key(7)) }
-  line.remove(ticket(expected.remove(each(0..3))), on_key(7))
-  line.add(ticket(3), on_key(7))
+  var line = Line.new(3), queue = Queue {}, expected = List<Slot>()
+  for number in 0..3 { expected.push(line.wait(edit queue, number)) }
+  line.give_up(edit queue, expected.remove(each(0..3)))
+  expected.push(line.wait(edit queue, 3))
 
-  for number in expected {
-    expect line.front_for(on_key(7)) == ticket(number) and line.next_front(0) == ticket(number)
-    line.remove(ticket(number), on_key(7))
+  for slot in expected {
+    expect queue.first == slot and line.first_unparked(0) == slot
+    line.give_up(edit queue, slot)
   }
 
-  expect line.is_empty() and line.fronts.kinds.is_empty() and line.protected.kinds.is_empty()
+  expect queue == Queue {} and line.waiting.mask == 0 and line.protected.mask == 0
 }
 
-test "a search of a kind skips the waiters behind each front" {
-  var line = Line.new(1, 0)
-  for number, key in [7, 7, 8, 8] { line.add(ticket(number), on_key(key)) }
-  expect line.next_front(0, after: ticket(0)) == ticket(2)
-  expect line.next_front(0, after: ticket(2)) is none
+test "a search of a kind skips parked waiters, until they're unparked" {
+  var line = Line.new(3), queue = Queue {}, slots = List<Slot>()
+  for number in 0..3 { slots.push(line.wait(edit queue, number)) }
+  for slot in slots {
+    expect line.first_unparked(0) == slot
+    line.park(slot)
+  }
+
+  expect line.first_unparked(0) == nobody
+  for slot in reverse slots {
+    line.unpark(slot)
+    expect line.first_unparked(0) == slot
+  }
 }
 
 test "a waiter is protected once it has been overtaken as often as it may be" {
-  var line = Line.new(1, 2)
-  line.add(ticket(1), on_key(7))
-  line.record_overtakes(ticket(0), 7, rival_on_same_key())  // This one came earlier,
-  line.record_overtakes(ticket(2), 8, rival_on_same_key())  // and this one doesn't conflict.
-  line.record_overtakes(ticket(3), 7, rival_on_same_key())
-  expect not line.blocks_kind(ticket(4), rival_on_any_key())
+  var line = Line.new(3), queue = Queue {}
+  masks = three_kinds()
+  _ = line.wait(edit queue, 1, max_overtakes: 2)
+  line.overtake_queue(queue, 0)      // This one came earlier,
+  line.overtake_rivals(masks, 2, 2)  // and this one doesn't conflict.
+  line.overtake_queue(queue, 3)
+  expect not line.has_protected_rival(masks, 1, 4)
 
-  line.record_overtakes(ticket(4), 0, rival_on_any_key())
-  (number, key) = (each(0, 5), each(7, 8))
-  expect line.blocks_kind(ticket(number), rival_on_any_key()) == (number == 5)
-  expect line.blocks_key(ticket(number), key, rival_on_same_key()) == (number == 5 and key == 7)
+  line.overtake_rivals(masks, 1, 4)
+  (number, kind) = (each(0, 5), each(1, 2))
+  expect line.has_protected_rival(masks, kind, number) == (number == 5 and kind == 1)
+  expect line.has_protected_front(queue, number) == (number == 5)
+}
+
+test "those who come and go behind a long wait leave nothing behind" {
+  var line = Line.new(3), queue = Queue {}
+  for number in 0..100 {
+    slot = line.wait(edit queue, number)
+    if number > 0 { line.give_up(edit queue, slot) }
+  }
+
+  expect line.lanes[0].protected.size <= 2 and line.visitors.size == 3
 }

@@ -2,172 +2,187 @@
 //
 // There's one rule. An operation enters as soon as it conflicts with no holder, and with no
 // protected waiter that arrived before it.
-import ./conflicts { Conflicts }
-import ./groups { Operation }
-import ./holders { Holders }
-import ./masks { Masks }
-import ./line { Line, Ticket }
+import ./groups { Groups, Operation, Slot, nobody }
+import ./line { Line, Ticket, Visitor }
+import ./masks { KindCounts, Mask, Masks, bit_of }
 
 internal type Scheduler {
-  masks: Masks,
-  holders: Holders,
-  line: Line,
-  visitors: List<Visitor?> = [],  // Indexed by slot.
-  free_slots: List<Size> = [],
   arrivals: Int = 0,
+  holders: KindCounts,
+  groups: Groups,
+  line: Line,
+  masks: Frozen<Masks>,
+  max_overtakes: Size,
 }
 
-// Someone who has arrived and hasn't left.
-type Visitor { ticket: Ticket, operation: Operation, is_inside: Bool }
+// The earliest waiter that may enter. No kind outside `kinds` has one that may.
+data Candidate { ticket: Ticket, kinds: Mask }
 
-// If an operation is `blocked_by_kind`, then so is every later one of that kind.
-type Verdict = admitted | blocked_by_kind | blocked_by_key
-
-// A waiter who might enter now that another operation has left. `scope` says who else might: the
-// rest of its kind, or only the rest of its queue.
-type Candidate { ticket: Ticket, scope: Scope }
-type Scope = kind | queue
-
-internal fn Scheduler.new(take conflicts: List<Conflicts>, max_overtakes: Size) -> Scheduler {
-  kind_count = conflicts.size
+internal fn Scheduler.new(take masks: Frozen<Masks>, max_overtakes: Size) -> Scheduler {
+  kind_count = masks.kind_count()
   Scheduler {
-    masks: Masks.new(conflicts),
-    holders: Holders.new(kind_count),
-    line: Line.new(kind_count, max_overtakes),
+    holders: KindCounts.new(kind_count),
+    groups: Groups.new(),
+    line: Line.new(kind_count),
+    masks,
+    max_overtakes,
   }
 }
 
 internal fn Scheduler.is_inside(self, ticket: Ticket) -> Bool {
-  @visitor(ticket) is some(visitor) and visitor.is_inside
+  @line.has(ticket) and @line.visitors[ticket.slot].state is :inside
 }
 
 // Admits an operation if it may enter, and otherwise puts it in line.
 internal fn Scheduler.arrive(edit self, operation: Operation) -> Ticket {
   tested claim @has_no_clash() and @has_no_needless_wait()
 
-  ticket = Ticket { number: @arrivals, slot: @take_slot() }
+  number = @arrivals
   @arrivals += 1
-  is_inside = @try_to_admit(ticket, operation) is :admitted
-  @visitors[ticket.slot] = Visitor { ticket, operation, is_inside }
-  if not is_inside { @line.add(ticket, operation) }
-  ticket
+  slot = @line.add(number, operation)
+  by_kind = @blocks_kind(operation.kind, number)
+  if by_kind or @blocks_key(operation, number) {
+    at = @groups.find_or_add(operation)
+    @line.start_waiting(slot, edit @groups.at(at).queue, @max_overtakes, not by_kind)
+  } else {
+    _ = @add_holder(operation, number)
+  }
+
+  Ticket { number, slot }
 }
 
-// Removes a holder or a waiter, and calls `on_admit` for each waiter who enters as a result. It
-// does nothing if the ticket has left already.
+// Removes a holder or a waiter, and calls `on_admit` for each waiter who enters as a result, oldest
+// first. It does nothing if the ticket has left already.
 internal fn Scheduler.leave(edit self, ticket: Ticket, on_admit: fn(Ticket)) {
   tested claim @has_no_clash() and @has_no_needless_wait()
 
-  Visitor { operation, is_inside, .. } = @visitor(ticket) else return
-  @visitors[ticket.slot] = none
-  @free_slots.push(ticket.slot)
-  could_block = is_inside or @line.is_protected(ticket)
-  if is_inside { @holders.remove(operation) } else { @line.remove(ticket, operation) }
-
-  if could_block and not @line.is_empty() { @admit_group(operation, on_admit) }
-}
-
-// Admits every waiter that only `departed` was keeping out, oldest first. One pass is enough,
-// because a waiter who enters still keeps out all that it kept out before.
-fn Scheduler.admit_group(edit self, departed: Operation, on_admit: fn(Ticket)) {
-  var candidates = Heap.of(@first_rivals(departed), is_earlier)
-  while candidates.pop(is_earlier) is some(Candidate { ticket, scope }) {
-    operation = @visitor(ticket)?.operation else panic("a waiter hasn't left")
-    verdict = @try_to_admit(ticket, operation)
-    if verdict is :admitted {
-      @line.remove(ticket, operation)
-      @visitors[ticket.slot] = Visitor { ticket, operation, is_inside: true }
-      on_admit(ticket)
-    }
-
-    next = match (scope, verdict) {
-      (:kind, :admitted | :blocked_by_key) => @line.next_front(operation.kind, after: ticket)
-      (:queue, :admitted) => @line.front_for(operation)
-      (_, :blocked_by_kind) | (:queue, :blocked_by_key) => none
-    }
-
-    if next is some(front) {
-      candidates.push(Candidate { ticket: front, scope }, is_earlier)
-    }
+  // A waiter who enters still keeps out all that it kept out before, so `kinds` only shrinks.
+  var kinds = @remove(ticket)
+  while kinds != 0 and @find_candidate(kinds) is some(candidate) {
+    @admit(candidate.ticket.slot)
+    on_admit(candidate.ticket)
+    kinds = candidate.kinds
   }
 }
 
-// Returns the earliest waiter of each kind that conflicts with `operation`.
-fn Scheduler.first_rivals(self, operation: Operation) -> List<Candidate> {
-  masks = @masks.conflicts[operation.kind]
-  var rivals = List<Candidate>()
-  @line.each_waiting_kind(masks.on_any_key, kind => {
-    ticket = @line.next_front(kind) else panic("a waiting kind has a front")
-    rivals.push(Candidate { ticket, scope: :kind })
-  })
-
-  @line.each_waiting_kind(masks.on_same_key, kind => {
-    ticket = @line.front_for(Operation { kind, key: operation.key }) else return
-    rivals.push(Candidate { ticket, scope: :queue })
-  })
-
-  rivals
-}
-
-fn is_earlier(a: Candidate, b: Candidate) -> Bool { a.ticket < b.ticket }
-
-// Applies the rule, and makes the operation a holder if it may enter.
-inline fn Scheduler.try_to_admit(edit self, ticket: Ticket, operation: Operation) -> Verdict {
-  masks = @masks.conflicts[operation.kind]
-  if @holders.block_kind(@masks, operation.kind) { return :blocked_by_kind }
-
-  // Usually nobody is waiting, and then the holders alone decide.
-  has_waiters = not @line.is_empty()
-  if has_waiters and @line.blocks_kind(ticket, masks) { return :blocked_by_kind }
-  if @holders.block_key(@masks, operation) { return :blocked_by_key }
-  if has_waiters {
-    if @line.blocks_key(ticket, operation.key, masks) { return :blocked_by_key }
-    @line.record_overtakes(ticket, operation.key, masks)
+// Returns the kinds whose waiters the ticket might have been keeping out.
+inline fn Scheduler.remove(edit self, ticket: Ticket) -> Mask {
+  if not @line.has(ticket) { return 0 }
+  operation = @line.visitors[ticket.slot].operation()
+  at = @groups.find(operation)
+  edit group = @groups.at(at)
+  var frees_key = @line.visitors[ticket.slot].is_protected(), frees_rivals = frees_key
+  if @line.visitors[ticket.slot].state is :inside {
+    group.holders -= 1
+    @holders.remove(operation.kind)
+    (frees_key, frees_rivals) = (group.holders == 0, @holders.count(operation.kind) == 0)
+  } else {
+    @line.stop_waiting(ticket.slot, edit group.queue)
   }
 
-  @holders.add(operation)
-  :admitted
+  @line.remove(ticket.slot)
+  if group.is_empty() { @groups.remove(at) }
+  if @line.waiting.mask == 0 { return 0 }
+
+  var kinds = if frees_rivals { @masks.rivals(operation.kind) & @line.waiting.mask } else { 0 }
+  if frees_key {
+    @groups.each_with_key(operation.key, other => {
+      if other.queue.first != nobody and @masks.compare_keys(operation.kind, other.kind) {
+        @line.unpark(other.queue.first)
+        kinds |= bit_of(other.kind)
+      }
+    })
+  }
+
+  kinds
 }
 
-// Returns none if the ticket has left, even if someone else now has its slot.
-fn Scheduler.visitor(self, ticket: Ticket) -> Visitor? {
-  visitor = try @visitors[ticket.slot]
-  if visitor.ticket == ticket { visitor } else { none }
+fn Scheduler.find_candidate(edit self, kinds: Mask) -> Candidate? {
+  var earliest = Ticket { number: Int.max_value(), slot: nobody }, still_open: Mask = 0
+  for kind in @masks.kinds_in(kinds) {
+    slot = @first_to_enter(kind)
+    if slot == nobody { continue }
+    still_open |= bit_of(kind)
+    number = @line.visitors[slot].number
+    if number < earliest.number { earliest = Ticket { number, slot } }
+  }
+
+  if still_open == 0 { none } else { Candidate { ticket: earliest, kinds: still_open } }
 }
 
-fn Scheduler.take_slot(edit self) -> Size {
-  if @free_slots.pop() is some(slot) { return slot }
-  @visitors.push(none)
-  @visitors.size - 1
+// Returns the earliest waiter of a kind that may enter, and parks those before it.
+inline fn Scheduler.first_to_enter(edit self, kind: Int) -> Slot {
+  loop {
+    slot = @line.first_unparked(kind)
+    if slot == nobody { return nobody }
+    Visitor { number, key, .. } = @line.visitors[slot]
+
+    // Whatever blocks a waiter by its kind blocks every later one of that kind.
+    if @blocks_kind(kind, number) { return nobody }
+    if not @blocks_key(Operation { kind, key }, number) { return slot }
+    @line.park(slot)
+  }
+}
+
+fn Scheduler.admit(edit self, slot: Slot) {
+  at = @add_holder(@line.visitors[slot].operation(), @line.visitors[slot].number)
+  @line.stop_waiting(slot, edit @groups.at(at).queue)
+}
+
+// Whether arrival `number` is kept out whatever its key is.
+inline fn Scheduler.blocks_kind(self, kind: Int, number: Int) -> Bool {
+  @holders.has_rival(@masks, kind) or @line.has_protected_rival(@masks, kind, number)
+}
+
+inline fn Scheduler.blocks_key(self, operation: Operation, number: Int) -> Bool {
+  @groups.any_with_key(operation.key, other => {
+    @masks.compare_keys(operation.kind, other.kind)
+      and (other.holders > 0 or @line.has_protected_front(other.queue, number))
+  })
+}
+
+// Counts the overtakes too. Returns the position of the holder's group.
+inline fn Scheduler.add_holder(edit self, operation: Operation, number: Int) -> Int {
+  if @line.waiting.mask != 0 {
+    @line.overtake_rivals(@masks, operation.kind, number)
+    @groups.each_with_key(operation.key, other => {
+      if @masks.compare_keys(operation.kind, other.kind) {
+        @line.overtake_queue(other.queue, number)
+      }
+    })
+  }
+
+  @holders.add(operation.kind)
+  at = @groups.find_or_add(operation)
+  @groups.at(at).holders += 1
+  at
 }
 
 // The claims above are written in terms of these definitions.
 
 spec fn Scheduler.has_no_clash(self) -> Bool {
-  every entry in @visitors {
-    if entry is some(holder) and holder.is_inside {
-      not any other in @visitors {
-        other is some(rival) and rival.is_inside and @clash(holder, rival)
-      }
+  every holder in @line.visitors {
+    if holder.state is :inside {
+      not any rival in @line.visitors { rival.state is :inside and @clash(holder, rival) }
     }
   }
 }
 
 spec fn Scheduler.has_no_needless_wait(self) -> Bool {
-  every entry in @visitors {
-    if entry is some(waiter) and not waiter.is_inside {
-      any other in @visitors { other is some(rival) and @keeps_out(rival, waiter) }
+  every waiter in @line.visitors {
+    if waiter.is_waiting() {
+      any rival in @line.visitors { @keeps_out(rival, waiter) }
     }
   }
 }
 
 spec fn Scheduler.keeps_out(self, rival: Visitor, waiter: Visitor) -> Bool {
-  @clash(rival, waiter)
-    and (rival.is_inside or (rival.ticket < waiter.ticket and @line.is_protected(rival.ticket)))
+  (rival.state is :inside or (rival.number < waiter.number and rival.is_protected()))
+    and @clash(rival, waiter)
 }
 
 spec fn Scheduler.clash(self, a: Visitor, b: Visitor) -> Bool {
-  masks = @masks.conflicts[a.operation.kind]
-  is_over_key = a.operation.key == b.operation.key and masks.on_same_key.has(b.operation.kind)
-  a.ticket != b.ticket and (is_over_key or masks.on_any_key.has(b.operation.kind))
+  row = @masks.conflicts[a.kind]
+  a.number != b.number
+    and ((a.key == b.key and row.on_same_key.has(b.kind)) or row.on_any_key.has(b.kind))
 }

@@ -14,7 +14,7 @@ fn tally(max_overtakes: Size) -> Scheduler {
     Rule { first: 0, second: 1, compatible: :on_different_keys },
   ]
 
-  Scheduler.new(conflicts.compile([true, true, false], rules), max_overtakes)
+  Scheduler.new(Frozen.of(Masks.new(conflicts.compile([true, true, false], rules))), max_overtakes)
 }
 
 fn Scheduler.arrive_all(edit self, operations: [Operation]) -> List<Ticket> {
@@ -71,5 +71,5 @@ test "a steady turnover needs no more slots" {
     for ticket in gate.arrive_all([add(key), get(key)]) { _ = gate.admitted_after(ticket) }
   }
 
-  expect gate.visitors.size == 2
+  expect gate.line.visitors[1..].size == 2
 }

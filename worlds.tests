@@ -1,6 +1,7 @@
 // Small generated tables, and what they mean in the spec's words.
-import ./conflicts { Compatible, Conflicts, Rule }
+import ./conflicts { Compatible, Rule }
 import ./groups { Operation }
+import ./masks { Masks }
 
 // There are few kinds and keys, so that operations often meet.
 pub type KindPick = a | b | c | d
@@ -32,7 +33,7 @@ pub fn World.conflict(self, one: Pick, other: Pick) -> Bool {
   }
 }
 
-pub fn World.compile(self) -> List<Conflicts> {
+pub fn World.compile(self) -> Frozen<Masks> {
   rules = KindPick.all.flat_map(one => KindPick.all.map(other => Rule {
     first: kind_numbers[Int(one)],
     second: kind_numbers[Int(other)],
@@ -40,5 +41,6 @@ pub fn World.compile(self) -> List<Conflicts> {
   }))
 
   has_key = List.filled_by(130, kind => kind != 129)
-  conflicts.compile(has_key, rules) catch _ { panic("a World has no contradictions") }
+  rows = conflicts.compile(has_key, rules) catch _ { panic("a World has no contradictions") }
+  Frozen.of(Masks.new(rows))
 }
