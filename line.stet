@@ -47,7 +47,7 @@ type Lane {
 fn is_earlier(a: Ticket, b: Ticket) -> Bool { a.number < b.number }
 
 internal type Line {
-  free_slot: Slot = nobody,
+  internal readonly free_slot: Slot,          // The next that `add` will use, if any is free.
   internal readonly visitors: List<Visitor>,  // Indexed by slot. The first stands for nobody.
   internal readonly waiting: KindCounts,
   protected: KindCounts,
@@ -56,7 +56,8 @@ internal type Line {
 
 internal fn Line.new(kind_count: Size) -> Line {
   Line {
-    visitors: [Visitor {}],
+    free_slot: 1,
+    visitors: [Visitor {}, Visitor {}],
     waiting: KindCounts.new(kind_count),
     protected: KindCounts.new(kind_count),
     lanes: List.filled_by(kind_count, _ => Lane {}),

@@ -2,18 +2,26 @@
 //
 // There's one rule. An operation enters as soon as it conflicts with no holder, and with no
 // protected waiter that arrived before it.
+import hint
 import ./groups { Groups, Operation, Slot, nobody }
 import ./line { Line, Ticket, Visitor }
 import ./masks { KindCounts, Mask, Masks, bit_of }
 
+// The fields that every call changes come first, so that they share a cache line.
 internal type Scheduler {
   arrivals: Int = 0,
+  sole: SoleHolder? = none,
+  population: u32 = 0,
   holders: KindCounts,
   groups: Groups,
   line: Line,
   masks: Frozen<Masks>,
   max_overtakes: Size,
 }
+
+// A caller that found nobody here isn't put in the tables, unless someone else comes before it
+// leaves. Its ticket has the slot that it would then get.
+data SoleHolder { number: Int, key: Int, kind: u32 }
 
 // The earliest waiter that may enter. No kind outside `kinds` has one that may.
 data Candidate { ticket: Ticket, kinds: Mask }
@@ -30,15 +38,35 @@ internal fn Scheduler.new(take masks: Frozen<Masks>, max_overtakes: Size) -> Sch
 }
 
 internal fn Scheduler.is_inside(self, ticket: Ticket) -> Bool {
-  @line.has(ticket) and @line.visitors[ticket.slot].state is :inside
+  @is_sole(ticket) or (@line.has(ticket) and @line.visitors[ticket.slot].state is :inside)
+}
+
+fn Scheduler.is_sole(self, ticket: Ticket) -> Bool {
+  @sole is some(sole) and sole.number == ticket.number
 }
 
 // Admits an operation if it may enter, and otherwise puts it in line.
-internal fn Scheduler.arrive(edit self, operation: Operation) -> Ticket {
-  tested claim @has_no_clash() and @has_no_needless_wait()
+internal inline fn Scheduler.arrive(edit self, operation: Operation) -> Ticket {
+  require operation.kind < @masks.kind_count()
+
+  tested claim @keeps_rules()
 
   number = @arrivals
   @arrivals += 1
+  @population += 1
+  if @population > 1 { return @join_others(operation, number) }
+  @sole = SoleHolder { number, key: operation.key, kind: u32(operation.kind) }
+  Ticket { number, slot: @line.free_slot }
+}
+
+fn Scheduler.join_others(edit self, operation: Operation, number: Int) -> Ticket {
+  hint.no_inline()
+  if @sole.take() is some(sole) {
+    first = Operation { kind: sole.kind, key: sole.key }
+    _ = @line.add(sole.number, first)
+    _ = @add_holder(first, sole.number)
+  }
+
   slot = @line.add(number, operation)
   by_kind = @blocks_kind(operation.kind, number)
   if by_kind or @blocks_key(operation, number) {
@@ -53,8 +81,14 @@ internal fn Scheduler.arrive(edit self, operation: Operation) -> Ticket {
 
 // Removes a holder or a waiter, and calls `on_admit` for each waiter who enters as a result, oldest
 // first. It does nothing if the ticket has left already.
-internal fn Scheduler.leave(edit self, ticket: Ticket, on_admit: fn(Ticket)) {
-  tested claim @has_no_clash() and @has_no_needless_wait()
+internal inline fn Scheduler.leave(edit self, ticket: Ticket, on_admit: fn(Ticket)) {
+  tested claim if old @masks.kind_count() > 0 { @keeps_rules() }
+
+  if @is_sole(ticket) { (@sole, @population) = (none, 0) } else { @leave_others(ticket, on_admit) }
+}
+
+fn Scheduler.leave_others(edit self, ticket: Ticket, on_admit: fn(Ticket)) {
+  hint.no_inline()
 
   // A waiter who enters still keeps out all that it kept out before, so `kinds` only shrinks.
   var kinds = @remove(ticket)
@@ -68,6 +102,7 @@ internal fn Scheduler.leave(edit self, ticket: Ticket, on_admit: fn(Ticket)) {
 // Returns the kinds whose waiters the ticket might have been keeping out.
 inline fn Scheduler.remove(edit self, ticket: Ticket) -> Mask {
   if not @line.has(ticket) { return 0 }
+  @population -= 1
   operation = @line.visitors[ticket.slot].operation()
   at = @groups.find(operation)
   edit group = @groups.at(at)
@@ -159,6 +194,14 @@ inline fn Scheduler.add_holder(edit self, operation: Operation, number: Int) -> 
 }
 
 // The claims above are written in terms of these definitions.
+
+spec fn Scheduler.keeps_rules(self) -> Bool {
+  @sole_holder_is_alone() and @has_no_clash() and @has_no_needless_wait()
+}
+
+spec fn Scheduler.sole_holder_is_alone(self) -> Bool {
+  @sole is none or @line.visitors.all(visitor => visitor.state is :gone)
+}
 
 spec fn Scheduler.has_no_clash(self) -> Bool {
   every holder in @line.visitors {

@@ -65,6 +65,14 @@ test "leaving twice doesn't evict whoever has the slot now" {
   expect gate.admitted_after(first).is_empty() and gate.is_inside(tickets[0])
 }
 
+test "a caller that was alone keeps its ticket when others come" {
+  var gate = tally(0)
+  for ticket in gate.arrive_all([add(1), add(2), add(3)]) { _ = gate.admitted_after(ticket) }
+  tickets = gate.arrive_all([add(1), get(1)])
+  expect gate.is_inside(tickets[0]) and not gate.is_inside(tickets[1])
+  expect gate.admitted_after(tickets[0]) == [4]
+}
+
 test "a steady turnover needs no more slots" {
   var gate = tally(0)
   for key in 0..100 {
