@@ -47,14 +47,15 @@ pub fn compile<K: Kind>(kinds: [K], rules: [(K, K, Compatible)]) -> Table<K>
     conflicts.Rule { first: first.index(), second: second.index(), compatible }
   })
 
-  rows = conflicts.compile(kinds.map(kind => kind.has_key()), numbered) catch contradiction {
+  has_key = kinds.map(kind => kind.has_key())
+  rows = conflicts.compile(has_key, numbered) catch contradiction {
     match contradiction {
       :two_answers(first, second) => fail :two_answers(kinds[first], kinds[second])
       :no_key(kind) => fail :no_key(kinds[kind])
     }
   }
 
-  Table { kinds: copy kinds, masks: Frozen.of(Masks.new(rows)) }
+  Table { kinds: copy kinds, masks: Frozen.of(Masks.new(has_key, rows)) }
 }
 
 fn is_listed<K: Kind>(kind: K, kinds: [K]) -> Bool { kinds.get(kind.index()) == kind }

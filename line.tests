@@ -1,9 +1,10 @@
 import ./conflicts { Rule }
+import ./worlds { masks_for }
 
 // Everyone who waits in these tests is of kind 0, and has one key. Kind 1 is its rival, and kind 2
 // isn't.
-fn three_kinds() -> Masks {
-  Masks.new(conflicts.compile([true; 3], [Rule { first: 0, second: 2, compatible: :always }]))
+fn three_kinds() -> Frozen<Masks> {
+  masks_for([true; 3], [Rule { first: 0, second: 2, compatible: :always }])
 }
 
 fn Line.wait(edit self, edit queue: Queue, number: Int, max_overtakes: Size = 0) -> Slot {

@@ -2,6 +2,7 @@
 //
 // Kind k has bit k % 64. With more than 64 kinds some share a bit, so a clear bit means no, and a
 // set one is checked against the table.
+import bitset { BitSet }
 import ./conflicts { Conflicts }
 
 internal type Mask = u64
@@ -9,22 +10,68 @@ internal type Mask = u64
 internal fn bit_of(kind: Int) -> Mask { u64(1) << (kind & 63) }
 
 // Both lists are indexed by kind.
-internal type Masks { internal readonly conflicts: List<Conflicts>, on_any_key: List<Mask> }
+//
+// A `local` kind has a key, and conflicts with other local kinds only over keys, so operations of
+// these kinds can be split up by key. The other kinds are *wide*. A local kind and a wide one never
+// conflict over a key.
+internal type Masks {
+  internal readonly conflicts: List<Conflicts>,
+  on_any_key: List<Mask>,
+  internal readonly local: Mask,
+}
 
-internal fn Masks.new(take conflicts: List<Conflicts>) -> Masks {
-  on_any_key = conflicts.map(row => {
-    var mask: Mask = 0
-    for kind in row.on_any_key.iter() { mask |= bit_of(kind) }
-    mask
-  })
+internal fn Masks.new(has_key: [Bool], take conflicts: List<Conflicts>) -> Masks {
+  on_any_key = conflicts.map(row => fold(row.on_any_key))
+  on_same_key = conflicts.map(row => fold(row.on_same_key))
 
-  Masks { conflicts, on_any_key }
+  // Splitting relies on masks alone, so each kind needs a bit of its own.
+  local = if conflicts.size > 64 { 0 } else { choose_local(has_key, on_any_key, on_same_key) }
+  Masks { conflicts, on_any_key, local }
+}
+
+fn fold(kinds: BitSet) -> Mask {
+  var mask: Mask = 0
+  for kind in kinds.iter() { mask |= bit_of(kind) }
+  mask
+}
+
+// Kinds that compare keys, directly or through others, are a family. The whole family is local,
+// unless one of them has a rival in it or in an earlier local family.
+fn choose_local(has_key: [Bool], on_any_key: [Mask], on_same_key: [Mask]) -> Mask {
+  var local: Mask = 0, seen: Mask = 0
+  for kind, is_keyed in has_key {
+    if not is_keyed or seen & bit_of(kind) != 0 { continue }
+    var family: Mask = 0, found = bit_of(kind)
+    while found != family {
+      family = found
+      found |= union_of(on_same_key, family)
+    }
+
+    seen |= family
+    if union_of(on_any_key, family) & (family | local) == 0 { local |= family }
+  }
+
+  local
+}
+
+// Joins the masks of some kinds, none of which may share a bit.
+fn union_of(masks: [Mask], kinds: Mask) -> Mask {
+  var union: Mask = 0, left = kinds
+  while left != 0 {
+    union |= masks[left.trailing_zeros()]
+    left &= left - 1
+  }
+
+  union
 }
 
 internal fn Masks.kind_count(self) -> Size { @conflicts.size }
 
 // A kind's *rivals* are those that it conflicts with whatever their keys are.
 internal fn Masks.rivals(self, kind: Int) -> Mask { @on_any_key[kind] }
+
+// It's only for a table that has local kinds.
+internal fn Masks.rivals_of_any(self, kinds: Mask) -> Mask { union_of(@on_any_key, kinds) }
 
 internal fn Masks.are_rivals(self, kind: Int, other: Int) -> Bool {
   @conflicts[kind].on_any_key.has(other)

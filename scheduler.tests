@@ -1,4 +1,5 @@
 import ./conflicts { Rule }
+import ./worlds { masks_for }
 
 // A tally. Additions commute, and so do reads, but one of each only on different counters.
 fn add(key: Int) -> Operation { Operation { kind: 0, key } }
@@ -14,7 +15,7 @@ fn tally(max_overtakes: Size) -> Scheduler {
     Rule { first: 0, second: 1, compatible: :on_different_keys },
   ]
 
-  Scheduler.new(Frozen.of(Masks.new(conflicts.compile([true, true, false], rules))), max_overtakes)
+  Scheduler.new(masks_for([true, true, false], rules), max_overtakes)
 }
 
 fn Scheduler.arrive_all(edit self, operations: [Operation]) -> List<Ticket> {

@@ -8,12 +8,19 @@ pub type KindPick = a | b | c | d
 pub type KeyPick = low | zero | high
 pub data Pick { kind: KindPick, key: KeyPick }
 
-// The kinds are spread over several words of a mask. The last of them has no key.
-const kind_numbers: [Size; 4] = [0, 63, 64, 129]
+// A `spread` table has kinds that share a bit of a mask. The last kind has no key.
+pub table Numbering | numbers: [Size; 4] {
+  packed            | [0, 1, 2, 3]
+  spread            | [0, 63, 64, 129]
+}
+
 const keys = [Int.min_value(), 0, Int.max_value()]
 
-pub fn Pick.operation(self) -> Operation {
-  Operation { kind: kind_numbers[Int(@kind)], key: if @kind is :d { 0 } else { keys[Int(@key)] } }
+pub fn Pick.operation(self, numbering: Numbering) -> Operation {
+  Operation {
+    kind: numbering.numbers[Int(@kind)],
+    key: if @kind is :d { 0 } else { keys[Int(@key)] },
+  }
 }
 
 // An answer for each of the ten pairs of kinds.
@@ -33,14 +40,18 @@ pub fn World.conflict(self, one: Pick, other: Pick) -> Bool {
   }
 }
 
-pub fn World.compile(self) -> Frozen<Masks> {
+pub fn World.compile(self, numbering: Numbering) -> Frozen<Masks> {
   rules = KindPick.all.flat_map(one => KindPick.all.map(other => Rule {
-    first: kind_numbers[Int(one)],
-    second: kind_numbers[Int(other)],
+    first: numbering.numbers[Int(one)],
+    second: numbering.numbers[Int(other)],
     compatible: @answer(one, other),
   }))
 
-  has_key = List.filled_by(130, kind => kind != 129)
-  rows = conflicts.compile(has_key, rules) catch _ { panic("a World has no contradictions") }
-  Frozen.of(Masks.new(rows))
+  last = numbering.numbers[3]
+  masks_for(List.filled_by(last + 1, kind => kind != last), rules)
+}
+
+pub fn masks_for(has_key: [Bool], rules: [Rule]) -> Frozen<Masks> {
+  rows = conflicts.compile(has_key, rules) catch _ { panic("the table has no contradictions") }
+  Frozen.of(Masks.new(has_key, rows))
 }

@@ -4,7 +4,7 @@ import random
 import ../conflicts { Compatible }
 import ../line { Ticket }
 import ../scheduler { Scheduler }
-import ../worlds { KeyPick, KindPick, Pick, World }
+import ../worlds { KeyPick, KindPick, Numbering, Pick, World }
 
 // Ids rise in order of arrival.
 data Caller { id: Int, pick: Pick, is_inside: Bool = false, overtaken: Int = 0 }
@@ -64,13 +64,14 @@ type Step = arrive(Pick) | leave(u8)
 type Limit = Int where 0 <= it <= 3
 
 fn check_steps(world: World, max_overtakes: Size, steps: [Step]) {
-  var gate = Scheduler.new(world.compile(), max_overtakes), present = List<Ticket>()
+  numbering = each(Numbering.all)
+  var gate = Scheduler.new(world.compile(numbering), max_overtakes), present = List<Ticket>()
   var referee = Referee { world, max_overtakes }, plain = PlainGate { world, max_overtakes }
   for step in steps {
     var admitted = List<Int>()
     match step {
       :arrive(pick) => {
-        ticket = gate.arrive(pick.operation())
+        ticket = gate.arrive(pick.operation(numbering))
         present.push(ticket)
         if gate.is_inside(ticket) { admitted.push(ticket.number) }
         referee.callers.push(Caller { id: ticket.number, pick })
