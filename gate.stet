@@ -8,14 +8,16 @@
 
 pub module
 
-part stripes
+part sections, stripes
 
+import hint
 import tasks
 import ./conflicts
 import ./groups { Operation }
+import ./ledger { Ledger, ShardSet, Usage, shard_count, shard_of }
 import ./line { Ticket }
-import ./masks { Masks }
-import ./scheduler { Scheduler }
+import ./masks { Mask, Masks, bit_of }
+import ./scheduler { Candidate, Departure, Scheduler }
 
 // A kind of operation, which is usually a case of your own variant.
 pub trait Kind: Plain + Equal {
@@ -67,19 +69,17 @@ pub locked port Gates = Stripe
 pub fn provider() -> List<Stripe> { List.filled_by(stripe_count, _ => Stripe {}) }
 
 // Guards one shared structure. Tasks and threads borrow it, and dropping it frees its memory.
-pub unique type Gate<K: Kind> { address: Address, id: GateId, kinds: List<K> }
-  cleanup close(address, id)
+pub unique type Gate<K: Kind> { hub: Address, id: GateId, local_kinds: Mask, kinds: List<K> }
+  cleanup close(hub, id)
 
 // A caller's place, in line or inside. It's given up however the caller ends.
-unique type Place { address: Address, id: GateId, ticket: Ticket }
-  cleanup Gates.leave(address, id, ticket)
+unique type Place { seat: Seat } cleanup Seat.leave(seat)
 
 // Opens a gate at which a waiter is overtaken by at most `max_overtakes` conflicting arrivals. With
 // 0, operations that conflict enter in the order that they arrived. More makes larger groups.
 pub fn Gate.new(rules: Table<K>, max_overtakes: Size) -> Gate<K> uses Gates, tasks {
-  gate = Gate { address: Gates.take_address(0), id: GateId.new(), kinds: rules.kinds }
-  Gates.open(gate.address, gate.id, Scheduler.new(rules.masks, max_overtakes))
-  gate
+  (id, kinds) = (GateId.new(), copy rules.kinds)
+  Gate { hub: open(rules.masks, max_overtakes, id), id, local_kinds: rules.masks.local, kinds }
 }
 
 // Waits until an operation may enter, calls `work`, and returns its result. Give a `key` if the
@@ -101,40 +101,23 @@ pub fn Gate.run<K: Kind, R: Any, E>(
 
   if not tasks.may_wait() { fail why_interrupted() }
   operation = Operation { kind: kind.index(), key: key else 0 }
-  Arrival { ticket, wake } = Gates.arrive(@address, @id, operation)
-    else panic("a gate has to be used under the `with` that it was made under")
-  _place = Place { address: @address, id: @id, ticket }
-
-  if wake is some(entered) and not wait_for_turn(@address, @id, ticket, entered, timeout) {
-    fail why_interrupted()
-  }
-
+  (seat, wake) = @arrive(operation)
+  _place = Place { seat }
+  if wake is some(entered) and not wait_for_turn(seat, entered, timeout) { fail why_interrupted() }
   work()
 }
 
 // Returns false if the wait ended before the caller had entered. There mustn't be a wait between
 // the arrival and this call, or the wake could be missed.
-fn wait_for_turn(
-  address: Address,
-  id: GateId,
-  ticket: Ticket,
-  entered: tasks.Notify,
-  timeout: Duration,
-) -> Bool {
-  if timeout < forever {
-    return entered.wait_until(timeout, () => Gates.is_inside(address, id, ticket))
-  }
+fn wait_for_turn(seat: Seat, entered: tasks.Notify, timeout: Duration) -> Bool {
+  if timeout < forever { return entered.wait_until(timeout, () => seat.is_inside()) }
 
   // `wait_until` would take the lock once more, just to see that the caller is still in line.
   while entered.wait() is :woke {
-    if Gates.is_inside(address, id, ticket) { return true }
+    if seat.is_inside() { return true }
   }
 
   false
-}
-
-fn close(address: Address, id: GateId) {
-  if Gates.close(address, id) { Gates.give_back_address(0, address) }
 }
 
 // If the task wasn't canceled, it was the wait's own time that ran out.

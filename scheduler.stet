@@ -1,4 +1,5 @@
-// Decides who enters a gate, and when. It's a plain value, with no locks and no waits.
+// Decides who enters a gate, or one section of it, and when. It's a plain value, with no locks and
+// no waits. It can decide by itself about the kinds that it owns, and sections.stet does the rest.
 //
 // There's one rule. An operation enters as soon as it conflicts with no holder, and with no
 // protected waiter that arrived before it.
@@ -7,24 +8,33 @@ import ./groups { Groups, Operation, Slot, nobody }
 import ./line { Line, Ticket, Visitor }
 import ./masks { KindCounts, Mask, Masks, bit_of }
 
-// The fields that every call changes come first, so that they share a cache line.
+// The fields that every call uses come first, so that they share a cache line.
 internal type Scheduler {
-  arrivals: Int = 0,
+  internal readonly own_kinds: Mask = 0,  // Those that nothing elsewhere conflicts with.
+  internal readonly clock: Int = 0,       // The next arrival's number.
   sole: SoleHolder? = none,
   population: u32 = 0,
   holders: KindCounts,
   groups: Groups,
   line: Line,
-  masks: Frozen<Masks>,
-  max_overtakes: Size,
+  internal readonly masks: Frozen<Masks>,
+  internal readonly max_overtakes: Size,
 }
 
 // A caller that found nobody here isn't put in the tables, unless someone else comes before it
 // leaves. Its ticket has the slot that it would then get.
 data SoleHolder { number: Int, key: Int, kind: u32 }
 
-// The earliest waiter that may enter. No kind outside `kinds` has one that may.
-data Candidate { ticket: Ticket, kinds: Mask }
+// The earliest waiter that nothing here keeps out. No kind outside `kinds` has such a waiter. If
+// there's none, `kinds` is 0 and the ticket is later than any.
+internal data Candidate {
+  ticket: Ticket = Ticket { number: Int.max_value(), slot: nobody },
+  kind: u32 = 0,
+  kinds: Mask = 0,
+}
+
+// What a ticket's leaving would change. `frees` has the rivals that it might stop keeping out.
+internal data Departure { frees: Mask, still_held: Mask }
 
 internal fn Scheduler.new(take masks: Frozen<Masks>, max_overtakes: Size) -> Scheduler {
   kind_count = masks.kind_count()
@@ -45,46 +55,119 @@ fn Scheduler.is_sole(self, ticket: Ticket) -> Bool {
   @sole is some(sole) and sole.number == ticket.number
 }
 
-// Admits an operation if it may enter, and otherwise puts it in line.
-internal inline fn Scheduler.arrive(edit self, operation: Operation) -> Ticket {
+internal fn Scheduler.owns(self, kind: Int) -> Bool { @own_kinds & bit_of(kind) != 0 }
+
+internal fn Scheduler.own(edit self, kinds: Mask) { @own_kinds = kinds }
+
+internal fn Scheduler.advance_clock(edit self, clock: Int) { @clock = max(@clock, clock) }
+
+internal fn Scheduler.held(self) -> Mask {
+  if @sole is some(sole) { bit_of(sole.kind) } else { @holders.mask }
+}
+
+internal fn Scheduler.waiting(self) -> Mask { @line.waiting.mask }
+
+internal fn Scheduler.present(self) -> Mask { @held() | @waiting() }
+
+// Admits an operation if it may enter, and otherwise puts it in line. Returns true if it entered.
+// `is_kept_out` says that it's blocked from elsewhere.
+internal inline fn Scheduler.arrive(
+  edit self,
+  operation: Operation,
+  is_kept_out: Bool = false,
+) -> (Ticket, Bool) {
   require operation.kind < @masks.kind_count()
 
   tested claim @keeps_rules()
 
-  number = @arrivals
-  @arrivals += 1
+  number = @clock
+  @clock += 1
   @population += 1
-  if @population > 1 { return @join_others(operation, number) }
+  if @population > 1 or is_kept_out { return @join_others(operation, number, is_kept_out) }
   @sole = SoleHolder { number, key: operation.key, kind: u32(operation.kind) }
-  Ticket { number, slot: @line.free_slot }
+  (Ticket { number, slot: @line.free_slot }, true)
 }
 
-fn Scheduler.join_others(edit self, operation: Operation, number: Int) -> Ticket {
+fn Scheduler.join_others(
+  edit self,
+  operation: Operation,
+  number: Int,
+  is_kept_out: Bool,
+) -> (Ticket, Bool) {
   hint.no_inline()
-  if @sole.take() is some(sole) {
-    first = Operation { kind: sole.kind, key: sole.key }
-    _ = @line.add(sole.number, first)
-    _ = @add_holder(first, sole.number)
-  }
-
+  @record_sole_holder()
   slot = @line.add(number, operation)
-  by_kind = @blocks_kind(operation.kind, number)
-  if by_kind or @blocks_key(operation, number) {
+  by_kind = is_kept_out or @blocks_kind(operation.kind, number)
+  must_wait = by_kind or @blocks_key(operation, number)
+  if must_wait {
     at = @groups.find_or_add(operation)
     @line.start_waiting(slot, edit @groups.at(at).queue, @max_overtakes, not by_kind)
   } else {
     _ = @add_holder(operation, number)
   }
 
-  Ticket { number, slot }
+  (Ticket { number, slot }, not must_wait)
+}
+
+inline fn Scheduler.record_sole_holder(edit self) {
+  SoleHolder { number, key, kind } = @sole.take() else return
+  _ = @line.add(number, Operation { kind, key })
+  _ = @add_holder(Operation { kind, key }, number)
+}
+
+// Whether a ticket's leaving can't let in anyone elsewhere, or any waiter here of a kind that isn't
+// owned. It errs toward false.
+internal inline fn Scheduler.can_leave_alone(self, ticket: Ticket) -> Bool {
+  if @sole is some(sole) { return @owns(sole.kind) }
+  @present() & ~@own_kinds == 0 or @frees_only_own_kinds(ticket)
+}
+
+fn Scheduler.frees_only_own_kinds(self, ticket: Ticket) -> Bool {
+  hint.no_inline()
+  if not @line.has(ticket) { return true }
+  visitor = @line.visitors[ticket.slot]
+  if visitor.is_waiting() { return not visitor.is_protected() }
+  if @holders.count(visitor.kind) == 1 and not @owns(visitor.kind) { return false }
+  if @waiting() & ~@own_kinds == 0 { return true }
+  if @holders.count(visitor.kind) == 1 and @masks.rivals(visitor.kind) & @waiting() != 0 {
+    return false
+  }
+
+  @groups.at(@groups.find(visitor.operation())).holders > 1
+    or not @groups.any_with_key(visitor.key, other => {
+      other.queue.first != nobody
+        and not @owns(other.kind)
+        and @masks.compare_keys(visitor.kind, other.kind)
+    })
+}
+
+// Returns none if the ticket has left already.
+internal fn Scheduler.foresee(self, ticket: Ticket) -> Departure? {
+  if @sole is some(sole) and sole.number == ticket.number {
+    return Departure { frees: @masks.rivals(sole.kind), still_held: 0 }
+  }
+
+  if not @line.has(ticket) { return none }
+  visitor = @line.visitors[ticket.slot]
+  is_last = visitor.state is :inside and @holders.count(visitor.kind) == 1
+  Departure {
+    frees: if is_last or visitor.is_protected() { @masks.rivals(visitor.kind) } else { 0 },
+    still_held: if is_last { @held() & ~bit_of(visitor.kind) } else { @held() },
+  }
 }
 
 // Removes a holder or a waiter, and calls `on_admit` for each waiter who enters as a result, oldest
-// first. It does nothing if the ticket has left already.
+// first. It does nothing if the ticket has left already. Call it only if `can_leave_alone`.
 internal inline fn Scheduler.leave(edit self, ticket: Ticket, on_admit: fn(Ticket)) {
   tested claim if old @masks.kind_count() > 0 { @keeps_rules() }
 
-  if @is_sole(ticket) { (@sole, @population) = (none, 0) } else { @leave_others(ticket, on_admit) }
+  if not @remove_sole_holder(ticket) { @leave_others(ticket, on_admit) }
+}
+
+inline fn Scheduler.remove_sole_holder(edit self, ticket: Ticket) -> Bool {
+  if not @is_sole(ticket) { return false }
+  (@sole, @population) = (none, 0)
+  true
 }
 
 fn Scheduler.leave_others(edit self, ticket: Ticket, on_admit: fn(Ticket)) {
@@ -92,7 +175,9 @@ fn Scheduler.leave_others(edit self, ticket: Ticket, on_admit: fn(Ticket)) {
 
   // A waiter who enters still keeps out all that it kept out before, so `kinds` only shrinks.
   var kinds = @remove(ticket)
-  while kinds != 0 and @find_candidate(kinds) is some(candidate) {
+  while kinds != 0 {
+    candidate = @find_candidate(kinds)
+    if candidate.kinds == 0 { return }
     @admit(candidate.ticket.slot)
     on_admit(candidate.ticket)
     kinds = candidate.kinds
@@ -100,8 +185,8 @@ fn Scheduler.leave_others(edit self, ticket: Ticket, on_admit: fn(Ticket)) {
 }
 
 // Returns the kinds whose waiters the ticket might have been keeping out.
-inline fn Scheduler.remove(edit self, ticket: Ticket) -> Mask {
-  if not @line.has(ticket) { return 0 }
+internal inline fn Scheduler.remove(edit self, ticket: Ticket) -> Mask {
+  if @remove_sole_holder(ticket) or not @line.has(ticket) { return 0 }
   @population -= 1
   operation = @line.visitors[ticket.slot].operation()
   at = @groups.find(operation)
@@ -132,17 +217,19 @@ inline fn Scheduler.remove(edit self, ticket: Ticket) -> Mask {
   kinds
 }
 
-fn Scheduler.find_candidate(edit self, kinds: Mask) -> Candidate? {
-  var earliest = Ticket { number: Int.max_value(), slot: nobody }, still_open: Mask = 0
-  for kind in @masks.kinds_in(kinds) {
+internal fn Scheduler.find_candidate(edit self, kinds: Mask) -> Candidate {
+  var found = Candidate {}
+  for kind in @masks.kinds_in(kinds & @waiting()) {
     slot = @first_to_enter(kind)
     if slot == nobody { continue }
-    still_open |= bit_of(kind)
+    found.kinds |= bit_of(kind)
     number = @line.visitors[slot].number
-    if number < earliest.number { earliest = Ticket { number, slot } }
+    if number < found.ticket.number {
+      (found.ticket, found.kind) = (Ticket { number, slot }, u32(kind))
+    }
   }
 
-  if still_open == 0 { none } else { Candidate { ticket: earliest, kinds: still_open } }
+  found
 }
 
 // Returns the earliest waiter of a kind that may enter, and parks those before it.
@@ -159,9 +246,19 @@ inline fn Scheduler.first_to_enter(edit self, kind: Int) -> Slot {
   }
 }
 
-fn Scheduler.admit(edit self, slot: Slot) {
+internal fn Scheduler.admit(edit self, slot: Slot) {
   at = @add_holder(@line.visitors[slot].operation(), @line.visitors[slot].number)
   @line.stop_waiting(slot, edit @groups.at(at).queue)
+}
+
+// Whether anyone here keeps out arrival `number` of another section.
+internal fn Scheduler.keeps_out(self, kind: Int, number: Int) -> Bool {
+  if @sole is some(sole) { @masks.are_rivals(kind, sole.kind) } else { @blocks_kind(kind, number) }
+}
+
+// Counts the overtakes by arrival `number` of another section, which has entered.
+internal fn Scheduler.overtake(edit self, kind: Int, number: Int) {
+  @line.overtake_rivals(@masks, kind, number)
 }
 
 // Whether arrival `number` is kept out whatever its key is.
@@ -213,13 +310,13 @@ spec fn Scheduler.has_no_clash(self) -> Bool {
 
 spec fn Scheduler.has_no_needless_wait(self) -> Bool {
   every waiter in @line.visitors {
-    if waiter.is_waiting() {
-      any rival in @line.visitors { @keeps_out(rival, waiter) }
+    if waiter.is_waiting() and @owns(waiter.kind) {
+      any rival in @line.visitors { @holds_back(rival, waiter) }
     }
   }
 }
 
-spec fn Scheduler.keeps_out(self, rival: Visitor, waiter: Visitor) -> Bool {
+spec fn Scheduler.holds_back(self, rival: Visitor, waiter: Visitor) -> Bool {
   (rival.state is :inside or (rival.number < waiter.number and rival.is_protected()))
     and @clash(rival, waiter)
 }

@@ -15,11 +15,13 @@ fn tally(max_overtakes: Size) -> Scheduler {
     Rule { first: 0, second: 1, compatible: :on_different_keys },
   ]
 
-  Scheduler.new(masks_for([true, true, false], rules), max_overtakes)
+  var gate = Scheduler.new(masks_for([true, true, false], rules), max_overtakes)
+  gate.own(Mask.max_value())
+  gate
 }
 
 fn Scheduler.arrive_all(edit self, operations: [Operation]) -> List<Ticket> {
-  operations.map(operation => @arrive(operation))
+  operations.map(operation => @arrive(operation).0)
 }
 
 // Has a ticket leave, and returns the numbers of those that enter as a result.
@@ -59,7 +61,7 @@ test "a protected waiter holds back only its rivals, and only until it gives up"
 
 test "leaving twice doesn't evict whoever has the slot now" {
   var gate = tally(0)
-  first = gate.arrive(reset)
+  first = gate.arrive(reset).0
   _ = gate.admitted_after(first)
   tickets = gate.arrive_all([reset, reset])
   expect tickets[0].slot == first.slot

@@ -1,4 +1,4 @@
-// The state that threads share. Gates are spread over several *stripes*, each with its own lock.
+// The state that threads share. Gates' sections are spread over *stripes*, each with its own lock.
 //
 // Every gate is behind one port, and not a port of the user's, because a cleanup has to name the
 // port that it calls. That cleanup is what frees a caller's place after a panic.
@@ -10,72 +10,270 @@ part of gate
 // The runtime gives a lock of its own to each of this many.
 const stripe_count = 128
 
-// Says where a gate is kept. Its remainder by `stripe_count` is the stripe, and its quotient is the
-// row. An address is used again once its gate has closed.
+// Says where a section is kept. Its remainder by `stripe_count` is the stripe, and its quotient is
+// the row. A gate has a run of addresses, which are its shards' and then its hub's.
 type Address = Int
+
+const section_count = shard_count + 1
+
+fn shard_address(hub: Address, shard: Int) -> Address { hub - shard_count + shard }
 
 // Only `Notify.new` gives ids that no other set of stripes has. Nothing waits on these.
 type GateId = tasks.Notify
 
-// Stripe 0 also hands out the addresses.
+// Stripe 0 also hands out the addresses. They're used again once their gate has closed.
 pub port type Stripe {
-  rows: List<Box<OpenGate>?> = [],
-  next_address: Address = 0,
-  free_addresses: List<Address> = [],
+  rows: List<Box<Section>?> = [],
+  next_hub: Address = shard_count,
+  free_hubs: List<Address> = [],
 }
 
 // `wakes` is indexed by slot. Each waiter has its own, so only those who have entered are woken.
-type OpenGate { id: GateId, scheduler: Scheduler, wakes: List<tasks.Notify> = [] }
+// Only a hub uses its `ledger`.
+type Section {
+  id: GateId,
+  scheduler: Scheduler,
+  wakes: List<tasks.Notify> = [],
+  ledger: Ledger = Ledger.new(),
+}
 
 // If the caller has to wait, `wake` is woken once it has entered.
 data Arrival { ticket: Ticket, wake: tasks.Notify? = none }
 
-inline fn Stripe.find(self, address: Address, id: GateId) -> edit OpenGate? {
-  if edit @rows.get(address / stripe_count) is some(some(gate)) and gate.id == id {
-    return gate.value
+inline fn Section.arrive(edit self, operation: Operation, is_kept_out: Bool) -> Arrival {
+  (ticket, has_entered) = @scheduler.arrive(operation, is_kept_out)
+  if has_entered { Arrival { ticket } } else { Arrival { ticket, wake: @wake_for(ticket) } }
+}
+
+fn Section.wake_for(edit self, ticket: Ticket) -> tasks.Notify {
+  hint.no_inline()
+  while @wakes.size <= ticket.slot { @wakes.push(tasks.Notify.new()) }
+  @wakes[ticket.slot]
+}
+
+inline fn Stripe.find(self, address: Address, id: GateId) -> edit Section? {
+  if edit @rows.get(address / stripe_count) is some(some(section)) and section.id == id {
+    return section.value
   }
 
   none
 }
 
-internal fn Stripe.take_address(edit self, _stripe: Int) -> Address {
-  if @free_addresses.pop() is some(address) { return address }
-  @next_address += 1
-  @next_address - 1
+// It's for the later calls of a joint step, whose first has found the gate.
+inline fn Stripe.section(self, address: Address) -> edit Section {
+  edit section = @rows[address / stripe_count] else panic("a section that's in use is open")
+  section.value
 }
 
-internal fn Stripe.give_back_address(edit self, _stripe: Int, address: Address) {
-  @free_addresses.push(address)
+internal fn Stripe.take_hub_address(edit self, _stripe: Int) -> Address {
+  if @free_hubs.pop() is some(hub) { return hub }
+  @next_hub += section_count
+  @next_hub - section_count
+}
+
+internal fn Stripe.give_back_hub_address(edit self, _stripe: Int, hub: Address) {
+  @free_hubs.push(hub)
 }
 
 internal fn Stripe.open(edit self, address: Address, id: GateId, take scheduler: Scheduler) {
   while @rows.size <= address / stripe_count { @rows.push(none) }
-  @rows[address / stripe_count] = Box.of(OpenGate { id, scheduler })
+  @rows[address / stripe_count] = Box.of(Section { id, scheduler })
 }
 
-// Returns false if it has closed already.
+// Returns false if it isn't open.
 internal fn Stripe.close(edit self, address: Address, id: GateId) -> Bool {
   if @find(address, id) is none { return false }
   @rows[address / stripe_count] = none
   true
 }
 
-// Returns none if there's no such gate.
-internal fn Stripe.arrive(edit self, address: Address, id: GateId, operation: Operation) -> Arrival?
+// Returns none, and does nothing, unless the section is open and can decide by itself.
+internal fn Stripe.arrive_alone(
+  edit self,
+  address: Address,
+  id: GateId,
+  operation: Operation,
+) -> Arrival? uses tasks {
+  edit section = try @find(address, id)
+  if not section.scheduler.owns(operation.kind) { return none }
+  section.arrive(operation, is_kept_out: false)
+}
+
+// Returns false, and does nothing, if another section has to take part.
+internal fn Stripe.leave_alone(edit self, address: Address, id: GateId, ticket: Ticket) -> Bool
     uses tasks {
-  edit gate = try @find(address, id)
-  ticket = gate.scheduler.arrive(operation)
-  if gate.scheduler.is_inside(ticket) { return Arrival { ticket } }
-  while gate.wakes.size <= ticket.slot { gate.wakes.push(tasks.Notify.new()) }
-  Arrival { ticket, wake: gate.wakes[ticket.slot] }
+  edit section = @find(address, id) else return true
+  if not section.scheduler.can_leave_alone(ticket) { return false }
+  section.scheduler.leave(ticket, admitted => section.wakes[admitted.slot].wake_all())
+  true
 }
 
 internal fn Stripe.is_inside(self, address: Address, id: GateId, ticket: Ticket) -> Bool {
-  @find(address, id) is some(gate) and gate.scheduler.is_inside(ticket)
+  @find(address, id) is some(section) and section.scheduler.is_inside(ticket)
 }
 
-// It's safe to repeat this, even once the gate has closed.
-internal fn Stripe.leave(edit self, address: Address, id: GateId, ticket: Ticket) uses tasks {
-  edit gate = @find(address, id) else return
-  gate.scheduler.leave(ticket, admitted => gate.wakes[admitted.slot].wake_all())
+// The rest are the pieces of a joint step, which sections.stet puts together.
+
+// What other sections say of an arrival. `clock` is above every number that they've given out.
+data Verdict { clock: Int = 0, is_kept_out: Bool = false }
+
+// The kinds that a shard is to own, and the least number that it may give out.
+data Lease { kinds: Mask, clock: Int }
+
+fn Section.verdict(self, kind: Int) -> Verdict {
+  Verdict { clock: @scheduler.clock, is_kept_out: @scheduler.keeps_out(kind, Int.max_value()) }
+}
+
+fn Section.lease(self) -> Lease {
+  masks = @scheduler.masks
+  Lease { kinds: masks.local & ~masks.rivals_of_any(@scheduler.present()), clock: @scheduler.clock }
+}
+
+fn Section.accept(edit self, lease: Lease) {
+  @scheduler.own(lease.kinds)
+  @scheduler.advance_clock(lease.clock)
+}
+
+fn Section.usage(self) -> Usage {
+  Usage { held: @scheduler.held(), in_use: @scheduler.present() | @scheduler.own_kinds }
+}
+
+// Calls to a hub.
+
+// Returns none if there's no such gate.
+internal fn Stripe.judge_at_hub(self, hub: Address, id: GateId, kind: Int) -> (Verdict, Lease)? {
+  section = try @find(hub, id)
+  (section.verdict(kind), section.lease())
+}
+
+// Returns the shards that may have a rival of `kind`, or none if there's no such gate.
+internal fn Stripe.shards_against(self, hub: Address, id: GateId, kind: Int) -> ShardSet? {
+  section = try @find(hub, id)
+  section.ledger.shards_using(section.scheduler.masks.rivals(kind))
+}
+
+internal fn Stripe.new_shard(self, hub: Address) -> Scheduler {
+  scheduler = @section(hub).scheduler
+  Scheduler.new(scheduler.masks, scheduler.max_overtakes)
+}
+
+internal fn Stripe.arrive_at_hub(
+  edit self,
+  hub: Address,
+  operation: Operation,
+  verdict: Verdict,
+) -> (Arrival, Lease) uses tasks {
+  edit section = @section(hub)
+  section.scheduler.advance_clock(verdict.clock)
+  arrival = section.arrive(operation, verdict.is_kept_out)
+  (arrival, section.lease())
+}
+
+// Which shards a departure needs, and which wide kinds it might let in.
+data Reach { shards: ShardSet = 0, wide_kinds: Mask = 0 }
+
+// `shard` is where the departure is from, or `shard_count` for the hub.
+internal fn Stripe.reach_of(self, hub: Address, shard: Int, departure: Departure) -> Reach {
+  Section { scheduler, ledger, .. } = @section(hub)
+  masks = scheduler.masks
+  if shard == shard_count {
+    kinds = departure.frees | masks.rivals_of_any(scheduler.waiting())
+    return Reach { shards: ledger.shards_using(kinds) }
+  }
+
+  var wide_kinds: Mask = 0
+  for kind in masks.kinds_in(departure.frees & scheduler.waiting()) {
+    held = departure.still_held | scheduler.held() | ledger.held_outside(shard)
+    if masks.rivals(kind) & held == 0 { wide_kinds |= bit_of(kind) }
+  }
+
+  Reach { shards: ledger.shards_using(masks.rivals_of_any(wide_kinds)), wide_kinds }
+}
+
+internal fn Stripe.lease(self, hub: Address) -> Lease { @section(hub).lease() }
+
+// A shard's clock and usage at the end of a joint step. If it has admitted an arrival, `entered` is
+// that one's kind.
+data Report { usage: Usage, clock: Int, entered: Int? = none }
+
+internal fn Stripe.record(edit self, hub: Address, shard: Int, report: Report) {
+  edit section = @section(hub)
+  if report.entered is some(kind) { section.scheduler.overtake(kind, report.clock - 1) }
+  section.scheduler.advance_clock(report.clock)
+  section.ledger.record(shard, report.usage)
+  masks = section.scheduler.masks
+  section.scheduler.own(~masks.local & ~masks.rivals_of_any(section.ledger.in_use))
+}
+
+// Calls to a shard.
+
+internal fn Stripe.judge_at_shard(self, address: Address, kind: Int) -> Verdict {
+  @section(address).verdict(kind)
+}
+
+// Returns none if the shard hasn't been opened.
+internal fn Stripe.arrive_at_shard(
+  edit self,
+  address: Address,
+  id: GateId,
+  operation: Operation,
+  is_kept_out: Bool,
+  lease: Lease,
+) -> (Arrival, Report)? uses tasks {
+  edit section = try @find(address, id)
+  section.accept(lease)
+  arrival = section.arrive(operation, is_kept_out)
+  entered = if arrival.wake is none { some(operation.kind) } else { none }
+  (arrival, Report { usage: section.usage(), clock: section.scheduler.clock, entered })
+}
+
+// If the hub has just admitted an arrival, `entered` is that one's kind.
+internal fn Stripe.renew(edit self, address: Address, lease: Lease, entered: Int?) -> Report {
+  edit section = @section(address)
+  if entered is some(kind) { section.scheduler.overtake(kind, lease.clock - 1) }
+  section.accept(lease)
+  Report { usage: section.usage(), clock: section.scheduler.clock }
+}
+
+// Calls to either.
+
+// Returns none if the ticket has left already.
+internal fn Stripe.foresee(self, address: Address, id: GateId, ticket: Ticket) -> Departure? {
+  (try @find(address, id)).scheduler.foresee(ticket)
+}
+
+internal fn Stripe.remove(edit self, address: Address, ticket: Ticket) -> Candidate {
+  edit scheduler = @section(address).scheduler
+  kinds = scheduler.remove(ticket)
+  scheduler.find_candidate(kinds)
+}
+
+internal fn Stripe.find_candidate(edit self, address: Address, kinds: Mask) -> Candidate {
+  @section(address).scheduler.find_candidate(kinds)
+}
+
+internal fn Stripe.keeps_out(self, address: Address, candidate: Candidate) -> Bool {
+  @section(address).scheduler.keeps_out(candidate.kind, candidate.ticket.number)
+}
+
+// Returns the next candidate.
+internal fn Stripe.admit(edit self, address: Address, candidate: Candidate) -> Candidate
+    uses tasks {
+  edit section = @section(address)
+  section.scheduler.admit(candidate.ticket.slot)
+  section.wakes[candidate.ticket.slot].wake_all()
+  section.scheduler.find_candidate(candidate.kinds)
+}
+
+// Tells a section that another has admitted a waiter. Returns its own candidate among `kinds`,
+// which may have changed, since an overtake can protect someone.
+internal fn Stripe.overtake(
+  edit self,
+  address: Address,
+  admitted: Candidate,
+  kinds: Mask,
+) -> Candidate {
+  edit scheduler = @section(address).scheduler
+  scheduler.overtake(admitted.kind, admitted.ticket.number)
+  scheduler.find_candidate(kinds)
 }

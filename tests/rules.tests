@@ -1,6 +1,8 @@
-// Runs the scheduler through generated arrivals and departures. After each, what it did is checked
-// in two separate ways: against the first three rules in NOTES.md, and against a plain gate.
+// Runs a scheduler, and a whole gate, through generated arrivals and departures. After each, what
+// it did is checked in two separate ways: against the first three rules in NOTES.md, and against a
+// plain gate.
 import random
+import ../gate { Gate, Gates, Seat }
 import ../conflicts { Compatible }
 import ../line { Ticket }
 import ../scheduler { Scheduler }
@@ -59,55 +61,126 @@ fn PlainGate.may_enter(self, caller: Caller) -> Bool {
   })
 }
 
+// The two checks, which are told the same steps as the gate that's being tested.
+type Judges { referee: Referee, plain: PlainGate, arrivals: Int = 0 }
+
+fn Judges.new(world: World, max_overtakes: Size) -> Judges {
+  Judges { referee: Referee { world, max_overtakes }, plain: PlainGate { world, max_overtakes } }
+}
+
+fn Judges.arrived(edit self, pick: Pick) {
+  @referee.callers.push(Caller { id: @arrivals, pick })
+  @plain.callers.push(Caller { id: @arrivals, pick })
+  @arrivals += 1
+}
+
+// `at` is a position among those present, in order of arrival.
+fn Judges.left(edit self, at: Int) {
+  _ = @referee.callers.remove(at)
+  _ = @plain.callers.remove(at)
+}
+
+// Checks who of those present is inside after a step. Returns the ids of those who have entered.
+fn Judges.check(edit self, is_inside: [Bool]) -> List<Int> {
+  var admitted = List<Int>()
+  for at, caller in @referee.callers {
+    if is_inside[at] and not caller.is_inside { admitted.push(caller.id) }
+  }
+
+  for id in admitted { @referee.entered(id) }
+  @referee.expect_no_needless_wait()
+  expect admitted == @plain.admit_all()
+  expect is_inside == @plain.callers.map(each => each.is_inside)
+  admitted
+}
+
 // A departure's number picks one of those present, who may be a holder or a waiter.
 type Step = arrive(Pick) | leave(u8)
 type Limit = Int where 0 <= it <= 3
 
-fn check_steps(world: World, max_overtakes: Size, steps: [Step]) {
+fn check_scheduler(world: World, max_overtakes: Size, steps: [Step]) {
   numbering = each(Numbering.all)
-  var gate = Scheduler.new(world.compile(numbering), max_overtakes), present = List<Ticket>()
-  var referee = Referee { world, max_overtakes }, plain = PlainGate { world, max_overtakes }
+  var alone = Scheduler.new(world.compile(numbering), max_overtakes), present = List<Ticket>()
+  alone.own(u64.max_value())
+  var judges = Judges.new(world, max_overtakes)
   for step in steps {
     var admitted = List<Int>()
     match step {
       :arrive(pick) => {
-        ticket = gate.arrive(pick.operation(numbering))
+        (ticket, has_entered) = alone.arrive(pick.operation(numbering))
         present.push(ticket)
-        if gate.is_inside(ticket) { admitted.push(ticket.number) }
-        referee.callers.push(Caller { id: ticket.number, pick })
-        plain.callers.push(Caller { id: ticket.number, pick })
+        if has_entered { admitted.push(ticket.number) }
+        judges.arrived(pick)
       }
       :leave(choice) => if not present.is_empty() {
-        ticket = present.remove(Int(choice) % present.size)
-        gate.leave(ticket, each => admitted.push(each.number))
-        referee.callers.retain(caller => caller.id != ticket.number)
-        plain.callers.retain(caller => caller.id != ticket.number)
+        at = Int(choice) % present.size
+        alone.leave(present.remove(at), each => admitted.push(each.number))
+        judges.left(at)
       }
     }
 
-    for id in admitted { referee.entered(id) }
-    referee.expect_no_needless_wait()
-    expect admitted == plain.admit_all()
-    expect present.map(each => gate.is_inside(each)) == plain.callers.map(each => each.is_inside)
+    expect admitted == judges.check(present.map(each => alone.is_inside(each)))
+  }
+}
+
+// Runs the steps through a whole gate, with its shards and its hub.
+fn check_sections(world: World, max_overtakes: Size, steps: [Step]) {
+  with Gates = gate.provider() {
+    door = Gate.new(gate.compile(KindPick.all, world.rules()), max_overtakes)
+    var present = List<Seat>(), judges = Judges.new(world, max_overtakes)
+    for step in steps {
+      match step {
+        :arrive(pick) => {
+          (seat, wake) = door.arrive(pick.operation(:packed))
+          expect seat.is_inside() == (wake is none)
+          present.push(seat)
+          judges.arrived(pick)
+        }
+        :leave(choice) => if not present.is_empty() {
+          at = Int(choice) % present.size
+          seat = present.remove(at)
+          for _ in 0..1 + Int(choice) % 2 { seat.leave() }  // A cleanup may be repeated.
+          judges.left(at)
+        }
+      }
+
+      _ = judges.check(present.map(seat => seat.is_inside()))
+    }
   }
 }
 
 test "the rules hold in short runs" (world: World, max_overtakes: Limit, steps: List<Step>) {
-  check_steps(world, max_overtakes, steps)
+  check_scheduler(world, max_overtakes, steps)
+  check_sections(world, max_overtakes, steps)
+}
+
+// Arrivals are likelier at first, and departures later. The last kind comes once in `rarity`.
+fn rise_and_fall(edit rng: random.Rng, count: Int, rarity: Int) -> List<Step> {
+  List<Step>.filled_by(count, at => {
+    if rng.below(count) >= at {
+      kind = if rng.below(rarity) == 0 { :d } else { KindPick.all[rng.below(3)] }
+      :arrive(Pick { kind, key: KeyPick.all[rng.below(KeyPick.all.size)] })
+    } else {
+      // Half of the departures are of the oldest few, who are likelier to be inside.
+      :leave(u8(rng.below(if at % 2 == 0 { 3 } else { 256 })))
+    }
+  })
 }
 
 test "the rules hold as a crowd builds up and drains" (seed: u32, max_overtakes: Limit) {
   var rng = random.new(seed)
   var world = World { answers: [:never; 10] }
   for edit answer in world.answers { answer = Compatible.all[rng.below(3)] }
-  steps = List<Step>.filled_by(200, at => {
-    if rng.below(200) >= at {
-      :arrive(Pick { kind: KindPick.all[rng.below(4)], key: KeyPick.all[rng.below(3)] })
-    } else {
-      // Half of the departures are of the oldest few, who are likelier to be inside.
-      :leave(u8(rng.below(if at % 2 == 0 { 3 } else { 256 })))
-    }
-  })
+  check_scheduler(world, max_overtakes, rise_and_fall(edit rng, 200, rarity: 4))
+}
 
-  check_steps(world, max_overtakes, steps)
+test "shards decide as one gate would" (seed: u32, max_overtakes: Limit) {
+  var rng = random.new(seed), steps = List<Step>()
+  world = World.with_local_kinds(edit rng)
+  while steps.size < 200 {
+    (count, rarity) = (rng.between(10, 120), rng.between(3, 20))
+    steps.append(rise_and_fall(edit rng, count, rarity))
+  }
+
+  check_sections(world, max_overtakes, steps)
 }
