@@ -22,11 +22,10 @@ internal type Ledger { internal readonly in_use: Mask = 0, shards: List<Usage> =
 
 internal fn Ledger.new() -> Ledger { Ledger {} }
 
+internal fn Ledger.usage_of(self, shard: Int) -> Usage { @shards.get(shard) else Usage {} }
+
 internal fn Ledger.record(edit self, shard: Int, usage: Usage) {
   @shards.grow_to(shard_count, Usage {})
-
-  // Usually nothing has changed, and then other cores can keep their copies of this memory.
-  if @shards[shard] == usage { return }
   @shards[shard] = usage
   @in_use = 0
   for each in @shards { @in_use |= each.in_use }

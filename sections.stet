@@ -34,9 +34,31 @@ internal fn Seat.is_inside(self) -> Bool { Gates.is_inside(@address, @id, @ticke
 internal inline fn Gate.arrive(self, operation: Operation) -> (Seat, tasks.Notify?) {
   is_local = @local_kinds & bit_of(operation.kind) != 0
   address = if is_local { shard_address(@hub, shard_of(operation.key)) } else { @hub }
-  arrival =
-    Gates.arrive_alone(address, @id, operation) else arrive_jointly(@hub, address, @id, operation)
+  arrival = match Gates.arrive_alone(address, @id, operation) {
+    :done(alone) => alone
+    :needs_others(clock) => arrive_with_others(@hub, address, @id, operation, clock)
+    :not_open => arrive_jointly(@hub, address, @id, operation)
+  }
+
   (Seat { address, id: @id, ticket: arrival.ticket }, arrival.wake)
+}
+
+// A permit holds the hub's lock only for a moment, and never along with the shard's.
+fn arrive_with_others(
+  hub: Address,
+  address: Address,
+  id: GateId,
+  operation: Operation,
+  clock: Int,
+) -> Arrival {
+  hint.no_inline()
+  if address != hub
+      and Gates.ask_permit(hub, address % section_count, operation.kind, clock) is some(permit)
+      and Gates.use_permit(address, operation, permit) is some(arrival) {
+    return arrival
+  }
+
+  arrive_jointly(hub, address, id, operation)
 }
 
 fn arrive_jointly(hub: Address, address: Address, id: GateId, operation: Operation) -> Arrival {

@@ -87,16 +87,54 @@ internal fn Stripe.close(edit self, address: Address, id: GateId) -> Bool {
   true
 }
 
-// Returns none, and does nothing, unless the section is open and can decide by itself.
+// How an arrival at one section went. If it `needs_others`, nothing was done, and the number is the
+// section's clock.
+type Attempt = done(Arrival) | needs_others(Int) | not_open
+
 internal fn Stripe.arrive_alone(
   edit self,
   address: Address,
   id: GateId,
   operation: Operation,
+) -> Attempt uses tasks {
+  edit section = @find(address, id) else return :not_open
+  if not section.scheduler.owns(operation.kind) { return :needs_others(section.scheduler.clock) }
+  :done(section.arrive(operation, is_kept_out: false))
+}
+
+// The hub's answer to an arrival at a shard, which has the number `lease.clock`.
+data Permit { lease: Lease, is_kept_out: Bool }
+
+// Returns none if the arrival might overtake someone at the hub, which takes a joint step.
+internal fn Stripe.ask_permit(
+  edit self,
+  hub: Address,
+  shard: Int,
+  kind: Int,
+  clock: Int,
+) -> Permit? {
+  edit section = @section(hub)
+  section.scheduler.advance_clock(clock)
+  permit = Permit { lease: section.lease(), is_kept_out: section.verdict(kind).is_kept_out }
+  if not permit.is_kept_out and permit.lease.kinds & bit_of(kind) == 0 { return none }
+  section.scheduler.advance_clock(permit.lease.clock + 1)
+  usage = section.ledger.usage_of(shard)
+  section.record(shard, Usage { ..usage, in_use: usage.in_use | permit.lease.kinds | bit_of(kind) })
+  permit
+}
+
+// Returns none if the permit is out of date. The hub now lists its kinds as in use here, so any
+// step that changes the answer for them takes in this shard, and moves its clock past the permit's.
+internal fn Stripe.use_permit(
+  edit self,
+  address: Address,
+  operation: Operation,
+  permit: Permit,
 ) -> Arrival? uses tasks {
-  edit section = try @find(address, id)
-  if not section.scheduler.owns(operation.kind) { return none }
-  section.arrive(operation, is_kept_out: false)
+  edit section = @section(address)
+  if section.scheduler.clock > permit.lease.clock { return none }
+  section.accept(permit.lease)
+  section.arrive(operation, permit.is_kept_out)
 }
 
 // Returns false, and does nothing, if another section has to take part.
@@ -136,6 +174,13 @@ fn Section.accept(edit self, lease: Lease) {
 
 fn Section.usage(self) -> Usage {
   Usage { held: @scheduler.held(), in_use: @scheduler.present() | @scheduler.own_kinds }
+}
+
+fn Section.record(edit self, shard: Int, usage: Usage) {
+  // Usually nothing has changed, and then other cores can keep their copies of this memory.
+  if @ledger.usage_of(shard) == usage { return }
+  @ledger.record(shard, usage)
+  @scheduler.own(~@scheduler.masks.local & ~@scheduler.masks.rivals_of_any(@ledger.in_use))
 }
 
 // Calls to a hub.
@@ -200,9 +245,7 @@ internal fn Stripe.record(edit self, hub: Address, shard: Int, report: Report) {
   edit section = @section(hub)
   if report.entered is some(kind) { section.scheduler.overtake(kind, report.clock - 1) }
   section.scheduler.advance_clock(report.clock)
-  section.ledger.record(shard, report.usage)
-  masks = section.scheduler.masks
-  section.scheduler.own(~masks.local & ~masks.rivals_of_any(section.ledger.in_use))
+  section.record(shard, report.usage)
 }
 
 // Calls to a shard.
