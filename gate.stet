@@ -109,12 +109,21 @@ pub fn Gate.run<K: Kind, R: Any, E>(
 
 // Returns false if the wait ended before the caller had entered. There mustn't be a wait between
 // the arrival and this call, or the wake could be missed.
-fn wait_for_turn(seat: Seat, entered: tasks.Notify, timeout: Duration) -> Bool {
-  if timeout < forever { return entered.wait_until(timeout, () => seat.is_inside()) }
+fn wait_for_turn(seat: Seat, wake: tasks.Notify, timeout: Duration) -> Bool {
+  has_entered = if timeout < forever {
+    tasks.limit_waits(timeout, () => wait_until_inside(seat, wake))
+  } else {
+    wait_until_inside(seat, wake)
+  }
 
-  // `wait_until` would take the lock once more, just to see that the caller is still in line.
-  while entered.wait() is :woke {
-    if seat.is_inside() { return true }
+  // Its turn may have come just as its time ran out.
+  has_entered or (not tasks.is_canceled() and seat.is_inside())
+}
+
+fn wait_until_inside(seat: Seat, first_wake: tasks.Notify) -> Bool {
+  var wake = first_wake
+  while wake.wait() is :woke {
+    wake = Gates.next_wake(seat.address, seat.ticket) else return true
   }
 
   false

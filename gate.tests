@@ -1,4 +1,5 @@
 // Stops a caller between its two calls, as another thread might.
+import sim
 import ./tests/tally { Op }
 
 with Gates = provider()
@@ -35,4 +36,41 @@ test "a permit to enter lapses when a rival comes" {
   if has_come { expect door.arrive(reset).0.is_inside() }
   expect not permit.is_kept_out
   expect (Gates.use_permit(shard_address(door.hub, 0), add, permit) is none) == has_come
+}
+
+fn add_on(key: Int) -> Operation { Operation { ..add, key } }
+
+fn open_every_shard(door: Gate<Op>) {
+  for key in 0..100 { door.arrive(add_on(key)).0.leave() }
+}
+
+test "waiters share a wake, unless they might enter at different times" {
+  door = Gate.new(tally.compile(), max_overtakes: 1)
+  open_every_shard(door)
+  _ = door.arrive(reset)
+  wakes = [add_on(1), add_on(2), add_on(3), add_on(3), reset, add_on(4), add_on(5)].map(
+    operation => { door.arrive(operation).1 else panic("a reset is inside") }
+  )
+
+  expect wakes.map(wake => wakes.find(wake)) == [0, 1, 1, 3, 4, 5, 6]
+}
+
+test "a waiter that's woken too soon keeps its place and its timeout" {
+  sim.set_max_delay(0ms)
+  door = Gate.new(tally.compile(), max_overtakes: 0)
+  open_every_shard(door)
+  holder = door.arrive(reset).0
+  (sibling, shared) = door.arrive(add_on(1))
+  timeout = each(2500ms, 1m, forever)
+  (has_entered, _) = tasks.all(
+    () => door.run(:add, 2, timeout, () => true) catch :timed_out { false },
+    () => {
+      _ = tasks.sleep(1s)
+      (shared else panic("a reset is inside")).wake_all()
+      _ = tasks.sleep(2s)
+      holder.leave()
+    },
+  )
+
+  expect has_entered == (timeout > 3s) and sibling.is_inside()
 }

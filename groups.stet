@@ -37,6 +37,8 @@ fn Groups.home(self, key: Int) -> Int {
 
 fn Groups.after(self, at: Int) -> Int { (at + 1) & (@cells.size - 1) }
 
+internal fn Groups.prefetch(self, key: Int) { @cells.prefetch(@home(key)) }
+
 // A group's position lasts until the next `find_or_add` or `remove`.
 internal inline fn Groups.at(self, position: Int) -> edit Group { @cells[position] }
 

@@ -65,6 +65,10 @@ internal fn Scheduler.held(self) -> Mask {
   if @sole is some(sole) { bit_of(sole.kind) } else { @holders.mask }
 }
 
+internal fn Scheduler.has_key(self, key: Int) -> Bool {
+  if @sole is some(sole) { sole.key == key } else { @groups.any_with_key(key, _ => true) }
+}
+
 internal fn Scheduler.waiting(self) -> Mask { @line.waiting.mask }
 
 internal fn Scheduler.present(self) -> Mask { @held() | @waiting() }
@@ -241,9 +245,18 @@ inline fn Scheduler.first_to_enter(edit self, kind: Int) -> Slot {
 
     // Whatever blocks a waiter by its kind blocks every later one of that kind.
     if @blocks_kind(kind, number) { return nobody }
+    @look_ahead(slot)
     if not @blocks_key(Operation { kind, key }, number) { return slot }
     @line.park(slot)
   }
+}
+
+// Other cores wrote the records of the waiters that come next, so this fetches them early.
+inline fn Scheduler.look_ahead(self, slot: Slot) {
+  if @line.visitors[slot].state is not :unseen { return }
+  next = @line.visitors[@line.visitors[slot].in_lane.next]
+  @groups.prefetch(next.key)
+  @line.visitors.prefetch(next.in_lane.next)
 }
 
 internal fn Scheduler.admit(edit self, slot: Slot) {

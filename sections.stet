@@ -172,7 +172,7 @@ fn Sections.renew(self, lease: Lease, entered: Int? = none) {
 // Removes a ticket, and admits whoever may enter as a result, oldest first. `freed` has the kinds
 // on the other side that it may have been keeping out.
 fn Sections.leave(self, from: Address, ticket: Ticket, freed: Mask) {
-  var candidates = [Candidate {}; section_count]
+  var candidates = [Candidate {}; section_count], woken = Set<tasks.Notify>()
   for at, address in @all() {
     if address == from {
       candidates[at] = Gates.remove(address, ticket)
@@ -191,7 +191,11 @@ fn Sections.leave(self, from: Address, ticket: Ticket, freed: Mask) {
       continue
     }
 
-    candidates[at] = Gates.admit(address, candidate)
+    (next, wake) = Gates.admit(address, candidate)
+    candidates[at] = next
+
+    // Once is enough, since nobody can look at their place until this step is over.
+    if woken.add(wake) { wake.wake_all() }
     for other in first..end {
       candidates[other] = Gates.overtake(@addresses[other], candidate, candidates[other].kinds)
     }

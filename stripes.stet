@@ -28,27 +28,47 @@ pub port type Stripe {
   free_hubs: List<Address> = [],
 }
 
-// `wakes` is indexed by slot. Each waiter has its own, so only those who have entered are woken.
-// Only a hub uses its `ledger`.
+// `wakes` is indexed by slot, and has what each waiter is waiting on. Only a hub uses its `ledger`
+// and `batches`.
 type Section {
   id: GateId,
   scheduler: Scheduler,
   wakes: List<tasks.Notify> = [],
   ledger: Ledger = Ledger.new(),
+  batches: List<Batch> = [],  // Indexed by kind.
+}
+
+// Callers of one kind who queue up between two wide waiters usually enter together, so they share a
+// wake, since each wake is sent to every core. One that's woken too soon then gets its own.
+data Batch { wake: tasks.Notify, size: Int = 0 }
+
+// The first few might overtake the wide waiter, and would wake the rest for nothing.
+fn Section.join_batch(edit self, kind: Int) -> tasks.Notify? {
+  while @batches.size <= kind { @batches.push(Batch { wake: tasks.Notify.new() }) }
+  edit batch = @batches[kind]
+  batch.size += 1
+  if batch.size > @scheduler.max_overtakes { batch.wake } else { none }
 }
 
 // If the caller has to wait, `wake` is woken once it has entered.
 data Arrival { ticket: Ticket, wake: tasks.Notify? = none }
 
-inline fn Section.arrive(edit self, operation: Operation, is_kept_out: Bool) -> Arrival {
+inline fn Section.arrive(
+  edit self,
+  operation: Operation,
+  is_kept_out: Bool,
+  shared: tasks.Notify? = none,
+) -> Arrival {
   (ticket, has_entered) = @scheduler.arrive(operation, is_kept_out)
-  if has_entered { Arrival { ticket } } else { Arrival { ticket, wake: @wake_for(ticket) } }
+  if has_entered { Arrival { ticket } } else { Arrival { ticket, wake: @set_wake(ticket, shared) } }
 }
 
-fn Section.wake_for(edit self, ticket: Ticket) -> tasks.Notify {
+fn Section.set_wake(edit self, ticket: Ticket, shared: tasks.Notify? = none) -> tasks.Notify {
   hint.no_inline()
-  while @wakes.size <= ticket.slot { @wakes.push(tasks.Notify.new()) }
-  @wakes[ticket.slot]
+  wake = shared else tasks.Notify.new()
+  @wakes.grow_to(ticket.slot + 1, wake)
+  @wakes[ticket.slot] = wake
+  wake
 }
 
 inline fn Stripe.find(self, address: Address, id: GateId) -> edit Section? {
@@ -103,16 +123,11 @@ internal fn Stripe.arrive_alone(
 }
 
 // The hub's answer to an arrival at a shard, which has the number `lease.clock`.
-data Permit { lease: Lease, is_kept_out: Bool }
+data Permit { lease: Lease, is_kept_out: Bool, wake: tasks.Notify? = none }
 
 // Returns none if the arrival might overtake someone at the hub, which takes a joint step.
-internal fn Stripe.ask_permit(
-  edit self,
-  hub: Address,
-  shard: Int,
-  kind: Int,
-  clock: Int,
-) -> Permit? {
+internal fn Stripe.ask_permit(edit self, hub: Address, shard: Int, kind: Int, clock: Int) -> Permit?
+    uses tasks {
   edit section = @section(hub)
   section.scheduler.advance_clock(clock)
   permit = Permit { lease: section.lease(), is_kept_out: section.verdict(kind).is_kept_out }
@@ -120,7 +135,7 @@ internal fn Stripe.ask_permit(
   section.scheduler.advance_clock(permit.lease.clock + 1)
   usage = section.ledger.usage_of(shard)
   section.record(shard, Usage { ..usage, in_use: usage.in_use | permit.lease.kinds | bit_of(kind) })
-  permit
+  Permit { ..permit, wake: if permit.is_kept_out { section.join_batch(kind) } else { none } }
 }
 
 // Returns none if the permit is out of date. The hub now lists its kinds as in use here, so any
@@ -134,7 +149,10 @@ internal fn Stripe.use_permit(
   edit section = @section(address)
   if section.scheduler.clock > permit.lease.clock { return none }
   section.accept(permit.lease)
-  section.arrive(operation, permit.is_kept_out)
+
+  // A caller that has company on its key may well have to wait for longer than its batch.
+  shared = if section.scheduler.has_key(operation.key) { none } else { permit.wake }
+  section.arrive(operation, permit.is_kept_out, shared)
 }
 
 // Returns false, and does nothing, if another section has to take part.
@@ -148,6 +166,13 @@ internal fn Stripe.leave_alone(edit self, address: Address, id: GateId, ticket: 
 
 internal fn Stripe.is_inside(self, address: Address, id: GateId, ticket: Ticket) -> Bool {
   @find(address, id) is some(section) and section.scheduler.is_inside(ticket)
+}
+
+// Call it after a wake. Returns none if the waiter has entered, and otherwise what to wait on next.
+internal fn Stripe.next_wake(edit self, address: Address, ticket: Ticket) -> tasks.Notify?
+    uses tasks {
+  edit section = @section(address)
+  if section.scheduler.is_inside(ticket) { none } else { section.set_wake(ticket) }
 }
 
 // The rest are the pieces of a joint step, which sections.stet puts together.
@@ -211,6 +236,7 @@ internal fn Stripe.arrive_at_hub(
   edit section = @section(hub)
   section.scheduler.advance_clock(verdict.clock)
   arrival = section.arrive(operation, verdict.is_kept_out)
+  if arrival.wake is not none { section.batches.clear() }
   (arrival, section.lease())
 }
 
@@ -299,13 +325,17 @@ internal fn Stripe.keeps_out(self, address: Address, candidate: Candidate) -> Bo
   @section(address).scheduler.keeps_out(candidate.kind, candidate.ticket.number)
 }
 
-// Returns the next candidate.
-internal fn Stripe.admit(edit self, address: Address, candidate: Candidate) -> Candidate
-    uses tasks {
+// Returns the next candidate, and the wake that's now due.
+internal fn Stripe.admit(
+  edit self,
+  address: Address,
+  candidate: Candidate,
+) -> (Candidate, tasks.Notify) {
   edit section = @section(address)
   section.scheduler.admit(candidate.ticket.slot)
-  section.wakes[candidate.ticket.slot].wake_all()
-  section.scheduler.find_candidate(candidate.kinds)
+  next = section.scheduler.find_candidate(candidate.kinds)
+  section.wakes.prefetch(next.ticket.slot)
+  (next, section.wakes[candidate.ticket.slot])
 }
 
 // Tells a section that another has admitted a waiter. Returns its own candidate among `kinds`,
