@@ -53,6 +53,10 @@ internal inline fn Groups.any_with_key(self, key: Int, test: fn(Group) -> Bool) 
   false
 }
 
+internal fn Groups.is_empty(self) -> Bool { @used == 0 }
+
+internal fn Groups.has_key(self, key: Int) -> Bool { @any_with_key(key, _ => true) }
+
 internal inline fn Groups.each_with_key(self, key: Int, visit: fn(Group)) {
   _ = @any_with_key(key, group => {
     visit(group)

@@ -7,6 +7,7 @@
 // something with that key leaves. So no search is slowed by a long queue.
 import hint
 import ./groups { Operation, Queue, Slot, nobody }
+import ./lobby { lobby_size }
 import ./masks { KindCounts, Mask, Masks }
 
 // Identifies one arrival. Numbers rise, so an earlier arrival has a smaller one. A slot is a small
@@ -47,7 +48,7 @@ type Lane {
 fn is_earlier(a: Ticket, b: Ticket) -> Bool { a.number < b.number }
 
 internal type Line {
-  internal readonly free_slot: Slot,          // The next that `add` will use, if any is free.
+  free_slot: Slot = nobody,
   internal readonly visitors: List<Visitor>,  // Indexed by slot. The first stands for nobody.
   internal readonly waiting: KindCounts,
   protected: KindCounts,
@@ -56,8 +57,7 @@ internal type Line {
 
 internal fn Line.new(kind_count: Size) -> Line {
   Line {
-    free_slot: 1,
-    visitors: [Visitor {}, Visitor {}],
+    visitors: List.filled(1 + lobby_size, Visitor {}),
     waiting: KindCounts.new(kind_count),
     protected: KindCounts.new(kind_count),
     lanes: List.filled_by(kind_count, _ => Lane {}),
@@ -77,11 +77,16 @@ fn is_waiting(visitors: [Visitor], ticket: Ticket) -> Bool {
 internal inline fn Line.add(edit self, number: Int, operation: Operation) -> Slot {
   if @free_slot == nobody { @add_slot() }
   slot = @free_slot
+  @free_slot = @visitors[slot].in_lane.next
+  @put(slot, number, operation)
+  slot
+}
+
+// The same, for a visitor who has a slot already.
+internal inline fn Line.put(edit self, slot: Slot, number: Int, operation: Operation) {
   edit visitor = @visitors[slot]
-  @free_slot = visitor.in_lane.next
   (visitor.number, visitor.key, visitor.kind) = (number, operation.key, u32(operation.kind))
   visitor.state = :inside
-  slot
 }
 
 fn Line.add_slot(edit self) {
@@ -93,6 +98,7 @@ fn Line.add_slot(edit self) {
 // Removes a visitor who isn't waiting.
 internal fn Line.remove(edit self, slot: Slot) {
   @visitors[slot].state = :gone
+  if slot <= lobby_size { return }
   @visitors[slot].in_lane.next = @free_slot
   @free_slot = slot
 }

@@ -4,6 +4,7 @@
 // set one is checked against the table.
 import bitset { BitSet }
 import ./conflicts { Conflicts }
+import ./groups { Operation }
 
 internal type Mask = u64
 
@@ -80,6 +81,11 @@ internal fn Masks.are_rivals(self, kind: Int, other: Int) -> Bool {
 // Whether two kinds conflict just when their keys are equal.
 internal fn Masks.compare_keys(self, kind: Int, other: Int) -> Bool {
   @conflicts[kind].on_same_key.has(other)
+}
+
+internal fn Masks.conflict(self, one: Operation, other: Operation) -> Bool {
+  (@rivals(one.kind) & bit_of(other.kind) != 0 and @are_rivals(one.kind, other.kind))
+    or (one.key == other.key and @compare_keys(one.kind, other.kind))
 }
 
 // Loops over every kind that has one of these bits.

@@ -6,24 +6,20 @@
 import hint
 import ./groups { Groups, Operation, Slot, nobody }
 import ./line { Line, Ticket, Visitor }
+import ./lobby { Guest, Lobby, lobby_size }
 import ./masks { KindCounts, Mask, Masks, bit_of }
 
-// The fields that every call uses come first, so that they share a cache line.
+// The fields that every call uses come first, so that they share cache lines.
 internal type Scheduler {
   internal readonly own_kinds: Mask = 0,  // Those that nothing elsewhere conflicts with.
   internal readonly clock: Int = 0,       // The next arrival's number.
-  sole: SoleHolder? = none,
-  population: u32 = 0,
+  lobby: Lobby,                           // Its guests are of owned kinds.
   holders: KindCounts,
   groups: Groups,
   line: Line,
   internal readonly masks: Frozen<Masks>,
   internal readonly max_overtakes: Size,
 }
-
-// A caller that found nobody here isn't put in the tables, unless someone else comes before it
-// leaves. Its ticket has the slot that it would then get.
-data SoleHolder { number: Int, key: Int, kind: u32 }
 
 // The earliest waiter that nothing here keeps out. No kind outside `kinds` has such a waiter. If
 // there's none, `kinds` is 0 and the ticket is later than any.
@@ -39,6 +35,7 @@ internal data Departure { frees: Mask, still_held: Mask }
 internal fn Scheduler.new(take masks: Frozen<Masks>, max_overtakes: Size) -> Scheduler {
   kind_count = masks.kind_count()
   Scheduler {
+    lobby: Lobby.new(),
     holders: KindCounts.new(kind_count),
     groups: Groups.new(),
     line: Line.new(kind_count),
@@ -48,25 +45,24 @@ internal fn Scheduler.new(take masks: Frozen<Masks>, max_overtakes: Size) -> Sch
 }
 
 internal fn Scheduler.is_inside(self, ticket: Ticket) -> Bool {
-  @is_sole(ticket) or (@line.has(ticket) and @line.visitors[ticket.slot].state is :inside)
+  @is_guest(ticket) or (@line.has(ticket) and @line.visitors[ticket.slot].state is :inside)
 }
 
-fn Scheduler.is_sole(self, ticket: Ticket) -> Bool {
-  @sole is some(sole) and sole.number == ticket.number
-}
+fn Scheduler.is_guest(self, ticket: Ticket) -> Bool { @lobby.has(ticket.slot, ticket.number) }
 
 internal fn Scheduler.owns(self, kind: Int) -> Bool { @own_kinds & bit_of(kind) != 0 }
 
-internal fn Scheduler.own(edit self, kinds: Mask) { @own_kinds = kinds }
+internal fn Scheduler.own(edit self, kinds: Mask) {
+  @own_kinds = kinds
+  while @lobby.find(guest => not @owns(guest.kind)) is some(slot) { @move_to_tables(slot) }
+}
 
 internal fn Scheduler.advance_clock(edit self, clock: Int) { @clock = max(@clock, clock) }
 
-internal fn Scheduler.held(self) -> Mask {
-  if @sole is some(sole) { bit_of(sole.kind) } else { @holders.mask }
-}
+internal fn Scheduler.held(self) -> Mask { @holders.mask | @lobby.kinds() }
 
 internal fn Scheduler.has_key(self, key: Int) -> Bool {
-  if @sole is some(sole) { sole.key == key } else { @groups.any_with_key(key, _ => true) }
+  @lobby.find(guest => guest.key == key) is not none or @groups.has_key(key)
 }
 
 internal fn Scheduler.waiting(self) -> Mask { @line.waiting.mask }
@@ -86,10 +82,11 @@ internal inline fn Scheduler.arrive(
 
   number = @clock
   @clock += 1
-  @population += 1
-  if @population > 1 or is_kept_out { return @join_others(operation, number, is_kept_out) }
-  @sole = SoleHolder { number, key: operation.key, kind: u32(operation.kind) }
-  (Ticket { number, slot: @line.free_slot }, true)
+  if is_kept_out or not (@owns(operation.kind) and @lobby.is_empty() and @groups.is_empty()) {
+    return @join_others(operation, number, is_kept_out)
+  }
+
+  (Ticket { number, slot: @lobby.add(number, operation) }, true)
 }
 
 fn Scheduler.join_others(
@@ -99,7 +96,14 @@ fn Scheduler.join_others(
   is_kept_out: Bool,
 ) -> (Ticket, Bool) {
   hint.no_inline()
-  @record_sole_holder()
+  while @lobby.find(guest => @masks.conflict(operation, guest.operation())) is some(slot) {
+    @move_to_tables(slot)
+  }
+
+  if not is_kept_out and @suits_lobby(operation) {
+    return (Ticket { number, slot: @lobby.add(number, operation) }, true)
+  }
+
   slot = @line.add(number, operation)
   by_kind = is_kept_out or @blocks_kind(operation.kind, number)
   must_wait = by_kind or @blocks_key(operation, number)
@@ -113,22 +117,30 @@ fn Scheduler.join_others(
   (Ticket { number, slot }, not must_wait)
 }
 
-inline fn Scheduler.record_sole_holder(edit self) {
-  SoleHolder { number, key, kind } = @sole.take() else return
-  _ = @line.add(number, Operation { kind, key })
-  _ = @add_holder(Operation { kind, key }, number)
+inline fn Scheduler.suits_lobby(self, operation: Operation) -> Bool {
+  @owns(operation.kind)
+    and @lobby.has_room()
+    and (@groups.is_empty()
+      or (@masks.rivals(operation.kind) & (@holders.mask | @waiting()) == 0
+        and not @groups.has_key(operation.key)))
+}
+
+fn Scheduler.move_to_tables(edit self, slot: Slot) {
+  hint.no_inline()
+  guest = @lobby.move_out(slot)
+  @line.put(slot, guest.number, guest.operation())
+  _ = @add_holder(guest.operation(), guest.number)
 }
 
 // Whether a ticket's leaving can't let in anyone elsewhere, or any waiter here of a kind that isn't
 // owned. It errs toward false.
 internal inline fn Scheduler.can_leave_alone(self, ticket: Ticket) -> Bool {
-  if @sole is some(sole) { return @owns(sole.kind) }
-  @present() & ~@own_kinds == 0 or @frees_only_own_kinds(ticket)
+  @is_guest(ticket) or @frees_only_own_kinds(ticket)
 }
 
 fn Scheduler.frees_only_own_kinds(self, ticket: Ticket) -> Bool {
   hint.no_inline()
-  if not @line.has(ticket) { return true }
+  if (@holders.mask | @waiting()) & ~@own_kinds == 0 or not @line.has(ticket) { return true }
   visitor = @line.visitors[ticket.slot]
   if visitor.is_waiting() { return not visitor.is_protected() }
   if @holders.count(visitor.kind) == 1 and not @owns(visitor.kind) { return false }
@@ -147,16 +159,13 @@ fn Scheduler.frees_only_own_kinds(self, ticket: Ticket) -> Bool {
 
 // Returns none if the ticket has left already.
 internal fn Scheduler.foresee(self, ticket: Ticket) -> Departure? {
-  if @sole is some(sole) and sole.number == ticket.number {
-    return Departure { frees: @masks.rivals(sole.kind), still_held: 0 }
-  }
-
+  if @is_guest(ticket) { return Departure { frees: 0, still_held: @holders.mask } }
   if not @line.has(ticket) { return none }
   visitor = @line.visitors[ticket.slot]
   is_last = visitor.state is :inside and @holders.count(visitor.kind) == 1
   Departure {
     frees: if is_last or visitor.is_protected() { @masks.rivals(visitor.kind) } else { 0 },
-    still_held: if is_last { @held() & ~bit_of(visitor.kind) } else { @held() },
+    still_held: if is_last { @holders.mask & ~bit_of(visitor.kind) } else { @holders.mask },
   }
 }
 
@@ -165,13 +174,7 @@ internal fn Scheduler.foresee(self, ticket: Ticket) -> Departure? {
 internal inline fn Scheduler.leave(edit self, ticket: Ticket, on_admit: fn(Ticket)) {
   tested claim if old @masks.kind_count() > 0 { @keeps_rules() }
 
-  if not @remove_sole_holder(ticket) { @leave_others(ticket, on_admit) }
-}
-
-inline fn Scheduler.remove_sole_holder(edit self, ticket: Ticket) -> Bool {
-  if not @is_sole(ticket) { return false }
-  (@sole, @population) = (none, 0)
-  true
+  if @is_guest(ticket) { @lobby.vacate(ticket.slot) } else { @leave_others(ticket, on_admit) }
 }
 
 fn Scheduler.leave_others(edit self, ticket: Ticket, on_admit: fn(Ticket)) {
@@ -190,8 +193,9 @@ fn Scheduler.leave_others(edit self, ticket: Ticket, on_admit: fn(Ticket)) {
 
 // Returns the kinds whose waiters the ticket might have been keeping out.
 internal inline fn Scheduler.remove(edit self, ticket: Ticket) -> Mask {
-  if @remove_sole_holder(ticket) or not @line.has(ticket) { return 0 }
-  @population -= 1
+  if @is_guest(ticket) { @lobby.vacate(ticket.slot) }
+  if not @line.has(ticket) { return 0 }
+  if ticket.slot <= lobby_size { @lobby.vacate(ticket.slot) }
   operation = @line.visitors[ticket.slot].operation()
   at = @groups.find(operation)
   edit group = @groups.at(at)
@@ -266,7 +270,8 @@ internal fn Scheduler.admit(edit self, slot: Slot) {
 
 // Whether anyone here keeps out arrival `number` of another section.
 internal fn Scheduler.keeps_out(self, kind: Int, number: Int) -> Bool {
-  if @sole is some(sole) { @masks.are_rivals(kind, sole.kind) } else { @blocks_kind(kind, number) }
+  @blocks_kind(kind, number)
+    or @lobby.find(guest => @masks.are_rivals(kind, guest.kind)) is not none
 }
 
 // Counts the overtakes by arrival `number` of another section, which has entered.
@@ -306,11 +311,23 @@ inline fn Scheduler.add_holder(edit self, operation: Operation, number: Int) -> 
 // The claims above are written in terms of these definitions.
 
 spec fn Scheduler.keeps_rules(self) -> Bool {
-  @sole_holder_is_alone() and @has_no_clash() and @has_no_needless_wait()
+  @guests_meet_nobody() and @has_no_clash() and @has_no_needless_wait()
 }
 
-spec fn Scheduler.sole_holder_is_alone(self) -> Bool {
-  @sole is none or @line.visitors.all(visitor => visitor.state is :gone)
+spec fn Scheduler.guests_meet_nobody(self) -> Bool {
+  every slot in 1..=lobby_size {
+    if @guest_in(slot) is some(guest) {
+      (every other in @line.visitors { other.state is :gone or not @clash(guest, other) })
+        and every next in 1..=lobby_size {
+          not (@guest_in(next) is some(other) and @clash(guest, other))
+        }
+    }
+  }
+}
+
+spec fn Scheduler.guest_in(self, slot: Int) -> Visitor? {
+  Guest { number, key, kind } = try @lobby.guest_in(u32(slot))
+  Visitor { number, key, kind, state: :inside }
 }
 
 spec fn Scheduler.has_no_clash(self) -> Bool {

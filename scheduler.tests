@@ -68,7 +68,7 @@ test "leaving twice doesn't evict whoever has the slot now" {
   expect gate.admitted_after(first).is_empty() and gate.is_inside(tickets[0])
 }
 
-test "a caller that was alone keeps its ticket when others come" {
+test "a guest keeps its ticket when a rival comes" {
   var gate = tally(0)
   for ticket in gate.arrive_all([add(1), add(2), add(3)]) { _ = gate.admitted_after(ticket) }
   tickets = gate.arrive_all([add(1), get(1)])
@@ -82,5 +82,5 @@ test "a steady turnover needs no more slots" {
     for ticket in gate.arrive_all([add(key), get(key)]) { _ = gate.admitted_after(ticket) }
   }
 
-  expect gate.line.visitors[1..].size == 2
+  expect gate.line.visitors[1 + lobby_size..].size == 1
 }

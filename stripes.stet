@@ -40,14 +40,15 @@ type Section {
 
 // Callers of one kind who queue up between two wide waiters usually enter together, so they share a
 // wake, since each wake is sent to every core. One that's woken too soon then gets its own.
-data Batch { wake: tasks.Notify, size: Int = 0 }
+data Batch { wake: tasks.Notify, passed_over: Int = 0 }
 
 // The first few might overtake the wide waiter, and would wake the rest for nothing.
 fn Section.join_batch(edit self, kind: Int) -> tasks.Notify? {
   while @batches.size <= kind { @batches.push(Batch { wake: tasks.Notify.new() }) }
   edit batch = @batches[kind]
-  batch.size += 1
-  if batch.size > @scheduler.max_overtakes { batch.wake } else { none }
+  if batch.passed_over == @scheduler.max_overtakes { return batch.wake }
+  batch.passed_over += 1
+  none
 }
 
 // If the caller has to wait, `wake` is woken once it has entered.

@@ -1,0 +1,76 @@
+// A few places for holders that conflict with nobody, not even a waiter. They're in the scheduler's
+// own record, so most callers touch no other memory, which another core has usually written last.
+import ./groups { Operation, Slot }
+import ./masks { Mask, bit_of }
+
+// Its places have slots 1 to `lobby_size`, which a guest keeps if it's moved to the tables.
+internal const lobby_size = 8
+
+const all_places = (1 << lobby_size) - 1
+
+internal data Guest { number: Int = 0, key: Int = 0, kind: u32 = 0 }
+
+internal fn Guest.operation(self) -> Operation { Operation { kind: @kind, key: @key } }
+
+// Each mask has a bit for each place. A place isn't `vacant` until its guest has left the gate.
+internal type Lobby { occupied: u8, vacant: u8, guests: [Guest; lobby_size] }
+
+internal fn Lobby.new() -> Lobby {
+  Lobby { occupied: 0, vacant: all_places, guests: [Guest {}; lobby_size] }
+}
+
+internal fn Lobby.is_empty(self) -> Bool { @vacant == all_places }
+
+internal fn Lobby.has_room(self) -> Bool { @vacant != 0 }
+
+// Whether the guest with this number is still here.
+internal fn Lobby.has(self, slot: Slot, number: Int) -> Bool {
+  slot <= lobby_size and @occupied & bit_for(slot) != 0 and @guests[slot - 1].number == number
+}
+
+internal spec fn Lobby.guest_in(self, slot: Slot) -> Guest? {
+  if @occupied & bit_for(slot) != 0 { @guests[slot - 1] } else { none }
+}
+
+fn bit_for(slot: Slot) -> u8 { u8(1) << (slot - 1) }
+
+internal inline fn Lobby.add(edit self, number: Int, operation: Operation) -> Slot {
+  slot = u32(@vacant.trailing_zeros() + 1)
+  @guests[slot - 1] = Guest { number, key: operation.key, kind: u32(operation.kind) }
+  @occupied |= bit_for(slot)
+  @vacant &= ~bit_for(slot)
+  slot
+}
+
+// Call it when the owner of one of these slots leaves the gate, from here or from the tables.
+internal fn Lobby.vacate(edit self, slot: Slot) {
+  @occupied &= ~bit_for(slot)
+  @vacant |= bit_for(slot)
+}
+
+// Returns the slot of a guest that passes `test`.
+internal inline fn Lobby.find(self, test: fn(Guest) -> Bool) -> Slot? {
+  var left = @occupied
+  while left != 0 {
+    if test(@guests[left.trailing_zeros()]) { return u32(left.trailing_zeros() + 1) }
+    left &= left - 1
+  }
+
+  none
+}
+
+// Takes out a guest that's moving to the tables.
+internal fn Lobby.move_out(edit self, slot: Slot) -> Guest {
+  @occupied &= ~bit_for(slot)
+  @guests[slot - 1]
+}
+
+internal fn Lobby.kinds(self) -> Mask {
+  var kinds: Mask = 0, left = @occupied
+  while left != 0 {
+    kinds |= bit_of(@guests[left.trailing_zeros()].kind)
+    left &= left - 1
+  }
+
+  kinds
+}
