@@ -16,6 +16,7 @@ import ./conflicts
 import ./groups { Operation }
 import ./ledger { Ledger, ShardSet, Usage, shard_count, shard_of }
 import ./line { Ticket }
+import ./lobby { lobby_size }
 import ./masks { Mask, Masks, bit_of }
 import ./scheduler { Candidate, Departure, Scheduler }
 

@@ -71,7 +71,7 @@ internal fn Scheduler.present(self) -> Mask { @held() | @waiting() }
 
 // Admits an operation if it may enter, and otherwise puts it in line. Returns true if it entered.
 // `is_kept_out` says that it's blocked from elsewhere.
-internal inline fn Scheduler.arrive(
+internal fn Scheduler.arrive(
   edit self,
   operation: Operation,
   is_kept_out: Bool = false,
@@ -80,30 +80,13 @@ internal inline fn Scheduler.arrive(
 
   tested claim @keeps_rules()
 
-  number = @clock
-  @clock += 1
-  if is_kept_out or not (@owns(operation.kind) and @lobby.is_empty() and @groups.is_empty()) {
-    return @join_others(operation, number, is_kept_out)
-  }
-
-  (Ticket { number, slot: @lobby.add(number, operation) }, true)
-}
-
-fn Scheduler.join_others(
-  edit self,
-  operation: Operation,
-  number: Int,
-  is_kept_out: Bool,
-) -> (Ticket, Bool) {
-  hint.no_inline()
+  if not is_kept_out and @enter_lobby(operation) is some(ticket) { return (ticket, true) }
   while @lobby.find(guest => @masks.conflict(operation, guest.operation())) is some(slot) {
     @move_to_tables(slot)
   }
 
-  if not is_kept_out and @suits_lobby(operation) {
-    return (Ticket { number, slot: @lobby.add(number, operation) }, true)
-  }
-
+  number = @clock
+  @clock += 1
   slot = @line.add(number, operation)
   by_kind = is_kept_out or @blocks_kind(operation.kind, number)
   must_wait = by_kind or @blocks_key(operation, number)
@@ -117,12 +100,31 @@ fn Scheduler.join_others(
   (Ticket { number, slot }, not must_wait)
 }
 
-inline fn Scheduler.suits_lobby(self, operation: Operation) -> Bool {
-  @owns(operation.kind)
-    and @lobby.has_room()
-    and (@groups.is_empty()
-      or (@masks.rivals(operation.kind) & (@holders.mask | @waiting()) == 0
-        and not @groups.has_key(operation.key)))
+// Admits an operation if it conflicts with nobody and there's room, and otherwise does nothing.
+internal inline fn Scheduler.enter_lobby(edit self, operation: Operation) -> Ticket? {
+  if not @owns(operation.kind) { return none }
+  if not (@lobby.is_empty() and @groups.is_empty()) and not @suits_lobby(operation) { return none }
+  number = @clock
+  @clock += 1
+  Ticket { number, slot: @lobby.add(number, operation) }
+}
+
+fn Scheduler.suits_lobby(self, operation: Operation) -> Bool {
+  hint.no_inline()
+  if not @lobby.has_room() { return false }
+  if @lobby.find(guest => @masks.conflict(operation, guest.operation())) is not none {
+    return false
+  }
+
+  has_rival = @masks.rivals(operation.kind) & (@holders.mask | @waiting()) != 0
+  @groups.is_empty() or not (has_rival or @groups.has_key(operation.key))
+}
+
+// Returns false, and does nothing, if the ticket isn't a guest's.
+internal inline fn Scheduler.leave_lobby(edit self, ticket: Ticket) -> Bool {
+  if not @is_guest(ticket) { return false }
+  @lobby.vacate(ticket.slot)
+  true
 }
 
 fn Scheduler.move_to_tables(edit self, slot: Slot) {
@@ -134,12 +136,7 @@ fn Scheduler.move_to_tables(edit self, slot: Slot) {
 
 // Whether a ticket's leaving can't let in anyone elsewhere, or any waiter here of a kind that isn't
 // owned. It errs toward false.
-internal inline fn Scheduler.can_leave_alone(self, ticket: Ticket) -> Bool {
-  @is_guest(ticket) or @frees_only_own_kinds(ticket)
-}
-
-fn Scheduler.frees_only_own_kinds(self, ticket: Ticket) -> Bool {
-  hint.no_inline()
+internal fn Scheduler.can_leave_alone(self, ticket: Ticket) -> Bool {
   if (@holders.mask | @waiting()) & ~@own_kinds == 0 or not @line.has(ticket) { return true }
   visitor = @line.visitors[ticket.slot]
   if visitor.is_waiting() { return not visitor.is_protected() }
@@ -171,14 +168,8 @@ internal fn Scheduler.foresee(self, ticket: Ticket) -> Departure? {
 
 // Removes a holder or a waiter, and calls `on_admit` for each waiter who enters as a result, oldest
 // first. It does nothing if the ticket has left already. Call it only if `can_leave_alone`.
-internal inline fn Scheduler.leave(edit self, ticket: Ticket, on_admit: fn(Ticket)) {
+internal fn Scheduler.leave(edit self, ticket: Ticket, on_admit: fn(Ticket)) {
   tested claim if old @masks.kind_count() > 0 { @keeps_rules() }
-
-  if @is_guest(ticket) { @lobby.vacate(ticket.slot) } else { @leave_others(ticket, on_admit) }
-}
-
-fn Scheduler.leave_others(edit self, ticket: Ticket, on_admit: fn(Ticket)) {
-  hint.no_inline()
 
   // A waiter who enters still keeps out all that it kept out before, so `kinds` only shrinks.
   var kinds = @remove(ticket)
@@ -193,8 +184,7 @@ fn Scheduler.leave_others(edit self, ticket: Ticket, on_admit: fn(Ticket)) {
 
 // Returns the kinds whose waiters the ticket might have been keeping out.
 internal inline fn Scheduler.remove(edit self, ticket: Ticket) -> Mask {
-  if @is_guest(ticket) { @lobby.vacate(ticket.slot) }
-  if not @line.has(ticket) { return 0 }
+  if @leave_lobby(ticket) or not @line.has(ticket) { return 0 }
   if ticket.slot <= lobby_size { @lobby.vacate(ticket.slot) }
   operation = @line.visitors[ticket.slot].operation()
   at = @groups.find(operation)

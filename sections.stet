@@ -34,31 +34,33 @@ internal fn Seat.is_inside(self) -> Bool { Gates.is_inside(@address, @id, @ticke
 internal inline fn Gate.arrive(self, operation: Operation) -> (Seat, tasks.Notify?) {
   is_local = @local_kinds & bit_of(operation.kind) != 0
   address = if is_local { shard_address(@hub, shard_of(operation.key)) } else { @hub }
-  arrival = match Gates.arrive_alone(address, @id, operation) {
-    :done(alone) => alone
-    :needs_others(clock) => arrive_with_others(@hub, address, @id, operation, clock)
-    :not_open => arrive_jointly(@hub, address, @id, operation)
-  }
-
-  (Seat { address, id: @id, ticket: arrival.ticket }, arrival.wake)
+  attempt = Gates.enter_lobby(address, @id, operation)
+  if attempt is :entered(ticket) { return (Seat { address, id: @id, ticket }, none) }
+  Arrival { ticket, wake } = @arrive_in_tables(address, operation, attempt)
+  (Seat { address, id: @id, ticket }, wake)
 }
 
-// A permit holds the hub's lock only for a moment, and never along with the shard's.
-fn arrive_with_others(
-  hub: Address,
+// It tries the way that takes the fewest locks, and falls back on a joint step.
+fn Gate.arrive_in_tables(
+  self,
   address: Address,
-  id: GateId,
   operation: Operation,
-  clock: Int,
+  attempt: Attempt,
 ) -> Arrival {
   hint.no_inline()
-  if address != hub
-      and Gates.ask_permit(hub, address % section_count, operation.kind, clock) is some(permit)
-      and Gates.use_permit(address, operation, permit) is some(arrival) {
-    return arrival
+  arrival = match attempt {
+    :has_company => Gates.arrive_alone(address, operation)
+    :not_owned(clock) if address != @hub => arrive_by_permit(@hub, address, operation, clock)
+    :not_owned(_) | :not_open | :entered(_) => none
   }
 
-  arrive_jointly(hub, address, id, operation)
+  arrival else arrive_jointly(@hub, address, @id, operation)
+}
+
+// This holds the hub's lock only for a moment, and never along with the shard's.
+fn arrive_by_permit(hub: Address, address: Address, operation: Operation, clock: Int) -> Arrival? {
+  permit = try Gates.ask_permit(hub, address % section_count, operation.kind, clock)
+  Gates.use_permit(address, operation, permit)
 }
 
 fn arrive_jointly(hub: Address, address: Address, id: GateId, operation: Operation) -> Arrival {
@@ -101,7 +103,14 @@ fn arrive_at_hub(hub: Address, id: GateId, operation: Operation) -> Arrival? {
 
 // It's safe to repeat this, even once the gate has closed.
 internal inline fn Seat.leave(self) {
-  if not Gates.leave_alone(@address, @id, @ticket) { leave_jointly(@address, @id, @ticket) }
+  if @ticket.slot > lobby_size or not Gates.leave_lobby(@address, @id, @ticket) {
+    leave_tables(@address, @id, @ticket)
+  }
+}
+
+fn leave_tables(address: Address, id: GateId, ticket: Ticket) {
+  hint.no_inline()
+  if not Gates.leave_alone(address, id, ticket) { leave_jointly(address, id, ticket) }
 }
 
 fn leave_jointly(address: Address, id: GateId, ticket: Ticket) {

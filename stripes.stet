@@ -108,19 +108,33 @@ internal fn Stripe.close(edit self, address: Address, id: GateId) -> Bool {
   true
 }
 
-// How an arrival at one section went. If it `needs_others`, nothing was done, and the number is the
-// section's clock.
-type Attempt = done(Arrival) | needs_others(Int) | not_open
+// Why an arrival didn't get a place in the lobby. `not_owned` has the section's clock.
+type Attempt = entered(Ticket) | has_company | not_owned(Int) | not_open
 
-internal fn Stripe.arrive_alone(
+// Most callers need only this and `leave_lobby`, so they're kept small.
+internal fn Stripe.enter_lobby(
   edit self,
   address: Address,
   id: GateId,
   operation: Operation,
-) -> Attempt uses tasks {
+) -> Attempt {
   edit section = @find(address, id) else return :not_open
-  if not section.scheduler.owns(operation.kind) { return :needs_others(section.scheduler.clock) }
-  :done(section.arrive(operation, is_kept_out: false))
+  edit scheduler = section.scheduler
+  if scheduler.enter_lobby(operation) is some(ticket) { return :entered(ticket) }
+  if scheduler.owns(operation.kind) { :has_company } else { :not_owned(scheduler.clock) }
+}
+
+internal fn Stripe.leave_lobby(edit self, address: Address, id: GateId, ticket: Ticket) -> Bool {
+  edit section = @find(address, id) else return false
+  section.scheduler.leave_lobby(ticket)
+}
+
+// Returns none, and does nothing, if the section can't decide by itself.
+internal fn Stripe.arrive_alone(edit self, address: Address, operation: Operation) -> Arrival?
+    uses tasks {
+  edit section = @section(address)
+  if not section.scheduler.owns(operation.kind) { return none }
+  section.arrive(operation, is_kept_out: false)
 }
 
 // The hub's answer to an arrival at a shard, which has the number `lease.clock`.
