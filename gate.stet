@@ -17,7 +17,7 @@ import ./groups { Operation }
 import ./ledger { Ledger, ShardSet, Usage, shard_count, shard_of }
 import ./line { Ticket }
 import ./lobby { lobby_size }
-import ./masks { Mask, Masks, bit_of }
+import ./masks { Mask, Masks, bit_of, bits_of }
 import ./scheduler { Candidate, Departure, Scheduler }
 
 // A kind of operation, which is usually a case of your own variant.

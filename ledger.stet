@@ -1,8 +1,8 @@
 // What a gate's hub knows of its shards.
-import ./masks { Mask }
+import ./masks { Mask, bit_of, bits_of }
 
 // More shards means fewer threads meeting at one, and more locks for a wide operation to take.
-const shard_bits = 4
+const shard_bits = 5
 internal const shard_count = 1 << shard_bits
 
 // It has a bit for each shard.
@@ -13,36 +13,55 @@ internal fn shard_of(key: Int) -> Int {
   Int((u64.wrap(key) *% 0x9e37_79b9_7f4a_7c15) >> (64 - shard_bits))
 }
 
-// A shard's last report. `in_use` covers every kind that it may have by now, inside or waiting.
-// `held` has the kinds that are inside, and is up to date for those that the shard doesn't own.
+// What a shard reports. `in_use` covers every kind that it may have until its next report, inside
+// or waiting. `held` has the kinds that are inside, and stays true of those that it doesn't own.
 internal data Usage { held: Mask = 0, in_use: Mask = 0 }
 
-// `in_use` joins that of all the shards. The list is empty until one reports.
-internal type Ledger { internal readonly in_use: Mask = 0, shards: List<Usage> = [] }
+// The shards that have reported one kind.
+data Users { holding: ShardSet = 0, using: ShardSet = 0 }
 
-internal fn Ledger.new() -> Ledger { Ledger {} }
+// `in_use` joins that of all the shards.
+internal type Ledger { internal readonly in_use: Mask = 0, by_kind: List<Users> }
 
-internal fn Ledger.usage_of(self, shard: Int) -> Usage { @shards.get(shard) else Usage {} }
+internal fn Ledger.new(local_kinds: Mask) -> Ledger {
+  Ledger { by_kind: List.filled(local_kinds.bit_width(), Users {}) }
+}
 
+// It writes only what has changed, so that other cores can keep their copies of this memory.
 internal fn Ledger.record(edit self, shard: Int, usage: Usage) {
-  @shards.grow_to(shard_count, Usage {})
-  @shards[shard] = usage
-  @in_use = 0
-  for each in @shards { @in_use |= each.in_use }
+  for kind in bits_of(@in_use | usage.in_use) {
+    before = @by_kind[kind]
+    after = Users {
+      holding: with_bit(before.holding, shard, usage.held & bit_of(kind) != 0),
+      using: with_bit(before.using, shard, usage.in_use & bit_of(kind) != 0),
+    }
+
+    if after == before { continue }
+    @by_kind[kind] = after
+    if (before.using == 0) != (after.using == 0) { @in_use ^= bit_of(kind) }
+  }
+}
+
+fn with_bit(bits: u64, at: Int, is_set: Bool) -> u64 {
+  (bits & ~bit_of(at)) | (u64(Int(is_set)) << at)
+}
+
+// Notes that a shard may now have these kinds too.
+internal fn Ledger.lend(edit self, shard: Int, kinds: Mask) {
+  for kind in bits_of(kinds) {
+    if @by_kind[kind].using & bit_of(shard) == 0 { @by_kind[kind].using |= bit_of(shard) }
+  }
+
+  if kinds & ~@in_use != 0 { @in_use |= kinds }
 }
 
 internal fn Ledger.shards_using(self, kinds: Mask) -> ShardSet {
   var found: ShardSet = 0
-  if @in_use & kinds == 0 { return 0 }
-  for shard, usage in @shards { found |= u64(Int(usage.in_use & kinds != 0)) << shard }
+  for kind in bits_of(kinds & @in_use) { found |= @by_kind[kind].using }
   found
 }
 
-internal fn Ledger.held_outside(self, shard: Int) -> Mask {
-  var held: Mask = 0
-  for other, usage in @shards {
-    if other != shard { held |= usage.held }
-  }
-
-  held
+// Whether a shard other than this one holds one of the kinds.
+internal fn Ledger.is_held_outside(self, shard: Int, kinds: Mask) -> Bool {
+  bits_of(kinds & @in_use).any(kind => @by_kind[kind].holding & ~bit_of(shard) != 0)
 }

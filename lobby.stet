@@ -1,7 +1,7 @@
 // A few places for holders that conflict with nobody, not even a waiter. They're in the scheduler's
 // own record, so most callers touch no other memory, which another core has usually written last.
 import ./groups { Operation, Slot }
-import ./masks { Mask, bit_of }
+import ./masks { Mask, bit_of, bits_of }
 
 // Its places have slots 1 to `lobby_size`, which a guest keeps if it's moved to the tables.
 internal const lobby_size = 8
@@ -50,10 +50,8 @@ internal fn Lobby.vacate(edit self, slot: Slot) {
 
 // Returns the slot of a guest that passes `test`.
 internal inline fn Lobby.find(self, test: fn(Guest) -> Bool) -> Slot? {
-  var left = @occupied
-  while left != 0 {
-    if test(@guests[left.trailing_zeros()]) { return u32(left.trailing_zeros() + 1) }
-    left &= left - 1
+  for place in bits_of(@occupied) {
+    if test(@guests[place]) { return u32(place + 1) }
   }
 
   none
@@ -66,11 +64,7 @@ internal fn Lobby.move_out(edit self, slot: Slot) -> Guest {
 }
 
 internal fn Lobby.kinds(self) -> Mask {
-  var kinds: Mask = 0, left = @occupied
-  while left != 0 {
-    kinds |= bit_of(@guests[left.trailing_zeros()].kind)
-    left &= left - 1
-  }
-
+  var kinds: Mask = 0
+  for place in bits_of(@occupied) { kinds |= bit_of(@guests[place].kind) }
   kinds
 }

@@ -10,6 +10,20 @@ internal type Mask = u64
 
 internal fn bit_of(kind: Int) -> Mask { u64(1) << (kind & 63) }
 
+// Loops over the positions of the bits that are set.
+internal fn bits_of(left: u64) -> Bits { Bits { left } }
+
+internal type Bits { left: u64 }
+
+pub Bits is Iterator {
+  fn next(edit self) -> Int? {
+    if @left == 0 { return none }
+    position = @left.trailing_zeros()
+    @left &= @left - 1
+    position
+  }
+}
+
 // Both lists are indexed by kind.
 //
 // A `local` kind has a key, and conflicts with other local kinds only over keys, so operations of
@@ -57,12 +71,8 @@ fn choose_local(has_key: [Bool], on_any_key: [Mask], on_same_key: [Mask]) -> Mas
 
 // Joins the masks of some kinds, none of which may share a bit.
 fn union_of(masks: [Mask], kinds: Mask) -> Mask {
-  var union: Mask = 0, left = kinds
-  while left != 0 {
-    union |= masks[left.trailing_zeros()]
-    left &= left - 1
-  }
-
+  var union: Mask = 0
+  for kind in bits_of(kinds) { union |= masks[kind] }
   union
 }
 

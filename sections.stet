@@ -141,11 +141,10 @@ fn leave_jointly(address: Address, id: GateId, ticket: Ticket) {
 type Sections { addresses: [Address; section_count], shard_count: Size }
 
 fn Sections.of(hub: Address, shards: ShardSet) -> Sections {
-  var sections = Sections { addresses: [hub; section_count], shard_count: 0 }, left = shards
-  while left != 0 {
-    sections.addresses[sections.shard_count] = shard_address(hub, left.trailing_zeros())
+  var sections = Sections { addresses: [hub; section_count], shard_count: 0 }
+  for shard in bits_of(shards) {
+    sections.addresses[sections.shard_count] = shard_address(hub, shard)
     sections.shard_count += 1
-    left &= left - 1
   }
 
   sections

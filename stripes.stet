@@ -34,7 +34,7 @@ type Section {
   id: GateId,
   scheduler: Scheduler,
   wakes: List<tasks.Notify> = [],
-  ledger: Ledger = Ledger.new(),
+  ledger: Ledger,
   batches: List<Batch> = [],  // Indexed by kind.
 }
 
@@ -98,7 +98,9 @@ internal fn Stripe.give_back_hub_address(edit self, _stripe: Int, hub: Address) 
 
 internal fn Stripe.open(edit self, address: Address, id: GateId, take scheduler: Scheduler) {
   while @rows.size <= address / stripe_count { @rows.push(none) }
-  @rows[address / stripe_count] = Box.of(Section { id, scheduler })
+  ledger =
+    Ledger.new(if address % section_count == shard_count { scheduler.masks.local } else { 0 })
+  @rows[address / stripe_count] = Box.of(Section { id, scheduler, ledger })
 }
 
 // Returns false if it isn't open.
@@ -148,8 +150,8 @@ internal fn Stripe.ask_permit(edit self, hub: Address, shard: Int, kind: Int, cl
   permit = Permit { lease: section.lease(), is_kept_out: section.verdict(kind).is_kept_out }
   if not permit.is_kept_out and permit.lease.kinds & bit_of(kind) == 0 { return none }
   section.scheduler.advance_clock(permit.lease.clock + 1)
-  usage = section.ledger.usage_of(shard)
-  section.record(shard, Usage { ..usage, in_use: usage.in_use | permit.lease.kinds | bit_of(kind) })
+  section.ledger.lend(shard, permit.lease.kinds | bit_of(kind))
+  section.own_what_is_left()
   Permit { ..permit, wake: if permit.is_kept_out { section.join_batch(kind) } else { none } }
 }
 
@@ -216,11 +218,10 @@ fn Section.usage(self) -> Usage {
   Usage { held: @scheduler.held(), in_use: @scheduler.present() | @scheduler.own_kinds }
 }
 
-fn Section.record(edit self, shard: Int, usage: Usage) {
-  // Usually nothing has changed, and then other cores can keep their copies of this memory.
-  if @ledger.usage_of(shard) == usage { return }
-  @ledger.record(shard, usage)
-  @scheduler.own(~@scheduler.masks.local & ~@scheduler.masks.rivals_of_any(@ledger.in_use))
+// A hub owns each wide kind that has no rival in use at a shard.
+fn Section.own_what_is_left(edit self) {
+  kinds = ~@scheduler.masks.local & ~@scheduler.masks.rivals_of_any(@ledger.in_use)
+  if kinds != @scheduler.own_kinds { @scheduler.own(kinds) }
 }
 
 // Calls to a hub.
@@ -269,8 +270,10 @@ internal fn Stripe.reach_of(self, hub: Address, shard: Int, departure: Departure
 
   var wide_kinds: Mask = 0
   for kind in masks.kinds_in(departure.frees & scheduler.waiting()) {
-    held = departure.still_held | scheduler.held() | ledger.held_outside(shard)
-    if masks.rivals(kind) & held == 0 { wide_kinds |= bit_of(kind) }
+    rivals = masks.rivals(kind)
+    is_blocked = rivals & (departure.still_held | scheduler.held()) != 0
+      or ledger.is_held_outside(shard, rivals)
+    if not is_blocked { wide_kinds |= bit_of(kind) }
   }
 
   Reach { shards: ledger.shards_using(masks.rivals_of_any(wide_kinds)), wide_kinds }
@@ -286,7 +289,8 @@ internal fn Stripe.record(edit self, hub: Address, shard: Int, report: Report) {
   edit section = @section(hub)
   if report.entered is some(kind) { section.scheduler.overtake(kind, report.clock - 1) }
   section.scheduler.advance_clock(report.clock)
-  section.record(shard, report.usage)
+  section.ledger.record(shard, report.usage)
+  section.own_what_is_left()
 }
 
 // Calls to a shard.

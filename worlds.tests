@@ -26,7 +26,7 @@ pub table Numbering | numbers: [Size; 4] {
 // The middle two share a shard.
 const keys = [Int.min_value(), 0, 34, Int.max_value()]
 
-expect keys.list().map(ledger.shard_of) == [8, 0, 0, 14]
+expect keys.list().map(ledger.shard_of) == [16, 0, 0, 28]
 
 pub fn Pick.operation(self, numbering: Numbering) -> Operation {
   Operation {
