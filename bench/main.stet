@@ -60,6 +60,14 @@ fn time_backlog(title: Str, key_of: pure fn(Int) -> Int) {
   }))
 }
 
+fn put_or_snapshot(door: Gate<Op>, n: Int, gap: Int) {
+  if n % (gap + 1) == 0 {
+    door.run(:snapshot, () => {})
+  } else {
+    door.run(:put, n, () => {})
+  }
+}
+
 fn stay_busy(time: Duration) {
   end = Clock.monotonic() + time
   while Clock.monotonic() < end {}
@@ -71,6 +79,10 @@ fn main() {
     Console.print("{threads} threads, with no work")
     time_threads("a plain lock", 100_000, _ => semaphore.with_permit(Lock, () => {}))
     time_threads("puts on different keys", 2_000_000, n => door.run(:put, n, () => {}))
+    time_threads("puts on one key", 200_000, _ => door.run(:put, 0, () => {}))
+    for gap in [1, 9, 99] {
+      time_threads("a snapshot for every {gap} puts", 400_000, n => put_or_snapshot(door, n, gap))
+    }
 
     Console.print("{threads} threads, with 50 us of work, and a snapshot for every 9 puts")
     time_threads("a plain lock", 20_000, _ => semaphore.with_permit(Lock, () => stay_busy(50us)))
@@ -91,6 +103,17 @@ fn main() {
     time_alone("with a key", n => door.run(:put, n, () => {}))
     door.run(:put, -1, () => {
       time_alone("with a key, while another key is held", n => door.run(:put, n, () => {}))
+    })
+
+    for gap in [1, 9, 99] {
+      time_alone("a snapshot for every {gap} puts", n => put_or_snapshot(door, n, gap))
+    }
+
+    compiled = gate.compile(Op.all, rules)
+    report("a new gate, used once", 200_000, () => {
+      for n in 0..200_000 {
+        Gate.new(compiled, 4).run(:put, n, () => {})
+      }
     })
 
     Console.print("100,000 tasks in line, half of them snapshots")
