@@ -17,6 +17,7 @@ import ./groups { Operation }
 import ./ledger { Ledger, ShardSet, Usage, shard_count, shard_of }
 import ./line { Ticket }
 import ./lobby { lobby_size }
+import ./lodging { Lodging, Occupancy }
 import ./masks { Mask, Masks, bit_of, bits_of }
 import ./scheduler { Candidate, Departure, Scheduler }
 
@@ -79,8 +80,7 @@ unique type Place { seat: Seat } cleanup Seat.leave(seat)
 // Opens a gate at which a waiter is overtaken by at most `max_overtakes` conflicting arrivals. With
 // 0, operations that conflict enter in the order that they arrived. More makes larger groups.
 pub fn Gate.new(rules: Table<K>, max_overtakes: Size) -> Gate<K> uses Gates, tasks {
-  (id, kinds) = (GateId.new(), copy rules.kinds)
-  Gate { hub: open(rules.masks, max_overtakes, id), id, local_kinds: rules.masks.local, kinds }
+  Gate.open(rules, max_overtakes, lodging.usual_period)
 }
 
 // Waits until an operation may enter, calls `work`, and returns its result. Give a `key` if the

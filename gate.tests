@@ -9,14 +9,15 @@ const reset = Operation { kind: 2 }
 
 // The shard is open, and has been told that it owns nothing.
 fn open_with_reset_inside() -> (Gate<Op>, Seat) {
-  door = Gate.new(tally.compile(), 0)
-  door.arrive(add).0.leave()
+  door = Gate.open(tally.compile(), max_overtakes: 0, period: 0)
+  open_every_shard(door)
   holder = door.arrive(reset).0
   (door, holder)
 }
 
 fn ask_to_add(door: Gate<Op>) -> Permit {
-  Gates.ask_permit(door.hub, 0, add.kind, 0) else panic("no waiter could be overtaken")
+  :permit(permit) = Gates.ask_hub(door.hub, add, 0) else panic("no waiter could be overtaken")
+  permit
 }
 
 test "a permit to wait lapses when the holder leaves" {
@@ -42,10 +43,11 @@ fn add_on(key: Int) -> Operation { Operation { ..add, key } }
 
 fn open_every_shard(door: Gate<Op>) {
   for key in 0..100 { door.arrive(add_on(key)).0.leave() }
+  expect Gates.opened_shards(door.hub, door.id)?.count_ones() == shard_count
 }
 
 test "waiters share a wake, unless they might enter at different times" {
-  door = Gate.new(tally.compile(), max_overtakes: 1)
+  door = Gate.open(tally.compile(), max_overtakes: 1, period: 0)
   open_every_shard(door)
   _ = door.arrive(reset)
   wakes = [add_on(1), add_on(2), add_on(3), add_on(3), reset, add_on(4), add_on(5)].map(
@@ -57,7 +59,7 @@ test "waiters share a wake, unless they might enter at different times" {
 
 test "a waiter that's woken too soon keeps its place and its timeout" {
   sim.set_max_delay(0ms)
-  door = Gate.new(tally.compile(), max_overtakes: 0)
+  door = Gate.open(tally.compile(), max_overtakes: 0, period: 0)
   open_every_shard(door)
   holder = door.arrive(reset).0
   (sibling, shared) = door.arrive(add_on(1))

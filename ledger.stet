@@ -61,6 +61,10 @@ internal fn Ledger.shards_using(self, kinds: Mask) -> ShardSet {
   found
 }
 
+internal fn Ledger.is_in_use(self, shard: Int) -> Bool {
+  @shards_using(@in_use) & bit_of(shard) != 0
+}
+
 // Whether a shard other than this one holds one of the kinds.
 internal fn Ledger.is_held_outside(self, shard: Int, kinds: Mask) -> Bool {
   bits_of(kinds & @in_use).any(kind => @by_kind[kind].holding & ~bit_of(shard) != 0)

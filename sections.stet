@@ -11,18 +11,24 @@
 // working out again who owns what.
 part of gate
 
-fn open(take masks: Frozen<Masks>, max_overtakes: Size, id: GateId) -> Address {
-  hub = Gates.take_hub_address(0)
-  var scheduler = Scheduler.new(masks, max_overtakes)
-  scheduler.own(~scheduler.masks.local)
-  Gates.open(hub, id, scheduler)
-  hub
+// Tests pass a short `period`, so that a few steps can switch between shards and lodging.
+internal fn Gate.open(rules: Table<K>, max_overtakes: Size, period: Size) -> Gate<K> {
+  var scheduler = Scheduler.new(rules.masks, max_overtakes)
+  scheduler.own(Mask.max_value())
+  (id, kinds) = (GateId.new(), copy rules.kinds)
+  gate = Gate { hub: Gates.take_hub_address(0), id, local_kinds: rules.masks.local, kinds }
+  Gates.open(gate.hub, id, scheduler, period)
+  gate
 }
 
+// It's one step, so that a late cleanup finds all of the gate or none of it.
 fn close(hub: Address, id: GateId) {
-  was_open = Gates.close(hub, id)
-  for shard in 0..shard_count { _ = Gates.close(shard_address(hub, shard), id) }
-  if was_open { Gates.give_back_hub_address(0, hub) }
+  sections = Sections.of(hub, Gates.opened_shards(hub, id) else return)
+  atomic Gates[..sections.all()] {
+    for address in sections.all() { Gates.close(address) }
+  }
+
+  Gates.give_back_hub_address(0, hub)
 }
 
 // Where a caller is, in line or inside.
@@ -36,55 +42,64 @@ internal inline fn Gate.arrive(self, operation: Operation) -> (Seat, tasks.Notif
   address = if is_local { shard_address(@hub, shard_of(operation.key)) } else { @hub }
   attempt = Gates.enter_lobby(address, @id, operation)
   if attempt is :entered(ticket) { return (Seat { address, id: @id, ticket }, none) }
-  Arrival { ticket, wake } = @arrive_in_tables(address, operation, attempt)
-  (Seat { address, id: @id, ticket }, wake)
+  (section, Arrival { ticket, wake }) = @arrive_slowly(address, operation, attempt)
+  (Seat { address: section, id: @id, ticket }, wake)
 }
 
-// It tries the way that takes the fewest locks, and falls back on a joint step.
-fn Gate.arrive_in_tables(
+// It tries the way that takes the fewest locks, and falls back on a joint step. Returns the section
+// that took the caller, too.
+fn Gate.arrive_slowly(
   self,
   address: Address,
   operation: Operation,
   attempt: Attempt,
-) -> Arrival {
+) -> (Address, Arrival) {
   hint.no_inline()
-  arrival = match attempt {
-    :has_company => Gates.arrive_alone(address, operation)
-    :not_owned(clock) if address != @hub => arrive_by_permit(@hub, address, operation, clock)
-    :not_owned(_) | :not_open | :entered(_) => none
+  if attempt is :has_company and Gates.arrive_alone(address, operation) is some(arrival) {
+    return (address, arrival)
   }
 
-  arrival else arrive_jointly(@hub, address, @id, operation)
-}
-
-// This holds the hub's lock only for a moment, and never along with the shard's.
-fn arrive_by_permit(hub: Address, address: Address, operation: Operation, clock: Int) -> Arrival? {
-  permit = try Gates.ask_permit(hub, address % section_count, operation.kind, clock)
-  Gates.use_permit(address, operation, permit)
-}
-
-fn arrive_jointly(hub: Address, address: Address, id: GateId, operation: Operation) -> Arrival {
-  hint.no_inline()
-  arrival = if address == hub {
-    arrive_at_hub(hub, id, operation)
-  } else {
-    atomic Gates[address, hub] { arrive_at_shard(hub, address, id, operation) }
+  if address == @hub {
+    return (@hub, arrive_at_hub(@hub, @id, operation) else wrong_provider())
   }
 
-  arrival else panic("a gate has to be used under the `with` that it was made under")
+  if attempt is :not_owned(clock) {
+    match Gates.ask_hub(@hub, operation, clock) {
+      :lodged(arrival) => return (@hub, arrival)
+      :permit(permit) => if Gates.use_permit(address, operation, permit) is some(arrival) {
+        return (address, arrival)
+      }
+      :needs_joint_step => {}
+    }
+  } else if Gates.lodge(@hub, @id, operation) is some(arrival) {
+    return (@hub, arrival)
+  }
+
+  outcome = atomic Gates[address, @hub] { arrive_at_shard(@hub, address, @id, operation) }
+  outcome else wrong_provider()
+}
+
+fn wrong_provider() -> never {
+  panic("a gate has to be used under the `with` that it was made under")
 }
 
 // A shard is opened by its first arrival.
-fn arrive_at_shard(hub: Address, address: Address, id: GateId, operation: Operation) -> Arrival? {
+fn arrive_at_shard(
+  hub: Address,
+  address: Address,
+  id: GateId,
+  operation: Operation,
+) -> (Address, Arrival)? {
+  if Gates.lodge(hub, id, operation) is some(arrival) { return (hub, arrival) }
   (verdict, lease) = try Gates.judge_at_hub(hub, id, operation.kind)
   loop {
     if Gates.arrive_at_shard(address, id, operation, verdict.is_kept_out, lease)
         is some((arrival, report)) {
       Gates.record(hub, address % section_count, report)
-      return arrival
+      return (address, arrival)
     }
 
-    Gates.open(address, id, Gates.new_shard(hub))
+    Gates.open(address, id, Gates.new_shard(hub, address % section_count), 0)
   }
 }
 

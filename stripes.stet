@@ -28,13 +28,15 @@ pub port type Stripe {
   free_hubs: List<Address> = [],
 }
 
-// `wakes` is indexed by slot, and has what each waiter is waiting on. Only a hub uses its `ledger`
-// and `batches`.
+// `wakes` is indexed by slot, and has what each waiter is waiting on. Only a hub uses the fields
+// after it.
 type Section {
   id: GateId,
   scheduler: Scheduler,
   wakes: List<tasks.Notify> = [],
   ledger: Ledger,
+  lodging: Lodging,
+  opened: ShardSet = 0,
   batches: List<Batch> = [],  // Indexed by kind.
 }
 
@@ -96,19 +98,26 @@ internal fn Stripe.give_back_hub_address(edit self, _stripe: Int, hub: Address) 
   @free_hubs.push(hub)
 }
 
-internal fn Stripe.open(edit self, address: Address, id: GateId, take scheduler: Scheduler) {
+internal fn Stripe.open(
+  edit self,
+  address: Address,
+  id: GateId,
+  take scheduler: Scheduler,
+  period: Size,
+) {
   while @rows.size <= address / stripe_count { @rows.push(none) }
   ledger =
     Ledger.new(if address % section_count == shard_count { scheduler.masks.local } else { 0 })
-  @rows[address / stripe_count] = Box.of(Section { id, scheduler, ledger })
+  @rows[address / stripe_count] =
+    Box.of(Section { id, scheduler, ledger, lodging: Lodging.new(period) })
 }
 
-// Returns false if it isn't open.
-internal fn Stripe.close(edit self, address: Address, id: GateId) -> Bool {
-  if @find(address, id) is none { return false }
-  @rows[address / stripe_count] = none
-  true
+// Returns none if there's no such gate.
+internal fn Stripe.opened_shards(self, hub: Address, id: GateId) -> ShardSet? {
+  @find(hub, id)?.opened
 }
+
+internal fn Stripe.close(edit self, address: Address) { @rows[address / stripe_count] = none }
 
 // Why an arrival didn't get a place in the lobby. `not_owned` has the section's clock.
 type Attempt = entered(Ticket) | has_company | not_owned(Int) | not_open
@@ -142,17 +151,48 @@ internal fn Stripe.arrive_alone(edit self, address: Address, operation: Operatio
 // The hub's answer to an arrival at a shard, which has the number `lease.clock`.
 data Permit { lease: Lease, is_kept_out: Bool, wake: tasks.Notify? = none }
 
-// Returns none if the arrival might overtake someone at the hub, which takes a joint step.
-internal fn Stripe.ask_permit(edit self, hub: Address, shard: Int, kind: Int, clock: Int) -> Permit?
+// An arrival `needs_joint_step` if it might overtake someone at the hub.
+type Answer = lodged(Arrival) | permit(Permit) | needs_joint_step
+
+internal fn Stripe.ask_hub(edit self, hub: Address, operation: Operation, clock: Int) -> Answer
     uses tasks {
   edit section = @section(hub)
+  if section.lodge(operation) is some(arrival) { return :lodged(arrival) }
   section.scheduler.advance_clock(clock)
-  permit = Permit { lease: section.lease(), is_kept_out: section.verdict(kind).is_kept_out }
-  if not permit.is_kept_out and permit.lease.kinds & bit_of(kind) == 0 { return none }
-  section.scheduler.advance_clock(permit.lease.clock + 1)
-  section.ledger.lend(shard, permit.lease.kinds | bit_of(kind))
+  (kind, lease) = (operation.kind, section.lease())
+  is_kept_out = section.verdict(kind).is_kept_out
+  if not is_kept_out and lease.kinds & bit_of(kind) == 0 { return :needs_joint_step }
+
+  section.scheduler.advance_clock(lease.clock + 1)
+  section.ledger.lend(shard_of(operation.key), lease.kinds | bit_of(kind))
   section.own_what_is_left()
-  Permit { ..permit, wake: if permit.is_kept_out { section.join_batch(kind) } else { none } }
+  :permit(Permit {
+    lease,
+    is_kept_out,
+    wake: if is_kept_out { section.join_batch(kind) } else { none },
+  })
+}
+
+// Returns none if the arrival belongs at its shard, or there's no such gate.
+internal fn Stripe.lodge(edit self, hub: Address, id: GateId, operation: Operation) -> Arrival?
+    uses tasks {
+  edit section = try @find(hub, id)
+  section.lodge(operation)
+}
+
+inline fn Section.lodge(edit self, operation: Operation) -> Arrival? {
+  shard = shard_of(operation.key)
+  if @ledger.is_in_use(shard) or not @lodging.take_in(shard, @scheduler.clock, @occupancy()) {
+    return none
+  }
+
+  @arrive(operation, is_kept_out: false)
+}
+
+fn Section.occupancy(self) -> Occupancy {
+  present = @scheduler.present()
+  if present == 0 { return :empty }
+  if present & @scheduler.masks.local == 0 { :only_wide } else { :has_lodgers }
 }
 
 // Returns none if the permit is out of date. The hub now lists its kinds as in use here, so any
@@ -206,7 +246,9 @@ fn Section.verdict(self, kind: Int) -> Verdict {
 
 fn Section.lease(self) -> Lease {
   masks = @scheduler.masks
-  Lease { kinds: masks.local & ~masks.rivals_of_any(@scheduler.present()), clock: @scheduler.clock }
+  clock = @scheduler.clock
+  if @lodging.is_resting(clock) { return Lease { kinds: 0, clock } }
+  Lease { kinds: masks.local & ~masks.rivals_of_any(@scheduler.present()), clock }
 }
 
 fn Section.accept(edit self, lease: Lease) {
@@ -218,9 +260,9 @@ fn Section.usage(self) -> Usage {
   Usage { held: @scheduler.held(), in_use: @scheduler.present() | @scheduler.own_kinds }
 }
 
-// A hub owns each wide kind that has no rival in use at a shard.
+// A hub owns each kind that has no rival in use at a shard.
 fn Section.own_what_is_left(edit self) {
-  kinds = ~@scheduler.masks.local & ~@scheduler.masks.rivals_of_any(@ledger.in_use)
+  kinds = ~@scheduler.masks.rivals_of_any(@ledger.in_use)
   if kinds != @scheduler.own_kinds { @scheduler.own(kinds) }
 }
 
@@ -238,9 +280,10 @@ internal fn Stripe.shards_against(self, hub: Address, id: GateId, kind: Int) -> 
   section.ledger.shards_using(section.scheduler.masks.rivals(kind))
 }
 
-internal fn Stripe.new_shard(self, hub: Address) -> Scheduler {
-  scheduler = @section(hub).scheduler
-  Scheduler.new(scheduler.masks, scheduler.max_overtakes)
+internal fn Stripe.new_shard(edit self, hub: Address, shard: Int) -> Scheduler {
+  edit section = @section(hub)
+  section.opened |= bit_of(shard)
+  Scheduler.new(section.scheduler.masks, section.scheduler.max_overtakes)
 }
 
 internal fn Stripe.arrive_at_hub(
@@ -251,6 +294,7 @@ internal fn Stripe.arrive_at_hub(
 ) -> (Arrival, Lease) uses tasks {
   edit section = @section(hub)
   section.scheduler.advance_clock(verdict.clock)
+  section.lodging.count_sweep(section.scheduler.clock)
   arrival = section.arrive(operation, verdict.is_kept_out)
   if arrival.wake is not none { section.batches.clear() }
   (arrival, section.lease())

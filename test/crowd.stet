@@ -47,11 +47,15 @@ fn Sightings.give_up(edit self) { @totals.gave_up += 1 }
 
 fn Sightings.report(self) -> Totals { @totals }
 
-fn make_visits(door: Gate<Op>, seed: Int, count: Int) {
+// One visit in `reset_rarity` is a reset. Half of the rest are on the first two keys.
+data Crowd { threads: Int, tasks_each: Int, visits_each: Int, reset_rarity: Int = 5, keys: Int = 2 }
+
+fn Crowd.make_visits(self, door: Gate<Op>, seed: Int) {
   var rng = random.new(seed)
-  for _ in 0..count {
-    kind = Op.all[rng.below(5) / 2]
-    visit = Visit { kind, key: if kind is :reset { none } else { rng.below(2) } }
+  for _ in 0..@visits_each {
+    kind = if rng.below(@reset_rarity) == 0 { :reset } else { Op.all[rng.below(2)] }
+    key = rng.below(if rng.below(2) == 0 { 2 } else { @keys })
+    visit = Visit { kind, key: if kind is :reset { none } else { key } }
 
     // Most callers wait forever, so that a lost wake can't go unnoticed.
     timeout = if rng.below(4) == 0 { 10us * rng.below(3) } else { forever }
@@ -66,13 +70,11 @@ fn make_visits(door: Gate<Op>, seed: Int, count: Int) {
   }
 }
 
-data Crowd { threads: Int, tasks_each: Int, visits_each: Int }
-
 fn Crowd.run(self, max_overtakes: Size, seed: Int) -> Totals {
   with Gates = gate.provider(), Witness = Sightings {} {
     door = Gate.new(gate.compile(Op.all, rules), max_overtakes)
     cores.each(@threads, thread => tasks.each_index(@tasks_each, task => {
-      make_visits(door, seed + thread * @tasks_each + task, @visits_each)
+      @make_visits(door, seed + thread * @tasks_each + task)
     }))
 
     door.run(:reset, timeout: 0s, () => {})  // This fails if anybody was left inside.
@@ -81,11 +83,19 @@ fn Crowd.run(self, max_overtakes: Size, seed: Int) -> Totals {
 }
 
 fn main() -> u8 {
-  crowd = Crowd { threads: 4, tasks_each: 4, visits_each: 2000 }
-  for max_overtakes in [0, 1, 16] {
-    totals = tasks.limit_waits(2m, () => crowd.run(max_overtakes, 1))
-    Console.print("with {max_overtakes} overtakes: {totals}")
-    if totals.clashes > 0 or totals.most_inside < 2 { return 1 }
+  // Frequent resets keep callers at the hub, and rare ones spread them over the shards.
+  crowds = [
+    Crowd { threads: 4, tasks_each: 4, visits_each: 2000 },
+    Crowd { threads: 4, tasks_each: 1, visits_each: 20_000, reset_rarity: 20, keys: 100 },
+    Crowd { threads: 4, tasks_each: 100, visits_each: 200, reset_rarity: 100, keys: 1000 },
+  ]
+
+  for crowd in crowds {
+    for max_overtakes in [0, 1, 16] {
+      totals = tasks.limit_waits(2m, () => crowd.run(max_overtakes, 1))
+      Console.print("{crowd}, with {max_overtakes} overtakes: {totals}")
+      if totals.clashes > 0 or totals.most_inside < 2 { return 1 }
+    }
   }
 
   0

@@ -126,7 +126,8 @@ fn check_scheduler(world: World, max_overtakes: Size, steps: [Step]) {
 // Runs the steps through a whole gate, with its shards and its hub.
 fn check_sections(world: World, max_overtakes: Size, steps: [Step]) {
   with Gates = gate.provider() {
-    door = Gate.new(gate.compile(KindPick.all, world.rules()), max_overtakes)
+    period = each(0, 10, 1000)
+    door = Gate.open(gate.compile(KindPick.all, world.rules()), max_overtakes, period)
     var present = List<Seat>(), judges = Judges.new(world, max_overtakes)
     for step in steps {
       match step {
