@@ -125,10 +125,18 @@ internal inline fn Seat.leave(self) {
 
 fn leave_tables(address: Address, id: GateId, ticket: Ticket) {
   hint.no_inline()
-  if not Gates.leave_alone(address, id, ticket) { leave_jointly(address, id, ticket) }
+  if not Gates.leave_alone(address, id, ticket) { _due = leave_jointly(address, id, ticket) }
 }
 
-fn leave_jointly(address: Address, id: GateId, ticket: Ticket) {
+// Dropping this sends the wakes. That can take a system call, so it's done once the locks are free,
+// and by a cleanup in case the caller is stopped first.
+unique type DueWakes { wakes: List<tasks.Notify> } cleanup send(wakes)
+
+fn send(wakes: [tasks.Notify]) {
+  for wake in wakes { wake.wake_all() }
+}
+
+fn leave_jointly(address: Address, id: GateId, ticket: Ticket) -> DueWakes? {
   hint.no_inline()
   shard = address % section_count
   hub = address - shard + shard_count
@@ -136,15 +144,11 @@ fn leave_jointly(address: Address, id: GateId, ticket: Ticket) {
   loop {
     sections = Sections.of(hub, locked)
     atomic Gates[..sections.all()] {
-      departure = Gates.foresee(address, id, ticket) else return
+      departure = try Gates.foresee(address, id, ticket)
       reach = Gates.reach_of(hub, shard, departure)
       if reach.shards & ~locked == 0 {
-        sections.leave(
-          address,
-          ticket,
-          if address == hub { departure.frees } else { reach.wide_kinds },
-        )
-        return
+        freed = if address == hub { departure.frees } else { reach.wide_kinds }
+        return DueWakes { wakes: sections.leave(address, ticket, freed) }
       }
 
       locked |= reach.shards
@@ -193,9 +197,9 @@ fn Sections.renew(self, lease: Lease, entered: Int? = none) {
 }
 
 // Removes a ticket, and admits whoever may enter as a result, oldest first. `freed` has the kinds
-// on the other side that it may have been keeping out.
-fn Sections.leave(self, from: Address, ticket: Ticket, freed: Mask) {
-  var candidates = [Candidate {}; section_count], woken = Set<tasks.Notify>()
+// on the other side that it may have been keeping out. Returns the wakes that are due.
+fn Sections.leave(self, from: Address, ticket: Ticket, freed: Mask) -> List<tasks.Notify> {
+  var candidates = [Candidate {}; section_count], due = Set<tasks.Notify>()
   for at, address in @all() {
     if address == from {
       candidates[at] = Gates.remove(address, ticket)
@@ -216,13 +220,12 @@ fn Sections.leave(self, from: Address, ticket: Ticket, freed: Mask) {
 
     (next, wake) = Gates.admit(address, candidate)
     candidates[at] = next
-
-    // Once is enough, since nobody can look at their place until this step is over.
-    if woken.add(wake) { wake.wake_all() }
+    due.add(wake)
     for other in first..end {
       candidates[other] = Gates.overtake(@addresses[other], candidate, candidates[other].kinds)
     }
   }
 
   @renew(Gates.lease(@hub()))
+  due.keys()
 }
