@@ -8,7 +8,7 @@
 
 pub module
 
-part sections, stripes
+part hub, joint, joint_calls, sections, stripes
 
 import hint
 import tasks
