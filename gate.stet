@@ -8,18 +8,14 @@
 
 pub module
 
-part hub, joint, joint_calls, sections, stripes
+part stripes, visits
 
-import hint
 import tasks
 import ./conflicts
 import ./groups { Operation }
-import ./ledger { Ledger, ShardSet, Usage, shard_count, shard_of }
+import ./hub { Arrival, Due, Hub }
 import ./line { Ticket }
-import ./lobby { lobby_size }
-import ./lodging { Lodging, Occupancy }
-import ./masks { Mask, Masks, bit_of, bits_of }
-import ./scheduler { Candidate, Departure, Scheduler }
+import ./masks { Masks }
 
 // A kind of operation, which is usually a case of your own variant.
 pub trait Kind: Plain + Equal {
@@ -37,7 +33,7 @@ pub type Compatible = conflicts.Compatible
 pub type Contradiction<K> = conflicts.Contradiction<K>
 
 // Rules that have been checked, and compiled into bit masks. Any number of gates can use one table.
-pub type Table<K: Kind> { kinds: List<K>, masks: Frozen<Masks> }
+pub type Table<K: Kind> { kinds: List<K>, masks: Masks }
 
 // Compiles a table. `kinds` lists every kind, in the order of their indexes. A rule holds for its
 // two kinds in either order. A pair that no rule names is never compatible, and that includes a
@@ -59,7 +55,7 @@ pub fn compile<K: Kind>(kinds: [K], rules: [(K, K, Compatible)]) -> Table<K>
     }
   }
 
-  Table { kinds: copy kinds, masks: Frozen.of(Masks.new(has_key, rows)) }
+  Table { kinds: copy kinds, masks: Masks.new(has_key, rows) }
 }
 
 fn is_listed<K: Kind>(kind: K, kinds: [K]) -> Bool { kinds.get(kind.index()) == kind }
@@ -71,8 +67,8 @@ pub locked port Gates = Stripe
 pub fn provider() -> List<Stripe> { List.filled_by(stripe_count, _ => Stripe {}) }
 
 // Guards one shared structure. Tasks and threads borrow it, and dropping it frees its memory.
-pub unique type Gate<K: Kind> { hub: Address, id: GateId, local_kinds: Mask, kinds: List<K> }
-  cleanup close(hub, id)
+pub unique type Gate<K: Kind> { address: Address, id: GateId, kinds: List<K> }
+  cleanup close(address, id)
 
 // A caller's place, in line or inside. It's given up however the caller ends.
 unique type Place { seat: Seat } cleanup Seat.leave(seat)
@@ -80,7 +76,10 @@ unique type Place { seat: Seat } cleanup Seat.leave(seat)
 // Opens a gate at which a waiter is overtaken by at most `max_overtakes` conflicting arrivals. With
 // 0, operations that conflict enter in the order that they arrived. More makes larger groups.
 pub fn Gate.new(rules: Table<K>, max_overtakes: Size) -> Gate<K> uses Gates, tasks {
-  Gate.open(rules, max_overtakes, lodging.usual_period)
+  (id, kinds, hub) = (GateId.new(), copy rules.kinds, Hub.new(rules.masks, max_overtakes))
+  gate = Gate { address: Gates.take_address(0), id, kinds }
+  Gates.open_hub(gate.address, id, hub)
+  gate
 }
 
 // Waits until an operation may enter, calls `work`, and returns its result. Give a `key` if the
@@ -123,9 +122,7 @@ fn wait_for_turn(seat: Seat, wake: tasks.Notify, timeout: Duration) -> Bool {
 
 fn wait_until_inside(seat: Seat, first_wake: tasks.Notify) -> Bool {
   var wake = first_wake
-  while wake.wait() is :woke {
-    wake = Gates.next_wake(seat.address, seat.ticket) else return true
-  }
+  while wake.wait() is :woke { wake = seat.next_wake() else return true }
 
   false
 }

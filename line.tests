@@ -3,7 +3,7 @@ import ./worlds { masks_for }
 
 // Everyone who waits in these tests is of kind 0, and has one key. Kind 1 is its rival, and kind 2
 // isn't.
-fn three_kinds() -> Frozen<Masks> {
+fn three_kinds() -> Masks {
   masks_for([true; 3], [Rule { first: 0, second: 2, compatible: :always }])
 }
 

@@ -1,7 +1,7 @@
 // A few places for holders that conflict with nobody, not even a waiter. They're in the scheduler's
 // own record, so most callers touch no other memory, which another core has usually written last.
 import ./groups { Operation, Slot }
-import ./masks { Mask, bit_of, bits_of }
+import ./masks { Mask, Masks, bit_of, bits_of }
 
 // Its places have slots 1 to `lobby_size`, which a guest keeps if it's moved to the tables.
 internal const lobby_size = 8
@@ -18,8 +18,6 @@ internal type Lobby { occupied: u8, vacant: u8, guests: [Guest; lobby_size] }
 internal fn Lobby.new() -> Lobby {
   Lobby { occupied: 0, vacant: all_places, guests: [Guest {}; lobby_size] }
 }
-
-internal fn Lobby.is_empty(self) -> Bool { @vacant == all_places }
 
 internal fn Lobby.has_room(self) -> Bool { @vacant != 0 }
 
@@ -48,10 +46,10 @@ internal fn Lobby.vacate(edit self, slot: Slot) {
   @vacant |= bit_for(slot)
 }
 
-// Returns the slot of a guest that passes `test`.
-internal inline fn Lobby.find(self, test: fn(Guest) -> Bool) -> Slot? {
+// Returns the slot of a guest that conflicts with an operation.
+internal inline fn Lobby.find_rival(self, masks: Masks, operation: Operation) -> Slot? {
   for place in bits_of(@occupied) {
-    if test(@guests[place]) { return u32(place + 1) }
+    if masks.conflict(operation, @guests[place].operation()) { return u32(place + 1) }
   }
 
   none

@@ -1,5 +1,4 @@
-// Decides who enters a gate, or one section of it, and when. It's a plain value, with no locks and
-// no waits. It can decide by itself about the kinds that it owns, and sections.stet does the rest.
+// Decides who enters a gate, and when. It's a plain value, with no locks and no waits.
 //
 // There's one rule. An operation enters as soon as it conflicts with no holder, and with no
 // protected waiter that arrived before it.
@@ -11,28 +10,19 @@ import ./masks { KindCounts, Mask, Masks, bit_of }
 
 // The fields that every call uses come first, so that they share cache lines.
 internal type Scheduler {
-  internal readonly own_kinds: Mask = 0,  // Those that nothing elsewhere conflicts with.
-  internal readonly clock: Int = 0,       // The next arrival's number.
-  lobby: Lobby,                           // Its guests are of owned kinds.
+  internal readonly clock: Int = 0,  // The next arrival's number.
+  lobby: Lobby,
   holders: KindCounts,
   groups: Groups,
   line: Line,
-  internal readonly masks: Frozen<Masks>,
+  internal readonly masks: Masks,
   internal readonly max_overtakes: Size,
 }
 
-// The earliest waiter that nothing here keeps out. No kind outside `kinds` has such a waiter. If
-// there's none, `kinds` is 0 and the ticket is later than any.
-internal data Candidate {
-  ticket: Ticket = Ticket { number: Int.max_value(), slot: nobody },
-  kind: u32 = 0,
-  kinds: Mask = 0,
-}
+// The earliest waiter that may enter. No kind outside `kinds` has one that may.
+data Candidate { ticket: Ticket, kinds: Mask }
 
-// What a ticket's leaving would change. `frees` has the rivals that it might stop keeping out.
-internal data Departure { frees: Mask, still_held: Mask }
-
-internal fn Scheduler.new(take masks: Frozen<Masks>, max_overtakes: Size) -> Scheduler {
+internal fn Scheduler.new(take masks: Masks, max_overtakes: Size) -> Scheduler {
   kind_count = masks.kind_count()
   Scheduler {
     lobby: Lobby.new(),
@@ -50,45 +40,32 @@ internal fn Scheduler.is_inside(self, ticket: Ticket) -> Bool {
 
 fn Scheduler.is_guest(self, ticket: Ticket) -> Bool { @lobby.has(ticket.slot, ticket.number) }
 
-internal fn Scheduler.owns(self, kind: Int) -> Bool { @own_kinds & bit_of(kind) != 0 }
+// The kinds that are inside or waiting.
+internal fn Scheduler.present(self) -> Mask { @holders.mask | @lobby.kinds() | @line.waiting.mask }
 
-internal fn Scheduler.own(edit self, kinds: Mask) {
-  @own_kinds = kinds
-  while @lobby.find(guest => not @owns(guest.kind)) is some(slot) { @move_to_tables(slot) }
+// Whether a waiter for this operation isn't the only one in the tables with its key.
+internal fn Scheduler.has_company(self, operation: Operation) -> Bool {
+  @groups.any_with_key(operation.key, group => {
+    group.kind != operation.kind or group.holders > 0 or group.queue.first != group.queue.last
+  })
 }
-
-internal fn Scheduler.advance_clock(edit self, clock: Int) { @clock = max(@clock, clock) }
-
-internal fn Scheduler.held(self) -> Mask { @holders.mask | @lobby.kinds() }
-
-internal fn Scheduler.has_key(self, key: Int) -> Bool {
-  @lobby.find(guest => guest.key == key) is not none or @groups.has_key(key)
-}
-
-internal fn Scheduler.waiting(self) -> Mask { @line.waiting.mask }
-
-internal fn Scheduler.present(self) -> Mask { @held() | @waiting() }
 
 // Admits an operation if it may enter, and otherwise puts it in line. Returns true if it entered.
-// `is_kept_out` says that it's blocked from elsewhere.
-internal fn Scheduler.arrive(
-  edit self,
-  operation: Operation,
-  is_kept_out: Bool = false,
-) -> (Ticket, Bool) {
+internal fn Scheduler.arrive(edit self, operation: Operation) -> (Ticket, Bool) {
   require operation.kind < @masks.kind_count()
 
   tested claim @keeps_rules()
 
-  if not is_kept_out and @enter_lobby(operation) is some(ticket) { return (ticket, true) }
-  while @lobby.find(guest => @masks.conflict(operation, guest.operation())) is some(slot) {
-    @move_to_tables(slot)
-  }
-
   number = @clock
   @clock += 1
+  if @suits_lobby(operation) {
+    return (Ticket { number, slot: @lobby.add(number, operation) }, true)
+  }
+
+  while @lobby.find_rival(@masks, operation) is some(slot) { @move_to_tables(slot) }
+
   slot = @line.add(number, operation)
-  by_kind = is_kept_out or @blocks_kind(operation.kind, number)
+  by_kind = @blocks_kind(operation.kind, number)
   must_wait = by_kind or @blocks_key(operation, number)
   if must_wait {
     at = @groups.find_or_add(operation)
@@ -100,31 +77,11 @@ internal fn Scheduler.arrive(
   (Ticket { number, slot }, not must_wait)
 }
 
-// Admits an operation if it conflicts with nobody and there's room, and otherwise does nothing.
-internal inline fn Scheduler.enter_lobby(edit self, operation: Operation) -> Ticket? {
-  if not @owns(operation.kind) { return none }
-  if not (@lobby.is_empty() and @groups.is_empty()) and not @suits_lobby(operation) { return none }
-  number = @clock
-  @clock += 1
-  Ticket { number, slot: @lobby.add(number, operation) }
-}
-
-fn Scheduler.suits_lobby(self, operation: Operation) -> Bool {
-  hint.no_inline()
-  if not @lobby.has_room() { return false }
-  if @lobby.find(guest => @masks.conflict(operation, guest.operation())) is not none {
-    return false
-  }
-
-  has_rival = @masks.rivals(operation.kind) & (@holders.mask | @waiting()) != 0
-  @groups.is_empty() or not (has_rival or @groups.has_key(operation.key))
-}
-
-// Returns false, and does nothing, if the ticket isn't a guest's.
-internal inline fn Scheduler.leave_lobby(edit self, ticket: Ticket) -> Bool {
-  if not @is_guest(ticket) { return false }
-  @lobby.vacate(ticket.slot)
-  true
+inline fn Scheduler.suits_lobby(self, operation: Operation) -> Bool {
+  if not @lobby.has_room() or @lobby.find_rival(@masks, operation) is not none { return false }
+  if @groups.is_empty() { return true }
+  @masks.rivals(operation.kind) & (@holders.mask | @line.waiting.mask) == 0
+    and not @groups.has_key(operation.key)
 }
 
 fn Scheduler.move_to_tables(edit self, slot: Slot) {
@@ -134,57 +91,31 @@ fn Scheduler.move_to_tables(edit self, slot: Slot) {
   _ = @add_holder(guest.operation(), guest.number)
 }
 
-// Whether a ticket's leaving can't let in anyone elsewhere, or any waiter here of a kind that isn't
-// owned. It errs toward false.
-internal fn Scheduler.can_leave_alone(self, ticket: Ticket) -> Bool {
-  if (@holders.mask | @waiting()) & ~@own_kinds == 0 or not @line.has(ticket) { return true }
-  visitor = @line.visitors[ticket.slot]
-  if visitor.is_waiting() { return not visitor.is_protected() }
-  if @holders.count(visitor.kind) == 1 and not @owns(visitor.kind) { return false }
-  if @waiting() & ~@own_kinds == 0 { return true }
-  if @holders.count(visitor.kind) == 1 and @masks.rivals(visitor.kind) & @waiting() != 0 {
-    return false
-  }
-
-  @groups.at(@groups.find(visitor.operation())).holders > 1
-    or not @groups.any_with_key(visitor.key, other => {
-      other.queue.first != nobody
-        and not @owns(other.kind)
-        and @masks.compare_keys(visitor.kind, other.kind)
-    })
-}
-
-// Returns none if the ticket has left already.
-internal fn Scheduler.foresee(self, ticket: Ticket) -> Departure? {
-  if @is_guest(ticket) { return Departure { frees: 0, still_held: @holders.mask } }
-  if not @line.has(ticket) { return none }
-  visitor = @line.visitors[ticket.slot]
-  is_last = visitor.state is :inside and @holders.count(visitor.kind) == 1
-  Departure {
-    frees: if is_last or visitor.is_protected() { @masks.rivals(visitor.kind) } else { 0 },
-    still_held: if is_last { @holders.mask & ~bit_of(visitor.kind) } else { @holders.mask },
-  }
-}
-
 // Removes a holder or a waiter, and calls `on_admit` for each waiter who enters as a result, oldest
-// first. It does nothing if the ticket has left already. Call it only if `can_leave_alone`.
-internal fn Scheduler.leave(edit self, ticket: Ticket, on_admit: fn(Ticket)) {
+// first. Returns false, and does nothing, if the ticket has left already.
+internal fn Scheduler.leave(edit self, ticket: Ticket, on_admit: fn(Ticket)) -> Bool {
   tested claim if old @masks.kind_count() > 0 { @keeps_rules() }
+
+  if @is_guest(ticket) {
+    @lobby.vacate(ticket.slot)
+    return true
+  }
+
+  if not @line.has(ticket) { return false }
 
   // A waiter who enters still keeps out all that it kept out before, so `kinds` only shrinks.
   var kinds = @remove(ticket)
-  while kinds != 0 {
-    candidate = @find_candidate(kinds)
-    if candidate.kinds == 0 { return }
+  while kinds != 0 and @find_candidate(kinds) is some(candidate) {
     @admit(candidate.ticket.slot)
     on_admit(candidate.ticket)
     kinds = candidate.kinds
   }
+
+  true
 }
 
 // Returns the kinds whose waiters the ticket might have been keeping out.
-internal inline fn Scheduler.remove(edit self, ticket: Ticket) -> Mask {
-  if @leave_lobby(ticket) or not @line.has(ticket) { return 0 }
+inline fn Scheduler.remove(edit self, ticket: Ticket) -> Mask {
   if ticket.slot <= lobby_size { @lobby.vacate(ticket.slot) }
   operation = @line.visitors[ticket.slot].operation()
   at = @groups.find(operation)
@@ -215,19 +146,17 @@ internal inline fn Scheduler.remove(edit self, ticket: Ticket) -> Mask {
   kinds
 }
 
-internal fn Scheduler.find_candidate(edit self, kinds: Mask) -> Candidate {
-  var found = Candidate {}
-  for kind in @masks.kinds_in(kinds & @waiting()) {
+fn Scheduler.find_candidate(edit self, kinds: Mask) -> Candidate? {
+  var earliest = Ticket { number: Int.max_value(), slot: nobody }, still_open: Mask = 0
+  for kind in @masks.kinds_in(kinds & @line.waiting.mask) {
     slot = @first_to_enter(kind)
     if slot == nobody { continue }
-    found.kinds |= bit_of(kind)
+    still_open |= bit_of(kind)
     number = @line.visitors[slot].number
-    if number < found.ticket.number {
-      (found.ticket, found.kind) = (Ticket { number, slot }, u32(kind))
-    }
+    if number < earliest.number { earliest = Ticket { number, slot } }
   }
 
-  found
+  if still_open == 0 { none } else { Candidate { ticket: earliest, kinds: still_open } }
 }
 
 // Returns the earliest waiter of a kind that may enter, and parks those before it.
@@ -253,20 +182,9 @@ inline fn Scheduler.look_ahead(self, slot: Slot) {
   @line.visitors.prefetch(next.in_lane.next)
 }
 
-internal fn Scheduler.admit(edit self, slot: Slot) {
+fn Scheduler.admit(edit self, slot: Slot) {
   at = @add_holder(@line.visitors[slot].operation(), @line.visitors[slot].number)
   @line.stop_waiting(slot, edit @groups.at(at).queue)
-}
-
-// Whether anyone here keeps out arrival `number` of another section.
-internal fn Scheduler.keeps_out(self, kind: Int, number: Int) -> Bool {
-  @blocks_kind(kind, number)
-    or @lobby.find(guest => @masks.are_rivals(kind, guest.kind)) is not none
-}
-
-// Counts the overtakes by arrival `number` of another section, which has entered.
-internal fn Scheduler.overtake(edit self, kind: Int, number: Int) {
-  @line.overtake_rivals(@masks, kind, number)
 }
 
 // Whether arrival `number` is kept out whatever its key is.
@@ -330,13 +248,13 @@ spec fn Scheduler.has_no_clash(self) -> Bool {
 
 spec fn Scheduler.has_no_needless_wait(self) -> Bool {
   every waiter in @line.visitors {
-    if waiter.is_waiting() and @owns(waiter.kind) {
-      any rival in @line.visitors { @holds_back(rival, waiter) }
+    if waiter.is_waiting() {
+      any rival in @line.visitors { @keeps_out(rival, waiter) }
     }
   }
 }
 
-spec fn Scheduler.holds_back(self, rival: Visitor, waiter: Visitor) -> Bool {
+spec fn Scheduler.keeps_out(self, rival: Visitor, waiter: Visitor) -> Bool {
   (rival.state is :inside or (rival.number < waiter.number and rival.is_protected()))
     and @clash(rival, waiter)
 }

@@ -15,9 +15,7 @@ fn tally(max_overtakes: Size) -> Scheduler {
     Rule { first: 0, second: 1, compatible: :on_different_keys },
   ]
 
-  var gate = Scheduler.new(masks_for([true, true, false], rules), max_overtakes)
-  gate.own(Mask.max_value())
-  gate
+  Scheduler.new(masks_for([true, true, false], rules), max_overtakes)
 }
 
 fn Scheduler.arrive_all(edit self, operations: [Operation]) -> List<Ticket> {
@@ -27,7 +25,7 @@ fn Scheduler.arrive_all(edit self, operations: [Operation]) -> List<Ticket> {
 // Has a ticket leave, and returns the numbers of those that enter as a result.
 fn Scheduler.admitted_after(edit self, ticket: Ticket) -> List<Int> {
   var admitted = List<Int>()
-  @leave(ticket, each => admitted.push(each.number))
+  _ = @leave(ticket, each => admitted.push(each.number))
   admitted
 }
 

@@ -1,7 +1,6 @@
 // Small generated tables, and what they mean in the spec's words.
 import random
 import ./gate
-import ./ledger
 import ./conflicts { Compatible, Rule }
 import ./groups { Operation }
 import ./masks { Masks }
@@ -23,10 +22,7 @@ pub table Numbering | numbers: [Size; 4] {
   spread            | [0, 63, 64, 129]
 }
 
-// The middle two share a shard.
 const keys = [Int.min_value(), 0, 34, Int.max_value()]
-
-expect keys.list().map(ledger.shard_of) == [16, 0, 0, 28]
 
 pub fn Pick.operation(self, numbering: Numbering) -> Operation {
   Operation {
@@ -77,7 +73,7 @@ pub fn World.rules(self) -> List<(KindPick, KindPick, Compatible)> {
   KindPick.all.flat_map(one => KindPick.all.map(other => (one, other, @answer(one, other))))
 }
 
-pub fn World.compile(self, numbering: Numbering) -> Frozen<Masks> {
+pub fn World.compile(self, numbering: Numbering) -> Masks {
   rules = @rules().map(((one, other, compatible)) => Rule {
     first: numbering.numbers[Int(one)],
     second: numbering.numbers[Int(other)],
@@ -88,7 +84,7 @@ pub fn World.compile(self, numbering: Numbering) -> Frozen<Masks> {
   masks_for(List.filled_by(last + 1, kind => kind != last), rules)
 }
 
-pub fn masks_for(has_key: [Bool], rules: [Rule]) -> Frozen<Masks> {
+pub fn masks_for(has_key: [Bool], rules: [Rule]) -> Masks {
   rows = conflicts.compile(has_key, rules) catch _ { panic("the table has no contradictions") }
-  Frozen.of(Masks.new(has_key, rows))
+  Masks.new(has_key, rows)
 }

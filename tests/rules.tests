@@ -101,7 +101,6 @@ type Limit = Int where 0 <= it <= 3
 fn check_scheduler(world: World, max_overtakes: Size, steps: [Step]) {
   numbering = each(Numbering.all)
   var alone = Scheduler.new(world.compile(numbering), max_overtakes), present = List<Ticket>()
-  alone.own(u64.max_value())
   var judges = Judges.new(world, max_overtakes)
   for step in steps {
     var admitted = List<Int>()
@@ -114,7 +113,7 @@ fn check_scheduler(world: World, max_overtakes: Size, steps: [Step]) {
       }
       :leave(choice) => if not present.is_empty() {
         at = Int(choice) % present.size
-        alone.leave(present.remove(at), each => admitted.push(each.number))
+        expect alone.leave(present.remove(at), each => admitted.push(each.number))
         judges.left(at)
       }
     }
@@ -126,8 +125,7 @@ fn check_scheduler(world: World, max_overtakes: Size, steps: [Step]) {
 // Runs the steps through a whole gate, with its shards and its hub.
 fn check_sections(world: World, max_overtakes: Size, steps: [Step]) {
   with Gates = gate.provider() {
-    period = each(0, 10, 1000)
-    door = Gate.open(gate.compile(KindPick.all, world.rules()), max_overtakes, period)
+    door = Gate.new(gate.compile(KindPick.all, world.rules()), max_overtakes)
     var present = List<Seat>(), judges = Judges.new(world, max_overtakes)
     for step in steps {
       match step {
