@@ -1,7 +1,7 @@
-// A few places for holders that conflict with nobody, not even a waiter. They're in the scheduler's
-// own record, so most callers touch no other memory, which another core has usually written last.
+// A few places for holders that conflict with nobody, not even a waiter. They're in their owner's
+// record, so most callers touch no other memory, which another core has usually written last.
 import ./groups { Operation, Slot }
-import ./masks { Mask, Masks, bit_of, bits_of }
+import ./masks { Mask, bit_of, bits_of }
 
 // Its places have slots 1 to `lobby_size`, which a guest keeps if it's moved to the tables.
 internal const lobby_size = 8
@@ -13,7 +13,7 @@ internal data Guest { number: Int = 0, key: Int = 0, kind: u32 = 0 }
 internal fn Guest.operation(self) -> Operation { Operation { kind: @kind, key: @key } }
 
 // Each mask has a bit for each place. A place isn't `vacant` until its guest has left the gate.
-internal type Lobby { occupied: u8, vacant: u8, guests: [Guest; lobby_size] }
+internal type Lobby { occupied: u8, vacant: u8, internal readonly guests: [Guest; lobby_size] }
 
 internal fn Lobby.new() -> Lobby {
   Lobby { occupied: 0, vacant: all_places, guests: [Guest {}; lobby_size] }
@@ -30,7 +30,7 @@ internal spec fn Lobby.guest_in(self, slot: Slot) -> Guest? {
   if @occupied & bit_for(slot) != 0 { @guests[slot - 1] } else { none }
 }
 
-fn bit_for(slot: Slot) -> u8 { u8(1) << (slot - 1) }
+internal fn bit_for(slot: Slot) -> u8 { u8(1) << (slot - 1) }
 
 internal inline fn Lobby.add(edit self, number: Int, operation: Operation) -> Slot {
   slot = u32(@vacant.trailing_zeros() + 1)
@@ -46,13 +46,11 @@ internal fn Lobby.vacate(edit self, slot: Slot) {
   @vacant |= bit_for(slot)
 }
 
-// Returns the slot of a guest that conflicts with an operation.
-internal inline fn Lobby.find_rival(self, masks: Masks, operation: Operation) -> Slot? {
-  for place in bits_of(@occupied) {
-    if masks.conflict(operation, @guests[place].operation()) { return u32(place + 1) }
-  }
-
-  none
+// Returns a bit for the place of each guest that passes `test`.
+internal inline fn Lobby.places_where(self, test: fn(Guest) -> Bool) -> u8 {
+  var places: u8 = 0
+  for place in bits_of(@occupied) { places |= u8(Int(test(@guests[place]))) << place }
+  places
 }
 
 // Takes out a guest that's moving to the tables.

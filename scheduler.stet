@@ -6,7 +6,7 @@ import hint
 import ./groups { Groups, Operation, Slot, nobody }
 import ./line { Line, Ticket, Visitor }
 import ./lobby { Guest, Lobby, lobby_size }
-import ./masks { KindCounts, Mask, Masks, bit_of }
+import ./masks { KindCounts, Mask, Masks, bit_of, bits_of }
 
 // The fields that every call uses come first, so that they share cache lines.
 internal type Scheduler {
@@ -58,12 +58,12 @@ internal fn Scheduler.arrive(edit self, operation: Operation) -> (Ticket, Bool) 
 
   number = @clock
   @clock += 1
-  if @suits_lobby(operation) {
+  rivals = @lobby.places_where(guest => @masks.conflict(operation, guest.operation()))
+  if rivals == 0 and @lobby.has_room() and @is_apart_from_tables(operation) {
     return (Ticket { number, slot: @lobby.add(number, operation) }, true)
   }
 
-  while @lobby.find_rival(@masks, operation) is some(slot) { @move_to_tables(slot) }
-
+  for place in bits_of(rivals) { @move_to_tables(u32(place + 1)) }
   slot = @line.add(number, operation)
   by_kind = @blocks_kind(operation.kind, number)
   must_wait = by_kind or @blocks_key(operation, number)
@@ -77,8 +77,7 @@ internal fn Scheduler.arrive(edit self, operation: Operation) -> (Ticket, Bool) 
   (Ticket { number, slot }, not must_wait)
 }
 
-inline fn Scheduler.suits_lobby(self, operation: Operation) -> Bool {
-  if not @lobby.has_room() or @lobby.find_rival(@masks, operation) is not none { return false }
+inline fn Scheduler.is_apart_from_tables(self, operation: Operation) -> Bool {
   if @groups.is_empty() { return true }
   @masks.rivals(operation.kind) & (@holders.mask | @line.waiting.mask) == 0
     and not @groups.has_key(operation.key)

@@ -1,0 +1,58 @@
+// Decides which kinds a hub lends to its shards, and knows which of them the shards may still have.
+// Callers carry the terms to the shards one at a time, so a shard may be behind.
+//
+// Times are on the hub's clock, which counts arrivals there.
+import ./masks { Mask }
+import ./shard { Terms }
+
+// A loan is *poor* if the shards admitted too few to make up for lending and recalling it. After
+// several in a row, nothing more is lent for a period. This affects only speed.
+const fair_admissions = 48
+const max_poor_loans = 3
+internal const usual_period = 4096
+
+internal type Lender {
+  internal readonly terms: Terms,
+  maybe_lent: Mask,
+  last_loan: Int = 0,  // The epoch of the last terms that added a kind.
+  period: Size,
+  recalls: Size = 0,  // Those under way. Nothing is lent meanwhile, or one might never finish.
+  recalls_expire: Int = 0,  // In case their callers have been stopped.
+  poor_loans: Int = 0,
+  rests_until: Int = 0,
+}
+
+internal fn Lender.new(kinds: Mask, period: Size) -> Lender {
+  Lender { terms: Terms { epoch: 0, kinds }, maybe_lent: kinds, period }
+}
+
+internal fn Lender.may_have_lent(self, kinds: Mask) -> Bool { @maybe_lent & kinds != 0 }
+
+// Returns terms to take to every shard, and then to `finish_recall`.
+internal fn Lender.start_recall(edit self, kinds: Mask, clock: Int) -> Terms {
+  if @terms.kinds & kinds != 0 {
+    @terms = Terms { epoch: @terms.epoch + 1, kinds: @terms.kinds & ~kinds }
+  }
+
+  @recalls += 1
+  @recalls_expire = clock + @period
+  @terms
+}
+
+internal fn Lender.finish_recall(edit self, terms: Terms, admissions: Int, clock: Int) {
+  if @recalls > 0 { @recalls -= 1 }
+  if terms.epoch < @last_loan { return }
+  @maybe_lent &= terms.kinds
+  @poor_loans = if admissions < fair_admissions { @poor_loans + 1 } else { 0 }
+  if @poor_loans >= max_poor_loans { @rests_until = clock + @period }
+}
+
+// `kinds` has all that may be lent now. Returns new terms to take to every shard, if any are due.
+internal fn Lender.lend(edit self, kinds: Mask, clock: Int) -> Terms? {
+  if kinds & ~@terms.kinds == 0 or clock < @rests_until { return none }
+  if @recalls > 0 and clock < @recalls_expire { return none }
+  @terms = Terms { epoch: @terms.epoch + 1, kinds }
+  @maybe_lent |= kinds
+  (@last_loan, @recalls) = (@terms.epoch, 0)
+  @terms
+}
