@@ -10,12 +10,15 @@ pub module
 
 part stripes, visits
 
+import hint
 import tasks
 import ./conflicts
 import ./groups { Operation }
-import ./hub { Arrival, Due, Hub }
+import ./hub { Arrival, Due, Hub, Round }
+import ./lender
 import ./line { Ticket }
-import ./masks { Masks }
+import ./masks { Mask, Masks, bit_of, bits_of }
+import ./shard { Entry, Report, Shard, ShardSet, Terms, bucket_of, shard_count, shard_of }
 
 // A kind of operation, which is usually a case of your own variant.
 pub trait Kind: Plain + Equal {
@@ -67,8 +70,13 @@ pub locked port Gates = Stripe
 pub fn provider() -> List<Stripe> { List.filled_by(stripe_count, _ => Stripe {}) }
 
 // Guards one shared structure. Tasks and threads borrow it, and dropping it frees its memory.
-pub unique type Gate<K: Kind> { address: Address, id: GateId, kinds: List<K> }
-  cleanup close(address, id)
+pub unique type Gate<K: Kind> {
+  hub: Address,
+  id: GateId,
+  kinds: List<K>,
+  local_kinds: Mask,
+  clashes: List<Mask>,
+} cleanup close(hub, id)
 
 // A caller's place, in line or inside. It's given up however the caller ends.
 unique type Place { seat: Seat } cleanup Seat.leave(seat)
@@ -76,10 +84,7 @@ unique type Place { seat: Seat } cleanup Seat.leave(seat)
 // Opens a gate at which a waiter is overtaken by at most `max_overtakes` conflicting arrivals. With
 // 0, operations that conflict enter in the order that they arrived. More makes larger groups.
 pub fn Gate.new(rules: Table<K>, max_overtakes: Size) -> Gate<K> uses Gates, tasks {
-  (id, kinds, hub) = (GateId.new(), copy rules.kinds, Hub.new(rules.masks, max_overtakes))
-  gate = Gate { address: Gates.take_address(0), id, kinds }
-  Gates.open_hub(gate.address, id, hub)
-  gate
+  Gate.open(rules, max_overtakes, lender.usual_period)
 }
 
 // Waits until an operation may enter, calls `work`, and returns its result. Give a `key` if the

@@ -1,15 +1,25 @@
-// A gate's scheduler, with what it takes to wake those whom it admits.
+// A gate's *hub* decides about every caller that a shard doesn't admit. It's a scheduler, with what
+// it takes to wake waiters and to keep up with the shards.
 import tasks
 import ./groups { Operation }
+import ./lender { Lender }
 import ./line { Ticket }
 import ./masks { Masks, bit_of }
 import ./scheduler { Scheduler }
+import ./shard { Report, ShardSet, Terms, shard_count }
 
 internal type Hub {
   scheduler: Scheduler,
   wakes: List<tasks.Notify> = [],  // Indexed by slot. It has what each waiter is waiting on.
   batches: List<Batch> = [],       // Indexed by kind.
+  lender: Lender,
+  internal readonly opened: ShardSet = 0,
+  mirrors: List<Mirror> = [],  // Indexed by shard. It's empty until one reports.
 }
+
+// The guests in a shard's latest report, each of whom has a double that holds a place here.
+type Mirror { version: Int = 0, doubles: List<Double> = [] }
+data Double { guest_number: Int, ticket: Ticket }
 
 // Callers of one local kind who queue up between two wide waiters usually enter together, so they
 // share a wake, since each wake is sent to every core. One that's woken too soon then gets its own.
@@ -24,12 +34,71 @@ internal type Due = Set<tasks.Notify>
 
 const max_due = 256
 
-internal fn Hub.new(take masks: Masks, max_overtakes: Size) -> Hub {
-  Hub { scheduler: Scheduler.new(masks, max_overtakes) }
+internal fn Hub.new(take masks: Masks, max_overtakes: Size, period: Size) -> Hub {
+  lender = Lender.new(masks.local, period)
+  Hub { scheduler: Scheduler.new(masks, max_overtakes), lender }
 }
 
 internal fn Hub.is_inside(self, ticket: Ticket) -> Bool { @scheduler.is_inside(ticket) }
 
+// Whether a shard may still have a rival of this kind that the hub doesn't know of.
+internal fn Hub.needs_recall(self, kind: Int) -> Bool {
+  @lender.may_have_lent(@scheduler.masks.rivals(kind))
+}
+
+// Terms, and the shards to take them to.
+internal data Round { terms: Terms, shards: ShardSet }
+
+internal fn Hub.start_recall(edit self, kind: Int) -> Round {
+  terms = @lender.start_recall(@scheduler.masks.rivals(kind), @scheduler.clock)
+  Round { terms, shards: @opened }
+}
+
+internal fn Hub.finish_recall(edit self, terms: Terms, admissions: Int) {
+  @lender.finish_recall(terms, admissions, @scheduler.clock)
+}
+
+// Call it after a departure. It lends each local kind that has no rival here, if it's time to.
+internal fn Hub.lend(edit self) -> Round? {
+  masks = @scheduler.masks
+  if @lender.terms.kinds == masks.local { return none }
+  kinds = masks.local & ~masks.rivals_of_any(@scheduler.present())
+  Round { terms: try @lender.lend(kinds, @scheduler.clock), shards: @opened }
+}
+
+// A shard is opened by its first caller, on these terms.
+internal fn Hub.open_shard(edit self, shard: Int) -> Terms {
+  @opened |= bit_of(shard)
+  @lender.terms
+}
+
+// Brings a shard's doubles up to date. It ignores a report that isn't newer than the last.
+internal fn Hub.mirror(edit self, report: Report, edit due: Due) {
+  @mirrors.grow_to(shard_count, Mirror {})
+  if report.version <= @mirrors[report.shard].version { return }
+  var doubles = replace(edit @mirrors[report.shard].doubles, [])
+
+  // Those who have left go first, since a new guest may conflict with them.
+  doubles.retain(double => {
+    stays = report.guests.any(guest => guest.number == double.guest_number)
+    if not stays { _ = @leave(double.ticket, edit due) }
+    stays
+  })
+
+  for guest in report.guests {
+    if doubles.any(double => double.guest_number == guest.number) { continue }
+
+    // Whoever conflicts with a guest brings a report of it. So if one of those is here already, the
+    // guest left while this report was on its way.
+    if @scheduler.meets(guest.operation()) { continue }
+    (ticket, _) = @scheduler.arrive(guest.operation())
+    doubles.push(Double { guest_number: guest.number, ticket })
+  }
+
+  @mirrors[report.shard] = Mirror { version: report.version, doubles }
+}
+
+// Call it only if the operation doesn't need a recall.
 internal fn Hub.arrive(edit self, operation: Operation) -> Arrival {
   (ticket, has_entered) = @scheduler.arrive(operation)
   if has_entered { return Arrival { ticket } }

@@ -24,7 +24,7 @@ pub Bits is Iterator {
   }
 }
 
-// Both lists are indexed by kind.
+// The lists are indexed by kind.
 //
 // A `local` kind has a key, and conflicts with other local kinds only over keys, so operations of
 // these kinds can be split up by key. The other kinds are *wide*. A local kind and a wide one never
@@ -32,6 +32,7 @@ pub Bits is Iterator {
 internal type Masks {
   internal readonly conflicts: List<Conflicts>,
   on_any_key: List<Mask>,
+  on_same_key: List<Mask>,
   internal readonly local: Mask,
 }
 
@@ -41,7 +42,7 @@ internal fn Masks.new(has_key: [Bool], take conflicts: List<Conflicts>) -> Masks
 
   // Splitting relies on masks alone, so each kind needs a bit of its own.
   local = if conflicts.size > 64 { 0 } else { choose_local(has_key, on_any_key, on_same_key) }
-  Masks { conflicts, on_any_key, local }
+  Masks { conflicts, on_any_key, on_same_key, local }
 }
 
 fn fold(kinds: BitSet) -> Mask {
@@ -83,6 +84,9 @@ internal fn Masks.rivals(self, kind: Int) -> Mask { @on_any_key[kind] }
 
 // It's only for a table that has local kinds.
 internal fn Masks.rivals_of_any(self, kinds: Mask) -> Mask { union_of(@on_any_key, kinds) }
+
+// Returns the kinds that each kind conflicts with over a key, as far as the last local one.
+internal fn Masks.local_clashes(self) -> List<Mask> { copy @on_same_key[..@local.bit_width()] }
 
 internal fn Masks.are_rivals(self, kind: Int, other: Int) -> Bool {
   @conflicts[kind].on_any_key.has(other)

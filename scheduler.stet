@@ -50,6 +50,13 @@ internal fn Scheduler.has_company(self, operation: Operation) -> Bool {
   })
 }
 
+// Whether a local operation conflicts with anyone who is inside or waiting.
+internal fn Scheduler.meets(self, operation: Operation) -> Bool {
+  @masks.rivals(operation.kind) & @present() != 0
+    or @lobby.places_where(guest => @masks.conflict(operation, guest.operation())) != 0
+    or @groups.any_with_key(operation.key, other => @masks.compare_keys(operation.kind, other.kind))
+}
+
 // Admits an operation if it may enter, and otherwise puts it in line. Returns true if it entered.
 internal fn Scheduler.arrive(edit self, operation: Operation) -> (Ticket, Bool) {
   require operation.kind < @masks.kind_count()

@@ -11,21 +11,37 @@ part of gate
 // The runtime gives a lock of its own to each of this many.
 const stripe_count = 128
 
-// Says where a gate is kept. Its remainder by `stripe_count` is the stripe, and its quotient is the
-// row. An address is used again once its gate has closed.
+// Says where a hub or a shard is kept. Its remainder by `stripe_count` is the stripe, and its
+// quotient is the row. A gate has a run of addresses, which are its shards' and then its hub's.
 type Address = Int
+
+const addresses_per_gate = shard_count + 1
+
+fn shard_address(hub: Address, shard: Int) -> Address { hub - shard_count + shard }
+
+fn hub_address(address: Address) -> Address { address - address % addresses_per_gate + shard_count }
 
 // Only `Notify.new` gives ids that no other set of stripes has. Nothing waits on these.
 type GateId = tasks.Notify
 
-// Stripe 0 also hands out the addresses.
+// Stripe 0 also hands out the hubs' addresses. They're used again once their gate has closed.
 pub port type Stripe {
+  shards: List<Box<OpenShard>?> = [],
   hubs: List<Box<OpenHub>?> = [],
-  next_address: Address = 0,
+  next_address: Address = shard_count,
   free_addresses: List<Address> = [],
 }
 
+type OpenShard { id: GateId, shard: Shard }
 type OpenHub { id: GateId, hub: Hub }
+
+inline fn Stripe.shard(self, address: Address, id: GateId) -> edit Shard? {
+  if edit @shards.get(address / stripe_count) is some(some(open)) and open.id == id {
+    return open.shard
+  }
+
+  none
+}
 
 inline fn Stripe.hub(self, address: Address, id: GateId) -> edit Hub? {
   if edit @hubs.get(address / stripe_count) is some(some(open)) and open.id == id {
@@ -37,37 +53,64 @@ inline fn Stripe.hub(self, address: Address, id: GateId) -> edit Hub? {
 
 internal fn Stripe.take_address(edit self, _stripe: Int) -> Address {
   if @free_addresses.pop() is some(address) { return address }
-  @next_address += 1
-  @next_address - 1
+  @next_address += addresses_per_gate
+  @next_address - addresses_per_gate
 }
 
 internal fn Stripe.give_back_address(edit self, _stripe: Int, address: Address) {
   @free_addresses.push(address)
 }
 
+// Calls to a hub. One that returns an optional returns none if there's no such gate.
+
 internal fn Stripe.open_hub(edit self, address: Address, id: GateId, take hub: Hub) {
   while @hubs.size <= address / stripe_count { @hubs.push(none) }
   @hubs[address / stripe_count] = Box.of(OpenHub { id, hub })
 }
 
-// Returns false if it has closed already.
-internal fn Stripe.close_hub(edit self, address: Address, id: GateId) -> Bool {
-  if @hub(address, id) is none { return false }
+// Returns the shards that it had.
+internal fn Stripe.close_hub(edit self, address: Address, id: GateId) -> ShardSet? {
+  shards = (try @hub(address, id)).opened
   @hubs[address / stripe_count] = none
-  true
+  shards
 }
 
-// Returns none if there's no such gate.
-internal fn Stripe.arrive(edit self, address: Address, id: GateId, operation: Operation) -> Arrival?
-    uses tasks {
+internal fn Stripe.open_shard(edit self, address: Address, id: GateId, shard: Int) -> Terms? {
   edit hub = try @hub(address, id)
-  hub.arrive(operation)
+  hub.open_shard(shard)
+}
+
+// A caller that's told to `recall` hasn't arrived yet, and comes back with a receipt.
+type Answer = arrived(Arrival) | recall(Round)
+
+// `admissions` is how many the shards have admitted since the recall before.
+data Receipt { terms: Terms, admissions: Int }
+
+internal fn Stripe.arrive(
+  edit self,
+  address: Address,
+  id: GateId,
+  operation: Operation,
+  reports: [Report],
+  receipt: Receipt?,
+) -> Answer? uses tasks {
+  edit hub = try @hub(address, id)
+  for report in reports {
+    var due = Due()
+    hub.mirror(report, edit due)
+    for wake in due { wake.wake_all() }
+  }
+
+  if receipt is some(Receipt { terms, admissions }) { hub.finish_recall(terms, admissions) }
+  if hub.needs_recall(operation.kind) { return :recall(hub.start_recall(operation.kind)) }
+  :arrived(hub.arrive(operation))
 }
 
 internal fn Stripe.is_inside(self, address: Address, id: GateId, ticket: Ticket) -> Bool {
   @hub(address, id) is some(hub) and hub.is_inside(ticket)
 }
 
+// Returns none if the waiter has entered.
 internal fn Stripe.next_wake(
   edit self,
   address: Address,
@@ -78,14 +121,84 @@ internal fn Stripe.next_wake(
   hub.next_wake(ticket)
 }
 
-internal fn Stripe.leave(
+// What's left for a caller to do once it has left the hub.
+data Chores { was_there: Bool = false, wakes: List<tasks.Notify> = [], loan: Round? = none }
+
+internal fn Stripe.leave(edit self, address: Address, id: GateId, ticket: Ticket) -> Chores
+    uses tasks {
+  edit hub = @hub(address, id) else return Chores {}
+  var due = Due()
+  was_there = hub.leave(ticket, edit due)
+  Chores { was_there, wakes: due.keys(), loan: hub.lend() }
+}
+
+// Returns the wakes that are due.
+internal fn Stripe.mirror(
   edit self,
   address: Address,
   id: GateId,
-  ticket: Ticket,
+  report: Report,
 ) -> List<tasks.Notify> uses tasks {
   edit hub = @hub(address, id) else return []
   var due = Due()
-  _ = hub.leave(ticket, edit due)
+  hub.mirror(report, edit due)
   due.keys()
+}
+
+// Calls to a shard. One that returns an optional returns none if the shard isn't open.
+
+internal fn Stripe.enter_shard(
+  edit self,
+  address: Address,
+  id: GateId,
+  operation: Operation,
+  clashes: Mask,
+) -> Entry? {
+  edit shard = try @shard(address, id)
+  shard.arrive(operation, clashes)
+}
+
+// Returns false if the hub needs a report.
+internal fn Stripe.leave_shard(edit self, address: Address, id: GateId, ticket: Ticket) -> Bool {
+  edit shard = @shard(address, id) else return true
+  shard.leave(ticket)
+}
+
+internal fn Stripe.has_guest(self, address: Address, id: GateId, ticket: Ticket) -> Bool {
+  @shard(address, id) is some(shard) and shard.has(ticket)
+}
+
+internal fn Stripe.report(edit self, address: Address, id: GateId) -> Report? {
+  (try @shard(address, id)).report(address % addresses_per_gate)
+}
+
+internal fn Stripe.release(edit self, address: Address, id: GateId, bucket: u8) {
+  if edit @shard(address, id) is some(shard) { shard.release(bucket) }
+}
+
+internal fn Stripe.lend(edit self, address: Address, id: GateId, terms: Terms) {
+  if edit @shard(address, id) is some(shard) { shard.accept(terms) }
+}
+
+// It opens the shard if need be, so a recall can't miss one that's about to open on older terms.
+// Returns its admissions since the last call, and a report if it has exported anyone.
+internal fn Stripe.set_terms(
+  edit self,
+  address: Address,
+  id: GateId,
+  terms: Terms,
+) -> (Int, Report?) {
+  if @shard(address, id) is none {
+    while @shards.size <= address / stripe_count { @shards.push(none) }
+    @shards[address / stripe_count] = Box.of(OpenShard { id, shard: Shard.new() })
+  }
+
+  edit shard = @shard(address, id) else panic("it has just been opened")
+  shard.accept(terms)
+  report = if shard.has_exports() { some(shard.report(address % addresses_per_gate)) } else { none }
+  (shard.take_admissions(), report)
+}
+
+internal fn Stripe.close_shard(edit self, address: Address, id: GateId) {
+  if @shard(address, id) is not none { @shards[address / stripe_count] = none }
 }

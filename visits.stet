@@ -1,26 +1,129 @@
-// Takes a caller in and out of a gate, by calls on its stripes.
+// Takes a caller in and out of a gate, by calls on its hub and its shards.
+//
+// A local operation tries its key's shard, and usually that's all. The caller itself carries what
+// the hub and the shards have to tell each other. If it's stopped between two calls, that can only
+// send more of the later callers to the hub.
 part of gate
 
-fn close(address: Address, id: GateId) {
-  if Gates.close_hub(address, id) { Gates.give_back_address(0, address) }
+// Tests pass a short `period`, so that a few steps can outlast one.
+internal fn Gate.open(rules: Table<K>, max_overtakes: Size, period: Size) -> Gate<K> {
+  (id, kinds, masks) = (GateId.new(), copy rules.kinds, rules.masks)
+  (hub, clashes) = (Hub.new(masks, max_overtakes, period), masks.local_clashes())
+  gate = Gate { hub: Gates.take_address(0), id, kinds, local_kinds: masks.local, clashes }
+  Gates.open_hub(gate.hub, id, hub)
+  gate
 }
 
-// Where a caller is, in line or inside.
-internal data Seat { address: Address, id: GateId, ticket: Ticket }
+fn close(hub: Address, id: GateId) {
+  shards = Gates.close_hub(hub, id) else return
+  for shard in bits_of(shards) { Gates.close_shard(shard_address(hub, shard), id) }
+  Gates.give_back_address(0, hub)
+}
 
-internal fn Seat.is_inside(self) -> Bool { Gates.is_inside(@address, @id, @ticket) }
+// Where a caller is, in line or inside. `address` is where it went first. The ticket is the hub's,
+// unless the caller is a shard's guest.
+internal data Seat { address: Address, id: GateId, ticket: Ticket, route: Route }
 
-fn Seat.next_wake(self) -> tasks.Notify? { Gates.next_wake(@address, @id, @ticket) }
+// A forwarded caller has its key's bucket.
+type Route = guest | forwarded(u8) | wide
+
+internal fn Seat.is_inside(self) -> Bool {
+  if @route is :guest { return Gates.has_guest(@address, @id, @ticket) }
+  Gates.is_inside(hub_address(@address), @id, @ticket)
+}
+
+fn Seat.next_wake(self) -> tasks.Notify? { Gates.next_wake(hub_address(@address), @id, @ticket) }
 
 // If the caller has to wait, the Notify is woken once it has entered.
 internal inline fn Gate.arrive(self, operation: Operation) -> (Seat, tasks.Notify?) {
-  Arrival { ticket, wake } = Gates.arrive(@address, @id, operation)
-    else panic("a gate has to be used under the `with` that it was made under")
-  (Seat { address: @address, id: @id, ticket }, wake)
+  if @local_kinds & bit_of(operation.kind) == 0 { return @arrive_wide(operation) }
+  address = shard_address(@hub, shard_of(operation.key))
+  entry = Gates.enter_shard(address, @id, operation, @clashes[operation.kind])
+  if entry is some(:admitted(ticket)) {
+    return (Seat { address, id: @id, ticket, route: :guest }, none)
+  }
+
+  @arrive_slowly(address, operation, entry)
+}
+
+// `entry` is what the shard said, or none if it isn't open yet.
+fn Gate.arrive_slowly(
+  self,
+  address: Address,
+  operation: Operation,
+  entry: Entry?,
+) -> (Seat, tasks.Notify?) {
+  hint.no_inline()
+  var reports = List<Report>()
+  match entry else @enter_new_shard(address, operation) {
+    :admitted(ticket) => return (Seat { address, id: @id, ticket, route: :guest }, none)
+    :forwarded => {}
+    :forwarded_past_guests => reports.push(Gates.report(address, @id) else wrong_provider())
+  }
+
+  some(:arrived(Arrival { ticket, wake })) = Gates.arrive(@hub, @id, operation, reports, none)
+    else panic("a local kind has no rival at a shard")
+  (Seat { address, id: @id, ticket, route: :forwarded(bucket_of(operation.key)) }, wake)
+}
+
+fn Gate.enter_new_shard(self, address: Address, operation: Operation) -> Entry {
+  terms = Gates.open_shard(@hub, @id, shard_of(operation.key)) else wrong_provider()
+  _ = Gates.set_terms(address, @id, terms)
+  Gates.enter_shard(address, @id, operation, @clashes[operation.kind]) else wrong_provider()
+}
+
+// It needs a second recall only if the first took so long that it expired.
+fn Gate.arrive_wide(self, operation: Operation) -> (Seat, tasks.Notify?) {
+  hint.no_inline()
+  var reports = List<Report>(), receipt: Receipt? = none
+  loop {
+    match Gates.arrive(@hub, @id, operation, reports, receipt) else wrong_provider() {
+      :arrived(Arrival { ticket, wake }) =>
+        return (Seat { address: @hub, id: @id, ticket, route: :wide }, wake)
+      :recall(round) => (reports, receipt) = @recall(round)
+    }
+  }
+}
+
+fn Gate.recall(self, round: Round) -> (List<Report>, Receipt?) {
+  var reports = List<Report>(), admissions = 0
+  for shard in bits_of(round.shards) {
+    (admitted, exports) = Gates.set_terms(shard_address(@hub, shard), @id, round.terms)
+    admissions += admitted
+    if exports is some(report) { reports.push(report) }
+  }
+
+  (reports, Receipt { terms: round.terms, admissions })
+}
+
+fn wrong_provider() -> never {
+  panic("a gate has to be used under the `with` that it was made under")
 }
 
 // It's safe to repeat this, even once the gate has closed.
-internal inline fn Seat.leave(self) { send(Gates.leave(@address, @id, @ticket)) }
+internal inline fn Seat.leave(self) {
+  if @route is not :guest {
+    @leave_hub()
+  } else if not Gates.leave_shard(@address, @id, @ticket) {
+    @report_leaving()
+  }
+}
+
+fn Seat.report_leaving(self) {
+  hint.no_inline()
+  report = Gates.report(@address, @id) else return
+  send(Gates.mirror(hub_address(@address), @id, report))
+}
+
+fn Seat.leave_hub(self) {
+  hint.no_inline()
+  hub = hub_address(@address)
+  Chores { was_there, wakes, loan } = Gates.leave(hub, @id, @ticket)
+  send(wakes)
+  if was_there and @route is :forwarded(bucket) { Gates.release(@address, @id, bucket) }
+  Round { terms, shards } = loan else return
+  for shard in bits_of(shards) { Gates.lend(shard_address(hub, shard), @id, terms) }
+}
 
 // Dropping this sends the wakes, so they aren't lost if the caller is stopped.
 unique type DueWakes { wakes: List<tasks.Notify> } cleanup wake_each(wakes)

@@ -22,6 +22,7 @@ pub table Numbering | numbers: [Size; 4] {
   spread            | [0, 63, 64, 129]
 }
 
+// The middle two share a shard.
 const keys = [Int.min_value(), 0, 34, Int.max_value()]
 
 pub fn Pick.operation(self, numbering: Numbering) -> Operation {

@@ -123,9 +123,9 @@ fn check_scheduler(world: World, max_overtakes: Size, steps: [Step]) {
 }
 
 // Runs the steps through a whole gate, with its shards and its hub.
-fn check_sections(world: World, max_overtakes: Size, steps: [Step]) {
+fn check_gate(world: World, max_overtakes: Size, steps: [Step]) {
   with Gates = gate.provider() {
-    door = Gate.new(gate.compile(KindPick.all, world.rules()), max_overtakes)
+    door = Gate.open(gate.compile(KindPick.all, world.rules()), max_overtakes, period: each(0, 20))
     var present = List<Seat>(), judges = Judges.new(world, max_overtakes)
     for step in steps {
       match step {
@@ -150,7 +150,7 @@ fn check_sections(world: World, max_overtakes: Size, steps: [Step]) {
 
 test "the rules hold in short runs" (world: World, max_overtakes: Limit, steps: List<Step>) {
   check_scheduler(world, max_overtakes, steps)
-  check_sections(world, max_overtakes, steps)
+  check_gate(world, max_overtakes, steps)
 }
 
 // Arrivals are likelier at first, and departures later. The last kind comes once in `rarity`.
@@ -181,5 +181,5 @@ test "shards decide as one gate would" (seed: u32, max_overtakes: Limit) {
     steps.append(rise_and_fall(edit rng, count, rarity))
   }
 
-  check_sections(world, max_overtakes, steps)
+  check_gate(world, max_overtakes, steps)
 }
