@@ -10,7 +10,6 @@ pub module
 
 part stripes, visits
 
-import hint
 import tasks
 import ./conflicts
 import ./groups { Operation }

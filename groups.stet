@@ -1,8 +1,6 @@
 // A hash table of the operations that are at a gate. It hashes only the key, so one short run of
 // cells has every kind that's using a key.
 
-import hint
-
 // What a caller wants to do. If its kind has no key, `key` is 0.
 internal data Operation { kind: Size, key: Int = 0 }
 
@@ -104,7 +102,6 @@ internal inline fn Groups.remove(edit self, position: Int) {
 }
 
 fn Groups.grow(edit self) {
-  hint.no_inline()
   before = replace(edit @cells, List.filled(@cells.size * 2, Group {}))
   for group in before {
     if group.kind == vacant { continue }

@@ -5,7 +5,6 @@
 //
 // A waiter that's found to be blocked over its key is *parked*, and searches skip it until
 // something with that key leaves. So no search is slowed by a long queue.
-import hint
 import ./groups { Operation, Queue, Slot, nobody }
 import ./lobby { lobby_size }
 import ./masks { KindCounts, Mask, Masks }
@@ -90,7 +89,6 @@ internal inline fn Line.put(edit self, slot: Slot, number: Int, operation: Opera
 }
 
 fn Line.add_slot(edit self) {
-  hint.no_inline()
   @free_slot = u32(@visitors.size)
   @visitors.push(Visitor {})
 }

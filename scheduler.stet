@@ -2,7 +2,6 @@
 //
 // There's one rule. An operation enters as soon as it conflicts with no holder, and with no
 // protected waiter that arrived before it.
-import hint
 import ./groups { Groups, Operation, Slot, nobody }
 import ./line { Line, Ticket, Visitor }
 import ./lobby { Guest, Lobby, lobby_size }
@@ -91,7 +90,6 @@ inline fn Scheduler.is_apart_from_tables(self, operation: Operation) -> Bool {
 }
 
 fn Scheduler.move_to_tables(edit self, slot: Slot) {
-  hint.no_inline()
   guest = @lobby.move_out(slot)
   @line.put(slot, guest.number, guest.operation())
   _ = @add_holder(guest.operation(), guest.number)

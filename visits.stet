@@ -53,7 +53,6 @@ fn Gate.arrive_slowly(
   operation: Operation,
   entry: Entry?,
 ) -> (Seat, tasks.Notify?) {
-  hint.no_inline()
   var reports = List<Report>()
   match entry else @enter_new_shard(address, operation) {
     :admitted(ticket) => return (Seat { address, id: @id, ticket, route: :guest }, none)
@@ -74,7 +73,6 @@ fn Gate.enter_new_shard(self, address: Address, operation: Operation) -> Entry {
 
 // It needs a second recall only if the first took so long that it expired.
 fn Gate.arrive_wide(self, operation: Operation) -> (Seat, tasks.Notify?) {
-  hint.no_inline()
   var reports = List<Report>(), receipt: Receipt? = none
   loop {
     match Gates.arrive(@hub, @id, operation, reports, receipt) else wrong_provider() {
@@ -110,13 +108,11 @@ internal inline fn Seat.leave(self) {
 }
 
 fn Seat.report_leaving(self) {
-  hint.no_inline()
   report = Gates.report(@address, @id) else return
   send(Gates.mirror(hub_address(@address), @id, report))
 }
 
 fn Seat.leave_hub(self) {
-  hint.no_inline()
   hub = hub_address(@address)
   Chores { was_there, wakes, loan } = Gates.leave(hub, @id, @ticket)
   send(wakes)

@@ -3,7 +3,6 @@
 import cores
 import gate { Gate, Gates }
 import random
-import shared_memory { Words }
 import tasks
 
 type Op = get | add | put | scan | reset
@@ -51,32 +50,24 @@ fn pick_counter(edit rng: random.Rng) -> Int {
   rng.below(if rng.below(5) == 0 { hot_count } else { counter_count })
 }
 
-// There's next to no work, so a scan or a reset only visits the hot counters.
-fn apply(store: Words, kind: Op, counter: Int) {
-  match kind {
-    :get => _ = store.get(counter)
-    :add => _ = store.add(counter, 1)
-    :put => store.set(counter, 7)
-    :scan => for hot in 0..hot_count { _ = store.get(hot) }
-    :reset => for hot in 0..hot_count { store.set(hot, 0) }
-  }
-}
-
-fn make_calls(door: Gate<Op>, store: Words, phase: Phase, seed: Int) {
+// The work only reads a counter, since a write would need a lock that costs as much as the gate.
+fn make_calls(door: Gate<Op>, store: [Int], phase: Phase, seed: Int) {
   var rng = random.new(seed)
   for call in 0..phase.calls / (phase.threads * phase.tasks_each) {
     (kind, counter) = (pick_kind(edit rng), pick_counter(edit rng))
     key = if kind.has_key() { some(counter) } else { none }
     timeout = if phase.has_timeouts and call % 10 == 0 { 1s } else { forever }
-    door.run(kind, key, timeout, () => {
+    value = door.run(kind, key, timeout, () => {
       if phase.yields { _ = tasks.sleep(0s) }
-      apply(store, kind, counter)
+      store[counter]
     })
+
+    if value != counter { panic("the gate returns what the work does") }
   }
 }
 
 fn main() {
-  store = shared_memory.new_words(counter_count) else panic("there's room for the store")
+  store = List.filled_by(counter_count, counter => counter)
   picked = Env.args().filter_map(arg => arg.to_int())
   with Gates = gate.provider() {
     door = Gate.new(gate.compile(Op.all, rules), max_overtakes: 16)
