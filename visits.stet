@@ -36,23 +36,21 @@ fn Seat.next_wake(self) -> tasks.Notify? { Gates.next_wake(hub_address(@address)
 
 // If the caller has to wait, the Notify is woken once it has entered.
 internal inline fn Gate.arrive(self, operation: Operation) -> (Seat, tasks.Notify?) {
-  if @local_kinds & bit_of(operation.kind) == 0 { return @arrive_wide(operation) }
+  if @local_kinds & bit_of(operation.kind) == 0 { return @arrive_slowly(operation, none) }
   address = shard_address(@hub, shard_of(operation.key))
   entry = Gates.enter_shard(address, @id, operation, @clashes[operation.kind])
   if entry is some(:admitted(ticket)) {
     return (Seat { address, id: @id, ticket, route: :guest }, none)
   }
 
-  @arrive_slowly(address, operation, entry)
+  @arrive_slowly(operation, entry)
 }
 
-// `entry` is what the shard said, or none if it isn't open yet.
-fn Gate.arrive_slowly(
-  self,
-  address: Address,
-  operation: Operation,
-  entry: Entry?,
-) -> (Seat, tasks.Notify?) {
+// `entry` is what the shard said, if there's one open. All of the rare cases are behind this one
+// call, which keeps them out of the caller's frame.
+fn Gate.arrive_slowly(self, operation: Operation, entry: Entry?) -> (Seat, tasks.Notify?) {
+  if @local_kinds & bit_of(operation.kind) == 0 { return @arrive_wide(operation) }
+  address = shard_address(@hub, shard_of(operation.key))
   var reports = List<Report>()
   match entry else @enter_new_shard(address, operation) {
     :admitted(ticket) => return (Seat { address, id: @id, ticket, route: :guest }, none)
