@@ -30,7 +30,7 @@ internal data Arrival { ticket: Ticket, wake: tasks.Notify? = none }
 
 // The wakes that a step owes. Sending one can take a system call, so the caller does that once the
 // lock is free. It has to do so as the very next thing, and so only a few are left to it.
-internal type Due = Set<tasks.Notify>
+internal type Due = List<tasks.Notify>
 
 const max_due = 256
 
@@ -141,6 +141,6 @@ internal fn Hub.leave(edit self, ticket: Ticket, edit due: Due) -> Bool {
       due.clear()
     }
 
-    due.add(@wakes[admitted.slot])
+    due.push_unique(@wakes[admitted.slot])
   })
 }

@@ -129,7 +129,7 @@ internal fn Stripe.leave(edit self, address: Address, id: GateId, ticket: Ticket
   edit hub = @hub(address, id) else return Chores {}
   var due = Due()
   was_there = hub.leave(ticket, edit due)
-  Chores { was_there, wakes: due.keys(), loan: hub.lend() }
+  Chores { was_there, wakes: due, loan: hub.lend() }
 }
 
 // Returns the wakes that are due.
@@ -142,7 +142,7 @@ internal fn Stripe.mirror(
   edit hub = @hub(address, id) else return []
   var due = Due()
   hub.mirror(report, edit due)
-  due.keys()
+  due
 }
 
 // Calls to a shard. One that returns an optional returns none if the shard isn't open.
