@@ -3,11 +3,11 @@
 //
 // Times are on the hub's clock, which counts arrivals there.
 import ./masks { Mask }
-import ./shard { Terms }
+import ./shard { Terms, shard_count }
 
 // A loan is *poor* if the shards admitted too few to make up for lending and recalling it. After
 // several in a row, nothing more is lent for a period. This affects only speed.
-const fair_admissions = 48
+const fair_admissions = shard_count * 3 / 2
 const max_poor_loans = 3
 internal const usual_period = 4096
 

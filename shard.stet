@@ -12,7 +12,7 @@ import ./lobby { Guest, Lobby }
 import ./masks { Mask, bit_of, bits_of }
 
 // More shards means fewer threads meeting at one, and more calls for a recall.
-const shard_bits = 5
+const shard_bits = 6
 const bucket_bits = 4
 internal const shard_count = 1 << shard_bits
 
