@@ -49,22 +49,37 @@ A waiter is *overtaken* when a conflicting operation that came later gets in fir
 - Don't call a gate from inside its own `work`, since that can wait forever. Enter several gates in a fixed order, as you would take locks.
 
 ## Speed
-When nobody is waiting, two ANDs decide an admission, for each 64 kinds. A key is looked up only if a kind that might conflict over it is inside. That happens under a short lock, taken once to enter and once to leave. A departure looks only at waiters that it conflicted with, and only at the first for each kind and key.
+A gate spreads keys over 64 *shards*, each with a lock. An operation that conflicts with nobody takes only its key's lock, once to enter and once to leave, and a few word operations admit it. Any other goes to the gate's *hub*, which has one lock and all of the waiters. Together they admit just what a single line would.
 
-These times for each operation are from bench/main.stet, on a busy four-core machine. The plain lock is std's semaphore with one permit.
+Shards are for kinds that have keys, and that conflict with each other only over them. Other kinds always use the hub, as does a table of more than 64 kinds. So does everyone while operations such as resets come very often.
+
+bench/store.stet times a store of 100,000 counters with 16 hot ones, where one call in 1,000 is a scan or a reset. Its work only reads a counter. These are medians on a four-core machine, where runs with several threads can differ by a factor of two. It peaks at 28 MB, of which the tasks alone take 18.
+
+| | Calls | Time | Each |
+|-|-|-|-|
+| One thread | 50 million | 1.6 s | 33 ns |
+| Four threads | 20 million | 1.3 s | 65 ns |
+| Four threads of 16 tasks, which yield inside | 4 million | 1.7 s | 420 ns |
+| Four threads of 2,500 such tasks, most of them in line | 2 million | 2.7 s | 1.4 us |
+
+These times for each operation are from bench/main.stet. The plain lock is std's semaphore with one permit.
 
 | | Gate | Plain lock |
 |-|-|-|
-| One thread, no work | 50 to 85 ns | 70 to 120 ns |
-| Four threads on different keys, no work | 190 ns | over 1,000 ns |
-| Four threads, 50 us of work, a tenth of it exclusive, 64 overtakes | 19 us | over 60 us |
-| 100,000 tasks in line | 1 to 3 us | |
+| One thread, no work | 24 to 49 ns | 57 ns |
+| Four threads on different keys, no work | 76 ns | 1,000 ns |
+| Four threads that conflict on one key, no work | 2 to 8 us | 1,000 ns |
+| Four threads, 50 us of work, a tenth of it exclusive, 64 overtakes | 18 us | 57 us |
+| 100,000 tasks in line | about 1 us | |
+| A new gate, used once | 215 ns | |
+
+The hash of keys is fixed, so someone who picks the keys of a large crowd can make a gate slow, though not wrong.
 
 ## What's proved
-- A table is refused exactly when it contradicts itself. Otherwise its masks say just what its rules do, the same in both directions. That's proved of numbered kinds. Turning your own kinds into numbers is only tested.
+- A table is refused exactly when it contradicts itself. Otherwise the conflicts that it's compiled to are just those of its rules, the same in both directions. That's proved of numbered kinds. Turning your own kinds into numbers, folding the conflicts into one-word masks and choosing the kinds for shards are only tested.
 
 These are only tested:
-- Two incompatible operations are never inside together, no waiter is overtaken too often, and nobody waits without a conflicting holder or protected waiter. Generated runs check each of those after every step, and compare the gate with a plain one. Simulated and real threads check that no two conflict and none is stuck.
+- Two incompatible operations are never inside together, no waiter is overtaken too often, and nobody waits without a conflicting holder or protected waiter. Generated runs take one arrival or departure at a time through the shards and the hub, check those rules after each, and compare the gate with a plain one. Simulated and real threads check that no two conflict and none is stuck.
 - A caller that fails, panics, times out or is canceled gives up its place.
 
 Each call checks at run time that its kind is in the table, that it has a key just if its kind does, and that it's under the `with` where its gate was made. If not, the caller panics.
