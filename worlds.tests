@@ -25,11 +25,12 @@ pub table Numbering | numbers: [Size; 4] {
 // The middle two share a shard.
 const keys = [Int.min_value(), 0, 34, Int.max_value()]
 
+pub fn Pick.argument(self) -> Int? {
+  if @kind is :d { none } else { keys[Int(@key)] }
+}
+
 pub fn Pick.operation(self, numbering: Numbering) -> Operation {
-  Operation {
-    kind: numbering.numbers[Int(@kind)],
-    key: if @kind is :d { 0 } else { keys[Int(@key)] },
-  }
+  Operation { kind: numbering.numbers[Int(@kind)], key: @argument() else 0 }
 }
 
 // An answer for each of the ten pairs of kinds.

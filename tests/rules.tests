@@ -2,6 +2,8 @@
 // it did is checked in two separate ways: against the first three rules in NOTES.md, and against a
 // plain gate.
 import random
+import sim
+import tasks
 import ../gate { Gate, Gates, Seat }
 import ../conflicts { Compatible }
 import ../line { Ticket }
@@ -148,9 +150,65 @@ fn check_gate(world: World, max_overtakes: Size, steps: [Step]) {
   }
 }
 
+// A caller, and the steps at which it comes and goes.
+data Stay { pick: Pick, from: Int, until: Int }
+
+// Those who are left after the last step go in the order that they came.
+fn stays_of(steps: [Step]) -> List<Stay> {
+  var stays = List<Stay>(), present = List<Int>()
+  for now, step in steps {
+    match step {
+      :arrive(pick) => {
+        present.push(stays.size)
+        stays.push(Stay { pick, from: now, until: steps.size + stays.size })
+      }
+      :leave(choice) => if not present.is_empty() {
+        stays[present.remove(Int(choice) % present.size)].until = now
+      }
+    }
+  }
+
+  stays
+}
+
+// Makes each arrival a call of `run` in a task of its own, with a second for each step. A caller
+// counts as inside only once its work has begun, so a wake that's lost or late breaks rule 3.
+fn check_tasks(world: World, max_overtakes: Size, steps: [Step]) {
+  sim.set_max_delay(0ms)
+  (stays, start) = (stays_of(steps), Clock.monotonic())
+  entered = with Gates = gate.provider() {
+    door = Gate.new(gate.compile(KindPick.all, world.rules()), max_overtakes)
+    tasks.map_index(stays.size, id => {
+      Stay { pick, from, until } = stays[id]
+      _ = tasks.sleep(1s * from)
+      door.run(pick.kind, pick.argument(), 1s * (until - from), () => {
+        now = (Clock.monotonic() - start).seconds()
+        _ = tasks.sleep(1s * (until - now))
+        some(now)
+      }) catch :timed_out {
+        none
+      }
+    })
+  }
+
+  var present = List<Int>(), judges = Judges.new(world, max_overtakes)
+  for now in 0..steps.size + stays.size {
+    if stays.find_where(stay => stay.from == now) is some(id) {
+      present.push(id)
+      judges.arrived(stays[id].pick)
+    } else if present.find_where(id => stays[id].until == now) is some(at) {
+      _ = present.remove(at)
+      judges.left(at)
+    }
+
+    _ = judges.check(present.map(id => entered[id] is some(time) and time <= now))
+  }
+}
+
 test "the rules hold in short runs" (world: World, max_overtakes: Limit, steps: List<Step>) {
   check_scheduler(world, max_overtakes, steps)
   check_gate(world, max_overtakes, steps)
+  check_tasks(world, max_overtakes, steps)
 }
 
 // Arrivals are likelier at first, and departures later. The last kind comes once in `rarity`.
@@ -182,4 +240,10 @@ test "shards decide as one gate would" (seed: u32, max_overtakes: Limit) {
   }
 
   check_gate(world, max_overtakes, steps)
+}
+
+test "each waiter is woken as soon as it has entered" (seed: u32, max_overtakes: Limit) {
+  var rng = random.new(seed)
+  world = World.with_local_kinds(edit rng)
+  check_tasks(world, max_overtakes, rise_and_fall(edit rng, 80, rarity: 6))
 }

@@ -49,6 +49,22 @@ test "a waiter is overtaken as often as the gate allows" {
   expect entry_times(open(2), [add, reset, add, add]) == [0, 13, 2, 3]
 }
 
+// The hub sends wakes 256 at a time. With no overtakes these waiters share one, and with 1,000 each
+// has its own.
+test "a whole crowd is woken when the holder that kept it out leaves" {
+  (door, count) = (open(each(0, 1000)), each(255, 256, 257, 600))
+  start = Clock.monotonic()
+  (_, times) = tasks.all(
+    () => door.run(:reset, () => pause(2)),
+    () => tasks.map_index(count, key => {
+      pause(1)
+      door.run(:add, key, () => (Clock.monotonic() - start).seconds())
+    }),
+  )
+
+  expect times == List.filled(count, 2)
+}
+
 test "a waiter that times out lets in those that it held back" {
   door = open()
   expect entry_times(door, [add, Visit { ..reset, timeout: 3s }, add]) == [0, none, 4]
