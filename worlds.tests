@@ -10,16 +10,25 @@ pub type KindPick = a | b | c | d
 pub type KeyPick = low | zero | near | high
 pub data Pick { kind: KindPick, key: KeyPick }
 
-pub KindPick is gate.Kind {
-  fn index(self) -> Int { Int(self) }
-
-  fn has_key(self) -> Bool { self is not :d }
-}
-
-// A `spread` table has kinds that share a bit of a mask. The last kind has no key.
+// Where the four kinds are in their table, whose other kinds are never called. A `full` table just
+// fits a mask, and the larger ones have kinds that share a bit. The last kind has no key.
 pub table Numbering | numbers: [Size; 4] {
   packed            | [0, 1, 2, 3]
+  full              | [0, 31, 62, 63]
+  one_over          | [0, 1, 63, 64]
   spread            | [0, 63, 64, 129]
+}
+
+pub data Kind { number: Int, is_keyed: Bool }
+
+pub Kind is gate.Kind {
+  fn index(self) -> Int { @number }
+
+  fn has_key(self) -> Bool { @is_keyed }
+}
+
+pub fn Numbering.kind(self, pick: KindPick) -> Kind {
+  Kind { number: @numbers[Int(pick)], is_keyed: pick is not :d }
 }
 
 // The middle two share a shard.
@@ -71,8 +80,17 @@ pub fn World.conflict(self, one: Pick, other: Pick) -> Bool {
   }
 }
 
-pub fn World.rules(self) -> List<(KindPick, KindPick, Compatible)> {
+fn World.rules(self) -> List<(KindPick, KindPick, Compatible)> {
   KindPick.all.flat_map(one => KindPick.all.map(other => (one, other, @answer(one, other))))
+}
+
+// The table as a user would compile it.
+pub fn World.table(self, numbering: Numbering) -> gate.Table<Kind> {
+  rules = @rules()
+    .map(((one, other, compatible)) => { (numbering.kind(one), numbering.kind(other), compatible) })
+
+  last = numbering.numbers[3]
+  gate.compile(List.filled_by(last + 1, number => Kind { number, is_keyed: number != last }), rules)
 }
 
 pub fn World.compile(self, numbering: Numbering) -> Masks {

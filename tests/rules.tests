@@ -126,13 +126,14 @@ fn check_scheduler(world: World, max_overtakes: Size, steps: [Step]) {
 
 // Runs the steps through a whole gate, with its shards and its hub.
 fn check_gate(world: World, max_overtakes: Size, steps: [Step]) {
+  numbering = each(Numbering.all)
   with Gates = gate.provider() {
-    door = Gate.open(gate.compile(KindPick.all, world.rules()), max_overtakes, period: each(0, 20))
+    door = Gate.open(world.table(numbering), max_overtakes, period: each(0, 20))
     var present = List<Seat>(), judges = Judges.new(world, max_overtakes)
     for step in steps {
       match step {
         :arrive(pick) => {
-          (seat, wake) = door.arrive(pick.operation(:packed))
+          (seat, wake) = door.arrive(pick.operation(numbering))
           expect seat.is_inside() == (wake is none)
           present.push(seat)
           judges.arrived(pick)
@@ -177,11 +178,11 @@ fn check_tasks(world: World, max_overtakes: Size, steps: [Step]) {
   sim.set_max_delay(0ms)
   (stays, start) = (stays_of(steps), Clock.monotonic())
   entered = with Gates = gate.provider() {
-    door = Gate.new(gate.compile(KindPick.all, world.rules()), max_overtakes)
+    door = Gate.new(world.table(:packed), max_overtakes)
     tasks.map_index(stays.size, id => {
       Stay { pick, from, until } = stays[id]
       _ = tasks.sleep(1s * from)
-      door.run(pick.kind, pick.argument(), 1s * (until - from), () => {
+      door.run(Numbering.packed.kind(pick.kind), pick.argument(), 1s * (until - from), () => {
         now = (Clock.monotonic() - start).seconds()
         _ = tasks.sleep(1s * (until - now))
         some(now)
