@@ -69,3 +69,39 @@ test "leaving twice doesn't open a bucket that another caller has closed" {
   first.leave()
   expect second.is_inside() and not door.arrive(add).0.is_inside()
 }
+
+test "a waiter whose turn came before its wake did enters, unless it's canceled" {
+  door = Gate.new(tally.compile(), max_overtakes: 0)
+  holder = door.arrive(reset).0
+  (waiter, some(wake)) = door.arrive(each(add, reset)) else panic("a reset is inside")
+  expect not wait_for_turn(waiter, wake, 1s)
+
+  _ = Gates.leave(door.hub, door.id, holder.ticket)  // The holder hasn't sent its wakes yet.
+  expect wait_for_turn(waiter, wake, 1s)
+  expect not tasks.cancel_when(() => wait_for_turn(waiter, wake, forever), () => {})
+}
+
+// Opens every shard. Returns the addresses of all that it opened.
+fn use_all_shards(door: Gate<Op>) -> List<Address> {
+  for key in 0..4 * shard_count {
+    door.run(:add, key, () => {})
+  }
+
+  addresses = List.filled_by(shard_count, shard => shard_address(door.hub, shard))
+  expect addresses.all(address => Gates.report(address, door.id) is not none)
+  addresses
+}
+
+test "a gate that's dropped frees its hub, its shards and its addresses" {
+  var door = Gate.new(tally.compile(), max_overtakes: 0)
+  (hub, id, shards) = (door.hub, door.id, use_all_shards(door))
+  door = Gate.new(tally.compile(), max_overtakes: 0)
+  expect shards.all(address => Gates.report(address, id) is none)
+  expect Gates.close_hub(hub, id) is none
+
+  // A cleanup may be repeated, and mustn't touch the gate that has the addresses by then.
+  heir = Gate.new(tally.compile(), max_overtakes: 0)
+  guest = heir.arrive(add).0
+  close(hub, id)
+  expect heir.hub == hub and guest.is_inside() and Gates.take_address(0) != hub
+}
