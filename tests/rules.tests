@@ -1,6 +1,5 @@
-// Runs a scheduler, and a whole gate, through generated arrivals and departures. After each, what
-// it did is checked in two separate ways: against the first three rules in NOTES.md, and against a
-// plain gate.
+// Runs a scheduler, and a whole gate, through generated arrivals and departures, one at a time. The
+// judges check what it did after each.
 import random
 import sim
 import tasks
@@ -9,92 +8,7 @@ import ../conflicts { Compatible }
 import ../line { Ticket }
 import ../scheduler { Scheduler }
 import ../worlds { KeyPick, KindPick, Numbering, Pick, World }
-
-// Ids rise in order of arrival.
-data Caller { id: Int, pick: Pick, is_inside: Bool = false, overtaken: Int = 0 }
-
-// Is told who came, entered and left, and fails if that breaks a rule. It makes no decisions.
-type Referee { world: World, max_overtakes: Int, callers: List<Caller> = [] }
-
-fn Referee.entered(edit self, id: Int) {
-  pick = @callers.first_where(caller => caller.id == id)?.pick else panic("a stranger entered")
-  for edit other in @callers {
-    if other.id == id {
-      expect not other.is_inside
-      other.is_inside = true
-    } else if @world.conflict(other.pick, pick) {
-      expect not other.is_inside  // Rule 1
-      if other.id < id { other.overtaken += 1 }
-      expect other.overtaken <= @max_overtakes  // Rule 2
-    }
-  }
-}
-
-fn Referee.expect_no_needless_wait(self) {
-  for waiter in @callers.filter(caller => not caller.is_inside) {
-    rivals = @callers.filter(other => @world.conflict(other.pick, waiter.pick))
-    has_protected = rivals.any(other => other.id < waiter.id and other.overtaken == @max_overtakes)
-    expect rivals.any(other => other.is_inside) or has_protected  // Rule 3
-  }
-}
-
-// A gate that keeps one list, and compares every pair in it.
-type PlainGate { world: World, max_overtakes: Int, callers: List<Caller> = [] }
-
-// Admits the oldest waiter who may enter, until there's none. Returns their ids.
-fn PlainGate.admit_all(edit self) -> List<Int> {
-  var admitted = List<Int>()
-  while @callers.find_where(caller => @may_enter(caller)) is some(at) {
-    @callers[at].is_inside = true
-    admitted.push(@callers[at].id)
-    pick = @callers[at].pick
-    for edit earlier in @callers[..at] {
-      if @world.conflict(earlier.pick, pick) { earlier.overtaken += 1 }
-    }
-  }
-
-  admitted
-}
-
-fn PlainGate.may_enter(self, caller: Caller) -> Bool {
-  not caller.is_inside and not @callers.any(other => {
-    is_protected = other.id < caller.id and other.overtaken >= @max_overtakes
-    @world.conflict(other.pick, caller.pick) and (other.is_inside or is_protected)
-  })
-}
-
-// The two checks, which are told the same steps as the gate that's being tested.
-type Judges { referee: Referee, plain: PlainGate, arrivals: Int = 0 }
-
-fn Judges.new(world: World, max_overtakes: Size) -> Judges {
-  Judges { referee: Referee { world, max_overtakes }, plain: PlainGate { world, max_overtakes } }
-}
-
-fn Judges.arrived(edit self, pick: Pick) {
-  @referee.callers.push(Caller { id: @arrivals, pick })
-  @plain.callers.push(Caller { id: @arrivals, pick })
-  @arrivals += 1
-}
-
-// `at` is a position among those present, in order of arrival.
-fn Judges.left(edit self, at: Int) {
-  _ = @referee.callers.remove(at)
-  _ = @plain.callers.remove(at)
-}
-
-// Checks who of those present is inside after a step. Returns the ids of those who have entered.
-fn Judges.check(edit self, is_inside: [Bool]) -> List<Int> {
-  var admitted = List<Int>()
-  for at, caller in @referee.callers {
-    if is_inside[at] and not caller.is_inside { admitted.push(caller.id) }
-  }
-
-  for id in admitted { @referee.entered(id) }
-  @referee.expect_no_needless_wait()
-  expect admitted == @plain.admit_all()
-  expect is_inside == @plain.callers.map(each => each.is_inside)
-  admitted
-}
+import ./judges { Judges }
 
 // A departure's number picks one of those present, who may be a holder or a waiter.
 type Step = arrive(Pick) | leave(u8)
