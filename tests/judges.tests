@@ -3,18 +3,49 @@
 import ../worlds { Pick, World }
 
 // Ids rise in order of arrival.
-data Caller { id: Int, pick: Pick, is_inside: Bool = false, overtaken: Int = 0 }
+data Caller {
+  id: Int,
+  pick: Pick,
+  is_inside: Bool = false,
+  is_leaving: Bool = false,
+  overtaken: Int = 0,
+}
 
-// Is told who came, entered and left, and fails if that breaks a rule. It makes no decisions.
-type Referee { world: World, max_overtakes: Int, callers: List<Caller> = [] }
+// Is told who came, is inside and left, and fails if that breaks a rule. It makes no decisions. An
+// `at` is a position among those present, in order of arrival.
+pub type Referee { world: World, max_overtakes: Int, callers: List<Caller> = [], arrivals: Int = 0 }
+
+pub fn Referee.new(world: World, max_overtakes: Int) -> Referee { Referee { world, max_overtakes } }
+
+pub fn Referee.arrived(edit self, pick: Pick) {
+  @callers.push(Caller { id: @arrivals, pick })
+  @arrivals += 1
+}
+
+// A holder whose work has ended clashes with nobody, but it's still a reason to wait.
+pub fn Referee.began_to_leave(edit self, at: Int) { @callers[at].is_leaving = true }
+
+pub fn Referee.left(edit self, at: Int) { _ = @callers.remove(at) }
+
+// Checks who of those present is inside after a step. Returns the ids of those who have entered.
+pub fn Referee.check(edit self, is_inside: [Bool]) -> List<Int> {
+  var admitted = List<Int>()
+  for at, caller in @callers {
+    expect is_inside[at] or not caller.is_inside or caller.is_leaving
+    if is_inside[at] and not caller.is_inside { admitted.push(caller.id) }
+  }
+
+  for id in admitted { @entered(id) }
+  @expect_no_needless_wait()
+  admitted
+}
 
 fn Referee.entered(edit self, id: Int) {
   pick = @callers.first_where(caller => caller.id == id)?.pick else panic("a stranger entered")
   for edit other in @callers {
     if other.id == id {
-      expect not other.is_inside
       other.is_inside = true
-    } else if @world.conflict(other.pick, pick) {
+    } else if @world.conflict(other.pick, pick) and not other.is_leaving {
       expect not other.is_inside  // Rule 1
       if other.id < id { other.overtaken += 1 }
       expect other.overtaken <= @max_overtakes  // Rule 2
@@ -56,33 +87,24 @@ fn PlainGate.may_enter(self, caller: Caller) -> Bool {
 }
 
 // The two checks, which are told the same steps as the gate that's being tested.
-pub type Judges { referee: Referee, plain: PlainGate, arrivals: Int = 0 }
+pub type Judges { referee: Referee, plain: PlainGate }
 
 pub fn Judges.new(world: World, max_overtakes: Size) -> Judges {
-  Judges { referee: Referee { world, max_overtakes }, plain: PlainGate { world, max_overtakes } }
+  Judges { referee: Referee.new(world, max_overtakes), plain: PlainGate { world, max_overtakes } }
 }
 
 pub fn Judges.arrived(edit self, pick: Pick) {
-  @referee.callers.push(Caller { id: @arrivals, pick })
-  @plain.callers.push(Caller { id: @arrivals, pick })
-  @arrivals += 1
+  @plain.callers.push(Caller { id: @referee.arrivals, pick })
+  @referee.arrived(pick)
 }
 
-// `at` is a position among those present, in order of arrival.
 pub fn Judges.left(edit self, at: Int) {
-  _ = @referee.callers.remove(at)
+  @referee.left(at)
   _ = @plain.callers.remove(at)
 }
 
-// Checks who of those present is inside after a step. Returns the ids of those who have entered.
 pub fn Judges.check(edit self, is_inside: [Bool]) -> List<Int> {
-  var admitted = List<Int>()
-  for at, caller in @referee.callers {
-    if is_inside[at] and not caller.is_inside { admitted.push(caller.id) }
-  }
-
-  for id in admitted { @referee.entered(id) }
-  @referee.expect_no_needless_wait()
+  admitted = @referee.check(is_inside)
   expect admitted == @plain.admit_all()
   expect is_inside == @plain.callers.map(each => each.is_inside)
   admitted

@@ -1,0 +1,178 @@
+// Sends crowds through a gate, with their calls on the shards and the hub in generated orders. A
+// caller is held up between any two of those calls, at times for long enough that many others come
+// and go, and some are stopped there. A referee checks the rules after every call.
+import random
+import sim
+import ./tests/judges { Referee }
+import ./worlds { Kind, KeyPick, KindPick, Pick, World }
+
+// A provider can't wait, so this one lets the real code be run a call at a time. Each run gets the
+// replies so far over again, then makes one real call, and after that gets made-up replies.
+type Stepper { replies: List<Reply> = [], calls: Int = 0, allowed: Int = 0 }
+
+// The defaults are the made-up replies, which bring a run to its end.
+data Reply {
+  entry: Entry? = some(:forwarded),
+  answer: Answer? = some(:arrived(Arrival { ticket: Ticket { number: 0, slot: 0 } })),
+  terms: Terms? = Terms { epoch: 0, kinds: 0 },
+  report: Report? = Report { shard: 0, version: 0, guests: [] },
+  recalled: (Int, Report?) = (0, none),
+  has_left: Bool = true,
+  chores: Chores = Chores {},
+  wakes: List<tasks.Notify> = [],
+}
+
+fn Stepper.allow_a_call(edit self) { (@calls, @allowed) = (0, @allowed + 1) }
+
+// Whether the last run needed no made-up reply.
+fn Stepper.has_finished(self) -> Bool { @calls <= @allowed }
+
+fn Stepper.reply(edit self, call: fn() -> Reply) -> Reply {
+  @calls += 1
+  if @calls == @allowed { @replies.push(call()) }
+  @replies.get(@calls - 1) else Reply {}
+}
+
+fn Stepper.pass_on(edit self, call: fn()) {
+  _ = @reply(() => {
+    call()
+    Reply {}
+  })
+}
+
+Stepper is Gates {
+  forward take_address, give_back_address, open_hub, close_hub, close_shard
+  forward has_guest, is_inside, next_wake
+
+  fn enter_shard(edit self, at: Address, id: GateId, operation: Operation, mask: Mask) -> Entry? {
+    @reply(() => Reply { entry: Gates.enter_shard(at, id, operation, mask) }).entry
+  }
+
+  fn arrive(
+    edit self,
+    at: Address,
+    id: GateId,
+    operation: Operation,
+    reports: [Report],
+    receipt: Receipt?,
+  ) -> Answer? {
+    @reply(() => Reply { answer: Gates.arrive(at, id, operation, reports, receipt) }).answer
+  }
+
+  fn open_shard(edit self, at: Address, id: GateId, shard: Int) -> Terms? {
+    @reply(() => Reply { terms: Gates.open_shard(at, id, shard) }).terms
+  }
+
+  fn set_terms(edit self, at: Address, id: GateId, terms: Terms) -> (Int, Report?) {
+    @reply(() => Reply { recalled: Gates.set_terms(at, id, terms) }).recalled
+  }
+
+  fn report(edit self, at: Address, id: GateId) -> Report? {
+    @reply(() => Reply { report: Gates.report(at, id) }).report
+  }
+
+  fn leave_shard(edit self, at: Address, id: GateId, ticket: Ticket) -> Bool {
+    @reply(() => Reply { has_left: Gates.leave_shard(at, id, ticket) }).has_left
+  }
+
+  fn leave(edit self, at: Address, id: GateId, ticket: Ticket) -> Chores {
+    @reply(() => Reply { chores: Gates.leave(at, id, ticket) }).chores
+  }
+
+  fn mirror(edit self, at: Address, id: GateId, report: Report) -> List<tasks.Notify> {
+    @reply(() => Reply { wakes: Gates.mirror(at, id, report) }).wakes
+  }
+
+  fn lend(edit self, at: Address, id: GateId, terms: Terms) {
+    @pass_on(() => Gates.lend(at, id, terms))
+  }
+
+  fn release(edit self, at: Address, id: GateId, bucket: u8) {
+    @pass_on(() => Gates.release(at, id, bucket))
+  }
+}
+
+// The seats are those of the referee's callers, in the same order.
+type Sightings { referee: Referee, seats: List<Seat> = [] }
+
+shared port Witness = Sightings { arrived, left, check }
+
+fn Sightings.arrived(edit self, pick: Pick, seat: Seat) {
+  @referee.arrived(pick)
+  @seats.push(seat)
+}
+
+// A guest may keep others waiting until it has finished leaving. Anyone else is gone at once.
+fn Sightings.left(edit self, seat: Seat, has_finished: Bool) {
+  at = @seats.find(seat) else return
+  if seat.route is :guest and not has_finished { return @referee.began_to_leave(at) }
+  @referee.left(at)
+  _ = @seats.remove(at)
+}
+
+fn Sightings.check(edit self) { _ = @referee.check(@seats.map(seat => seat.is_inside())) }
+
+// Returns true if the caller is stopped meanwhile.
+fn hold_up(edit rng: random.Rng) -> Bool {
+  _ = tasks.sleep(1ms * rng.below(if rng.below(5) == 0 { 100 } else { 4 }))
+  rng.below(25) == 0
+}
+
+// Returns none if the caller was stopped before it had arrived.
+fn arrive_in_steps(door: Gate<Kind>, pick: Pick, edit rng: random.Rng) -> (Seat, tasks.Notify?)? {
+  var stepper = Stepper {}
+  loop {
+    stepper.allow_a_call()
+    (seat, wake) = with Gates = edit stepper { door.arrive(pick.operation(:packed)) }
+    if stepper.has_finished() { Witness.arrived(pick, seat) }
+    Witness.check()
+    if stepper.has_finished() { return (seat, wake) }
+    if hold_up(edit rng) { return none }
+  }
+}
+
+fn leave_in_steps(seat: Seat, edit rng: random.Rng) {
+  var stepper = Stepper {}
+  loop {
+    stepper.allow_a_call()
+    with Gates = edit stepper { seat.leave() }
+    Witness.left(seat, stepper.has_finished())
+    Witness.check()
+    if stepper.has_finished() { return }
+    if hold_up(edit rng) { stepper = Stepper {} }  // A cleanup that's stopped starts again.
+  }
+}
+
+fn visit(door: Gate<Kind>, pick: Pick, edit rng: random.Rng) {
+  (seat, wake) = arrive_in_steps(door, pick, edit rng) else return
+
+  // Most callers wait forever, so that a lost wake can't go unnoticed.
+  timeout = if rng.below(4) == 0 { 1ms * rng.below(30) } else { forever }
+  has_entered = if wake is some(entered) { wait_for_turn(seat, entered, timeout) } else { true }
+  expect has_entered == seat.is_inside()
+  if has_entered { _ = tasks.sleep(1ms * rng.below(20)) }
+  leave_in_steps(seat, edit rng)
+}
+
+fn check_crowd(size: Int, edit rng: random.Rng) {
+  (world, max_overtakes) = (World.with_local_kinds(edit rng), rng.below(3))
+  (gap, rarity, key_count) = (rng.between(2, 40), rng.between(2, 12), rng.between(1, 4))
+  seed = rng.below(1 << 32)
+  with Gates = provider(), Witness = Sightings { referee: Referee.new(world, max_overtakes) } {
+    door = Gate.open(world.table(:packed), max_overtakes, period: [0, 2, 50][rng.below(3)])
+    tasks.each_index(size, caller => {
+      var own = random.new(seed + caller)
+      kind = if own.below(rarity) == 0 { :d } else { KindPick.all[own.below(3)] }
+      _ = tasks.sleep(1ms * own.below(size * gap))
+      visit(door, Pick { kind, key: KeyPick.all[own.below(key_count)] }, edit own)
+    })
+  }
+}
+
+// A large crowd mostly ends up at the hub, so the small ones try the shards more.
+test "the rules hold in any order of the calls on shards and hub" (seed: u32) {
+  sim.set_max_delay(0ms)
+  var rng = random.new(seed)
+  for _ in 0..30 { check_crowd(rng.between(3, 12), edit rng) }
+  check_crowd(60, edit rng)
+}
