@@ -40,8 +40,8 @@ internal fn Lender.start_recall(edit self, kinds: Mask, clock: Int) -> Terms {
 }
 
 internal fn Lender.finish_recall(edit self, terms: Terms, admissions: Int, clock: Int) {
-  if @recalls > 0 { @recalls -= 1 }
-  if terms.epoch < @last_loan { return }
+  if terms.epoch < @last_loan { return }  // It expired, and `recalls` no longer counts it.
+  @recalls -= 1
   @maybe_lent &= terms.kinds
   @poor_loans = if admissions < fair_admissions { @poor_loans + 1 } else { 0 }
   if @poor_loans >= max_poor_loans { @rests_until = clock + @period }

@@ -17,6 +17,15 @@ test "a recall that has expired counts for nothing once the kind is lent again" 
   expect lender.may_have_lent(0b01)
 }
 
+test "a recall that has expired doesn't end the one that took its place" {
+  var lender = Lender.new(0b11, period)
+  expired = lender.start_recall(0b01, 0)
+  _ = lender.lend(0b11, period)
+  _ = lender.start_recall(0b01, period)
+  lender.finish_recall(expired, fair_admissions, period)
+  expect lender.lend(0b11, period) is none
+}
+
 test "it rests after several poor loans" {
   admissions = each(fair_admissions - 1, fair_admissions)
   var lender = Lender.new(0b1, period)
