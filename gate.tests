@@ -105,3 +105,11 @@ test "a gate that's dropped frees its hub, its shards and its addresses" {
   close(hub, id)
   expect heir.hub == hub and guest.is_inside() and Gates.take_address(0) != hub
 }
+
+test "a gate's cleanup that's stopped after the hub frees the shards when it starts again" {
+  door = Gate.new(tally.compile(), max_overtakes: 0)
+  shards = use_all_shards(door)
+  _ = Gates.close_hub(door.hub, door.id)
+  close(door.hub, door.id)
+  expect shards.all(address => Gates.report(address, door.id) is none)
+}

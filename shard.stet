@@ -19,6 +19,8 @@ internal const shard_count = 1 << shard_bits
 // It has a bit for each shard.
 internal type ShardSet = u64
 
+internal const all_shards: ShardSet = u64.max_value() >> (64 - shard_count)
+
 // Multiplying by 2^64 over the golden ratio sends neighboring keys to different shards.
 fn top_bits(key: Int, count: Int) -> Int {
   Int((u64.wrap(key) *% 0x9e37_79b9_7f4a_7c15) >> (64 - count))

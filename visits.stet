@@ -14,10 +14,11 @@ internal fn Gate.open(rules: Table<K>, max_overtakes: Size, period: Size) -> Gat
   gate
 }
 
+// If the hub has gone, this cleanup was stopped and has started again, so any shard may be open.
 fn close(hub: Address, id: GateId) {
-  shards = Gates.close_hub(hub, id) else return
-  for shard in bits_of(shards) { Gates.close_shard(shard_address(hub, shard), id) }
-  Gates.give_back_address(0, hub)
+  opened = Gates.close_hub(hub, id)
+  for shard in bits_of(opened else all_shards) { Gates.close_shard(shard_address(hub, shard), id) }
+  if opened is not none { Gates.give_back_address(0, hub) }
 }
 
 // Where a caller is, in line or inside. `address` is where it went first. The ticket is the hub's,
