@@ -115,7 +115,7 @@ pub fn Gate.run<K: Kind, R: Any, E>(
 
 // Returns false if the wait ended before the caller had entered. There mustn't be a wait between
 // the arrival and this call, or the wake could be missed.
-fn wait_for_turn(seat: Seat, wake: tasks.Notify, timeout: Duration) -> Bool {
+internal fn wait_for_turn(seat: Seat, wake: tasks.Notify, timeout: Duration) -> Bool {
   has_entered = if timeout < forever {
     tasks.limit_waits(timeout, () => wait_until_inside(seat, wake))
   } else {

@@ -1,9 +1,11 @@
 // Sends a crowd of threads through one gate, and fails if two that conflict are ever inside
-// together. As a script it uses real threads, and crowd.tests runs it on simulated ones.
+// together, or a waiter is overtaken too often. As a script it uses real threads, and crowd.tests
+// runs it on simulated ones.
 import cores
-import gate { Gate, Gates }
 import random
 import tasks
+import ../gate { Gate, Gates }
+import ../groups { Operation }
 
 type Op = add | get | reset
 
@@ -13,27 +15,74 @@ Op is gate.Kind {
   fn has_key(self) -> Bool { self is not :reset }
 }
 
-const rules: List<(Op, Op, gate.Compatible)> = [
+type Rules = List<(Op, Op, gate.Compatible)>
+
+const tally: Rules = [
   (:add, :add, :always),
   (:get, :get, :always),
   (:add, :get, :on_different_keys),
 ]
 
+// Here resets overlap each other, and recall only one of the shards' two kinds.
+const snapshots: Rules = [
+  (:add, :add, :on_different_keys),
+  (:add, :get, :on_different_keys),
+  (:get, :get, :always),
+  (:get, :reset, :always),
+  (:reset, :reset, :always),
+]
+
+// Here no two additions overlap, so the hub compares all of the keys.
+const one_writer: Rules = [(:get, :get, :always), (:add, :get, :on_different_keys)]
+
 data Visit { kind: Op, key: Int? }
 
-fn clash(a: Visit, b: Visit) -> Bool {
-  a.kind is :reset or b.kind is :reset or (a.kind != b.kind and a.key == b.key)
+fn clash(rules: Rules, a: Visit, b: Visit) -> Bool {
+  not rules.any(((first, second, compatible)) => {
+    is_about_them = (first, second) == (a.kind, b.kind) or (first, second) == (b.kind, a.kind)
+    is_about_them
+      and (compatible is :always or (compatible is :on_different_keys and a.key != b.key))
+  })
 }
 
-data Totals { entered: Int = 0, gave_up: Int = 0, clashes: Int = 0, most_inside: Int = 0 }
+data Totals {
+  entered: Int = 0,
+  gave_up: Int = 0,
+  clashes: Int = 0,
+  most_inside: Int = 0,
+  most_overtakes: Int = 0,
+}
 
-// What the callers themselves report, with no help from the gate.
-type Sightings { inside: List<Visit> = [], totals: Totals = Totals {} }
+// Callers from number `in_line_before` on set out once it was in line, so they surely came later.
+data Waiter { visit: Visit, in_line_before: Int, overtakes: Int = 0 }
 
-locked port Witness = Sightings { enter, leave, give_up, report }
+// What the callers themselves report. Waiters are kept by their callers' numbers.
+type Sightings {
+  rules: Rules,
+  callers: Int = 0,
+  inside: List<Visit> = [],
+  waiters: Map<Int, Waiter> = Map(),
+  totals: Totals = Totals {},
+}
 
-fn Sightings.enter(edit self, visit: Visit) {
-  @totals.clashes += @inside.count(other => clash(other, visit))
+locked port Witness = Sightings { set_out, wait, enter, leave, give_up, report }
+
+// Returns the caller's number.
+fn Sightings.set_out(edit self) -> Int { replace(edit @callers, @callers + 1) }
+
+fn Sightings.wait(edit self, caller: Int, visit: Visit) {
+  @waiters[caller] = Waiter { visit, in_line_before: @callers }
+}
+
+fn Sightings.enter(edit self, caller: Int, visit: Visit) {
+  _ = @waiters.swap_remove(caller)
+  for _, edit waiter in @waiters {
+    if caller < waiter.in_line_before or not clash(@rules, waiter.visit, visit) { continue }
+    waiter.overtakes += 1
+    @totals.most_overtakes = max(@totals.most_overtakes, waiter.overtakes)
+  }
+
+  @totals.clashes += @inside.count(other => clash(@rules, other, visit))
   @inside.push(visit)
   @totals.entered += 1
   @totals.most_inside = max(@totals.most_inside, @inside.size)
@@ -43,12 +92,51 @@ fn Sightings.leave(edit self, visit: Visit) {
   _ = @inside.swap_remove(@inside.find(visit) else panic("it entered first"))
 }
 
-fn Sightings.give_up(edit self) { @totals.gave_up += 1 }
+fn Sightings.give_up(edit self, caller: Int) {
+  _ = @waiters.swap_remove(caller)
+  @totals.gave_up += 1
+}
 
 fn Sightings.report(self) -> Totals { @totals }
 
+fn Visit.work(self, caller: Int) {
+  Witness.enter(caller, self)
+  _ = tasks.sleep(0s)
+  Witness.leave(self)
+}
+
+fn Visit.make(self, door: Gate<Op>, timeout: Duration) {
+  caller = Witness.set_out()
+  door.run(@kind, @key, timeout, () => @work(caller)) catch reason {
+    if timeout == forever { fail reason }
+    Witness.give_up(caller)
+  }
+}
+
+// `run` doesn't say when its caller is in line, so this takes the same steps by hand.
+fn Visit.make_watched(self, door: Gate<Op>, timeout: Duration) {
+  caller = Witness.set_out()
+  (seat, wake) = door.arrive(Operation { kind: @kind.index(), key: @key else 0 })
+  Witness.wait(caller, self)
+  if wake is some(entered) and not gate.wait_for_turn(seat, entered, timeout) {
+    if timeout == forever { fail tasks.CancelReason.timed_out }
+    Witness.give_up(caller)
+  } else {
+    @work(caller)
+  }
+
+  seat.leave()
+}
+
 // One visit in `reset_rarity` is a reset. Half of the rest are on the first two keys.
-data Crowd { threads: Int, tasks_each: Int, visits_each: Int, reset_rarity: Int = 5, keys: Int = 2 }
+data Crowd {
+  threads: Int,
+  tasks_each: Int,
+  visits_each: Int,
+  reset_rarity: Int = 5,
+  keys: Int = 2,
+  rules: Rules = tally,
+}
 
 fn Crowd.make_visits(self, door: Gate<Op>, seed: Int) {
   var rng = random.new(seed)
@@ -59,20 +147,13 @@ fn Crowd.make_visits(self, door: Gate<Op>, seed: Int) {
 
     // Most callers wait forever, so that a lost wake can't go unnoticed.
     timeout = if rng.below(4) == 0 { 10us * rng.below(3) } else { forever }
-    door.run(visit.kind, visit.key, timeout, () => {
-      Witness.enter(visit)
-      _ = tasks.sleep(0s)
-      Witness.leave(visit)
-    }) catch reason {
-      if timeout == forever { fail reason }
-      Witness.give_up()
-    }
+    if rng.below(2) == 0 { visit.make(door, timeout) } else { visit.make_watched(door, timeout) }
   }
 }
 
 fn Crowd.run(self, max_overtakes: Size, seed: Int) -> Totals {
-  with Gates = gate.provider(), Witness = Sightings {} {
-    door = Gate.new(gate.compile(Op.all, rules), max_overtakes)
+  with Gates = gate.provider(), Witness = Sightings { rules: @rules } {
+    door = Gate.new(gate.compile(Op.all, @rules), max_overtakes)
     cores.each(@threads, thread => tasks.each_index(@tasks_each, task => {
       @make_visits(door, seed + thread * @tasks_each + task)
     }))
@@ -88,6 +169,8 @@ fn main() -> u8 {
     Crowd { threads: 4, tasks_each: 4, visits_each: 2000 },
     Crowd { threads: 4, tasks_each: 1, visits_each: 20_000, reset_rarity: 20, keys: 100 },
     Crowd { threads: 4, tasks_each: 100, visits_each: 200, reset_rarity: 100, keys: 1000 },
+    Crowd { threads: 4, tasks_each: 4, visits_each: 2000, reset_rarity: 20, rules: snapshots },
+    Crowd { threads: 4, tasks_each: 4, visits_each: 2000, rules: one_writer },
   ]
 
   for crowd in crowds {
@@ -95,6 +178,7 @@ fn main() -> u8 {
       totals = tasks.limit_waits(2m, () => crowd.run(max_overtakes, 1))
       Console.print("{crowd}, with {max_overtakes} overtakes: {totals}")
       if totals.clashes > 0 or totals.most_inside < 2 { return 1 }
+      if totals.most_overtakes > max_overtakes { return 1 }
     }
   }
 

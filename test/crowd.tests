@@ -3,4 +3,14 @@ test "in any order of threads, no conflicting two are inside and none is stuck" 
   (max_overtakes, seed) = (each(0, 1), each(0, 10, 20))
   totals = simulate(only: [], () => crowd.run(max_overtakes, seed))
   expect totals.clashes == 0 and totals.entered + totals.gave_up == 9
+  expect totals.most_overtakes <= max_overtakes
+}
+
+test "the same goes for larger crowds, on each table" (seed: u32) {
+  rules = each(tally, snapshots, one_writer)
+  crowd = Crowd { threads: 4, tasks_each: 2, visits_each: 4, keys: 40, rules }
+  max_overtakes = Int(seed) % 3
+  totals = simulate(only: [], () => crowd.run(max_overtakes, seed))
+  expect totals.clashes == 0 and totals.entered + totals.gave_up == 32
+  expect totals.most_overtakes <= max_overtakes
 }
