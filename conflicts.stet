@@ -44,15 +44,7 @@ internal fn compile(has_key: [Bool], rules: [Rule]) -> List<Conflicts> fails Con
     }
   }
 
-  // Whichever of two operations arrives first, the other is kept out alike.
-  claim if succeeds {
-    every a in 0..has_key.size {
-      every b in 0..has_key.size {
-        result[a].on_any_key.has(b) == result[b].on_any_key.has(a)
-          and result[a].on_same_key.has(b) == result[b].on_same_key.has(a)
-      }
-    }
-  }
+  claim if succeeds { is_symmetric(result) }
 
   check_keys(has_key, rules)
   answers = collect_answers(rules)
@@ -113,6 +105,16 @@ fn conflicts_of(kind: Int, kind_count: Size, answers: Answers) -> Conflicts {
 }
 
 // The claims above are written in terms of these definitions.
+
+// Whichever of two operations arrives first, the other is kept out alike.
+internal spec fn is_symmetric(rows: [Conflicts]) -> Bool {
+  every a in 0..rows.size {
+    every b in 0..rows.size {
+      rows[a].on_any_key.has(b) == rows[b].on_any_key.has(a)
+        and rows[a].on_same_key.has(b) == rows[b].on_same_key.has(a)
+    }
+  }
+}
 
 spec fn Rule.is_about(self, a: Int, b: Int) -> Bool {
   (@first == a and @second == b) or (@first == b and @second == a)

@@ -47,6 +47,18 @@ pub fn compile<K: Kind>(kinds: [K], rules: [(K, K, Compatible)]) -> Table<K>
   require every at, kind in kinds { kind.index() == at }
   require rules.all(((first, second, _)) => is_listed(first, kinds) and is_listed(second, kinds))
 
+  // A table that contradicts itself is refused, and any other means just what it says.
+  claim fails == contradicts_itself(rules)
+  claim if succeeds {
+    result.kinds == kinds and result.masks.conflicts.size == kinds.size and every a, one in kinds {
+      every b, other in kinds {
+        result.masks.clash_over_keys(a, b) == says(rules, one, other, :on_different_keys)
+          and result.masks.clash_always(a, b)
+            == not (says(rules, one, other, :always) or says(rules, one, other, :on_different_keys))
+      }
+    }
+  }
+
   numbered = rules.map(((first, second, compatible)) => {
     conflicts.Rule { first: first.index(), second: second.index(), compatible }
   })
@@ -63,6 +75,17 @@ pub fn compile<K: Kind>(kinds: [K], rules: [(K, K, Compatible)]) -> Table<K>
 }
 
 fn is_listed<K: Kind>(kind: K, kinds: [K]) -> Bool { kinds.get(kind.index()) == kind }
+
+spec fn says<K: Kind>(rules: [(K, K, Compatible)], a: K, b: K, answer: Compatible) -> Bool {
+  any rule in rules { rule == (a, b, answer) or rule == (b, a, answer) }
+}
+
+spec fn contradicts_itself<K: Kind>(rules: [(K, K, Compatible)]) -> Bool {
+  any (a, b, answer) in rules {
+    (answer is :on_different_keys and not (a.has_key() and b.has_key()))
+      or any other in rules { other.2 != answer and says(rules, a, b, other.2) }
+  }
+}
 
 // Holds the state of a program's gates. Provide it once, around the call that starts the threads,
 // as in `with gate.Gates = gate.provider() { … }`.

@@ -3,20 +3,32 @@
 // Kind k has bit k % 64. With more than 64 kinds some share a bit, so a clear bit means no, and a
 // set one is checked against the table.
 import bitset { BitSet }
-import ./conflicts { Conflicts }
+import ./conflicts { Conflicts, is_symmetric }
 import ./groups { Operation }
 
 internal type Mask = u64
 
-internal fn bit_of(kind: Int) -> Mask { u64(1) << (kind & 63) }
+internal fn bit_of(kind: Int) -> Mask {
+  claim every bit in 0..64 { has_bit(result, bit) == (bit == kind & 63) }
+
+  u64(1) << (kind & 63)
+}
+
+internal spec fn has_kind(mask: Mask, kind: Int) -> Bool { has_bit(mask, kind % 64) }
 
 // Loops over the positions of the bits that are set.
 internal fn bits_of(left: u64) -> Bits { Bits { left } }
 
-internal type Bits { left: u64 }
+internal type Bits { internal readonly left: u64 }
 
 pub Bits is Iterator {
   fn next(edit self) -> Int? {
+    claim (result is none) == (old @left == 0)
+    claim if result is some(bit) { has_bit(old @left, bit) }
+    claim every bit in 0..64 {
+      has_bit(@left, bit) == (has_bit(old @left, bit) and result != bit)
+    }
+
     if @left == 0 { return none }
     position = @left.trailing_zeros()
     @left &= @left - 1
@@ -35,34 +47,79 @@ internal type Masks {
   on_same_key: List<Mask>,
   internal readonly local: Mask,
 }
+  // The masks say what the table does.
+  claim is_symmetric(@conflicts)
+  claim @on_any_key.size == @conflicts.size and @on_same_key.size == @conflicts.size
+  claim every kind, row in @conflicts {
+    is_fold(@on_any_key[kind], row.on_any_key, @conflicts.size)
+      and is_fold(@on_same_key[kind], row.on_same_key, @conflicts.size)
+  }
+  claim @local == 0 or (@conflicts.size <= 64 and can_be_local(@local, @on_any_key, @on_same_key))
+
+// A mask misses none of these kinds. If each kind has a bit of its own, it has no others.
+spec fn is_fold(mask: Mask, kinds: BitSet, kind_count: Int) -> Bool {
+  (every kind in 0..kind_count {
+    if kinds.has(kind) { has_kind(mask, kind) }
+  })
+    and (kind_count > 64 or every kind in 0..64 {
+      has_bit(mask, kind) == (kind < kind_count and kinds.has(kind))
+    })
+}
+
+// These kinds have no rivals among them, and compare keys only with each other.
+spec fn can_be_local(local: Mask, on_any_key: [Mask], on_same_key: [Mask]) -> Bool {
+  every kind in 0..64 {
+    if has_bit(local, kind) {
+      kind < on_any_key.size and kind < on_same_key.size and every other in 0..64 {
+        not has_bit(if has_bit(local, other) { on_any_key[kind] } else { on_same_key[kind] }, other)
+      }
+    }
+  }
+}
 
 internal fn Masks.new(has_key: [Bool], take conflicts: List<Conflicts>) -> Masks {
-  on_any_key = conflicts.map(row => fold(row.on_any_key))
-  on_same_key = conflicts.map(row => fold(row.on_same_key))
+  proved require is_symmetric(conflicts) and has_key.size == conflicts.size
+  claim identical(result.conflicts, conflicts)
+
+  on_any_key = conflicts.map(row => fold(row.on_any_key, conflicts.size))
+  on_same_key = conflicts.map(row => fold(row.on_same_key, conflicts.size))
 
   // Splitting relies on masks alone, so each kind needs a bit of its own.
   local = if conflicts.size > 64 { 0 } else { choose_local(has_key, on_any_key, on_same_key) }
   Masks { conflicts, on_any_key, on_same_key, local }
 }
 
-fn fold(kinds: BitSet) -> Mask {
+fn fold(kinds: BitSet, kind_count: Size) -> Mask {
+  claim is_fold(result, kinds, kind_count)
+
   var mask: Mask = 0
-  for kind in kinds.iter() { mask |= bit_of(kind) }
+  for kind in 0..kind_count {
+    invariant is_fold(mask, kinds, kind)
+
+    if kinds.has(kind) { mask |= bit_of(kind) }
+  }
+
   mask
 }
 
 // Kinds that compare keys, directly or through others, are a family. The whole family is local,
 // unless one of them has a rival in it or in an earlier local family.
 fn choose_local(has_key: [Bool], on_any_key: [Mask], on_same_key: [Mask]) -> Mask {
+  proved require has_key.size == on_any_key.size
+    and has_key.size == on_same_key.size
+    and has_key.size <= 64
+  proved require every a in 0..on_any_key.size {
+    every b in 0..on_any_key.size { has_bit(on_any_key[a], b) == has_bit(on_any_key[b], a) }
+  }
+
+  claim can_be_local(result, on_any_key, on_same_key)
+
   var local: Mask = 0, seen: Mask = 0
   for kind, is_keyed in has_key {
-    if not is_keyed or seen & bit_of(kind) != 0 { continue }
-    var family: Mask = 0, found = bit_of(kind)
-    while found != family {
-      family = found
-      found |= union_of(on_same_key, family)
-    }
+    invariant can_be_local(local, on_any_key, on_same_key)
 
+    if not is_keyed or seen & bit_of(kind) != 0 { continue }
+    family = family_of(kind, on_same_key)
     seen |= family
     if union_of(on_any_key, family) & (family | local) == 0 { local |= family }
   }
@@ -70,23 +127,109 @@ fn choose_local(has_key: [Bool], on_any_key: [Mask], on_same_key: [Mask]) -> Mas
   local
 }
 
+fn family_of(kind: Int, on_same_key: [Mask]) -> Mask {
+  claim covers(result, on_same_key, result)
+
+  var family = bit_of(kind)
+  loop {
+    found = family | union_of(on_same_key, family)
+    if found == family { return family }
+    family = found
+  }
+}
+
 // Joins the masks of some kinds, none of which may share a bit.
 fn union_of(masks: [Mask], kinds: Mask) -> Mask {
+  claim covers(result, masks, kinds)
+
   var union: Mask = 0
-  for kind in bits_of(kinds) { union |= masks[kind] }
+  for kind in bits_of(kinds) {
+    invariant covers(union, masks, kinds & ~_rest.left)
+
+    union |= masks[kind]
+  }
+
   union
+}
+
+// Each of these kinds has a mask, and `union` has all of it.
+spec fn covers(union: Mask, masks: [Mask], kinds: Mask) -> Bool {
+  every kind in 0..64 {
+    if has_bit(kinds, kind) {
+      kind < masks.size and every bit in 0..64 {
+        if has_bit(masks[kind], bit) { has_bit(union, bit) }
+      }
+    }
+  }
 }
 
 internal fn Masks.kind_count(self) -> Size { @conflicts.size }
 
+// Whether the table says that two operations mustn't be inside together.
+internal spec fn Masks.clash(self, a: Operation, b: Operation) -> Bool {
+  @clash_always(a.kind, b.kind) or (a.key == b.key and @clash_over_keys(a.kind, b.kind))
+}
+
+internal spec fn Masks.clash_always(self, kind: Int, other: Int) -> Bool {
+  @is_kind(kind) and @is_kind(other) and @conflicts[kind].on_any_key.has(other)
+}
+
+internal spec fn Masks.clash_over_keys(self, kind: Int, other: Int) -> Bool {
+  @is_kind(kind) and @is_kind(other) and @conflicts[kind].on_same_key.has(other)
+}
+
+internal spec fn Masks.is_kind(self, kind: Int) -> Bool { 0 <= kind < @conflicts.size }
+
+// A gate routes a caller by its kind's bit in `local`. This is why a shard needs to know only of
+// its own keys, and a wide caller only of kinds.
+internal proof fn local_kinds_split_by_key(masks: Masks, a: Operation, b: Operation) {
+  require has_kind(masks.local, a.kind)
+  claim masks.clash(a, b)
+    == if has_kind(masks.local, b.kind) {
+      a.key == b.key and masks.clash_over_keys(a.kind, b.kind)
+    } else {
+      masks.clash_always(a.kind, b.kind)
+    }
+}
+
 // A kind's *rivals* are those that it conflicts with whatever their keys are.
-internal fn Masks.rivals(self, kind: Int) -> Mask { @on_any_key[kind] }
+internal fn Masks.rivals(self, kind: Int) -> Mask {
+  claim every other in 0..@conflicts.size {
+    if @clash_always(kind, other) { has_kind(result, other) }
+  }
+
+  claim if @local != 0 {
+    every other in 0..64 { has_bit(result, other) == @clash_always(kind, other) }
+  }
+
+  @on_any_key[kind]
+}
 
 // It's only for a table that has local kinds.
-internal fn Masks.rivals_of_any(self, kinds: Mask) -> Mask { union_of(@on_any_key, kinds) }
+internal fn Masks.rivals_of_any(self, kinds: Mask) -> Mask {
+  claim if @local != 0 {
+    every kind in 0..64 {
+      every other in 0..64 {
+        if has_bit(kinds, kind) and @clash_always(kind, other) { has_bit(result, other) }
+      }
+    }
+  }
+
+  union_of(@on_any_key, kinds)
+}
 
 // Returns the kinds that each kind conflicts with over a key, as far as the last local one.
-internal fn Masks.local_clashes(self) -> List<Mask> { copy @on_same_key[..@local.bit_width()] }
+internal fn Masks.local_clashes(self) -> List<Mask> {
+  claim every kind in 0..@conflicts.size {
+    if has_kind(@local, kind) {
+      kind < result.size and every other in 0..@conflicts.size {
+        has_kind(result[kind], other) == @clash_over_keys(kind, other)
+      }
+    }
+  }
+
+  copy @on_same_key[..@local.bit_width()]
+}
 
 internal fn Masks.are_rivals(self, kind: Int, other: Int) -> Bool {
   @conflicts[kind].on_any_key.has(other)
@@ -98,6 +241,8 @@ internal fn Masks.compare_keys(self, kind: Int, other: Int) -> Bool {
 }
 
 internal fn Masks.conflict(self, one: Operation, other: Operation) -> Bool {
+  claim if @is_kind(other.kind) { result == @clash(one, other) }
+
   (@rivals(one.kind) & bit_of(other.kind) != 0 and @are_rivals(one.kind, other.kind))
     or (one.key == other.key and @compare_keys(one.kind, other.kind))
 }
