@@ -8,8 +8,8 @@
 // - The guests that it conflicts with are *exported*, which means that they're in every report.
 import ./groups { Operation }
 import ./line { Ticket }
-import ./lobby { Guest, Lobby }
-import ./masks { Mask, bit_of, bits_of }
+import ./lobby { Guest, Lobby, lobby_size }
+import ./masks { Mask, bit_of, bits_of, has_kind }
 
 // More shards means fewer threads meeting at one, and more calls for a recall.
 const shard_bits = 6
@@ -50,6 +50,41 @@ internal type Shard {
   version: Int = 0,
   counted: Int = 0,  // The clock at the last `take_admissions`.
 }
+  claim every bucket, count in @forwarded { has_bit(@closed, bucket) == (count > 0) }
+  claim every slot in 1..=lobby_size {
+    if @exports(slot) { @lobby.guest_in(slot) is not none }
+  }
+  // A recall misses no guest.
+  claim every slot in 1..=lobby_size {
+    if @lobby.guest_in(slot) is some(guest) { has_kind(@lent, guest.kind) or @exports(slot) }
+  }
+  // Two reports with one version have the same guests, and the later of two has a higher one.
+  claim every method {
+    @version > old @version
+      or (@version == old @version and every slot in 1..=lobby_size {
+        @exported_guest(slot) == (old self).exported_guest(slot)
+      })
+  }
+  // A guest stays until it leaves, and once it's exported, it stays exported.
+  claim every method except [leave] {
+    every slot in 1..=lobby_size { @keeps(old self, slot) }
+  }
+
+spec fn Shard.exports(self, slot: Int) -> Bool { has_bit(@exported, slot - 1) }
+
+spec fn Shard.exported_guest(self, slot: Int) -> Guest? {
+  if @exports(slot) { @lobby.guest_in(slot) } else { none }
+}
+
+spec fn Shard.keeps(self, before: Shard, slot: Int) -> Bool {
+  if before.lobby.guest_in(slot) is some(guest) {
+    @lobby.guest_in(slot) == guest and (@exports(slot) or not before.exports(slot))
+  }
+}
+
+spec fn Shard.has_rival_in(self, slot: Int, key: Int, clashes: Mask) -> Bool {
+  @lobby.guest_in(slot) is some(guest) and guest.key == key and has_kind(clashes, guest.kind)
+}
 
 internal fn Shard.new() -> Shard { Shard { lobby: Lobby.new() } }
 
@@ -58,6 +93,34 @@ internal type Entry = admitted(Ticket) | forwarded | forwarded_past_guests
 
 // `clashes` has the kinds that the operation conflicts with over its key.
 internal inline fn Shard.arrive(edit self, operation: Operation, clashes: Mask) -> Entry {
+  spec has_rival = any slot in 1..=lobby_size {
+    (old self).has_rival_in(slot, operation.key, clashes)
+  }
+
+  spec own = bucket_of(operation.key)
+
+  // It admits just those who can't conflict with a guest or with anyone at the hub, if it has room.
+  claim (result is :admitted(_))
+    == (not has_rival
+      and has_kind(old @lent, operation.kind)
+      and (old @forwarded)[own] == 0
+      and (old @lobby).has_room())
+  claim if result is :admitted(ticket) {
+    @lobby.guest_in(ticket.slot) is some(guest)
+      and guest.number == ticket.number
+      and guest.operation() == operation
+  }
+
+  // Any other closes its bucket, and is told to report each guest that it conflicts with.
+  claim every at, count in @forwarded {
+    count == (old @forwarded)[at] + Int(at == own and result is not :admitted(_))
+  }
+
+  claim (result is :forwarded_past_guests) == has_rival
+  claim every slot in 1..=lobby_size {
+    if (old self).has_rival_in(slot, operation.key, clashes) { @exports(slot) }
+  }
+
   rivals =
     @lobby.places_where(guest => guest.key == operation.key and clashes & bit_of(guest.kind) != 0)
   bucket = bucket_of(operation.key)
@@ -70,12 +133,14 @@ internal inline fn Shard.arrive(edit self, operation: Operation, clashes: Mask) 
 
   @forwarded[bucket] += 1
   @closed |= u32(1) << bucket
-  @set_exported(@exported | rivals)
+  @export_guests(rivals)
   if rivals == 0 { :forwarded } else { :forwarded_past_guests }
 }
 
 // Call it once for each forwarded caller, after it has left the hub.
 internal fn Shard.release(edit self, bucket: u8) {
+  claim every at, count in @forwarded { count == (old @forwarded)[at] - Int(at == bucket) }
+
   @forwarded[bucket] -= 1
   if @forwarded[bucket] == 0 { @closed &= ~(u32(1) << bucket) }
 }
@@ -85,30 +150,75 @@ internal fn Shard.has(self, ticket: Ticket) -> Bool { @lobby.has(ticket.slot, ti
 // Returns false if the hub may still count the guest as inside, and so needs a report. That goes
 // for a repeat too, since the first call may have been stopped before it could give one.
 internal inline fn Shard.leave(edit self, ticket: Ticket) -> Bool {
+  claim result == ((old self).has(ticket) and not (old self).exports(ticket.slot))
+  claim not @has(ticket)
+  claim every slot in 1..=lobby_size {
+    @keeps(old self, slot) or (slot == ticket.slot and (old self).has(ticket))
+  }
+
   if not @has(ticket) { return false }
   @lobby.vacate(ticket.slot)
   if @exported & lobby.bit_for(ticket.slot) == 0 { return true }
-  @set_exported(@exported & ~lobby.bit_for(ticket.slot))
+  @exported &= ~lobby.bit_for(ticket.slot)
+  @version += 1
   false
 }
 
 // It ignores terms that are out of date.
 internal fn Shard.accept(edit self, terms: Terms) {
+  claim (@epoch, @lent)
+    == if terms.epoch > old @epoch { (terms.epoch, terms.kinds) } else { (old @epoch, old @lent) }
+
   if terms.epoch <= @epoch { return }
+  @export_guests(@lobby.places_where(guest => terms.kinds & bit_of(guest.kind) == 0))
   (@epoch, @lent) = (terms.epoch, terms.kinds)
-  @set_exported(@exported | @lobby.places_where(guest => terms.kinds & bit_of(guest.kind) == 0))
 }
 
-fn Shard.set_exported(edit self, places: u8) {
-  if places == @exported { return }
-  @exported = places
+fn Shard.export_guests(edit self, places: u8) {
+  proved require every place in 0..lobby_size {
+    if has_bit(places, place) { @lobby.guest_in(place + 1) is not none }
+  }
+
+  if places & ~@exported == 0 { return }
+  @exported |= places
   @version += 1
 }
 
-internal fn Shard.has_exports(self) -> Bool { @exported != 0 }
+internal fn Shard.has_exports(self) -> Bool {
+  claim result == any slot in 1..=lobby_size { @exports(slot) }
+
+  @exported != 0
+}
 
 internal fn Shard.report(self, shard: Int) -> Report {
-  Report { shard, version: @version, guests: bits_of(@exported).map(place => @lobby.guests[place]) }
+  claim result.version == @version
+  claim every slot in 1..=lobby_size {
+    if @exported_guest(slot) is some(guest) { result.guests.has(guest) }
+  }
+
+  claim every guest in result.guests {
+    any slot in 1..=lobby_size { @exported_guest(slot) == guest }
+  }
+
+  var guests = List<Guest>()
+  for place in bits_of(@exported) {
+    invariant every left in 0..64 {
+      if has_bit(_rest.left, left) { @exports(left + 1) }
+    }
+
+    invariant every slot in 1..=lobby_size {
+      if @exported_guest(slot) is some(guest) { has_bit(_rest.left, slot - 1) or guests.has(guest) }
+    }
+
+    invariant every guest in guests {
+      any slot in 1..=lobby_size { @exported_guest(slot) == guest }
+    }
+
+    prove @exported_guest(place + 1) == @lobby.guests[place]
+    guests.push(@lobby.guests[place])
+  }
+
+  Report { shard, version: @version, guests }
 }
 
 // Returns how many it has admitted since the last call.
