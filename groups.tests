@@ -7,7 +7,7 @@ test "it holds what a Map does, as it grows and empties" (seed: u32) {
     operation = Operation { kind: rng.below(3), key: rng.below(24) * stride }
     if rng.below(300) >= step {
       at = groups.find_or_add(operation)
-      groups.at(at).holders += 1
+      groups.set(at, groups.at(at).holders + 1, Queue {})
       model.get_or_insert(operation, 0) += 1
     } else if model.swap_remove(operation) is not none {
       groups.remove(groups.find(operation))
@@ -15,9 +15,9 @@ test "it holds what a Map does, as it grows and empties" (seed: u32) {
 
     var found = Map<Operation, u32>()
     key = rng.below(24) * stride
-    groups.each_with_key(key, group => {
+    for group in groups.with_key(key) {
       expect found.put(Operation { kind: group.kind, key }, group.holders) is none
-    })
+    }
 
     expect found == model.filter((other, _) => other.key == key) and groups.used == model.size
   }
@@ -28,7 +28,7 @@ test "keys in even steps don't pile up" {
   var groups = Groups.new(), probes = 0
   for n in 0..1000 {
     at = groups.find_or_add(Operation { kind: 0, key: n * stride })
-    probes += (at - groups.home(n * stride)) & (groups.cells.size - 1)
+    probes += distance(home(n * stride, groups.cells.size), at, groups.cells.size)
   }
 
   expect probes < 3000

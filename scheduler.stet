@@ -44,7 +44,7 @@ internal fn Scheduler.present(self) -> Mask { @holders.mask | @lobby.kinds() | @
 
 // Whether a waiter for this operation isn't the only one in the tables with its key.
 internal fn Scheduler.has_company(self, operation: Operation) -> Bool {
-  @groups.any_with_key(operation.key, group => {
+  @groups.with_key(operation.key).any(group => {
     group.kind != operation.kind or group.holders > 0 or group.queue.first != group.queue.last
   })
 }
@@ -53,7 +53,7 @@ internal fn Scheduler.has_company(self, operation: Operation) -> Bool {
 internal fn Scheduler.meets(self, operation: Operation) -> Bool {
   @masks.rivals(operation.kind) & @present() != 0
     or @lobby.places_where(guest => @masks.conflict(operation, guest.operation())) != 0
-    or @groups.any_with_key(operation.key, other => @masks.compare_keys(operation.kind, other.kind))
+    or @groups.with_key(operation.key).any(other => @masks.compare_keys(operation.kind, other.kind))
 }
 
 // Admits an operation if it may enter, and otherwise puts it in line. Returns true if it entered.
@@ -75,7 +75,9 @@ internal fn Scheduler.arrive(edit self, operation: Operation) -> (Ticket, Bool) 
   must_wait = by_kind or @blocks_key(operation, number)
   if must_wait {
     at = @groups.find_or_add(operation)
-    @line.start_waiting(slot, edit @groups.at(at).queue, @max_overtakes, not by_kind)
+    var group = @groups.at(at)
+    @line.start_waiting(slot, edit group.queue, @max_overtakes, not by_kind)
+    @groups.set(at, group.holders, group.queue)
   } else {
     _ = @add_holder(operation, number)
   }
@@ -123,7 +125,7 @@ inline fn Scheduler.remove(edit self, ticket: Ticket) -> Mask {
   if ticket.slot <= lobby_size { @lobby.vacate(ticket.slot) }
   operation = @line.visitors[ticket.slot].operation()
   at = @groups.find(operation)
-  edit group = @groups.at(at)
+  var group = @groups.at(at)
   var frees_key = @line.visitors[ticket.slot].is_protected(), frees_rivals = frees_key
   if @line.visitors[ticket.slot].state is :inside {
     group.holders -= 1
@@ -134,17 +136,17 @@ inline fn Scheduler.remove(edit self, ticket: Ticket) -> Mask {
   }
 
   @line.remove(ticket.slot)
-  if group.is_empty() { @groups.remove(at) }
+  if group.is_empty() { @groups.remove(at) } else { @groups.set(at, group.holders, group.queue) }
   if @line.waiting.mask == 0 { return 0 }
 
   var kinds = if frees_rivals { @masks.rivals(operation.kind) & @line.waiting.mask } else { 0 }
   if frees_key {
-    @groups.each_with_key(operation.key, other => {
+    for other in @groups.with_key(operation.key) {
       if other.queue.first != nobody and @masks.compare_keys(operation.kind, other.kind) {
         @line.unpark(other.queue.first)
         kinds |= bit_of(other.kind)
       }
-    })
+    }
   }
 
   kinds
@@ -188,7 +190,9 @@ inline fn Scheduler.look_ahead(self, slot: Slot) {
 
 fn Scheduler.admit(edit self, slot: Slot) {
   at = @add_holder(@line.visitors[slot].operation(), @line.visitors[slot].number)
-  @line.stop_waiting(slot, edit @groups.at(at).queue)
+  var group = @groups.at(at)
+  @line.stop_waiting(slot, edit group.queue)
+  @groups.set(at, group.holders, group.queue)
 }
 
 // Whether arrival `number` is kept out whatever its key is.
@@ -197,7 +201,7 @@ inline fn Scheduler.blocks_kind(self, kind: Int, number: Int) -> Bool {
 }
 
 inline fn Scheduler.blocks_key(self, operation: Operation, number: Int) -> Bool {
-  @groups.any_with_key(operation.key, other => {
+  @groups.with_key(operation.key).any(other => {
     @masks.compare_keys(operation.kind, other.kind)
       and (other.holders > 0 or @line.has_protected_front(other.queue, number))
   })
@@ -207,16 +211,16 @@ inline fn Scheduler.blocks_key(self, operation: Operation, number: Int) -> Bool 
 inline fn Scheduler.add_holder(edit self, operation: Operation, number: Int) -> Int {
   if @line.waiting.mask != 0 {
     @line.overtake_rivals(@masks, operation.kind, number)
-    @groups.each_with_key(operation.key, other => {
+    for other in @groups.with_key(operation.key) {
       if @masks.compare_keys(operation.kind, other.kind) {
         @line.overtake_queue(other.queue, number)
       }
-    })
+    }
   }
 
   @holders.add(operation.kind)
   at = @groups.find_or_add(operation)
-  @groups.at(at).holders += 1
+  @groups.set(at, @groups.at(at).holders + 1, @groups.at(at).queue)
   at
 }
 
