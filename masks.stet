@@ -249,14 +249,31 @@ internal fn Masks.conflict(self, one: Operation, other: Operation) -> Bool {
 
 // Loops over every kind that has one of these bits.
 internal fn Masks.kinds_in(self, mask: Mask) -> Kinds {
+  claim result.kind_count == @conflicts.size
+  claim every kind in 0..@conflicts.size { result.has(kind) == has_kind(mask, kind) }
+
   Kinds { mask, kind_count: @kind_count(), left: mask }
 }
 
 // `left` has the bits that are still to come, of the 64 kinds from `base` on.
-internal type Kinds { mask: Mask, kind_count: Size, left: Mask, base: Int = 0 }
+internal type Kinds { mask: Mask, internal readonly kind_count: Size, left: Mask, base: Int = 0 }
+  claim @base >= 0 and @base % 64 == 0
+
+// Whether a kind is still to come.
+internal spec fn Kinds.has(self, kind: Int) -> Bool {
+  kind < @kind_count
+    and if kind < @base + 64 { has_bit(@left, kind - @base) } else { has_kind(@mask, kind) }
+}
 
 pub Kinds is Iterator {
   fn next(edit self) -> Int? {
+    claim @kind_count == old @kind_count
+    claim if result is some(kind) { 0 <= kind < @kind_count and (old self).has(kind) }
+    claim every kind in 0..@kind_count {
+      @has(kind) == ((old self).has(kind) and result != kind)
+        and (result is not none or not @has(kind))
+    }
+
     if @left == 0 {
       if @mask == 0 or @base + 64 >= @kind_count { return none }
       (@left, @base) = (@mask, @base + 64)
@@ -269,7 +286,13 @@ pub Kinds is Iterator {
 }
 
 // A count for each kind. `mask` has the bits of those whose count isn't 0.
-internal type KindCounts { internal readonly mask: Mask = 0, counts: List<u32> }
+internal type KindCounts { internal readonly mask: Mask = 0, internal readonly counts: List<u32> }
+  claim every kind, count in @counts {
+    if count > 0 { has_kind(@mask, kind) }
+  }
+  claim @counts.size > 64 or every kind in 0..64 {
+    if has_bit(@mask, kind) { kind < @counts.size and @counts[kind] > 0 }
+  }
 
 internal fn KindCounts.new(kind_count: Size) -> KindCounts {
   KindCounts { counts: List.filled(kind_count, 0) }
@@ -278,15 +301,30 @@ internal fn KindCounts.new(kind_count: Size) -> KindCounts {
 internal fn KindCounts.count(self, kind: Int) -> Int { @counts[kind] }
 
 internal fn KindCounts.add(edit self, kind: Int) {
+  claim 0 <= kind < @counts.size and @counts == (old @counts).with_item_at(kind, @counts[kind])
+  claim @counts[kind] == (old @counts)[kind] + 1
+
   @counts[kind] += 1
   @mask |= bit_of(kind)
 }
 
 internal fn KindCounts.remove(edit self, kind: Int) {
+  claim 0 <= kind < @counts.size and @counts == (old @counts).with_item_at(kind, @counts[kind])
+  claim @counts[kind] == (old @counts)[kind] - 1
+
   @counts[kind] -= 1
   var sharing_bit = @counts[kind]
   if @counts.size > 64 {
-    for other in kind % 64..@counts.size by 64 { sharing_bit |= @counts[other] }
+    for other in kind % 64..@counts.size by 64 {
+      invariant other % 64 == kind % 64
+      invariant if sharing_bit == 0 {
+        every done, count in @counts {
+          if done < other and done % 64 == kind % 64 { count == 0 }
+        }
+      }
+
+      sharing_bit |= @counts[other]
+    }
   }
 
   // A branch on this would often be mispredicted.
@@ -294,7 +332,14 @@ internal fn KindCounts.remove(edit self, kind: Int) {
 }
 
 internal inline fn KindCounts.has_rival(self, masks: Masks, kind: Int) -> Bool {
+  claim result == any other, count in @counts { count > 0 and masks.clash_always(kind, other) }
+
   for other in masks.kinds_in(masks.rivals(kind) & @mask) {
+    invariant _rest.kind_count == masks.conflicts.size
+    invariant every rival, count in @counts {
+      if count > 0 and masks.clash_always(kind, rival) { _rest.has(rival) }
+    }
+
     if @counts[other] > 0 and masks.are_rivals(kind, other) { return true }
   }
 
