@@ -5,6 +5,9 @@
 //
 // A waiter that's found to be blocked over its key is *parked*, and searches skip it until
 // something with that key leaves. So no search is slowed by a long queue.
+part proofs/line
+
+import ./callers { Caller, Chain, Standing, lane_of, queue_of, with_standing }
 import ./groups { Operation, Queue, Slot, nobody }
 import ./lobby { lobby_size }
 import ./masks { KindCounts, Mask, Masks }
@@ -52,14 +55,40 @@ internal type Line {
   internal readonly waiting: KindCounts,
   protected: KindCounts,
   lanes: List<Lane>,  // Indexed by kind.
+  internal readonly callers: ProofOnly<List<Caller>>,
+  internal readonly latest_waiter: ProofOnly<Int> = proof_only(-1),  // Its number.
+  free: ProofOnly<List<Slot>> = proof_only([]),
 }
+  claim @visitors.size == @callers.size
+    and @callers.size > lobby_size
+    and @callers[nobody].standing is :gone
+  claim @lanes.size == @waiting.counts.size and @lanes.size == @protected.counts.size
+  claim every slot, caller in @callers { caller == @visitors[slot].caller() }
+  claim every caller in @callers {
+    if caller.standing is :waiting {
+      caller.operation.kind < @lanes.size and caller.number <= @latest_waiter
+    }
+  }
+  claim is_free_list(@free, @free_slot, @visitors)
+  claim lanes_are_linked(@visitors, @callers)
+  claim queues_are_linked(@visitors, @callers)
+  claim every kind, lane in @lanes {
+    lane_of(kind).has_ends(@callers, Queue { first: lane.first, last: lane.last })
+  }
+  claim every kind, count in @waiting.counts {
+    count == @callers.count(caller => caller.standing is :waiting and caller.operation.kind == kind)
+  }
 
 internal fn Line.new(kind_count: Size) -> Line {
+  claim every caller in result.callers { caller.standing is :gone }
+  claim result.waiting.counts.size == kind_count and result.latest_waiter < 0
+
   Line {
     visitors: List.filled(1 + lobby_size, Visitor {}),
     waiting: KindCounts.new(kind_count),
     protected: KindCounts.new(kind_count),
     lanes: List.filled_by(kind_count, _ => Lane {}),
+    callers: proof_only(List.filled(1 + lobby_size, Visitor {}.caller())),
   }
 }
 
@@ -74,31 +103,60 @@ fn is_waiting(visitors: [Visitor], ticket: Ticket) -> Bool {
 
 // Adds a visitor who is inside, unless `start_waiting` is called next.
 internal inline fn Line.add(edit self, number: Int, operation: Operation) -> Slot {
+  claim result > lobby_size and result < @callers.size
+  claim @callers[result] == Caller { number, operation, standing: :inside }
+  claim if result < old @callers.size {
+    (old @callers)[result].standing is :gone
+      and @callers == (old @callers).with_item_at(result, @callers[result])
+  } else {
+    result == old @callers.size and @callers == old @callers + [@callers[result]]
+  }
+
   if @free_slot == nobody { @add_slot() }
   slot = @free_slot
   @free_slot = @visitors[slot].in_lane.next
+  @free = proof_only(@free[..@free.size - 1])
   @put(slot, number, operation)
   slot
 }
 
 // The same, for a visitor who has a slot already.
 internal inline fn Line.put(edit self, slot: Slot, number: Int, operation: Operation) {
+  proved require nobody < slot < @callers.size and @callers[slot].standing is :gone
+  proved require slot <= lobby_size or not @free.has(slot)
+  claim @callers
+    == (old @callers).with_item_at(slot, Caller { number, operation, standing: :inside })
+
   edit visitor = @visitors[slot]
   (visitor.number, visitor.key, visitor.kind) = (number, operation.key, u32(operation.kind))
   visitor.state = :inside
+  @callers = proof_only(@callers.with_item_at(slot, @visitors[slot].caller()))
+  proof callers.other_links_stay(old @callers, @callers, slot)
 }
 
 fn Line.add_slot(edit self) {
+  proved require @free_slot == nobody
+  claim @free_slot == old @callers.size and @callers == old @callers + [Visitor {}.caller()]
+
   @free_slot = u32(@visitors.size)
   @visitors.push(Visitor {})
+  @callers = proof_only(@callers + [Visitor {}.caller()])
+  @free = proof_only([@free_slot])
+  proof callers.other_links_stay(old @callers, @callers, @free_slot)
 }
 
 // Removes a visitor who isn't waiting.
 internal fn Line.remove(edit self, slot: Slot) {
+  proved require slot < @callers.size and @callers[slot].standing is :inside
+  claim @callers == with_standing(old @callers, slot, :gone)
+
   @visitors[slot].state = :gone
+  @callers = proof_only(with_standing(@callers, slot, :gone))
+  proof callers.other_links_stay(old @callers, @callers, slot)
   if slot <= lobby_size { return }
   @visitors[slot].in_lane.next = @free_slot
   @free_slot = slot
+  @free = proof_only(@free + [slot])
 }
 
 // Puts the latest visitor at the end of its lane and its queue.
@@ -109,7 +167,25 @@ internal fn Line.start_waiting(
   max_overtakes: Size,
   is_blocked_by_key: Bool,
 ) {
+  spec operation = (old @callers)[slot].operation
+  proved require slot < @callers.size
+    and @callers[slot].standing is :inside
+    and @callers[slot].number > @latest_waiter
+  proved require operation.kind < @waiting.counts.size
+    and queue_of(operation).has_ends(@callers, queue)
+  claim @callers == with_standing(old @callers, slot, :waiting)
+    and @latest_waiter == @callers[slot].number
+  claim queue_of(operation).has_ends(@callers, queue)
+
   kind = @visitors[slot].kind
+  @callers = proof_only(with_standing(@callers, slot, :waiting))
+  @latest_waiter = proof_only(@visitors[slot].number)
+  proof {
+    callers.other_links_stay(old @callers, @callers, slot)
+    callers.links_after_joining(lane_of(kind), old @callers, @callers, slot, @lanes[kind].last)
+    callers.links_after_joining(queue_of(operation), old @callers, @callers, slot, queue.last)
+  }
+
   edit lane = @lanes[kind]
   edit waiter = @visitors[slot]
   waiter.overtakes_left = max_overtakes
@@ -127,8 +203,35 @@ internal fn Line.start_waiting(
 
 // Takes a waiter out of both lists. It counts as inside, unless `remove` is called next.
 internal fn Line.stop_waiting(edit self, slot: Slot, edit queue: Queue) {
+  spec operation = (old @callers)[slot].operation
+  proved require slot < @callers.size and @callers[slot].standing is :waiting
+  proved require queue_of(operation).has_ends(@callers, queue)
+  claim @callers == with_standing(old @callers, slot, :inside)
+  claim queue_of(operation).has_ends(@callers, queue)
+
   Visitor { kind, state, overtakes_left, in_lane, in_queue, .. } = @visitors[slot]
   @visitors[slot].state = :inside
+  @callers = proof_only(with_standing(@callers, slot, :inside))
+  proof {
+    callers.other_links_stay(old @callers, @callers, slot)
+    callers.links_after_leaving(
+      lane_of(kind),
+      old @callers,
+      @callers,
+      slot,
+      in_lane.previous,
+      in_lane.next,
+    )
+    callers.links_after_leaving(
+      queue_of(operation),
+      old @callers,
+      @callers,
+      slot,
+      in_queue.previous,
+      in_queue.next,
+    )
+  }
+
   @waiting.remove(kind)
 
   edit lane = @lanes[kind]
@@ -175,6 +278,8 @@ internal fn Line.first_unparked(edit self, kind: Int) -> Slot {
 
 // Parks the waiter that `first_unparked` has just returned.
 internal fn Line.park(edit self, slot: Slot) {
+  proved require slot < @callers.size and @callers[slot].standing is :waiting
+
   edit waiter = @visitors[slot]
   edit lane = @lanes[waiter.kind]
   if waiter.state is :unseen {

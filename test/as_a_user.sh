@@ -5,7 +5,7 @@ set -eu
 project=$(mktemp -d)
 trap 'rm -rf "$project"' EXIT
 mkdir "$project/gate" "$project/app"
-cp ./*.stet "$project/gate"
+cp -R ./*.stet proofs "$project/gate"
 cp package.stet "$project/app"
 sed -n '/^```stet$/,/^```$/p' README.md | grep -v '^```' > "$project/app/main.stet"
 
