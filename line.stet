@@ -78,6 +78,11 @@ internal type Line {
   claim every kind, count in @waiting.counts {
     count == @callers.count(caller => caller.standing is :waiting and caller.operation.kind == kind)
   }
+  claim every kind, count in @protected.counts {
+    count == @visitors.count(visitor => visitor.is_protected() and visitor.kind == kind)
+  }
+  claim every kind, lane in @lanes { lane.has_right_heaps(kind, @visitors, @latest_waiter) }
+  claim every kind, lane in @lanes { is_first_unseen(lane.first_unseen, kind, @visitors) }
 
 internal fn Line.new(kind_count: Size) -> Line {
   claim every caller in result.callers { caller.standing is :gone }
@@ -89,6 +94,20 @@ internal fn Line.new(kind_count: Size) -> Line {
     protected: KindCounts.new(kind_count),
     lanes: List.filled_by(kind_count, _ => Lane {}),
     callers: proof_only(List.filled(1 + lobby_size, Visitor {}.caller())),
+  }
+}
+
+internal spec fn Visitor.is_parked_front(self) -> Bool {
+  @state is :parked and @in_queue.previous == nobody
+}
+
+internal spec fn Line.keeps_waiters(self, before: Line) -> Bool {
+  every slot, then in before.visitors {
+    if then.is_waiting() {
+      @visitors.get(slot) is some(now)
+        and now.overtakes_left == then.overtakes_left
+        and now.is_parked_front() == then.is_parked_front()
+    }
   }
 }
 
@@ -104,6 +123,7 @@ fn is_waiting(visitors: [Visitor], ticket: Ticket) -> Bool {
 // Adds a visitor who is inside, unless `start_waiting` is called next.
 internal inline fn Line.add(edit self, number: Int, operation: Operation) -> Slot {
   claim result > lobby_size and result < @callers.size
+  claim @keeps_waiters(old self)
   claim @callers[result] == Caller { number, operation, standing: :inside }
   claim if result < old @callers.size {
     (old @callers)[result].standing is :gone
@@ -126,6 +146,7 @@ internal inline fn Line.put(edit self, slot: Slot, number: Int, operation: Opera
   proved require slot <= lobby_size or not @free.has(slot)
   claim @callers
     == (old @callers).with_item_at(slot, Caller { number, operation, standing: :inside })
+  claim @keeps_waiters(old self)
 
   edit visitor = @visitors[slot]
   (visitor.number, visitor.key, visitor.kind) = (number, operation.key, u32(operation.kind))
@@ -137,6 +158,7 @@ internal inline fn Line.put(edit self, slot: Slot, number: Int, operation: Opera
 fn Line.add_slot(edit self) {
   proved require @free_slot == nobody
   claim @free_slot == old @callers.size and @callers == old @callers + [Visitor {}.caller()]
+  claim @keeps_waiters(old self)
 
   @free_slot = u32(@visitors.size)
   @visitors.push(Visitor {})
@@ -149,6 +171,7 @@ fn Line.add_slot(edit self) {
 internal fn Line.remove(edit self, slot: Slot) {
   proved require slot < @callers.size and @callers[slot].standing is :inside
   claim @callers == with_standing(old @callers, slot, :gone)
+  claim @keeps_waiters(old self)
 
   @visitors[slot].state = :gone
   @callers = proof_only(with_standing(@callers, slot, :gone))
@@ -176,6 +199,9 @@ internal fn Line.start_waiting(
   claim @callers == with_standing(old @callers, slot, :waiting)
     and @latest_waiter == @callers[slot].number
   claim queue_of(operation).has_ends(@callers, queue)
+  claim @keeps_waiters(old self)
+  claim @visitors[slot].overtakes_left == max_overtakes
+  claim is_blocked_by_key or not @visitors[slot].is_parked_front()
 
   kind = @visitors[slot].kind
   @callers = proof_only(with_standing(@callers, slot, :waiting))
@@ -198,7 +224,22 @@ internal fn Line.start_waiting(
   if queue.last == nobody { queue.first = slot } else { @visitors[queue.last].in_queue.next = slot }
   (lane.last, queue.last) = (slot, slot)
   @waiting.add(kind)
-  if max_overtakes == 0 { @protect(slot) }
+  if max_overtakes == 0 {
+    @protected.add(kind)
+    push(edit lane.protected, Ticket { number: @visitors[slot].number, slot })
+  }
+
+  prove every other, each in @lanes { each.has_right_heaps(other, @visitors, @latest_waiter) } by {
+    heaps_after_joining(
+      (old @lanes)[other],
+      each,
+      other,
+      old @visitors,
+      @visitors,
+      slot,
+      old @latest_waiter,
+    )
+  }
 }
 
 // Takes a waiter out of both lists. It counts as inside, unless `remove` is called next.
@@ -208,6 +249,17 @@ internal fn Line.stop_waiting(edit self, slot: Slot, edit queue: Queue) {
   proved require queue_of(operation).has_ends(@callers, queue)
   claim @callers == with_standing(old @callers, slot, :inside)
   claim queue_of(operation).has_ends(@callers, queue)
+  claim every other, before in old @visitors {
+    @visitors[other].overtakes_left == before.overtakes_left
+  }
+
+  claim every other, before in old @visitors {
+    if @visitors[other].is_parked_front() and not before.is_parked_front() {
+      (old @visitors)[slot].is_parked_front()
+        and before.operation() == operation
+        and before.number > @callers[slot].number
+    }
+  }
 
   Visitor { kind, state, overtakes_left, in_lane, in_queue, .. } = @visitors[slot]
   @visitors[slot].state = :inside
@@ -260,47 +312,100 @@ internal fn Line.stop_waiting(edit self, slot: Slot, edit queue: Queue) {
     @visitors[in_queue.previous].in_queue.next = in_queue.next
   }
 
+  if overtakes_left == 0 {
+    @protected.remove(kind)
+    sweep(edit lane.protected, @visitors, @protected.count(kind))
+  }
+
+  prove are_only_relinked(@visitors, old @visitors, slot)
+  prove every other, each in @lanes { each.has_right_heaps(other, @visitors, @latest_waiter) } by {
+    heaps_after_leaving(
+      (old @lanes)[other],
+      each,
+      other,
+      old @visitors,
+      @visitors,
+      slot,
+      @latest_waiter,
+    )
+  }
+
   // Only a front is unparked. The look that it was due passes to the next in its queue.
   if state is :unparked { @unpark(in_queue.next) }
-  if overtakes_left == 0 { @forget_protected(kind) }
 }
 
 // Returns the earliest waiter of a kind that isn't parked.
 internal fn Line.first_unparked(edit self, kind: Int) -> Slot {
-  edit lane = @lanes[kind]
-  while lane.unparked.peek() is some(ticket) {
-    if is_waiting(@visitors, ticket) { return ticket.slot }
-    lane.unparked.pop(is_earlier)
+  claim result == nobody or (@may_park(result) and @callers[result].operation.kind == kind)
+  claim every visitor in @visitors {
+    if visitor.kind == kind and visitor.state is :unseen | :unparked {
+      result != nobody and @visitors[result].number <= visitor.number
+    }
   }
 
-  lane.first_unseen
+  edit lane = @lanes[kind]
+  pop_old_tickets(edit lane.unparked, @visitors)
+  proof heap_root_is_minimum(lane.unparked.items(), is_earlier)
+  lane.unparked.peek()?.slot else lane.first_unseen
+}
+
+internal spec fn Line.may_park(self, slot: Slot) -> Bool {
+  @visitors.get(slot) is some(visitor)
+    and visitor.is_waiting()
+    and @lanes.get(visitor.kind) is some(lane)
+    and lane.would_park(slot, visitor)
 }
 
 // Parks the waiter that `first_unparked` has just returned.
 internal fn Line.park(edit self, slot: Slot) {
-  proved require slot < @callers.size and @callers[slot].standing is :waiting
+  proved require @may_park(slot)
+  claim @visitors
+    == (old @visitors).with_item_at(slot, Visitor { ..(old @visitors)[slot], state: :parked })
 
   edit waiter = @visitors[slot]
   edit lane = @lanes[waiter.kind]
   if waiter.state is :unseen {
     lane.first_unseen = waiter.in_lane.next
   } else {
-    lane.unparked.pop(is_earlier)
+    pop(edit lane.unparked)
   }
 
   waiter.state = :parked
 }
 
 internal fn Line.unpark(edit self, slot: Slot) {
+  spec before = (old @visitors)[slot]
+  claim @visitors == (old @visitors).with_item_at(
+    slot,
+    if before.state is :parked { Visitor { ..before, state: :unparked } } else { before },
+  )
+
   edit waiter = @visitors[slot]
   if waiter.state is not :parked { return }
   waiter.state = :unparked
-  @lanes[waiter.kind].unparked.push(Ticket { number: waiter.number, slot }, is_earlier)
+  push(edit @lanes[waiter.kind].unparked, Ticket { number: waiter.number, slot })
 }
 
 // Whether a protected waiter of a rival kind arrived before `number`.
 internal inline fn Line.has_protected_rival(self, masks: Masks, kind: Int, number: Int) -> Bool {
+  claim result == any visitor in @visitors {
+    visitor.is_protected() and masks.clash_always(kind, visitor.kind) and visitor.number < number
+  }
+
   for rival in masks.kinds_in(masks.rivals(kind) & @protected.mask) {
+    invariant _rest.kind_count == masks.conflicts.size
+    invariant every visitor in @visitors {
+      if visitor.is_protected()
+          and masks.clash_always(kind, visitor.kind)
+          and visitor.number < number {
+        _rest.has(visitor.kind)
+      }
+    }
+
+    proof if rival < @lanes.size {
+      heap_root_is_minimum(@lanes[rival].protected.items(), is_earlier)
+    }
+
     if masks.are_rivals(kind, rival)
         and @lanes[rival].protected.peek() is some(earliest)
         and earliest.number < number {
@@ -317,47 +422,162 @@ internal fn Line.has_protected_front(self, queue: Queue, number: Int) -> Bool {
     and @visitors[queue.first].number < number
 }
 
-// Counts an overtake for each waiter of a rival kind that arrived before `number`. None of them may
-// be protected, so a waiter is visited at most `max_overtakes` times.
-internal inline fn Line.overtake_rivals(edit self, masks: Masks, kind: Int, number: Int) {
-  for rival in masks.kinds_in(masks.rivals(kind) & @waiting.mask) {
-    if not masks.are_rivals(kind, rival) { continue }
-    var at = @lanes[rival].first
-    while at != nobody and @visitors[at].number < number {
-      @overtake(at)
-      at = @visitors[at].in_lane.next
+// Whether all that has changed about a visitor is one overtake, or else nothing.
+internal spec fn Visitor.follows(self, before: Visitor, is_overtaken: Bool) -> Bool {
+  before == Visitor { ..self, overtakes_left: before.overtakes_left }
+    and @overtakes_left == before.overtakes_left - Int(is_overtaken)
+}
+
+internal spec fn Line.is_ahead(self, chain: Chain, slot: Int, number: Int) -> Bool {
+  chain.has(@callers, slot) and @callers[slot].number < number
+}
+
+// Counts an overtake for each waiter of a kind that arrived before `number`. None of them may be
+// protected, so a waiter is visited at most `max_overtakes` times.
+inline fn Line.overtake_lane(edit self, kind: Size, number: Int) {
+  proved require every slot, visitor in @visitors {
+    if @is_ahead(lane_of(kind), slot, number) { visitor.overtakes_left > 0 }
+  }
+
+  claim every slot, before in old @visitors {
+    @visitors[slot].follows(before, @is_ahead(lane_of(kind), slot, number))
+  }
+
+  var at = @lanes[kind].first
+  while at != nobody and @visitors[at].number < number {
+    invariant at == nobody or lane_of(kind).has(@callers, at)
+    invariant every slot, before in old @visitors {
+      @visitors[slot].follows(
+        before,
+        @is_ahead(lane_of(kind), slot, number)
+          and (at == nobody or before.number < @callers[at].number),
+      )
     }
+
+    @overtake(at)
+    at = @visitors[at].in_lane.next
   }
 }
 
-// The same, for a queue.
-internal inline fn Line.overtake_queue(edit self, queue: Queue, number: Int) {
+// The same, for each of a kind's rivals.
+internal inline fn Line.overtake_rivals(edit self, masks: Masks, kind: Int, number: Int) {
+  proved require every visitor in @visitors {
+    if visitor.is_rival_ahead(masks, kind, number) { visitor.overtakes_left > 0 }
+  }
+
+  claim every slot, before in old @visitors {
+    @visitors[slot].follows(before, before.is_rival_ahead(masks, kind, number))
+  }
+
+  for rival in masks.kinds_in(masks.rivals(kind) & @waiting.mask) {
+    invariant _rest.kind_count == masks.conflicts.size
+    invariant every slot, before in old @visitors {
+      @visitors[slot].follows(
+        before,
+        before.is_rival_ahead(masks, kind, number) and not _rest.has(before.kind),
+      )
+    }
+
+    if masks.are_rivals(kind, rival) { @overtake_lane(rival, number) }
+  }
+}
+
+internal spec fn Visitor.is_rival_ahead(self, masks: Masks, kind: Int, number: Int) -> Bool {
+  @is_waiting() and masks.clash_always(kind, @kind) and @number < number
+}
+
+// The same, for the queue of one operation.
+internal inline fn Line.overtake_queue(
+  edit self,
+  queue: Queue,
+  number: Int,
+  operation: ProofOnly<Operation>,
+) {
+  spec chain = queue_of(operation)
+  proved require chain.has_ends(@callers, queue)
+  proved require every slot, visitor in @visitors {
+    if @is_ahead(chain, slot, number) { visitor.overtakes_left > 0 }
+  }
+
+  claim every slot, before in old @visitors {
+    @visitors[slot].follows(before, @is_ahead(chain, slot, number))
+  }
+
   var at = queue.first
   while at != nobody and @visitors[at].number < number {
+    invariant at == nobody or chain.has(@callers, at)
+    invariant every slot, before in old @visitors {
+      @visitors[slot].follows(
+        before,
+        @is_ahead(chain, slot, number) and (at == nobody or before.number < @callers[at].number),
+      )
+    }
+
     @overtake(at)
     at = @visitors[at].in_queue.next
   }
 }
 
 inline fn Line.overtake(edit self, slot: Slot) {
-  @visitors[slot].overtakes_left -= 1
-  if @visitors[slot].overtakes_left == 0 { @protect(slot) }
+  proved require slot < @callers.size
+    and @callers[slot].standing is :waiting
+    and @visitors[slot].overtakes_left > 0
+  claim @visitors == (old @visitors).with_item_at(slot, Visitor {
+    ..(old @visitors)[slot],
+    overtakes_left: @visitors[slot].overtakes_left,
+  })
+
+  claim @visitors[slot].overtakes_left == (old @visitors)[slot].overtakes_left - 1
+
+  edit waiter = @visitors[slot]
+  waiter.overtakes_left -= 1
+  if waiter.overtakes_left == 0 {
+    @protected.add(waiter.kind)
+    push(edit @lanes[waiter.kind].protected, Ticket { number: waiter.number, slot })
+  }
 }
 
-fn Line.protect(edit self, slot: Slot) {
-  Visitor { number, kind, .. } = @visitors[slot]
-  @protected.add(kind)
-  @lanes[kind].protected.push(Ticket { number, slot }, is_earlier)
-}
+// Call it when a protected waiter has stopped waiting, and `count` are left. Old tickets are swept
+// out once they're the majority, so a long wait at the top can't make the heap grow without end.
+fn sweep(edit heap: Heap<Ticket>, visitors: [Visitor], count: Int) {
+  proved require is_heap(heap.items(), is_earlier)
+  claim is_swept(heap.items(), (old heap).items(), visitors)
+    and has_waiter_on_top(heap.items(), visitors)
 
-// Call it when a protected waiter has stopped waiting. Old tickets are swept out once they're the
-// majority, so a long wait at the top can't make the heap grow without end.
-fn Line.forget_protected(edit self, kind: Int) {
-  @protected.remove(kind)
-  edit heap = @lanes[kind].protected
-  if heap.size > 2 * @protected.count(kind) {
-    heap.retain(ticket => is_waiting(@visitors, ticket), is_earlier)
+  if heap.size > 2 * count {
+    heap.retain(ticket => is_waiting(visitors, ticket), is_earlier)
   }
 
-  while heap.peek() is some(top) and not is_waiting(@visitors, top) { heap.pop(is_earlier) }
+  pop_old_tickets(edit heap, visitors)
+}
+
+inline fn pop_old_tickets(edit heap: Heap<Ticket>, visitors: [Visitor]) {
+  proved require is_heap(heap.items(), is_earlier)
+  claim is_swept(heap.items(), (old heap).items(), visitors)
+    and has_waiter_on_top(heap.items(), visitors)
+
+  while heap.peek() is some(top) and not is_waiting(visitors, top) {
+    invariant is_swept(heap.items(), (old heap).items(), visitors)
+
+    pop(edit heap)
+  }
+}
+
+fn push(edit heap: Heap<Ticket>, ticket: Ticket) {
+  proved require is_heap(heap.items(), is_earlier)
+  claim has_gained(heap.items(), (old heap).items(), ticket)
+
+  heap.push(ticket, is_earlier)
+}
+
+inline fn pop(edit heap: Heap<Ticket>) {
+  proved require is_heap(heap.items(), is_earlier)
+  claim is_heap(heap.items(), is_earlier)
+  claim every each in (old heap).items() {
+    each == (old heap).items()[0] or has_ticket(heap.items(), each.slot, each.number)
+  }
+
+  claim every each in heap.items() { (old heap).items().has(each) }
+
+  heap.pop(is_earlier)
 }

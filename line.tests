@@ -7,8 +7,10 @@ fn three_kinds() -> Masks {
   masks_for([true; 3], [Rule { first: 0, second: 2, compatible: :always }])
 }
 
+const waiting = Operation { kind: 0, key: 7 }
+
 fn Line.wait(edit self, edit queue: Queue, number: Int, max_overtakes: Size = 0) -> Slot {
-  slot = @add(number, Operation { kind: 0, key: 7 })
+  slot = @add(number, waiting)
   @start_waiting(slot, edit queue, max_overtakes, is_blocked_by_key: false)
   slot
 }
@@ -51,9 +53,9 @@ test "a waiter is protected once it has been overtaken as often as it may be" {
   var line = Line.new(3), queue = Queue {}
   masks = three_kinds()
   _ = line.wait(edit queue, 1, max_overtakes: 2)
-  line.overtake_queue(queue, 0)      // This one came earlier,
-  line.overtake_rivals(masks, 2, 2)  // and this one doesn't conflict.
-  line.overtake_queue(queue, 3)
+  line.overtake_queue(queue, 0, proof_only(waiting))  // This one came earlier,
+  line.overtake_rivals(masks, 2, 2)                   // and this one doesn't conflict.
+  line.overtake_queue(queue, 3, proof_only(waiting))
   expect not line.has_protected_rival(masks, 1, 4)
 
   line.overtake_rivals(masks, 1, 4)

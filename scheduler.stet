@@ -213,7 +213,7 @@ inline fn Scheduler.add_holder(edit self, operation: Operation, number: Int) -> 
     @line.overtake_rivals(@masks, operation.kind, number)
     for other in @groups.with_key(operation.key) {
       if @masks.compare_keys(operation.kind, other.kind) {
-        @line.overtake_queue(other.queue, number)
+        @line.overtake_queue(other.queue, number, proof_only(other.operation()))
       }
     }
   }

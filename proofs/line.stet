@@ -45,3 +45,170 @@ spec fn queues_are_linked(visitors: [Visitor], callers: [Caller]) -> Bool {
     }
   }
 }
+
+// A heap is in order, and an old ticket in it can't be taken for a waiter who comes later.
+spec fn is_sound(tickets: [Ticket], slot_count: Int, latest_waiter: Int) -> Bool {
+  is_heap(tickets, is_earlier)
+    and every ticket in tickets { ticket.slot < slot_count and ticket.number <= latest_waiter }
+}
+
+spec fn Ticket.waiter(self, visitors: [Visitor]) -> Visitor? {
+  if visitors.get(@slot) is some(visitor) and visitor.number == @number and visitor.is_waiting() {
+    visitor
+  } else {
+    none
+  }
+}
+
+spec fn has_ticket(tickets: [Ticket], slot: Int, number: Int) -> Bool {
+  any ticket in tickets { ticket.slot == slot and ticket.number == number }
+}
+
+// Of those who are waiting, the tickets are just those of a kind's protected waiters.
+spec fn are_the_protected(tickets: [Ticket], kind: Int, visitors: [Visitor]) -> Bool {
+  (every ticket in tickets {
+    if ticket.waiter(visitors) is some(waiter) { waiter.kind == kind and waiter.is_protected() }
+  })
+    and every slot, visitor in visitors {
+      if visitor.kind == kind and visitor.is_protected() {
+        has_ticket(tickets, slot, visitor.number)
+      }
+    }
+}
+
+spec fn starts_at_a_waiter(tickets: [Ticket], kind: Int, visitors: [Visitor]) -> Bool {
+  tickets.size == 0 or any visitor in visitors {
+    visitor.kind == kind and visitor.is_protected() and visitor.number == tickets[0].number
+  }
+}
+
+spec fn has_waiter_on_top(tickets: [Ticket], visitors: [Visitor]) -> Bool {
+  tickets.size == 0 or tickets[0].waiter(visitors) is not none
+}
+
+// The tickets have all of a kind's unparked waiters, and no waiter that's unseen.
+spec fn has_the_unparked(tickets: [Ticket], kind: Int, visitors: [Visitor]) -> Bool {
+  (every ticket in tickets {
+    if ticket.waiter(visitors) is some(waiter) {
+      waiter.kind == kind and waiter.state is not :unseen
+    }
+  })
+    and every slot, visitor in visitors {
+      if visitor.kind == kind and visitor.state is :unparked {
+        has_ticket(tickets, slot, visitor.number)
+      }
+    }
+}
+
+spec fn is_first_unseen(first: Slot, kind: Int, visitors: [Visitor]) -> Bool {
+  first < visitors.size
+    and (first == nobody or (visitors[first].kind == kind and visitors[first].state is :unseen))
+    and every slot, visitor in visitors {
+      if visitor.kind == kind and visitor.is_waiting() and slot != first {
+        (visitor.state is :unseen) == (first != nobody and visitor.number > visitors[first].number)
+      }
+    }
+}
+
+// Whether `park` would take this waiter, and no other, out of the searches.
+spec fn Lane.would_park(self, slot: Slot, visitor: Visitor) -> Bool {
+  if visitor.state is :unseen {
+    @first_unseen == slot
+  } else {
+    @unparked.items().first() == Ticket { number: visitor.number, slot }
+  }
+}
+
+// The heap has lost no waiter's ticket, and gained none at all.
+spec fn is_swept(tickets: [Ticket], before: [Ticket], visitors: [Visitor]) -> Bool {
+  is_heap(tickets, is_earlier)
+    and (every ticket in tickets { before.has(ticket) })
+    and every ticket in before {
+      ticket.waiter(visitors) is none or has_ticket(tickets, ticket.slot, ticket.number)
+    }
+}
+
+spec fn Lane.has_right_heaps(self, kind: Int, visitors: [Visitor], latest_waiter: Int) -> Bool {
+  is_sound(@protected.items(), visitors.size, latest_waiter)
+    and are_the_protected(@protected.items(), kind, visitors)
+    and starts_at_a_waiter(@protected.items(), kind, visitors)
+    and is_sound(@unparked.items(), visitors.size, latest_waiter)
+    and has_the_unparked(@unparked.items(), kind, visitors)
+}
+
+// The heap has gained this ticket, and no other.
+spec fn has_gained(tickets: [Ticket], before: [Ticket], ticket: Ticket) -> Bool {
+  is_heap(tickets, is_earlier)
+    and has_ticket(tickets, ticket.slot, ticket.number)
+    and (every each in before { has_ticket(tickets, each.slot, each.number) })
+    and (every each in tickets { each == ticket or before.has(each) })
+    and (tickets[0] == ticket or tickets[0].number == before[0].number)
+}
+
+// Nothing but their links has changed about the visitors, apart from the one in `slot`.
+spec fn are_only_relinked(now: [Visitor], then: [Visitor], slot: Slot) -> Bool {
+  now.size == then.size and every other, visitor in then {
+    other == slot
+      or visitor == Visitor { ..now[other], in_lane: visitor.in_lane, in_queue: visitor.in_queue }
+  }
+}
+
+proof fn heaps_after_joining(
+  before: Lane,
+  lane: Lane,
+  kind: Int,
+  then: [Visitor],
+  now: [Visitor],
+  slot: Slot,
+  latest_waiter: Int,
+) {
+  require before.has_right_heaps(kind, then, latest_waiter), then.size == now.size, slot < now.size
+  require now[slot].state is :parked | :unseen,
+    now[slot].number > latest_waiter,
+    not then[slot].is_waiting()
+  require are_only_relinked(now, then, slot)
+  require lane.unparked.items() == before.unparked.items()
+  require if now[slot].kind == kind and now[slot].is_protected() {
+    has_gained(lane.protected.items(), before.protected.items(), Ticket {
+      number: now[slot].number,
+      slot,
+    })
+  } else {
+    lane.protected.items() == before.protected.items()
+  }
+
+  claim lane.has_right_heaps(kind, now, now[slot].number)
+
+  heap_root_is_minimum(before.protected.items(), is_earlier)
+  heap_root_is_minimum(lane.protected.items(), is_earlier)
+  prove are_the_protected(lane.protected.items(), kind, now)
+  prove has_the_unparked(lane.unparked.items(), kind, now)
+  prove starts_at_a_waiter(lane.protected.items(), kind, now)
+}
+
+proof fn heaps_after_leaving(
+  before: Lane,
+  lane: Lane,
+  kind: Int,
+  then: [Visitor],
+  now: [Visitor],
+  slot: Slot,
+  latest_waiter: Int,
+) {
+  require before.has_right_heaps(kind, then, latest_waiter), are_only_relinked(now, then, slot)
+  require slot < now.size, not now[slot].is_waiting()
+  require lane.unparked.items() == before.unparked.items()
+  require if then[slot].kind == kind and then[slot].is_protected() {
+    is_swept(lane.protected.items(), before.protected.items(), now)
+      and has_waiter_on_top(lane.protected.items(), now)
+  } else {
+    lane.protected.items() == before.protected.items()
+  }
+
+  claim lane.has_right_heaps(kind, now, latest_waiter)
+
+  prove are_the_protected(before.protected.items(), kind, now)
+  prove are_the_protected(lane.protected.items(), kind, now)
+  prove has_the_unparked(lane.unparked.items(), kind, now)
+  prove starts_at_a_waiter(lane.protected.items(), kind, now)
+}
