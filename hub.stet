@@ -43,14 +43,14 @@ internal fn Hub.is_inside(self, ticket: Ticket) -> Bool { @scheduler.is_inside(t
 
 // Whether a shard may still have a rival of this kind that the hub doesn't know of.
 internal fn Hub.needs_recall(self, kind: Int) -> Bool {
-  @lender.may_have_lent(@scheduler.masks.rivals(kind))
+  @lender.may_have_lent(@scheduler.masks().rivals(kind))
 }
 
 // Terms, and the shards to take them to.
 internal data Round { terms: Terms, shards: ShardSet }
 
 internal fn Hub.start_recall(edit self, kind: Int) -> Round {
-  terms = @lender.start_recall(@scheduler.masks.rivals(kind), @scheduler.clock)
+  terms = @lender.start_recall(@scheduler.masks().rivals(kind), @scheduler.clock)
   Round { terms, shards: @opened }
 }
 
@@ -60,7 +60,7 @@ internal fn Hub.finish_recall(edit self, terms: Terms, admissions: Int) {
 
 // Call it after a departure. It lends each local kind that has no rival here, if it's time to.
 internal fn Hub.lend(edit self) -> Round? {
-  masks = @scheduler.masks
+  masks = @scheduler.masks()
   if @lender.terms.kinds == masks.local { return none }
   kinds = masks.local & ~masks.rivals_of_any(@scheduler.present())
   Round { terms: try @lender.lend(kinds, @scheduler.clock), shards: @opened }
@@ -108,15 +108,15 @@ internal fn Hub.arrive(edit self, operation: Operation) -> Arrival {
 // Returns none if a new waiter might well enter at another time than its batch. That's so if it has
 // company on its key, or is one of the first few, who may overtake the wide waiter.
 fn Hub.join_batch(edit self, operation: Operation) -> tasks.Notify? {
-  if @scheduler.masks.local & bit_of(operation.kind) == 0 {
+  if @scheduler.masks().local & bit_of(operation.kind) == 0 {
     @batches.clear()
     return none
   }
 
-  if @scheduler.has_company(operation) { return none }
+  if @scheduler.tables.has_company(operation) { return none }
   while @batches.size <= operation.kind { @batches.push(Batch { wake: tasks.Notify.new() }) }
   edit batch = @batches[operation.kind]
-  if batch.passed_over == @scheduler.max_overtakes { return batch.wake }
+  if batch.passed_over == @scheduler.tables.max_overtakes { return batch.wake }
   batch.passed_over += 1
   none
 }

@@ -80,5 +80,5 @@ test "a steady turnover needs no more slots" {
     for ticket in gate.arrive_all([add(key), get(key)]) { _ = gate.admitted_after(ticket) }
   }
 
-  expect gate.line.visitors[1 + lobby_size..].size == 1
+  expect gate.tables.line.visitors[1 + lobby_size..].size == 1
 }
