@@ -5,6 +5,14 @@ internal type Standing = gone | inside | waiting
 
 internal data Caller { number: Int, operation: Operation, standing: Standing }
 
+internal spec fn holder(operation: Operation, number: Int) -> Caller {
+  Caller { number, operation, standing: :inside }
+}
+
+internal spec fn Caller.has_entered(self, before: Caller) -> Bool {
+  before.standing is :waiting and self == holder(before.operation, before.number)
+}
+
 internal spec fn with_standing(callers: [Caller], slot: Int, standing: Standing) -> [Caller] {
   require 0 <= slot < callers.size
 

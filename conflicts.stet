@@ -44,7 +44,7 @@ internal fn compile(has_key: [Bool], rules: [Rule]) -> List<Conflicts> fails Con
     }
   }
 
-  claim if succeeds { is_symmetric(result) }
+  claim if succeeds { are_consistent(result) }
 
   check_keys(has_key, rules)
   answers = collect_answers(rules)
@@ -106,12 +106,14 @@ fn conflicts_of(kind: Int, kind_count: Size, answers: Answers) -> Conflicts {
 
 // The claims above are written in terms of these definitions.
 
-// Whichever of two operations arrives first, the other is kept out alike.
-internal spec fn is_symmetric(rows: [Conflicts]) -> Bool {
+// Whichever of two operations arrives first, the other is kept out alike. No pair conflicts in
+// both ways.
+internal spec fn are_consistent(rows: [Conflicts]) -> Bool {
   every a in 0..rows.size {
     every b in 0..rows.size {
       rows[a].on_any_key.has(b) == rows[b].on_any_key.has(a)
         and rows[a].on_same_key.has(b) == rows[b].on_same_key.has(a)
+        and not (rows[a].on_any_key.has(b) and rows[a].on_same_key.has(b))
     }
   }
 }

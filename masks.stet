@@ -3,7 +3,7 @@
 // Kind k has bit k % 64. With more than 64 kinds some share a bit, so a clear bit means no, and a
 // set one is checked against the table.
 import bitset { BitSet }
-import ./conflicts { Conflicts, is_symmetric }
+import ./conflicts { Conflicts, are_consistent }
 import ./groups { Operation }
 
 internal type Mask = u64
@@ -48,7 +48,7 @@ internal type Masks {
   internal readonly local: Mask,
 }
   // The masks say what the table does.
-  claim is_symmetric(@conflicts)
+  claim are_consistent(@conflicts)
   claim @on_any_key.size == @conflicts.size and @on_same_key.size == @conflicts.size
   claim every kind, row in @conflicts {
     is_fold(@on_any_key[kind], row.on_any_key, @conflicts.size)
@@ -78,7 +78,7 @@ spec fn can_be_local(local: Mask, on_any_key: [Mask], on_same_key: [Mask]) -> Bo
 }
 
 internal fn Masks.new(has_key: [Bool], take conflicts: List<Conflicts>) -> Masks {
-  proved require is_symmetric(conflicts) and has_key.size == conflicts.size
+  proved require are_consistent(conflicts) and has_key.size == conflicts.size
   claim identical(result.conflicts, conflicts)
 
   on_any_key = conflicts.map(row => fold(row.on_any_key, conflicts.size))
@@ -171,11 +171,11 @@ internal spec fn Masks.clash(self, a: Operation, b: Operation) -> Bool {
 }
 
 internal spec fn Masks.clash_always(self, kind: Int, other: Int) -> Bool {
-  @is_kind(kind) and @is_kind(other) and @conflicts[kind].on_any_key.has(other)
+  @is_kind(other) and @conflicts.get(kind) is some(row) and row.on_any_key.has(other)
 }
 
 internal spec fn Masks.clash_over_keys(self, kind: Int, other: Int) -> Bool {
-  @is_kind(kind) and @is_kind(other) and @conflicts[kind].on_same_key.has(other)
+  @is_kind(other) and @conflicts.get(kind) is some(row) and row.on_same_key.has(other)
 }
 
 internal spec fn Masks.is_kind(self, kind: Int) -> Bool { 0 <= kind < @conflicts.size }

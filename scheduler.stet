@@ -2,9 +2,10 @@
 //
 // There's one rule. An operation enters as soon as it conflicts with no holder, and with no
 // protected waiter that arrived before it.
+import ./callers { Caller, Standing, holder }
 import ./groups { Operation, Slot }
 import ./line { Ticket, Visitor }
-import ./lobby { Guest, Lobby, lobby_size }
+import ./lobby { Lobby, lobby_size }
 import ./masks { Mask, Masks, bits_of }
 import ./tables { Tables }
 
@@ -14,14 +15,79 @@ internal type Scheduler {
   lobby: Lobby,
   internal readonly tables: Tables,
 }
+  claim @tables.has_no_clash()
+  claim every a in 1..=lobby_size {
+    every b in 1..=lobby_size {
+      if a != b and @lobby.guest_in(a) is some(one) and @lobby.guest_in(b) is some(other) {
+        not @tables.masks.clash(one.operation(), other.operation())
+      }
+    }
+  }
+  // Overtakes are counted in `entries`, which has each holder once, and nobody who is waiting.
+  claim every slot in 0..@slot_count() {
+    if @caller(slot).standing is :inside {
+      any entry in @tables.entries { entry == @caller(slot) }
+    }
+  }
+  claim @tables.has_unique_numbers() and @tables.is_before(@clock)
+  // The lobby's slots aren't in use in the tables, and its guests conflict with nobody there.
+  claim every slot in 1..=lobby_size {
+    if @lobby.is_vacant(slot) or @lobby.guest_in(slot) is not none {
+      @tables.callers()[slot].standing is :gone
+    }
+  }
+  claim every slot in 1..=lobby_size {
+    if @lobby.guest_in(slot) is some(guest) {
+      @tables.masks.is_kind(guest.kind) and not @tables.has_clash_with(guest.operation())
+    }
+  }
+  claim every method {
+    identical(@tables.masks, old @tables.masks)
+      and @tables.max_overtakes == old @tables.max_overtakes
+  }
+
+// Rule 1. Like the other rules, it holds of every scheduler that there can be.
+internal proof fn holders_are_compatible(scheduler: Scheduler, a: Slot, b: Slot) {
+  spec one = scheduler.caller(a)
+  spec other = scheduler.caller(b)
+
+  require a != b, one.standing is :inside, other.standing is :inside
+
+  claim not scheduler.tables.masks.clash(one.operation, other.operation)
+}
+
+// Rule 2.
+internal proof fn overtaking_is_limited(scheduler: Scheduler, slot: Slot) {
+  require scheduler.caller(slot).standing is :waiting
+  claim scheduler.tables.overtakes_of(scheduler.caller(slot)) <= scheduler.tables.max_overtakes
+}
+
+spec fn Scheduler.slot_count(self) -> Int { @tables.callers().size }
+
+// Who has a slot, whether in the lobby or in the tables.
+spec fn Scheduler.caller(self, slot: Int) -> Caller {
+  if @lobby.guest_in(slot) is some(guest) { return holder(guest.operation(), guest.number) }
+  @tables.callers().get(slot)
+    else Caller { number: 0, operation: Operation { kind: 0 }, standing: :gone }
+}
+
+spec fn Scheduler.standing(self, ticket: Ticket) -> Standing {
+  if @caller(ticket.slot).number == ticket.number { @caller(ticket.slot).standing } else { :gone }
+}
 
 internal fn Scheduler.new(take masks: Masks, max_overtakes: Size) -> Scheduler {
+  claim every slot: Int { result.caller(slot).standing is :gone }
+  claim result.tables.entries.size == 0
+  claim identical(result.tables.masks, masks) and result.tables.max_overtakes == max_overtakes
+
   Scheduler { lobby: Lobby.new(), tables: Tables.new(masks, max_overtakes) }
 }
 
 internal fn Scheduler.masks(self) -> read Masks { @tables.masks }
 
 internal fn Scheduler.is_inside(self, ticket: Ticket) -> Bool {
+  claim result == (@standing(ticket) is :inside)
+
   @is_guest(ticket)
     or (@tables.line.has(ticket) and @tables.line.visitors[ticket.slot].state is :inside)
 }
@@ -33,11 +99,20 @@ internal fn Scheduler.present(self) -> Mask { @lobby.kinds() | @tables.present()
 
 // Whether a local operation conflicts with anyone who is inside or waiting.
 internal fn Scheduler.meets(self, operation: Operation) -> Bool {
+  require operation.kind < @tables.masks.kind_count()
+
   @rival_guests(operation) != 0 or @tables.meets(operation)
 }
 
 // Returns the places of the guests that an operation conflicts with.
 inline fn Scheduler.rival_guests(self, operation: Operation) -> u8 {
+  proved require @tables.masks.is_kind(operation.kind)
+  claim every place in 0..lobby_size {
+    has_bit(result, place)
+      == (@lobby.guest_in(place + 1) is some(guest)
+        and @tables.masks.clash(operation, guest.operation()))
+  }
+
   @lobby.places_where(guest => @tables.masks.conflict(operation, guest.operation()))
 }
 
@@ -45,21 +120,52 @@ inline fn Scheduler.rival_guests(self, operation: Operation) -> u8 {
 internal fn Scheduler.arrive(edit self, operation: Operation) -> (Ticket, Bool) {
   require operation.kind < @tables.masks.kind_count()
 
-  tested claim @keeps_rules()
+  claim result.0.number == old @clock and @clock == old @clock + 1
+  claim (old self).caller(result.0.slot).standing is :gone
+  claim @caller(result.0.slot) == Caller {
+    number: result.0.number,
+    operation,
+    standing: if result.1 { :inside } else { :waiting },
+  }
+
+  claim every slot: Int {
+    slot == result.0.slot or @caller(slot) == (old self).caller(slot)
+  }
+
+  claim @tables.entries
+    == if result.1 { old @tables.entries + [@caller(result.0.slot)] } else { old @tables.entries }
+  tested claim @has_no_needless_wait()
 
   number = @clock
   @clock += 1
   rivals = @rival_guests(operation)
   if rivals == 0 and @lobby.has_room() and @tables.is_apart_from(operation) {
+    @tables.note_guest(proof_only(holder(operation, number)))
     return (Ticket { number, slot: @lobby.add(number, operation) }, true)
   }
 
-  for place in bits_of(rivals) { @move_to_tables(u32(place + 1)) }
+  for place in bits_of(rivals) {
+    invariant every slot: Int { @caller(slot) == (old self).caller(slot) }
+    invariant every left in 0..64 {
+      has_bit(_rest.left, left)
+        == (@lobby.guest_in(left + 1) is some(guest)
+          and @tables.masks.clash(operation, guest.operation()))
+    }
+
+    @move_to_tables(u32(place + 1))
+  }
+
   (slot, has_entered) = @tables.arrive(operation, number)
   (Ticket { number, slot }, has_entered)
 }
 
 fn Scheduler.move_to_tables(edit self, slot: Slot) {
+  proved require @lobby.guest_in(slot) is not none
+  claim every other: Int { @caller(other) == (old self).caller(other) }
+  claim every other: Int {
+    @lobby.guest_in(other) == if other == slot { none } else { (old @lobby).guest_in(other) }
+  }
+
   guest = @lobby.move_out(slot)
   @tables.add_guest(slot, guest.operation(), guest.number)
 }
@@ -67,7 +173,23 @@ fn Scheduler.move_to_tables(edit self, slot: Slot) {
 // Removes a holder or a waiter, and calls `on_admit` for each waiter who enters as a result, oldest
 // first. Returns false, and does nothing, if the ticket has left already.
 internal fn Scheduler.leave(edit self, ticket: Ticket, on_admit: fn(Ticket)) -> Bool {
-  tested claim if old @tables.masks.kind_count() > 0 { @keeps_rules() }
+  claim result == ((old self).standing(ticket) is not :gone) and @standing(ticket) is :gone
+
+  // Others only change by entering, and just those who do are added to `entries`.
+  claim every slot: Int {
+    (result and slot == ticket.slot)
+      or @caller(slot) == (old self).caller(slot)
+      or @caller(slot).has_entered((old self).caller(slot))
+  }
+
+  claim (old @tables.entries).is_prefix_of(@tables.entries)
+  claim every at in old @tables.entries.size..@tables.entries.size {
+    any slot in 0..@slot_count() {
+      @caller(slot) == @tables.entries[at] and @caller(slot).has_entered((old self).caller(slot))
+    }
+  }
+
+  tested claim if old @tables.masks.kind_count() > 0 { @has_no_needless_wait() }
 
   if @is_guest(ticket) {
     @lobby.vacate(ticket.slot)
@@ -79,8 +201,11 @@ internal fn Scheduler.leave(edit self, ticket: Ticket, on_admit: fn(Ticket)) -> 
 
   // A waiter who enters still keeps out all that it kept out before, so `kinds` only shrinks.
   var kinds = @tables.remove(ticket.slot)
+  spec remaining = @tables
   while kinds != 0 and @tables.find_candidate(kinds) is some(candidate) {
-    @tables.admit(candidate.ticket.slot)
+    invariant @tables.has_only_admitted(remaining)
+
+    @admit(candidate.ticket.slot)
     on_admit(candidate.ticket)
     kinds = candidate.kinds
   }
@@ -88,35 +213,13 @@ internal fn Scheduler.leave(edit self, ticket: Ticket, on_admit: fn(Ticket)) -> 
   true
 }
 
+inline fn Scheduler.admit(edit self, slot: Slot) {
+  proved require @tables.may_enter(slot)
+
+  @tables.admit(slot)
+}
+
 // The claims above are written in terms of these definitions.
-
-spec fn Scheduler.keeps_rules(self) -> Bool {
-  @guests_meet_nobody() and @has_no_clash() and @has_no_needless_wait()
-}
-
-spec fn Scheduler.guests_meet_nobody(self) -> Bool {
-  every slot in 1..=lobby_size {
-    if @guest_in(slot) is some(guest) {
-      (every other in @tables.line.visitors { other.state is :gone or not @clash(guest, other) })
-        and every next in 1..=lobby_size {
-          not (@guest_in(next) is some(other) and @clash(guest, other))
-        }
-    }
-  }
-}
-
-spec fn Scheduler.guest_in(self, slot: Int) -> Visitor? {
-  Guest { number, key, kind } = try @lobby.guest_in(u32(slot))
-  Visitor { number, key, kind, state: :inside }
-}
-
-spec fn Scheduler.has_no_clash(self) -> Bool {
-  every holder in @tables.line.visitors {
-    if holder.state is :inside {
-      not any rival in @tables.line.visitors { rival.state is :inside and @clash(holder, rival) }
-    }
-  }
-}
 
 spec fn Scheduler.has_no_needless_wait(self) -> Bool {
   every waiter in @tables.line.visitors {
@@ -128,11 +231,5 @@ spec fn Scheduler.has_no_needless_wait(self) -> Bool {
 
 spec fn Scheduler.keeps_out(self, rival: Visitor, waiter: Visitor) -> Bool {
   (rival.state is :inside or (rival.number < waiter.number and rival.is_protected()))
-    and @clash(rival, waiter)
-}
-
-spec fn Scheduler.clash(self, a: Visitor, b: Visitor) -> Bool {
-  row = @tables.masks.conflicts[a.kind]
-  a.number != b.number
-    and ((a.key == b.key and row.on_same_key.has(b.kind)) or row.on_any_key.has(b.kind))
+    and @tables.masks.clash(rival.operation(), waiter.operation())
 }

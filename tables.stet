@@ -1,7 +1,11 @@
 // Everyone at a hub who isn't in its lobby, and the searches for who blocks whom among them.
+part proofs/tables
+
+import ./callers { Caller, holder, queue_of, with_standing }
 import ./groups { Groups, Operation, Slot, nobody }
 import ./line { Line, Ticket, Visitor }
-import ./masks { KindCounts, Mask, Masks, bit_of }
+import ./lobby { lobby_size }
+import ./masks { KindCounts, Mask, Masks, bit_of, has_kind }
 
 // The fields that every call uses come first, so that they share cache lines.
 internal type Tables {
@@ -10,12 +14,38 @@ internal type Tables {
   internal readonly line: Line,
   internal readonly masks: Masks,
   internal readonly max_overtakes: Size,
+
+  // Everyone who has ever entered the hub, even by its lobby.
+  internal readonly entries: ProofOnly<List<Caller>> = proof_only([]),
 }
+  // The counts and the groups agree with the callers.
+  claim @holders.counts.size == @masks.conflicts.size
+    and @line.waiting.counts.size == @masks.conflicts.size
+  claim every caller in @line.callers {
+    caller.standing is :gone or @masks.is_kind(caller.operation.kind)
+  }
+  claim every kind, count in @holders.counts {
+    count
+      == @line.callers.count(caller => caller.standing is :inside and caller.operation.kind == kind)
+  }
+  claim are_groups_of(@groups, @line.callers)
+  // A waiter's counter agrees with the entries.
+  claim every slot, caller in @line.callers {
+    if caller.standing is :waiting {
+      @line.visitors[slot].overtakes_left
+          + count_overtakes(@entries, @masks, caller.operation, caller.number)
+        == @max_overtakes
+    }
+  }
 
 // The earliest waiter that may enter. No kind outside `kinds` has one that may.
 internal data Candidate { ticket: Ticket, kinds: Mask }
 
 internal fn Tables.new(take masks: Masks, max_overtakes: Size) -> Tables {
+  claim every caller in result.callers() { caller.standing is :gone }
+  claim result.is_before(0) and result.entries.size == 0
+  claim identical(result.masks, masks) and result.max_overtakes == max_overtakes
+
   kind_count = masks.kind_count()
   Tables {
     holders: KindCounts.new(kind_count),
@@ -27,7 +57,13 @@ internal fn Tables.new(take masks: Masks, max_overtakes: Size) -> Tables {
 }
 
 // The kinds that are inside or waiting.
-internal fn Tables.present(self) -> Mask { @holders.mask | @line.waiting.mask }
+internal fn Tables.present(self) -> Mask {
+  claim every caller in @callers() {
+    caller.standing is :gone or has_kind(result, caller.operation.kind)
+  }
+
+  @holders.mask | @line.waiting.mask
+}
 
 // Whether a waiter for this operation isn't the only one with its key.
 internal fn Tables.has_company(self, operation: Operation) -> Bool {
@@ -47,12 +83,27 @@ internal fn Tables.meets(self, operation: Operation) -> Bool {
 
 // A quick test, which is only true of an operation that conflicts with nobody.
 internal inline fn Tables.is_apart_from(self, operation: Operation) -> Bool {
+  claim if result { not @has_clash_with(operation) }
+
+  proof callers_are_counted(self)
+
   if @groups.is_empty() { return true }
   @masks.rivals(operation.kind) & @present() == 0 and not @groups.has_key(operation.key)
 }
 
 // Admits an operation if it may enter, and otherwise puts it in line. Returns true if it entered.
 internal inline fn Tables.arrive(edit self, operation: Operation, number: Int) -> (Slot, Bool) {
+  proved require @masks.is_kind(operation.kind) and @is_before(number)
+  claim result.1 == not (old self).is_blocked(operation, number)
+  claim result.0 > lobby_size and @has_added(old self, result.0, Caller {
+    number,
+    operation,
+    standing: if result.1 { :inside } else { :waiting },
+  })
+
+  claim @entries == if result.1 { old @entries + [holder(operation, number)] } else { old @entries }
+  claim @line.latest_waiter <= number
+
   by_kind = @blocks_kind(operation.kind, number)
   if by_kind or @blocks_key(operation, number) {
     return (@add_waiter(operation, number, not by_kind), false)
@@ -67,37 +118,81 @@ inline fn Tables.add_waiter(
   number: Int,
   is_blocked_by_key: Bool,
 ) -> Slot {
+  proved require @masks.is_kind(operation.kind) and @is_before(number)
+  claim result > lobby_size
+    and @has_added(old self, result, Caller { number, operation, standing: :waiting })
+  claim @line.latest_waiter == number
+
   slot = @line.add(number, operation)
   at = @groups.find_or_add(operation)
   var group = @groups.at(at)
   @line.start_waiting(slot, edit group.queue, @max_overtakes, is_blocked_by_key)
   @groups.set(at, group.holders, group.queue)
+  proof callers.other_links_stay(old @line.callers, @line.callers, slot)
+  prove count_overtakes(@entries, @masks, operation, number) == 0
   slot
 }
 
 inline fn Tables.add_holder(edit self, operation: Operation, number: Int) -> Slot {
+  proved require @masks.is_kind(operation.kind) and not @is_blocked(operation, number)
+  claim result > lobby_size and @has_added(old self, result, holder(operation, number))
+  claim @entries == old @entries + [holder(operation, number)]
+
   @overtake(operation, number)
   _ = count_holder(edit @holders, edit @groups, operation)
-  @line.add(number, operation)
+  slot = @line.add(number, operation)
+  proof callers.other_links_stay(old @line.callers, @line.callers, slot)
+  slot
+}
+
+// Adds one who has entered the lobby to `entries`, so in a build it does nothing.
+internal inline fn Tables.note_guest(edit self, guest: ProofOnly<Caller>) {
+  proved require not @has_clash_with(guest.operation)
+  claim @entries == old @entries + [guest]
+
+  proof one_more_entry(@entries, guest, @masks)
+  @entries = proof_only(@entries + [guest])
 }
 
 // Takes in a holder from the lobby, who keeps its slot.
 internal fn Tables.add_guest(edit self, slot: Slot, operation: Operation, number: Int) {
+  proved require 0 < slot <= lobby_size and @callers()[slot].standing is :gone
+  claim @has_added(old self, slot, holder(operation, number))
+
   _ = count_holder(edit @holders, edit @groups, operation)
   @line.put(slot, number, operation)
+  proof callers.other_links_stay(old @line.callers, @line.callers, slot)
 }
 
 internal fn Tables.admit(edit self, slot: Slot) {
+  proved require @may_enter(slot)
+  claim @callers() == with_standing((old self).callers(), slot, :inside)
+  claim @entries == old @entries + [@callers()[slot]]
+
   operation = @line.visitors[slot].operation()
   @overtake(operation, @line.visitors[slot].number)
   at = count_holder(edit @holders, edit @groups, operation)
   var group = @groups.at(at)
   @line.stop_waiting(slot, edit group.queue)
   @groups.set(at, group.holders, group.queue)
+  proof callers.other_links_stay(old @line.callers, @line.callers, slot)
 }
 
 // Returns the position of the holder's group.
 inline fn count_holder(edit holders: KindCounts, edit groups: Groups, operation: Operation) -> Int {
+  claim operation.kind < holders.counts.size and holders.counts.size == old holders.counts.size
+  claim every kind, count in holders.counts {
+    count == (old holders).counts[kind] + Int(kind == operation.kind)
+  }
+
+  claim groups.position_of(operation) == result and groups.at(result) == groups.get(operation)
+  claim every other: Operation {
+    groups.get(other).holders == (old groups).get(other).holders + Int(other == operation)
+      and groups.get(other).queue == (old groups).get(other).queue
+      and (other == operation
+        or (groups.position_of(other) is none) == ((old groups).position_of(other) is none))
+  }
+
   holders.add(operation.kind)
   at = groups.find_or_add(operation)
   groups.set(at, groups.at(at).holders + 1, groups.at(at).queue)
@@ -106,9 +201,38 @@ inline fn count_holder(edit holders: KindCounts, edit groups: Groups, operation:
 
 // Call it as arrival `number` enters. It counts an overtake for each waiter that's passed.
 inline fn Tables.overtake(edit self, operation: Operation, number: Int) {
+  proved require not @is_blocked(operation, number)
+  claim @entries == old @entries + [holder(operation, number)]
+  claim every slot, before in old @line.visitors {
+    @line.visitors[slot].is_parked_front() == before.is_parked_front()
+  }
+
+  proof one_more_entry(@entries, holder(operation, number), @masks)
+  proof callers_are_counted(self)
+  prove every visitor in @line.visitors {
+    if visitor.is_waiting()
+        and visitor.number < number
+        and @masks.clash(operation, visitor.operation()) {
+      visitor.overtakes_left > 0
+    }
+  }
+
+  @entries = proof_only(@entries + [holder(operation, number)])
+
   if @line.waiting.mask != 0 {
     @line.overtake_rivals(@masks, operation.kind, number)
     for other in @groups.with_key(operation.key) {
+      invariant _rest.key == operation.key and identical(_rest.groups, @groups)
+      invariant every slot, before in old @line.visitors {
+        @line.visitors[slot].follows(
+          before,
+          before.is_waiting()
+            and before.number < number
+            and (@masks.clash_always(operation.kind, before.kind)
+              or (@masks.clash(operation, before.operation()) and not _rest.has(before.kind))),
+        )
+      }
+
       if @masks.compare_keys(operation.kind, other.kind) {
         @line.overtake_queue(other.queue, number, proof_only(other.operation()))
       }
@@ -118,6 +242,9 @@ inline fn Tables.overtake(edit self, operation: Operation, number: Int) {
 
 // Removes a holder or a waiter. Returns the kinds whose waiters it might have been keeping out.
 internal inline fn Tables.remove(edit self, slot: Slot) -> Mask {
+  proved require slot < @callers().size and @callers()[slot].standing is not :gone
+  claim @callers() == with_standing((old self).callers(), slot, :gone)
+
   operation = @line.visitors[slot].operation()
   Freed { key, rivals } = @take_out(slot)
   if @line.waiting.mask == 0 { return 0 }
@@ -129,7 +256,11 @@ internal inline fn Tables.remove(edit self, slot: Slot) -> Mask {
 data Freed { key: Bool, rivals: Bool }
 
 inline fn Tables.take_out(edit self, slot: Slot) -> Freed {
+  proved require slot < @callers().size and @callers()[slot].standing is not :gone
+  claim @callers() == with_standing((old self).callers(), slot, :gone)
+
   operation = @line.visitors[slot].operation()
+  proof group_speaks_for_its_callers(self, operation, 0)
   at = @groups.find(operation)
   was_protected = @line.visitors[slot].is_protected()
   var group = @groups.at(at), freed = Freed { key: was_protected, rivals: was_protected }
@@ -143,6 +274,7 @@ inline fn Tables.take_out(edit self, slot: Slot) -> Freed {
 
   @line.remove(slot)
   if group.is_empty() { @groups.remove(at) } else { @groups.set(at, group.holders, group.queue) }
+  proof callers.other_links_stay(old @line.callers, @line.callers, slot)
   freed
 }
 
@@ -161,13 +293,22 @@ inline fn Tables.unpark_clashes(edit self, operation: Operation) -> Mask {
 }
 
 internal fn Tables.find_candidate(edit self, kinds: Mask) -> Candidate? {
-  var earliest = Ticket { number: Int.max_value(), slot: nobody }, still_open: Mask = 0
+  claim if result is some(candidate) {
+    @may_enter(candidate.ticket.slot)
+      and @callers()[candidate.ticket.slot].number == candidate.ticket.number
+  }
+
+  var earliest = Ticket { number: 0, slot: nobody }, still_open: Mask = 0
   for kind in @masks.kinds_in(kinds & @line.waiting.mask) {
+    invariant if still_open != 0 {
+      @may_enter(earliest.slot) and @callers()[earliest.slot].number == earliest.number
+    }
+
     slot = @first_to_enter(kind)
     if slot == nobody { continue }
-    still_open |= bit_of(kind)
     number = @line.visitors[slot].number
-    if number < earliest.number { earliest = Ticket { number, slot } }
+    if still_open == 0 or number < earliest.number { earliest = Ticket { number, slot } }
+    still_open |= bit_of(kind)
   }
 
   if still_open == 0 { none } else { Candidate { ticket: earliest, kinds: still_open } }
@@ -175,6 +316,8 @@ internal fn Tables.find_candidate(edit self, kinds: Mask) -> Candidate? {
 
 // Returns the earliest waiter of a kind that may enter, and parks those before it.
 inline fn Tables.first_to_enter(edit self, kind: Int) -> Slot {
+  claim result == nobody or @may_enter(result)
+
   loop {
     slot = @line.first_unparked(kind)
     if slot == nobody { return nobody }
@@ -198,12 +341,33 @@ inline fn Tables.look_ahead(self, slot: Slot) {
 
 // Whether arrival `number` is kept out whatever its key is.
 inline fn Tables.blocks_kind(self, kind: Int, number: Int) -> Bool {
+  claim result == @is_blocked_by_kind(kind, number)
+
   @holders.has_rival(@masks, kind) or @line.has_protected_rival(@masks, kind, number)
 }
 
 inline fn Tables.blocks_key(self, operation: Operation, number: Int) -> Bool {
-  @groups.with_key(operation.key).any(other => {
-    @masks.compare_keys(operation.kind, other.kind)
-      and (other.holders > 0 or @line.has_protected_front(other.queue, number))
-  })
+  claim result == @is_blocked_by_key(operation, number)
+
+  proof callers_are_counted(self)
+  for other in @groups.with_key(operation.key) {
+    invariant _rest.key == operation.key and identical(_rest.groups, @groups)
+    invariant every rival in @callers() {
+      if @holds_back(rival, number) and @shares_key(operation, rival) {
+        _rest.has(rival.operation.kind)
+      }
+    }
+
+    proof group_speaks_for_its_callers(
+      self,
+      Operation { kind: other.kind, key: operation.key },
+      number,
+    )
+    if @masks.compare_keys(operation.kind, other.kind)
+        and (other.holders > 0 or @line.has_protected_front(other.queue, number)) {
+      return true
+    }
+  }
+
+  false
 }
