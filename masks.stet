@@ -16,6 +16,16 @@ internal fn bit_of(kind: Int) -> Mask {
 
 internal spec fn has_kind(mask: Mask, kind: Int) -> Bool { has_bit(mask, kind % 64) }
 
+internal proof fn masks_combine(a: Mask, b: Mask) {
+  claim every kind: Size {
+    has_kind(a & b, kind) == (has_kind(a, kind) and has_kind(b, kind))
+  }
+
+  claim every kind: Size {
+    has_kind(a | b, kind) == (has_kind(a, kind) or has_kind(b, kind))
+  }
+}
+
 // Loops over the positions of the bits that are set.
 internal fn bits_of(left: u64) -> Bits { Bits { left } }
 
@@ -179,6 +189,13 @@ internal spec fn Masks.clash_over_keys(self, kind: Int, other: Int) -> Bool {
 }
 
 internal spec fn Masks.is_kind(self, kind: Int) -> Bool { 0 <= kind < @conflicts.size }
+
+internal proof fn clashes_are_mutual(masks: Masks, kind: Int) {
+  claim every other: Int {
+    masks.clash_always(kind, other) == masks.clash_always(other, kind)
+      and masks.clash_over_keys(kind, other) == masks.clash_over_keys(other, kind)
+  }
+}
 
 // A gate routes a caller by its kind's bit in `local`. This is why a shard needs to know only of
 // its own keys, and a wide caller only of kinds.

@@ -15,6 +15,7 @@ internal type Scheduler {
   lobby: Lobby,
   internal readonly tables: Tables,
 }
+  claim @tables.blocks_waiters(except: 0) and @tables.parks_only_the_blocked()
   claim @tables.has_no_clash()
   claim every a in 1..=lobby_size {
     every b in 1..=lobby_size {
@@ -60,6 +61,21 @@ internal proof fn holders_are_compatible(scheduler: Scheduler, a: Slot, b: Slot)
 internal proof fn overtaking_is_limited(scheduler: Scheduler, slot: Slot) {
   require scheduler.caller(slot).standing is :waiting
   claim scheduler.tables.overtakes_of(scheduler.caller(slot)) <= scheduler.tables.max_overtakes
+}
+
+// Rule 3.
+internal proof fn no_wait_is_needless(scheduler: Scheduler, slot: Slot) {
+  spec waiter = scheduler.caller(slot)
+  spec tables = scheduler.tables
+
+  require waiter.standing is :waiting
+
+  claim any other in 0..scheduler.slot_count() {
+    rival = scheduler.caller(other)
+    is_protected = rival.standing is :waiting and tables.overtakes_of(rival) == tables.max_overtakes
+    tables.masks.clash(waiter.operation, rival.operation)
+      and (rival.standing is :inside or (is_protected and rival.number < waiter.number))
+  }
 }
 
 spec fn Scheduler.slot_count(self) -> Int { @tables.callers().size }
@@ -134,7 +150,6 @@ internal fn Scheduler.arrive(edit self, operation: Operation) -> (Ticket, Bool) 
 
   claim @tables.entries
     == if result.1 { old @tables.entries + [@caller(result.0.slot)] } else { old @tables.entries }
-  tested claim @has_no_needless_wait()
 
   number = @clock
   @clock += 1
@@ -189,8 +204,6 @@ internal fn Scheduler.leave(edit self, ticket: Ticket, on_admit: fn(Ticket)) -> 
     }
   }
 
-  tested claim if old @tables.masks.kind_count() > 0 { @has_no_needless_wait() }
-
   if @is_guest(ticket) {
     @lobby.vacate(ticket.slot)
     return true
@@ -198,38 +211,7 @@ internal fn Scheduler.leave(edit self, ticket: Ticket, on_admit: fn(Ticket)) -> 
 
   if not @tables.line.has(ticket) { return false }
   if ticket.slot <= lobby_size { @lobby.vacate(ticket.slot) }
-
-  // A waiter who enters still keeps out all that it kept out before, so `kinds` only shrinks.
-  var kinds = @tables.remove(ticket.slot)
-  spec remaining = @tables
-  while kinds != 0 and @tables.find_candidate(kinds) is some(candidate) {
-    invariant @tables.has_only_admitted(remaining)
-
-    @admit(candidate.ticket.slot)
-    on_admit(candidate.ticket)
-    kinds = candidate.kinds
-  }
-
+  kinds = @tables.remove(ticket.slot)
+  @tables.admit_waiters(kinds, on_admit)
   true
-}
-
-inline fn Scheduler.admit(edit self, slot: Slot) {
-  proved require @tables.may_enter(slot)
-
-  @tables.admit(slot)
-}
-
-// The claims above are written in terms of these definitions.
-
-spec fn Scheduler.has_no_needless_wait(self) -> Bool {
-  every waiter in @tables.line.visitors {
-    if waiter.is_waiting() {
-      any rival in @tables.line.visitors { @keeps_out(rival, waiter) }
-    }
-  }
-}
-
-spec fn Scheduler.keeps_out(self, rival: Visitor, waiter: Visitor) -> Bool {
-  (rival.state is :inside or (rival.number < waiter.number and rival.is_protected()))
-    and @tables.masks.clash(rival.operation(), waiter.operation())
 }

@@ -5,7 +5,7 @@ import ./callers { Caller, holder, queue_of, with_standing }
 import ./groups { Groups, Operation, Slot, nobody }
 import ./line { Line, Ticket, Visitor }
 import ./lobby { lobby_size }
-import ./masks { KindCounts, Mask, Masks, bit_of, has_kind }
+import ./masks { KindCounts, Mask, Masks, bit_of, clashes_are_mutual, has_kind, masks_combine }
 
 // The fields that every call uses come first, so that they share cache lines.
 internal type Tables {
@@ -39,7 +39,7 @@ internal type Tables {
   }
 
 // The earliest waiter that may enter. No kind outside `kinds` has one that may.
-internal data Candidate { ticket: Ticket, kinds: Mask }
+data Candidate { ticket: Ticket, kinds: Mask }
 
 internal fn Tables.new(take masks: Masks, max_overtakes: Size) -> Tables {
   claim every caller in result.callers() { caller.standing is :gone }
@@ -101,6 +101,8 @@ internal inline fn Tables.arrive(edit self, operation: Operation, number: Int) -
     standing: if result.1 { :inside } else { :waiting },
   })
 
+  claim @keeps_reasons(old self)
+
   claim @entries == if result.1 { old @entries + [holder(operation, number)] } else { old @entries }
   claim @line.latest_waiter <= number
 
@@ -119,9 +121,16 @@ inline fn Tables.add_waiter(
   is_blocked_by_key: Bool,
 ) -> Slot {
   proved require @masks.is_kind(operation.kind) and @is_before(number)
+  proved require if is_blocked_by_key {
+    @is_blocked_by_key(operation, number)
+  } else {
+    @is_blocked(operation, number)
+  }
+
   claim result > lobby_size
     and @has_added(old self, result, Caller { number, operation, standing: :waiting })
   claim @line.latest_waiter == number
+  claim @keeps_reasons(old self)
 
   slot = @line.add(number, operation)
   at = @groups.find_or_add(operation)
@@ -130,6 +139,7 @@ inline fn Tables.add_waiter(
   @groups.set(at, group.holders, group.queue)
   proof callers.other_links_stay(old @line.callers, @line.callers, slot)
   prove count_overtakes(@entries, @masks, operation, number) == 0
+  proof blocks_last(old self, self)
   slot
 }
 
@@ -137,11 +147,13 @@ inline fn Tables.add_holder(edit self, operation: Operation, number: Int) -> Slo
   proved require @masks.is_kind(operation.kind) and not @is_blocked(operation, number)
   claim result > lobby_size and @has_added(old self, result, holder(operation, number))
   claim @entries == old @entries + [holder(operation, number)]
+  claim @keeps_reasons(old self)
 
   @overtake(operation, number)
   _ = count_holder(edit @holders, edit @groups, operation)
   slot = @line.add(number, operation)
   proof callers.other_links_stay(old @line.callers, @line.callers, slot)
+  proof blocks_last(old self, self)
   slot
 }
 
@@ -149,25 +161,54 @@ inline fn Tables.add_holder(edit self, operation: Operation, number: Int) -> Slo
 internal inline fn Tables.note_guest(edit self, guest: ProofOnly<Caller>) {
   proved require not @has_clash_with(guest.operation)
   claim @entries == old @entries + [guest]
+  claim @keeps_reasons(old self)
 
   proof one_more_entry(@entries, guest, @masks)
   @entries = proof_only(@entries + [guest])
+  proof blocks_last(old self, self)
 }
 
 // Takes in a holder from the lobby, who keeps its slot.
 internal fn Tables.add_guest(edit self, slot: Slot, operation: Operation, number: Int) {
   proved require 0 < slot <= lobby_size and @callers()[slot].standing is :gone
   claim @has_added(old self, slot, holder(operation, number))
+  claim @keeps_reasons(old self)
 
   _ = count_holder(edit @holders, edit @groups, operation)
   @line.put(slot, number, operation)
   proof callers.other_links_stay(old @line.callers, @line.callers, slot)
+  proof blocks_last(old self, self)
 }
 
-internal fn Tables.admit(edit self, slot: Slot) {
+// Admits each waiter who may enter, oldest first. Only those of the `freed` kinds may.
+internal inline fn Tables.admit_waiters(edit self, freed: Mask, on_admit: fn(Ticket)) {
+  proved require @parks_only_the_blocked() and @blocks_waiters(except: freed)
+  proved require @has_no_clash() and @has_unique_numbers()
+  claim @parks_only_the_blocked() and @blocks_waiters(except: 0)
+  claim @has_no_clash() and @has_unique_numbers()
+  claim @has_only_admitted(old self)
+
+  // A waiter who enters still keeps out all that it kept out before, so `kinds` only shrinks.
+  var kinds = freed
+  while kinds != 0 {
+    invariant @parks_only_the_blocked() and @blocks_waiters(except: kinds)
+    invariant @has_no_clash() and @has_unique_numbers()
+    invariant @has_only_admitted(old self)
+
+    candidate = @find_candidate(kinds) else return
+    @admit(candidate.ticket.slot)
+    on_admit(candidate.ticket)
+    kinds = candidate.kinds
+  }
+}
+
+fn Tables.admit(edit self, slot: Slot) {
   proved require @may_enter(slot)
   claim @callers() == with_standing((old self).callers(), slot, :inside)
   claim @entries == old @entries + [@callers()[slot]]
+  claim @keeps_reasons(old self)
+  claim if (old self).has_no_clash() { @has_no_clash() }
+  claim if (old self).has_unique_numbers() { @has_unique_numbers() }
 
   operation = @line.visitors[slot].operation()
   @overtake(operation, @line.visitors[slot].number)
@@ -176,6 +217,7 @@ internal fn Tables.admit(edit self, slot: Slot) {
   @line.stop_waiting(slot, edit group.queue)
   @groups.set(at, group.holders, group.queue)
   proof callers.other_links_stay(old @line.callers, @line.callers, slot)
+  proof blocks_last(old self, self)
 }
 
 // Returns the position of the holder's group.
@@ -242,22 +284,69 @@ inline fn Tables.overtake(edit self, operation: Operation, number: Int) {
 
 // Removes a holder or a waiter. Returns the kinds whose waiters it might have been keeping out.
 internal inline fn Tables.remove(edit self, slot: Slot) -> Mask {
+  proved require @parks_only_the_blocked() and @blocks_waiters(except: 0)
   proved require slot < @callers().size and @callers()[slot].standing is not :gone
   claim @callers() == with_standing((old self).callers(), slot, :gone)
+  claim @parks_only_the_blocked() and @blocks_waiters(except: result)
 
   operation = @line.visitors[slot].operation()
   Freed { key, rivals } = @take_out(slot)
+  proof callers_are_counted(self)
   if @line.waiting.mask == 0 { return 0 }
   kinds = if rivals { @masks.rivals(operation.kind) & @line.waiting.mask } else { 0 }
-  if key { kinds | @unpark_clashes(operation) } else { kinds }
+  proof clashes_are_mutual(@masks, operation.kind)
+  proof masks_combine(@masks.rivals(operation.kind), @line.waiting.mask)
+  prove every waiter in @callers() {
+    if waiter.standing is :waiting
+        and rivals
+        and @masks.clash_always(waiter.operation.kind, operation.kind) {
+      has_kind(kinds, waiter.operation.kind)
+    }
+  }
+
+  prove every waiter in @callers() {
+    if waiter.standing is :waiting { (old self).is_blocked(waiter.operation, waiter.number) }
+  }
+
+  prove every waiter in @callers() {
+    if waiter.standing is :waiting and not @is_blocked(waiter.operation, waiter.number) {
+      has_kind(kinds, waiter.operation.kind) or (key and @shares_key(operation, waiter))
+    }
+  }
+
+  if not key { return kinds }
+  clashes = @unpark_clashes(operation)
+  proof masks_combine(kinds, clashes)
+  kinds | clashes
 }
 
 // Whom a departure may have let go: those that it conflicted with over its key, and its rivals.
 data Freed { key: Bool, rivals: Bool }
 
 inline fn Tables.take_out(edit self, slot: Slot) -> Freed {
+  proved require @parks_only_the_blocked()
   proved require slot < @callers().size and @callers()[slot].standing is not :gone
   claim @callers() == with_standing((old self).callers(), slot, :gone)
+  spec leaver = (old self).callers()[slot]
+  claim every waiter in @callers() {
+    if (old self).is_blocked_by_kind(waiter.operation.kind, waiter.number) {
+      @is_blocked_by_kind(waiter.operation.kind, waiter.number)
+        or (result.rivals and @masks.clash_always(waiter.operation.kind, leaver.operation.kind))
+    }
+  }
+
+  claim every waiter in @callers() {
+    if (old self).is_blocked_by_key(waiter.operation, waiter.number) {
+      @is_blocked_by_key(waiter.operation, waiter.number)
+        or (result.key and @shares_key(waiter.operation, leaver))
+    }
+  }
+
+  claim every visitor in @line.visitors {
+    if visitor.is_parked_front() {
+      (old self).is_blocked_by_key(visitor.operation(), visitor.number)
+    }
+  }
 
   operation = @line.visitors[slot].operation()
   proof group_speaks_for_its_callers(self, operation, 0)
@@ -275,14 +364,59 @@ inline fn Tables.take_out(edit self, slot: Slot) -> Freed {
   @line.remove(slot)
   if group.is_empty() { @groups.remove(at) } else { @groups.set(at, group.holders, group.queue) }
   proof callers.other_links_stay(old @line.callers, @line.callers, slot)
+  prove if leaver.standing is :inside and not freed.rivals {
+    any other in @callers() {
+      other.standing is :inside and other.operation.kind == operation.kind
+    }
+  }
+
+  prove if leaver.standing is :inside and not freed.key {
+    any other in @callers() { other.standing is :inside and other.operation == operation }
+  }
+
   freed
 }
 
 // Unparks the front of each queue that conflicts with an operation over its key. Returns their
 // kinds.
 inline fn Tables.unpark_clashes(edit self, operation: Operation) -> Mask {
+  claim every slot, before in old @line.visitors {
+    if @line.visitors[slot].is_parked_front() {
+      before.is_parked_front() and not @shares_key(operation, @callers()[slot])
+    }
+  }
+
+  claim every waiter in @callers() {
+    if waiter.standing is :waiting and @shares_key(operation, waiter) {
+      has_kind(result, waiter.operation.kind)
+    }
+  }
+
+  proof parked_fronts_are_first(self)
+  proof callers_are_counted(self)
+
   var kinds: Mask = 0
   for other in @groups.with_key(operation.key) {
+    invariant _rest.key == operation.key and identical(_rest.groups, @groups)
+    invariant every slot, before in old @line.visitors {
+      if @line.visitors[slot].is_parked_front() {
+        before.is_parked_front()
+          and (_rest.has(before.kind) or not @shares_key(operation, @callers()[slot]))
+      }
+    }
+
+    invariant every slot, before in old @line.visitors {
+      @line.visitors[slot].overtakes_left == before.overtakes_left
+    }
+
+    invariant every waiter in @callers() {
+      if waiter.standing is :waiting and @shares_key(operation, waiter) {
+        _rest.has(waiter.operation.kind) or has_kind(kinds, waiter.operation.kind)
+      }
+    }
+
+    proof unfold queue_of(Operation { kind: other.kind, key: operation.key })
+      .links(@callers(), nobody, other.queue.first)
     if other.queue.first != nobody and @masks.compare_keys(operation.kind, other.kind) {
       @line.unpark(other.queue.first)
       kinds |= bit_of(other.kind)
@@ -292,14 +426,25 @@ inline fn Tables.unpark_clashes(edit self, operation: Operation) -> Mask {
   kinds
 }
 
-internal fn Tables.find_candidate(edit self, kinds: Mask) -> Candidate? {
+fn Tables.find_candidate(edit self, kinds: Mask) -> Candidate? {
+  proved require @parks_only_the_blocked() and @blocks_waiters(except: kinds)
   claim if result is some(candidate) {
     @may_enter(candidate.ticket.slot)
       and @callers()[candidate.ticket.slot].number == candidate.ticket.number
   }
 
+  claim @parks_only_the_blocked() and @blocks_waiters(except: result?.kinds else 0)
+
   var earliest = Ticket { number: 0, slot: nobody }, still_open: Mask = 0
+  proof callers_are_counted(self)
   for kind in @masks.kinds_in(kinds & @line.waiting.mask) {
+    invariant _rest.kind_count == @masks.conflicts.size and @parks_only_the_blocked()
+    invariant every waiter in @callers() {
+      if waiter.standing is :waiting and not @is_blocked(waiter.operation, waiter.number) {
+        _rest.has(waiter.operation.kind) or has_kind(still_open, waiter.operation.kind)
+      }
+    }
+
     invariant if still_open != 0 {
       @may_enter(earliest.slot) and @callers()[earliest.slot].number == earliest.number
     }
@@ -316,9 +461,21 @@ internal fn Tables.find_candidate(edit self, kinds: Mask) -> Candidate? {
 
 // Returns the earliest waiter of a kind that may enter, and parks those before it.
 inline fn Tables.first_to_enter(edit self, kind: Int) -> Slot {
+  proved require @parks_only_the_blocked()
   claim result == nobody or @may_enter(result)
+  claim @parks_only_the_blocked()
+  claim if result == nobody {
+    every waiter in @callers() {
+      if waiter.standing is :waiting and waiter.operation.kind == kind {
+        @is_blocked(waiter.operation, waiter.number)
+      }
+    }
+  }
 
   loop {
+    invariant @parks_only_the_blocked()
+
+    proof waiters_are_blocked_or_found(self)
     slot = @line.first_unparked(kind)
     if slot == nobody { return nobody }
     Visitor { number, key, .. } = @line.visitors[slot]

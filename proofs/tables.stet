@@ -68,6 +68,42 @@ internal spec fn Tables.has_no_clash(self) -> Bool {
   }
 }
 
+// Whether each waiter is blocked, apart from those of some kinds.
+internal spec fn Tables.blocks_waiters(self, except: Mask) -> Bool {
+  every waiter in @callers() {
+    if waiter.standing is :waiting {
+      has_kind(except, waiter.operation.kind) or @is_blocked(waiter.operation, waiter.number)
+    }
+  }
+}
+
+// This is why a search may skip the waiters that are parked.
+internal spec fn Tables.parks_only_the_blocked(self) -> Bool {
+  every visitor in @line.visitors {
+    if visitor.is_parked_front() { @is_blocked_by_key(visitor.operation(), visitor.number) }
+  }
+}
+
+spec fn Tables.still_blocks(self, before: Tables) -> Bool {
+  every operation: Operation {
+    every number: Int {
+      (if before.is_blocked_by_kind(operation.kind, number) {
+        @is_blocked_by_kind(operation.kind, number)
+      })
+        and (if before.is_blocked_by_key(operation, number) {
+          @is_blocked_by_key(operation, number)
+        })
+    }
+  }
+}
+
+// Whether a step that removes nobody has left each wait with its reason.
+internal spec fn Tables.keeps_reasons(self, before: Tables) -> Bool {
+  (if before.parks_only_the_blocked() { @parks_only_the_blocked() }) and every except: Mask {
+    if before.blocks_waiters(except) { @blocks_waiters(except) }
+  }
+}
+
 // No two of the entries and the waiters have the same number.
 internal spec fn Tables.has_unique_numbers(self) -> Bool {
   (every later, entry in @entries {
@@ -99,7 +135,9 @@ internal spec fn Tables.has_only_admitted(self, before: Tables) -> Bool {
   @callers().size == before.callers().size
     and before.entries.is_prefix_of(@entries)
     and (every slot, caller in @callers() {
-      caller == before.callers()[slot] or caller.has_entered(before.callers()[slot])
+      caller == before.callers()[slot]
+        or (caller.has_entered(before.callers()[slot])
+          and any entry in @entries { entry == caller })
     })
     and every at in before.entries.size..@entries.size {
       any slot, caller in @callers() {
@@ -181,5 +219,87 @@ proof fn callers_are_counted(tables: Tables) {
     caller.standing is :gone or tables.groups.position_of(caller.operation) is not none
   } by {
     group_speaks_for_its_callers(tables, caller.operation, 0)
+  }
+}
+
+// Only a departure unblocks anyone, since a protected waiter who enters blocks all that it did.
+proof fn blocks_last(before: Tables, after: Tables) {
+  require identical(before.masks, after.masks), before.max_overtakes == after.max_overtakes
+  require before.entries.is_prefix_of(after.entries)
+  require every slot, then in before.callers() {
+    then.standing is :gone
+      or (after.callers().get(slot) is some(now) and (now == then or now.has_entered(then)))
+  }
+
+  claim after.still_blocks(before)
+
+  prove every caller in before.callers() {
+    after.overtakes_of(caller) >= before.overtakes_of(caller)
+  } by {
+    overtakes_only_grow(
+      before.entries, after.entries, before.masks, caller.operation, caller.number,
+    )
+  }
+
+  prove every slot, then in before.callers() {
+    every number: Int {
+      if before.holds_back(then, number) {
+        slot < after.callers().size
+          and after.holds_back(after.callers()[slot], number)
+          and after.callers()[slot].operation == then.operation
+      }
+    }
+  }
+}
+
+proof fn overtakes_only_grow(
+  entries: [Caller],
+  more: [Caller],
+  masks: Masks,
+  operation: Operation,
+  number: Int,
+) {
+  require entries.is_prefix_of(more)
+  claim count_overtakes(entries, masks, operation, number)
+    <= count_overtakes(more, masks, operation, number)
+
+  prove more == entries + more[entries.size..]
+}
+
+// If its queue's front is parked, a waiter is blocked by whoever blocks that.
+proof fn waiters_are_blocked_or_found(tables: Tables) {
+  require tables.parks_only_the_blocked()
+  claim every waiter in tables.callers() {
+    if waiter.standing is :waiting {
+      tables.is_blocked_by_key(waiter.operation, waiter.number)
+        or any front in tables.line.visitors {
+          front.kind == waiter.operation.kind
+            and front.state is :unseen | :unparked
+            and front.number <= waiter.number
+        }
+    }
+  } by {
+    first = tables.groups.get(waiter.operation).queue.first
+    prove queue_of(waiter.operation).links(tables.callers(), nobody, first)
+    unfold queue_of(waiter.operation).links(tables.callers(), nobody, first)
+    prove tables.line.visitors[first].is_waiting()
+      and tables.line.visitors[first].number <= waiter.number
+    prove tables.line.visitors[first].in_queue.previous == nobody
+  }
+}
+
+proof fn parked_fronts_are_first(tables: Tables) {
+  claim every slot, visitor in tables.line.visitors {
+    if visitor.is_parked_front() {
+      tables.groups.get(visitor.operation()).queue.first == slot
+        and tables.groups.position_of(visitor.operation()) is not none
+    }
+  } by {
+    (chain, first) =
+      (queue_of(visitor.operation()), tables.groups.get(visitor.operation()).queue.first)
+    prove chain.links(tables.callers(), nobody, first)
+      and chain.links(tables.callers(), nobody, slot)
+    unfold chain.links(tables.callers(), nobody, first)
+    unfold chain.links(tables.callers(), nobody, slot)
   }
 }
