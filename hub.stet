@@ -16,6 +16,9 @@ internal type Hub {
   internal readonly opened: ShardSet = 0,
   mirrors: List<Mirror> = [],  // Indexed by shard. It's empty until one reports.
 }
+  // Only local kinds are lent, and none is for as long as a rival of it is here.
+  claim @lender.maybe_lent & ~@scheduler.tables.masks.local == 0
+  claim @scheduler.has_no_rival_in(@lender.maybe_lent)
 
 // The guests in a shard's latest report, each of whom has a double that holds a place here.
 type Mirror { version: Int = 0, doubles: List<Double> = [] }
@@ -91,15 +94,16 @@ internal fn Hub.mirror(edit self, report: Report, edit due: Due) {
     // Whoever conflicts with a guest brings a report of it. So if one of those is here already, the
     // guest left while this report was on its way.
     if @scheduler.meets(guest.operation()) { continue }
-    (ticket, _) = @scheduler.arrive(guest.operation())
-    doubles.push(Double { guest_number: guest.number, ticket })
+    doubles.push(Double { guest_number: guest.number, ticket: @arrive(guest.operation()).ticket })
   }
 
   @mirrors[report.shard] = Mirror { version: report.version, doubles }
 }
 
-// Call it only if the operation doesn't need a recall.
 internal fn Hub.arrive(edit self, operation: Operation) -> Arrival {
+  require not @needs_recall(operation.kind)
+  claim (result.wake is none) == @is_inside(result.ticket)
+
   (ticket, has_entered) = @scheduler.arrive(operation)
   if has_entered { return Arrival { ticket } }
   Arrival { ticket, wake: @set_wake(ticket, @join_batch(operation)) }

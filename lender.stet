@@ -13,7 +13,7 @@ internal const usual_period = 4096
 
 internal type Lender {
   internal readonly terms: Terms,
-  maybe_lent: Mask,
+  internal readonly maybe_lent: Mask,
   last_loan: Int = 0,  // The epoch of the last terms that added a kind.
   period: Size,
   recalls: Size = 0,  // Those under way. Nothing is lent meanwhile, or one might never finish.

@@ -6,7 +6,7 @@ import ./callers { Caller, Standing, holder }
 import ./groups { Operation, Slot }
 import ./line { Ticket, Visitor }
 import ./lobby { Lobby, lobby_size }
-import ./masks { Mask, Masks, bits_of }
+import ./masks { Mask, Masks, bits_of, has_kind }
 import ./tables { Tables }
 
 // The fields that every call uses come first, so that they share cache lines.
@@ -87,6 +87,17 @@ spec fn Scheduler.caller(self, slot: Int) -> Caller {
     else Caller { number: 0, operation: Operation { kind: 0 }, standing: :gone }
 }
 
+// Whether nobody here has a rival among these kinds, each of which has a bit of its own.
+internal spec fn Scheduler.has_no_rival_in(self, kinds: Mask) -> Bool {
+  every slot: Int {
+    every kind in 0..64 {
+      if @caller(slot).standing is not :gone and has_bit(kinds, kind) {
+        not @tables.masks.clash_always(@caller(slot).operation.kind, kind)
+      }
+    }
+  }
+}
+
 spec fn Scheduler.standing(self, ticket: Ticket) -> Standing {
   if @caller(ticket.slot).number == ticket.number { @caller(ticket.slot).standing } else { :gone }
 }
@@ -111,11 +122,23 @@ internal fn Scheduler.is_inside(self, ticket: Ticket) -> Bool {
 fn Scheduler.is_guest(self, ticket: Ticket) -> Bool { @lobby.has(ticket.slot, ticket.number) }
 
 // The kinds that are inside or waiting.
-internal fn Scheduler.present(self) -> Mask { @lobby.kinds() | @tables.present() }
+internal fn Scheduler.present(self) -> Mask {
+  claim every slot: Int {
+    @caller(slot).standing is :gone or has_kind(result, @caller(slot).operation.kind)
+  }
+
+  @lobby.kinds() | @tables.present()
+}
 
 // Whether a local operation conflicts with anyone who is inside or waiting.
 internal fn Scheduler.meets(self, operation: Operation) -> Bool {
   require operation.kind < @tables.masks.kind_count()
+  claim if @tables.masks.local != 0 {
+    result == any slot in 0..@slot_count() {
+      @caller(slot).standing is not :gone
+        and @tables.masks.clash(operation, @caller(slot).operation)
+    }
+  }
 
   @rival_guests(operation) != 0 or @tables.meets(operation)
 }
@@ -189,6 +212,7 @@ fn Scheduler.move_to_tables(edit self, slot: Slot) {
 // first. Returns false, and does nothing, if the ticket has left already.
 internal fn Scheduler.leave(edit self, ticket: Ticket, on_admit: fn(Ticket)) -> Bool {
   claim result == ((old self).standing(ticket) is not :gone) and @standing(ticket) is :gone
+  claim if result { @caller(ticket.slot).standing is :gone }
 
   // Others only change by entering, and just those who do are added to `entries`.
   claim every slot: Int {

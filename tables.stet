@@ -62,6 +62,14 @@ internal fn Tables.present(self) -> Mask {
     caller.standing is :gone or has_kind(result, caller.operation.kind)
   }
 
+  claim @masks.conflicts.size > 64 or every kind in 0..64 {
+    if has_bit(result, kind) {
+      any caller in @callers() {
+        caller.standing is not :gone and caller.operation.kind == kind
+      }
+    }
+  }
+
   @holders.mask | @line.waiting.mask
 }
 
@@ -74,7 +82,19 @@ internal fn Tables.has_company(self, operation: Operation) -> Bool {
 
 // Whether a local operation conflicts with anyone who is inside or waiting.
 internal fn Tables.meets(self, operation: Operation) -> Bool {
+  claim if @masks.local != 0 { result == @has_clash_with(operation) }
+
+  proof callers_are_counted(self)
+
   for other in @groups.with_key(operation.key) {
+    invariant _rest.key == operation.key and identical(_rest.groups, @groups)
+    invariant every caller in @callers() {
+      if caller.standing is not :gone and @shares_key(operation, caller) {
+        _rest.has(caller.operation.kind)
+      }
+    }
+
+    proof group_speaks_for_its_callers(self, Operation { kind: other.kind, key: operation.key }, 0)
     if @masks.compare_keys(operation.kind, other.kind) { return true }
   }
 
