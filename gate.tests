@@ -46,8 +46,10 @@ test "a report that's late doesn't bring back a guest who has left" {
 
   // The guest leaves its shard, and another caller gets to the hub before either report does.
   _ = Gates.leave_shard(guest.address, door.id, guest.ticket)
-  expect door.arrive(each(get, reset)).0.is_inside()
-  expect Gates.arrive(door.hub, door.id, get, [late_report], none) is some(:arrived(_))
+  other = each(get, reset)
+  expect door.arrive(other).0.is_inside()
+  answer = Gates.arrive(door.hub, door.id, get, [late_report], none)
+  expect answer is some(:arrived(arrival)) and (arrival.wake is none) == (other == get)
 }
 
 test "a guest that's stopped before its report gives one when it leaves again" {
@@ -68,6 +70,12 @@ test "leaving twice doesn't open a bucket that another caller has closed" {
   first.leave()
   first.leave()
   expect second.is_inside() and not door.arrive(add).0.is_inside()
+}
+
+test "a shard admits callers again once a conflict is over" {
+  door = Gate.new(tally.compile(), max_overtakes: 0)
+  for seat in [add, each(get, reset)].map(operation => door.arrive(operation).0) { seat.leave() }
+  expect door.arrive(add).0.route is :guest
 }
 
 test "a waiter whose turn came before its wake did enters, unless it's canceled" {

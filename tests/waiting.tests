@@ -49,6 +49,13 @@ test "a waiter is overtaken as often as the gate allows" {
   expect entry_times(open(2), [add, reset, add, add]) == [0, 13, 2, 3]
 }
 
+test "a large limit is kept just as exactly" {
+  limit = each(255, 256, 1000)
+  times =
+    entry_times(open(limit), List.filled_by(limit + 3, at => if at == 1 { reset } else { add }))
+  expect times[limit + 1..] == [limit + 1, limit + 21] and times[1] == limit + 11
+}
+
 // The hub sends wakes 256 at a time. With no overtakes these waiters share one, and with 1,000 each
 // has its own.
 test "a whole crowd is woken when the holder that kept it out leaves" {
@@ -156,6 +163,17 @@ test "a missing or a stray key stops only its caller" {
   }
 
   expect is_idle(door)
+}
+
+test "a kind that isn't in the table stops only its caller" {
+  sim.allow_panics(1)
+  door = Gate.new(gate.compile([Op.add], []), max_overtakes: 0)
+  expect tasks.isolated(() => door.run(:reset, () => 0)) fails tasks.StopReport {
+    reason: :panic,
+    ..,
+  }
+
+  expect door.run(:add, 1, timeout: 0s, () => true)
 }
 
 test "gates are independent, even if they share a lock" {
