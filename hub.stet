@@ -94,7 +94,11 @@ internal fn Hub.mirror(edit self, report: Report, edit due: Due) {
     // Whoever conflicts with a guest brings a report of it. So if one of those is here already, the
     // guest left while this report was on its way.
     if @scheduler.meets(guest.operation()) { continue }
-    doubles.push(Double { guest_number: guest.number, ticket: @arrive(guest.operation()).ticket })
+    arrival = @arrive(guest.operation())
+
+    // A double never waits, since its guest is inside already.
+    prove @scheduler.tables.masks.local == 0 or arrival.wake is none
+    doubles.push(Double { guest_number: guest.number, ticket: arrival.ticket })
   }
 
   @mirrors[report.shard] = Mirror { version: report.version, doubles }
@@ -103,6 +107,7 @@ internal fn Hub.mirror(edit self, report: Report, edit due: Due) {
 internal fn Hub.arrive(edit self, operation: Operation) -> Arrival {
   require not @needs_recall(operation.kind)
   claim (result.wake is none) == @is_inside(result.ticket)
+  claim result.wake is none or (old @scheduler).has_clash_with(operation)
 
   (ticket, has_entered) = @scheduler.arrive(operation)
   if has_entered { return Arrival { ticket } }

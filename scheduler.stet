@@ -87,6 +87,12 @@ spec fn Scheduler.caller(self, slot: Int) -> Caller {
     else Caller { number: 0, operation: Operation { kind: 0 }, standing: :gone }
 }
 
+internal spec fn Scheduler.has_clash_with(self, operation: Operation) -> Bool {
+  any slot in 0..@slot_count() {
+    @caller(slot).standing is not :gone and @tables.masks.clash(operation, @caller(slot).operation)
+  }
+}
+
 // Whether nobody here has a rival among these kinds, each of which has a bit of its own.
 internal spec fn Scheduler.has_no_rival_in(self, kinds: Mask) -> Bool {
   every slot: Int {
@@ -133,12 +139,7 @@ internal fn Scheduler.present(self) -> Mask {
 // Whether a local operation conflicts with anyone who is inside or waiting.
 internal fn Scheduler.meets(self, operation: Operation) -> Bool {
   require operation.kind < @tables.masks.kind_count()
-  claim if @tables.masks.local != 0 {
-    result == any slot in 0..@slot_count() {
-      @caller(slot).standing is not :gone
-        and @tables.masks.clash(operation, @caller(slot).operation)
-    }
-  }
+  claim if @tables.masks.local != 0 { result == @has_clash_with(operation) }
 
   @rival_guests(operation) != 0 or @tables.meets(operation)
 }
@@ -160,6 +161,7 @@ internal fn Scheduler.arrive(edit self, operation: Operation) -> (Ticket, Bool) 
   require operation.kind < @tables.masks.kind_count()
 
   claim result.0.number == old @clock and @clock == old @clock + 1
+  claim result.1 or (old self).has_clash_with(operation)
   claim (old self).caller(result.0.slot).standing is :gone
   claim @caller(result.0.slot) == Caller {
     number: result.0.number,
