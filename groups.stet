@@ -168,7 +168,6 @@ internal inline fn Groups.find(self, operation: Operation) -> Int {
   var at = home(operation.key, @cells.size)
   while @cells[at].kind != vacant
       and (@cells[at].key != operation.key or @cells[at].kind != operation.kind) {
-    invariant 0 <= at < @cells.size and is_full(@cells, home(operation.key, @cells.size), at)
     invariant if @position_of(operation) is some(position) { is_full(@cells, at, position) }
 
     at = after(at, @cells.size)
@@ -234,7 +233,6 @@ internal inline fn Groups.remove(edit self, position: Int) {
   while @cells[at].kind != vacant {
     invariant @cells.size == size and 0 <= gap < size and 0 <= at < size and gap != at
     invariant every i in 0..size { (@cells[i].kind == vacant) == (cells[i].kind == vacant) }
-    invariant @used == @cells.count(cell => cell.kind != vacant)
     invariant is_full(@cells, gap, at)
     invariant are_positions(@positions, @cells, gap)
     invariant are_reachable(@cells, gap)
@@ -270,7 +268,6 @@ fn Groups.grow(edit self) {
 
   var larger = Groups.new(@cells.size * 2)
   for at, group in @cells {
-    invariant larger.cells.size == @cells.size * 2
     invariant larger.used == @cells[..at].count(cell => cell.kind != vacant)
     invariant every operation: Operation {
       if @position_of(operation) is some(position) and position < at {

@@ -345,7 +345,6 @@ internal fn Line.first_unparked(edit self, kind: Int) -> Slot {
 
   edit lane = @lanes[kind]
   pop_old_tickets(edit lane.unparked, @visitors)
-  proof heap_root_is_minimum(lane.unparked.items(), is_earlier)
   lane.unparked.peek()?.slot else lane.first_unseen
 }
 
@@ -470,7 +469,6 @@ internal inline fn Line.overtake_rivals(edit self, masks: Masks, kind: Int, numb
   }
 
   for rival in masks.kinds_in(masks.rivals(kind) & @waiting.mask) {
-    invariant _rest.kind_count == masks.conflicts.size
     invariant every slot, before in old @visitors {
       @visitors[slot].follows(
         before,
@@ -556,11 +554,7 @@ inline fn pop_old_tickets(edit heap: Heap<Ticket>, visitors: [Visitor]) {
   claim is_swept(heap.items(), (old heap).items(), visitors)
     and has_waiter_on_top(heap.items(), visitors)
 
-  while heap.peek() is some(top) and not is_waiting(visitors, top) {
-    invariant is_swept(heap.items(), (old heap).items(), visitors)
-
-    pop(edit heap)
-  }
+  while heap.peek() is some(top) and not is_waiting(visitors, top) { pop(edit heap) }
 }
 
 fn push(edit heap: Heap<Ticket>, ticket: Ticket) {

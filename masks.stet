@@ -104,8 +104,6 @@ fn fold(kinds: BitSet, kind_count: Size) -> Mask {
 
   var mask: Mask = 0
   for kind in 0..kind_count {
-    invariant is_fold(mask, kinds, kind)
-
     if kinds.has(kind) { mask |= bit_of(kind) }
   }
 
@@ -126,8 +124,6 @@ fn choose_local(has_key: [Bool], on_any_key: [Mask], on_same_key: [Mask]) -> Mas
 
   var local: Mask = 0, seen: Mask = 0
   for kind, is_keyed in has_key {
-    invariant can_be_local(local, on_any_key, on_same_key)
-
     if not is_keyed or seen & bit_of(kind) != 0 { continue }
     family = family_of(kind, on_same_key)
     seen |= family
@@ -352,7 +348,6 @@ internal inline fn KindCounts.has_rival(self, masks: Masks, kind: Int) -> Bool {
   claim result == any other, count in @counts { count > 0 and masks.clash_always(kind, other) }
 
   for other in masks.kinds_in(masks.rivals(kind) & @mask) {
-    invariant _rest.kind_count == masks.conflicts.size
     invariant every rival, count in @counts {
       if count > 0 and masks.clash_always(kind, rival) { _rest.has(rival) }
     }

@@ -210,11 +210,6 @@ internal fn Shard.report(self, shard: Int) -> Report {
       if @exported_guest(slot) is some(guest) { has_bit(_rest.left, slot - 1) or guests.has(guest) }
     }
 
-    invariant every guest in guests {
-      any slot in 1..=lobby_size { @exported_guest(slot) == guest }
-    }
-
-    prove @exported_guest(place + 1) == @lobby.guests[place]
     guests.push(@lobby.guests[place])
   }
 

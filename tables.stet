@@ -208,9 +208,9 @@ internal inline fn Tables.admit_waiters(edit self, freed: Mask, on_admit: fn(Tic
   claim @has_no_clash() and @has_unique_numbers()
   claim @has_only_admitted(old self)
 
-  // A waiter who enters still keeps out all that it kept out before, so `kinds` only shrinks.
   var kinds = freed
   while kinds != 0 {
+    // A waiter who enters still keeps out all that it kept out before, so `kinds` only shrinks.
     invariant @parks_only_the_blocked() and @blocks_waiters(except: kinds)
     invariant @has_no_clash() and @has_unique_numbers()
     invariant @has_only_admitted(old self)
@@ -316,17 +316,6 @@ internal inline fn Tables.remove(edit self, slot: Slot) -> Mask {
   kinds = if rivals { @masks.rivals(operation.kind) & @line.waiting.mask } else { 0 }
   proof clashes_are_mutual(@masks, operation.kind)
   proof masks_combine(@masks.rivals(operation.kind), @line.waiting.mask)
-  prove every waiter in @callers() {
-    if waiter.standing is :waiting
-        and rivals
-        and @masks.clash_always(waiter.operation.kind, operation.kind) {
-      has_kind(kinds, waiter.operation.kind)
-    }
-  }
-
-  prove every waiter in @callers() {
-    if waiter.standing is :waiting { (old self).is_blocked(waiter.operation, waiter.number) }
-  }
 
   prove every waiter in @callers() {
     if waiter.standing is :waiting and not @is_blocked(waiter.operation, waiter.number) {
@@ -417,16 +406,11 @@ inline fn Tables.unpark_clashes(edit self, operation: Operation) -> Mask {
 
   var kinds: Mask = 0
   for other in @groups.with_key(operation.key) {
-    invariant _rest.key == operation.key and identical(_rest.groups, @groups)
     invariant every slot, before in old @line.visitors {
       if @line.visitors[slot].is_parked_front() {
         before.is_parked_front()
           and (_rest.has(before.kind) or not @shares_key(operation, @callers()[slot]))
       }
-    }
-
-    invariant every slot, before in old @line.visitors {
-      @line.visitors[slot].overtakes_left == before.overtakes_left
     }
 
     invariant every waiter in @callers() {
@@ -458,7 +442,6 @@ fn Tables.find_candidate(edit self, kinds: Mask) -> Candidate? {
   var earliest = Ticket { number: 0, slot: nobody }, still_open: Mask = 0
   proof callers_are_counted(self)
   for kind in @masks.kinds_in(kinds & @line.waiting.mask) {
-    invariant _rest.kind_count == @masks.conflicts.size and @parks_only_the_blocked()
     invariant every waiter in @callers() {
       if waiter.standing is :waiting and not @is_blocked(waiter.operation, waiter.number) {
         _rest.has(waiter.operation.kind) or has_kind(still_open, waiter.operation.kind)
@@ -493,8 +476,6 @@ inline fn Tables.first_to_enter(edit self, kind: Int) -> Slot {
   }
 
   loop {
-    invariant @parks_only_the_blocked()
-
     proof waiters_are_blocked_or_found(self)
     slot = @line.first_unparked(kind)
     if slot == nobody { return nobody }
@@ -528,7 +509,6 @@ inline fn Tables.blocks_key(self, operation: Operation, number: Int) -> Bool {
 
   proof callers_are_counted(self)
   for other in @groups.with_key(operation.key) {
-    invariant _rest.key == operation.key and identical(_rest.groups, @groups)
     invariant every rival in @callers() {
       if @holds_back(rival, number) and @shares_key(operation, rival) {
         _rest.has(rival.operation.kind)

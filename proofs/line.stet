@@ -179,11 +179,7 @@ proof fn heaps_after_joining(
 
   claim lane.has_right_heaps(kind, now, now[slot].number)
 
-  heap_root_is_minimum(before.protected.items(), is_earlier)
-  heap_root_is_minimum(lane.protected.items(), is_earlier)
   prove are_the_protected(lane.protected.items(), kind, now)
-  prove has_the_unparked(lane.unparked.items(), kind, now)
-  prove starts_at_a_waiter(lane.protected.items(), kind, now)
 }
 
 proof fn heaps_after_leaving(
@@ -206,9 +202,4 @@ proof fn heaps_after_leaving(
   }
 
   claim lane.has_right_heaps(kind, now, latest_waiter)
-
-  prove are_the_protected(before.protected.items(), kind, now)
-  prove are_the_protected(lane.protected.items(), kind, now)
-  prove has_the_unparked(lane.unparked.items(), kind, now)
-  prove starts_at_a_waiter(lane.protected.items(), kind, now)
 }

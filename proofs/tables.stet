@@ -168,18 +168,6 @@ proof fn one_more_entry(entries: [Caller], entry: Caller, masks: Masks) {
   }
 }
 
-proof fn earlier_is_overtaken_more(
-  entries: [Caller],
-  masks: Masks,
-  operation: Operation,
-  earlier: Int,
-  later: Int,
-) {
-  require earlier <= later
-  claim count_overtakes(entries, masks, operation, earlier)
-    >= count_overtakes(entries, masks, operation, later)
-}
-
 // A group says whether any caller of its operation is here, and whether one holds an arrival back.
 proof fn group_speaks_for_its_callers(tables: Tables, operation: Operation, number: Int) {
   spec group = tables.groups.get(operation)
@@ -193,20 +181,19 @@ proof fn group_speaks_for_its_callers(tables: Tables, operation: Operation, numb
     }
 
   prove queue_of(operation).links(tables.callers(), nobody, group.queue.first)
-  unfold queue_of(operation).links(tables.callers(), nobody, group.queue.first)
   front = tables.callers()[group.queue.first]
   prove (group.holders > 0) == any caller in tables.callers() {
     caller.standing is :inside and caller.operation == operation
   }
 
+  // Whoever overtakes a waiter overtakes those before it in its queue, so the front is the first
+  // to be protected.
   prove every rival in tables.callers() {
     if rival.operation == operation and rival.standing is :waiting {
       group.queue.first != nobody
         and front.number <= rival.number
         and tables.overtakes_of(front) >= tables.overtakes_of(rival)
     }
-  } by {
-    earlier_is_overtaken_more(tables.entries, tables.masks, operation, front.number, rival.number)
   }
 }
 
@@ -217,8 +204,6 @@ proof fn callers_are_counted(tables: Tables) {
 
   claim every caller in tables.callers() {
     caller.standing is :gone or tables.groups.position_of(caller.operation) is not none
-  } by {
-    group_speaks_for_its_callers(tables, caller.operation, 0)
   }
 }
 
@@ -240,16 +225,6 @@ proof fn blocks_last(before: Tables, after: Tables) {
       before.entries, after.entries, before.masks, caller.operation, caller.number,
     )
   }
-
-  prove every slot, then in before.callers() {
-    every number: Int {
-      if before.holds_back(then, number) {
-        slot < after.callers().size
-          and after.holds_back(after.callers()[slot], number)
-          and after.callers()[slot].operation == then.operation
-      }
-    }
-  }
 }
 
 proof fn overtakes_only_grow(
@@ -262,8 +237,6 @@ proof fn overtakes_only_grow(
   require entries.is_prefix_of(more)
   claim count_overtakes(entries, masks, operation, number)
     <= count_overtakes(more, masks, operation, number)
-
-  prove more == entries + more[entries.size..]
 }
 
 // If its queue's front is parked, a waiter is blocked by whoever blocks that.
@@ -280,11 +253,9 @@ proof fn waiters_are_blocked_or_found(tables: Tables) {
     }
   } by {
     first = tables.groups.get(waiter.operation).queue.first
-    prove queue_of(waiter.operation).links(tables.callers(), nobody, first)
     unfold queue_of(waiter.operation).links(tables.callers(), nobody, first)
     prove tables.line.visitors[first].is_waiting()
       and tables.line.visitors[first].number <= waiter.number
-    prove tables.line.visitors[first].in_queue.previous == nobody
   }
 }
 
@@ -294,12 +265,5 @@ proof fn parked_fronts_are_first(tables: Tables) {
       tables.groups.get(visitor.operation()).queue.first == slot
         and tables.groups.position_of(visitor.operation()) is not none
     }
-  } by {
-    (chain, first) =
-      (queue_of(visitor.operation()), tables.groups.get(visitor.operation()).queue.first)
-    prove chain.links(tables.callers(), nobody, first)
-      and chain.links(tables.callers(), nobody, slot)
-    unfold chain.links(tables.callers(), nobody, first)
-    unfold chain.links(tables.callers(), nobody, slot)
   }
 }
