@@ -6,6 +6,7 @@ The spec leaves these open. Each says what the package does today.
 - **What contradicts itself?** A table that gives one pair two answers, in either order, or that says "on different keys" of a kind that has no key. Saying the same thing twice is allowed.
 - **Can an operation have several arguments?** No. It has one key, an Int, or none.
 - **Does overtaking count arrivals or groups?** Arrivals. Each conflicting operation that came later and gets in first counts once, whether or not it had to wait too.
+- **When has a caller arrived?** Once a shard or the hub has admitted it or put it in line, and not as soon as it calls `run`. So those who get in while it's recalling the shards don't count as overtaking it.
 - **Whom does a protected waiter hold back?** Only conflicting operations that came after it. If it held back earlier ones too, two waiters could block each other forever.
 
 ## Rules that must always hold

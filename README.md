@@ -44,6 +44,8 @@ demo/main.stet guards a real structure.
 
 A waiter is *overtaken* when a conflicting operation that came later gets in first. After `max_overtakes` of those, it's *protected*. An operation enters as soon as it conflicts with nobody inside, and with no protected waiter that came before it.
 
+A caller *arrives* at one moment during its call of `run`: when a shard admits it, or else when the hub admits it or puts it in line (see Speed). "Before" and "later" go by that moment, and so does the start of a timeout. On its way there a caller waits only for locks, but one such as a reset may first have to visit each shard in use, to recall the kinds that it conflicts with. Whoever gets in meanwhile came before it, and isn't counted as overtaking it. It has to go round again only if the hub has had 4,096 arrivals since it set out.
+
 - The gate only decides who may overlap. Operations that you call compatible still have to be safe together.
 - A key is an Int. For a name, use its id or a hash of it. Names with the same hash count as one key, which can only cause a wait.
 - Don't call a gate from inside its own `work`, since that can wait forever. Enter several gates in a fixed order, as you would take locks.
@@ -76,10 +78,22 @@ These times for each operation are from bench/main.stet. The plain lock is std's
 The hash of keys is fixed, so someone who picks the keys of a large crowd can make a gate slow, though not wrong.
 
 ## What's proved
-- A table is refused exactly when it contradicts itself. Otherwise the conflicts that it's compiled to are just those of its rules, the same in both directions. That's proved of numbered kinds. Turning your own kinds into numbers, folding the conflicts into one-word masks and choosing the kinds for shards are only tested.
+The proofs are about calls that return. None shows that a call ends, or that it can't panic.
 
-These are only tested:
-- Two incompatible operations are never inside together, no waiter is overtaken too often, and nobody waits without a conflicting holder or protected waiter. Generated runs take one arrival or departure at a time through the shards and the hub, check those rules after each, and compare the gate with a plain one. Simulated and real threads check that no two conflict and none is stuck.
-- A caller that fails, panics, times out or is canceled gives up its place.
+- **Tables.** A table is refused exactly when it contradicts itself. Any other is compiled to just the conflicts that its rules give, and the one-word masks miss none of them. The kinds that are chosen for shards conflict with each other only over keys, and never compare keys with another kind.
+- **The hub.** Among those who are at the hub, after any arrivals and departures, on a table of any size:
+  1. Two incompatible operations are never inside together.
+  2. No waiter has been overtaken more than the limit.
+  3. Each waiter conflicts with a holder, or with an earlier waiter that has been overtaken exactly as often as the limit.
 
-Each call checks at run time that its kind is in the table, that it has a key just if its kind does, and that it's under the `with` where its gate was made. If not, the caller panics.
+  The proof counts overtakes in its own record of who has entered, and not by the gate's counters. A departure frees its place, and changes nobody else's except by letting waiters in.
+- **A shard.** It admits a caller exactly when it has room, it has been lent the caller's kind, none of its holders is of a kind that it's told to keep from that key, and nobody that it sent to the hub with a key in the same bucket is still away. Its reports have each holder that a caller conflicted with, or whose kind was recalled, until that holder leaves.
+- **Loans.** The hub lends no kind while an operation that conflicts with all of that kind is there. It goes on counting a kind as lent for as long as a shard could have it, provided that a caller finishes a recall only after taking it to every shard.
+
+**The three rules aren't proved of the whole gate,** since the proofs stop at each lock. These are only tested:
+- That callers pass the right table, limit, key and masks to the hub and the shards, and carry reports, recalls and loans between them, so that the hub knows of the holders that matter. Generated runs compare the whole gate with a plain one, on tables of 4, 64, 65 and 130 kinds. Others hold callers up or stop them between any two of their locked calls, and check the three rules after each. Simulated and real threads check the first two rules, and that none is stuck.
+- That a waiter is woken once it has entered, and that the oldest goes first.
+- That a caller that fails, panics, times out or is canceled gives up its place.
+- That a dropped gate frees its hub and its shards.
+
+Each call checks at run time that its kind is in the table, that it has a key just if its kind does, and that it's under the `with` where its gate was made. If not, the caller panics. The hub also checks on every arrival that the caller's rivals have been recalled.

@@ -4,7 +4,7 @@
 // protected waiter that arrived before it.
 import ./callers { Caller, Standing, holder }
 import ./groups { Operation, Slot }
-import ./line { Ticket, Visitor }
+import ./line { Ticket }
 import ./lobby { Lobby, lobby_size }
 import ./masks { Mask, Masks, bits_of, has_kind }
 import ./tables { Tables }
@@ -15,6 +15,7 @@ internal type Scheduler {
   lobby: Lobby,
   internal readonly tables: Tables,
 }
+  // Every waiter is blocked, and no two holders conflict.
   claim @tables.blocks_waiters(except: 0) and @tables.parks_only_the_blocked()
   claim @tables.has_no_clash()
   claim every a in 1..=lobby_size {
@@ -47,7 +48,9 @@ internal type Scheduler {
       and @tables.max_overtakes == old @tables.max_overtakes
   }
 
-// Rule 1. Like the other rules, it holds of every scheduler that there can be.
+// The first three rules of NOTES.md follow from those claims, for any scheduler.
+
+// Rule 1: two incompatible operations are never inside together.
 internal proof fn holders_are_compatible(scheduler: Scheduler, a: Slot, b: Slot) {
   spec one = scheduler.caller(a)
   spec other = scheduler.caller(b)
@@ -57,13 +60,13 @@ internal proof fn holders_are_compatible(scheduler: Scheduler, a: Slot, b: Slot)
   claim not scheduler.tables.masks.clash(one.operation, other.operation)
 }
 
-// Rule 2.
+// Rule 2: no waiter is overtaken more than the chosen number of times.
 internal proof fn overtaking_is_limited(scheduler: Scheduler, slot: Slot) {
   require scheduler.caller(slot).standing is :waiting
   claim scheduler.tables.overtakes_of(scheduler.caller(slot)) <= scheduler.tables.max_overtakes
 }
 
-// Rule 3.
+// Rule 3: nobody waits without a conflicting holder or an earlier protected waiter.
 internal proof fn no_wait_is_needless(scheduler: Scheduler, slot: Slot) {
   spec waiter = scheduler.caller(slot)
   spec tables = scheduler.tables
@@ -77,6 +80,8 @@ internal proof fn no_wait_is_needless(scheduler: Scheduler, slot: Slot) {
       and (rival.standing is :inside or (is_protected and rival.number < waiter.number))
   }
 }
+
+// The claims in this file are written in terms of these definitions.
 
 spec fn Scheduler.slot_count(self) -> Int { @tables.callers().size }
 
