@@ -88,7 +88,7 @@ The proofs are about calls that return. None shows that a call ends, or that it 
 
   The proof counts overtakes in its own record of who has entered, and not by the gate's counters. A departure frees its place, and changes nobody else's except by letting waiters in.
 - **A shard.** It admits a caller exactly when it has room, it has been lent the caller's kind, none of its holders is of a kind that it's told to keep from that key, and nobody that it sent to the hub with a key in the same bucket is still away. Its reports have each holder that a caller conflicted with, or whose kind was recalled, until that holder leaves.
-- **Loans.** The hub lends no kind while an operation that conflicts with all of that kind is there. It goes on counting a kind as lent for as long as a shard could have it, provided that a caller finishes a recall only after taking it to every shard.
+- **Loans.** No kind counts as lent to the shards while an operation that conflicts with all of that kind is at the hub. A kind goes on counting as lent for as long as a shard could have it, provided that a caller finishes a recall only after taking it to every shard.
 
 **The three rules aren't proved of the whole gate,** since the proofs stop at each lock. These are only tested:
 - That callers pass the right table, limit, key and masks to the hub and the shards, and carry reports, recalls and loans between them, so that the hub knows of the holders that matter. Generated runs compare the whole gate with a plain one, on tables of 4, 64, 65 and 130 kinds. Others hold callers up or stop them between any two of their locked calls, and check the three rules after each. Simulated and real threads check the first two rules, and that none is stuck.

@@ -92,6 +92,8 @@ internal fn Lender.finish_recall(edit self, terms: Terms, admissions: Int, clock
 
 // `kinds` has all that may be lent now. Returns new terms to take to every shard, if any are due.
 internal fn Lender.lend(edit self, kinds: Mask, clock: Int) -> Terms? {
+  claim if result is some(terms) { @has_given(terms) and terms.kinds == kinds }
+
   if kinds & ~@terms.kinds == 0 or clock < @rests_until { return none }
   if @recalls > 0 and clock < @recalls_expire { return none }
   @terms = Terms { epoch: @terms.epoch + 1, kinds }
