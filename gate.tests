@@ -121,3 +121,10 @@ test "a gate's cleanup that's stopped after the hub frees the shards when it sta
   close(door.hub, door.id)
   expect shards.all(address => Gates.report(address, door.id) is none)
 }
+
+test "a gate's cleanup that's stopped after the hub gives its addresses back when it starts again" {
+  door = Gate.new(tally.compile(), max_overtakes: 0)
+  _ = Gates.close_hub(door.hub, door.id)
+  close(door.hub, door.id)
+  expect Gate.new(tally.compile(), max_overtakes: 0).hub == door.hub
+}
