@@ -1,0 +1,126 @@
+// Stops a unit of work just before one of its locked calls, which is where a limit on time or
+// memory does, and lets its real cleanups run. Whichever call that is, the stop must leave no
+// trace.
+import sim
+import ./tests/tally { Op }
+
+// Counts down the calls that are left before the stop.
+type Countdown { calls_left: Int? = none }
+
+shared port Fuse = Countdown { set, burn }
+
+fn Countdown.set(edit self, calls: Int?) { @calls_left = calls }
+
+fn Countdown.burn(edit self) -> Bool {
+  calls = replace(edit @calls_left, none) else return false
+  if calls > 0 { @calls_left = calls - 1 }
+  calls == 0
+}
+
+fn unless_stopped<R>(call: fn() -> R) -> R {
+  if Fuse.burn() { panic("on purpose") }
+  call()
+}
+
+// Its methods only read, since a panic in one that edits would end the process.
+shared type Stopper {}
+
+Stopper is Gates {
+  forward has_guest, is_inside, report
+
+  fn take_address(self, stripe: Int) -> Address { unless_stopped(() => Gates.take_address(stripe)) }
+
+  fn give_back_address(self, stripe: Int, at: Address) {
+    unless_stopped(() => Gates.give_back_address(stripe, at))
+  }
+
+  fn open_hub(self, at: Address, id: GateId, take hub: Hub) {
+    unless_stopped(() => Gates.open_hub(at, id, hub))
+  }
+
+  fn close_hub(self, at: Address, id: GateId) -> ShardSet? {
+    unless_stopped(() => Gates.close_hub(at, id))
+  }
+
+  fn open_shard(self, at: Address, id: GateId, shard: Int) -> Terms? {
+    unless_stopped(() => Gates.open_shard(at, id, shard))
+  }
+
+  fn arrive(
+    self,
+    at: Address,
+    id: GateId,
+    operation: Operation,
+    reports: [Report],
+    receipt: Receipt?,
+  ) -> Answer? {
+    unless_stopped(() => Gates.arrive(at, id, operation, reports, receipt))
+  }
+
+  fn next_wake(self, at: Address, id: GateId, ticket: Ticket) -> tasks.Notify? {
+    unless_stopped(() => Gates.next_wake(at, id, ticket))
+  }
+
+  fn leave(self, at: Address, id: GateId, ticket: Ticket) -> Chores {
+    unless_stopped(() => Gates.leave(at, id, ticket))
+  }
+
+  fn mirror(self, at: Address, id: GateId, report: Report) -> List<tasks.Notify> {
+    unless_stopped(() => Gates.mirror(at, id, report))
+  }
+
+  fn enter_shard(self, at: Address, id: GateId, operation: Operation, mask: Mask) -> Entry? {
+    unless_stopped(() => Gates.enter_shard(at, id, operation, mask))
+  }
+
+  fn leave_shard(self, at: Address, id: GateId, ticket: Ticket) -> Bool {
+    unless_stopped(() => Gates.leave_shard(at, id, ticket))
+  }
+
+  fn release(self, at: Address, id: GateId, bucket: u8) {
+    unless_stopped(() => Gates.release(at, id, bucket))
+  }
+
+  fn lend(self, at: Address, id: GateId, terms: Terms) {
+    unless_stopped(() => Gates.lend(at, id, terms))
+  }
+
+  fn set_terms(self, at: Address, id: GateId, terms: Terms) -> (Int, Report?) {
+    unless_stopped(() => Gates.set_terms(at, id, terms))
+  }
+
+  fn close_shard(self, at: Address, id: GateId) { unless_stopped(() => Gates.close_shard(at, id)) }
+}
+
+// Calls `trial` on new stripes with a stop before the first call, then before the second, and so
+// on. It returns whether it was stopped.
+fn stop_at_each_call<E>(trial: fn(Int) -> Bool fails E) fails E {
+  sim.allow_panics(1000)
+  var calls = 0
+  while trial(calls) { calls += 1 }
+  expect calls > 0
+}
+
+test "a gate's owner can be stopped at any call, and the next gate still takes its place" {
+  rules = tally.compile()
+  stop_at_each_call(calls => with Gates = provider(), Fuse = Countdown {} {
+    first = Gate.new(rules, max_overtakes: 0).hub
+    Fuse.set(calls)
+    was_stopped = with Gates = Stopper {} {
+      tasks.isolated(() => {
+        door = Gate.new(rules, max_overtakes: 0)
+        for key in 0..3 {
+          door.run(:add, key, () => {})
+        }
+
+        door.run(:reset, () => false)
+      }) catch tasks.StopReport(_) {
+        true
+      }
+    }
+
+    heirs = List.filled_by(2, _ => Gate.new(rules, max_overtakes: 0))
+    expect heirs.map(heir => heir.hub) == [first, first + addresses_per_gate]
+    was_stopped
+  })
+}
