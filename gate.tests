@@ -111,7 +111,7 @@ test "a gate that's dropped frees its hub, its shards and its addresses" {
   heir = Gate.new(tally.compile(), max_overtakes: 0)
   guest = heir.arrive(add).0
   close(hub, id)
-  expect heir.hub == hub and guest.is_inside() and Gates.take_address(0) != hub
+  expect heir.hub == hub and guest.is_inside() and Gates.take_address(0, id) != hub
 }
 
 test "a gate's cleanup that's stopped after the hub frees the shards when it starts again" {

@@ -28,7 +28,7 @@ type GateId = tasks.Notify
 pub port type Stripe {
   shards: List<Box<OpenShard>?> = [],
   hubs: List<Box<OpenHub>?> = [],
-  next_address: Address = shard_count,
+  owners: List<GateId?> = [],  // It has an item for each run of addresses that's been handed out.
   free_addresses: List<Address> = [],
 }
 
@@ -51,13 +51,17 @@ inline fn Stripe.hub(self, address: Address, id: GateId) -> edit Hub? {
   none
 }
 
-internal fn Stripe.take_address(edit self, _stripe: Int) -> Address {
-  if @free_addresses.pop() is some(address) { return address }
-  @next_address += addresses_per_gate
-  @next_address - addresses_per_gate
+internal fn Stripe.take_address(edit self, _stripe: Int, id: GateId) -> Address {
+  address = @free_addresses.pop() else hub_address(@owners.size * addresses_per_gate)
+  @owners.grow_to(address / addresses_per_gate + 1, none)
+  @owners[address / addresses_per_gate] = id
+  address
 }
 
-internal fn Stripe.give_back_address(edit self, _stripe: Int, address: Address) {
+// It does nothing unless this gate has the address.
+internal fn Stripe.give_back_address(edit self, _stripe: Int, address: Address, id: GateId) {
+  if @owners.get(address / addresses_per_gate) is not some(some(owner)) or owner != id { return }
+  @owners[address / addresses_per_gate] = none
   @free_addresses.push(address)
 }
 

@@ -28,10 +28,12 @@ shared type Stopper {}
 Stopper is Gates {
   forward has_guest, is_inside, report
 
-  fn take_address(self, stripe: Int) -> Address { unless_stopped(() => Gates.take_address(stripe)) }
+  fn take_address(self, stripe: Int, id: GateId) -> Address {
+    unless_stopped(() => Gates.take_address(stripe, id))
+  }
 
-  fn give_back_address(self, stripe: Int, at: Address) {
-    unless_stopped(() => Gates.give_back_address(stripe, at))
+  fn give_back_address(self, stripe: Int, at: Address, id: GateId) {
+    unless_stopped(() => Gates.give_back_address(stripe, at, id))
   }
 
   fn open_hub(self, at: Address, id: GateId, take hub: Hub) {

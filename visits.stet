@@ -9,7 +9,7 @@ part of gate
 internal fn Gate.open(rules: Table<K>, max_overtakes: Size, period: Size) -> Gate<K> {
   (id, kinds, masks) = (GateId.new(), copy rules.kinds, rules.masks)
   (hub, clashes) = (Hub.new(masks, max_overtakes, period), masks.local_clashes())
-  gate = Gate { hub: Gates.take_address(0), id, kinds, local_kinds: masks.local, clashes }
+  gate = Gate { hub: Gates.take_address(0, id), id, kinds, local_kinds: masks.local, clashes }
   Gates.open_hub(gate.hub, id, hub)
   gate
 }
@@ -18,7 +18,7 @@ internal fn Gate.open(rules: Table<K>, max_overtakes: Size, period: Size) -> Gat
 fn close(hub: Address, id: GateId) {
   opened = Gates.close_hub(hub, id)
   for shard in bits_of(opened else all_shards) { Gates.close_shard(shard_address(hub, shard), id) }
-  if opened is not none { Gates.give_back_address(0, hub) }
+  Gates.give_back_address(0, hub, id)
 }
 
 // Where a caller is, in line or inside. `address` is where it went first. The ticket is the hub's,
