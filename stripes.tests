@@ -126,3 +126,16 @@ test "a gate's owner can be stopped at any call, and the next gate still takes i
     was_stopped
   })
 }
+
+// A `get` is sent to the hub by calls 0 and 1. It leaves by call 2, and tells its shard by call 3.
+test "a caller that's stopped between its shard and the hub doesn't keep its key from the shard" {
+  sim.allow_panics(1)
+  with Gates = provider(), Fuse = Countdown { calls_left: each(1, 3) } {
+    door = Gate.new(tally.compile(), max_overtakes: 0)
+    door.run(:add, 0, () => with Gates = Stopper {} {
+      expect tasks.isolated(() => door.run(:get, 0, 0s, () => {})) fails tasks.StopReport { .. }
+    })
+
+    expect door.arrive(Operation { kind: Op.add.index() }).0.route is :guest
+  }
+}
