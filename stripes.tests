@@ -1,8 +1,10 @@
 // Stops a unit of work just before one of its locked calls, which is where a limit on time or
 // memory does, and lets its real cleanups run. Whichever call that is, the stop must leave no
 // trace.
+import random
 import sim
 import ./tests/tally { Op }
+import ./worlds { Kind, KeyPick, KindPick, Numbering, Pick, World }
 
 // Counts down the calls that are left before the stop.
 type Countdown { calls_left: Int? = none }
@@ -138,4 +140,68 @@ test "a caller that's stopped between its shard and the hub doesn't keep its key
 
     expect door.arrive(Operation { kind: Op.add.index() }).0.route is :guest
   }
+}
+
+data Call { pick: Pick, delay: Duration, timeout: Duration, stay: Duration }
+
+// Most callers wait forever, so a place that's kept or a wake that's lost ends in a deadlock.
+fn Call.draw(edit rng: random.Rng) -> Call {
+  Call {
+    pick: Pick { kind: KindPick.all[rng.below(4)], key: KeyPick.all[rng.between(1, 2)] },
+    delay: 1ms * rng.below(20),
+    timeout: if rng.below(4) == 0 { 1ms * rng.below(5) } else { forever },
+    stay: 1ms * rng.below(10),
+  }
+}
+
+fn make_calls(door: Gate<Kind>, calls: [Call]) {
+  tasks.each_index(calls.size, at => {
+    Call { pick, delay, timeout, stay } = calls[at]
+    _ = tasks.sleep(delay)
+    door.run(Numbering.packed.kind(pick.kind), pick.argument(), timeout, () => {
+      _ = tasks.sleep(stay)
+    }) catch :timed_out {}
+  })
+}
+
+// Nobody is left, and the shards admit a local kind on every key.
+fn expect_as_good_as_new(door: Gate<Kind>) {
+  for kind in KindPick.all.reversed() {
+    for key in KeyPick.all {
+      (seat, wake) = door.arrive(Pick { kind, key }.operation(:packed))
+      expect wake is none
+      seat.leave()
+    }
+  }
+
+  for key in KeyPick.all {
+    seat = door.arrive(Pick { kind: :a, key }.operation(:packed)).0
+    expect seat.route is :guest
+    seat.leave()
+  }
+}
+
+test "callers can be stopped at any call, and the gate is then as good as new" (seed: u32) {
+  sim.set_max_delay(0ms)
+  var rng = random.new(seed)
+  (rules, max_overtakes) = (World.with_local_kinds(edit rng).table(:packed), rng.below(3))
+  doomed = List.filled_by(rng.between(1, 3), _ => Call.draw(edit rng))
+  others = List.filled_by(rng.below(6), _ => Call.draw(edit rng))
+  stop_at_each_call(calls => with Gates = provider(), Fuse = Countdown { calls_left: calls } {
+    door = Gate.open(rules, max_overtakes, period: 0)
+    (was_stopped, _) = tasks.all(
+      () => with Gates = Stopper {} {
+        tasks.isolated(() => {
+          make_calls(door, doomed)
+          false
+        }) catch tasks.StopReport(_) {
+          true
+        }
+      },
+      () => make_calls(door, others),
+    )
+
+    expect_as_good_as_new(door)
+    was_stopped
+  })
 }
