@@ -17,9 +17,7 @@ import ./hub { Arrival, Due, Hub, Round }
 import ./lender
 import ./line { Ticket }
 import ./masks { Mask, Masks, bit_of, bits_of }
-import ./shard {
-  Entry, Report, Shard, ShardSet, Terms, all_shards, bucket_of, shard_count, shard_of,
-}
+import ./shard { Entry, Pass, Report, Shard, ShardSet, Terms, all_shards, shard_count, shard_of }
 
 // A kind of operation, which is usually a case of your own variant.
 pub trait Kind: Plain + Equal {

@@ -84,7 +84,7 @@ internal fn Hub.mirror(edit self, report: Report, edit due: Due) {
   // Those who have left go first, since a new guest may conflict with them.
   doubles.retain(double => {
     stays = report.guests.any(guest => guest.number == double.guest_number)
-    if not stays { _ = @leave(double.ticket, edit due) }
+    if not stays { @leave(double.ticket, edit due) }
     stays
   })
 
@@ -142,9 +142,9 @@ internal fn Hub.next_wake(edit self, ticket: Ticket) -> tasks.Notify? {
   if @is_inside(ticket) { none } else { @set_wake(ticket) }
 }
 
-// Returns false if the ticket has left already.
-internal fn Hub.leave(edit self, ticket: Ticket, edit due: Due) -> Bool {
-  @scheduler.leave(ticket, admitted => {
+// It does nothing if the ticket has left already.
+internal fn Hub.leave(edit self, ticket: Ticket, edit due: Due) {
+  _ = @scheduler.leave(ticket, admitted => {
     if due.size == max_due {
       for wake in due { wake.wake_all() }
       due.clear()

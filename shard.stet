@@ -38,6 +38,9 @@ internal data Terms { epoch: Int, kinds: Mask }
 // A shard's exported guests. A report with a higher `version` replaces earlier ones.
 internal data Report { shard: Int, version: Int, guests: List<Guest> }
 
+// Names one forwarded caller. A shard never gives the same one twice.
+internal type Pass = Int
+
 // The fields that every call uses come first, so that they share a cache line.
 internal type Shard {
   lent: Mask = 0,
@@ -46,11 +49,15 @@ internal type Shard {
   exported: u8 = 0,  // It has a bit for each place in the lobby.
   lobby: Lobby,
   forwarded: [u32; 1 << bucket_bits] = [0; 1 << bucket_bits],
+  away: Map<Pass, u8> = Map(),  // The bucket of each forwarded caller that hasn't been released.
+  next_pass: Pass = 0,
   epoch: Int = -1,
   version: Int = 0,
   counted: Int = 0,  // The clock at the last `take_admissions`.
 }
   claim every bucket, count in @forwarded { has_bit(@closed, bucket) == (count > 0) }
+  claim every bucket, count in @forwarded { count == @away_from(bucket) }
+  claim every pass, _ in @away { pass < @next_pass }
   claim every slot in 1..=lobby_size {
     if @exports(slot) { @lobby.guest_in(slot) is not none }
   }
@@ -69,6 +76,8 @@ internal type Shard {
   claim every method except [leave] {
     every slot in 1..=lobby_size { @keeps(old self, slot) }
   }
+
+spec fn Shard.away_from(self, bucket: Int) -> Int { @away.values().count(each => each == bucket) }
 
 spec fn Shard.exports(self, slot: Int) -> Bool { has_bit(@exported, slot - 1) }
 
@@ -89,7 +98,7 @@ spec fn Shard.has_rival_in(self, slot: Int, key: Int, clashes: Mask) -> Bool {
 internal fn Shard.new() -> Shard { Shard { lobby: Lobby.new() } }
 
 // A caller that's `forwarded` has to take a report with it if a guest conflicts with it.
-internal type Entry = admitted(Ticket) | forwarded | forwarded_past_guests
+internal type Entry = admitted(Ticket) | forwarded(Pass) | forwarded_past_guests(Pass)
 
 // `clashes` has the kinds that the operation conflicts with over its key.
 internal inline fn Shard.arrive(edit self, operation: Operation, clashes: Mask) -> Entry {
@@ -103,7 +112,7 @@ internal inline fn Shard.arrive(edit self, operation: Operation, clashes: Mask) 
   claim (result is :admitted(_))
     == (not has_rival
       and has_kind(old @lent, operation.kind)
-      and (old @forwarded)[own] == 0
+      and (old self).away_from(own) == 0
       and (old @lobby).has_room())
   claim if result is :admitted(ticket) {
     @lobby.guest_in(ticket.slot) is some(guest)
@@ -112,11 +121,16 @@ internal inline fn Shard.arrive(edit self, operation: Operation, clashes: Mask) 
   }
 
   // Any other closes its bucket, and is told to report each guest that it conflicts with.
-  claim every at, count in @forwarded {
-    count == (old @forwarded)[at] + Int(at == own and result is not :admitted(_))
+  claim if result is :forwarded(pass) | :forwarded_past_guests(pass) {
+    pass == old @next_pass and @next_pass > pass and @away.get(pass) == own
   }
 
-  claim (result is :forwarded_past_guests) == has_rival
+  claim every pass: Pass {
+    @away.get(pass) == (old @away).get(pass)
+      or (pass == old @next_pass and result is not :admitted(_))
+  }
+
+  claim (result is :forwarded_past_guests(_)) == has_rival
   claim every slot in 1..=lobby_size {
     if (old self).has_rival_in(slot, operation.key, clashes) { @exports(slot) }
   }
@@ -131,16 +145,25 @@ internal inline fn Shard.arrive(edit self, operation: Operation, clashes: Mask) 
     return :admitted(Ticket { number, slot: @lobby.add(number, operation) })
   }
 
-  @forwarded[bucket] += 1
-  @closed |= u32(1) << bucket
+  pass = @close_bucket(bucket)
   @export_guests(rivals)
-  if rivals == 0 { :forwarded } else { :forwarded_past_guests }
+  if rivals == 0 { :forwarded(pass) } else { :forwarded_past_guests(pass) }
 }
 
-// Call it once for each forwarded caller, after it has left the hub.
-internal fn Shard.release(edit self, bucket: u8) {
-  claim every at, count in @forwarded { count == (old @forwarded)[at] - Int(at == bucket) }
+fn Shard.close_bucket(edit self, bucket: u8) -> Pass {
+  pass = replace(edit @next_pass, @next_pass + 1)
+  @away[pass] = bucket
+  @forwarded[bucket] += 1
+  @closed |= u32(1) << bucket
+  pass
+}
 
+// Call it once a forwarded caller has left the hub, or will never get there. It's safe to repeat.
+internal fn Shard.release(edit self, pass: Pass) {
+  claim not @away.has(pass)
+  claim every other: Pass { other == pass or @away.get(other) == (old @away).get(other) }
+
+  bucket = @away.swap_remove(pass) else return
   @forwarded[bucket] -= 1
   if @forwarded[bucket] == 0 { @closed &= ~(u32(1) << bucket) }
 }

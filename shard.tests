@@ -21,11 +21,13 @@ expect shard_of(0) == shard_of(34) and bucket_of(0) != bucket_of(34)
 test "a conflict exports the guest, and closes only its bucket until the caller is back" {
   var shard = lent_everything()
   guest = shard.admit(0, 0)
-  expect shard.visit(0, 0) is :forwarded_past_guests and shard.exported_keys() == [0]
-  expect shard.visit(1, 0) is :forwarded and shard.visit(0, 34) is :admitted(_)
+  :forwarded_past_guests(first) = shard.visit(0, 0) else panic("it conflicts with the guest")
+  expect shard.exported_keys() == [0]
+  :forwarded(second) = shard.visit(1, 0) else panic("its bucket is closed")
+  expect shard.visit(0, 34) is :admitted(_)
 
   expect not shard.leave(guest) and shard.exported_keys().is_empty()
-  for _ in 0..2 { shard.release(bucket_of(0)) }
+  for pass in [first, first, second] { shard.release(pass) }
   again = shard.admit(0, 0)
   expect not shard.leave(guest) and shard.leave(again)
 }
@@ -35,12 +37,12 @@ test "a recall exports the guests of its kinds, and older terms don't undo it" {
   _ = (shard.admit(0, 0), shard.admit(1, 34))
   shard.accept(Terms { epoch: 2, kinds: 0b01 })
   shard.accept(Terms { epoch: 1, kinds: 0b11 })
-  expect shard.exported_keys() == [34] and shard.visit(1, 34) is :forwarded
+  expect shard.exported_keys() == [34] and shard.visit(1, 34) is :forwarded(_)
   expect shard.take_admissions() == 2 and shard.take_admissions() == 0
 }
 
 test "a full lobby forwards the next caller" {
   var shard = lent_everything()
   for _ in 0..lobby.lobby_size { _ = shard.admit(1, 0) }
-  expect shard.visit(1, 0) is :forwarded and not shard.has_exports()
+  expect shard.visit(1, 0) is :forwarded(_) and not shard.has_exports()
 }

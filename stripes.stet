@@ -126,14 +126,14 @@ internal fn Stripe.next_wake(
 }
 
 // What's left for a caller to do once it has left the hub.
-data Chores { was_there: Bool = false, wakes: List<tasks.Notify> = [], loan: Round? = none }
+data Chores { wakes: List<tasks.Notify> = [], loan: Round? = none }
 
 internal fn Stripe.leave(edit self, address: Address, id: GateId, ticket: Ticket) -> Chores
     uses tasks {
   edit hub = @hub(address, id) else return Chores {}
   var due = Due()
-  was_there = hub.leave(ticket, edit due)
-  Chores { was_there, wakes: due, loan: hub.lend() }
+  hub.leave(ticket, edit due)
+  Chores { wakes: due, loan: hub.lend() }
 }
 
 // Returns the wakes that are due.
@@ -176,8 +176,8 @@ internal fn Stripe.report(edit self, address: Address, id: GateId) -> Report? {
   (try @shard(address, id)).report(address % addresses_per_gate)
 }
 
-internal fn Stripe.release(edit self, address: Address, id: GateId, bucket: u8) {
-  if edit @shard(address, id) is some(shard) { shard.release(bucket) }
+internal fn Stripe.release(edit self, address: Address, id: GateId, pass: Pass) {
+  if edit @shard(address, id) is some(shard) { shard.release(pass) }
 }
 
 internal fn Stripe.lend(edit self, address: Address, id: GateId, terms: Terms) {

@@ -81,8 +81,8 @@ Stopper is Gates {
     unless_stopped(() => Gates.leave_shard(at, id, ticket))
   }
 
-  fn release(self, at: Address, id: GateId, bucket: u8) {
-    unless_stopped(() => Gates.release(at, id, bucket))
+  fn release(self, at: Address, id: GateId, pass: Pass) {
+    unless_stopped(() => Gates.release(at, id, pass))
   }
 
   fn lend(self, at: Address, id: GateId, terms: Terms) {

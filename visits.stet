@@ -25,8 +25,11 @@ fn close(hub: Address, id: GateId) {
 // unless the caller is a shard's guest.
 internal data Seat { address: Address, id: GateId, ticket: Ticket, route: Route }
 
-// A forwarded caller has its key's bucket.
-type Route = guest | forwarded(u8) | wide
+type Route = guest | forwarded(Pass) | wide
+
+// Releases a forwarded caller that's stopped before it has a seat.
+unique type Forwarding { address: Address, id: GateId, pass: Pass }
+  cleanup Gates.release(address, id, pass)
 
 internal fn Seat.is_inside(self) -> Bool {
   if @route is :guest { return Gates.has_guest(@address, @id, @ticket) }
@@ -52,16 +55,22 @@ internal inline fn Gate.arrive(self, operation: Operation) -> (Seat, tasks.Notif
 fn Gate.arrive_slowly(self, operation: Operation, entry: Entry?) -> (Seat, tasks.Notify?) {
   if @local_kinds & bit_of(operation.kind) == 0 { return @arrive_wide(operation) }
   address = shard_address(@hub, shard_of(operation.key))
-  var reports = List<Report>()
-  match entry else @enter_new_shard(address, operation) {
+  (pass, needs_report) = match entry else @enter_new_shard(address, operation) {
     :admitted(ticket) => return (Seat { address, id: @id, ticket, route: :guest }, none)
-    :forwarded => {}
-    :forwarded_past_guests => reports.push(Gates.report(address, @id) else wrong_provider())
+    :forwarded(pass) => (pass, false)
+    :forwarded_past_guests(pass) => (pass, true)
+  }
+
+  forwarding = Forwarding { address, id: @id, pass }
+  var reports = List<Report>()
+  if needs_report {
+    reports.push(Gates.report(address, @id) else wrong_provider())
   }
 
   some(:arrived(Arrival { ticket, wake })) = Gates.arrive(@hub, @id, operation, reports, none)
     else panic("a local kind has no rival at a shard")
-  (Seat { address, id: @id, ticket, route: :forwarded(bucket_of(operation.key)) }, wake)
+  forwarding.cancel_cleanup()
+  (Seat { address, id: @id, ticket, route: :forwarded(pass) }, wake)
 }
 
 fn Gate.enter_new_shard(self, address: Address, operation: Operation) -> Entry {
@@ -113,9 +122,9 @@ fn Seat.report_leaving(self) {
 
 fn Seat.leave_hub(self) {
   hub = hub_address(@address)
-  Chores { was_there, wakes, loan } = Gates.leave(hub, @id, @ticket)
+  Chores { wakes, loan } = Gates.leave(hub, @id, @ticket)
   send(wakes)
-  if was_there and @route is :forwarded(bucket) { Gates.release(@address, @id, bucket) }
+  if @route is :forwarded(pass) { Gates.release(@address, @id, pass) }
   Round { terms, shards } = loan else return
   for shard in bits_of(shards) { Gates.lend(shard_address(hub, shard), @id, terms) }
 }

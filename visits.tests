@@ -12,7 +12,7 @@ type Stepper { replies: List<Reply> = [], calls: Int = 0, allowed: Int = 0 }
 
 // The defaults are the made-up replies, which bring a run to its end.
 data Reply {
-  entry: Entry? = some(:forwarded),
+  entry: Entry? = some(:forwarded(0)),
   answer: Answer? = some(:arrived(Arrival { ticket: Ticket { number: 0, slot: 0 } })),
   terms: Terms? = Terms { epoch: 0, kinds: 0 },
   report: Report? = Report { shard: 0, version: 0, guests: [] },
@@ -87,8 +87,8 @@ Stepper is Gates {
     @pass_on(() => Gates.lend(at, id, terms))
   }
 
-  fn release(edit self, at: Address, id: GateId, bucket: u8) {
-    @pass_on(() => Gates.release(at, id, bucket))
+  fn release(edit self, at: Address, id: GateId, pass: Pass) {
+    @pass_on(() => Gates.release(at, id, pass))
   }
 }
 
