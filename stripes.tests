@@ -205,3 +205,30 @@ test "callers can be stopped at any call, and the gate is then as good as new" (
     was_stopped
   })
 }
+
+fn is_guest_by_second_call(door: Gate<Op>) -> Bool {
+  door.run(:add, 0, () => {})
+  door.arrive(Operation { kind: Op.add.index() }).0.route is :guest
+}
+
+test "a reset that's stopped as it leaves doesn't keep the loan from a shard" {
+  sim.allow_panics(1)
+
+  // It arrives by three calls, leaves by the fourth, and would lend by the fifth.
+  with Gates = provider(), Fuse = Countdown { calls_left: 4 } {
+    door = Gate.new(tally.compile(), max_overtakes: 0)
+    door.run(:add, 0, () => {})
+    with Gates = Stopper {} {
+      expect tasks.isolated(() => door.run(:reset, () => {})) fails tasks.StopReport { .. }
+    }
+
+    expect is_guest_by_second_call(door)
+  }
+}
+
+test "a shard that opens just as a reset leaves doesn't miss the loan" with Gates = provider() {
+  door = Gate.new(tally.compile(), max_overtakes: 0)
+  terms = door.run(:reset, () => Gates.open_shard(door.hub, door.id, shard_of(0)))
+  _ = Gates.set_terms(shard_address(door.hub, shard_of(0)), door.id, terms else wrong_provider())
+  expect is_guest_by_second_call(door)
+}
