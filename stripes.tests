@@ -3,6 +3,7 @@
 // trace.
 import random
 import sim
+import ./tests/checkup { expect_as_good_as_new }
 import ./tests/tally { Op }
 import ./worlds { Kind, KeyPick, KindPick, Numbering, Pick, World }
 
@@ -164,23 +165,6 @@ fn make_calls(door: Gate<Kind>, calls: [Call]) {
   })
 }
 
-// Nobody is left, and the shards admit a local kind on every key.
-fn expect_as_good_as_new(door: Gate<Kind>) {
-  for kind in KindPick.all.reversed() {
-    for key in KeyPick.all {
-      (seat, wake) = door.arrive(Pick { kind, key }.operation(:packed))
-      expect wake is none
-      seat.leave()
-    }
-  }
-
-  for key in KeyPick.all {
-    seat = door.arrive(Pick { kind: :a, key }.operation(:packed)).0
-    expect seat.route is :guest
-    seat.leave()
-  }
-}
-
 test "callers can be stopped at any call, and the gate is then as good as new" (seed: u32) {
   sim.set_max_delay(0ms)
   var rng = random.new(seed)
@@ -201,7 +185,7 @@ test "callers can be stopped at any call, and the gate is then as good as new" (
       () => make_calls(door, others),
     )
 
-    expect_as_good_as_new(door)
+    expect_as_good_as_new(door, period: 0)
     was_stopped
   })
 }

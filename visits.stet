@@ -25,7 +25,7 @@ fn close(hub: Address, id: GateId) {
 // unless the caller is a shard's guest.
 internal data Seat { address: Address, id: GateId, ticket: Ticket, route: Route }
 
-type Route = guest | forwarded(Pass) | wide
+internal type Route = guest | forwarded(Pass) | wide
 
 // Releases a forwarded caller that's stopped before it has a seat.
 unique type Forwarding { address: Address, id: GateId, pass: Pass }

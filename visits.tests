@@ -3,6 +3,7 @@
 // and go, and some are stopped there. A referee checks the rules after every call.
 import random
 import sim
+import ./tests/checkup { expect_as_good_as_new }
 import ./tests/judges { Referee }
 import ./worlds { Kind, KeyPick, KindPick, Pick, World }
 
@@ -12,7 +13,7 @@ type Stepper { replies: List<Reply> = [], calls: Int = 0, allowed: Int = 0 }
 
 // The defaults are the made-up replies, which bring a run to its end.
 data Reply {
-  entry: Entry? = some(:forwarded(0)),
+  entry: Entry? = some(:forwarded(-1)),
   answer: Answer? = some(:arrived(Arrival { ticket: Ticket { number: 0, slot: 0 } })),
   terms: Terms? = Terms { epoch: 0, kinds: 0 },
   report: Report? = Report { shard: 0, version: 0, guests: [] },
@@ -38,6 +39,15 @@ fn Stepper.pass_on(edit self, call: fn()) {
     call()
     Reply {}
   })
+}
+
+// Makes the calls that the cleanups of a stopped arrival would. stripes.tests runs the real ones.
+fn Stepper.clean_up(self, seat: Seat) {
+  for reply in @replies {
+    if reply.entry is some(:forwarded(pass) | :forwarded_past_guests(pass)) {
+      Gates.release(seat.address, seat.id, pass)
+    }
+  }
 }
 
 Stepper is Gates {
@@ -127,7 +137,12 @@ fn arrive_in_steps(door: Gate<Kind>, pick: Pick, edit rng: random.Rng) -> (Seat,
     if stepper.has_finished() { Witness.arrived(pick, seat) }
     Witness.check()
     if stepper.has_finished() { return (seat, wake) }
-    if hold_up(edit rng) { return none }
+    if hold_up(edit rng) {
+      _ = hold_up(edit rng)
+      stepper.clean_up(seat)
+      Witness.check()
+      return none
+    }
   }
 }
 
@@ -159,13 +174,16 @@ fn check_crowd(size: Int, edit rng: random.Rng) {
   (gap, rarity, key_count) = (rng.between(2, 40), rng.between(2, 12), rng.between(1, 4))
   seed = rng.below(1 << 32)
   with Gates = provider(), Witness = Sightings { referee: Referee.new(world, max_overtakes) } {
-    door = Gate.open(world.table(:packed), max_overtakes, period: [0, 2, 50][rng.below(3)])
+    period = [0, 2, 50][rng.below(3)]
+    door = Gate.open(world.table(:packed), max_overtakes, period)
     tasks.each_index(size, caller => {
       var own = random.new(seed + caller)
       kind = if own.below(rarity) == 0 { :d } else { KindPick.all[own.below(3)] }
       _ = tasks.sleep(1ms * own.below(size * gap))
       visit(door, Pick { kind, key: KeyPick.all[own.below(key_count)] }, edit own)
     })
+
+    expect_as_good_as_new(door, period)
   }
 }
 
