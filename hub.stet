@@ -49,6 +49,8 @@ internal fn Hub.needs_recall(self, kind: Int) -> Bool {
   @lender.may_have_lent(@scheduler.masks().rivals(kind))
 }
 
+internal fn Hub.terms(self) -> Terms { @lender.terms }
+
 // Terms, and the shards to take them to.
 internal data Round { terms: Terms, shards: ShardSet }
 

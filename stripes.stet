@@ -125,15 +125,16 @@ internal fn Stripe.next_wake(
   hub.next_wake(ticket)
 }
 
-// What's left for a caller to do once it has left the hub.
-data Chores { wakes: List<tasks.Notify> = [], loan: Round? = none }
+// What's left for a caller to do once it has left the hub. A forwarded caller takes `terms` back to
+// its shard, which may have missed a loan.
+data Chores { wakes: List<tasks.Notify> = [], loan: Round? = none, terms: Terms? = none }
 
 internal fn Stripe.leave(edit self, address: Address, id: GateId, ticket: Ticket) -> Chores
     uses tasks {
   edit hub = @hub(address, id) else return Chores {}
   var due = Due()
   hub.leave(ticket, edit due)
-  Chores { wakes: due, loan: hub.lend() }
+  Chores { wakes: due, loan: hub.lend(), terms: hub.terms() }
 }
 
 // Returns the wakes that are due.
@@ -176,8 +177,10 @@ internal fn Stripe.report(edit self, address: Address, id: GateId) -> Report? {
   (try @shard(address, id)).report(address % addresses_per_gate)
 }
 
-internal fn Stripe.release(edit self, address: Address, id: GateId, pass: Pass) {
-  if edit @shard(address, id) is some(shard) { shard.release(pass) }
+internal fn Stripe.release(edit self, address: Address, id: GateId, pass: Pass, terms: Terms?) {
+  edit shard = @shard(address, id) else return
+  shard.release(pass)
+  if terms is some(latest) { shard.accept(latest) }
 }
 
 internal fn Stripe.lend(edit self, address: Address, id: GateId, terms: Terms) {

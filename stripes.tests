@@ -82,8 +82,8 @@ Stopper is Gates {
     unless_stopped(() => Gates.leave_shard(at, id, ticket))
   }
 
-  fn release(self, at: Address, id: GateId, pass: Pass) {
-    unless_stopped(() => Gates.release(at, id, pass))
+  fn release(self, at: Address, id: GateId, pass: Pass, terms: Terms?) {
+    unless_stopped(() => Gates.release(at, id, pass, terms))
   }
 
   fn lend(self, at: Address, id: GateId, terms: Terms) {

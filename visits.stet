@@ -29,7 +29,7 @@ internal type Route = guest | forwarded(Pass) | wide
 
 // Releases a forwarded caller that's stopped before it has a seat.
 unique type Forwarding { address: Address, id: GateId, pass: Pass }
-  cleanup Gates.release(address, id, pass)
+  cleanup Gates.release(address, id, pass, none)
 
 internal fn Seat.is_inside(self) -> Bool {
   if @route is :guest { return Gates.has_guest(@address, @id, @ticket) }
@@ -122,11 +122,11 @@ fn Seat.report_leaving(self) {
 
 fn Seat.leave_hub(self) {
   hub = hub_address(@address)
-  Chores { wakes, loan } = Gates.leave(hub, @id, @ticket)
+  Chores { wakes, loan, terms } = Gates.leave(hub, @id, @ticket)
   send(wakes)
-  if @route is :forwarded(pass) { Gates.release(@address, @id, pass) }
-  Round { terms, shards } = loan else return
-  for shard in bits_of(shards) { Gates.lend(shard_address(hub, shard), @id, terms) }
+  if @route is :forwarded(pass) { Gates.release(@address, @id, pass, terms) }
+  round = loan else return
+  for shard in bits_of(round.shards) { Gates.lend(shard_address(hub, shard), @id, round.terms) }
 }
 
 // Dropping this sends the wakes, so they aren't lost if the caller is stopped.

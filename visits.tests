@@ -45,7 +45,7 @@ fn Stepper.pass_on(edit self, call: fn()) {
 fn Stepper.clean_up(self, seat: Seat) {
   for reply in @replies {
     if reply.entry is some(:forwarded(pass) | :forwarded_past_guests(pass)) {
-      Gates.release(seat.address, seat.id, pass)
+      Gates.release(seat.address, seat.id, pass, none)
     }
   }
 }
@@ -97,8 +97,8 @@ Stepper is Gates {
     @pass_on(() => Gates.lend(at, id, terms))
   }
 
-  fn release(edit self, at: Address, id: GateId, pass: Pass) {
-    @pass_on(() => Gates.release(at, id, pass))
+  fn release(edit self, at: Address, id: GateId, pass: Pass, terms: Terms?) {
+    @pass_on(() => Gates.release(at, id, pass, terms))
   }
 }
 
