@@ -5,6 +5,7 @@ import random
 import sim
 import ./tests/checkup { expect_as_good_as_new }
 import ./tests/judges { Referee }
+import ./tests/tally { Op }
 import ./worlds { Kind, KeyPick, KindPick, Pick, World }
 
 // A provider can't wait, so this one lets the real code be run a call at a time. Each run gets the
@@ -193,4 +194,23 @@ test "the rules hold in any order of the calls on shards and hub" (seed: u32) {
   var rng = random.new(seed)
   for _ in 0..30 { check_crowd(rng.between(3, 12), edit rng) }
   check_crowd(60, edit rng)
+}
+
+test "a reset gets in however many others come between its calls" with Gates = provider() {
+  door = Gate.new(tally.compile(), max_overtakes: 0)
+  var stepper = Stepper {}
+  for _ in 0..10 {
+    for _ in 0..2 * lender.usual_period {
+      door.run(:add, 0, () => {})
+    }
+
+    stepper.allow_a_call()
+    (seat, _) = with Gates = edit stepper { door.arrive(Operation { kind: Op.reset.index() }) }
+    if stepper.has_finished() {
+      expect seat.is_inside()
+      break
+    }
+  }
+
+  expect stepper.has_finished()
 }
