@@ -135,6 +135,9 @@ fn arrive_in_steps(door: Gate<Kind>, pick: Pick, edit rng: random.Rng) -> (Seat,
   loop {
     stepper.allow_a_call()
     (seat, wake) = with Gates = edit stepper { door.arrive(pick.operation(:packed)) }
+
+    // Nothing that others do may keep a caller from its place in line.
+    expect stepper.replies.count(reply => reply.answer is some(:recall(_))) <= 1
     if stepper.has_finished() { Witness.arrived(pick, seat) }
     Witness.check()
     if stepper.has_finished() { return (seat, wake) }
