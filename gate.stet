@@ -13,8 +13,8 @@ part stripes, visits
 import tasks
 import ./conflicts
 import ./groups { Operation }
-import ./hub { Arrival, Due, Hub, Round }
-import ./lender
+import ./hub { Arrival, Due, Hub, Loan, Recall }
+import ./lender { RecallId }
 import ./line { Ticket }
 import ./masks { Mask, Masks, bit_of, bits_of }
 import ./shard { Entry, Pass, Report, Shard, ShardSet, Terms, all_shards, shard_count, shard_of }

@@ -2,7 +2,7 @@
 // it takes to wake waiters and to keep up with the shards.
 import tasks
 import ./groups { Operation }
-import ./lender { Lender }
+import ./lender { Lender, RecallId }
 import ./line { Ticket }
 import ./masks { Masks, bit_of }
 import ./scheduler { Scheduler }
@@ -52,23 +52,26 @@ internal fn Hub.needs_recall(self, kind: Int) -> Bool {
 internal fn Hub.terms(self) -> Terms { @lender.terms }
 
 // Terms, and the shards to take them to.
-internal data Round { terms: Terms, shards: ShardSet }
+internal data Loan { terms: Terms, shards: ShardSet }
+internal data Recall { id: RecallId, terms: Terms, shards: ShardSet }
 
-internal fn Hub.start_recall(edit self, kind: Int) -> Round {
-  terms = @lender.start_recall(@scheduler.masks().rivals(kind), @scheduler.clock)
-  Round { terms, shards: @opened }
+internal fn Hub.start_recall(edit self, kind: Int) -> Recall {
+  id = @lender.start_recall(@scheduler.masks().rivals(kind))
+  Recall { id, terms: @lender.terms, shards: @opened }
 }
 
-internal fn Hub.finish_recall(edit self, terms: Terms, admissions: Int) {
-  @lender.finish_recall(terms, admissions, @scheduler.clock)
+internal fn Hub.finish_recall(edit self, id: RecallId, admissions: Int) {
+  @lender.finish_recall(id, admissions, @scheduler.clock)
 }
+
+internal fn Hub.give_up_recall(edit self, id: RecallId) { @lender.give_up_recall(id) }
 
 // Call it after a departure. It lends each local kind that has no rival here, if it's time to.
-internal fn Hub.lend(edit self) -> Round? {
+internal fn Hub.lend(edit self) -> Loan? {
   masks = @scheduler.masks()
   if @lender.terms.kinds == masks.local { return none }
   kinds = masks.local & ~masks.rivals_of_any(@scheduler.present())
-  Round { terms: try @lender.lend(kinds, @scheduler.clock), shards: @opened }
+  Loan { terms: try @lender.lend(kinds, @scheduler.clock), shards: @opened }
 }
 
 // A shard is opened by its first caller, on these terms.

@@ -11,23 +11,28 @@ const fair_admissions = shard_count * 3 / 2
 const max_poor_loans = 3
 internal const usual_period = 4096
 
+// Names one recall. A lender never gives the same one twice.
+internal type RecallId = Int
+
 internal type Lender {
   internal readonly terms: Terms,
   internal readonly maybe_lent: Mask,
-  last_loan: Int = 0,  // The epoch of the last terms that added a kind.
   period: Size,
-  recalls: Size = 0,  // Those under way. Nothing is lent meanwhile, or one might never finish.
-  recalls_expire: Int = 0,  // In case their callers have been stopped.
+  internal readonly recalls: Map<RecallId, Terms> = Map(),  // Those under way.
+  next_recall: RecallId = 0,
   poor_loans: Int = 0,
   rests_until: Int = 0,
   history: ProofOnly<List<Mask>>,  // The kinds of each epoch's terms.
 }
-  claim @history.size == @terms.epoch + 1 and 0 <= @last_loan <= @terms.epoch
-  claim @has_given(@terms)
-  // Since the last loan, terms have only taken kinds away.
-  claim every later in @last_loan..@history.size {
-    every earlier in @last_loan..later { is_within(@history[later], @history[earlier]) }
+  claim @history.size == @terms.epoch + 1 and @has_given(@terms)
+  // While a recall is under way, terms only take kinds away. So one trip to the shards is enough.
+  claim every id, terms in @recalls {
+    id < @next_recall
+      and @has_given(terms)
+      and every later in terms.epoch..@history.size { is_within(@history[later], terms.kinds) }
   }
+  // A recall lasts until its own caller ends it.
+  claim every method except [finish_recall, give_up_recall] { @keeps_recalls(old self, none) }
   // Only the end of a recall lets it forget about a shard that's behind.
   claim every method except [finish_recall] { @still_accounts_for(old self, from: 0) }
 
@@ -35,6 +40,10 @@ spec fn is_within(part: Mask, whole: Mask) -> Bool {
   every bit in 0..64 {
     if has_bit(part, bit) { has_bit(whole, bit) }
   }
+}
+
+spec fn Lender.keeps_recalls(self, before: Lender, except: RecallId?) -> Bool {
+  every id, terms in before.recalls { id == except or @recalls.get(id) == terms }
 }
 
 spec fn Lender.has_given(self, terms: Terms) -> Bool { @history.get(terms.epoch) == terms.kinds }
@@ -65,40 +74,48 @@ internal fn Lender.new(kinds: Mask, period: Size) -> Lender {
 
 internal fn Lender.may_have_lent(self, kinds: Mask) -> Bool { @maybe_lent & kinds != 0 }
 
-// Returns terms to take to every shard, and then to `finish_recall`.
-internal fn Lender.start_recall(edit self, kinds: Mask, clock: Int) -> Terms {
-  claim @has_given(result) and result.kinds & kinds == 0
+// The caller takes `terms` to every shard, and then calls `finish_recall`.
+internal fn Lender.start_recall(edit self, kinds: Mask) -> RecallId {
+  claim not (old @recalls).has(result) and @recalls.get(result) == @terms
+  claim @terms.kinds & kinds == 0
 
   if @terms.kinds & kinds != 0 {
     @terms = Terms { epoch: @terms.epoch + 1, kinds: @terms.kinds & ~kinds }
     @history = proof_only(@history + [@terms.kinds])
   }
 
-  @recalls += 1
-  @recalls_expire = clock + @period
-  @terms
+  id = replace(edit @next_recall, @next_recall + 1)
+  @recalls[id] = @terms
+  id
 }
 
-internal fn Lender.finish_recall(edit self, terms: Terms, admissions: Int, clock: Int) {
-  // Every shard is on these terms or later ones by now. That's enough, however late this call is.
-  claim if (old self).has_given(terms) { @still_accounts_for(old self, from: terms.epoch) }
+internal fn Lender.finish_recall(edit self, id: RecallId, admissions: Int, clock: Int) {
+  // Every shard is on the recall's terms or later ones by now, so only those count as lent.
+  claim (old @recalls).get(id) is some(terms)
+    and @still_accounts_for(old self, from: terms.epoch)
+    and @maybe_lent & ~terms.kinds == 0
+  claim not @recalls.has(id) and @keeps_recalls(old self, id)
 
-  if terms.epoch < @last_loan { return }  // It expired, and `recalls` no longer counts it.
-  @recalls -= 1
+  terms = @recalls.swap_remove(id) else panic("a recall is finished only once")
   @maybe_lent &= terms.kinds
   @poor_loans = if admissions < fair_admissions { @poor_loans + 1 } else { 0 }
   if @poor_loans >= max_poor_loans { @rests_until = clock + @period }
+}
+
+// It's for a caller that was stopped, and it's safe to repeat.
+internal fn Lender.give_up_recall(edit self, id: RecallId) {
+  claim not @recalls.has(id) and @keeps_recalls(old self, id)
+
+  _ = @recalls.swap_remove(id)
 }
 
 // `kinds` has all that may be lent now. Returns new terms to take to every shard, if any are due.
 internal fn Lender.lend(edit self, kinds: Mask, clock: Int) -> Terms? {
   claim if result is some(terms) { @has_given(terms) and terms.kinds == kinds }
 
-  if kinds & ~@terms.kinds == 0 or clock < @rests_until { return none }
-  if @recalls > 0 and clock < @recalls_expire { return none }
+  if kinds & ~@terms.kinds == 0 or clock < @rests_until or not @recalls.is_empty() { return none }
   @terms = Terms { epoch: @terms.epoch + 1, kinds }
   @history = proof_only(@history + [kinds])
   @maybe_lent |= kinds
-  (@last_loan, @recalls) = (@terms.epoch, 0)
   @terms
 }

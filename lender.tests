@@ -2,27 +2,28 @@ const period = 100
 
 test "a kind counts as lent until its recall has finished" {
   var lender = Lender.new(0b11, period)
-  terms = lender.start_recall(0b01, 0)
-  expect terms.kinds == 0b10 and lender.may_have_lent(0b01)
-  expect lender.lend(0b11, period - 1) is none
-  lender.finish_recall(terms, fair_admissions, 0)
+  recall = lender.start_recall(0b01)
+  expect lender.terms.kinds == 0b10 and lender.may_have_lent(0b01)
+  expect lender.lend(0b11, 1000 * period) is none
+  lender.finish_recall(recall, fair_admissions, 0)
   expect not lender.may_have_lent(0b01) and lender.may_have_lent(0b10)
 }
 
-test "a recall that has expired counts for nothing once the kind is lent again" {
+test "a recall that's given up counts for nothing, and the kind can be lent again" {
   var lender = Lender.new(0b11, period)
-  terms = lender.start_recall(0b01, 0)
-  expect lender.lend(0b11, period) is some(loan) and loan.epoch > terms.epoch
-  lender.finish_recall(terms, fair_admissions, period)
+  recall = lender.start_recall(0b01)
+  epoch = lender.terms.epoch
+  lender.give_up_recall(recall)
   expect lender.may_have_lent(0b01)
+  expect lender.lend(0b11, 0) is some(loan) and loan.epoch > epoch
 }
 
-test "a recall that has expired doesn't end the one that took its place" {
+test "giving a recall up twice doesn't end another" {
   var lender = Lender.new(0b11, period)
-  expired = lender.start_recall(0b01, 0)
-  _ = lender.lend(0b11, period)
-  _ = lender.start_recall(0b01, period)
-  lender.finish_recall(expired, fair_admissions, period)
+  stopped = lender.start_recall(0b01)
+  lender.give_up_recall(stopped)
+  _ = lender.start_recall(0b01)
+  lender.give_up_recall(stopped)
   expect lender.lend(0b11, period) is none
 }
 
@@ -31,7 +32,7 @@ test "it rests after several poor loans" {
   var lender = Lender.new(0b1, period)
   for _ in 0..max_poor_loans {
     _ = lender.lend(0b1, 0)
-    lender.finish_recall(lender.start_recall(0b1, 0), admissions, 0)
+    lender.finish_recall(lender.start_recall(0b1), admissions, 0)
   }
 
   clock = each(period - 1, period)

@@ -85,10 +85,10 @@ internal fn Stripe.open_shard(edit self, address: Address, id: GateId, shard: In
 }
 
 // A caller that's told to `recall` hasn't arrived yet, and comes back with a receipt.
-type Answer = arrived(Arrival) | recall(Round)
+type Answer = arrived(Arrival) | recall(Recall)
 
 // `admissions` is how many the shards have admitted since the recall before.
-data Receipt { terms: Terms, admissions: Int }
+data Receipt { recall: RecallId, admissions: Int }
 
 internal fn Stripe.arrive(
   edit self,
@@ -105,9 +105,13 @@ internal fn Stripe.arrive(
     for wake in due { wake.wake_all() }
   }
 
-  if receipt is some(Receipt { terms, admissions }) { hub.finish_recall(terms, admissions) }
+  if receipt is some(Receipt { recall, admissions }) { hub.finish_recall(recall, admissions) }
   if hub.needs_recall(operation.kind) { return :recall(hub.start_recall(operation.kind)) }
   :arrived(hub.arrive(operation))
+}
+
+internal fn Stripe.give_up_recall(edit self, address: Address, id: GateId, recall: RecallId) {
+  if edit @hub(address, id) is some(hub) { hub.give_up_recall(recall) }
 }
 
 internal fn Stripe.is_inside(self, address: Address, id: GateId, ticket: Ticket) -> Bool {
@@ -127,7 +131,7 @@ internal fn Stripe.next_wake(
 
 // What's left for a caller to do once it has left the hub. A forwarded caller takes `terms` back to
 // its shard, which may have missed a loan.
-data Chores { wakes: List<tasks.Notify> = [], loan: Round? = none, terms: Terms? = none }
+data Chores { wakes: List<tasks.Notify> = [], loan: Loan? = none, terms: Terms? = none }
 
 internal fn Stripe.leave(edit self, address: Address, id: GateId, ticket: Ticket) -> Chores
     uses tasks {

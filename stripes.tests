@@ -62,6 +62,10 @@ Stopper is Gates {
     unless_stopped(() => Gates.arrive(at, id, operation, reports, receipt))
   }
 
+  fn give_up_recall(self, at: Address, id: GateId, recall: RecallId) {
+    unless_stopped(() => Gates.give_up_recall(at, id, recall))
+  }
+
   fn next_wake(self, at: Address, id: GateId, ticket: Ticket) -> tasks.Notify? {
     unless_stopped(() => Gates.next_wake(at, id, ticket))
   }

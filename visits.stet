@@ -1,8 +1,8 @@
 // Takes a caller in and out of a gate, by calls on its hub and its shards.
 //
 // A local operation tries its key's shard, and usually that's all. The caller itself carries what
-// the hub and the shards have to tell each other. If it's stopped between two calls, that can only
-// send more of the later callers to the hub.
+// the hub and the shards have to tell each other. It can be stopped before any of those calls, so
+// each step that has to be undone has a cleanup, which is safe to repeat.
 part of gate
 
 // Tests pass a short `period`, so that a few steps can outlast one.
@@ -27,9 +27,13 @@ internal data Seat { address: Address, id: GateId, ticket: Ticket, route: Route 
 
 internal type Route = guest | forwarded(Pass) | wide
 
-// Releases a forwarded caller that's stopped before it has a seat.
+// These undo the first steps of a caller that's stopped before it has a seat. Once it has one they
+// have to be canceled, since a locked call before its Place is built would be a chance to stop it.
 unique type Forwarding { address: Address, id: GateId, pass: Pass }
   cleanup Gates.release(address, id, pass, none)
+
+unique type Recalling { hub: Address, id: GateId, recall: RecallId }
+  cleanup Gates.give_up_recall(hub, id, recall)
 
 internal fn Seat.is_inside(self) -> Bool {
   if @route is :guest { return Gates.has_guest(@address, @id, @ticket) }
@@ -79,27 +83,29 @@ fn Gate.enter_new_shard(self, address: Address, operation: Operation) -> Entry {
   Gates.enter_shard(address, @id, operation, @clashes[operation.kind]) else wrong_provider()
 }
 
-// It needs a second recall only if the first took so long that it expired.
 fn Gate.arrive_wide(self, operation: Operation) -> (Seat, tasks.Notify?) {
-  var reports = List<Report>(), receipt: Receipt? = none
-  loop {
-    match Gates.arrive(@hub, @id, operation, reports, receipt) else wrong_provider() {
-      :arrived(Arrival { ticket, wake }) =>
-        return (Seat { address: @hub, id: @id, ticket, route: :wide }, wake)
-      :recall(round) => (reports, receipt) = @recall(round)
-    }
+  answer = Gates.arrive(@hub, @id, operation, [], none) else wrong_provider()
+  Arrival { ticket, wake } = match answer {
+    :arrived(arrival) => arrival
+    :recall(recall) => @arrive_after(recall, operation)
   }
+
+  (Seat { address: @hub, id: @id, ticket, route: :wide }, wake)
 }
 
-fn Gate.recall(self, round: Round) -> (List<Report>, Receipt?) {
-  var reports = List<Report>(), admissions = 0
-  for shard in bits_of(round.shards) {
-    (admitted, exports) = Gates.set_terms(shard_address(@hub, shard), @id, round.terms)
-    admissions += admitted
+fn Gate.arrive_after(self, recall: Recall, operation: Operation) -> Arrival {
+  recalling = Recalling { hub: @hub, id: @id, recall: recall.id }
+  var reports = List<Report>(), receipt = Receipt { recall: recall.id, admissions: 0 }
+  for shard in bits_of(recall.shards) {
+    (admitted, exports) = Gates.set_terms(shard_address(@hub, shard), @id, recall.terms)
+    receipt.admissions += admitted
     if exports is some(report) { reports.push(report) }
   }
 
-  (reports, Receipt { terms: round.terms, admissions })
+  some(:arrived(arrival)) = Gates.arrive(@hub, @id, operation, reports, receipt)
+    else panic("nothing is lent during a recall")
+  recalling.cancel_cleanup()
+  arrival
 }
 
 fn wrong_provider() -> never {
@@ -125,8 +131,9 @@ fn Seat.leave_hub(self) {
   Chores { wakes, loan, terms } = Gates.leave(hub, @id, @ticket)
   send(wakes)
   if @route is :forwarded(pass) { Gates.release(@address, @id, pass, terms) }
-  round = loan else return
-  for shard in bits_of(round.shards) { Gates.lend(shard_address(hub, shard), @id, round.terms) }
+  if loan is some(due) {
+    for shard in bits_of(due.shards) { Gates.lend(shard_address(hub, shard), @id, due.terms) }
+  }
 }
 
 // Dropping this sends the wakes, so they aren't lost if the caller is stopped.

@@ -48,11 +48,15 @@ fn Stepper.clean_up(self, seat: Seat) {
     if reply.entry is some(:forwarded(pass) | :forwarded_past_guests(pass)) {
       Gates.release(seat.address, seat.id, pass, none)
     }
+
+    if reply.answer is some(:recall(recall)) {
+      Gates.give_up_recall(seat.address, seat.id, recall.id)
+    }
   }
 }
 
 Stepper is Gates {
-  forward take_address, give_back_address, open_hub, close_hub, close_shard
+  forward take_address, give_back_address, open_hub, close_hub, close_shard, give_up_recall
   forward has_guest, is_inside, next_wake
 
   fn enter_shard(edit self, at: Address, id: GateId, operation: Operation, mask: Mask) -> Entry? {
