@@ -19,6 +19,9 @@ internal type Hub {
   // Only local kinds are lent, and none is for as long as a rival of it is here.
   claim @lender.maybe_lent & ~@scheduler.tables.masks.local == 0
   claim @scheduler.has_no_rival_in(@lender.maybe_lent)
+  // It forgets no shard, and stops counting a kind as lent only when a recall has finished.
+  claim every method { old @opened & ~@opened == 0 }
+  claim every method except [finish_recall] { old @lender.maybe_lent & ~@lender.maybe_lent == 0 }
 
 // The guests in a shard's latest report, each of whom has a double that holds a place here.
 type Mirror { version: Int = 0, doubles: List<Double> = [] }
@@ -38,6 +41,9 @@ internal type Due = List<tasks.Notify>
 const max_due = 256
 
 internal fn Hub.new(take masks: Masks, max_overtakes: Size, period: Size) -> Hub {
+  claim identical(result.scheduler.tables.masks, masks)
+  claim result.scheduler.tables.max_overtakes == max_overtakes
+
   lender = Lender.new(masks.local, period)
   Hub { scheduler: Scheduler.new(masks, max_overtakes), lender }
 }
@@ -56,6 +62,9 @@ internal data Loan { terms: Terms, shards: ShardSet }
 internal data Recall { id: RecallId, terms: Terms, shards: ShardSet }
 
 internal fn Hub.start_recall(edit self, kind: Int) -> Recall {
+  claim result.shards == @opened and @lender.recalls.get(result.id) == result.terms
+  claim result.terms.kinds & @scheduler.masks().rivals(kind) == 0
+
   id = @lender.start_recall(@scheduler.masks().rivals(kind))
   Recall { id, terms: @lender.terms, shards: @opened }
 }
@@ -76,6 +85,8 @@ internal fn Hub.lend(edit self) -> Loan? {
 
 // A shard is opened by its first caller, on these terms.
 internal fn Hub.open_shard(edit self, shard: Int) -> Terms {
+  claim @opened & bit_of(shard) != 0 and result == @lender.terms
+
   @opened |= bit_of(shard)
   @lender.terms
 }
@@ -111,6 +122,8 @@ internal fn Hub.mirror(edit self, report: Report, edit due: Due) {
 
 internal fn Hub.arrive(edit self, operation: Operation) -> Arrival {
   require not @needs_recall(operation.kind)
+  claim @scheduler.standing(result.ticket) is not :gone
+  claim @scheduler.caller(result.ticket.slot).operation == operation
   claim (result.wake is none) == @is_inside(result.ticket)
   claim result.wake is none or (old @scheduler).has_clash_with(operation)
 
@@ -149,6 +162,15 @@ internal fn Hub.next_wake(edit self, ticket: Ticket) -> tasks.Notify? {
 
 // It does nothing if the ticket has left already.
 internal fn Hub.leave(edit self, ticket: Ticket, edit due: Due) {
+  spec before = old @scheduler
+
+  claim @scheduler.standing(ticket) is :gone
+  claim every slot: Int {
+    (slot == ticket.slot and before.standing(ticket) is not :gone)
+      or @scheduler.caller(slot) == before.caller(slot)
+      or @scheduler.caller(slot).has_entered(before.caller(slot))
+  }
+
   _ = @scheduler.leave(ticket, admitted => {
     if due.size == max_due {
       for wake in due { wake.wake_all() }

@@ -86,7 +86,7 @@ internal proof fn no_wait_is_needless(scheduler: Scheduler, slot: Slot) {
 spec fn Scheduler.slot_count(self) -> Int { @tables.callers().size }
 
 // Who has a slot, whether in the lobby or in the tables.
-spec fn Scheduler.caller(self, slot: Int) -> Caller {
+internal spec fn Scheduler.caller(self, slot: Int) -> Caller {
   if @lobby.guest_in(slot) is some(guest) { return holder(guest.operation(), guest.number) }
   @tables.callers().get(slot)
     else Caller { number: 0, operation: Operation { kind: 0 }, standing: :gone }
@@ -109,7 +109,7 @@ internal spec fn Scheduler.has_no_rival_in(self, kinds: Mask) -> Bool {
   }
 }
 
-spec fn Scheduler.standing(self, ticket: Ticket) -> Standing {
+internal spec fn Scheduler.standing(self, ticket: Ticket) -> Standing {
   if @caller(ticket.slot).number == ticket.number { @caller(ticket.slot).standing } else { :gone }
 }
 

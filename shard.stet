@@ -61,6 +61,20 @@ internal type Shard {
   claim every slot in 1..=lobby_size {
     if @exports(slot) { @lobby.guest_in(slot) is not none }
   }
+  // It has room unless it's full, and never gives a number twice.
+  claim every slot in 1..=lobby_size {
+    if @lobby.guest_in(slot) is some(guest) {
+      guest.number < @clock
+    } else {
+      @lobby.is_vacant(slot)
+    }
+  }
+  claim every method { @clock >= old @clock and @next_pass >= old @next_pass }
+  // Only new terms change what it's been lent, and only a release ends a caller's time away.
+  claim every method except [accept] { @lent == old @lent and @epoch == old @epoch }
+  claim every method except [release] {
+    every pass, bucket in old @away { @away.get(pass) == bucket }
+  }
   // A recall misses no guest.
   claim every slot in 1..=lobby_size {
     if @lobby.guest_in(slot) is some(guest) { has_kind(@lent, guest.kind) or @exports(slot) }
@@ -117,6 +131,7 @@ internal inline fn Shard.arrive(edit self, operation: Operation, clashes: Mask) 
   claim if result is :admitted(ticket) {
     @lobby.guest_in(ticket.slot) is some(guest)
       and guest.number == ticket.number
+      and ticket.number == old @clock
       and guest.operation() == operation
   }
 
