@@ -44,7 +44,7 @@ demo/main.stet guards a real structure.
 
 A waiter is *overtaken* when a conflicting operation that came later gets in first. After `max_overtakes` of those, it's *protected*. An operation enters as soon as it conflicts with nobody inside, and with no protected waiter that came before it.
 
-A caller *arrives* at one moment during its call of `run`: when a shard admits it, or else when the hub admits it or puts it in line (see Speed). "Before" and "later" go by that moment, and so does the start of a timeout. On its way there a caller waits only for locks, but one such as a reset may first have to visit each shard in use, to recall the kinds that it conflicts with. Whoever gets in meanwhile came before it, and isn't counted as overtaking it. It has to go round again only if the hub has had 4,096 arrivals since it set out.
+A caller *arrives* at one moment during its call of `run`: when a shard admits it, or else when the hub admits it or puts it in line (see Speed). "Before" and "later" go by that moment, and so does the start of a timeout. On its way there a caller waits only for locks, but one such as a reset may first have to visit each shard in use, to recall the kinds that it conflicts with. Whoever gets in meanwhile came before it, and isn't counted as overtaking it. It goes round only once. With `max_overtakes: 0` and three other busy threads on four cores, about 20 calls got in during that trip. With fifteen, where a thread can lose its core while it holds a lock, it was at worst 160,000, in 45 ms.
 
 - The gate only decides who may overlap. Operations that you call compatible still have to be safe together.
 - A key is an Int. For a name, use its id or a hash of it. Names with the same hash count as one key, which can only cause a wait.
@@ -75,7 +75,9 @@ These times for each operation are from bench/main.stet. The plain lock is std's
 | 100,000 tasks in line | about 1 us | |
 | A new gate, used once | 215 ns | |
 
-The hash of keys is fixed, so someone who picks the keys of a large crowd can make a gate slow, though not wrong.
+Two things can make a gate slow, though not wrong:
+- The hash of keys is fixed. A crowd of 20,000 whose keys were picked to collide takes about 90 us a call, where others take 2.
+- A caller that overtakes takes a step for each waiter that it passes. That only adds up with a large limit: passing 10,000 takes 30 us.
 
 ## What's proved
 The proofs are about calls that return. None shows that a call ends, or that it can't panic.
@@ -88,12 +90,12 @@ The proofs are about calls that return. None shows that a call ends, or that it 
 
   The proof counts overtakes in its own record of who has entered, and not by the gate's counters. A departure frees its place, and changes nobody else's except by letting waiters in.
 - **A shard.** It admits a caller exactly when it has room, it has been lent the caller's kind, none of its holders is of a kind that it's told to keep from that key, and nobody that it sent to the hub with a key in the same bucket is still away. Its reports have each holder that a caller conflicted with, or whose kind was recalled, until that holder leaves.
-- **Loans.** No kind counts as lent to the shards while an operation that conflicts with all of that kind is at the hub. A kind goes on counting as lent for as long as a shard could have it, provided that a caller finishes a recall only after taking it to every shard.
+- **Loans.** No kind counts as lent to the shards while an operation that conflicts with all of that kind is at the hub. A kind goes on counting as lent for as long as a shard could have it, provided that a caller finishes a recall only after taking it to every shard. Nothing is lent while a recall is under way, and once it's finished, the kinds that it recalled no longer count as lent.
 
 **The three rules aren't proved of the whole gate,** since the proofs stop at each lock. These are only tested:
 - That callers pass the right table, limit, key and masks to the hub and the shards, and carry reports, recalls and loans between them, so that the hub knows of the holders that matter. Generated runs compare the whole gate with a plain one, on tables of 4, 64, 65 and 130 kinds. Others hold callers up or stop them between any two of their locked calls, and check the three rules after each. Simulated and real threads check the first two rules, and that none is stuck.
 - That a waiter is woken once it has entered, and that the oldest goes first.
-- That a caller that fails, panics, times out or is canceled gives up its place.
-- That a dropped gate frees its hub and its shards.
+- That a caller that fails, panics, times out or is canceled gives up its place. Generated runs also stop callers before each of their locked calls that change anything, and check that nobody is left behind and that the shards admit every key again.
+- That a dropped gate frees its hub, its shards and its addresses, even if its owner is stopped.
 
-Each call checks at run time that its kind is in the table, that it has a key just if its kind does, and that it's under the `with` where its gate was made. If not, the caller panics. The hub also checks on every arrival that the caller's rivals have been recalled.
+Each call checks at run time that its kind is in the table, that it has a key just if its kind does, and that it's under the `with` where its gate was made. If not, the caller panics. The hub also checks on every arrival that the caller's rivals have been recalled, and that no recall is finished twice.
