@@ -44,7 +44,7 @@ demo/main.stet guards a real structure.
 
 A waiter is *overtaken* when a conflicting operation that came later gets in first. After `max_overtakes` of those, it's *protected*. An operation enters as soon as it conflicts with nobody inside, and with no protected waiter that came before it.
 
-A caller *arrives* at one moment during its call of `run`: when a shard admits it, or else when the hub admits it or puts it in line (see Speed). "Before" and "later" go by that moment, and so does the start of a timeout. On its way there a caller waits only for locks, but one such as a reset may first have to visit each shard in use, to recall the kinds that it conflicts with. Whoever gets in meanwhile came before it, and isn't counted as overtaking it. It goes round only once. With `max_overtakes: 0` and three other busy threads on four cores, about 20 calls got in during that trip. With fifteen, where a thread can lose its core while it holds a lock, it was at worst 160,000, in 45 ms.
+A caller *arrives* at one moment during its call of `run`: when a shard admits it, or else when the hub admits it or puts it in line (see Speed). "Before" and "later" go by that moment, and so does the start of a timeout. On its way there a caller waits only for locks, but one such as a reset may first have to visit each shard in use, to recall the kinds that it conflicts with. Whoever gets in meanwhile came before it, and isn't counted as overtaking it. It goes round only once. With `max_overtakes: 0` and three other busy threads on four cores, about 10 calls got in during that trip. With fifteen, where a thread can lose its core while it holds a lock, the worst of 1,000 trips let in 160,000.
 
 - The gate only decides who may overlap. Operations that you call compatible still have to be safe together.
 - A key is an Int. For a name, use its id or a hash of it. Names with the same hash count as one key, which can only cause a wait.

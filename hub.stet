@@ -22,6 +22,10 @@ internal type Hub {
   // It forgets no shard, and stops counting a kind as lent only when a recall has finished.
   claim every method { old @opened & ~@opened == 0 }
   claim every method except [finish_recall] { old @lender.maybe_lent & ~@lender.maybe_lent == 0 }
+  // A recall lasts until its own caller ends it.
+  claim every method except [finish_recall, give_up_recall] {
+    @lender.keeps_recalls(old @lender, none)
+  }
 
 // The guests in a shard's latest report, each of whom has a double that holds a place here.
 type Mirror { version: Int = 0, doubles: List<Double> = [] }
@@ -70,10 +74,17 @@ internal fn Hub.start_recall(edit self, kind: Int) -> Recall {
 }
 
 internal fn Hub.finish_recall(edit self, id: RecallId, admissions: Int) {
+  claim (old @lender).recalls.get(id) is some(terms) and not @lender.may_have_lent(~terms.kinds)
+  claim @lender.keeps_recalls(old @lender, id)
+
   @lender.finish_recall(id, admissions, @scheduler.clock)
 }
 
-internal fn Hub.give_up_recall(edit self, id: RecallId) { @lender.give_up_recall(id) }
+internal fn Hub.give_up_recall(edit self, id: RecallId) {
+  claim @lender.keeps_recalls(old @lender, id)
+
+  @lender.give_up_recall(id)
+}
 
 // Call it after a departure. It lends each local kind that has no rival here, if it's time to.
 internal fn Hub.lend(edit self) -> Loan? {

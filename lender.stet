@@ -42,7 +42,7 @@ spec fn is_within(part: Mask, whole: Mask) -> Bool {
   }
 }
 
-spec fn Lender.keeps_recalls(self, before: Lender, except: RecallId?) -> Bool {
+internal spec fn Lender.keeps_recalls(self, before: Lender, except: RecallId?) -> Bool {
   every id, terms in before.recalls { id == except or @recalls.get(id) == terms }
 }
 
