@@ -1,4 +1,5 @@
-// A plain picture of who is at a gate, which only proofs keep. It's a list that's indexed by slot.
+// A plain picture of who is in a hub's line, which only proofs keep. It's a list that's indexed by
+// slot. Code uses only the names of chains.
 import ./groups { Operation, Queue, nobody }
 
 internal type Standing = gone | inside | waiting
@@ -19,12 +20,12 @@ internal spec fn with_standing(callers: [Caller], slot: Int, standing: Standing)
   callers.with_item_at(slot, Caller { ..callers[slot], standing })
 }
 
-// The waiters of one kind, or just those of them that have one key.
+// The callers of one kind, or just those of them that have one key.
 internal data Chain { kind: Size, key: Int? }
 
-internal spec fn lane_of(kind: Size) -> Chain { Chain { kind, key: none } }
+internal fn lane_of(kind: Size) -> Chain { Chain { kind, key: none } }
 
-internal spec fn queue_of(operation: Operation) -> Chain {
+internal fn queue_of(operation: Operation) -> Chain {
   Chain { kind: operation.kind, key: operation.key }
 }
 

@@ -3,6 +3,7 @@
 // Kind k has bit k % 64. With more than 64 kinds some share a bit, so a clear bit means no, and a
 // set one is checked against the table.
 import bitset { BitSet }
+import ./callers { Chain }
 import ./conflicts { Conflicts, are_consistent }
 import ./groups { Operation }
 
@@ -258,6 +259,12 @@ internal fn Masks.conflict(self, one: Operation, other: Operation) -> Bool {
 
   (@rivals(one.kind) & bit_of(other.kind) != 0 and @are_rivals(one.kind, other.kind))
     or (one.key == other.key and @compare_keys(one.kind, other.kind))
+}
+
+// Whether a chain clashes with the one that differs from it only by its kind. Lanes clash if their
+// kinds are rivals, and queues if they conflict over their key.
+internal fn Masks.conflict_in(self, chain: Chain, kind: Size) -> Bool {
+  if chain.key is none { @are_rivals(chain.kind, kind) } else { @compare_keys(chain.kind, kind) }
 }
 
 // Loops over every kind that has one of these bits.

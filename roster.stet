@@ -1,0 +1,134 @@
+// Lists bundles under chains, by their numbers. It does for bundles what lanes and queues do for
+// single callers, except that a bundle can be in any number of chains, and can join one late.
+import sorted { SortedMap }
+import ./callers { Chain }
+import ./masks { Masks }
+
+data Member { chain: Chain, number: Int }
+
+// In this order the chains of one key are together, and each starts with its earliest member.
+type Row = (Bool, Int, Size, Int)
+
+fn row_of(chain: Chain, number: Int) -> Row {
+  (chain.key is not none, chain.key else 0, chain.kind, number)
+}
+
+fn member_of(row: Row) -> Member {
+  (has_key, key, kind, number) = row
+  Member { chain: Chain { kind, key: if has_key { key } else { none } }, number }
+}
+
+internal type Roster { rows: SortedMap<Row, ()> }
+  claim @rows.is_valid()
+  claim every entry in @rows.entries() { entry.key.0 or entry.key.1 == 0 }
+
+internal spec fn Roster.has(self, chain: Chain, number: Int) -> Bool {
+  opaque
+
+  @rows.has(row_of(chain, number))
+}
+
+internal fn Roster.new() -> Roster {
+  claim every chain: Chain {
+    every number: Int { not result.has(chain, number) }
+  }
+
+  Roster { rows: SortedMap.new() }
+}
+
+internal fn Roster.add(edit self, chains: [Chain], number: Int) {
+  claim every chain: Chain {
+    every other: Int {
+      @has(chain, other)
+        == ((old self).has(chain, other) or (other == number and chains.has(chain)))
+    }
+  }
+
+  for chain in chains { _ = @rows.put(row_of(chain, number), ()) }
+}
+
+internal fn Roster.remove(edit self, chains: [Chain], number: Int) {
+  claim every chain: Chain {
+    every other: Int {
+      @has(chain, other)
+        == ((old self).has(chain, other) and not (other == number and chains.has(chain)))
+    }
+  }
+
+  for chain in chains { _ = @rows.remove(row_of(chain, number)) }
+}
+
+// Returns the earliest member of the first chain that has this one's key, and its kind or a higher.
+fn Roster.front_from(self, start: Chain) -> Member? {
+  claim if result is some(front) {
+    @has(front.chain, front.number)
+      and front.chain.key == start.key
+      and front.chain.kind >= start.kind
+  }
+
+  claim every chain: Chain {
+    every number: Int {
+      if @has(chain, number) and chain.key == start.key and chain.kind >= start.kind {
+        result is some(front) and (front.chain.kind, front.number) <= (chain.kind, number)
+      }
+    }
+  }
+
+  var rest = @rows.iter().at_least(row_of(start, Int.min_value()))
+  front = member_of((try rest.next()).key)
+  if front.chain.key == start.key { front } else { none }
+}
+
+// Adds the members of a chain that came before `number` to `found`.
+internal fn Roster.find_earlier(self, chain: Chain, number: Int, edit found: Set<Int>) {
+  claim every other: Int {
+    found.has(other) == ((old found).has(other) or (@has(chain, other) and other < number))
+  }
+
+  (low, high) = (row_of(chain, Int.min_value()), row_of(chain, number))
+  for entry in @rows.iter().at_least(low).less_than(high) {
+    invariant every other: Int {
+      if @has(chain, other) and other < number {
+        found.has(other) or any left in _rest.entries() { left.key == row_of(chain, other) }
+      }
+    }
+
+    found.add(member_of(entry.key).number)
+  }
+}
+
+internal fn Roster.earliest(self, chain: Chain) -> Int? {
+  claim if result is some(first) { @has(chain, first) }
+  claim every number: Int {
+    if @has(chain, number) { result is some(first) and first <= number }
+  }
+
+  front = try @front_from(chain)
+  if front.chain == chain { front.number } else { none }
+}
+
+// Whether a chain that clashes with this one has a member, or one that came before `number`.
+internal fn Roster.has_clash(self, masks: Masks, chain: Chain, number: Int? = none) -> Bool {
+  var start = Chain { ..chain, kind: 0 }
+  while @front_from(start) is some(front) {
+    is_early = number is not some(later) or front.number < later
+    if is_early and masks.conflict_in(chain, front.chain.kind) { return true }
+    start.kind = front.chain.kind + 1
+  }
+
+  false
+}
+
+// Returns each chain that has a member, and clashes with one of `chains`.
+internal fn Roster.clashes(self, masks: Masks, chains: [Chain]) -> Set<Chain> {
+  var found = Set<Chain>()
+  for chain in chains {
+    var start = Chain { ..chain, kind: 0 }
+    while @front_from(start) is some(front) {
+      if masks.conflict_in(chain, front.chain.kind) { found.add(front.chain) }
+      start.kind = front.chain.kind + 1
+    }
+  }
+
+  found
+}
