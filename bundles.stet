@@ -1,0 +1,131 @@
+// Tracks the bundles at a hub: which are inside, and how often each waiter has been overtaken. A
+// bundle goes by its arrival's number.
+//
+// A waiter is *parked* at one of its chains where it's blocked, and gets another look only when
+// someone who clashes with that chain leaves. Whatever blocks the earliest of those parked at a
+// chain blocks the rest, so no search is slowed by a long queue.
+import bitset { BitSet }
+import ./callers { Chain, Standing, lane_of, queue_of }
+import ./groups { Operation }
+import ./masks { Mask, Masks }
+import ./roster { Roster }
+
+// The lanes and the queues of a caller's parts. Two callers conflict just if two of their chains
+// clash.
+internal type Bundle { internal readonly chains: List<Chain> }
+
+internal fn Bundle.new(parts: [Operation]) -> Bundle {
+  var chains = List<Chain>(), kinds = BitSet.new()
+  for part in parts {
+    if kinds.add(part.kind) { chains.push(lane_of(part.kind)) }
+    chains.push(queue_of(part))
+  }
+
+  Bundle { chains }
+}
+
+// `parked_at` is a position in the bundle's chains.
+data Visit { bundle: Bundle, is_inside: Bool, overtakes_left: Size = 0, parked_at: Size = 0 }
+
+// A chain that may have come free, and the earliest of those who were parked there.
+internal data Look { chain: Chain, number: Int }
+
+fn is_earlier(a: Look, b: Look) -> Bool { a.number < b.number }
+
+// The first three rosters have a bundle under all of its chains, and `parked` under just one.
+internal type Bundles {
+  visits: Map<Int, Visit> = Map(),
+  holders: Roster = Roster.new(),
+  waiters: Roster = Roster.new(),
+  protected: Roster = Roster.new(),
+  parked: Roster = Roster.new(),
+  looks: Heap<Look> = Heap(),
+}
+
+internal fn Bundles.new() -> Bundles { Bundles {} }
+
+internal fn Bundles.is_empty(self) -> Bool { @visits.is_empty() }
+
+internal fn Bundles.standing(self, number: Int) -> Standing {
+  visit = @visits.get(number) else return :gone
+  if visit.is_inside { :inside } else { :waiting }
+}
+
+internal fn Bundles.get(self, number: Int) -> read Bundle { @visits[number].bundle }
+
+internal fn Bundles.parked_at(self, number: Int) -> Size { @visits[number].parked_at }
+
+internal fn Bundles.add_holder(edit self, take bundle: Bundle, number: Int) {
+  @holders.add(bundle.chains, number)
+  @visits[number] = Visit { bundle, is_inside: true }
+}
+
+internal fn Bundles.add_waiter(
+  edit self,
+  take bundle: Bundle,
+  number: Int,
+  max_overtakes: Size,
+  parked_at: Size,
+) {
+  @waiters.add(bundle.chains, number)
+  if max_overtakes == 0 { @protected.add(bundle.chains, number) }
+  @parked.add([bundle.chains[parked_at]], number)
+  @visits[number] = Visit { bundle, is_inside: false, overtakes_left: max_overtakes, parked_at }
+}
+
+// Takes out a holder or a waiter.
+internal fn Bundles.remove(edit self, number: Int) -> Bundle {
+  visit = @visits.swap_remove(number) else panic("only a bundle that's here is removed")
+  if visit.is_inside {
+    @holders.remove(visit.bundle.chains, number)
+  } else {
+    @waiters.remove(visit.bundle.chains, number)
+    if visit.overtakes_left == 0 { @protected.remove(visit.bundle.chains, number) }
+    @parked.remove([visit.bundle.chains[visit.parked_at]], number)
+  }
+
+  take visit.bundle
+}
+
+// Whether a bundle keeps arrival `number` out, if it's in this chain.
+internal fn Bundles.blocks(self, masks: Masks, chain: Chain, number: Int) -> Bool {
+  @holders.has_clash(masks, chain) or @protected.has_clash(masks, chain, number)
+}
+
+// Call it as arrival `number` enters. It counts one overtake for each waiter that's passed.
+internal fn Bundles.overtake(edit self, masks: Masks, chains: [Chain], number: Int) {
+  var passed = Set<Int>()
+  for chain in @waiters.clashes(masks, chains) { @waiters.find_earlier(chain, number, edit passed) }
+  for waiter in passed { @count_overtake(waiter) }
+}
+
+fn Bundles.count_overtake(edit self, number: Int) {
+  edit visit = @visits[number]
+  visit.overtakes_left -= 1
+  if visit.overtakes_left == 0 { @protected.add(visit.bundle.chains, number) }
+}
+
+// Moves a waiter to another of its chains.
+internal fn Bundles.park(edit self, number: Int, at: Size) {
+  edit visit = @visits[number]
+  @parked.remove([visit.bundle.chains[visit.parked_at]], number)
+  @parked.add([visit.bundle.chains[at]], number)
+  visit.parked_at = at
+}
+
+internal fn Bundles.first_parked(self, chain: Chain) -> Int? { @parked.earliest(chain) }
+
+// Call it when someone with these chains has left.
+internal fn Bundles.plan_looks(edit self, masks: Masks, chains: [Chain]) {
+  for chain in @parked.clashes(masks, chains) { @plan_look(chain) }
+}
+
+internal fn Bundles.plan_look(edit self, chain: Chain) {
+  if @first_parked(chain) is some(number) { @looks.push(Look { chain, number }, is_earlier) }
+}
+
+internal fn Bundles.next_look(self) -> Look? { @looks.peek() }
+
+internal fn Bundles.take_look(edit self) -> Chain {
+  (@looks.pop(is_earlier) else panic("a look is due")).chain
+}
