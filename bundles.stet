@@ -88,7 +88,8 @@ internal fn Bundles.remove(edit self, number: Int) -> Bundle {
 }
 
 // Whether a bundle keeps arrival `number` out, if it's in this chain.
-internal fn Bundles.blocks(self, masks: Masks, chain: Chain, number: Int) -> Bool {
+internal inline fn Bundles.blocks(self, masks: Masks, chain: Chain, number: Int) -> Bool {
+  if @is_empty() { return false }
   @holders.has_clash(masks, chain) or @protected.has_clash(masks, chain, number)
 }
 

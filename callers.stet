@@ -29,6 +29,10 @@ internal fn queue_of(operation: Operation) -> Chain {
   Chain { kind: operation.kind, key: operation.key }
 }
 
+internal fn chains_of(operation: Operation) -> [Chain; 2] {
+  [lane_of(operation.kind), queue_of(operation)]
+}
+
 internal spec fn Chain.has(self, callers: [Caller], slot: Int) -> Bool {
   nobody < slot < callers.size
     and callers[slot].standing is :waiting

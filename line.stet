@@ -16,6 +16,11 @@ import ./masks { KindCounts, Mask, Masks }
 // index that's used again once its owner has left.
 internal data Ticket { number: Int, slot: Slot }
 
+// A bundle has no slot.
+internal fn Ticket.of_bundle(number: Int) -> Ticket { Ticket { number, slot: nobody } }
+
+internal fn Ticket.is_bundle(self) -> Bool { @slot == nobody }
+
 // A waiter is `unseen` until a search reaches it, and `unparked` once it's worth another look.
 internal type State = gone | inside | unseen | parked | unparked
 
@@ -433,7 +438,7 @@ internal spec fn Line.is_ahead(self, chain: Chain, slot: Int, number: Int) -> Bo
 
 // Counts an overtake for each waiter of a kind that arrived before `number`. None of them may be
 // protected, so a waiter is visited at most `max_overtakes` times.
-inline fn Line.overtake_lane(edit self, kind: Size, number: Int) {
+internal inline fn Line.overtake_lane(edit self, kind: Size, number: Int) {
   proved require every slot, visitor in @visitors {
     if @is_ahead(lane_of(kind), slot, number) { visitor.overtakes_left > 0 }
   }

@@ -1,7 +1,8 @@
 // Decides who enters a gate, and when. It's a plain value, with no locks and no waits.
 //
-// There's one rule. An operation enters as soon as it conflicts with no holder, and with no
-// protected waiter that arrived before it.
+// There's one rule. A caller enters as soon as it conflicts with no holder, and with no protected
+// waiter that arrived before it.
+import ./bundles { Bundle }
 import ./callers { Caller, Standing, holder }
 import ./groups { Operation, Slot }
 import ./line { Ticket }
@@ -126,6 +127,7 @@ internal fn Scheduler.masks(self) -> read Masks { @tables.masks }
 internal fn Scheduler.is_inside(self, ticket: Ticket) -> Bool {
   claim result == (@standing(ticket) is :inside)
 
+  if ticket.is_bundle() { return @tables.bundles.standing(ticket.number) is :inside }
   @is_guest(ticket)
     or (@tables.line.has(ticket) and @tables.line.visitors[ticket.slot].state is :inside)
 }
@@ -204,6 +206,15 @@ internal fn Scheduler.arrive(edit self, operation: Operation) -> (Ticket, Bool) 
   (Ticket { number, slot }, has_entered)
 }
 
+// The same, for a bundle.
+internal fn Scheduler.arrive_bundle(edit self, take bundle: Bundle) -> (Ticket, Bool) {
+  // The lobby isn't used while a bundle is here.
+  for place in bits_of(@lobby.places_where(_ => true)) { @move_to_tables(u32(place + 1)) }
+  number = @clock
+  @clock += 1
+  (Ticket.of_bundle(number), @tables.arrive_bundle(bundle, number))
+}
+
 fn Scheduler.move_to_tables(edit self, slot: Slot) {
   proved require @lobby.guest_in(slot) is not none
   claim every other: Int { @caller(other) == (old self).caller(other) }
@@ -235,6 +246,7 @@ internal fn Scheduler.leave(edit self, ticket: Ticket, on_admit: fn(Ticket)) -> 
     }
   }
 
+  if ticket.is_bundle() { return @leave_bundle(ticket.number, on_admit) }
   if @is_guest(ticket) {
     @lobby.vacate(ticket.slot)
     return true
@@ -243,6 +255,13 @@ internal fn Scheduler.leave(edit self, ticket: Ticket, on_admit: fn(Ticket)) -> 
   if not @tables.line.has(ticket) { return false }
   if ticket.slot <= lobby_size { @lobby.vacate(ticket.slot) }
   kinds = @tables.remove(ticket.slot)
+  @tables.admit_waiters(kinds, on_admit)
+  true
+}
+
+fn Scheduler.leave_bundle(edit self, number: Int, on_admit: fn(Ticket)) -> Bool {
+  if @tables.bundles.standing(number) is :gone { return false }
+  kinds = @tables.remove_bundle(number)
   @tables.admit_waiters(kinds, on_admit)
   true
 }

@@ -82,3 +82,32 @@ test "a steady turnover needs no more slots" {
 
   expect gate.tables.line.visitors[1 + lobby_size..].size == 1
 }
+
+fn Scheduler.bundle(edit self, parts: [Operation]) -> Ticket { @arrive_bundle(Bundle.new(parts)).0 }
+
+test "a bundle waits for all of its parts, and holds none of them meanwhile" {
+  var gate = tally(9)
+  first = gate.arrive(get(2)).0
+  bundle = gate.bundle([add(1), add(2)])
+  second = gate.arrive(get(1)).0
+  expect gate.is_inside(second) and gate.admitted_after(first).is_empty()
+  expect gate.admitted_after(second) == [bundle.number]
+}
+
+test "a bundle overtakes a waiter once, however many of its parts conflict" {
+  var gate = tally(2)
+  _ = gate.arrive_all([add(1), reset, get(1)])
+  tickets = List.filled_by(3, _ => gate.bundle([add(1), add(1), add(2)]))
+  expect tickets.map(ticket => gate.is_inside(ticket)) == [true, true, false]
+}
+
+test "bundles and single callers enter oldest first" {
+  var gate = tally(9)
+  holder = gate.bundle([reset, reset])
+  for key in 1..=2 {
+    _ = (gate.arrive(add(key)), gate.bundle([add(key), get(-key)]))
+  }
+
+  expect gate.admitted_after(holder) == [1, 2, 3, 4]
+  expect not gate.leave(holder, _ => {})
+}

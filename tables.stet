@@ -1,7 +1,8 @@
 // Everyone at a hub who isn't in its lobby, and the searches for who blocks whom among them.
-part proofs/tables
+part bundling, proofs/tables
 
-import ./callers { Caller, holder, queue_of, with_standing }
+import ./bundles { Bundle, Bundles }
+import ./callers { Caller, Chain, chains_of, holder, lane_of, queue_of, with_standing }
 import ./groups { Groups, Operation, Slot, nobody }
 import ./line { Line, Ticket, Visitor }
 import ./lobby { lobby_size }
@@ -14,6 +15,7 @@ internal type Tables {
   internal readonly line: Line,
   internal readonly masks: Masks,
   internal readonly max_overtakes: Size,
+  internal readonly bundles: Bundles = Bundles.new(),
 
   // Everyone who has ever entered the hub, even by its lobby.
   internal readonly entries: ProofOnly<List<Caller>> = proof_only([]),
@@ -107,6 +109,7 @@ internal inline fn Tables.is_apart_from(self, operation: Operation) -> Bool {
 
   proof callers_are_counted(self)
 
+  if not @bundles.is_empty() { return false }
   if @groups.is_empty() { return true }
   @masks.rivals(operation.kind) & @present() == 0 and not @groups.has_key(operation.key)
 }
@@ -200,7 +203,8 @@ internal fn Tables.add_guest(edit self, slot: Slot, operation: Operation, number
   proof blocks_last(old self, self)
 }
 
-// Admits each waiter who may enter, oldest first. Only those of the `freed` kinds may.
+// Admits each waiter who may enter, oldest first. Only single callers of the `freed` kinds may, and
+// bundles that are due a look.
 internal inline fn Tables.admit_waiters(edit self, freed: Mask, on_admit: fn(Ticket)) {
   proved require @parks_only_the_blocked() and @blocks_waiters(except: freed)
   proved require @has_no_clash() and @has_unique_numbers()
@@ -209,16 +213,21 @@ internal inline fn Tables.admit_waiters(edit self, freed: Mask, on_admit: fn(Tic
   claim @has_only_admitted(old self)
 
   var kinds = freed
-  while kinds != 0 {
+  while kinds != 0 or @bundles.next_look() is not none {
     // A waiter who enters still keeps out all that it kept out before, so `kinds` only shrinks.
     invariant @parks_only_the_blocked() and @blocks_waiters(except: kinds)
     invariant @has_no_clash() and @has_unique_numbers()
     invariant @has_only_admitted(old self)
 
-    candidate = @find_candidate(kinds) else return
-    @admit(candidate.ticket.slot)
-    on_admit(candidate.ticket)
-    kinds = candidate.kinds
+    single = @find_candidate(kinds)
+    kinds = single?.kinds else 0
+    if @bundles.next_look() is some(look)
+        and (single is not some(candidate) or look.number < candidate.ticket.number) {
+      if @look_at_bundle() is some(number) { on_admit(Ticket.of_bundle(number)) }
+    } else if single is some(candidate) {
+      @admit(candidate.ticket.slot)
+      on_admit(candidate.ticket)
+    }
   }
 }
 
@@ -281,6 +290,7 @@ inline fn Tables.overtake(edit self, operation: Operation, number: Int) {
 
   @entries = proof_only(@entries + [holder(operation, number)])
 
+  if not @bundles.is_empty() { @bundles.overtake(@masks, chains_of(operation), number) }
   if @line.waiting.mask != 0 {
     @line.overtake_rivals(@masks, operation.kind, number)
     for other in @groups.with_key(operation.key) {
@@ -311,6 +321,7 @@ internal inline fn Tables.remove(edit self, slot: Slot) -> Mask {
 
   operation = @line.visitors[slot].operation()
   Freed { key, rivals } = @take_out(slot)
+  if not @bundles.is_empty() { @bundles.plan_looks(@masks, chains_of(operation)) }
   proof callers_are_counted(self)
   if @line.waiting.mask == 0 { return 0 }
   kinds = if rivals { @masks.rivals(operation.kind) & @line.waiting.mask } else { 0 }
@@ -501,7 +512,9 @@ inline fn Tables.look_ahead(self, slot: Slot) {
 inline fn Tables.blocks_kind(self, kind: Int, number: Int) -> Bool {
   claim result == @is_blocked_by_kind(kind, number)
 
-  @holders.has_rival(@masks, kind) or @line.has_protected_rival(@masks, kind, number)
+  @holders.has_rival(@masks, kind)
+    or @line.has_protected_rival(@masks, kind, number)
+    or @bundles.blocks(@masks, lane_of(kind), number)
 }
 
 inline fn Tables.blocks_key(self, operation: Operation, number: Int) -> Bool {
@@ -526,5 +539,5 @@ inline fn Tables.blocks_key(self, operation: Operation, number: Int) -> Bool {
     }
   }
 
-  false
+  @bundles.blocks(@masks, queue_of(operation), number)
 }

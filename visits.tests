@@ -113,7 +113,7 @@ type Sightings { referee: Referee, seats: List<Seat> = [] }
 shared port Witness = Sightings { arrived, left, check }
 
 fn Sightings.arrived(edit self, pick: Pick, seat: Seat) {
-  @referee.arrived(pick)
+  @referee.arrived([pick])
   @seats.push(seat)
 }
 

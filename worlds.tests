@@ -72,7 +72,11 @@ fn World.answer(self, one: KindPick, other: KindPick) -> Compatible {
   if answer is :on_different_keys and (one is :d or other is :d) { :never } else { answer }
 }
 
-pub fn World.conflict(self, one: Pick, other: Pick) -> Bool {
+pub fn World.conflict(self, ones: [Pick], others: [Pick]) -> Bool {
+  ones.any(one => others.any(other => @parts_conflict(one, other)))
+}
+
+fn World.parts_conflict(self, one: Pick, other: Pick) -> Bool {
   match @answer(one.kind, other.kind) {
     :always => false
     :on_different_keys => one.key == other.key

@@ -2,10 +2,10 @@
 // one against a plain gate.
 import ../worlds { Pick, World }
 
-// Ids rise in order of arrival.
+// Ids rise in order of arrival. A single call has one part.
 data Caller {
   id: Int,
-  pick: Pick,
+  parts: List<Pick>,
   is_inside: Bool = false,
   is_leaving: Bool = false,
   overtaken: Int = 0,
@@ -17,8 +17,8 @@ pub type Referee { world: World, max_overtakes: Int, callers: List<Caller> = [],
 
 pub fn Referee.new(world: World, max_overtakes: Int) -> Referee { Referee { world, max_overtakes } }
 
-pub fn Referee.arrived(edit self, pick: Pick) {
-  @callers.push(Caller { id: @arrivals, pick })
+pub fn Referee.arrived(edit self, parts: [Pick]) {
+  @callers.push(Caller { id: @arrivals, parts })
   @arrivals += 1
 }
 
@@ -41,11 +41,11 @@ pub fn Referee.check(edit self, is_inside: [Bool]) -> List<Int> {
 }
 
 fn Referee.entered(edit self, id: Int) {
-  pick = @callers.first_where(caller => caller.id == id)?.pick else panic("a stranger entered")
+  parts = @callers.first_where(caller => caller.id == id)?.parts else panic("a stranger entered")
   for edit other in @callers {
     if other.id == id {
       other.is_inside = true
-    } else if @world.conflict(other.pick, pick) and not other.is_leaving {
+    } else if @world.conflict(other.parts, parts) and not other.is_leaving {
       expect not other.is_inside  // Rule 1
       if other.id < id { other.overtaken += 1 }
       expect other.overtaken <= @max_overtakes  // Rule 2
@@ -55,7 +55,7 @@ fn Referee.entered(edit self, id: Int) {
 
 fn Referee.expect_no_needless_wait(self) {
   for waiter in @callers.filter(caller => not caller.is_inside) {
-    rivals = @callers.filter(other => @world.conflict(other.pick, waiter.pick))
+    rivals = @callers.filter(other => @world.conflict(other.parts, waiter.parts))
     has_protected = rivals.any(other => other.id < waiter.id and other.overtaken == @max_overtakes)
     expect rivals.any(other => other.is_inside) or has_protected  // Rule 3
   }
@@ -70,9 +70,9 @@ fn PlainGate.admit_all(edit self) -> List<Int> {
   while @callers.find_where(caller => @may_enter(caller)) is some(at) {
     @callers[at].is_inside = true
     admitted.push(@callers[at].id)
-    pick = @callers[at].pick
+    parts = @callers[at].parts
     for edit earlier in @callers[..at] {
-      if @world.conflict(earlier.pick, pick) { earlier.overtaken += 1 }
+      if @world.conflict(earlier.parts, parts) { earlier.overtaken += 1 }
     }
   }
 
@@ -82,7 +82,7 @@ fn PlainGate.admit_all(edit self) -> List<Int> {
 fn PlainGate.may_enter(self, caller: Caller) -> Bool {
   not caller.is_inside and not @callers.any(other => {
     is_protected = other.id < caller.id and other.overtaken >= @max_overtakes
-    @world.conflict(other.pick, caller.pick) and (other.is_inside or is_protected)
+    @world.conflict(other.parts, caller.parts) and (other.is_inside or is_protected)
   })
 }
 
@@ -93,9 +93,9 @@ pub fn Judges.new(world: World, max_overtakes: Size) -> Judges {
   Judges { referee: Referee.new(world, max_overtakes), plain: PlainGate { world, max_overtakes } }
 }
 
-pub fn Judges.arrived(edit self, pick: Pick) {
-  @plain.callers.push(Caller { id: @referee.arrivals, pick })
-  @referee.arrived(pick)
+pub fn Judges.arrived(edit self, parts: [Pick]) {
+  @plain.callers.push(Caller { id: @referee.arrivals, parts })
+  @referee.arrived(parts)
 }
 
 pub fn Judges.left(edit self, at: Int) {

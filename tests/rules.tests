@@ -25,7 +25,7 @@ fn check_scheduler(world: World, max_overtakes: Size, steps: [Step]) {
         (ticket, has_entered) = alone.arrive(pick.operation(numbering))
         present.push(ticket)
         if has_entered { admitted.push(ticket.number) }
-        judges.arrived(pick)
+        judges.arrived([pick])
       }
       :leave(choice) => if not present.is_empty() {
         at = Int(choice) % present.size
@@ -50,7 +50,7 @@ fn check_gate(world: World, max_overtakes: Size, steps: [Step]) {
           (seat, wake) = door.arrive(pick.operation(numbering))
           expect seat.is_inside() == (wake is none)
           present.push(seat)
-          judges.arrived(pick)
+          judges.arrived([pick])
         }
         :leave(choice) => if not present.is_empty() {
           at = Int(choice) % present.size
@@ -110,7 +110,7 @@ fn check_tasks(world: World, max_overtakes: Size, steps: [Step]) {
   for now in 0..steps.size + stays.size {
     if stays.find_where(stay => stay.from == now) is some(id) {
       present.push(id)
-      judges.arrived(stays[id].pick)
+      judges.arrived([stays[id].pick])
     } else if present.find_where(id => stays[id].until == now) is some(at) {
       _ = present.remove(at)
       judges.left(at)
