@@ -150,8 +150,7 @@ internal inline fn Shard.arrive(edit self, operation: Operation, clashes: Mask) 
     if (old self).has_rival_in(slot, operation.key, clashes) { @exports(slot) }
   }
 
-  rivals =
-    @lobby.places_where(guest => guest.key == operation.key and clashes & bit_of(guest.kind) != 0)
+  rivals = @rival_guests(operation.key, clashes)
   bucket = bucket_of(operation.key)
   is_open = @lent & bit_of(operation.kind) != 0 and @closed & (u32(1) << bucket) == 0
   if is_open and rivals == 0 and @lobby.has_room() {
@@ -163,6 +162,19 @@ internal inline fn Shard.arrive(edit self, operation: Operation, clashes: Mask) 
   pass = @close_bucket(bucket)
   @export_guests(rivals)
   if rivals == 0 { :forwarded(pass) } else { :forwarded_past_guests(pass) }
+}
+
+// Forwards one part of a bundle, since only the hub can admit all of them at once. Also returns
+// whether a guest conflicts with it.
+internal fn Shard.forward(edit self, key: Int, clashes: Mask) -> (Pass, Bool) {
+  rivals = @rival_guests(key, clashes)
+  pass = @close_bucket(bucket_of(key))
+  @export_guests(rivals)
+  (pass, rivals != 0)
+}
+
+inline fn Shard.rival_guests(self, key: Int, clashes: Mask) -> u8 {
+  @lobby.places_where(guest => guest.key == key and clashes & bit_of(guest.kind) != 0)
 }
 
 fn Shard.close_bucket(edit self, bucket: u8) -> Pass {
