@@ -24,6 +24,13 @@ internal fn Bundle.new(parts: [Operation]) -> Bundle {
   Bundle { chains }
 }
 
+// The kinds that some part conflicts with, whatever their keys are.
+internal fn Bundle.rivals(self, masks: Masks) -> Mask {
+  var rivals: Mask = 0
+  for chain in @chains { rivals |= masks.rivals(chain.kind) }
+  rivals
+}
+
 // `parked_at` is a position in the bundle's chains.
 data Visit { bundle: Bundle, is_inside: Bool, overtakes_left: Size = 0, parked_at: Size = 0 }
 
@@ -85,6 +92,16 @@ internal fn Bundles.remove(edit self, number: Int) -> Bundle {
   }
 
   take visit.bundle
+}
+
+// The kinds that are inside or waiting.
+internal inline fn Bundles.present(self) -> Mask {
+  if @is_empty() { 0 } else { @holders.kinds() | @waiters.kinds() }
+}
+
+// Whether a chain clashes with a bundle that's inside or waiting.
+internal fn Bundles.meets(self, masks: Masks, chain: Chain) -> Bool {
+  not @is_empty() and (@holders.has_clash(masks, chain) or @waiters.has_clash(masks, chain))
 }
 
 // Whether a bundle keeps arrival `number` out, if it's in this chain.

@@ -11,6 +11,7 @@ pub module
 part stripes, visits
 
 import tasks
+import ./bundles { Bundle }
 import ./conflicts
 import ./groups { Operation }
 import ./hub { Arrival, Due, Hub, Loan, Recall }
@@ -129,6 +130,35 @@ pub fn Gate.run<K: Kind, R: Any, E>(
   if not tasks.may_wait() { fail why_interrupted() }
   operation = Operation { kind: kind.index(), key: key else 0 }
   (seat, wake) = @arrive(operation)
+  _place = Place { seat }
+  if wake is some(entered) and not wait_for_turn(seat, entered, timeout) { fail why_interrupted() }
+  work()
+}
+
+// One operation of a bundle. It has a key if its kind does, and otherwise none.
+pub type Part<K> = (K, Int?)
+
+// Like `run`, for a *bundle* of operations, such as `[(:withdraw, 1), (:deposit, 2)]`. It enters
+// with all of its parts at once, and holds none of them while it waits. It's one caller, which
+// conflicts with another if any of their parts do.
+//
+// There can be any number of parts, in any order. They never conflict with each other.
+pub fn Gate.run_bundle<K: Kind, R: Any, E>(
+  self,
+  parts: [Part<K>],
+  timeout: Duration = forever,
+  work: fn() -> R fails E,
+) -> R fails E | tasks.CancelReason uses Gates, tasks {
+  require parts.all(
+    ((kind, key)) => is_listed(kind, @kinds) and kind.has_key() == (key is not none)
+  )
+
+  if not tasks.may_wait() { fail why_interrupted() }
+  operations = parts.map(((kind, key)) => Operation { kind: kind.index(), key: key else 0 })
+
+  // These are older than the Place, so the buckets open again only after the bundle has left.
+  var forwardings = List<Forwarding>()
+  (seat, wake) = @arrive_bundle(operations, edit forwardings)
   _place = Place { seat }
   if wake is some(entered) and not wait_for_turn(seat, entered, timeout) { fail why_interrupted() }
   work()

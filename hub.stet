@@ -1,10 +1,11 @@
 // A gate's *hub* decides about every caller that a shard doesn't admit. It's a scheduler, with what
 // it takes to wake waiters and to keep up with the shards.
 import tasks
+import ./bundles { Bundle }
 import ./groups { Operation }
 import ./lender { Lender, RecallId }
 import ./line { Ticket }
-import ./masks { Masks, bit_of }
+import ./masks { Mask, Masks, bit_of }
 import ./scheduler { Scheduler }
 import ./shard { Report, ShardSet, Terms, shard_count }
 
@@ -14,7 +15,8 @@ internal type Hub {
   batches: List<Batch> = [],       // Indexed by kind.
   lender: Lender,
   internal readonly opened: ShardSet = 0,
-  mirrors: List<Mirror> = [],  // Indexed by shard. It's empty until one reports.
+  mirrors: List<Mirror> = [],                    // Indexed by shard. It's empty until one reports.
+  bundle_wakes: Map<Int, tasks.Notify> = Map(),  // Like `wakes`, by a bundle's number.
 }
   // Only local kinds are lent, and none is for as long as a rival of it is here.
   claim @lender.maybe_lent & ~@scheduler.tables.masks.local == 0
@@ -59,6 +61,10 @@ internal fn Hub.needs_recall(self, kind: Int) -> Bool {
   @lender.may_have_lent(@scheduler.masks().rivals(kind))
 }
 
+internal fn Hub.needs_bundle_recall(self, bundle: Bundle) -> Bool {
+  @lender.may_have_lent(bundle.rivals(@scheduler.masks()))
+}
+
 internal fn Hub.terms(self) -> Terms { @lender.terms }
 
 // Terms, and the shards to take them to.
@@ -69,7 +75,16 @@ internal fn Hub.start_recall(edit self, kind: Int) -> Recall {
   claim result.shards == @opened and @lender.recalls.get(result.id) == result.terms
   claim result.terms.kinds & @scheduler.masks().rivals(kind) == 0
 
-  id = @lender.start_recall(@scheduler.masks().rivals(kind))
+  @recall(@scheduler.masks().rivals(kind))
+}
+
+// One recall serves all of the parts.
+internal fn Hub.start_bundle_recall(edit self, bundle: Bundle) -> Recall {
+  @recall(bundle.rivals(@scheduler.masks()))
+}
+
+fn Hub.recall(edit self, kinds: Mask) -> Recall {
+  id = @lender.start_recall(kinds)
   Recall { id, terms: @lender.terms, shards: @opened }
 }
 
@@ -143,6 +158,15 @@ internal fn Hub.arrive(edit self, operation: Operation) -> Arrival {
   Arrival { ticket, wake: @set_wake(ticket, @join_batch(operation)) }
 }
 
+internal fn Hub.arrive_bundle(edit self, take bundle: Bundle) -> Arrival {
+  require not @needs_bundle_recall(bundle)
+
+  (ticket, has_entered) = @scheduler.arrive_bundle(bundle)
+  if has_entered { return Arrival { ticket } }
+  @batches.clear()
+  Arrival { ticket, wake: @set_wake(ticket) }
+}
+
 // Returns none if a new waiter might well enter at another time than its batch. That's so if it has
 // company on its key, or is one of the first few, who may overtake the wide waiter.
 fn Hub.join_batch(edit self, operation: Operation) -> tasks.Notify? {
@@ -161,8 +185,13 @@ fn Hub.join_batch(edit self, operation: Operation) -> tasks.Notify? {
 
 fn Hub.set_wake(edit self, ticket: Ticket, shared: tasks.Notify? = none) -> tasks.Notify {
   wake = shared else tasks.Notify.new()
-  @wakes.grow_to(ticket.slot + 1, wake)
-  @wakes[ticket.slot] = wake
+  if ticket.is_bundle() {
+    @bundle_wakes[ticket.number] = wake
+  } else {
+    @wakes.grow_to(ticket.slot + 1, wake)
+    @wakes[ticket.slot] = wake
+  }
+
   wake
 }
 
@@ -182,12 +211,15 @@ internal fn Hub.leave(edit self, ticket: Ticket, edit due: Due) {
       or @scheduler.caller(slot).has_entered(before.caller(slot))
   }
 
+  if ticket.is_bundle() { _ = @bundle_wakes.swap_remove(ticket.number) }
   _ = @scheduler.leave(ticket, admitted => {
     if due.size == max_due {
       for wake in due { wake.wake_all() }
       due.clear()
     }
 
-    due.push_unique(@wakes[admitted.slot])
+    due.push_unique(
+      if admitted.is_bundle() { @bundle_wakes[admitted.number] } else { @wakes[admitted.slot] }
+    )
   })
 }

@@ -1,8 +1,8 @@
 // Lists bundles under chains, by their numbers. It does for bundles what lanes and queues do for
 // single callers, except that a bundle can be in any number of chains, and can join one late.
 import sorted { SortedMap }
-import ./callers { Chain }
-import ./masks { Masks }
+import ./callers { Chain, lane_of }
+import ./masks { Mask, Masks, bit_of }
 
 data Member { chain: Chain, number: Int }
 
@@ -131,4 +131,15 @@ internal fn Roster.clashes(self, masks: Masks, chains: [Chain]) -> Set<Chain> {
   }
 
   found
+}
+
+// The kinds whose lanes have members.
+internal fn Roster.kinds(self) -> Mask {
+  var kinds: Mask = 0, start = lane_of(0)
+  while @front_from(start) is some(front) {
+    kinds |= bit_of(front.chain.kind)
+    start.kind = front.chain.kind + 1
+  }
+
+  kinds
 }

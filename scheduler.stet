@@ -3,7 +3,7 @@
 // There's one rule. A caller enters as soon as it conflicts with no holder, and with no protected
 // waiter that arrived before it.
 import ./bundles { Bundle }
-import ./callers { Caller, Standing, holder }
+import ./callers { Caller, Standing, chains_of, holder }
 import ./groups { Operation, Slot }
 import ./line { Ticket }
 import ./lobby { Lobby, lobby_size }
@@ -140,7 +140,7 @@ internal fn Scheduler.present(self) -> Mask {
     @caller(slot).standing is :gone or has_kind(result, @caller(slot).operation.kind)
   }
 
-  @lobby.kinds() | @tables.present()
+  @lobby.kinds() | @tables.present() | @tables.bundles.present()
 }
 
 // Whether a local operation conflicts with anyone who is inside or waiting.
@@ -148,7 +148,9 @@ internal fn Scheduler.meets(self, operation: Operation) -> Bool {
   require operation.kind < @tables.masks.kind_count()
   claim if @tables.masks.local != 0 { result == @has_clash_with(operation) }
 
-  @rival_guests(operation) != 0 or @tables.meets(operation)
+  @rival_guests(operation) != 0
+    or @tables.meets(operation)
+    or chains_of(operation).any(chain => @tables.bundles.meets(@tables.masks, chain))
 }
 
 // Returns the places of the guests that an operation conflicts with.

@@ -99,6 +99,27 @@ internal fn Stripe.arrive(
   receipt: Receipt?,
 ) -> Answer? uses tasks {
   edit hub = try @hub(address, id)
+  catch_up(edit hub, reports, receipt)
+  if hub.needs_recall(operation.kind) { return :recall(hub.start_recall(operation.kind)) }
+  :arrived(hub.arrive(operation))
+}
+
+internal fn Stripe.arrive_bundle(
+  edit self,
+  address: Address,
+  id: GateId,
+  bundle: Bundle,
+  reports: [Report],
+  receipt: Receipt?,
+) -> Answer? uses tasks {
+  edit hub = try @hub(address, id)
+  catch_up(edit hub, reports, receipt)
+  if hub.needs_bundle_recall(bundle) { return :recall(hub.start_bundle_recall(bundle)) }
+  :arrived(hub.arrive_bundle(bundle))
+}
+
+// Tells a hub what an arrival has brought from the shards.
+inline fn catch_up(edit hub: Hub, reports: [Report], receipt: Receipt?) uses tasks {
   for report in reports {
     var due = Due()
     hub.mirror(report, edit due)
@@ -106,8 +127,6 @@ internal fn Stripe.arrive(
   }
 
   if receipt is some(Receipt { recall, admissions }) { hub.finish_recall(recall, admissions) }
-  if hub.needs_recall(operation.kind) { return :recall(hub.start_recall(operation.kind)) }
-  :arrived(hub.arrive(operation))
 }
 
 internal fn Stripe.give_up_recall(edit self, address: Address, id: GateId, recall: RecallId) {
@@ -165,6 +184,17 @@ internal fn Stripe.enter_shard(
 ) -> Entry? {
   edit shard = try @shard(address, id)
   shard.arrive(operation, clashes)
+}
+
+internal fn Stripe.forward_part(
+  edit self,
+  address: Address,
+  id: GateId,
+  key: Int,
+  clashes: Mask,
+) -> (Pass, Bool)? {
+  edit shard = try @shard(address, id)
+  shard.forward(key, clashes)
 }
 
 // Returns false if the hub needs a report.

@@ -62,6 +62,17 @@ Stopper is Gates {
     unless_stopped(() => Gates.arrive(at, id, operation, reports, receipt))
   }
 
+  fn arrive_bundle(
+    self,
+    at: Address,
+    id: GateId,
+    bundle: Bundle,
+    reports: [Report],
+    receipt: Receipt?,
+  ) -> Answer? {
+    unless_stopped(() => Gates.arrive_bundle(at, id, bundle, reports, receipt))
+  }
+
   fn give_up_recall(self, at: Address, id: GateId, recall: RecallId) {
     unless_stopped(() => Gates.give_up_recall(at, id, recall))
   }
@@ -80,6 +91,10 @@ Stopper is Gates {
 
   fn enter_shard(self, at: Address, id: GateId, operation: Operation, mask: Mask) -> Entry? {
     unless_stopped(() => Gates.enter_shard(at, id, operation, mask))
+  }
+
+  fn forward_part(self, at: Address, id: GateId, key: Int, mask: Mask) -> (Pass, Bool)? {
+    unless_stopped(() => Gates.forward_part(at, id, key, mask))
   }
 
   fn leave_shard(self, at: Address, id: GateId, ticket: Ticket) -> Bool {

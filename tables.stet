@@ -58,7 +58,7 @@ internal fn Tables.new(take masks: Masks, max_overtakes: Size) -> Tables {
   }
 }
 
-// The kinds that are inside or waiting.
+// The kinds of the single callers that are inside or waiting.
 internal fn Tables.present(self) -> Mask {
   claim every caller in @callers() {
     caller.standing is :gone or has_kind(result, caller.operation.kind)
@@ -82,7 +82,7 @@ internal fn Tables.has_company(self, operation: Operation) -> Bool {
   })
 }
 
-// Whether a local operation conflicts with anyone who is inside or waiting.
+// Whether a local operation conflicts with a single caller who is inside or waiting.
 internal fn Tables.meets(self, operation: Operation) -> Bool {
   claim if @masks.local != 0 { result == @has_clash_with(operation) }
 

@@ -25,11 +25,11 @@ fn close(hub: Address, id: GateId) {
 // unless the caller is a shard's guest.
 internal data Seat { address: Address, id: GateId, ticket: Ticket, route: Route }
 
-internal type Route = guest | forwarded(Pass) | wide
+internal type Route = guest | forwarded(Pass) | wide | bundled
 
 // These undo the first steps of a caller that's stopped before it has a seat. Once it has one they
 // have to be canceled, since a locked call before its Place is built would be a chance to stop it.
-unique type Forwarding { address: Address, id: GateId, pass: Pass }
+internal unique type Forwarding { address: Address, id: GateId, pass: Pass }
   cleanup Gates.release(address, id, pass, none)
 
 unique type Recalling { hub: Address, id: GateId, recall: RecallId }
@@ -78,22 +78,73 @@ fn Gate.arrive_slowly(self, operation: Operation, entry: Entry?) -> (Seat, tasks
 }
 
 fn Gate.enter_new_shard(self, address: Address, operation: Operation) -> Entry {
-  terms = Gates.open_shard(@hub, @id, shard_of(operation.key)) else wrong_provider()
-  _ = Gates.set_terms(address, @id, terms)
+  @open_shard(shard_of(operation.key))
   Gates.enter_shard(address, @id, operation, @clashes[operation.kind]) else wrong_provider()
 }
 
-fn Gate.arrive_wide(self, operation: Operation) -> (Seat, tasks.Notify?) {
-  answer = Gates.arrive(@hub, @id, operation, [], none) else wrong_provider()
-  Arrival { ticket, wake } = match answer {
-    :arrived(arrival) => arrival
-    :recall(recall) => @arrive_after(recall, operation)
-  }
+fn Gate.open_shard(self, shard: Int) {
+  terms = Gates.open_shard(@hub, @id, shard) else wrong_provider()
+  _ = Gates.set_terms(shard_address(@hub, shard), @id, terms)
+}
 
+fn Gate.arrive_wide(self, operation: Operation) -> (Seat, tasks.Notify?) {
+  Arrival { ticket, wake } =
+    @arrive_by([], (reports, receipt) => Gates.arrive(@hub, @id, operation, reports, receipt))
   (Seat { address: @hub, id: @id, ticket, route: :wide }, wake)
 }
 
-fn Gate.arrive_after(self, recall: Recall, operation: Operation) -> Arrival {
+// Each local part is forwarded by its shard, and the hub then takes the whole bundle in one call.
+// The caller has to keep `forwardings` until it has left the hub.
+internal fn Gate.arrive_bundle(
+  self,
+  parts: [Operation],
+  edit forwardings: List<Forwarding>,
+) -> (Seat, tasks.Notify?) {
+  bundle = Bundle.new(parts)
+  guests = @forward_parts(parts, edit forwardings)
+  Arrival { ticket, wake } = @arrive_by(guests, (reports, receipt) => {
+    Gates.arrive_bundle(@hub, @id, bundle, reports, receipt)
+  })
+
+  (Seat { address: @hub, id: @id, ticket, route: :bundled }, wake)
+}
+
+// Returns a report from each shard where a guest conflicts with a part.
+fn Gate.forward_parts(
+  self,
+  parts: [Operation],
+  edit forwardings: List<Forwarding>,
+) -> List<Report> {
+  var to_report: ShardSet = 0
+  for Operation { kind, key } in parts {
+    if @local_kinds & bit_of(kind) == 0 { continue }
+    address = shard_address(@hub, shard_of(key))
+    (pass, needs_report) = Gates.forward_part(address, @id, key, @clashes[kind]) else {
+      @open_shard(shard_of(key))
+      Gates.forward_part(address, @id, key, @clashes[kind]) else wrong_provider()
+    }
+
+    forwardings.push(Forwarding { address, id: @id, pass })
+    if needs_report { to_report |= bit_of(shard_of(key)) }
+  }
+
+  bits_of(to_report)
+    .map(shard => Gates.report(shard_address(@hub, shard), @id) else wrong_provider())
+}
+
+// `arrive` calls the hub. If that asks for a recall, it's called again after one.
+inline fn Gate.arrive_by(
+  self,
+  reports: [Report],
+  arrive: fn([Report], Receipt?) -> Answer?,
+) -> Arrival {
+  match arrive(reports, none) else wrong_provider() {
+    :arrived(arrival) => arrival
+    :recall(recall) => @arrive_after(recall, arrive)
+  }
+}
+
+fn Gate.arrive_after(self, recall: Recall, arrive: fn([Report], Receipt?) -> Answer?) -> Arrival {
   recalling = Recalling { hub: @hub, id: @id, recall: recall.id }
   var reports = List<Report>(), receipt = Receipt { recall: recall.id, admissions: 0 }
   for shard in bits_of(recall.shards) {
@@ -102,8 +153,7 @@ fn Gate.arrive_after(self, recall: Recall, operation: Operation) -> Arrival {
     if exports is some(report) { reports.push(report) }
   }
 
-  some(:arrived(arrival)) = Gates.arrive(@hub, @id, operation, reports, receipt)
-    else panic("nothing is lent during a recall")
+  some(:arrived(arrival)) = arrive(reports, receipt) else panic("nothing is lent during a recall")
   recalling.cancel_cleanup()
   arrival
 }

@@ -15,6 +15,7 @@ type Stepper { replies: List<Reply> = [], calls: Int = 0, allowed: Int = 0 }
 // The defaults are the made-up replies, which bring a run to its end.
 data Reply {
   entry: Entry? = some(:forwarded(-1)),
+  part: (Pass, Bool)? = (-1, false),
   answer: Answer? = some(:arrived(Arrival { ticket: Ticket { number: 0, slot: 0 } })),
   terms: Terms? = Terms { epoch: 0, kinds: 0 },
   report: Report? = Report { shard: 0, version: 0, guests: [] },
@@ -72,6 +73,21 @@ Stepper is Gates {
     receipt: Receipt?,
   ) -> Answer? {
     @reply(() => Reply { answer: Gates.arrive(at, id, operation, reports, receipt) }).answer
+  }
+
+  fn forward_part(edit self, at: Address, id: GateId, key: Int, mask: Mask) -> (Pass, Bool)? {
+    @reply(() => Reply { part: Gates.forward_part(at, id, key, mask) }).part
+  }
+
+  fn arrive_bundle(
+    edit self,
+    at: Address,
+    id: GateId,
+    bundle: Bundle,
+    reports: [Report],
+    receipt: Receipt?,
+  ) -> Answer? {
+    @reply(() => Reply { answer: Gates.arrive_bundle(at, id, bundle, reports, receipt) }).answer
   }
 
   fn open_shard(edit self, at: Address, id: GateId, shard: Int) -> Terms? {

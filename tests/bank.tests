@@ -1,0 +1,201 @@
+// Calls a bank's gate with bundles, as a user would, from tasks whose timing is exact.
+import gate { Gate, Gates, Part }
+import sim
+import tasks
+
+with Gates = gate.provider()
+
+type Op = read | deposit | withdraw | audit
+
+Op is gate.Kind {
+  fn index(self) -> Int { Int(self) }
+
+  fn has_key(self) -> Bool { self is not :audit }
+}
+
+fn open(max_overtakes: Size) -> Gate<Op> {
+  sim.set_max_delay(0ms)
+  rules = gate.compile(Op.all, [
+    (:read, :read, :always),
+    (:deposit, :deposit, :always),
+    (:read, :audit, :always),
+    (:audit, :audit, :always),
+    (:read, :deposit, :on_different_keys),
+    (:read, :withdraw, :on_different_keys),
+    (:deposit, :withdraw, :on_different_keys),
+    (:withdraw, :withdraw, :on_different_keys),
+  ])
+
+  Gate.new(rules, max_overtakes)
+}
+
+type Call = single(Op, Int?) | bundle(List<Part<Op>>)
+
+fn transfer(from: Int, to: Int) -> Call { :bundle([(:withdraw, from), (:deposit, to)]) }
+
+// It stays inside `until` that second.
+data Visit { call: Call, until: Int = 100, timeout: Duration = forever }
+
+// The visits arrive a second apart. Returns the second when each one's work began.
+fn entry_times(door: Gate<Op>, visits: [Visit]) -> List<Int?> {
+  start = Clock.monotonic()
+  tasks.map_index(visits.size, at => {
+    Visit { call, until, timeout } = visits[at]
+    _ = tasks.sleep(1s * at)
+    match call {
+      :single(kind, key) => some(door.run(kind, key, timeout, () => stay(start, until)))
+      :bundle(parts) => some(door.run_bundle(parts, timeout, () => stay(start, until)))
+    } catch :timed_out {
+      none
+    }
+  })
+}
+
+fn stay(start: MonotonicTime, until: Int) -> Int {
+  now = (Clock.monotonic() - start).seconds()
+  _ = tasks.sleep(1s * (until - now))
+  now
+}
+
+fn is_idle(door: Gate<Op>) -> Bool {
+  door.run_bundle([(:audit, none), (:withdraw, 1), (:withdraw, 2)], 0s, () => true) catch _ {
+    false
+  }
+}
+
+test "transfers overlap just if all of their parts commute" {
+  visits = [
+    Visit { call: transfer(1, 2), until: 10 },
+    Visit { call: transfer(3, 2), until: 20 },
+    Visit { call: transfer(2, 1) },
+  ]
+
+  expect entry_times(open(4), visits) == [0, 1, 20]
+}
+
+test "a protected bundle holds back those who conflict with any part, and nobody else" {
+  visits = [
+    Visit { call: :single(:read, 2), until: 10 },
+    Visit { call: transfer(1, 2), until: 30 },
+    Visit { call: :single(:read, 1), until: 20 },
+    Visit { call: :single(:read, 1) },
+    Visit { call: :single(:read, 3) },
+  ]
+
+  expect entry_times(open(1), visits) == [0, 20, 2, 30, 4]
+}
+
+test "a bundle that overtakes another counts once" {
+  visits = [
+    Visit { call: :single(:read, 2), until: 10 },
+    Visit { call: transfer(1, 2), until: 40 },
+    Visit { call: :bundle([(:read, 1), (:read, 2)]), until: 20 },
+    Visit { call: :single(:read, 1), until: 30 },
+    Visit { call: :single(:read, 2) },
+  ]
+
+  expect entry_times(open(2), visits) == [0, 30, 2, 3, 40]
+}
+
+test "a bundle that times out lets in those whom only it held back" {
+  visits = [
+    Visit { call: :single(:read, 2) },
+    Visit { call: transfer(1, 2), timeout: 5s },
+    Visit { call: :single(:withdraw, 1) },
+  ]
+
+  expect entry_times(open(0), visits) == [0, none, 6]
+}
+
+test "parts don't conflict with each other, and a panic gives all of them up" {
+  sim.allow_panics(1)
+  door = open(0)
+  parts: List<Part<Op>> = [(:withdraw, 5), (:deposit, 5), (:withdraw, 5), (:audit, none)]
+  visits = [
+    Visit { call: :single(:read, 6), until: 10 },
+    Visit { call: :single(:deposit, 6) },
+    Visit { call: :bundle([]) },
+  ]
+
+  (_, times) = tasks.all(
+    () => tasks.isolated(() => door.run_bundle(parts, 0s, () => {
+      _ = tasks.sleep(21s)
+      panic("on purpose")
+    })) catch _ {},
+    () => {
+      _ = tasks.sleep(1s)
+      entry_times(door, visits)
+    },
+  )
+
+  expect times == [0, 20, 2]
+}
+
+test "with a timeout of zero, a bundle enters whole at once or leaves nothing behind" {
+  visits = [
+    Visit { call: :single(:read, 2), until: 10 },
+    Visit { call: transfer(1, 2), timeout: 0s },
+    Visit { call: :single(:withdraw, 1), until: 10, timeout: 0s },
+  ]
+
+  door = open(0)
+  expect entry_times(door, visits) == [0, none, 2]
+  expect entry_times(door, [visits[1]]) == [0]
+}
+
+test "a payroll of 10,000 holds just its own accounts" {
+  payroll =
+    List<Part<Op>>.filled_by(10_001, key => (if key == 0 { :withdraw } else { :deposit }, key))
+  visits = [
+    Visit { call: :bundle(payroll), until: 10 },
+    Visit { call: :single(:deposit, 7) },
+    Visit { call: :single(:read, 10_000) },
+    Visit { call: :single(:read, 10_001) },
+  ]
+
+  expect entry_times(open(16), visits) == [0, 1, 10, 3]
+}
+
+data Broken {}
+
+test "a failure passes through, and frees every part" {
+  door = open(0)
+  expect door.run_bundle([(:read, 1), (:read, 2)], () => { fail Broken {} }) fails Broken {}
+  expect is_idle(door)
+}
+
+test "a canceled bundle doesn't enter, even if it's empty" {
+  door = open(0)
+  door.run(
+    :read,
+    2,
+    () => tasks.cancel_when(
+      () => {
+        expect door.run_bundle([(:withdraw, 1), (:deposit, 2)], () => 0) fails :by_sibling
+        expect door.run_bundle([], () => 0) fails :by_sibling
+      },
+      () => { _ = tasks.sleep(1s) },
+    ),
+  )
+
+  expect is_idle(door)
+}
+
+test "a missing or a stray key stops only its caller, before anything is taken" {
+  sim.allow_panics(1)
+  door = open(0)
+  bad: Part<Op> = each((:deposit, none), (:audit, 1))
+  expect tasks.isolated(
+    () => door.run_bundle([(:withdraw, 1), bad], () => 0)
+  ) fails tasks.StopReport { reason: :panic, .. }
+  expect Gates.forward_part.calls.is_empty() and is_idle(door)
+}
+
+test "so does a kind that isn't in the table" {
+  sim.allow_panics(1)
+  door = Gate.new(gate.compile([Op.read], []), max_overtakes: 0)
+  expect tasks.isolated(
+    () => door.run_bundle([(:read, 1), (:audit, none)], () => 0)
+  ) fails tasks.StopReport { reason: :panic, .. }
+  expect door.run(:read, 1, timeout: 0s, () => true)
+}
