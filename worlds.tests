@@ -42,6 +42,36 @@ pub fn Pick.operation(self, numbering: Numbering) -> Operation {
   Operation { kind: numbering.numbers[Int(@kind)], key: @argument() else 0 }
 }
 
+pub fn Numbering.operations(self, parts: [Pick]) -> List<Operation> {
+  parts.map(pick => pick.operation(self))
+}
+
+pub type Request = single(Pick) | bundle(List<Pick>)
+
+pub fn Request.parts(self) -> List<Pick> {
+  match self {
+    :single(pick) => [pick]
+    :bundle(parts) => parts
+  }
+}
+
+// `bundles` in four are bundles, of up to three parts.
+pub fn Request.draw(
+  edit rng: random.Rng,
+  bundles: Int,
+  pick: fn(edit random.Rng) -> Pick,
+) -> Request {
+  if rng.below(4) >= bundles { return :single(pick(edit rng)) }
+  :bundle(List.filled_by([0, 1, 2, 2, 2, 3][rng.below(6)], _ => pick(edit rng)))
+}
+
+// Makes the call as a user would, on a packed table.
+pub fn Request.run<R: Owned>(self, door: gate.Gate<Kind>, timeout: Duration, work: fn() -> R) -> R {
+  parts = @parts().map(pick => (Numbering.packed.kind(pick.kind), pick.argument()))
+  if self is :bundle(_) { return door.run_bundle(parts, timeout, work) }
+  door.run(parts[0].0, parts[0].1, timeout, work)
+}
+
 // An answer for each of the ten pairs of kinds.
 pub data World { answers: [Compatible; 10] }
 
@@ -73,7 +103,13 @@ fn World.answer(self, one: KindPick, other: KindPick) -> Compatible {
 }
 
 pub fn World.conflict(self, ones: [Pick], others: [Pick]) -> Bool {
-  ones.any(one => others.any(other => @parts_conflict(one, other)))
+  for one in ones {
+    for other in others {
+      if @parts_conflict(one, other) { return true }
+    }
+  }
+
+  false
 }
 
 fn World.parts_conflict(self, one: Pick, other: Pick) -> Bool {

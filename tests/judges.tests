@@ -54,11 +54,16 @@ fn Referee.entered(edit self, id: Int) {
 }
 
 fn Referee.expect_no_needless_wait(self) {
-  for waiter in @callers.filter(caller => not caller.is_inside) {
-    rivals = @callers.filter(other => @world.conflict(other.parts, waiter.parts))
-    has_protected = rivals.any(other => other.id < waiter.id and other.overtaken == @max_overtakes)
-    expect rivals.any(other => other.is_inside) or has_protected  // Rule 3
+  for waiter in @callers {
+    expect waiter.is_inside or @has_reason_to_wait(waiter)  // Rule 3
   }
+}
+
+fn Referee.has_reason_to_wait(self, waiter: Caller) -> Bool {
+  @callers.any(other => {
+    (other.is_inside or (other.id < waiter.id and other.overtaken == @max_overtakes))
+      and @world.conflict(other.parts, waiter.parts)
+  })
 }
 
 // A gate that keeps one list, and compares every pair in it.
@@ -82,7 +87,7 @@ fn PlainGate.admit_all(edit self) -> List<Int> {
 fn PlainGate.may_enter(self, caller: Caller) -> Bool {
   not caller.is_inside and not @callers.any(other => {
     is_protected = other.id < caller.id and other.overtaken >= @max_overtakes
-    @world.conflict(other.parts, caller.parts) and (other.is_inside or is_protected)
+    (other.is_inside or is_protected) and @world.conflict(other.parts, caller.parts)
   })
 }
 

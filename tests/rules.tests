@@ -3,15 +3,16 @@
 import random
 import sim
 import tasks
-import ../gate { Gate, Gates, Seat }
+import ../bundles { Bundle }
+import ../gate { Forwarding, Gate, Gates, Seat }
 import ../conflicts { Compatible }
 import ../line { Ticket }
 import ../scheduler { Scheduler }
-import ../worlds { KeyPick, KindPick, Numbering, Pick, World }
+import ../worlds { KeyPick, KindPick, Numbering, Pick, Request, World }
 import ./judges { Judges }
 
 // A departure's number picks one of those present, who may be a holder or a waiter.
-type Step = arrive(Pick) | leave(u8)
+type Step = arrive(Request) | leave(u8)
 type Limit = Int where 0 <= it <= 3
 
 fn check_scheduler(world: World, max_overtakes: Size, steps: [Step]) {
@@ -21,11 +22,15 @@ fn check_scheduler(world: World, max_overtakes: Size, steps: [Step]) {
   for step in steps {
     var admitted = List<Int>()
     match step {
-      :arrive(pick) => {
-        (ticket, has_entered) = alone.arrive(pick.operation(numbering))
+      :arrive(request) => {
+        (ticket, has_entered) = match request {
+          :single(pick) => alone.arrive(pick.operation(numbering))
+          :bundle(parts) => alone.arrive_bundle(Bundle.new(numbering.operations(parts)))
+        }
+
         present.push(ticket)
         if has_entered { admitted.push(ticket.number) }
-        judges.arrived([pick])
+        judges.arrived(request.parts())
       }
       :leave(choice) => if not present.is_empty() {
         at = Int(choice) % present.size
@@ -44,18 +49,26 @@ fn check_gate(world: World, max_overtakes: Size, steps: [Step]) {
   with Gates = gate.provider() {
     door = Gate.open(world.table(numbering), max_overtakes, period: each(0, 20))
     var present = List<Seat>(), judges = Judges.new(world, max_overtakes)
+    var forwardings = List<List<Forwarding>>()
     for step in steps {
       match step {
-        :arrive(pick) => {
-          (seat, wake) = door.arrive(pick.operation(numbering))
+        :arrive(request) => {
+          var own = List<Forwarding>()
+          (seat, wake) = match request {
+            :single(pick) => door.arrive(pick.operation(numbering))
+            :bundle(parts) => door.arrive_bundle(numbering.operations(parts), edit own)
+          }
+
+          forwardings.push(own)
           expect seat.is_inside() == (wake is none)
           present.push(seat)
-          judges.arrived([pick])
+          judges.arrived(request.parts())
         }
         :leave(choice) => if not present.is_empty() {
           at = Int(choice) % present.size
           seat = present.remove(at)
           for _ in 0..1 + Int(choice) % 2 { seat.leave() }  // A cleanup may be repeated.
+          _ = forwardings.remove(at)
           judges.left(at)
         }
       }
@@ -66,16 +79,16 @@ fn check_gate(world: World, max_overtakes: Size, steps: [Step]) {
 }
 
 // A caller, and the steps at which it comes and goes.
-data Stay { pick: Pick, from: Int, until: Int }
+data Stay { request: Request, from: Int, until: Int }
 
 // Those who are left after the last step go in the order that they came.
 fn stays_of(steps: [Step]) -> List<Stay> {
   var stays = List<Stay>(), present = List<Int>()
   for now, step in steps {
     match step {
-      :arrive(pick) => {
+      :arrive(request) => {
         present.push(stays.size)
-        stays.push(Stay { pick, from: now, until: steps.size + stays.size })
+        stays.push(Stay { request, from: now, until: steps.size + stays.size })
       }
       :leave(choice) => if not present.is_empty() {
         stays[present.remove(Int(choice) % present.size)].until = now
@@ -94,9 +107,9 @@ fn check_tasks(world: World, max_overtakes: Size, steps: [Step]) {
   entered = with Gates = gate.provider() {
     door = Gate.new(world.table(:packed), max_overtakes)
     tasks.map_index(stays.size, id => {
-      Stay { pick, from, until } = stays[id]
+      Stay { request, from, until } = stays[id]
       _ = tasks.sleep(1s * from)
-      door.run(Numbering.packed.kind(pick.kind), pick.argument(), 1s * (until - from), () => {
+      request.run(door, 1s * (until - from), () => {
         now = (Clock.monotonic() - start).seconds()
         _ = tasks.sleep(1s * (until - now))
         some(now)
@@ -110,7 +123,7 @@ fn check_tasks(world: World, max_overtakes: Size, steps: [Step]) {
   for now in 0..steps.size + stays.size {
     if stays.find_where(stay => stay.from == now) is some(id) {
       present.push(id)
-      judges.arrived([stays[id].pick])
+      judges.arrived(stays[id].request.parts())
     } else if present.find_where(id => stays[id].until == now) is some(at) {
       _ = present.remove(at)
       judges.left(at)
@@ -120,18 +133,36 @@ fn check_tasks(world: World, max_overtakes: Size, steps: [Step]) {
   }
 }
 
-test "the rules hold in short runs" (world: World, max_overtakes: Limit, steps: List<Step>) {
+fn check_all(world: World, max_overtakes: Size, steps: [Step]) {
   check_scheduler(world, max_overtakes, steps)
   check_gate(world, max_overtakes, steps)
   check_tasks(world, max_overtakes, steps)
 }
 
-// Arrivals are likelier at first, and departures later. The last kind comes once in `rarity`.
-fn rise_and_fall(edit rng: random.Rng, count: Int, rarity: Int) -> List<Step> {
+type SingleStep = arrive(Pick) | leave(u8)
+
+test "the rules hold in short runs" (world: World, max_overtakes: Limit, steps: List<SingleStep>) {
+  check_all(world, max_overtakes, steps.map(step => match step {
+    :arrive(pick) => Step.arrive(:single(pick))
+    :leave(choice) => Step.leave(choice)
+  }))
+}
+
+test "they hold with bundles among them" (world: World, max_overtakes: Limit, steps: List<Step>) {
+  check_all(world, max_overtakes, steps)
+}
+
+// The last kind comes once in `rarity`.
+fn draw_pick(edit rng: random.Rng, rarity: Int) -> Pick {
+  kind = if rng.below(rarity) == 0 { :d } else { KindPick.all[rng.below(3)] }
+  Pick { kind, key: KeyPick.all[rng.below(KeyPick.all.size)] }
+}
+
+// Arrivals are likelier at first, and departures later.
+fn rise_and_fall(edit rng: random.Rng, count: Int, rarity: Int, bundles: Int) -> List<Step> {
   List<Step>.filled_by(count, at => {
     if rng.below(count) >= at {
-      kind = if rng.below(rarity) == 0 { :d } else { KindPick.all[rng.below(3)] }
-      :arrive(Pick { kind, key: KeyPick.all[rng.below(KeyPick.all.size)] })
+      :arrive(Request.draw(edit rng, bundles, (edit source) => draw_pick(edit source, rarity)))
     } else {
       // Half of the departures are of the oldest few, who are likelier to be inside.
       :leave(u8(rng.below(if at % 2 == 0 { 3 } else { 256 })))
@@ -139,26 +170,53 @@ fn rise_and_fall(edit rng: random.Rng, count: Int, rarity: Int) -> List<Step> {
   })
 }
 
-test "the rules hold as a crowd builds up and drains" (seed: u32, max_overtakes: Limit) {
+fn check_crowd(seed: u32, max_overtakes: Size, bundles: Int) {
   var rng = random.new(seed)
   var world = World { answers: [:never; 10] }
   for edit answer in world.answers { answer = Compatible.all[rng.below(3)] }
-  check_scheduler(world, max_overtakes, rise_and_fall(edit rng, 200, rarity: 4))
+  check_scheduler(world, max_overtakes, rise_and_fall(edit rng, 200, rarity: 4, bundles: bundles))
 }
 
-test "shards decide as one gate would" (seed: u32, max_overtakes: Limit) {
+fn check_shards(seed: u32, max_overtakes: Size, bundles: Int) {
   var rng = random.new(seed), steps = List<Step>()
   world = World.with_local_kinds(edit rng)
   while steps.size < 200 {
     (count, rarity) = (rng.between(10, 120), rng.between(3, 20))
-    steps.append(rise_and_fall(edit rng, count, rarity))
+    steps.append(rise_and_fall(edit rng, count, rarity, bundles))
   }
 
   check_gate(world, max_overtakes, steps)
 }
 
-test "each waiter is woken as soon as it has entered" (seed: u32, max_overtakes: Limit) {
+fn check_wakes(seed: u32, max_overtakes: Size, bundles: Int) {
   var rng = random.new(seed)
   world = World.with_local_kinds(edit rng)
-  check_tasks(world, max_overtakes, rise_and_fall(edit rng, 80, rarity: 6))
+  check_tasks(world, max_overtakes, rise_and_fall(edit rng, 80, rarity: 6, bundles: bundles))
+}
+
+// How many callers in four are bundles.
+type Share = Int where 1 <= it <= 4
+
+test "the rules hold as a crowd builds up and drains" (seed: u32, max_overtakes: Limit) {
+  check_crowd(seed, max_overtakes, bundles: 0)
+}
+
+test "they hold in a crowd with bundles" (seed: u32, max_overtakes: Limit, bundles: Share) {
+  check_crowd(seed, max_overtakes, bundles)
+}
+
+test "shards decide as one gate would" (seed: u32, max_overtakes: Limit) {
+  check_shards(seed, max_overtakes, bundles: 0)
+}
+
+test "they do with bundles too" (seed: u32, max_overtakes: Limit, bundles: Share) {
+  check_shards(seed, max_overtakes, bundles)
+}
+
+test "each waiter is woken as soon as it has entered" (seed: u32, max_overtakes: Limit) {
+  check_wakes(seed, max_overtakes, bundles: 0)
+}
+
+test "so is each bundle" (seed: u32, max_overtakes: Limit, bundles: Share) {
+  check_wakes(seed, max_overtakes, bundles)
 }
