@@ -5,7 +5,7 @@ import random
 import sim
 import ./tests/checkup { expect_as_good_as_new }
 import ./tests/tally { Op }
-import ./worlds { Kind, KeyPick, KindPick, Numbering, Pick, World }
+import ./worlds { Kind, KeyPick, KindPick, Pick, Request, World }
 
 // Counts down the calls that are left before the stop.
 type Countdown { calls_left: Int? = none }
@@ -162,12 +162,14 @@ test "a caller that's stopped between its shard and the hub doesn't keep its key
   }
 }
 
-data Call { pick: Pick, delay: Duration, timeout: Duration, stay: Duration }
+data Call { request: Request, delay: Duration, timeout: Duration, stay: Duration }
 
 // Most callers wait forever, so a place that's kept or a wake that's lost ends in a deadlock.
-fn Call.draw(edit rng: random.Rng) -> Call {
+fn Call.draw(edit rng: random.Rng, bundles: Int) -> Call {
   Call {
-    pick: Pick { kind: KindPick.all[rng.below(4)], key: KeyPick.all[rng.between(1, 2)] },
+    request: Request.draw(edit rng, bundles, (edit source) => {
+      Pick { kind: KindPick.all[source.below(4)], key: KeyPick.all[source.between(1, 2)] }
+    }),
     delay: 1ms * rng.below(20),
     timeout: if rng.below(4) == 0 { 1ms * rng.below(5) } else { forever },
     stay: 1ms * rng.below(10),
@@ -176,20 +178,19 @@ fn Call.draw(edit rng: random.Rng) -> Call {
 
 fn make_calls(door: Gate<Kind>, calls: [Call]) {
   tasks.each_index(calls.size, at => {
-    Call { pick, delay, timeout, stay } = calls[at]
+    Call { request, delay, timeout, stay } = calls[at]
     _ = tasks.sleep(delay)
-    door.run(Numbering.packed.kind(pick.kind), pick.argument(), timeout, () => {
-      _ = tasks.sleep(stay)
-    }) catch :timed_out {}
+    request.run(door, timeout, () => { _ = tasks.sleep(stay) }) catch :timed_out {}
   })
 }
 
-test "callers can be stopped at any call, and the gate is then as good as new" (seed: u32) {
+// `bundles` callers in four are bundles.
+fn check_stops(seed: u32, bundles: Int) {
   sim.set_max_delay(0ms)
   var rng = random.new(seed)
   (rules, max_overtakes) = (World.with_local_kinds(edit rng).table(:packed), rng.below(3))
-  doomed = List.filled_by(rng.between(1, 3), _ => Call.draw(edit rng))
-  others = List.filled_by(rng.below(6), _ => Call.draw(edit rng))
+  doomed = List.filled_by(rng.between(1, 3), _ => Call.draw(edit rng, bundles))
+  others = List.filled_by(rng.below(6), _ => Call.draw(edit rng, bundles))
   stop_at_each_call(calls => with Gates = provider(), Fuse = Countdown { calls_left: calls } {
     door = Gate.open(rules, max_overtakes, period: 0)
     (was_stopped, _) = tasks.all(
@@ -207,6 +208,17 @@ test "callers can be stopped at any call, and the gate is then as good as new" (
     expect_as_good_as_new(door, period: 0)
     was_stopped
   })
+}
+
+test "callers can be stopped at any call, and the gate is then as good as new" (seed: u32) {
+  check_stops(seed, bundles: 0)
+}
+
+test "so can bundles" (seed: u32) { check_stops(seed, bundles: 3) }
+
+test "a bundle keeps only its own keys' buckets from the shards" with Gates = provider() {
+  door = Gate.new(tally.compile(), max_overtakes: 0)
+  expect door.run_bundle([(:get, 1), (:get, 34)], () => is_guest_by_second_call(door))
 }
 
 fn is_guest_by_second_call(door: Gate<Op>) -> Bool {

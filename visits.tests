@@ -6,11 +6,14 @@ import sim
 import ./tests/checkup { expect_as_good_as_new }
 import ./tests/judges { Referee }
 import ./tests/tally { Op }
-import ./worlds { Kind, KeyPick, KindPick, Pick, World }
+import ./worlds { Kind, KeyPick, KindPick, Numbering, Pick, Request, World }
 
 // A provider can't wait, so this one lets the real code be run a call at a time. Each run gets the
 // replies so far over again, then makes one real call, and after that gets made-up replies.
-type Stepper { replies: List<Reply> = [], calls: Int = 0, allowed: Int = 0 }
+type Stepper { replies: List<Reply> = [], calls: Int = 0, allowed: Int = 0, passes: Passes = [] }
+
+// What the shards gave a bundle's parts.
+type Passes = List<(Address, Pass)>
 
 // The defaults are the made-up replies, which bring a run to its end.
 data Reply {
@@ -76,7 +79,9 @@ Stepper is Gates {
   }
 
   fn forward_part(edit self, at: Address, id: GateId, key: Int, mask: Mask) -> (Pass, Bool)? {
-    @reply(() => Reply { part: Gates.forward_part(at, id, key, mask) }).part
+    part = @reply(() => Reply { part: Gates.forward_part(at, id, key, mask) }).part
+    if @calls == @allowed and part is some((pass, _)) { @passes.push((at, pass)) }
+    part
   }
 
   fn arrive_bundle(
@@ -128,8 +133,8 @@ type Sightings { referee: Referee, seats: List<Seat> = [] }
 
 shared port Witness = Sightings { arrived, left, check }
 
-fn Sightings.arrived(edit self, pick: Pick, seat: Seat) {
-  @referee.arrived([pick])
+fn Sightings.arrived(edit self, request: Request, seat: Seat) {
+  @referee.arrived(request.parts())
   @seats.push(seat)
 }
 
@@ -149,16 +154,29 @@ fn hold_up(edit rng: random.Rng) -> Bool {
   rng.below(25) == 0
 }
 
+// Each run makes a bundle's forwardings over again, so `visit` releases their passes instead.
+fn arrive_as(door: Gate<Kind>, request: Request) -> (Seat, tasks.Notify?) {
+  if request is :single(pick) { return door.arrive(pick.operation(:packed)) }
+  var forwardings = List<Forwarding>()
+  arrival = door.arrive_bundle(Numbering.packed.operations(request.parts()), edit forwardings)
+  for forwarding in take forwardings { forwarding.cancel_cleanup() }
+  arrival
+}
+
 // Returns none if the caller was stopped before it had arrived.
-fn arrive_in_steps(door: Gate<Kind>, pick: Pick, edit rng: random.Rng) -> (Seat, tasks.Notify?)? {
-  var stepper = Stepper {}
+fn arrive_in_steps(
+  door: Gate<Kind>,
+  request: Request,
+  edit stepper: Stepper,
+  edit rng: random.Rng,
+) -> (Seat, tasks.Notify?)? {
   loop {
     stepper.allow_a_call()
-    (seat, wake) = with Gates = edit stepper { door.arrive(pick.operation(:packed)) }
+    (seat, wake) = with Gates = edit stepper { arrive_as(door, request) }
 
     // Nothing that others do may keep a caller from its place in line.
     expect stepper.replies.count(reply => reply.answer is some(:recall(_))) <= 1
-    if stepper.has_finished() { Witness.arrived(pick, seat) }
+    if stepper.has_finished() { Witness.arrived(request, seat) }
     Witness.check()
     if stepper.has_finished() { return (seat, wake) }
     if hold_up(edit rng) {
@@ -182,9 +200,20 @@ fn leave_in_steps(seat: Seat, edit rng: random.Rng) {
   }
 }
 
-fn visit(door: Gate<Kind>, pick: Pick, edit rng: random.Rng) {
-  (seat, wake) = arrive_in_steps(door, pick, edit rng) else return
+fn visit(door: Gate<Kind>, request: Request, edit rng: random.Rng) {
+  var stepper = Stepper {}
+  if arrive_in_steps(door, request, edit stepper, edit rng) is some((seat, wake)) {
+    stay(seat, wake, edit rng)
+  }
 
+  for (address, pass) in stepper.passes {
+    _ = hold_up(edit rng)
+    Gates.release(address, door.id, pass, none)
+    Witness.check()
+  }
+}
+
+fn stay(seat: Seat, wake: tasks.Notify?, edit rng: random.Rng) {
   // Most callers wait forever, so that a lost wake can't go unnoticed.
   timeout = if rng.below(4) == 0 { 1ms * rng.below(30) } else { forever }
   has_entered = if wake is some(entered) { wait_for_turn(seat, entered, timeout) } else { true }
@@ -193,7 +222,8 @@ fn visit(door: Gate<Kind>, pick: Pick, edit rng: random.Rng) {
   leave_in_steps(seat, edit rng)
 }
 
-fn check_crowd(size: Int, edit rng: random.Rng) {
+// `bundles` callers in four are bundles.
+fn check_crowd(size: Int, bundles: Int, edit rng: random.Rng) {
   (world, max_overtakes) = (World.with_local_kinds(edit rng), rng.below(3))
   (gap, rarity, key_count) = (rng.between(2, 40), rng.between(2, 12), rng.between(1, 4))
   seed = rng.below(1 << 32)
@@ -202,9 +232,13 @@ fn check_crowd(size: Int, edit rng: random.Rng) {
     door = Gate.open(world.table(:packed), max_overtakes, period)
     tasks.each_index(size, caller => {
       var own = random.new(seed + caller)
-      kind = if own.below(rarity) == 0 { :d } else { KindPick.all[own.below(3)] }
+      request = Request.draw(edit own, bundles, (edit source) => {
+        kind = if source.below(rarity) == 0 { :d } else { KindPick.all[source.below(3)] }
+        Pick { kind, key: KeyPick.all[source.below(key_count)] }
+      })
+
       _ = tasks.sleep(1ms * own.below(size * gap))
-      visit(door, Pick { kind, key: KeyPick.all[own.below(key_count)] }, edit own)
+      visit(door, request, edit own)
     })
 
     expect_as_good_as_new(door, period)
@@ -215,8 +249,15 @@ fn check_crowd(size: Int, edit rng: random.Rng) {
 test "the rules hold in any order of the calls on shards and hub" (seed: u32) {
   sim.set_max_delay(0ms)
   var rng = random.new(seed)
-  for _ in 0..30 { check_crowd(rng.between(3, 12), edit rng) }
-  check_crowd(60, edit rng)
+  for _ in 0..30 { check_crowd(rng.between(3, 12), 0, edit rng) }
+  check_crowd(60, 0, edit rng)
+}
+
+test "they hold with bundles among the callers" (seed: u32) {
+  sim.set_max_delay(0ms)
+  var rng = random.new(seed)
+  for _ in 0..20 { check_crowd(rng.between(3, 12), rng.between(1, 3), edit rng) }
+  check_crowd(40, rng.between(1, 4), edit rng)
 }
 
 test "a reset gets in however many others come between its calls" with Gates = provider() {
