@@ -1,8 +1,8 @@
 // Times the gate: by itself, with threads competing for it, and with a very long line.
-import cores
 import gate { Gate, Gates }
 import semaphore
 import tasks
+import ./timing { report, stay_busy, threads, time_alone, time_threads }
 
 // The operations on a key-value store.
 type Op = get | put | snapshot
@@ -20,32 +20,10 @@ const rules: List<(Op, Op, gate.Compatible)> = [
   (:put, :put, :on_different_keys),
 ]
 
-const threads = 4
-
 // With one permit this is a plain lock, to compare with.
 locked port Lock = semaphore.Semaphore
 
 fn open(max_overtakes: Size) -> Gate<Op> { Gate.new(gate.compile(Op.all, rules), max_overtakes) }
-
-fn report<E>(title: Str, operations: Int, run: fn() fails E) fails E {
-  start = Clock.monotonic()
-  run()
-  nanoseconds = (Clock.monotonic() - start).micros() * 1000 / operations
-  Console.print("  {title.pad_end(44)} {nanoseconds.with_commas().pad_start(7)} ns")
-}
-
-fn time_alone<E>(title: Str, call: fn(Int) fails E) fails E {
-  count = 5_000_000
-  report(title, count, () => {
-    for n in 0..count { call(n) }
-  })
-}
-
-fn time_threads<E: Copy>(title: Str, count: Int, call: concurrent fn(Int) fails E) fails E {
-  report(title, count, () => cores.each(threads, thread => {
-    for n in 0..count / threads { call(thread * count / threads + n) }
-  }))
-}
 
 // Each holder yields, so all of the callers have arrived before the first one leaves.
 fn time_backlog(title: Str, key_of: pure fn(Int) -> Int) {
@@ -66,11 +44,6 @@ fn put_or_snapshot(door: Gate<Op>, n: Int, gap: Int) {
   } else {
     door.run(:put, n, () => {})
   }
-}
-
-fn stay_busy(time: Duration) {
-  end = Clock.monotonic() + time
-  while Clock.monotonic() < end {}
 }
 
 fn main() {

@@ -4,7 +4,7 @@
 import cores
 import random
 import tasks
-import ../gate { Gate, Gates }
+import ../gate { Forwarding, Gate, Gates, Part }
 import ../groups { Operation }
 
 type Op = add | get | reset
@@ -35,13 +35,17 @@ const snapshots: Rules = [
 // Here no two additions overlap, so the hub compares all of the keys.
 const one_writer: Rules = [(:get, :get, :always), (:add, :get, :on_different_keys)]
 
-data Visit { kind: Op, key: Int? }
+// With one part it's a single call, and otherwise a bundle.
+data Visit { parts: List<Part<Op>> }
 
-fn clash(rules: Rules, a: Visit, b: Visit) -> Bool {
+fn clash(rules: Rules, one: Visit, other: Visit) -> Bool {
+  one.parts.any(a => other.parts.any(b => parts_clash(rules, a, b)))
+}
+
+fn parts_clash(rules: Rules, a: Part<Op>, b: Part<Op>) -> Bool {
   not rules.any(((first, second, compatible)) => {
-    is_about_them = (first, second) == (a.kind, b.kind) or (first, second) == (b.kind, a.kind)
-    is_about_them
-      and (compatible is :always or (compatible is :on_different_keys and a.key != b.key))
+    is_about_them = (first, second) == (a.0, b.0) or (first, second) == (b.0, a.0)
+    is_about_them and (compatible is :always or (compatible is :on_different_keys and a.1 != b.1))
   })
 }
 
@@ -105,9 +109,16 @@ fn Visit.work(self, caller: Int) {
   Witness.leave(self)
 }
 
+fn Visit.run(self, door: Gate<Op>, timeout: Duration, caller: Int) {
+  match @parts {
+    [(kind, key)] => door.run(kind, key, timeout, () => @work(caller))
+    else => door.run_bundle(@parts, timeout, () => @work(caller))
+  }
+}
+
 fn Visit.make(self, door: Gate<Op>, timeout: Duration) {
   caller = Witness.set_out()
-  door.run(@kind, @key, timeout, () => @work(caller)) catch reason {
+  @run(door, timeout, caller) catch reason {
     if timeout == forever { fail reason }
     Witness.give_up(caller)
   }
@@ -116,7 +127,13 @@ fn Visit.make(self, door: Gate<Op>, timeout: Duration) {
 // `run` doesn't say when its caller is in line, so this takes the same steps by hand.
 fn Visit.make_watched(self, door: Gate<Op>, timeout: Duration) {
   caller = Witness.set_out()
-  (seat, wake) = door.arrive(Operation { kind: @kind.index(), key: @key else 0 })
+  operations = @parts.map(((kind, key)) => Operation { kind: kind.index(), key: key else 0 })
+  var forwardings = List<Forwarding>()
+  (seat, wake) = match operations {
+    [operation] => door.arrive(operation)
+    else => door.arrive_bundle(operations, edit forwardings)
+  }
+
   Witness.wait(caller, self)
   if wake is some(entered) and not gate.wait_for_turn(seat, entered, timeout) {
     if timeout == forever { fail tasks.CancelReason.timed_out }
@@ -128,7 +145,7 @@ fn Visit.make_watched(self, door: Gate<Op>, timeout: Duration) {
   seat.leave()
 }
 
-// One visit in `reset_rarity` is a reset. Half of the rest are on the first two keys.
+// One part in `reset_rarity` is a reset. Half of the rest are on the first two keys.
 data Crowd {
   threads: Int,
   tasks_each: Int,
@@ -136,14 +153,18 @@ data Crowd {
   reset_rarity: Int = 5,
   keys: Int = 2,
   rules: Rules = tally,
+  max_parts: Int = 1,
+}
+
+fn Crowd.draw_part(self, edit rng: random.Rng) -> Part<Op> {
+  if rng.below(@reset_rarity) == 0 { return (:reset, none) }
+  (Op.all[rng.below(2)], rng.below(if rng.below(2) == 0 { 2 } else { @keys }))
 }
 
 fn Crowd.make_visits(self, door: Gate<Op>, seed: Int) {
   var rng = random.new(seed)
   for _ in 0..@visits_each {
-    kind = if rng.below(@reset_rarity) == 0 { :reset } else { Op.all[rng.below(2)] }
-    key = rng.below(if rng.below(2) == 0 { 2 } else { @keys })
-    visit = Visit { kind, key: if kind is :reset { none } else { key } }
+    visit = Visit { parts: List.filled_by(rng.between(1, @max_parts), _ => @draw_part(edit rng)) }
 
     // Most callers wait forever, so that a lost wake can't go unnoticed.
     timeout = if rng.below(4) == 0 { 10us * rng.below(3) } else { forever }
@@ -171,6 +192,24 @@ fn main() -> u8 {
     Crowd { threads: 4, tasks_each: 100, visits_each: 200, reset_rarity: 100, keys: 1000 },
     Crowd { threads: 4, tasks_each: 4, visits_each: 2000, reset_rarity: 20, rules: snapshots },
     Crowd { threads: 4, tasks_each: 4, visits_each: 2000, rules: one_writer },
+    Crowd {
+      threads: 4,
+      tasks_each: 1,
+      visits_each: 20_000,
+      reset_rarity: 100,
+      keys: 100,
+      max_parts: 3,
+    },
+    Crowd {
+      threads: 4,
+      tasks_each: 20,
+      visits_each: 400,
+      reset_rarity: 20,
+      keys: 100,
+      rules: snapshots,
+      max_parts: 3,
+    },
+    Crowd { threads: 4, tasks_each: 4, visits_each: 2000, rules: one_writer, max_parts: 2 },
   ]
 
   for crowd in crowds {

@@ -1,0 +1,94 @@
+// Times bundles at a bank's gate: transfers, payrolls of growing size, and long lines of transfers.
+import gate { Gate, Gates, Part }
+import tasks
+import ./timing { report, stay_busy, threads, time_alone, time_threads }
+
+type Op = read | deposit | withdraw | audit
+
+Op is gate.Kind {
+  fn index(self) -> Int { Int(self) }
+
+  fn has_key(self) -> Bool { self is not :audit }
+}
+
+const rules: List<(Op, Op, gate.Compatible)> = [
+  (:read, :read, :always),
+  (:deposit, :deposit, :always),
+  (:read, :audit, :always),
+  (:audit, :audit, :always),
+  (:read, :deposit, :on_different_keys),
+  (:read, :withdraw, :on_different_keys),
+  (:deposit, :withdraw, :on_different_keys),
+  (:withdraw, :withdraw, :on_different_keys),
+]
+
+fn open(max_overtakes: Size = 16) -> Gate<Op> {
+  Gate.new(gate.compile(Op.all, rules), max_overtakes)
+}
+
+fn transfer(door: Gate<Op>, from: Int, to: Int, work: fn()) {
+  door.run_bundle([(:withdraw, from), (:deposit, to)], work)
+}
+
+fn let_others_run() { _ = tasks.sleep(0s) }
+
+fn time_payroll(size: Int) {
+  door = open()
+  payroll = List<Part<Op>>.filled_by(size, account => (:deposit, account))
+  report("{size.with_commas()} parts", 1_000_000, () => {
+    for _ in 0..1_000_000 / size {
+      door.run_bundle(payroll, () => {})
+    }
+  })
+
+  if size > 100_000 { return }
+
+  // Half of the readers are inside when it arrives, and the rest come while it waits.
+  report("the same, with a reader for each part", size, () => tasks.each_index(size, n => {
+    if n == size / 2 {
+      door.run_bundle(payroll, let_others_run)
+    } else {
+      door.run(:read, n, () => let_others_run())
+    }
+  }))
+}
+
+fn time_backlog(title: Str, accounts_of: pure fn(Int) -> (Int, Int)) {
+  for count in [1000, 10_000] {
+    door = open()
+    report("{count.with_commas()} {title}", count, () => tasks.each_index(count, n => {
+      (from, to) = accounts_of(n)
+      transfer(door, from, to, let_others_run)
+    }))
+  }
+}
+
+fn main() {
+  with Gates = gate.provider() {
+    door = open()
+    Console.print("{threads} threads, with 50 us of work")
+    time_threads("deposits", 40_000, n => door.run(:deposit, n, () => stay_busy(50us)))
+    time_threads("transfers", 40_000, n => transfer(door, n, n + 1, () => stay_busy(50us)))
+
+    Console.print("{threads} threads, with no work")
+    time_threads("transfers", 400_000, n => transfer(door, n, n + 1, () => {}))
+    time_threads("a transfer for every 99 deposits", 2_000_000, n => {
+      if n % 100 == 0 {
+        transfer(door, n, n + 1, () => {})
+      } else {
+        door.run(:deposit, n, () => {})
+      }
+    })
+
+    Console.print("One thread, with no work")
+    time_alone("transfers", n => transfer(door, n, n + 1, () => {}))
+
+    Console.print("Each part of a payroll")
+    for size in [1000, 10_000, 100_000, 1_000_000] { time_payroll(size) }
+
+    Console.print("Transfers in line")
+    time_backlog("between two accounts", n => (n % 2, 1 - n % 2))
+    time_backlog("from one account", n => (0, n))
+    time_backlog("among ten accounts", n => (n % 10, n / 10 % 10))
+  }
+}

@@ -1,0 +1,81 @@
+// Runs bundles on real threads and under real limits. It panics if an audit sees half a transfer,
+// or if a payroll that was stopped leaves anything behind.
+import cores
+import gate { Gate, Gates, Part }
+import random
+import tasks
+
+type Op = read | deposit | withdraw | audit
+
+Op is gate.Kind {
+  fn index(self) -> Int { Int(self) }
+
+  fn has_key(self) -> Bool { self is not :audit }
+}
+
+const rules: List<(Op, Op, gate.Compatible)> = [
+  (:read, :read, :always),
+  (:deposit, :deposit, :always),
+  (:read, :audit, :always),
+  (:audit, :audit, :always),
+  (:read, :deposit, :on_different_keys),
+  (:read, :withdraw, :on_different_keys),
+  (:deposit, :withdraw, :on_different_keys),
+  (:withdraw, :withdraw, :on_different_keys),
+]
+
+const account_count = 10
+
+type Balances { by_account: [Int; account_count] = [100; account_count] }
+
+locked port Accounts = Balances { add, get }
+
+fn Balances.add(edit self, account: Int, amount: Int) { @by_account[account] += amount }
+
+fn Balances.get(self, account: Int) -> Int { @by_account[account] }
+
+fn audit() {
+  var total = 0
+  for account in 0..account_count { total += Accounts.get(account) }
+  if total != 1000 { panic("an audit found the wrong total") }
+}
+
+fn make_calls(door: Gate<Op>, seed: Int) {
+  var rng = random.new(seed)
+  for call in 0..20_000 {
+    if call % 100 == 0 {
+      door.run(:audit, () => audit())
+      continue
+    }
+
+    (from, to) = (rng.below(account_count), rng.below(account_count))
+    var parts: List<Part<Op>> = [(:withdraw, from), (:deposit, to)]
+    rng.shuffle(edit parts)
+    door.run_bundle(parts, () => {
+      Accounts.add(from, -1)
+      Accounts.add(to, 1)
+    })
+  }
+}
+
+// Runs payrolls until a limit stops one, wherever it has got to.
+fn stop_a_payroll(door: Gate<Op>, limits: tasks.Limits) {
+  payroll = List<Part<Op>>.filled_by(10_000, account => (:deposit, account))
+  tasks.isolated(limits: limits, () => {
+    while not tasks.is_canceled() {
+      door.run_bundle(payroll, () => {})
+    }
+  }) catch tasks.StopReport(_) {}
+
+  door.run(:audit, timeout: 0s, () => audit()) catch _ { panic("the payroll is still there") }
+}
+
+fn main() {
+  with Gates = gate.provider(), Accounts = Balances {} {
+    door = Gate.new(gate.compile(Op.all, rules), max_overtakes: 16)
+    tasks.limit_waits(2m, () => cores.each(4, thread => make_calls(door, thread)))
+    for step in 1..=20 {
+      stop_a_payroll(door, tasks.Limits { cpu: :total(50ms), memory: step << 18 })
+    }
+  }
+}
