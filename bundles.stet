@@ -4,6 +4,9 @@
 // A waiter is *parked* at one of its chains where it's blocked, and gets another look only when
 // someone who clashes with that chain leaves. Whatever blocks the earliest of those parked at a
 // chain blocks the rest, so no search is slowed by a long queue.
+//
+// A waiter that has the same chains as an earlier one is its *twin*, and isn't parked until that
+// one stops waiting. Otherwise a crowd on a few keys would all be moved at each departure.
 import bitset { BitSet }
 import ./callers { Chain, Standing, lane_of, queue_of }
 import ./groups { Operation }
@@ -31,13 +34,15 @@ internal fn Bundle.rivals(self, masks: Masks) -> Mask {
   rivals
 }
 
-// `parked_at` is a position in the bundle's chains.
-data Visit { bundle: Bundle, is_inside: Bool, overtakes_left: Size = 0, parked_at: Size = 0 }
+data Visit {
+  bundle: Bundle,
+  is_inside: Bool,
+  overtakes_left: Size = 0,
+  parked_at: Size? = none,  // A position in the bundle's chains.
+  twin: Int? = none,        // It may have given up.
+}
 
-// A chain that may have come free, and the earliest of those who were parked there.
-internal data Look { chain: Chain, number: Int }
-
-fn is_earlier(a: Look, b: Look) -> Bool { a.number < b.number }
+fn is_earlier(a: Int, b: Int) -> Bool { a < b }
 
 // The first three rosters have a bundle under all of its chains, and `parked` under just one.
 internal type Bundles {
@@ -46,7 +51,8 @@ internal type Bundles {
   waiters: Roster = Roster.new(),
   protected: Roster = Roster.new(),
   parked: Roster = Roster.new(),
-  looks: Heap<Look> = Heap(),
+  looks: Heap<Int> = Heap(),  // Those who are due one, and may have stopped waiting since.
+  latest_waiters: Map<List<Chain>, Int> = Map(),
 }
 
 internal fn Bundles.new() -> Bundles { Bundles {} }
@@ -60,7 +66,7 @@ internal fn Bundles.standing(self, number: Int) -> Standing {
 
 internal fn Bundles.get(self, number: Int) -> read Bundle { @visits[number].bundle }
 
-internal fn Bundles.parked_at(self, number: Int) -> Size { @visits[number].parked_at }
+internal fn Bundles.parked_at(self, number: Int) -> Size? { (try @visits.get(number)).parked_at }
 
 internal fn Bundles.add_holder(edit self, take bundle: Bundle, number: Int) {
   @holders.add(bundle.chains, number)
@@ -72,23 +78,41 @@ internal fn Bundles.add_waiter(
   take bundle: Bundle,
   number: Int,
   max_overtakes: Size,
-  parked_at: Size,
+  blocked_at: Size,
 ) {
   @waiters.add(bundle.chains, number)
   if max_overtakes == 0 { @protected.add(bundle.chains, number) }
-  @parked.add([bundle.chains[parked_at]], number)
-  @visits[number] = Visit { bundle, is_inside: false, overtakes_left: max_overtakes, parked_at }
+  var visit = Visit { bundle, is_inside: false, overtakes_left: max_overtakes }
+  if @latest_waiters.put(visit.bundle.chains, number) is some(earlier) {
+    @visits[earlier].twin = number
+  } else {
+    @parked.add([visit.bundle.chains[blocked_at]], number)
+    visit.parked_at = blocked_at
+  }
+
+  @visits[number] = visit
 }
 
 // Takes out a holder or a waiter.
 internal fn Bundles.remove(edit self, number: Int) -> Bundle {
   visit = @visits.swap_remove(number) else panic("only a bundle that's here is removed")
+  chains = visit.bundle.chains
   if visit.is_inside {
-    @holders.remove(visit.bundle.chains, number)
-  } else {
-    @waiters.remove(visit.bundle.chains, number)
-    if visit.overtakes_left == 0 { @protected.remove(visit.bundle.chains, number) }
-    @parked.remove([visit.bundle.chains[visit.parked_at]], number)
+    @holders.remove(chains, number)
+    return take visit.bundle
+  }
+
+  @waiters.remove(chains, number)
+  if visit.overtakes_left == 0 { @protected.remove(chains, number) }
+  if @latest_waiters.get(chains) == number { _ = @latest_waiters.swap_remove(chains) }
+  if visit.parked_at is some(at) {
+    @parked.remove([chains[at]], number)
+    @plan_look(chains[at])
+  }
+
+  if visit.twin is some(twin) and @standing(twin) is :waiting {
+    @park(twin, 0)
+    @plan_look(@get(twin).chains[0])
   }
 
   take visit.bundle
@@ -123,27 +147,26 @@ fn Bundles.count_overtake(edit self, number: Int) {
   if visit.overtakes_left == 0 { @protected.add(visit.bundle.chains, number) }
 }
 
-// Moves a waiter to another of its chains.
+// Parks a waiter at one of its chains. If it was at another, the next waiter there gets a look.
 internal fn Bundles.park(edit self, number: Int, at: Size) {
   edit visit = @visits[number]
-  @parked.remove([visit.bundle.chains[visit.parked_at]], number)
+  before = replace(edit visit.parked_at, at).map(was => visit.bundle.chains[was])
+  if before is some(chain) { @parked.remove([chain], number) }
   @parked.add([visit.bundle.chains[at]], number)
-  visit.parked_at = at
+  if before is some(chain) { @plan_look(chain) }
 }
-
-internal fn Bundles.first_parked(self, chain: Chain) -> Int? { @parked.earliest(chain) }
 
 // Call it when someone with these chains has left.
 internal fn Bundles.plan_looks(edit self, masks: Masks, chains: [Chain]) {
   for chain in @parked.clashes(masks, chains) { @plan_look(chain) }
 }
 
-internal fn Bundles.plan_look(edit self, chain: Chain) {
-  if @first_parked(chain) is some(number) { @looks.push(Look { chain, number }, is_earlier) }
+fn Bundles.plan_look(edit self, chain: Chain) {
+  if @parked.earliest(chain) is some(number) { @looks.push(number, is_earlier) }
 }
 
-internal fn Bundles.next_look(self) -> Look? { @looks.peek() }
+// The earliest of those who are due a look.
+internal fn Bundles.next_look(self) -> Int? { @looks.peek() }
 
-internal fn Bundles.take_look(edit self) -> Chain {
-  (@looks.pop(is_earlier) else panic("a look is due")).chain
-}
+// Call it once that one is blocked where it's parked, or isn't parked any more.
+internal fn Bundles.finish_look(edit self) { @looks.pop(is_earlier) }

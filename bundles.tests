@@ -24,7 +24,7 @@ test "a holder blocks each of its keys until it's removed, even one that it name
 test "a waiter is overtaken once by each caller, and then blocks later ones on all of its keys" {
   var bundles = Bundles.new()
   masks = one_kind()
-  bundles.add_waiter(on_keys([1, 2, 3]), 1, max_overtakes: 2, parked_at: 1)
+  bundles.add_waiter(on_keys([1, 2, 3]), 1, max_overtakes: 2, blocked_at: 1)
   bundles.overtake(masks, on_keys([1]).chains, 0)  // This one came earlier,
   bundles.overtake(masks, on_keys([4]).chains, 2)  // and this one doesn't conflict.
   bundles.overtake(masks, on_keys([1, 2]).chains, 3)
@@ -34,16 +34,39 @@ test "a waiter is overtaken once by each caller, and then blocks later ones on a
   expect bundles.blocks(masks, queue(3), 5) and not bundles.blocks(masks, queue(3), 0)
 }
 
-test "a departure gives a look to the earliest waiter at each chain that it frees, oldest first" {
-  var bundles = Bundles.new()
-  for number in 0..4 {
-    bundles.add_waiter(on_keys([1, 2, 3]), number, 9, parked_at: 2)
+fn Bundles.take_looks(edit self) -> List<Int> {
+  var numbers = List<Int>()
+  while @next_look() is some(number) {
+    numbers.push(number)
+    @finish_look()
   }
 
-  bundles.park(0, 3)
-  bundles.park(2, 1)
+  numbers
+}
+
+test "a departure gives a look to the earliest waiter at each chain that it frees, oldest first" {
+  var bundles = Bundles.new()
+  for number, at in [3, 2, 1, 2] { bundles.add_waiter(on_keys([1, 2, -number]), number, 9, at) }
   bundles.plan_looks(one_kind(), on_keys([1, 2]).chains)
-  expect bundles.next_look()?.number == 1 and bundles.take_look() == queue(2)
-  expect bundles.next_look()?.number == 2 and bundles.take_look() == queue(1)
-  expect bundles.next_look() is none
+  expect bundles.take_looks() == [1, 2]
+
+  bundles.park(1, 3)
+  expect bundles.take_looks() == [3]
+}
+
+test "a twin gets no look until the one before it stops waiting" {
+  var bundles = Bundles.new()
+  for number in 0..3 {
+    bundles.add_waiter(on_keys([1, 2]), number, 9, blocked_at: 1)
+  }
+
+  bundles.park(0, 2)
+  expect bundles.take_looks().is_empty()
+
+  gone = each(0, 1)
+  _ = bundles.remove(gone)
+  expect bundles.take_looks() == [gone + 1]
+
+  for number in [2, 1 - gone] { _ = bundles.remove(number) }
+  expect bundles.is_empty() and bundles.latest_waiters.is_empty()
 }

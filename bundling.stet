@@ -91,18 +91,24 @@ internal fn Tables.remove_bundle(edit self, number: Int) -> Mask {
   kinds
 }
 
-// Takes the next look at a waiting bundle. Returns its number if it has entered.
-fn Tables.look_at_bundle(edit self) -> Int? {
-  chain = @bundles.take_look()
-  number = try @bundles.first_parked(chain)
-  if @blocks(chain, number) { return none }
-  block = @find_block(@bundles.get(number).chains, number, from: @bundles.parked_at(number))
-  if block is some(at) {
-    @bundles.park(number, at)
-  } else {
-    @add_bundle_holder(@bundles.remove(number), number)
+// Takes one step of the next look, which is at this bundle. Returns true if it has entered.
+fn Tables.look_at(edit self, number: Int) -> Bool {
+  if @bundles.parked_at(number) is some(from)
+      and not @blocks(@bundles.get(number).chains[from], number) {
+    return @move_on(number, from)
   }
 
-  @bundles.plan_look(chain)
-  if block is none { number } else { none }
+  @bundles.finish_look()
+  false
+}
+
+// Parks a waiter where it's blocked. If it isn't, it admits it and returns true.
+fn Tables.move_on(edit self, number: Int, from: Size) -> Bool {
+  if @find_block(@bundles.get(number).chains, number, from) is some(at) {
+    @bundles.park(number, at)
+    return false
+  }
+
+  @add_bundle_holder(@bundles.remove(number), number)
+  true
 }

@@ -221,9 +221,9 @@ internal inline fn Tables.admit_waiters(edit self, freed: Mask, on_admit: fn(Tic
 
     single = @find_candidate(kinds)
     kinds = single?.kinds else 0
-    if @bundles.next_look() is some(look)
-        and (single is not some(candidate) or look.number < candidate.ticket.number) {
-      if @look_at_bundle() is some(number) { on_admit(Ticket.of_bundle(number)) }
+    if @bundles.next_look() is some(number)
+        and (single is not some(candidate) or number < candidate.ticket.number) {
+      if @look_at(number) { on_admit(Ticket.of_bundle(number)) }
     } else if single is some(candidate) {
       @admit(candidate.ticket.slot)
       on_admit(candidate.ticket)

@@ -1,5 +1,6 @@
 // Times bundles at a bank's gate: transfers, payrolls of growing size, and long lines of transfers.
 import gate { Gate, Gates, Part }
+import random
 import tasks
 import ./timing { report, stay_busy, threads, time_alone, time_threads }
 
@@ -89,6 +90,11 @@ fn main() {
     Console.print("Transfers in line")
     time_backlog("between two accounts", n => (n % 2, 1 - n % 2))
     time_backlog("from one account", n => (0, n))
-    time_backlog("among ten accounts", n => (n % 10, n / 10 % 10))
+    for accounts in [3, 10, 100] {
+      time_backlog("among {accounts} accounts", n => {
+        var rng = random.new(n)
+        (rng.below(accounts), rng.below(accounts))
+      })
+    }
   }
 }
