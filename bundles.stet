@@ -7,8 +7,7 @@
 //
 // A waiter that has the same chains as an earlier one is its *twin*, and isn't parked until that
 // one stops waiting. Otherwise a crowd on a few keys would all be moved at each departure.
-import bitset { BitSet }
-import ./callers { Chain, Standing, lane_of, queue_of }
+import ./callers { Chain, Standing, chains_of }
 import ./groups { Operation }
 import ./masks { Mask, Masks }
 import ./roster { Roster }
@@ -18,12 +17,12 @@ import ./roster { Roster }
 internal type Bundle { internal readonly chains: List<Chain> }
 
 internal fn Bundle.new(parts: [Operation]) -> Bundle {
-  var chains = List<Chain>(), kinds = BitSet.new()
-  for part in parts {
-    if kinds.add(part.kind) { chains.push(lane_of(part.kind)) }
-    chains.push(queue_of(part))
-  }
+  var chains = List<Chain>()
+  for part in parts { chains.extend(chains_of(part)) }
 
+  // This is the rosters' order. It also makes twins of bundles that list their parts differently.
+  chains.sort_by(chain => (chain.key is not none, chain.key else 0, chain.kind))
+  chains.dedup()
   Bundle { chains }
 }
 

@@ -10,7 +10,7 @@ fn on_keys(keys: [Int]) -> Bundle { Bundle.new(keys.map(key => Operation { kind:
 
 fn queue(key: Int) -> Chain { Chain { kind: 0, key } }
 
-expect on_keys([1, 2]).chains == [lane_of(0), queue(1), queue(2)]
+expect on_keys([2, 1, 2]).chains == [callers.lane_of(0), queue(1), queue(2)]
 
 test "a holder blocks each of its keys until it's removed, even one that it names twice" {
   var bundles = Bundles.new()
@@ -46,7 +46,10 @@ fn Bundles.take_looks(edit self) -> List<Int> {
 
 test "a departure gives a look to the earliest waiter at each chain that it frees, oldest first" {
   var bundles = Bundles.new()
-  for number, at in [3, 2, 1, 2] { bundles.add_waiter(on_keys([1, 2, -number]), number, 9, at) }
+  for number, at in [3, 2, 1, 2] {
+    bundles.add_waiter(on_keys([1, 2, 3 + number]), number, 9, at)
+  }
+
   bundles.plan_looks(one_kind(), on_keys([1, 2]).chains)
   expect bundles.take_looks() == [1, 2]
 

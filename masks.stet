@@ -261,10 +261,11 @@ internal fn Masks.conflict(self, one: Operation, other: Operation) -> Bool {
     or (one.key == other.key and @compare_keys(one.kind, other.kind))
 }
 
-// Whether a chain clashes with the one that differs from it only by its kind. Lanes clash if their
-// kinds are rivals, and queues if they conflict over their key.
-internal fn Masks.conflict_in(self, chain: Chain, kind: Size) -> Bool {
-  if chain.key is none { @are_rivals(chain.kind, kind) } else { @compare_keys(chain.kind, kind) }
+// The kinds whose chains clash with this one, if they have the same key. Lanes clash if their kinds
+// are rivals, and queues if they conflict over their key.
+internal fn Masks.clashing_kinds(self, chain: Chain) -> read BitSet {
+  row = @conflicts[chain.kind]
+  if chain.key is none { row.on_any_key } else { row.on_same_key }
 }
 
 // Loops over every kind that has one of these bits.

@@ -1,5 +1,6 @@
 // Lists bundles under chains, by their numbers. It does for bundles what lanes and queues do for
 // single callers, except that a bundle can be in any number of chains, and can join one late.
+import bitset { BitSet }
 import sorted { SortedMap }
 import ./callers { Chain, lane_of }
 import ./masks { Mask, Masks, bit_of }
@@ -79,6 +80,16 @@ fn Roster.front_from(self, start: Chain) -> Member? {
   if front.chain.key == start.key { front } else { none }
 }
 
+// The same, but only among these kinds.
+fn Roster.front_among(self, key: Int?, kinds: BitSet, from: Int) -> Member? {
+  var kind = try kinds.first_from(from)
+  loop {
+    front = try @front_from(Chain { kind, key })
+    if kinds.has(front.chain.kind) { return front }
+    kind = try kinds.first_from(front.chain.kind)
+  }
+}
+
 // Adds the members of a chain that came before `number` to `found`.
 internal fn Roster.find_earlier(self, chain: Chain, number: Int, edit found: Set<Int>) {
   claim every other: Int {
@@ -109,28 +120,36 @@ internal fn Roster.earliest(self, chain: Chain) -> Int? {
 
 // Whether a chain that clashes with this one has a member, or one that came before `number`.
 internal fn Roster.has_clash(self, masks: Masks, chain: Chain, number: Int? = none) -> Bool {
-  var start = Chain { ..chain, kind: 0 }
-  while @front_from(start) is some(front) {
-    is_early = number is not some(later) or front.number < later
-    if is_early and masks.conflict_in(chain, front.chain.kind) { return true }
-    start.kind = front.chain.kind + 1
+  var from = 0
+  while @front_among(chain.key, masks.clashing_kinds(chain), from) is some(front) {
+    if number is not some(later) or front.number < later { return true }
+    from = front.chain.kind + 1
   }
 
   false
 }
 
-// Returns each chain that has a member, and clashes with one of `chains`.
+// Returns each chain that has a member, and clashes with one of `chains`. Neighbors that have the
+// same key share one search, so a bundle of many kinds doesn't find a chain once for each.
 internal fn Roster.clashes(self, masks: Masks, chains: [Chain]) -> Set<Chain> {
-  var found = Set<Chain>()
-  for chain in chains {
-    var start = Chain { ..chain, kind: 0 }
-    while @front_from(start) is some(front) {
-      if masks.conflict_in(chain, front.chain.kind) { found.add(front.chain) }
-      start.kind = front.chain.kind + 1
-    }
+  var found = Set<Chain>(), kinds = BitSet.new()
+  if @rows.is_empty() { return found }
+  for at, chain in chains {
+    kinds.add_all(masks.clashing_kinds(chain))
+    if chains.get(at + 1) is some(next) and next.key == chain.key { continue }
+    @find_chains(chain.key, kinds, edit found)
+    kinds.clear()
   }
 
   found
+}
+
+fn Roster.find_chains(self, key: Int?, kinds: BitSet, edit found: Set<Chain>) {
+  var from = 0
+  while @front_among(key, kinds, from) is some(front) {
+    found.add(front.chain)
+    from = front.chain.kind + 1
+  }
 }
 
 // The kinds whose lanes have members.
