@@ -146,7 +146,7 @@ internal fn Hub.mirror(edit self, report: Report, edit due: Due) {
   @mirrors[report.shard] = Mirror { version: report.version, doubles }
 }
 
-internal fn Hub.arrive(edit self, operation: Operation) -> Arrival {
+internal inline fn Hub.arrive(edit self, operation: Operation) -> Arrival {
   require not @needs_recall(operation.kind)
   claim @scheduler.standing(result.ticket) is not :gone
   claim @scheduler.caller(result.ticket.slot).operation == operation
@@ -164,7 +164,7 @@ internal fn Hub.arrive_bundle(edit self, take bundle: Bundle) -> Arrival {
   (ticket, has_entered) = @scheduler.arrive_bundle(bundle)
   if has_entered { return Arrival { ticket } }
   @batches.clear()
-  Arrival { ticket, wake: @set_wake(ticket) }
+  Arrival { ticket, wake: @bundle_wake(ticket) }
 }
 
 // Returns none if a new waiter might well enter at another time than its batch. That's so if it has
@@ -185,23 +185,26 @@ fn Hub.join_batch(edit self, operation: Operation) -> tasks.Notify? {
 
 fn Hub.set_wake(edit self, ticket: Ticket, shared: tasks.Notify? = none) -> tasks.Notify {
   wake = shared else tasks.Notify.new()
-  if ticket.is_bundle() {
-    @bundle_wakes[ticket.number] = wake
-  } else {
-    @wakes.grow_to(ticket.slot + 1, wake)
-    @wakes[ticket.slot] = wake
-  }
-
+  @wakes.grow_to(ticket.slot + 1, wake)
+  @wakes[ticket.slot] = wake
   wake
 }
 
+// A bundle's wake is never shared, so one lasts it until it leaves.
+fn Hub.bundle_wake(edit self, ticket: Ticket) -> tasks.Notify {
+  @bundle_wakes.get_or_insert_by(ticket.number, () => tasks.Notify.new())
+}
+
+fn Hub.forget_wake(edit self, ticket: Ticket) { _ = @bundle_wakes.swap_remove(ticket.number) }
+
 // Call it after a wake. Returns none if the waiter has entered, and otherwise what to wait on next.
 internal fn Hub.next_wake(edit self, ticket: Ticket) -> tasks.Notify? {
-  if @is_inside(ticket) { none } else { @set_wake(ticket) }
+  if @is_inside(ticket) { return none }
+  if ticket.is_bundle() { @bundle_wake(ticket) } else { @set_wake(ticket) }
 }
 
 // It does nothing if the ticket has left already.
-internal fn Hub.leave(edit self, ticket: Ticket, edit due: Due) {
+internal inline fn Hub.leave(edit self, ticket: Ticket, edit due: Due) {
   spec before = old @scheduler
 
   claim @scheduler.standing(ticket) is :gone
@@ -211,7 +214,7 @@ internal fn Hub.leave(edit self, ticket: Ticket, edit due: Due) {
       or @scheduler.caller(slot).has_entered(before.caller(slot))
   }
 
-  if ticket.is_bundle() { _ = @bundle_wakes.swap_remove(ticket.number) }
+  if ticket.is_bundle() { @forget_wake(ticket) }
   _ = @scheduler.leave(ticket, admitted => {
     if due.size == max_due {
       for wake in due { wake.wake_all() }

@@ -231,7 +231,7 @@ internal inline fn Tables.admit_waiters(edit self, freed: Mask, on_admit: fn(Tic
   }
 }
 
-fn Tables.admit(edit self, slot: Slot) {
+inline fn Tables.admit(edit self, slot: Slot) {
   proved require @may_enter(slot)
   claim @callers() == with_standing((old self).callers(), slot, :inside)
   claim @entries == old @entries + [@callers()[slot]]
@@ -441,7 +441,7 @@ inline fn Tables.unpark_clashes(edit self, operation: Operation) -> Mask {
   kinds
 }
 
-fn Tables.find_candidate(edit self, kinds: Mask) -> Candidate? {
+inline fn Tables.find_candidate(edit self, kinds: Mask) -> Candidate? {
   proved require @parks_only_the_blocked() and @blocks_waiters(except: kinds)
   claim if result is some(candidate) {
     @may_enter(candidate.ticket.slot)
