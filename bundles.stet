@@ -1,15 +1,12 @@
 // Tracks the bundles at a hub: which are inside, and how often each waiter has been overtaken. A
 // bundle goes by its arrival's number.
 //
-// A waiter is *parked* at one of its chains where it's blocked, and gets another look only when
-// someone who clashes with that chain leaves. Whatever blocks the earliest of those parked at a
-// chain blocks the rest, so no search is slowed by a long queue.
-//
 // A waiter that has the same chains as an earlier one is its *twin*, and isn't parked until that
 // one stops waiting. Otherwise a crowd on a few keys would all be moved at each departure.
 import ./callers { Chain, Standing, chains_of }
 import ./groups { Operation }
 import ./masks { Mask, Masks }
+import ./parking { Parking, Spot }
 import ./roster { Roster }
 
 // The lanes and the queues of a caller's parts. Two callers conflict just if two of their chains
@@ -33,24 +30,16 @@ internal fn Bundle.rivals(self, masks: Masks) -> Mask {
   rivals
 }
 
-data Visit {
-  bundle: Bundle,
-  is_inside: Bool,
-  overtakes_left: Size = 0,
-  parked_at: Size? = none,  // A position in the bundle's chains.
-  twin: Int? = none,        // It may have given up.
-}
+internal data Visit { bundle: Bundle, is_inside: Bool, overtakes_left: Size = 0 }
 
-fn is_earlier(a: Int, b: Int) -> Bool { a < b }
-
-// The first three rosters have a bundle under all of its chains, and `parked` under just one.
+// A roster has a bundle under all of its chains.
 internal type Bundles {
-  visits: Map<Int, Visit> = Map(),
+  internal readonly visits: Map<Int, Visit> = Map(),
   holders: Roster = Roster.new(),
   waiters: Roster = Roster.new(),
   protected: Roster = Roster.new(),
-  parked: Roster = Roster.new(),
-  looks: Heap<Int> = Heap(),  // Those who are due one, and may have stopped waiting since.
+  internal readonly parking: Parking = Parking.new(),
+  twins: Map<Int, Int> = Map(),  // A waiter's twin may have given up.
   latest_waiters: Map<List<Chain>, Int> = Map(),
 }
 
@@ -64,8 +53,6 @@ internal fn Bundles.standing(self, number: Int) -> Standing {
 }
 
 internal fn Bundles.get(self, number: Int) -> read Bundle { @visits[number].bundle }
-
-internal fn Bundles.parked_at(self, number: Int) -> Size? { (try @visits.get(number)).parked_at }
 
 internal fn Bundles.add_holder(edit self, take bundle: Bundle, number: Int) {
   @holders.add(bundle.chains, number)
@@ -81,15 +68,13 @@ internal fn Bundles.add_waiter(
 ) {
   @waiters.add(bundle.chains, number)
   if max_overtakes == 0 { @protected.add(bundle.chains, number) }
-  var visit = Visit { bundle, is_inside: false, overtakes_left: max_overtakes }
-  if @latest_waiters.put(visit.bundle.chains, number) is some(earlier) {
-    @visits[earlier].twin = number
+  if @latest_waiters.put(bundle.chains, number) is some(earlier) {
+    @twins[earlier] = number
   } else {
-    @parked.add([visit.bundle.chains[blocked_at]], number)
-    visit.parked_at = blocked_at
+    @parking.park(number, Spot { chain: bundle.chains[blocked_at], at: blocked_at })
   }
 
-  @visits[number] = visit
+  @visits[number] = Visit { bundle, is_inside: false, overtakes_left: max_overtakes }
 }
 
 // Takes out a holder or a waiter.
@@ -104,14 +89,12 @@ internal fn Bundles.remove(edit self, number: Int) -> Bundle {
   @waiters.remove(chains, number)
   if visit.overtakes_left == 0 { @protected.remove(chains, number) }
   if @latest_waiters.get(chains) == number { _ = @latest_waiters.swap_remove(chains) }
-  if visit.parked_at is some(at) {
-    @parked.remove([chains[at]], number)
-    @plan_look(chains[at])
-  }
-
-  if visit.twin is some(twin) and @standing(twin) is :waiting {
-    @park(twin, 0)
-    @plan_look(@get(twin).chains[0])
+  @parking.remove(number)
+  if @twins.swap_remove(number) is some(twin)
+      and @visits.get(twin) is some(next)
+      and not next.is_inside {
+    @parking.park(twin, Spot { chain: next.bundle.chains[0], at: 0 })
+    @parking.plan_look(next.bundle.chains[0])
   }
 
   take visit.bundle
@@ -146,26 +129,14 @@ fn Bundles.count_overtake(edit self, number: Int) {
   if visit.overtakes_left == 0 { @protected.add(visit.bundle.chains, number) }
 }
 
-// Parks a waiter at one of its chains. If it was at another, the next waiter there gets a look.
+// Moves a waiter to another of its chains.
 internal fn Bundles.park(edit self, number: Int, at: Size) {
-  edit visit = @visits[number]
-  before = replace(edit visit.parked_at, at).map(was => visit.bundle.chains[was])
-  if before is some(chain) { @parked.remove([chain], number) }
-  @parked.add([visit.bundle.chains[at]], number)
-  if before is some(chain) { @plan_look(chain) }
+  @parking.park(number, Spot { chain: @get(number).chains[at], at })
 }
 
 // Call it when someone with these chains has left.
 internal fn Bundles.plan_looks(edit self, masks: Masks, chains: [Chain]) {
-  for chain in @parked.clashes(masks, chains) { @plan_look(chain) }
+  @parking.plan_looks(masks, chains)
 }
 
-fn Bundles.plan_look(edit self, chain: Chain) {
-  if @parked.earliest(chain) is some(number) { @looks.push(number, is_earlier) }
-}
-
-// The earliest of those who are due a look.
-internal fn Bundles.next_look(self) -> Int? { @looks.peek() }
-
-// Call it once that one is blocked where it's parked, or isn't parked any more.
-internal fn Bundles.finish_look(edit self) { @looks.pop(is_earlier) }
+internal fn Bundles.finish_look(edit self) { @parking.finish_look() }

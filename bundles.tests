@@ -36,7 +36,7 @@ test "a waiter is overtaken once by each caller, and then blocks later ones on a
 
 fn Bundles.take_looks(edit self) -> List<Int> {
   var numbers = List<Int>()
-  while @next_look() is some(number) {
+  while @parking.next_look() is some(number) {
     numbers.push(number)
     @finish_look()
   }

@@ -93,9 +93,8 @@ internal fn Tables.remove_bundle(edit self, number: Int) -> Mask {
 
 // Takes one step of the next look, which is at this bundle. Returns true if it has entered.
 fn Tables.look_at(edit self, number: Int) -> Bool {
-  if @bundles.parked_at(number) is some(from)
-      and not @blocks(@bundles.get(number).chains[from], number) {
-    return @move_on(number, from)
+  if @bundles.parking.spots.get(number) is some(spot) and not @blocks(spot.chain, number) {
+    return @move_on(number, from: spot.at)
   }
 
   @bundles.finish_look()

@@ -213,7 +213,7 @@ internal inline fn Tables.admit_waiters(edit self, freed: Mask, on_admit: fn(Tic
   claim @has_only_admitted(old self)
 
   var kinds = freed
-  while kinds != 0 or @bundles.next_look() is not none {
+  while kinds != 0 or @bundles.parking.next_look() is not none {
     // A waiter who enters still keeps out all that it kept out before, so `kinds` only shrinks.
     invariant @parks_only_the_blocked() and @blocks_waiters(except: kinds)
     invariant @has_no_clash() and @has_unique_numbers()
@@ -221,7 +221,7 @@ internal inline fn Tables.admit_waiters(edit self, freed: Mask, on_admit: fn(Tic
 
     single = @find_candidate(kinds)
     kinds = single?.kinds else 0
-    if @bundles.next_look() is some(number)
+    if @bundles.parking.next_look() is some(number)
         and (single is not some(candidate) or number < candidate.ticket.number) {
       if @look_at(number) { on_admit(Ticket.of_bundle(number)) }
     } else if single is some(candidate) {
