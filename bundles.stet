@@ -3,38 +3,71 @@
 //
 // A waiter that has the same chains as an earlier one is its *twin*, and isn't parked until that
 // one stops waiting. Otherwise a crowd on a few keys would all be moved at each departure.
-import ./callers { Chain, Standing, chains_of }
+part proofs/bundles
+
+import ./callers { Chain, Standing, chains_of, lane_of, queue_of }
 import ./groups { Operation }
-import ./masks { Mask, Masks }
+import ./masks { Mask, Masks, has_kind }
 import ./parking { Parking, Spot }
 import ./roster { Roster }
 
 // The lanes and the queues of a caller's parts. Two callers conflict just if two of their chains
 // clash.
-internal type Bundle { internal readonly chains: List<Chain> }
+internal type Bundle {
+  internal readonly chains: List<Chain>,
+  internal readonly parts: ProofOnly<List<Operation>>,
+}
+  claim are_chains_of(@chains, @parts)
 
 internal fn Bundle.new(parts: [Operation]) -> Bundle {
+  claim result.parts == parts
+
   var chains = List<Chain>()
-  for part in parts { chains.extend(chains_of(part)) }
+  for at, part in parts {
+    invariant are_chains_of(chains, parts[..at])
+
+    chains.extend(chains_of(part))
+  }
 
   // This is the rosters' order. It also makes twins of bundles that list their parts differently.
   chains.sort_by(chain => (chain.key is not none, chain.key else 0, chain.kind))
+  prove are_chains_of(chains, parts)
+  spec all = chains
   chains.dedup()
-  Bundle { chains }
+  prove every chain in all { chains.has(chain) }
+  prove every chain in chains { all.has(chain) }
+  Bundle { chains, parts: proof_only(parts) }
 }
 
 // The kinds that some part conflicts with, whatever their keys are.
 internal fn Bundle.rivals(self, masks: Masks) -> Mask {
+  claim every part in @parts {
+    every kind in 0..64 {
+      if masks.clash_always(part.kind, kind) { has_bit(result, kind) }
+    }
+  }
+
   var rivals: Mask = 0
-  for chain in @chains { rivals |= masks.rivals(chain.kind) }
+  for at, chain in @chains {
+    invariant every done in 0..at {
+      every kind in 0..64 {
+        if masks.clash_always(@chains[done].kind, kind) { has_bit(rivals, kind) }
+      }
+    }
+
+    rivals |= masks.rivals(chain.kind)
+  }
+
   rivals
 }
 
 internal data Visit { bundle: Bundle, is_inside: Bool, overtakes_left: Size = 0 }
 
+internal type Visits = Map<Int, Visit>
+
 // A roster has a bundle under all of its chains.
 internal type Bundles {
-  internal readonly visits: Map<Int, Visit> = Map(),
+  internal readonly visits: Visits = Map(),
   holders: Roster = Roster.new(),
   waiters: Roster = Roster.new(),
   protected: Roster = Roster.new(),
@@ -42,8 +75,50 @@ internal type Bundles {
   twins: Map<Int, Int> = Map(),  // A waiter's twin may have given up.
   latest_waiters: Map<List<Chain>, Int> = Map(),
 }
+  // The rosters agree with the visits.
+  claim every chain: Chain {
+    every number: Int {
+      @holders.has(chain, number)
+        == (@visits.get(number) is some(visit)
+          and visit.is_inside
+          and visit.bundle.chains.has(chain))
+    }
+  }
+  claim every chain: Chain {
+    every number: Int {
+      @waiters.has(chain, number)
+        == (@visits.get(number) is some(visit)
+          and not visit.is_inside
+          and visit.bundle.chains.has(chain))
+    }
+  }
+  claim every chain: Chain {
+    every number: Int {
+      @protected.has(chain, number)
+        == (@visits.get(number) is some(visit)
+          and visit.is_protected()
+          and visit.bundle.chains.has(chain))
+    }
+  }
+  // Only waiters are parked, and none is forgotten.
+  claim every number, spot in @parking.spots {
+    @visits.get(number) is some(visit)
+      and not visit.is_inside
+      and visit.bundle.chains.has(spot.chain)
+  }
+  claim every number, visit in @visits {
+    visit.is_inside or @will_find(number, visit.bundle.chains)
+  }
+  claim every earlier, _ in @twins { @visits.get(earlier) is some(visit) and not visit.is_inside }
+  claim every chains, number in @latest_waiters {
+    @waits_with(number, chains) and not @twins.has(number)
+  }
 
-internal fn Bundles.new() -> Bundles { Bundles {} }
+internal fn Bundles.new() -> Bundles {
+  claim result.is_empty()
+
+  Bundles {}
+}
 
 internal fn Bundles.is_empty(self) -> Bool { @visits.is_empty() }
 
@@ -55,6 +130,12 @@ internal fn Bundles.standing(self, number: Int) -> Standing {
 internal fn Bundles.get(self, number: Int) -> read Bundle { @visits[number].bundle }
 
 internal fn Bundles.add_holder(edit self, take bundle: Bundle, number: Int) {
+  proved require not @visits.has(number)
+  claim @differs_only_at(old self, number)
+  claim @visits.get(number) is some(visit)
+    and visit.is_inside
+    and identical(visit.bundle, old bundle)
+
   @holders.add(bundle.chains, number)
   @visits[number] = Visit { bundle, is_inside: true }
 }
@@ -66,6 +147,16 @@ internal fn Bundles.add_waiter(
   max_overtakes: Size,
   blocked_at: Size,
 ) {
+  proved require every earlier, _ in @visits { earlier < number }
+  proved require blocked_at < bundle.chains.size
+  claim @differs_only_at(old self, number)
+  claim @visits.get(number) is some(visit)
+    and not visit.is_inside
+    and visit.overtakes_left == max_overtakes
+    and identical(visit.bundle, old bundle)
+  claim @parking.skips_one_more(old @parking, (old bundle).chains[blocked_at], number)
+  claim @parking.next_look() == (old @parking).next_look()
+
   @waiters.add(bundle.chains, number)
   if max_overtakes == 0 { @protected.add(bundle.chains, number) }
   if @latest_waiters.put(bundle.chains, number) is some(earlier) {
@@ -79,6 +170,10 @@ internal fn Bundles.add_waiter(
 
 // Takes out a holder or a waiter.
 internal fn Bundles.remove(edit self, number: Int) -> Bundle {
+  claim @differs_only_at(old self, number) and not @visits.has(number)
+  claim (old @visits).get(number) is some(visit) and identical(result, visit.bundle)
+  claim @parking.skips_no_more(old @parking)
+
   visit = @visits.swap_remove(number) else panic("only a bundle that's here is removed")
   chains = visit.bundle.chains
   if visit.is_inside {
@@ -97,33 +192,96 @@ internal fn Bundles.remove(edit self, number: Int) -> Bundle {
     @parking.plan_look(next.bundle.chains[0])
   }
 
+  prove every other, waiter in @visits {
+    waiter.is_inside or (old self).will_find(other, waiter.bundle.chains)
+  }
+
+  prove every earlier, twin in old @twins {
+    if earlier == number {
+      not (@visits.get(twin) is some(next) and not next.is_inside) or @parking.spots.has(twin)
+    } else {
+      @twins.get(earlier) == twin
+    }
+  }
+
   take visit.bundle
 }
 
 // The kinds that are inside or waiting.
 internal inline fn Bundles.present(self) -> Mask {
+  claim every _, visit in @visits {
+    every part in visit.bundle.parts { has_kind(result, part.kind) }
+  }
+
   if @is_empty() { 0 } else { @holders.kinds() | @waiters.kinds() }
 }
 
-// Whether a chain clashes with a bundle that's inside or waiting.
-internal fn Bundles.meets(self, masks: Masks, chain: Chain) -> Bool {
-  not @is_empty() and (@holders.has_clash(masks, chain) or @waiters.has_clash(masks, chain))
+// Whether an operation conflicts with a bundle that's inside or waiting.
+internal fn Bundles.meets(self, masks: Masks, operation: Operation) -> Bool {
+  claim result == @has_clash_with(masks, operation)
+
+  proof bundles_meet_a_single(@visits, masks, operation)
+  not @is_empty()
+    and (@meets_at(masks, lane_of(operation.kind)) or @meets_at(masks, queue_of(operation)))
+}
+
+fn Bundles.meets_at(self, masks: Masks, chain: Chain) -> Bool {
+  claim result == any _, visit in @visits { masks.reaches(visit.bundle.chains, chain) }
+
+  @holders.has_clash(masks, chain) or @waiters.has_clash(masks, chain)
 }
 
 // Whether a bundle keeps arrival `number` out, if it's in this chain.
 internal inline fn Bundles.blocks(self, masks: Masks, chain: Chain, number: Int) -> Bool {
+  claim result == keep_out(@visits, masks, chain, number)
+
   if @is_empty() { return false }
   @holders.has_clash(masks, chain) or @protected.has_clash(masks, chain, number)
 }
 
 // Call it as arrival `number` enters. It counts one overtake for each waiter that's passed.
 internal fn Bundles.overtake(edit self, masks: Masks, chains: [Chain], number: Int) {
+  claim @keeps_all(old self) and @outlasts(old self)
+  claim every waiter, before in old @visits {
+    @visits[waiter].overtakes_left
+      == before.overtakes_left
+        - Int(not before.is_inside and waiter < number and before.bundle.is_reached(masks, chains))
+  }
+
   var passed = Set<Int>()
-  for chain in @waiters.clashes(masks, chains) { @waiters.find_earlier(chain, number, edit passed) }
-  for waiter in passed { @count_overtake(waiter) }
+  clashes = @waiters.clashes(masks, chains)
+  for chain in clashes {
+    invariant every waiter: Int {
+      passed.has(waiter)
+        == (waiter < number
+          and any done in clashes { not _rest.has(done) and @waiters.has(done, waiter) })
+    }
+
+    @waiters.find_earlier(chain, number, edit passed)
+  }
+
+  prove every waiter, visit in @visits {
+    passed.has(waiter)
+      == (not visit.is_inside and waiter < number and visit.bundle.is_reached(masks, chains))
+  }
+
+  for waiter in passed {
+    invariant @keeps_all(old self)
+    invariant every other, before in old @visits {
+      @visits[other].overtakes_left
+        == before.overtakes_left - Int(passed.has(other) and not _rest.has(other))
+    }
+
+    @count_overtake(waiter)
+  }
 }
 
 fn Bundles.count_overtake(edit self, number: Int) {
+  proved require @standing(number) is :waiting
+  claim @differs_only_at(old self, number) and @keeps(old self, number)
+  claim (old @visits).get(number) is some(before)
+    and @visits[number].overtakes_left == before.overtakes_left - 1
+
   edit visit = @visits[number]
   visit.overtakes_left -= 1
   if visit.overtakes_left == 0 { @protected.add(visit.bundle.chains, number) }
@@ -131,12 +289,19 @@ fn Bundles.count_overtake(edit self, number: Int) {
 
 // Moves a waiter to another of its chains.
 internal fn Bundles.park(edit self, number: Int, at: Size) {
+  proved require @standing(number) is :waiting and at < @get(number).chains.size
+  claim @parking.skips_one_more(old @parking, @get(number).chains[at], number)
+
   @parking.park(number, Spot { chain: @get(number).chains[at], at })
 }
 
 // Call it when someone with these chains has left.
-internal fn Bundles.plan_looks(edit self, masks: Masks, chains: [Chain]) {
-  @parking.plan_looks(masks, chains)
+internal inline fn Bundles.plan_looks(edit self, masks: Masks, chains: [Chain]) {
+  claim @parking.skips_no_more(old @parking) and every chain: Chain {
+    if masks.reaches(chains, chain) { @parking.skips_none_at(chain) }
+  }
+
+  if not @is_empty() { @parking.plan_looks(masks, chains) }
 }
 
 internal fn Bundles.finish_look(edit self) { @parking.finish_look() }

@@ -4,18 +4,40 @@ part of tables
 // Admits a bundle if all of it may enter, and otherwise puts it in line. Returns true if it
 // entered.
 internal fn Tables.arrive_bundle(edit self, take bundle: Bundle, number: Int) -> Bool {
+  proved require @is_before(number) and @has_unique_numbers()
+  claim @bundles.has_added(old @bundles, number, old bundle, result)
+  claim @entries
+    == if result {
+      old @entries + [Party { number, parts: (old bundle).parts }]
+    } else {
+      old @entries
+    }
+
+  claim @keeps_reasons(old self) and @has_unique_numbers()
+  claim @bundles.parking.next_look() == (old @bundles).parking.next_look()
+
   if @find_block(bundle.chains, number, from: 0) is some(at) {
+    prove count_overtakes(@entries, @masks, bundle.parts, number) == 0
     @bundles.add_waiter(bundle, number, @max_overtakes, at)
+    proof blocks_last(old self, self)
     return false
   }
 
+  proof unblocked_is_apart(self, bundle, number)
   @add_bundle_holder(bundle, number)
+  proof blocks_last(old self, self)
   true
 }
 
 // Returns the position of a chain where arrival `number` is kept out. The search starts at `from`,
 // and goes round the end, so a waiter's looks don't all begin with the chains that it has passed.
 fn Tables.find_block(self, chains: [Chain], number: Int, from: Size) -> Size? {
+  claim if result is some(at) {
+    at < chains.size and @is_blocked_at(chains[at], number)
+  } else {
+    every chain in chains { not @is_blocked_at(chain, number) }
+  }
+
   for at in from..chains.size {
     if @blocks(chains[at], number) { return at }
   }
@@ -28,45 +50,145 @@ fn Tables.find_block(self, chains: [Chain], number: Int, from: Size) -> Size? {
 }
 
 fn Tables.blocks(self, chain: Chain, number: Int) -> Bool {
+  claim result == @is_blocked_at(chain, number)
+
   key = chain.key else return @blocks_kind(chain.kind, number)
   @blocks_key(Operation { kind: chain.kind, key }, number)
 }
 
 fn Tables.add_bundle_holder(edit self, take bundle: Bundle, number: Int) {
+  proved require not @bundles.visits.has(number) and is_unused(number, @entries, @callers())
+  proved require is_apart(bundle, number, @bundles.visits, @callers(), @masks)
+  proved require @may_overtake(bundle, number)
+  claim @bundles.has_added(old @bundles, number, old bundle, true)
+    and @bundles.outlasts(old @bundles)
+  claim @entries == old @entries + [Party { number, parts: (old bundle).parts }]
+  claim if (old self).has_unique_numbers() { @has_unique_numbers() }
+  claim every slot, before in old @line.visitors {
+    @line.visitors[slot].is_parked_front() == before.is_parked_front()
+  }
+
+  spec entry = Party { number, parts: bundle.parts }
+  proof one_more_entry(@entries, entry, @masks)
+  proof callers_are_counted(self)
+  prove every _, visit in @bundles.visits {
+    visit.bundle.is_reached(@masks, bundle.chains)
+      == @masks.clash_any(bundle.parts, visit.bundle.parts)
+  } by {
+    bundles.chains_speak_for_parts(@masks, bundle.chains, bundle.parts, visit.bundle)
+  }
+
   if @line.waiting.mask != 0 {
-    passed = @waiting_clashes(bundle.chains)
+    passed = @waiting_clashes(bundle)
     overtake_chains(edit @line, @groups, passed, number)
   }
 
   @bundles.overtake(@masks, bundle.chains, number)
   @bundles.add_holder(bundle, number)
+  proof apart_after_a_bundle(old @bundles, @bundles, @line.callers, @masks, number, old bundle)
+  @entries = proof_only(@entries + [entry])
 }
 
-// Returns chains that clash with one of these. It leaves out none that has a single waiter.
-fn Tables.waiting_clashes(self, chains: [Chain]) -> Set<Chain> {
+// Returns chains that clash with a bundle. It leaves out none that has a single waiter.
+fn Tables.waiting_clashes(self, bundle: Bundle) -> Set<Chain> {
+  claim every waiter in @callers() {
+    if waiter.standing is :waiting {
+      is_in(waiter.operation, result) == @masks.clash_any(bundle.parts, [waiter.operation])
+    }
+  } by {
+    bundles.chains_speak_to_singles(@masks, bundle, waiter.operation)
+  }
+
   var found = Set<Chain>()
-  for chain in chains {
+  for at, chain in bundle.chains {
+    invariant every other: Chain {
+      if @has_waiter_in(other) {
+        found.has(other) == any done in 0..at { @masks.chains_clash(bundle.chains[done], other) }
+      }
+    }
+
     if chain.key is some(key) {
-      for other in @groups.with_key(key) {
-        if @masks.compare_keys(chain.kind, other.kind) { found.add(queue_of(other.operation())) }
-      }
+      @find_clashing_queues(Operation { kind: chain.kind, key }, edit found)
     } else {
-      for rival in @masks.kinds_in(@masks.rivals(chain.kind) & @line.waiting.mask) {
-        if @masks.are_rivals(chain.kind, rival) { found.add(lane_of(rival)) }
-      }
+      @find_clashing_lanes(chain.kind, edit found)
     }
   }
 
   found
 }
 
+fn Tables.find_clashing_queues(self, operation: Operation, edit found: Set<Chain>) {
+  claim every chain: Chain {
+    if @has_waiter_in(chain) {
+      found.has(chain)
+        == ((old found).has(chain) or @masks.chains_clash(queue_of(operation), chain))
+    }
+  }
+
+  proof callers_are_counted(self)
+  for other in @groups.with_key(operation.key) {
+    invariant _rest.key == operation.key and identical(_rest.groups, @groups)
+    invariant every chain: Chain {
+      if @has_waiter_in(chain) {
+        found.has(chain)
+          == ((old found).has(chain)
+            or (@masks.chains_clash(queue_of(operation), chain) and not _rest.has(chain.kind)))
+      }
+    }
+
+    if @masks.compare_keys(operation.kind, other.kind) {
+      found.add(Chain { kind: other.kind, key: operation.key })
+    }
+  }
+}
+
+fn Tables.find_clashing_lanes(self, kind: Size, edit found: Set<Chain>) {
+  claim every chain: Chain {
+    if @has_waiter_in(chain) {
+      found.has(chain) == ((old found).has(chain) or @masks.chains_clash(lane_of(kind), chain))
+    }
+  }
+
+  proof callers_are_counted(self)
+  for rival in @masks.kinds_in(@masks.rivals(kind) & @line.waiting.mask) {
+    invariant every chain: Chain {
+      if @has_waiter_in(chain) {
+        found.has(chain)
+          == ((old found).has(chain)
+            or (@masks.chains_clash(lane_of(kind), chain) and not _rest.has(chain.kind)))
+      }
+    }
+
+    if @masks.are_rivals(kind, rival) { found.add(lane_of(rival)) }
+  }
+}
+
 // Counts one overtake for each earlier waiter in these chains, even if it's in two of them.
 fn overtake_chains(edit line: Line, groups: Groups, chains: Set<Chain>, number: Int) {
+  proved require are_groups_of(groups, line.callers)
+  proved require every visitor in line.visitors {
+    if is_passed(visitor, chains, number) { visitor.overtakes_left > 0 }
+  }
+
+  claim every slot, before in old line.visitors {
+    line.visitors[slot].follows(before, is_passed(before, chains, number))
+  }
+
   for chain in chains {
+    invariant every slot, before in old line.visitors {
+      own = if chains.has(lane_of(before.kind)) {
+        lane_of(before.kind)
+      } else {
+        queue_of(before.operation())
+      }
+
+      line.visitors[slot].follows(before, is_passed(before, chains, number) and not _rest.has(own))
+    }
+
     if chain.key is some(key) {
       if chains.has(lane_of(chain.kind)) { continue }
       operation = Operation { kind: chain.kind, key }
-      line.overtake_queue(groups.at(groups.find(operation)).queue, number, proof_only(operation))
+      line.overtake_queue(groups.queue(operation), number, proof_only(operation))
     } else {
       line.overtake_lane(chain.kind, number)
     }
@@ -76,16 +198,63 @@ fn overtake_chains(edit line: Line, groups: Groups, chains: Set<Chain>, number: 
 // Removes a holder or a waiter. Returns the kinds whose single waiters it might have been keeping
 // out.
 internal fn Tables.remove_bundle(edit self, number: Int) -> Mask {
+  proved require @parks_only_the_blocked()
+    and @blocks_waiters(except: 0)
+    and @skips_only_the_blocked()
+  claim @bundles.differs_only_at(old @bundles, number) and not @bundles.visits.has(number)
+  claim @parks_only_the_blocked() and @blocks_waiters(except: result) and @skips_only_the_blocked()
+
   bundle = @bundles.remove(number)
   @bundles.plan_looks(@masks, bundle.chains)
+  proof bundle_frees_only_its_clashes(old self, self, number)
+  @unpark_all_clashes(bundle.chains)
+}
+
+// Unparks the front of each queue that clashes with one of these chains. Returns the kinds of all
+// the single waiters that do.
+fn Tables.unpark_all_clashes(edit self, chains: [Chain]) -> Mask {
+  claim every slot, before in old @line.visitors {
+    if @line.visitors[slot].is_parked_front() {
+      before.is_parked_front() and not @masks.reaches(chains, queue_of(before.operation()))
+    }
+  }
+
+  claim every waiter in @callers() {
+    if waiter.standing is :waiting and not has_kind(result, waiter.operation.kind) {
+      not @masks.reaches(chains, lane_of(waiter.operation.kind))
+        and not @masks.reaches(chains, queue_of(waiter.operation))
+    }
+  }
+
+  proof callers_are_counted(self)
   if @line.waiting.mask == 0 { return 0 }
   var kinds: Mask = 0
-  for chain in bundle.chains {
-    kinds |= if chain.key is some(key) {
+  for at, chain in chains {
+    invariant every slot, before in old @line.visitors {
+      if @line.visitors[slot].is_parked_front() {
+        before.is_parked_front() and every done in 0..at {
+          not @masks.chains_clash(chains[done], queue_of(before.operation()))
+        }
+      }
+    }
+
+    invariant every waiter in @callers() {
+      if waiter.standing is :waiting and not has_kind(kinds, waiter.operation.kind) {
+        every done in 0..at {
+          not @masks.chains_clash(chains[done], lane_of(waiter.operation.kind))
+            and not @masks.chains_clash(chains[done], queue_of(waiter.operation))
+        }
+      }
+    }
+
+    clashes = if chain.key is some(key) {
       @unpark_clashes(Operation { kind: chain.kind, key })
     } else {
       @masks.rivals(chain.kind)
     }
+
+    proof masks_combine(kinds, clashes)
+    kinds |= clashes
   }
 
   kinds
@@ -93,6 +262,10 @@ internal fn Tables.remove_bundle(edit self, number: Int) -> Mask {
 
 // Takes one step of the next look, which is at this bundle. Returns true if it has entered.
 fn Tables.look_at(edit self, number: Int) -> Bool {
+  proved require @bundles.parking.next_look() == number
+  claim @keeps_reasons(old self) and @has_only_admitted(old self)
+  claim if (old self).has_unique_numbers() { @has_unique_numbers() }
+
   if @bundles.parking.spots.get(number) is some(spot) and not @blocks(spot.chain, number) {
     return @move_on(number, from: spot.at)
   }
@@ -103,11 +276,18 @@ fn Tables.look_at(edit self, number: Int) -> Bool {
 
 // Parks a waiter where it's blocked. If it isn't, it admits it and returns true.
 fn Tables.move_on(edit self, number: Int, from: Size) -> Bool {
+  proved require @bundles.standing(number) is :waiting
+  claim @keeps_reasons(old self) and @has_only_admitted(old self)
+  claim if (old self).has_unique_numbers() { @has_unique_numbers() }
+
   if @find_block(@bundles.get(number).chains, number, from) is some(at) {
     @bundles.park(number, at)
+    proof blocks_last(old self, self)
     return false
   }
 
+  proof unblocked_is_apart(self, @bundles.get(number), number)
   @add_bundle_holder(@bundles.remove(number), number)
+  proof blocks_last(old self, self)
   true
 }

@@ -6,6 +6,11 @@ internal type Standing = gone | inside | waiting
 
 internal data Caller { number: Int, operation: Operation, standing: Standing }
 
+// A single caller or a bundle, as the rules see it.
+internal spec data Party { number: Int, parts: List<Operation> }
+
+internal spec fn Caller.party(self) -> Party { Party { number: @number, parts: [@operation] } }
+
 internal spec fn holder(operation: Operation, number: Int) -> Caller {
   Caller { number, operation, standing: :inside }
 }

@@ -44,7 +44,7 @@ internal fn compile(has_key: [Bool], rules: [Rule]) -> List<Conflicts> fails Con
     }
   }
 
-  claim if succeeds { are_consistent(result) }
+  claim if succeeds { are_consistent(result) and are_in_range(result) }
 
   check_keys(has_key, rules)
   answers = collect_answers(rules)
@@ -85,14 +85,13 @@ fn collect_answers(rules: [Rule]) -> Answers fails Contradiction<Size> {
 
 fn conflicts_of(kind: Int, kind_count: Size, answers: Answers) -> Conflicts {
   claim every other in 0..kind_count { follows(result, answers, kind, other) }
+  claim result.is_below(kind_count)
 
   var conflicts = Conflicts { on_any_key: BitSet.new(), on_same_key: BitSet.new() }
   for other in 0..kind_count {
     // The bits so far are right, and the rest are still clear.
     invariant every done in 0..other { follows(conflicts, answers, kind, done) }
-    invariant every later in other..kind_count {
-      not conflicts.on_any_key.has(later) and not conflicts.on_same_key.has(later)
-    }
+    invariant conflicts.is_below(other)
 
     match answers.get((kind, other)) else :never {
       :always => {}
@@ -115,6 +114,18 @@ internal spec fn are_consistent(rows: [Conflicts]) -> Bool {
         and rows[a].on_same_key.has(b) == rows[b].on_same_key.has(a)
         and not (rows[a].on_any_key.has(b) and rows[a].on_same_key.has(b))
     }
+  }
+}
+
+internal spec fn are_in_range(rows: [Conflicts]) -> Bool {
+  opaque
+
+  every row in rows { row.is_below(rows.size) }
+}
+
+spec fn Conflicts.is_below(self, kind_count: Int) -> Bool {
+  every kind: Size {
+    if @on_any_key.has(kind) or @on_same_key.has(kind) { kind < kind_count }
   }
 }
 

@@ -176,6 +176,13 @@ internal inline fn Groups.find(self, operation: Operation) -> Int {
   at
 }
 
+internal fn Groups.queue(self, operation: Operation) -> Queue {
+  claim result == @get(operation).queue
+
+  group = @at(@find(operation))
+  if group.kind == vacant { Queue {} } else { group.queue }
+}
+
 internal inline fn Groups.find_or_add(edit self, operation: Operation) -> Int {
   require operation.kind < vacant
   claim @position_of(operation) == result and @at(result) == @get(operation)

@@ -80,6 +80,9 @@ internal fn Hub.start_recall(edit self, kind: Int) -> Recall {
 
 // One recall serves all of the parts.
 internal fn Hub.start_bundle_recall(edit self, bundle: Bundle) -> Recall {
+  claim result.shards == @opened and @lender.recalls.get(result.id) == result.terms
+  claim bundle.has_no_rival_in(@scheduler.masks(), result.terms.kinds)
+
   @recall(bundle.rivals(@scheduler.masks()))
 }
 
@@ -160,6 +163,9 @@ internal inline fn Hub.arrive(edit self, operation: Operation) -> Arrival {
 
 internal fn Hub.arrive_bundle(edit self, take bundle: Bundle) -> Arrival {
   require not @needs_bundle_recall(bundle)
+  claim @scheduler.standing(result.ticket) is not :gone
+  claim @scheduler.party(result.ticket).parts == (old bundle).parts
+  claim (result.wake is none) == @is_inside(result.ticket)
 
   (ticket, has_entered) = @scheduler.arrive_bundle(bundle)
   if has_entered { return Arrival { ticket } }
@@ -207,7 +213,7 @@ internal fn Hub.next_wake(edit self, ticket: Ticket) -> tasks.Notify? {
 internal inline fn Hub.leave(edit self, ticket: Ticket, edit due: Due) {
   spec before = old @scheduler
 
-  claim @scheduler.standing(ticket) is :gone
+  claim @scheduler.standing(ticket) is :gone and @scheduler.keeps_other_bundles(before, ticket)
   claim every slot: Int {
     (slot == ticket.slot and before.standing(ticket) is not :gone)
       or @scheduler.caller(slot) == before.caller(slot)

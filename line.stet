@@ -65,7 +65,7 @@ internal type Line {
   free: ProofOnly<List<Slot>> = proof_only([]),
 }
   claim @visitors.size == @callers.size
-    and @callers.size > lobby_size
+    and lobby_size < @callers.size <= 1 << 32
     and @callers[nobody].standing is :gone
   claim @lanes.size == @waiting.counts.size and @lanes.size == @protected.counts.size
   claim every slot, caller in @callers { caller == @visitors[slot].caller() }

@@ -4,7 +4,7 @@
 // set one is checked against the table.
 import bitset { BitSet }
 import ./callers { Chain }
-import ./conflicts { Conflicts, are_consistent }
+import ./conflicts { Conflicts, are_consistent, are_in_range }
 import ./groups { Operation }
 
 internal type Mask = u64
@@ -59,7 +59,7 @@ internal type Masks {
   internal readonly local: Mask,
 }
   // The masks say what the table does.
-  claim are_consistent(@conflicts)
+  claim are_consistent(@conflicts) and are_in_range(@conflicts)
   claim @on_any_key.size == @conflicts.size and @on_same_key.size == @conflicts.size
   claim every kind, row in @conflicts {
     is_fold(@on_any_key[kind], row.on_any_key, @conflicts.size)
@@ -89,7 +89,9 @@ spec fn can_be_local(local: Mask, on_any_key: [Mask], on_same_key: [Mask]) -> Bo
 }
 
 internal fn Masks.new(has_key: [Bool], take conflicts: List<Conflicts>) -> Masks {
-  proved require are_consistent(conflicts) and has_key.size == conflicts.size
+  proved require are_consistent(conflicts)
+    and are_in_range(conflicts)
+    and has_key.size == conflicts.size
   claim identical(result.conflicts, conflicts)
 
   on_any_key = conflicts.map(row => fold(row.on_any_key, conflicts.size))
@@ -175,6 +177,44 @@ internal fn Masks.kind_count(self) -> Size { @conflicts.size }
 // Whether the table says that two operations mustn't be inside together.
 internal spec fn Masks.clash(self, a: Operation, b: Operation) -> Bool {
   @clash_always(a.kind, b.kind) or (a.key == b.key and @clash_over_keys(a.kind, b.kind))
+}
+
+// Whether two callers with these parts conflict.
+internal spec fn Masks.clash_any(self, ones: [Operation], others: [Operation]) -> Bool {
+  opaque
+
+  any one in ones {
+    any other in others { @clash(one, other) }
+  }
+}
+
+internal spec fn Masks.chains_clash(self, a: Chain, b: Chain) -> Bool {
+  opaque
+
+  a.key == b.key
+    and if a.key is none { @clash_always(a.kind, b.kind) } else { @clash_over_keys(a.kind, b.kind) }
+}
+
+// Whether a chain clashes with one of these.
+internal spec fn Masks.reaches(self, chains: [Chain], chain: Chain) -> Bool {
+  opaque
+
+  any own in chains { @chains_clash(own, chain) }
+}
+
+internal proof fn callers_clash_mutually(masks: Masks, ones: [Operation], others: [Operation]) {
+  about masks.clash_any(ones, others)
+  claim masks.clash_any(ones, others) == masks.clash_any(others, ones)
+}
+
+internal proof fn singles_clash_as_their_parts(masks: Masks, a: Operation, b: Operation) {
+  about masks.clash_any([a], [b])
+  claim masks.clash_any([a], [b]) == masks.clash(a, b)
+}
+
+internal proof fn chain_clashes_are_mutual(masks: Masks, a: Chain, b: Chain) {
+  about masks.chains_clash(a, b)
+  claim masks.chains_clash(a, b) == masks.chains_clash(b, a)
 }
 
 internal spec fn Masks.clash_always(self, kind: Int, other: Int) -> Bool {
@@ -264,6 +304,10 @@ internal fn Masks.conflict(self, one: Operation, other: Operation) -> Bool {
 // The kinds whose chains clash with this one, if they have the same key. Lanes clash if their kinds
 // are rivals, and queues if they conflict over their key.
 internal fn Masks.clashing_kinds(self, chain: Chain) -> read BitSet {
+  claim every other: Chain {
+    @chains_clash(chain, other) == (other.key == chain.key and result.has(other.kind))
+  }
+
   row = @conflicts[chain.kind]
   if chain.key is none { row.on_any_key } else { row.on_same_key }
 }

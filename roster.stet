@@ -3,7 +3,7 @@
 import bitset { BitSet }
 import sorted { SortedMap }
 import ./callers { Chain, lane_of }
-import ./masks { Mask, Masks, bit_of }
+import ./masks { Mask, Masks, bit_of, has_kind }
 
 data Member { chain: Chain, number: Int }
 
@@ -27,6 +27,10 @@ internal spec fn Roster.has(self, chain: Chain, number: Int) -> Bool {
   opaque
 
   @rows.has(row_of(chain, number))
+}
+
+internal spec fn Roster.has_chain(self, chain: Chain) -> Bool {
+  any number: Int { @has(chain, number) }
 }
 
 internal fn Roster.new() -> Roster {
@@ -82,12 +86,34 @@ fn Roster.front_from(self, start: Chain) -> Member? {
 
 // The same, but only among these kinds.
 fn Roster.front_among(self, key: Int?, kinds: BitSet, from: Int) -> Member? {
+  claim if result is some(front) {
+    @has(front.chain, front.number) and is_among(front.chain, key, kinds, from)
+  }
+
+  claim every chain: Chain {
+    every number: Int {
+      if @has(chain, number) and is_among(chain, key, kinds, from) {
+        result is some(front) and (front.chain.kind, front.number) <= (chain.kind, number)
+      }
+    }
+  }
+
   var kind = try kinds.first_from(from)
   loop {
+    invariant kind >= from and every chain: Chain {
+      every number: Int {
+        if @has(chain, number) and is_among(chain, key, kinds, from) { chain.kind >= kind }
+      }
+    }
+
     front = try @front_from(Chain { kind, key })
     if kinds.has(front.chain.kind) { return front }
     kind = try kinds.first_from(front.chain.kind)
   }
+}
+
+spec fn is_among(chain: Chain, key: Int?, kinds: BitSet, from: Int) -> Bool {
+  chain.key == key and kinds.has(chain.kind) and chain.kind >= from
 }
 
 // Adds the members of a chain that came before `number` to `found`.
@@ -102,6 +128,12 @@ internal fn Roster.find_earlier(self, chain: Chain, number: Int, edit found: Set
       if @has(chain, other) and other < number {
         found.has(other) or any left in _rest.entries() { left.key == row_of(chain, other) }
       }
+    }
+
+    invariant every left in _rest.entries() { @has(chain, left.key.3) and left.key.3 < number }
+    invariant every other in old found { found.has(other) }
+    invariant every other in found {
+      (old found).has(other) or (@has(chain, other) and other < number)
     }
 
     found.add(member_of(entry.key).number)
@@ -120,8 +152,24 @@ internal fn Roster.earliest(self, chain: Chain) -> Int? {
 
 // Whether a chain that clashes with this one has a member, or one that came before `number`.
 internal fn Roster.has_clash(self, masks: Masks, chain: Chain, number: Int? = none) -> Bool {
+  claim result == any other: Chain {
+    any member: Int {
+      @has(other, member)
+        and masks.chains_clash(other, chain)
+        and (number is not some(later) or member < later)
+    }
+  }
+
   var from = 0
   while @front_among(chain.key, masks.clashing_kinds(chain), from) is some(front) {
+    invariant every other: Chain {
+      every member: Int {
+        if @has(other, member) and masks.chains_clash(chain, other) and other.kind < from {
+          number is some(later) and member >= later
+        }
+      }
+    }
+
     if number is not some(later) or front.number < later { return true }
     from = front.chain.kind + 1
   }
@@ -132,9 +180,22 @@ internal fn Roster.has_clash(self, masks: Masks, chain: Chain, number: Int? = no
 // Returns each chain that has a member, and clashes with one of `chains`. Neighbors that have the
 // same key share one search, so a bundle of many kinds doesn't find a chain once for each.
 internal fn Roster.clashes(self, masks: Masks, chains: [Chain]) -> Set<Chain> {
+  claim every other: Chain {
+    result.has(other) == (@has_chain(other) and masks.reaches(chains, other))
+  }
+
   var found = Set<Chain>(), kinds = BitSet.new()
   if @rows.is_empty() { return found }
   for at, chain in chains {
+    invariant at < chains.size or every kind: Size { not kinds.has(kind) }
+    invariant every other in found { @has_chain(other) }
+    invariant every other: Chain {
+      if @has_chain(other) {
+        (any done in 0..at { masks.chains_clash(chains[done], other) })
+          == (found.has(other) or (at < chains.size and is_among(other, chains[at].key, kinds, 0)))
+      }
+    }
+
     kinds.add_all(masks.clashing_kinds(chain))
     if chains.get(at + 1) is some(next) and next.key == chain.key { continue }
     @find_chains(chain.key, kinds, edit found)
@@ -145,8 +206,19 @@ internal fn Roster.clashes(self, masks: Masks, chains: [Chain]) -> Set<Chain> {
 }
 
 fn Roster.find_chains(self, key: Int?, kinds: BitSet, edit found: Set<Chain>) {
+  claim every chain: Chain {
+    found.has(chain)
+      == ((old found).has(chain) or (@has_chain(chain) and is_among(chain, key, kinds, 0)))
+  }
+
   var from = 0
   while @front_among(key, kinds, from) is some(front) {
+    invariant every chain: Chain {
+      found.has(chain)
+        == ((old found).has(chain)
+          or (@has_chain(chain) and is_among(chain, key, kinds, 0) and chain.kind < from))
+    }
+
     found.add(front.chain)
     from = front.chain.kind + 1
   }
@@ -154,8 +226,16 @@ fn Roster.find_chains(self, key: Int?, kinds: BitSet, edit found: Set<Chain>) {
 
 // The kinds whose lanes have members.
 internal fn Roster.kinds(self) -> Mask {
+  claim every kind: Size {
+    if @has_chain(lane_of(kind)) { has_kind(result, kind) }
+  }
+
   var kinds: Mask = 0, start = lane_of(0)
   while @front_from(start) is some(front) {
+    invariant start.key is none and every kind in 0..start.kind {
+      if @has_chain(lane_of(kind)) { has_kind(kinds, kind) }
+    }
+
     kinds |= bit_of(front.chain.kind)
     start.kind = front.chain.kind + 1
   }

@@ -2,8 +2,10 @@
 //
 // There's one rule. A caller enters as soon as it conflicts with no holder, and with no protected
 // waiter that arrived before it.
+part proofs/scheduler
+
 import ./bundles { Bundle }
-import ./callers { Caller, Standing, chains_of, holder }
+import ./callers { Caller, Party, Standing, holder }
 import ./groups { Operation, Slot }
 import ./line { Ticket }
 import ./lobby { Lobby, lobby_size }
@@ -18,6 +20,7 @@ internal type Scheduler {
 }
   // Every waiter is blocked, and no two holders conflict.
   claim @tables.blocks_waiters(except: 0) and @tables.parks_only_the_blocked()
+  claim @tables.skips_only_the_blocked() and @tables.bundles.parking.next_look() is none
   claim @tables.has_no_clash()
   claim every a in 1..=lobby_size {
     every b in 1..=lobby_size {
@@ -27,9 +30,12 @@ internal type Scheduler {
     }
   }
   // Overtakes are counted in `entries`, which has each holder once, and nobody who is waiting.
-  claim every slot in 0..@slot_count() {
-    if @caller(slot).standing is :inside {
-      any entry in @tables.entries { entry == @caller(slot) }
+  claim every caller in @tables.callers() {
+    if caller.standing is :inside { @tables.has_entry(caller) }
+  }
+  claim every slot in 1..=lobby_size {
+    if @lobby.guest_in(slot) is some(guest) {
+      @tables.has_entry(holder(guest.operation(), guest.number))
     }
   }
   claim @tables.has_unique_numbers() and @tables.is_before(@clock)
@@ -41,7 +47,9 @@ internal type Scheduler {
   }
   claim every slot in 1..=lobby_size {
     if @lobby.guest_in(slot) is some(guest) {
-      @tables.masks.is_kind(guest.kind) and not @tables.has_clash_with(guest.operation())
+      @tables.masks.is_kind(guest.kind)
+        and not @tables.has_clash_with(guest.operation())
+        and @tables.bundles.is_empty()
     }
   }
   claim every method {
@@ -49,36 +57,54 @@ internal type Scheduler {
       and @tables.max_overtakes == old @tables.max_overtakes
   }
 
-// The first three rules of NOTES.md follow from those claims, for any scheduler.
+// The first three rules of NOTES.md follow from those claims, for any scheduler. A ticket may be a
+// single caller's or a bundle's.
 
-// Rule 1: two incompatible operations are never inside together.
-internal proof fn holders_are_compatible(scheduler: Scheduler, a: Slot, b: Slot) {
-  spec one = scheduler.caller(a)
-  spec other = scheduler.caller(b)
-
-  require a != b, one.standing is :inside, other.standing is :inside
-
-  claim not scheduler.tables.masks.clash(one.operation, other.operation)
+// Rule 1: two callers that conflict are never inside together.
+internal proof fn holders_are_compatible(scheduler: Scheduler, a: Ticket, b: Ticket) {
+  require a != b, scheduler.standing(a) is :inside, scheduler.standing(b) is :inside
+  claim not scheduler.clash(a, b)
 }
 
 // Rule 2: no waiter is overtaken more than the chosen number of times.
-internal proof fn overtaking_is_limited(scheduler: Scheduler, slot: Slot) {
-  require scheduler.caller(slot).standing is :waiting
-  claim scheduler.tables.overtakes_of(scheduler.caller(slot)) <= scheduler.tables.max_overtakes
+internal proof fn overtaking_is_limited(scheduler: Scheduler, waiter: Ticket) {
+  require scheduler.standing(waiter) is :waiting
+  claim scheduler.overtakes_of(waiter) <= scheduler.tables.max_overtakes
 }
 
 // Rule 3: nobody waits without a conflicting holder or an earlier protected waiter.
-internal proof fn no_wait_is_needless(scheduler: Scheduler, slot: Slot) {
-  spec waiter = scheduler.caller(slot)
-  spec tables = scheduler.tables
+internal proof fn no_wait_is_needless(scheduler: Scheduler, waiter: Ticket) {
+  require scheduler.standing(waiter) is :waiting
+  claim any rival: Ticket {
+    scheduler.clash(rival, waiter) and scheduler.holds_back(rival, waiter)
+  }
 
-  require waiter.standing is :waiting
+  parts = scheduler.party(waiter).parts
+  if waiter.is_bundle() {
+    tables.waiting_bundle_is_blocked(scheduler.tables, waiter.number)
+  }
 
-  claim any other in 0..scheduler.slot_count() {
-    rival = scheduler.caller(other)
-    is_protected = rival.standing is :waiting and tables.overtakes_of(rival) == tables.max_overtakes
-    tables.masks.clash(waiter.operation, rival.operation)
-      and (rival.standing is :inside or (is_protected and rival.number < waiter.number))
+  prove any part in parts { scheduler.tables.is_blocked(part, waiter.number) }
+  prove every part in parts {
+    if scheduler.tables.is_blocked(part, waiter.number) { scheduler.has_reason_to_wait(waiter) }
+  } by {
+    blocked_part_is_a_reason(scheduler, waiter, part)
+  }
+}
+
+// Rule 6: waiters can't keep each other out of an empty gate.
+internal proof fn nobody_waits_at_an_empty_gate(scheduler: Scheduler, waiter: Ticket) {
+  require scheduler.standing(waiter) is :waiting
+  decreases waiter.number - Int.min_value()
+  claim any other: Ticket { scheduler.standing(other) is :inside }
+
+  no_wait_is_needless(scheduler, waiter)
+  prove every earlier: Ticket {
+    if scheduler.standing(earlier) is :waiting and earlier.number < waiter.number {
+      any other: Ticket { scheduler.standing(other) is :inside }
+    }
+  } by {
+    nobody_waits_at_an_empty_gate(scheduler, earlier)
   }
 }
 
@@ -93,30 +119,80 @@ internal spec fn Scheduler.caller(self, slot: Int) -> Caller {
     else Caller { number: 0, operation: Operation { kind: 0 }, standing: :gone }
 }
 
+internal spec fn Scheduler.party(self, ticket: Ticket) -> Party {
+  if ticket.is_bundle() and @tables.bundles.visits.get(ticket.number) is some(visit) {
+    return Party { number: ticket.number, parts: visit.bundle.parts }
+  }
+
+  @caller(ticket.slot).party()
+}
+
+spec fn Scheduler.clash(self, a: Ticket, b: Ticket) -> Bool {
+  @tables.masks.clash_any(@party(a).parts, @party(b).parts)
+}
+
+spec fn Scheduler.overtakes_of(self, waiter: Ticket) -> Int { @tables.overtakes_of(@party(waiter)) }
+
+spec fn Scheduler.holds_back(self, rival: Ticket, waiter: Ticket) -> Bool {
+  is_protected = @standing(rival) is :waiting and @overtakes_of(rival) == @tables.max_overtakes
+  @standing(rival) is :inside or (is_protected and rival.number < waiter.number)
+}
+
 internal spec fn Scheduler.has_clash_with(self, operation: Operation) -> Bool {
-  any slot in 0..@slot_count() {
+  @tables.bundles.has_clash_with(@tables.masks, operation) or any slot in 0..@slot_count() {
     @caller(slot).standing is not :gone and @tables.masks.clash(operation, @caller(slot).operation)
   }
 }
 
 // Whether nobody here has a rival among these kinds, each of which has a bit of its own.
 internal spec fn Scheduler.has_no_rival_in(self, kinds: Mask) -> Bool {
-  every slot: Int {
-    every kind in 0..64 {
-      if @caller(slot).standing is not :gone and has_bit(kinds, kind) {
-        not @tables.masks.clash_always(@caller(slot).operation.kind, kind)
+  (every _, visit in @tables.bundles.visits { visit.bundle.has_no_rival_in(@tables.masks, kinds) })
+    and every slot: Int {
+      every kind in 0..64 {
+        if @caller(slot).standing is not :gone and has_bit(kinds, kind) {
+          not @tables.masks.clash_always(@caller(slot).operation.kind, kind)
+        }
       }
     }
-  }
 }
 
 internal spec fn Scheduler.standing(self, ticket: Ticket) -> Standing {
+  if ticket.is_bundle() { return @tables.bundles.standing(ticket.number) }
   if @caller(ticket.slot).number == ticket.number { @caller(ticket.slot).standing } else { :gone }
+}
+
+// Whether each single caller but one is as it was, or has entered.
+spec fn Scheduler.keeps_other_singles(self, before: Scheduler, except: Ticket) -> Bool {
+  every slot: Int {
+    (slot == except.slot and before.standing(except) is not :gone)
+      or @caller(slot) == before.caller(slot)
+      or @caller(slot).has_entered(before.caller(slot))
+  }
+}
+
+// Whether each bundle but one is as it was, or has entered with all of its parts.
+internal spec fn Scheduler.keeps_other_bundles(self, before: Scheduler, except: Ticket) -> Bool {
+  every number: Int {
+    Ticket.of_bundle(number) == except
+      or @tables.bundles.keeps(before.tables.bundles, number)
+      or @tables.bundles.has_admitted(before.tables.bundles, number)
+  }
+}
+
+spec fn Scheduler.records_only_the_admitted(self, before: Scheduler) -> Bool {
+  before.tables.entries.is_prefix_of(@tables.entries)
+    and every at in before.tables.entries.size..@tables.entries.size {
+      @tables.has_admitted_bundle(before.tables, @tables.entries[at])
+        or any slot in 0..@slot_count() {
+          @caller(slot).party() == @tables.entries[at]
+            and @caller(slot).has_entered(before.caller(slot))
+        }
+    }
 }
 
 internal fn Scheduler.new(take masks: Masks, max_overtakes: Size) -> Scheduler {
   claim every slot: Int { result.caller(slot).standing is :gone }
-  claim result.tables.entries.size == 0
+  claim result.tables.entries.size == 0 and result.tables.bundles.is_empty()
   claim identical(result.tables.masks, masks) and result.tables.max_overtakes == max_overtakes
 
   Scheduler { lobby: Lobby.new(), tables: Tables.new(masks, max_overtakes) }
@@ -140,6 +216,10 @@ internal fn Scheduler.present(self) -> Mask {
     @caller(slot).standing is :gone or has_kind(result, @caller(slot).operation.kind)
   }
 
+  claim every _, visit in @tables.bundles.visits {
+    every part in visit.bundle.parts { has_kind(result, part.kind) }
+  }
+
   @lobby.kinds() | @tables.present() | @tables.bundles.present()
 }
 
@@ -150,7 +230,7 @@ internal fn Scheduler.meets(self, operation: Operation) -> Bool {
 
   @rival_guests(operation) != 0
     or @tables.meets(operation)
-    or chains_of(operation).any(chain => @tables.bundles.meets(@tables.masks, chain))
+    or @tables.bundles.meets(@tables.masks, operation)
 }
 
 // Returns the places of the guests that an operation conflicts with.
@@ -170,6 +250,7 @@ internal fn Scheduler.arrive(edit self, operation: Operation) -> (Ticket, Bool) 
   require operation.kind < @tables.masks.kind_count()
 
   claim result.0.number == old @clock and @clock == old @clock + 1
+  claim not result.0.is_bundle() and @tables.bundles.keeps_all(old @tables.bundles)
   claim result.1 or (old self).has_clash_with(operation)
   claim (old self).caller(result.0.slot).standing is :gone
   claim @caller(result.0.slot) == Caller {
@@ -183,7 +264,11 @@ internal fn Scheduler.arrive(edit self, operation: Operation) -> (Ticket, Bool) 
   }
 
   claim @tables.entries
-    == if result.1 { old @tables.entries + [@caller(result.0.slot)] } else { old @tables.entries }
+    == if result.1 {
+      old @tables.entries + [@caller(result.0.slot).party()]
+    } else {
+      old @tables.entries
+    }
 
   number = @clock
   @clock += 1
@@ -210,8 +295,23 @@ internal fn Scheduler.arrive(edit self, operation: Operation) -> (Ticket, Bool) 
 
 // The same, for a bundle.
 internal fn Scheduler.arrive_bundle(edit self, take bundle: Bundle) -> (Ticket, Bool) {
+  claim result.0 == Ticket.of_bundle(old @clock) and @clock == old @clock + 1
+  claim (old self).standing(result.0) is :gone
+  claim @tables.bundles.has_added(old @tables.bundles, old @clock, old bundle, result.1)
+  claim every slot: Int { @caller(slot) == (old self).caller(slot) }
+  claim @tables.entries
+    == if result.1 { old @tables.entries + [@party(result.0)] } else { old @tables.entries }
+
   // The lobby isn't used while a bundle is here.
-  for place in bits_of(@lobby.places_where(_ => true)) { @move_to_tables(u32(place + 1)) }
+  for place in bits_of(@lobby.places_where(_ => true)) {
+    invariant every slot: Int { @caller(slot) == (old self).caller(slot) }
+    invariant every left in 0..64 {
+      has_bit(_rest.left, left) == (@lobby.guest_in(left + 1) is not none)
+    }
+
+    @move_to_tables(u32(place + 1))
+  }
+
   number = @clock
   @clock += 1
   (Ticket.of_bundle(number), @tables.arrive_bundle(bundle, number))
@@ -235,20 +335,19 @@ internal fn Scheduler.leave(edit self, ticket: Ticket, on_admit: fn(Ticket)) -> 
   claim if result { @caller(ticket.slot).standing is :gone }
 
   // Others only change by entering, and just those who do are added to `entries`.
-  claim every slot: Int {
-    (result and slot == ticket.slot)
-      or @caller(slot) == (old self).caller(slot)
-      or @caller(slot).has_entered((old self).caller(slot))
-  }
+  claim @keeps_other_singles(old self, ticket) and @keeps_other_bundles(old self, ticket)
+  claim @records_only_the_admitted(old self)
 
-  claim (old @tables.entries).is_prefix_of(@tables.entries)
-  claim every at in old @tables.entries.size..@tables.entries.size {
-    any slot in 0..@slot_count() {
-      @caller(slot) == @tables.entries[at] and @caller(slot).has_entered((old self).caller(slot))
-    }
-  }
+  if ticket.is_bundle() { @leave_bundle(ticket, on_admit) } else { @leave_single(ticket, on_admit) }
+}
 
-  if ticket.is_bundle() { return @leave_bundle(ticket.number, on_admit) }
+inline fn Scheduler.leave_single(edit self, ticket: Ticket, on_admit: fn(Ticket)) -> Bool {
+  proved require not ticket.is_bundle()
+  claim result == ((old self).standing(ticket) is not :gone) and @standing(ticket) is :gone
+  claim if result { @caller(ticket.slot).standing is :gone }
+  claim @keeps_other_singles(old self, ticket) and @keeps_other_bundles(old self, ticket)
+  claim @records_only_the_admitted(old self)
+
   if @is_guest(ticket) {
     @lobby.vacate(ticket.slot)
     return true
@@ -261,9 +360,14 @@ internal fn Scheduler.leave(edit self, ticket: Ticket, on_admit: fn(Ticket)) -> 
   true
 }
 
-fn Scheduler.leave_bundle(edit self, number: Int, on_admit: fn(Ticket)) -> Bool {
-  if @tables.bundles.standing(number) is :gone { return false }
-  kinds = @tables.remove_bundle(number)
+fn Scheduler.leave_bundle(edit self, ticket: Ticket, on_admit: fn(Ticket)) -> Bool {
+  proved require ticket.is_bundle()
+  claim result == ((old self).standing(ticket) is not :gone) and @standing(ticket) is :gone
+  claim @keeps_other_singles(old self, ticket) and @keeps_other_bundles(old self, ticket)
+  claim @records_only_the_admitted(old self)
+
+  if @tables.bundles.standing(ticket.number) is :gone { return false }
+  kinds = @tables.remove_bundle(ticket.number)
   @tables.admit_waiters(kinds, on_admit)
   true
 }

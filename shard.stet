@@ -167,6 +167,16 @@ internal inline fn Shard.arrive(edit self, operation: Operation, clashes: Mask) 
 // Forwards one part of a bundle, since only the hub can admit all of them at once. Also returns
 // whether a guest conflicts with it.
 internal fn Shard.forward(edit self, key: Int, clashes: Mask) -> (Pass, Bool) {
+  claim result.0 == old @next_pass and @next_pass > result.0
+  claim every pass: Pass {
+    @away.get(pass) == if pass == result.0 { some(bucket_of(key)) } else { (old @away).get(pass) }
+  }
+
+  claim result.1 == any slot in 1..=lobby_size { (old self).has_rival_in(slot, key, clashes) }
+  claim every slot in 1..=lobby_size {
+    if (old self).has_rival_in(slot, key, clashes) { @exports(slot) }
+  }
+
   rivals = @rival_guests(key, clashes)
   pass = @close_bucket(bucket_of(key))
   @export_guests(rivals)
@@ -174,6 +184,10 @@ internal fn Shard.forward(edit self, key: Int, clashes: Mask) -> (Pass, Bool) {
 }
 
 inline fn Shard.rival_guests(self, key: Int, clashes: Mask) -> u8 {
+  claim every place in 0..lobby_size {
+    has_bit(result, place) == @has_rival_in(place + 1, key, clashes)
+  }
+
   @lobby.places_where(guest => guest.key == key and clashes & bit_of(guest.kind) != 0)
 }
 
@@ -227,6 +241,10 @@ internal fn Shard.accept(edit self, terms: Terms) {
 fn Shard.export_guests(edit self, places: u8) {
   proved require every place in 0..lobby_size {
     if has_bit(places, place) { @lobby.guest_in(place + 1) is not none }
+  }
+
+  claim every slot in 1..=lobby_size {
+    @exports(slot) == ((old self).exports(slot) or has_bit(places, slot - 1))
   }
 
   if places & ~@exported == 0 { return }

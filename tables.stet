@@ -1,8 +1,8 @@
 // Everyone at a hub who isn't in its lobby, and the searches for who blocks whom among them.
 part bundling, proofs/tables
 
-import ./bundles { Bundle, Bundles }
-import ./callers { Caller, Chain, chains_of, holder, lane_of, queue_of, with_standing }
+import ./bundles { Bundle, Bundles, Visits, bundles_meet_a_single, keep_out }
+import ./callers { Caller, Chain, Party, chains_of, holder, lane_of, queue_of, with_standing }
 import ./groups { Groups, Operation, Slot, nobody }
 import ./line { Line, Ticket, Visitor }
 import ./lobby { lobby_size }
@@ -18,7 +18,7 @@ internal type Tables {
   internal readonly bundles: Bundles = Bundles.new(),
 
   // Everyone who has ever entered the hub, even by its lobby.
-  internal readonly entries: ProofOnly<List<Caller>> = proof_only([]),
+  internal readonly entries: ProofOnly<List<Party>> = proof_only([]),
 }
   // The counts and the groups agree with the callers.
   claim @holders.counts.size == @masks.conflicts.size
@@ -35,10 +35,14 @@ internal type Tables {
   claim every slot, caller in @line.callers {
     if caller.standing is :waiting {
       @line.visitors[slot].overtakes_left
-          + count_overtakes(@entries, @masks, caller.operation, caller.number)
+          + count_overtakes(@entries, @masks, [caller.operation], caller.number)
         == @max_overtakes
     }
   }
+  claim are_counted(@bundles.visits, @entries, @masks, @max_overtakes)
+  // A bundle is in the entries just if it's inside, and then it conflicts with no other holder.
+  claim are_recorded(@bundles.visits, @entries, @line.callers)
+  claim are_apart(@bundles.visits, @line.callers, @masks)
 
 // The earliest waiter that may enter. No kind outside `kinds` has one that may.
 data Candidate { ticket: Ticket, kinds: Mask }
@@ -46,6 +50,9 @@ data Candidate { ticket: Ticket, kinds: Mask }
 internal fn Tables.new(take masks: Masks, max_overtakes: Size) -> Tables {
   claim every caller in result.callers() { caller.standing is :gone }
   claim result.is_before(0) and result.entries.size == 0
+  claim result.bundles.is_empty()
+    and result.skips_only_the_blocked()
+    and result.bundles.parking.next_look() is none
   claim identical(result.masks, masks) and result.max_overtakes == max_overtakes
 
   kind_count = masks.kind_count()
@@ -105,7 +112,7 @@ internal fn Tables.meets(self, operation: Operation) -> Bool {
 
 // A quick test, which is only true of an operation that conflicts with nobody.
 internal inline fn Tables.is_apart_from(self, operation: Operation) -> Bool {
-  claim if result { not @has_clash_with(operation) }
+  claim if result { not @has_clash_with(operation) and @bundles.is_empty() }
 
   proof callers_are_counted(self)
 
@@ -118,6 +125,9 @@ internal inline fn Tables.is_apart_from(self, operation: Operation) -> Bool {
 internal inline fn Tables.arrive(edit self, operation: Operation, number: Int) -> (Slot, Bool) {
   proved require @masks.is_kind(operation.kind) and @is_before(number)
   claim result.1 == not (old self).is_blocked(operation, number)
+  claim result.1
+    or (old self).has_clash_with(operation)
+    or (old @bundles).has_clash_with(@masks, operation)
   claim result.0 > lobby_size and @has_added(old self, result.0, Caller {
     number,
     operation,
@@ -126,9 +136,12 @@ internal inline fn Tables.arrive(edit self, operation: Operation, number: Int) -
 
   claim @keeps_reasons(old self)
 
-  claim @entries == if result.1 { old @entries + [holder(operation, number)] } else { old @entries }
+  claim @entries
+    == if result.1 { old @entries + [holder(operation, number).party()] } else { old @entries }
   claim @line.latest_waiter <= number
+  claim @bundles.keeps_all(old @bundles)
 
+  proof bundles_meet_a_single(@bundles.visits, @masks, operation)
   by_kind = @blocks_kind(operation.kind, number)
   if by_kind or @blocks_key(operation, number) {
     return (@add_waiter(operation, number, not by_kind), false)
@@ -161,20 +174,23 @@ inline fn Tables.add_waiter(
   @line.start_waiting(slot, edit group.queue, @max_overtakes, is_blocked_by_key)
   @groups.set(at, group.holders, group.queue)
   proof callers.other_links_stay(old @line.callers, @line.callers, slot)
-  prove count_overtakes(@entries, @masks, operation, number) == 0
+  prove count_overtakes(@entries, @masks, [operation], number) == 0
   proof blocks_last(old self, self)
   slot
 }
 
 inline fn Tables.add_holder(edit self, operation: Operation, number: Int) -> Slot {
   proved require @masks.is_kind(operation.kind) and not @is_blocked(operation, number)
+  proved require not @bundles.visits.has(number)
   claim result > lobby_size and @has_added(old self, result, holder(operation, number))
-  claim @entries == old @entries + [holder(operation, number)]
+  claim @bundles.keeps_all(old @bundles)
+  claim @entries == old @entries + [holder(operation, number).party()]
   claim @keeps_reasons(old self)
 
   @overtake(operation, number)
   _ = count_holder(edit @holders, edit @groups, operation)
   slot = @line.add(number, operation)
+  proof apart_after_a_single(old self, @bundles, @line.callers, operation, number)
   proof callers.other_links_stay(old @line.callers, @line.callers, slot)
   proof blocks_last(old self, self)
   slot
@@ -182,18 +198,19 @@ inline fn Tables.add_holder(edit self, operation: Operation, number: Int) -> Slo
 
 // Adds one who has entered the lobby to `entries`, so in a build it does nothing.
 internal inline fn Tables.note_guest(edit self, guest: ProofOnly<Caller>) {
-  proved require not @has_clash_with(guest.operation)
-  claim @entries == old @entries + [guest]
+  proved require not @has_clash_with(guest.operation) and @bundles.is_empty()
+  claim @entries == old @entries + [guest.party()]
   claim @keeps_reasons(old self)
 
-  proof one_more_entry(@entries, guest, @masks)
-  @entries = proof_only(@entries + [guest])
+  proof one_more_entry(@entries, guest.party(), @masks)
+  @entries = proof_only(@entries + [guest.party()])
   proof blocks_last(old self, self)
 }
 
 // Takes in a holder from the lobby, who keeps its slot.
 internal fn Tables.add_guest(edit self, slot: Slot, operation: Operation, number: Int) {
   proved require 0 < slot <= lobby_size and @callers()[slot].standing is :gone
+  proved require @bundles.is_empty()
   claim @has_added(old self, slot, holder(operation, number))
   claim @keeps_reasons(old self)
 
@@ -207,20 +224,22 @@ internal fn Tables.add_guest(edit self, slot: Slot, operation: Operation, number
 // bundles that are due a look.
 internal inline fn Tables.admit_waiters(edit self, freed: Mask, on_admit: fn(Ticket)) {
   proved require @parks_only_the_blocked() and @blocks_waiters(except: freed)
-  proved require @has_no_clash() and @has_unique_numbers()
+  proved require @has_no_clash() and @has_unique_numbers() and @skips_only_the_blocked()
   claim @parks_only_the_blocked() and @blocks_waiters(except: 0)
-  claim @has_no_clash() and @has_unique_numbers()
-  claim @has_only_admitted(old self)
+  claim @has_no_clash() and @has_unique_numbers() and @skips_only_the_blocked()
+  claim @has_only_admitted(old self) and @bundles.parking.next_look() is none
+  claim @bundles.is_empty() or not (old @bundles).is_empty()
 
   var kinds = freed
   while kinds != 0 or @bundles.parking.next_look() is not none {
     // A waiter who enters still keeps out all that it kept out before, so `kinds` only shrinks.
     invariant @parks_only_the_blocked() and @blocks_waiters(except: kinds)
-    invariant @has_no_clash() and @has_unique_numbers()
+    invariant @has_no_clash() and @has_unique_numbers() and @skips_only_the_blocked()
     invariant @has_only_admitted(old self)
 
     single = @find_candidate(kinds)
     kinds = single?.kinds else 0
+    spec before = self
     if @bundles.parking.next_look() is some(number)
         and (single is not some(candidate) or number < candidate.ticket.number) {
       if @look_at(number) { on_admit(Ticket.of_bundle(number)) }
@@ -228,23 +247,28 @@ internal inline fn Tables.admit_waiters(edit self, freed: Mask, on_admit: fn(Tic
       @admit(candidate.ticket.slot)
       on_admit(candidate.ticket)
     }
+
+    proof admissions_add_up(old self, before, self)
   }
 }
 
 inline fn Tables.admit(edit self, slot: Slot) {
   proved require @may_enter(slot)
   claim @callers() == with_standing((old self).callers(), slot, :inside)
-  claim @entries == old @entries + [@callers()[slot]]
+  claim @entries == old @entries + [@callers()[slot].party()]
+  claim @has_only_admitted(old self)
+  claim @bundles.keeps_all(old @bundles)
   claim @keeps_reasons(old self)
   claim if (old self).has_no_clash() { @has_no_clash() }
   claim if (old self).has_unique_numbers() { @has_unique_numbers() }
 
-  operation = @line.visitors[slot].operation()
-  @overtake(operation, @line.visitors[slot].number)
+  (operation, number) = (@line.visitors[slot].operation(), @line.visitors[slot].number)
+  @overtake(operation, number)
   at = count_holder(edit @holders, edit @groups, operation)
   var group = @groups.at(at)
   @line.stop_waiting(slot, edit group.queue)
   @groups.set(at, group.holders, group.queue)
+  proof apart_after_a_single(old self, @bundles, @line.callers, operation, number)
   proof callers.other_links_stay(old @line.callers, @line.callers, slot)
   proof blocks_last(old self, self)
 }
@@ -272,13 +296,15 @@ inline fn count_holder(edit holders: KindCounts, edit groups: Groups, operation:
 
 // Call it as arrival `number` enters. It counts an overtake for each waiter that's passed.
 inline fn Tables.overtake(edit self, operation: Operation, number: Int) {
-  proved require not @is_blocked(operation, number)
-  claim @entries == old @entries + [holder(operation, number)]
+  proved require not @is_blocked(operation, number) and @bundles.standing(number) is not :waiting
+  claim @bundles.keeps_all(old @bundles) and @bundles.outlasts(old @bundles)
+  claim @entries == old @entries + [holder(operation, number).party()]
   claim every slot, before in old @line.visitors {
     @line.visitors[slot].is_parked_front() == before.is_parked_front()
   }
 
-  proof one_more_entry(@entries, holder(operation, number), @masks)
+  proof bundles_meet_a_single(@bundles.visits, @masks, operation)
+  proof one_more_entry(@entries, holder(operation, number).party(), @masks)
   proof callers_are_counted(self)
   prove every visitor in @line.visitors {
     if visitor.is_waiting()
@@ -288,9 +314,11 @@ inline fn Tables.overtake(edit self, operation: Operation, number: Int) {
     }
   }
 
-  @entries = proof_only(@entries + [holder(operation, number)])
+  @entries = proof_only(@entries + [holder(operation, number).party()])
 
   if not @bundles.is_empty() { @bundles.overtake(@masks, chains_of(operation), number) }
+  proof apart_after_a_single(old self, @bundles, @line.callers, operation, number)
+  proof counted_after_an_entry(old self, @bundles, holder(operation, number).party())
   if @line.waiting.mask != 0 {
     @line.overtake_rivals(@masks, operation.kind, number)
     for other in @groups.with_key(operation.key) {
@@ -318,10 +346,12 @@ internal inline fn Tables.remove(edit self, slot: Slot) -> Mask {
   proved require slot < @callers().size and @callers()[slot].standing is not :gone
   claim @callers() == with_standing((old self).callers(), slot, :gone)
   claim @parks_only_the_blocked() and @blocks_waiters(except: result)
+  claim if (old self).skips_only_the_blocked() { @skips_only_the_blocked() }
 
   operation = @line.visitors[slot].operation()
   Freed { key, rivals } = @take_out(slot)
-  if not @bundles.is_empty() { @bundles.plan_looks(@masks, chains_of(operation)) }
+  @bundles.plan_looks(@masks, chains_of(operation))
+  proof single_frees_only_its_clashes(old self, self, slot)
   proof callers_are_counted(self)
   if @line.waiting.mask == 0 { return 0 }
   kinds = if rivals { @masks.rivals(operation.kind) & @line.waiting.mask } else { 0 }
@@ -449,6 +479,7 @@ inline fn Tables.find_candidate(edit self, kinds: Mask) -> Candidate? {
   }
 
   claim @parks_only_the_blocked() and @blocks_waiters(except: result?.kinds else 0)
+  claim if (old self).skips_only_the_blocked() { @skips_only_the_blocked() }
 
   var earliest = Ticket { number: 0, slot: nobody }, still_open: Mask = 0
   proof callers_are_counted(self)
@@ -474,7 +505,7 @@ inline fn Tables.find_candidate(edit self, kinds: Mask) -> Candidate? {
 }
 
 // Returns the earliest waiter of a kind that may enter, and parks those before it.
-inline fn Tables.first_to_enter(edit self, kind: Int) -> Slot {
+inline fn Tables.first_to_enter(edit self, kind: Size) -> Slot {
   proved require @parks_only_the_blocked()
   claim result == nobody or @may_enter(result)
   claim @parks_only_the_blocked()
@@ -509,7 +540,7 @@ inline fn Tables.look_ahead(self, slot: Slot) {
 }
 
 // Whether arrival `number` is kept out whatever its key is.
-inline fn Tables.blocks_kind(self, kind: Int, number: Int) -> Bool {
+inline fn Tables.blocks_kind(self, kind: Size, number: Int) -> Bool {
   claim result == @is_blocked_by_kind(kind, number)
 
   @holders.has_rival(@masks, kind)

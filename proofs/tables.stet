@@ -3,15 +3,19 @@ part of tables
 
 internal spec fn Tables.callers(self) -> [Caller] { @line.callers }
 
-// How many later arrivals that conflict with a waiter have entered.
-internal spec fn Tables.overtakes_of(self, waiter: Caller) -> Int {
-  count_overtakes(@entries, @masks, waiter.operation, waiter.number)
+internal spec fn Tables.has_entry(self, caller: Caller) -> Bool {
+  any entry in @entries { entry == caller.party() }
 }
 
-spec fn count_overtakes(entries: [Caller], masks: Masks, operation: Operation, number: Int) -> Int {
+// How many later arrivals that conflict with a waiter have entered.
+internal spec fn Tables.overtakes_of(self, waiter: Party) -> Int {
+  count_overtakes(@entries, @masks, waiter.parts, waiter.number)
+}
+
+spec fn count_overtakes(entries: [Party], masks: Masks, parts: [Operation], number: Int) -> Int {
   opaque
 
-  entries.count(entry => entry.number > number and masks.clash(entry.operation, operation))
+  entries.count(entry => entry.number > number and masks.clash_any(entry.parts, parts))
 }
 
 // Whether `rival` keeps arrival `number` out, if the two conflict.
@@ -19,17 +23,18 @@ internal spec fn Tables.holds_back(self, rival: Caller, number: Int) -> Bool {
   rival.standing is :inside
     or (rival.standing is :waiting
       and rival.number < number
-      and @overtakes_of(rival) == @max_overtakes)
+      and @overtakes_of(rival.party()) == @max_overtakes)
 }
 
-spec fn Tables.is_blocked_by_kind(self, kind: Int, number: Int) -> Bool {
-  any rival in @callers() {
+spec fn Tables.is_blocked_by_kind(self, kind: Size, number: Int) -> Bool {
+  keep_out(@bundles.visits, @masks, lane_of(kind), number) or any rival in @callers() {
     @holds_back(rival, number) and @masks.clash_always(kind, rival.operation.kind)
   }
 }
 
 spec fn Tables.is_blocked_by_key(self, operation: Operation, number: Int) -> Bool {
-  any rival in @callers() { @holds_back(rival, number) and @shares_key(operation, rival) }
+  keep_out(@bundles.visits, @masks, queue_of(operation), number)
+    or any rival in @callers() { @holds_back(rival, number) and @shares_key(operation, rival) }
 }
 
 spec fn Tables.shares_key(self, operation: Operation, caller: Caller) -> Bool {
@@ -39,6 +44,14 @@ spec fn Tables.shares_key(self, operation: Operation, caller: Caller) -> Bool {
 
 internal spec fn Tables.is_blocked(self, operation: Operation, number: Int) -> Bool {
   @is_blocked_by_kind(operation.kind, number) or @is_blocked_by_key(operation, number)
+}
+
+spec fn Tables.is_blocked_at(self, chain: Chain, number: Int) -> Bool {
+  if chain.key is some(key) {
+    @is_blocked_by_key(Operation { kind: chain.kind, key }, number)
+  } else {
+    @is_blocked_by_kind(chain.kind, number)
+  }
 }
 
 internal spec fn Tables.may_enter(self, slot: Int) -> Bool {
@@ -55,7 +68,9 @@ internal spec fn Tables.has_clash_with(self, operation: Operation) -> Bool {
 
 // Whether everyone who has waited or entered arrived before `number`.
 internal spec fn Tables.is_before(self, number: Int) -> Bool {
-  @line.latest_waiter < number and every entry in @entries { entry.number < number }
+  @line.latest_waiter < number
+    and (every earlier, _ in @bundles.visits { earlier < number })
+    and every entry in @entries { entry.number < number }
 }
 
 internal spec fn Tables.has_no_clash(self) -> Bool {
@@ -84,6 +99,17 @@ internal spec fn Tables.parks_only_the_blocked(self) -> Bool {
   }
 }
 
+// The same, for bundles.
+internal spec fn Tables.skips_only_the_blocked(self) -> Bool {
+  opaque
+
+  every chain: Chain {
+    every number: Int {
+      if @bundles.parking.skips(chain, number) { @is_blocked_at(chain, number) }
+    }
+  }
+}
+
 spec fn Tables.still_blocks(self, before: Tables) -> Bool {
   every operation: Operation {
     every number: Int {
@@ -99,9 +125,11 @@ spec fn Tables.still_blocks(self, before: Tables) -> Bool {
 
 // Whether a step that removes nobody has left each wait with its reason.
 internal spec fn Tables.keeps_reasons(self, before: Tables) -> Bool {
-  (if before.parks_only_the_blocked() { @parks_only_the_blocked() }) and every except: Mask {
-    if before.blocks_waiters(except) { @blocks_waiters(except) }
-  }
+  (if before.parks_only_the_blocked() { @parks_only_the_blocked() })
+    and (if before.skips_only_the_blocked() { @skips_only_the_blocked() })
+    and every except: Mask {
+      if before.blocks_waiters(except) { @blocks_waiters(except) }
+    }
 }
 
 // No two of the entries and the waiters have the same number.
@@ -136,14 +164,122 @@ internal spec fn Tables.has_only_admitted(self, before: Tables) -> Bool {
     and before.entries.is_prefix_of(@entries)
     and (every slot, caller in @callers() {
       caller == before.callers()[slot]
-        or (caller.has_entered(before.callers()[slot])
-          and any entry in @entries { entry == caller })
+        or (caller.has_entered(before.callers()[slot]) and @has_entry(caller))
+    })
+    and (every number: Int {
+      @bundles.keeps(before.bundles, number) or @bundles.has_admitted(before.bundles, number)
     })
     and every at in before.entries.size..@entries.size {
-      any slot, caller in @callers() {
-        caller == @entries[at] and caller.has_entered(before.callers()[slot])
+      @has_admitted_bundle(before, @entries[at]) or any slot, caller in @callers() {
+        caller.party() == @entries[at] and caller.has_entered(before.callers()[slot])
       }
     }
+}
+
+internal spec fn Tables.has_admitted_bundle(self, before: Tables, entry: Party) -> Bool {
+  any number, visit in @bundles.visits {
+    @bundles.has_admitted(before.bundles, number)
+      and entry == Party { number, parts: visit.bundle.parts }
+  }
+}
+
+// Whether no entry and no single waiter has this number.
+spec fn is_unused(number: Int, entries: [Party], callers: [Caller]) -> Bool {
+  (every entry in entries { entry.number != number })
+    and every caller in callers { caller.standing is not :waiting or caller.number != number }
+}
+
+spec fn are_counted(visits: Visits, entries: [Party], masks: Masks, max_overtakes: Int) -> Bool {
+  opaque
+
+  every number, visit in visits {
+    visit.is_inside
+      or visit.overtakes_left + count_overtakes(entries, masks, visit.bundle.parts, number)
+        == max_overtakes
+  }
+}
+
+spec fn are_recorded(visits: Visits, entries: [Party], callers: [Caller]) -> Bool {
+  opaque
+
+  every number, visit in visits {
+    if visit.is_inside {
+      any entry in entries { entry.number == number and entry.parts == visit.bundle.parts }
+    } else {
+      is_unused(number, entries, callers)
+    }
+  }
+}
+
+spec fn are_apart(visits: Visits, callers: [Caller], masks: Masks) -> Bool {
+  opaque
+
+  every number, visit in visits {
+    if visit.is_inside { is_apart(visit.bundle, number, visits, callers, masks) }
+  }
+}
+
+// Whether a bundle conflicts with no other holder.
+spec fn is_apart(
+  bundle: Bundle,
+  number: Int,
+  visits: Visits,
+  callers: [Caller],
+  masks: Masks,
+) -> Bool {
+  (every caller in callers {
+    if caller.standing is :inside { not masks.clash_any(bundle.parts, [caller.operation]) }
+  })
+    and every other, visit in visits {
+      if other != number and visit.is_inside {
+        not masks.clash_any(bundle.parts, visit.bundle.parts)
+      }
+    }
+}
+
+// Whether no single waiter that a bundle would pass is protected.
+spec fn Tables.may_overtake(self, bundle: Bundle, number: Int) -> Bool {
+  every visitor in @line.visitors {
+    if visitor.is_protected() and visitor.number < number {
+      not @masks.clash_any(bundle.parts, [visitor.operation()])
+    }
+  }
+}
+
+spec fn Tables.has_waiter_in(self, chain: Chain) -> Bool {
+  any waiter in @callers() {
+    waiter.standing is :waiting
+      and (chain == lane_of(waiter.operation.kind) or chain == queue_of(waiter.operation))
+  }
+}
+
+spec fn is_in(operation: Operation, chains: Set<Chain>) -> Bool {
+  chains.has(lane_of(operation.kind)) or chains.has(queue_of(operation))
+}
+
+spec fn is_passed(visitor: Visitor, chains: Set<Chain>, number: Int) -> Bool {
+  visitor.is_waiting() and visitor.number < number and is_in(visitor.operation(), chains)
+}
+
+proof fn unblocked_is_apart(tables: Tables, bundle: Bundle, number: Int) {
+  require every chain in bundle.chains { not tables.is_blocked_at(chain, number) }
+  claim is_apart(bundle, number, tables.bundles.visits, tables.callers(), tables.masks)
+  claim tables.may_overtake(bundle, number)
+
+  prove every _, visit in tables.bundles.visits {
+    if visit.is_inside { not tables.masks.clash_any(visit.bundle.parts, bundle.parts) }
+  } by {
+    bundles.chains_speak_for_parts(tables.masks, visit.bundle.chains, visit.bundle.parts, bundle)
+  }
+
+  prove every part in bundle.parts { not tables.is_blocked(part, number) }
+  prove every slot, visitor in tables.line.visitors {
+    if visitor.is_protected() and visitor.number < number {
+      every part in bundle.parts { not tables.masks.clash(part, visitor.operation()) }
+    }
+  } by {
+    prove tables.holds_back(tables.callers()[slot], number)
+  }
 }
 
 spec fn are_groups_of(groups: Groups, callers: [Caller]) -> Bool {
@@ -158,13 +294,11 @@ spec fn count_holders(callers: [Caller], operation: Operation) -> Int {
   callers.count(caller => caller.standing is :inside and caller.operation == operation)
 }
 
-proof fn one_more_entry(entries: [Caller], entry: Caller, masks: Masks) {
-  claim every operation: Operation {
-    every number: Int {
-      count_overtakes(entries + [entry], masks, operation, number)
-        == count_overtakes(entries, masks, operation, number)
-          + Int(entry.number > number and masks.clash(entry.operation, operation))
-    }
+proof fn one_more_entry(entries: [Party], entry: Party, masks: Masks) {
+  claim every waiter: Party {
+    count_overtakes(entries + [entry], masks, waiter.parts, waiter.number)
+      == count_overtakes(entries, masks, waiter.parts, waiter.number)
+        + Int(entry.number > waiter.number and masks.clash_any(entry.parts, waiter.parts))
   }
 }
 
@@ -192,7 +326,7 @@ proof fn group_speaks_for_its_callers(tables: Tables, operation: Operation, numb
     if rival.operation == operation and rival.standing is :waiting {
       group.queue.first != nobody
         and front.number <= rival.number
-        and tables.overtakes_of(front) >= tables.overtakes_of(rival)
+        and tables.overtakes_of(front.party()) >= tables.overtakes_of(rival.party())
     }
   }
 }
@@ -210,33 +344,41 @@ proof fn callers_are_counted(tables: Tables) {
 // Only a departure unblocks anyone, since a protected waiter who enters blocks all that it did.
 proof fn blocks_last(before: Tables, after: Tables) {
   require identical(before.masks, after.masks), before.max_overtakes == after.max_overtakes
-  require before.entries.is_prefix_of(after.entries)
+  require before.entries.is_prefix_of(after.entries), after.bundles.outlasts(before.bundles)
   require every slot, then in before.callers() {
     then.standing is :gone
       or (after.callers().get(slot) is some(now) and (now == then or now.has_entered(then)))
   }
 
   claim after.still_blocks(before)
+  claim if before.skips_only_the_blocked()
+      and after.bundles.parking.skips_no_more(before.bundles.parking) {
+    after.skips_only_the_blocked()
+  }
 
   prove every caller in before.callers() {
-    after.overtakes_of(caller) >= before.overtakes_of(caller)
+    after.overtakes_of(caller.party()) >= before.overtakes_of(caller.party())
   } by {
     overtakes_only_grow(
-      before.entries, after.entries, before.masks, caller.operation, caller.number,
+      before.entries,
+      after.entries,
+      before.masks,
+      [caller.operation],
+      caller.number,
     )
   }
 }
 
 proof fn overtakes_only_grow(
-  entries: [Caller],
-  more: [Caller],
+  entries: [Party],
+  more: [Party],
   masks: Masks,
-  operation: Operation,
+  parts: [Operation],
   number: Int,
 ) {
   require entries.is_prefix_of(more)
-  claim count_overtakes(entries, masks, operation, number)
-    <= count_overtakes(more, masks, operation, number)
+  claim count_overtakes(entries, masks, parts, number)
+    <= count_overtakes(more, masks, parts, number)
 }
 
 // If its queue's front is parked, a waiter is blocked by whoever blocks that.
@@ -265,5 +407,108 @@ proof fn parked_fronts_are_first(tables: Tables) {
       tables.groups.get(visitor.operation()).queue.first == slot
         and tables.groups.position_of(visitor.operation()) is not none
     }
+  }
+}
+
+proof fn single_frees_only_its_clashes(before: Tables, after: Tables, slot: Slot) {
+  require identical(before.masks, after.masks), before.max_overtakes == after.max_overtakes
+  require identical(before.entries, after.entries),
+    identical(before.bundles.visits, after.bundles.visits)
+  require slot < before.callers().size,
+    after.callers() == with_standing(before.callers(), slot, :gone)
+  require after.bundles.parking.skips_no_more(before.bundles.parking)
+  require every chain: Chain {
+    if before.masks.reaches(chains_of(before.callers()[slot].operation), chain) {
+      after.bundles.parking.skips_none_at(chain)
+    }
+  }
+
+  claim if before.skips_only_the_blocked() { after.skips_only_the_blocked() }
+}
+
+proof fn bundle_frees_only_its_clashes(before: Tables, after: Tables, leaver: Int) {
+  require before.bundles.visits.has(leaver), after.bundles.differs_only_at(before.bundles, leaver)
+  claim every chain: Chain {
+    every number: Int {
+      if keep_out(before.bundles.visits, before.masks, chain, number) {
+        keep_out(after.bundles.visits, before.masks, chain, number)
+          or before.masks.reaches(before.bundles.get(leaver).chains, chain)
+      }
+    }
+  }
+}
+
+proof fn apart_after_a_bundle(
+  before: Bundles,
+  after: Bundles,
+  callers: [Caller],
+  masks: Masks,
+  number: Int,
+  bundle: Bundle,
+) {
+  require are_apart(before.visits, callers, masks),
+    is_apart(bundle, number, before.visits, callers, masks)
+  require after.has_added(before, number, bundle, true)
+  claim are_apart(after.visits, callers, masks)
+}
+
+// It's for a step after which the only new holder is one of this operation.
+proof fn apart_after_a_single(
+  before: Tables,
+  after: Bundles,
+  callers: [Caller],
+  operation: Operation,
+  number: Int,
+) {
+  require not before.is_blocked(operation, number), after.keeps_all(before.bundles)
+  require every slot, caller in callers {
+    if caller.standing is :inside {
+      caller.operation == operation or before.callers().get(slot) == caller
+    }
+  }
+
+  claim are_apart(after.visits, callers, before.masks)
+
+  bundles_meet_a_single(before.bundles.visits, before.masks, operation)
+  prove every _, visit in before.bundles.visits {
+    if visit.is_inside { not before.masks.clash_any(visit.bundle.parts, [operation]) }
+  }
+}
+
+proof fn counted_after_an_entry(before: Tables, after: Bundles, entry: Party) {
+  require after.keeps_all(before.bundles)
+  require every waiter, then in before.bundles.visits {
+    is_passed = not then.is_inside
+      and waiter < entry.number
+      and before.masks.clash_any(then.bundle.parts, entry.parts)
+    after.visits[waiter].overtakes_left == then.overtakes_left - Int(is_passed)
+  }
+
+  claim are_counted(after.visits, before.entries + [entry], before.masks, before.max_overtakes)
+}
+
+internal proof fn waiting_bundle_is_blocked(tables: Tables, number: Int) {
+  require tables.skips_only_the_blocked(), tables.bundles.parking.next_look() is none
+  require tables.bundles.standing(number) is :waiting
+  claim any part in tables.bundles.get(number).parts { tables.is_blocked(part, number) }
+
+  bundles.someone_is_parked_for(tables.bundles, number)
+  prove every earlier, spot in tables.bundles.parking.spots {
+    tables.bundles.parking.skips(spot.chain, earlier) and tables.is_blocked_at(spot.chain, earlier)
+  }
+
+  prove any chain in tables.bundles.get(number).chains { tables.is_blocked_at(chain, number) }
+}
+
+proof fn admissions_add_up(first: Tables, second: Tables, third: Tables) {
+  require second.has_only_admitted(first), third.has_only_admitted(second)
+  claim third.has_only_admitted(first)
+
+  prove every entry in second.entries {
+    if second.has_admitted_bundle(first, entry) { third.has_admitted_bundle(first, entry) }
+  }
+
+  prove every entry in third.entries {
+    if third.has_admitted_bundle(second, entry) { third.has_admitted_bundle(first, entry) }
   }
 }

@@ -1,0 +1,158 @@
+// The definitions and lemmas that the claims on bundles use.
+part of bundles
+
+internal spec fn are_chains_of(chains: [Chain], parts: [Operation]) -> Bool {
+  opaque
+
+  (every part in parts {
+    chains.has(lane_of(part.kind)) and chains.has(queue_of(part))
+  })
+    and every chain in chains {
+      any part in parts { chain == lane_of(part.kind) or chain == queue_of(part) }
+    }
+}
+
+internal proof fn chains_speak_for_parts(
+  masks: Masks,
+  chains: [Chain],
+  parts: [Operation],
+  other: Bundle,
+) {
+  require are_chains_of(chains, parts)
+  claim other.is_reached(masks, chains) == masks.clash_any(parts, other.parts)
+}
+
+internal proof fn chains_speak_to_singles(masks: Masks, bundle: Bundle, operation: Operation) {
+  claim masks.clash_any(bundle.parts, [operation])
+    == (masks.reaches(bundle.chains, lane_of(operation.kind))
+      or masks.reaches(bundle.chains, queue_of(operation)))
+}
+
+internal proof fn bundles_meet_a_single(visits: Visits, masks: Masks, operation: Operation) {
+  claim every _, visit in visits {
+    clashes = masks.clash_any(visit.bundle.parts, [operation])
+    clashes == visit.bundle.is_reached(masks, chains_of(operation))
+      and clashes
+        == (masks.reaches(visit.bundle.chains, lane_of(operation.kind))
+          or masks.reaches(visit.bundle.chains, queue_of(operation)))
+  } by {
+    chains_speak_for_parts(masks, chains_of(operation), [operation], visit.bundle)
+    chains_speak_to_singles(masks, visit.bundle, operation)
+  }
+}
+
+internal spec fn Bundles.has_clash_with(self, masks: Masks, operation: Operation) -> Bool {
+  any _, visit in @visits { masks.clash_any(visit.bundle.parts, [operation]) }
+}
+
+// Whether no part has a rival among these kinds, each of which has a bit of its own.
+internal spec fn Bundle.has_no_rival_in(self, masks: Masks, kinds: Mask) -> Bool {
+  every part in @parts {
+    every kind in 0..64 {
+      if has_bit(kinds, kind) { not masks.clash_always(part.kind, kind) }
+    }
+  }
+}
+
+internal spec fn Bundle.is_reached(self, masks: Masks, chains: [Chain]) -> Bool {
+  opaque
+
+  any own in @chains { masks.reaches(chains, own) }
+}
+
+internal spec fn Visit.is_protected(self) -> Bool { not @is_inside and @overtakes_left == 0 }
+
+// Whether a bundle keeps arrival `number` out, if it's in this chain.
+internal spec fn keep_out(visits: Visits, masks: Masks, chain: Chain, number: Int) -> Bool {
+  opaque
+
+  any own, visit in visits {
+    (visit.is_inside or (visit.is_protected() and own < number))
+      and masks.reaches(visit.bundle.chains, chain)
+  }
+}
+
+// Whether every bundle is still here, and holds back as many as it did.
+internal spec fn Bundles.outlasts(self, before: Bundles) -> Bool {
+  every number, then in before.visits {
+    @visits.get(number) is some(now)
+      and identical(now.bundle, then.bundle)
+      and (now.is_inside or (not then.is_inside and now.overtakes_left <= then.overtakes_left))
+  }
+}
+
+internal spec fn Bundles.differs_only_at(self, before: Bundles, number: Int) -> Bool {
+  every other: Int {
+    other == number or identical(@visits.get(other), before.visits.get(other))
+  }
+}
+
+// Whether a bundle has the parts that it had, and is where it was.
+internal spec fn Bundles.keeps(self, before: Bundles, number: Int) -> Bool {
+  if before.visits.get(number) is some(then) {
+    @visits.get(number) is some(now)
+      and identical(now.bundle, then.bundle)
+      and now.is_inside == then.is_inside
+  } else {
+    not @visits.has(number)
+  }
+}
+
+internal spec fn Bundles.keeps_all(self, before: Bundles) -> Bool {
+  every number: Int { @keeps(before, number) }
+}
+
+// Whether all that has happened is that this bundle came.
+internal spec fn Bundles.has_added(
+  self,
+  before: Bundles,
+  number: Int,
+  bundle: Bundle,
+  is_inside: Bool,
+) -> Bool {
+  @visits.get(number) is some(visit)
+    and identical(visit.bundle, bundle)
+    and visit.is_inside == is_inside
+    and every other: Int { other == number or @keeps(before, other) }
+}
+
+// Whether a waiter has entered, with all of its parts.
+internal spec fn Bundles.has_admitted(self, before: Bundles, number: Int) -> Bool {
+  before.visits.get(number) is some(then)
+    and @visits.get(number) is some(now)
+    and identical(now.bundle, then.bundle)
+    and now.is_inside
+    and not then.is_inside
+}
+
+spec fn Bundles.waits_with(self, number: Int, chains: [Chain]) -> Bool {
+  @visits.get(number) is some(visit) and not visit.is_inside and visit.bundle.chains == chains
+}
+
+// Whether a waiter is parked, or is the twin of an earlier one.
+spec fn Bundles.will_find(self, number: Int, chains: [Chain]) -> Bool {
+  @parking.spots.has(number) or any earlier, twin in @twins {
+    twin == number and earlier < number and @waits_with(earlier, chains)
+  }
+}
+
+// So if all who are parked are blocked there, then all waiters are blocked.
+internal proof fn someone_is_parked_for(bundles: Bundles, number: Int) {
+  require bundles.standing(number) is :waiting
+  decreases number - Int.min_value()
+  claim any earlier, spot in bundles.parking.spots {
+    earlier <= number and bundles.get(number).chains.has(spot.chain)
+  }
+
+  prove every earlier, twin in bundles.twins {
+    if twin == number
+        and earlier < number
+        and bundles.waits_with(earlier, bundles.get(number).chains) {
+      any first, spot in bundles.parking.spots {
+        first <= number and bundles.get(number).chains.has(spot.chain)
+      }
+    }
+  } by {
+    someone_is_parked_for(bundles, earlier)
+  }
+}

@@ -1,0 +1,40 @@
+// The lemmas that the scheduler's rules use.
+part of scheduler
+
+spec fn Scheduler.has_reason_to_wait(self, waiter: Ticket) -> Bool {
+  any rival: Ticket { @clash(rival, waiter) and @holds_back(rival, waiter) }
+}
+
+proof fn rival_is_a_reason(scheduler: Scheduler, waiter: Ticket, rival: Ticket) {
+  require scheduler.clash(rival, waiter), scheduler.holds_back(rival, waiter)
+  claim scheduler.has_reason_to_wait(waiter)
+}
+
+proof fn blocked_part_is_a_reason(scheduler: Scheduler, waiter: Ticket, part: Operation) {
+  spec tables = scheduler.tables
+
+  require scheduler.party(waiter).parts.has(part), tables.is_blocked(part, waiter.number)
+
+  claim scheduler.has_reason_to_wait(waiter)
+
+  prove every slot, rival in tables.callers() {
+    if tables.holds_back(rival, waiter.number) and tables.masks.clash(part, rival.operation) {
+      scheduler.has_reason_to_wait(waiter)
+    }
+  } by {
+    prove scheduler.caller(slot) == rival and slot != 0
+    prove tables.masks.clash_any(scheduler.party(waiter).parts, [rival.operation])
+    rival_is_a_reason(scheduler, waiter, Ticket { number: rival.number, slot: u32(slot) })
+  }
+
+  bundles.bundles_meet_a_single(tables.bundles.visits, tables.masks, part)
+  prove every number, visit in tables.bundles.visits {
+    if (visit.is_inside or (visit.is_protected() and number < waiter.number))
+        and tables.masks.clash_any(visit.bundle.parts, [part]) {
+      scheduler.has_reason_to_wait(waiter)
+    }
+  } by {
+    prove tables.masks.clash_any(visit.bundle.parts, scheduler.party(waiter).parts)
+    rival_is_a_reason(scheduler, waiter, Ticket.of_bundle(number))
+  }
+}
