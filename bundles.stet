@@ -23,11 +23,7 @@ internal fn Bundle.new(parts: [Operation]) -> Bundle {
   claim result.parts == parts
 
   var chains = List<Chain>()
-  for at, part in parts {
-    invariant are_chains_of(chains, parts[..at])
-
-    chains.extend(chains_of(part))
-  }
+  for part in parts { chains.extend(chains_of(part)) }
 
   // This is the rosters' order. It also makes twins of bundles that list their parts differently.
   chains.sort_by(chain => (chain.key is not none, chain.key else 0, chain.kind))

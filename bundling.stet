@@ -127,7 +127,6 @@ fn Tables.find_clashing_queues(self, operation: Operation, edit found: Set<Chain
 
   proof callers_are_counted(self)
   for other in @groups.with_key(operation.key) {
-    invariant _rest.key == operation.key and identical(_rest.groups, @groups)
     invariant every chain: Chain {
       if @has_waiter_in(chain) {
         found.has(chain)

@@ -187,7 +187,6 @@ internal fn Roster.clashes(self, masks: Masks, chains: [Chain]) -> Set<Chain> {
   var found = Set<Chain>(), kinds = BitSet.new()
   if @rows.is_empty() { return found }
   for at, chain in chains {
-    invariant at < chains.size or every kind: Size { not kinds.has(kind) }
     invariant every other in found { @has_chain(other) }
     invariant every other: Chain {
       if @has_chain(other) {

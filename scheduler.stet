@@ -84,7 +84,6 @@ internal proof fn no_wait_is_needless(scheduler: Scheduler, waiter: Ticket) {
     tables.waiting_bundle_is_blocked(scheduler.tables, waiter.number)
   }
 
-  prove any part in parts { scheduler.tables.is_blocked(part, waiter.number) }
   prove every part in parts {
     if scheduler.tables.is_blocked(part, waiter.number) { scheduler.has_reason_to_wait(waiter) }
   } by {
@@ -304,7 +303,6 @@ internal fn Scheduler.arrive_bundle(edit self, take bundle: Bundle) -> (Ticket, 
 
   // The lobby isn't used while a bundle is here.
   for place in bits_of(@lobby.places_where(_ => true)) {
-    invariant every slot: Int { @caller(slot) == (old self).caller(slot) }
     invariant every left in 0..64 {
       has_bit(_rest.left, left) == (@lobby.guest_in(left + 1) is not none)
     }

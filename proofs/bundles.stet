@@ -37,7 +37,6 @@ internal proof fn bundles_meet_a_single(visits: Visits, masks: Masks, operation:
           or masks.reaches(visit.bundle.chains, queue_of(operation)))
   } by {
     chains_speak_for_parts(masks, chains_of(operation), [operation], visit.bundle)
-    chains_speak_to_singles(masks, visit.bundle, operation)
   }
 }
 

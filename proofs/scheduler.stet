@@ -22,7 +22,6 @@ proof fn blocked_part_is_a_reason(scheduler: Scheduler, waiter: Ticket, part: Op
       scheduler.has_reason_to_wait(waiter)
     }
   } by {
-    prove scheduler.caller(slot) == rival and slot != 0
     prove tables.masks.clash_any(scheduler.party(waiter).parts, [rival.operation])
     rival_is_a_reason(scheduler, waiter, Ticket { number: rival.number, slot: u32(slot) })
   }
@@ -34,7 +33,6 @@ proof fn blocked_part_is_a_reason(scheduler: Scheduler, waiter: Ticket, part: Op
       scheduler.has_reason_to_wait(waiter)
     }
   } by {
-    prove tables.masks.clash_any(visit.bundle.parts, scheduler.party(waiter).parts)
     rival_is_a_reason(scheduler, waiter, Ticket.of_bundle(number))
   }
 }
