@@ -54,6 +54,19 @@ fn time_payroll(size: Int) {
   }))
 }
 
+// Two readers take turns to keep a payroll out, at accounts that are far apart in it.
+fn time_relay() {
+  (door, count) = (open(1_000_000), 2000)
+  payroll = List<Part<Op>>.filled_by(10_000, account => (:deposit, account))
+  report("a reader that keeps 10,000 parts waiting", count, () => tasks.each_index(3, n => {
+    if n == 2 {
+      return door.run_bundle(payroll, () => {})
+    }
+
+    for _ in 0..count / 2 { door.run(:read, n * 5000, () => let_others_run()) }
+  }))
+}
+
 fn time_backlog(title: Str, accounts_of: pure fn(Int) -> (Int, Int)) {
   for count in [1000, 10_000] {
     door = open()
@@ -86,6 +99,9 @@ fn main() {
 
     Console.print("Each part of a payroll")
     for size in [1000, 10_000, 100_000, 1_000_000] { time_payroll(size) }
+
+    Console.print("With a very large limit")
+    time_relay()
 
     Console.print("Transfers in line")
     time_backlog("between two accounts", n => (n % 2, 1 - n % 2))

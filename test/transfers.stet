@@ -1,5 +1,5 @@
 // Runs bundles on real threads and under real limits. It panics if an audit sees half a transfer,
-// or if a payroll that was stopped leaves anything behind.
+// if a payroll that was stopped leaves anything behind, or if a large one is slow.
 import cores
 import gate { Gate, Gates, Part }
 import random
@@ -70,6 +70,25 @@ fn stop_a_payroll(door: Gate<Op>, limits: tasks.Limits) {
   door.run(:audit, timeout: 0s, () => audit()) catch _ { panic("the payroll is still there") }
 }
 
+// The payroll waits for 100,000 readers, who leave one at a time. That takes about a second, and
+// would take minutes if it grew as the square of the size.
+fn pay_a_million(door: Gate<Op>) {
+  readers = 100_000
+  payroll = List<Part<Op>>.filled_by(1_000_000, account => (:deposit, account))
+  tasks.isolated(
+    limits: tasks.Limits { cpu: :total(30s) },
+    () => tasks.each_index(readers + 1, n => {
+      if n == readers {
+        door.run_bundle(payroll, () => {})
+      } else {
+        door.run(:read, n * 10, () => { _ = tasks.sleep(0s) })
+      }
+    }),
+  ) catch _ {
+    panic("the payroll didn't finish")
+  }
+}
+
 fn main() {
   with Gates = gate.provider(), Accounts = Balances {} {
     door = Gate.new(gate.compile(Op.all, rules), max_overtakes: 16)
@@ -77,5 +96,7 @@ fn main() {
     for step in 1..=20 {
       stop_a_payroll(door, tasks.Limits { cpu: :total(50ms), memory: step << 18 })
     }
+
+    pay_a_million(door)
   }
 }
