@@ -216,6 +216,24 @@ test "callers can be stopped at any call, and the gate is then as good as new" (
 
 test "so can bundles" (seed: u32) { check_stops(seed, bundles: 3) }
 
+// A shard that reopened too soon could admit a rival of a bundle that's still inside.
+test "wherever a bundle is stopped, it leaves the hub before any of its buckets opens" {
+  sim.allow_panics(1)
+  with Gates = provider(), Fuse = Countdown {} {
+    door = Gate.new(tally.compile(), max_overtakes: 0)
+    calls = each(0..=4)
+    with Gates = Stopper {} {
+      tasks.isolated(() => door.run_bundle([(:add, 1), (:add, 2)], () => {
+        Fuse.set(calls)
+        unless_stopped(() => {})
+      })) catch tasks.StopReport(_) {}
+    }
+
+    expect Gates.release called
+    expect before Gates.release(_, _, _, _) { Gates.leave returned _ }
+  }
+}
+
 test "a bundle keeps only its own keys' buckets from the shards" with Gates = provider() {
   door = Gate.new(tally.compile(), max_overtakes: 0)
   expect door.run_bundle([(:get, 1), (:get, 34)], () => is_guest_by_second_call(door))

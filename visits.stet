@@ -29,6 +29,7 @@ internal type Route = guest | forwarded(Pass) | wide | bundled
 
 // These undo the first steps of a caller that's stopped before it has a seat. Once it has one they
 // have to be canceled, since a locked call before its Place is built would be a chance to stop it.
+// But a bundle keeps a Forwarding for each local part until it has left.
 internal unique type Forwarding { address: Address, id: GateId, pass: Pass }
   cleanup Gates.release(address, id, pass, none)
 
