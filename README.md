@@ -41,6 +41,7 @@ demo/main.stet guards a real structure.
 | `provider()` | Holds all of your gates. Provide it once, around the call that starts the threads. |
 | `Gate.new(rules, max_overtakes)` | Opens a gate. With 0, operations that conflict enter in the order that they arrived. More makes larger groups. |
 | `door.run(kind, key, timeout, work)` | Waits its turn, and returns what `work` does. It leaves however `work` ends, even by a panic. If the wait times out or is canceled, it fails with a `tasks.CancelReason`. |
+| `door.run_bundle(parts, timeout, work)` | The same, for several operations at once (see Bundles). |
 
 A waiter is *overtaken* when a conflicting operation that came later gets in first. After `max_overtakes` of those, it's *protected*. An operation enters as soon as it conflicts with nobody inside, and with no protected waiter that came before it.
 
@@ -48,12 +49,56 @@ A caller *arrives* at one moment during its call of `run`: when a shard admits i
 
 - The gate only decides who may overlap. Operations that you call compatible still have to be safe together.
 - A key is an Int. For a name, use its id or a hash of it. Names with the same hash count as one key, which can only cause a wait.
-- Don't call a gate from inside its own `work`, since that can wait forever. Enter several gates in a fixed order, as you would take locks.
+- Don't call a gate from inside its own `work`, since that can wait forever. Use a bundle instead. Enter several gates in a fixed order, as you would take locks.
+
+## Bundles
+A transfer touches two accounts, so it enters with a *bundle* of two *parts*. Each is a `gate.Part`, which is a kind and its key, or `none` if the kind has no key.
+
+```stet
+import cores
+import local/gate { Gate, Gates }
+
+type Op = deposit | withdraw | audit
+
+Op is gate.Kind {
+  fn index(self) -> Int { Int(self) }
+
+  fn has_key(self) -> Bool { self is not :audit }
+}
+
+fn transfer(door: Gate<Op>, from: Int, to: Int) {
+  door.run_bundle([(:withdraw, from), (:deposit, to)], () => {
+    Console.print("account {from} pays account {to}")
+  })
+}
+
+fn main() {
+  rules = gate.compile(Op.all, [
+    (:deposit, :deposit, :always),
+    (:deposit, :withdraw, :on_different_keys),
+    (:withdraw, :withdraw, :on_different_keys),
+  ])
+
+  with Gates = gate.provider() {
+    door = Gate.new(rules, max_overtakes: 16)
+    cores.each(4, account => {
+      transfer(door, account, (account + 1) % 4)
+      door.run(:audit, () => Console.print("no transfer is halfway done"))
+    })
+  }
+}
+```
+
+- A bundle is one caller. It conflicts with another just if some part of one conflicts with some part of the other. Its own parts never conflict, their order doesn't matter, and a repeated one counts once. It can have any number of them, or none.
+- It enters with all of its parts at once, and holds none while it waits. So callers that don't nest their calls can't block each other forever.
+- It has one place in line and one count of overtakes, and it counts once against each waiter that it overtakes. Once it's protected, it holds back each later caller that conflicts with any of its parts.
 
 ## Speed
 A gate spreads keys over 64 *shards*, each with a lock. An operation that conflicts with nobody takes only its key's lock, once to enter and once to leave, and a few word operations admit it. Any other goes to the gate's *hub*, which has one lock and all of the waiters. Together they admit just what a single line would.
 
 Shards are for kinds that have keys, and that conflict with each other only over them. Other kinds always use the hub, as does a table of more than 64 kinds. So does everyone while operations such as resets come very often.
+
+A bundle always uses the hub. On its way there it visits the shard of each part's key, and until it has left, that sends the hub all calls on that key and on one in 1,024 of the others. The rest still use their shards.
 
 bench/store.stet times a store of 100,000 counters with 16 hot ones, where one call in 1,000 is a scan or a reset. Its work only reads a counter. These are medians on a four-core machine, where runs with several threads can differ by a factor of two. It peaks at 28 MB, of which the tasks alone take 18.
 
@@ -75,27 +120,43 @@ These times for each operation are from bench/main.stet. The plain lock is std's
 | 100,000 tasks in line | about 1 us | |
 | A new gate, used once | 215 ns | |
 
-Two things can make a gate slow, though not wrong:
-- The hash of keys is fixed. A crowd of 20,000 whose keys were picked to collide takes about 90 us a call, where others take 2.
+These are from bench/bundles.stet.
+
+| | Each |
+|-|-|
+| Transfers on four threads, 50 us of work (single deposits take 12.6 us) | 13 us |
+| Transfers on one thread, no work | 0.5 us |
+| Transfers on four threads, no work | 1.2 us |
+| A transfer for every 99 single deposits on four threads, no work | 58 ns |
+| A payroll of 10,000 parts | 1.4 ms |
+| A payroll of 100,000 parts | 23 ms |
+| A payroll of a million parts | 380 ms |
+| 10,000 transfers in line, among 2 to 100 accounts | 4 to 13 us |
+
+Three things can make a gate slow, though not wrong:
+- The hash of keys is fixed, since they're assumed not to be chosen by an attacker. A crowd of 20,000 whose keys were picked to collide takes about 90 us a call, where others take 2.
 - A caller that overtakes takes a step for each waiter that it passes. That only adds up with a large limit: passing 10,000 takes 30 us.
+- When a caller that kept a bundle out leaves, the hub looks on through the bundle for a part that's still blocked. That's usually one or two passes in all. But callers that take turns to keep it out, because they came earlier or the limit is large, can cost a pass each: about 120 us with 10,000 parts.
 
 ## What's proved
 The proofs are about calls that return. None shows that a call ends, or that it can't panic.
 
 - **Tables.** A table is refused exactly when it contradicts itself. Any other is compiled to just the conflicts that its rules give, and the one-word masks miss none of them. The kinds that are chosen for shards conflict with each other only over keys, and never compare keys with another kind.
-- **The hub.** Among those who are at the hub, after any arrivals and departures, on a table of any size:
-  1. Two incompatible operations are never inside together.
+- **The hub.** Among the single callers and bundles that are at the hub, after any arrivals and departures, on a table of any size:
+  1. Two callers that conflict are never inside together.
   2. No waiter has been overtaken more than the limit.
   3. Each waiter conflicts with a holder, or with an earlier waiter that has been overtaken exactly as often as the limit.
+  4. A bundle is inside with all of the parts that it came with or with none, and nobody waits unless someone is inside.
 
-  The proof counts overtakes in its own record of who has entered, and not by the gate's counters. A departure frees its place, and changes nobody else's except by letting waiters in.
-- **A shard.** It admits a caller exactly when it has room, it has been lent the caller's kind, none of its holders is of a kind that it's told to keep from that key, and nobody that it sent to the hub with a key in the same bucket is still away. Its reports have each holder that a caller conflicted with, or whose kind was recalled, until that holder leaves.
-- **Loans.** No kind counts as lent to the shards while an operation that conflicts with all of that kind is at the hub. A kind goes on counting as lent for as long as a shard could have it, provided that a caller finishes a recall only after taking it to every shard. Nothing is lent while a recall is under way, and once it's finished, the kinds that it recalled no longer count as lent.
+  The proof counts overtakes in its own record of who has entered, once for each caller, and not by the gate's counters. It judges conflicts by comparing parts, and not by the gate's indexes. A departure frees its place, and changes nobody else's except by letting waiters in.
+- **A shard.** It admits a caller exactly when it has room, it has been lent the caller's kind, none of its holders is of a kind that it's told to keep from that key, and nobody that it sent to the hub with a key in the same bucket is still away. That includes each part of a bundle that it was shown. Its reports have each holder that a caller or such a part conflicted with, or whose kind was recalled, until that holder leaves.
+- **Loans.** No kind counts as lent to the shards while an operation that conflicts with all of that kind is at the hub, alone or in a bundle. A kind goes on counting as lent for as long as a shard could have it, provided that a caller finishes a recall only after taking it to every shard. Nothing is lent while a recall is under way, and once it's finished, the kinds that it recalled no longer count as lent.
 
-**The three rules aren't proved of the whole gate,** since the proofs stop at each lock. These are only tested:
-- That callers pass the right table, limit, key and masks to the hub and the shards, and carry reports, recalls and loans between them, so that the hub knows of the holders that matter. Generated runs compare the whole gate with a plain one, on tables of 4, 64, 65 and 130 kinds. Others hold callers up or stop them between any two of their locked calls, and check the three rules after each. Simulated and real threads check the first two rules, and that none is stuck.
-- That a waiter is woken once it has entered, and that the oldest goes first.
+**The hub's rules aren't proved of the whole gate,** since the proofs stop at each lock. These are only tested, of single calls and bundles alike:
+- That callers pass the right table, limit, key and masks to the hub and the shards, and carry reports, recalls and loans between them, so that the hub knows of the holders that matter. Generated runs compare the whole gate with a plain one, on tables of 4, 64, 65 and 130 kinds. Others hold callers up or stop them between any two of their locked calls, and check the first three rules after each. Simulated and real threads check the first two rules, and that none is stuck.
+- That a bundle shows each of its parts to the right shard, and keeps those keys from the shards until it has left the hub.
+- That a waiter is woken once it has entered, so that no caller is stuck, and that the oldest goes first.
 - That a caller that fails, panics, times out or is canceled gives up its place. Generated runs also stop callers before each of their locked calls that change anything, and check that nobody is left behind and that the shards admit every key again.
 - That a dropped gate frees its hub, its shards and its addresses, even if its owner is stopped.
 
-Each call checks at run time that its kind is in the table, that it has a key just if its kind does, and that it's under the `with` where its gate was made. If not, the caller panics. The hub also checks on every arrival that the caller's rivals have been recalled, and that no recall is finished twice.
+Each call checks at run time that its kind is in the table, that it has a key just if its kind does, and that it's under the `with` where its gate was made. A bundle checks all of its parts before it takes anything. If a check fails, the caller panics. The hub also checks on every arrival that the caller's rivals have been recalled, and that no recall is finished twice.
