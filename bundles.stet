@@ -1,8 +1,9 @@
 // Tracks the bundles at a hub: which are inside, and how often each waiter has been overtaken. A
 // bundle goes by its arrival's number.
 //
-// A waiter that has the same chains as an earlier one is its *twin*, and isn't parked until that
-// one stops waiting. Otherwise a crowd on a few keys would all be moved at each departure.
+// A waiter that has the same chains and urgency as an earlier one is its *twin*, and isn't parked
+// until that one stops waiting. Otherwise a crowd on a few keys would all be moved at each
+// departure.
 part proofs/bundles
 
 import ./callers { Chain, Standing, chains_of, lane_of, queue_of }
@@ -15,12 +16,13 @@ import ./roster { Roster }
 // clash.
 internal type Bundle {
   internal readonly chains: List<Chain>,
+  internal readonly is_urgent: Bool,
   internal readonly parts: ProofOnly<List<Operation>>,
 }
   claim are_chains_of(@chains, @parts)
 
-internal fn Bundle.new(parts: [Operation]) -> Bundle {
-  claim result.parts == parts
+internal fn Bundle.new(parts: [Operation], is_urgent: Bool = false) -> Bundle {
+  claim result.parts == parts and result.is_urgent == is_urgent
 
   var chains = List<Chain>()
   for part in parts { chains.extend(chains_of(part)) }
@@ -32,8 +34,10 @@ internal fn Bundle.new(parts: [Operation]) -> Bundle {
   chains.dedup()
   prove every chain in all { chains.has(chain) }
   prove every chain in chains { all.has(chain) }
-  Bundle { chains, parts: proof_only(parts) }
+  Bundle { chains, is_urgent, parts: proof_only(parts) }
 }
+
+fn Bundle.spot(self, at: Size) -> Spot { Spot { chain: @chains[at], at, is_urgent: @is_urgent } }
 
 // The kinds that some part conflicts with, whatever their keys are.
 internal fn Bundle.rivals(self, masks: Masks) -> Mask {
@@ -68,8 +72,8 @@ internal type Bundles {
   waiters: Roster = Roster.new(),
   protected: Roster = Roster.new(),
   internal readonly parking: Parking = Parking.new(),
-  twins: Map<Int, Int> = Map(),  // A waiter's twin may have given up.
-  latest_waiters: Map<List<Chain>, Int> = Map(),
+  twins: Map<Int, Int> = Map(),                           // A waiter's twin may have given up.
+  latest_waiters: Map<(List<Chain>, Bool), Int> = Map(),  // By their chains and urgency.
 }
   // The rosters agree with the visits.
   claim every chain: Chain {
@@ -106,7 +110,7 @@ internal type Bundles {
     visit.is_inside or @will_find(number, visit.bundle.chains)
   }
   claim every earlier, _ in @twins { @visits.get(earlier) is some(visit) and not visit.is_inside }
-  claim every chains, number in @latest_waiters {
+  claim every (chains, _), number in @latest_waiters {
     @waits_with(number, chains) and not @twins.has(number)
   }
 
@@ -155,10 +159,10 @@ internal fn Bundles.add_waiter(
 
   @waiters.add(bundle.chains, number)
   if max_overtakes == 0 { @protected.add(bundle.chains, number) }
-  if @latest_waiters.put(bundle.chains, number) is some(earlier) {
+  if @latest_waiters.put((bundle.chains, bundle.is_urgent), number) is some(earlier) {
     @twins[earlier] = number
   } else {
-    @parking.park(number, Spot { chain: bundle.chains[blocked_at], at: blocked_at })
+    @parking.park(number, bundle.spot(blocked_at))
   }
 
   @visits[number] = Visit { bundle, is_inside: false, overtakes_left: max_overtakes }
@@ -179,12 +183,13 @@ internal fn Bundles.remove(edit self, number: Int) -> Bundle {
 
   @waiters.remove(chains, number)
   if visit.overtakes_left == 0 { @protected.remove(chains, number) }
-  if @latest_waiters.get(chains) == number { _ = @latest_waiters.swap_remove(chains) }
+  likeness = (chains[..], visit.bundle.is_urgent)
+  if @latest_waiters.get(likeness) == number { _ = @latest_waiters.swap_remove(likeness) }
   @parking.remove(number)
   if @twins.swap_remove(number) is some(twin)
       and @visits.get(twin) is some(next)
       and not next.is_inside {
-    @parking.park(twin, Spot { chain: next.bundle.chains[0], at: 0 })
+    @parking.park(twin, next.bundle.spot(0))
     @parking.plan_look(next.bundle.chains[0])
   }
 
@@ -288,7 +293,7 @@ internal fn Bundles.park(edit self, number: Int, at: Size) {
   proved require @standing(number) is :waiting and at < @get(number).chains.size
   claim @parking.skips_one_more(old @parking, @get(number).chains[at], number)
 
-  @parking.park(number, Spot { chain: @get(number).chains[at], at })
+  @parking.park(number, @get(number).spot(at))
 }
 
 // Call it when someone with these chains has left.

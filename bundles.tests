@@ -6,7 +6,9 @@ fn one_kind() -> Masks {
   masks_for([true], [Rule { first: 0, second: 0, compatible: :on_different_keys }])
 }
 
-fn on_keys(keys: [Int]) -> Bundle { Bundle.new(keys.map(key => Operation { kind: 0, key })) }
+fn on_keys(keys: [Int], is_urgent: Bool = false) -> Bundle {
+  Bundle.new(keys.map(key => Operation { kind: 0, key }), is_urgent)
+}
 
 fn queue(key: Int) -> Chain { Chain { kind: 0, key } }
 
@@ -36,8 +38,8 @@ test "a waiter is overtaken once by each caller, and then blocks later ones on a
 
 fn Bundles.take_looks(edit self) -> List<Int> {
   var numbers = List<Int>()
-  while @parking.next_look() is some(number) {
-    numbers.push(number)
+  while @parking.next_look() is some(look) {
+    numbers.push(look.number)
     @finish_look()
   }
 
@@ -71,5 +73,19 @@ test "a twin gets no look until the one before it stops waiting" {
   expect bundles.take_looks() == [gone + 1]
 
   for number in [2, 1 - gone] { _ = bundles.remove(number) }
+  expect bundles.is_empty() and bundles.latest_waiters.is_empty()
+}
+
+test "the earliest urgent waiter at a chain gets the first look, even behind its ordinary like" {
+  var bundles = Bundles.new()
+  for number, is_urgent in [false, true, true] {
+    bundles.add_waiter(on_keys([1, 2], is_urgent), number, 9, blocked_at: 1)
+  }
+
+  expect bundles.twins == Map.of_pairs([(1, 2)])
+  bundles.plan_looks(one_kind(), on_keys([1]).chains)
+  expect bundles.take_looks() == [1, 0]
+
+  for number in 0..3 { _ = bundles.remove(number) }
   expect bundles.is_empty() and bundles.latest_waiters.is_empty()
 }

@@ -261,7 +261,7 @@ fn Tables.unpark_all_clashes(edit self, chains: [Chain]) -> Mask {
 
 // Takes one step of the next look, which is at this bundle. Returns true if it has entered.
 fn Tables.look_at(edit self, number: Int) -> Bool {
-  proved require @bundles.parking.next_look() == number
+  proved require @bundles.parking.next_look()?.number == number
   claim @keeps_reasons(old self) and @has_only_admitted(old self)
   claim if (old self).has_unique_numbers() { @has_unique_numbers() }
 

@@ -3,21 +3,28 @@
 // A waiter is *parked* at one of its chains where it's blocked, and gets a look only when someone
 // who clashes with that chain leaves. Whatever blocks the earliest of those parked at a chain
 // blocks the rest, so no search is slowed by a long queue.
+//
+// The earliest urgent waiter at a chain gets a look of its own, and those looks are taken first.
 import ./callers { Chain }
 import ./masks { Masks }
 import ./roster { Roster }
 
-// A chain, and its position among a bundle's.
-internal data Spot { chain: Chain, at: Size }
+// A chain, its position among a bundle's, and whether that bundle is urgent.
+internal data Spot { chain: Chain, at: Size, is_urgent: Bool }
 
-fn is_earlier(a: Int, b: Int) -> Bool { a < b }
+internal data Look { number: Int, is_urgent: Bool }
+
+fn goes_first(a: Look, b: Look) -> Bool {
+  if a.is_urgent == b.is_urgent { a.number < b.number } else { a.is_urgent }
+}
 
 internal type Parking {
   internal readonly spots: Map<Int, Spot> = Map(),
   parked: Roster = Roster.new(),
-  looks: Heap<Int> = Heap(),  // Those who are due one, and may have stopped waiting since.
+  urgent: Roster = Roster.new(),  // They're in `parked` too.
+  looks: Heap<Look> = Heap(),     // Those who are due one, and may have stopped waiting since.
 }
-  claim is_heap(@looks.items(), is_earlier)
+  claim is_heap(@looks.items(), goes_first)
   claim every chain: Chain {
     every number: Int { @parked.has(chain, number) == @has(chain, number) }
   }
@@ -30,7 +37,8 @@ internal spec fn Parking.has(self, chain: Chain, number: Int) -> Bool {
 internal spec fn Parking.skips(self, chain: Chain, number: Int) -> Bool {
   opaque
 
-  @has(chain, number) and not any look in @looks.items() { look <= number and @has(chain, look) }
+  @has(chain, number)
+    and not any look in @looks.items() { look.number <= number and @has(chain, look.number) }
 }
 
 internal spec fn Parking.skips_no_more(self, before: Parking) -> Bool {
@@ -70,6 +78,7 @@ internal fn Parking.park(edit self, number: Int, spot: Spot) {
   @remove(number)
   @spots[number] = spot
   @parked.add([spot.chain], number)
+  if spot.is_urgent { @urgent.add([spot.chain], number) }
 }
 
 // If it was parked, the next waiter there gets a look.
@@ -83,6 +92,7 @@ internal fn Parking.remove(edit self, number: Int) {
 
   spot = @spots.swap_remove(number) else return
   @parked.remove([spot.chain], number)
+  if spot.is_urgent { @urgent.remove([spot.chain], number) }
   @plan_look(spot.chain)
 }
 
@@ -104,21 +114,25 @@ internal fn Parking.plan_looks(edit self, masks: Masks, chains: [Chain]) {
 internal fn Parking.plan_look(edit self, chain: Chain) {
   claim @skips_no_more(old self) and @skips_none_at(chain)
 
-  if @parked.earliest(chain) is some(number) { @looks.push(number, is_earlier) }
+  earliest = @parked.earliest(chain) else return
+  @looks.push(Look { number: earliest, is_urgent: false }, goes_first)
+  if @urgent.earliest(chain) is some(number) {
+    @looks.push(Look { number, is_urgent: true }, goes_first)
+  }
 }
 
-// The earliest of those who are due a look.
-internal fn Parking.next_look(self) -> Int? { @looks.peek() }
+// The earliest of the urgent looks that are due, or else of the others.
+internal fn Parking.next_look(self) -> Look? { @looks.peek() }
 
 // Call it once that one is blocked where it's parked, or isn't parked any more.
 internal fn Parking.finish_look(edit self) {
   claim every chain: Chain {
     every number: Int {
       if @skips(chain, number) and not (old self).skips(chain, number) {
-        (old self).next_look() is some(look) and look <= number and @has(chain, look)
+        (old self).next_look() is some(look) and look.number <= number and @has(chain, look.number)
       }
     }
   }
 
-  @looks.pop(is_earlier)
+  @looks.pop(goes_first)
 }

@@ -1,7 +1,8 @@
 // Decides who enters a gate, and when. It's a plain value, with no locks and no waits.
 //
 // There's one rule. A caller enters as soon as it conflicts with no holder, and with no protected
-// waiter that arrived before it.
+// waiter that arrived before it. When several may, the urgent go first, and otherwise the oldest.
+// Only a bundle can be urgent here.
 part proofs/scheduler
 
 import ./bundles { Bundle }
@@ -326,8 +327,8 @@ fn Scheduler.move_to_tables(edit self, slot: Slot) {
   @tables.add_guest(slot, guest.operation(), guest.number)
 }
 
-// Removes a holder or a waiter, and calls `on_admit` for each waiter who enters as a result, oldest
-// first. Returns false, and does nothing, if the ticket has left already.
+// Removes a holder or a waiter, and calls `on_admit` for each waiter who enters as a result, in
+// turn. Returns false, and does nothing, if the ticket has left already.
 internal fn Scheduler.leave(edit self, ticket: Ticket, on_admit: fn(Ticket)) -> Bool {
   claim result == ((old self).standing(ticket) is not :gone) and @standing(ticket) is :gone
   claim if result { @caller(ticket.slot).standing is :gone }

@@ -111,3 +111,32 @@ test "bundles and single callers enter oldest first" {
   expect gate.admitted_after(holder) == [1, 2, 3, 4]
   expect not gate.leave(holder, _ => {})
 }
+
+fn Scheduler.urgent(edit self, parts: [Operation]) -> Ticket {
+  @arrive_bundle(Bundle.new(parts, is_urgent: true)).0
+}
+
+test "urgent bundles enter first, oldest first, and then those who are compatible with them" {
+  var gate = tally(9)
+  holder = gate.arrive(reset).0
+  _ = (gate.arrive_all([get(1), add(1)]), gate.bundle([add(2)]))
+  _ = (gate.urgent([add(1)]), gate.urgent([get(1)]), gate.urgent([add(2)]))
+  expect gate.admitted_after(holder) == [4, 6, 2, 3]
+}
+
+test "an urgent bundle doesn't pass a waiter that has been overtaken as often as it may be" {
+  var gate = tally(1)
+  tickets = gate.arrive_all([reset, reset])
+  (first, second) = (gate.urgent([reset]), gate.urgent([reset]))
+  expect gate.admitted_after(tickets[0]) == [first.number]
+  expect gate.admitted_after(first) == [tickets[1].number]
+  expect gate.admitted_after(tickets[1]) == [second.number]
+}
+
+test "an urgent bundle that's held back doesn't hide an earlier bundle that isn't" {
+  var gate = tally(0)
+  holder = gate.arrive(reset).0
+  earlier = gate.bundle([add(1)])
+  _ = (gate.arrive(reset), gate.urgent([add(1)]))
+  expect gate.admitted_after(holder) == [earlier.number]
+}

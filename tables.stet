@@ -7,6 +7,7 @@ import ./groups { Groups, Operation, Slot, nobody }
 import ./line { Line, Ticket, Visitor }
 import ./lobby { lobby_size }
 import ./masks { KindCounts, Mask, Masks, bit_of, clashes_are_mutual, has_kind, masks_combine }
+import ./parking { Look }
 
 // The fields that every call uses come first, so that they share cache lines.
 internal type Tables {
@@ -220,8 +221,8 @@ internal fn Tables.add_guest(edit self, slot: Slot, operation: Operation, number
   proof blocks_last(old self, self)
 }
 
-// Admits each waiter who may enter, oldest first. Only single callers of the `freed` kinds may, and
-// bundles that are due a look.
+// Admits each waiter who may enter, the urgent ones first and otherwise the oldest. Only single
+// callers of the `freed` kinds may, and bundles that are due a look.
 internal inline fn Tables.admit_waiters(edit self, freed: Mask, on_admit: fn(Ticket)) {
   proved require @parks_only_the_blocked() and @blocks_waiters(except: freed)
   proved require @has_no_clash() and @has_unique_numbers() and @skips_only_the_blocked()
@@ -240,8 +241,8 @@ internal inline fn Tables.admit_waiters(edit self, freed: Mask, on_admit: fn(Tic
     single = @find_candidate(kinds)
     kinds = single?.kinds else 0
     spec before = self
-    if @bundles.parking.next_look() is some(number)
-        and (single is not some(candidate) or number < candidate.ticket.number) {
+    if @bundles.parking.next_look() is some(Look { number, is_urgent })
+        and (is_urgent or single is not some(candidate) or number < candidate.ticket.number) {
       if @look_at(number) { on_admit(Ticket.of_bundle(number)) }
     } else if single is some(candidate) {
       @admit(candidate.ticket.slot)
