@@ -116,6 +116,10 @@ pub fn Gate.new(rules: Table<K>, max_overtakes: Size) -> Gate<K> uses Gates, tas
 // It fails without calling `work` if the task is canceled, or with `:timed_out` if `timeout` or the
 // task's deadline passes first. `timeout` limits only the wait, so with 0s it enters now or never.
 //
+// If it `is_urgent` and has to wait, it goes ahead of the ordinary waiters. That counts as
+// overtaking them, so it still waits for one that it conflicts with and that can't be overtaken any
+// more.
+//
 // Careful: a call on the same gate from inside `work` is a new arrival. It can wait forever for its
 // own caller, even if the two are compatible, since a protected waiter may have come between them.
 pub fn Gate.run<K: Kind, R: Any, E>(
@@ -123,13 +127,14 @@ pub fn Gate.run<K: Kind, R: Any, E>(
   kind: K,
   key: Int? = none,
   timeout: Duration = forever,
+  is_urgent: Bool = false,
   work: fn() -> R fails E,
 ) -> R fails E | tasks.CancelReason uses Gates, tasks {
   require is_listed(kind, @kinds), kind.has_key() == (key is not none)
 
   if not tasks.may_wait() { fail why_interrupted() }
   operation = Operation { kind: kind.index(), key: key else 0 }
-  (seat, wake) = @arrive(operation)
+  (seat, wake) = @arrive(operation, is_urgent)
   _place = Place { seat }
   if wake is some(entered) and not wait_for_turn(seat, entered, timeout) { fail why_interrupted() }
   work()
@@ -147,6 +152,7 @@ pub fn Gate.run_bundle<K: Kind, R: Any, E>(
   self,
   parts: [Part<K>],
   timeout: Duration = forever,
+  is_urgent: Bool = false,
   work: fn() -> R fails E,
 ) -> R fails E | tasks.CancelReason uses Gates, tasks {
   require parts.all(
@@ -158,7 +164,7 @@ pub fn Gate.run_bundle<K: Kind, R: Any, E>(
 
   // These are older than the Place, so the buckets open again only after the bundle has left.
   var forwardings = List<Forwarding>()
-  (seat, wake) = @arrive_bundle(operations, edit forwardings)
+  (seat, wake) = @arrive_bundle(operations, edit forwardings, is_urgent)
   _place = Place { seat }
   if wake is some(entered) and not wait_for_turn(seat, entered, timeout) { fail why_interrupted() }
   work()

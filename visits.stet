@@ -44,21 +44,33 @@ internal fn Seat.is_inside(self) -> Bool {
 fn Seat.next_wake(self) -> tasks.Notify? { Gates.next_wake(hub_address(@address), @id, @ticket) }
 
 // If the caller has to wait, the Notify is woken once it has entered.
-internal inline fn Gate.arrive(self, operation: Operation) -> (Seat, tasks.Notify?) {
-  if @local_kinds & bit_of(operation.kind) == 0 { return @arrive_slowly(operation, none) }
+internal inline fn Gate.arrive(
+  self,
+  operation: Operation,
+  is_urgent: Bool = false,
+) -> (Seat, tasks.Notify?) {
+  if @local_kinds & bit_of(operation.kind) == 0 {
+    return @arrive_slowly(operation, is_urgent, none)
+  }
+
   address = shard_address(@hub, shard_of(operation.key))
   entry = Gates.enter_shard(address, @id, operation, @clashes[operation.kind])
   if entry is some(:admitted(ticket)) {
     return (Seat { address, id: @id, ticket, route: :guest }, none)
   }
 
-  @arrive_slowly(operation, entry)
+  @arrive_slowly(operation, is_urgent, entry)
 }
 
 // `entry` is what the shard said, if there's one open. All of the rare cases are behind this one
 // call, which keeps them out of the caller's frame.
-fn Gate.arrive_slowly(self, operation: Operation, entry: Entry?) -> (Seat, tasks.Notify?) {
-  if @local_kinds & bit_of(operation.kind) == 0 { return @arrive_wide(operation) }
+fn Gate.arrive_slowly(
+  self,
+  operation: Operation,
+  is_urgent: Bool,
+  entry: Entry?,
+) -> (Seat, tasks.Notify?) {
+  if @local_kinds & bit_of(operation.kind) == 0 { return @arrive_wide(operation, is_urgent) }
   address = shard_address(@hub, shard_of(operation.key))
   (pass, needs_report) = match entry else @enter_new_shard(address, operation) {
     :admitted(ticket) => return (Seat { address, id: @id, ticket, route: :guest }, none)
@@ -72,10 +84,23 @@ fn Gate.arrive_slowly(self, operation: Operation, entry: Entry?) -> (Seat, tasks
     reports.push(Gates.report(address, @id) else wrong_provider())
   }
 
-  some(:arrived(Arrival { ticket, wake })) = Gates.arrive(@hub, @id, operation, reports, none)
+  some(:arrived(Arrival { ticket, wake })) = @call_hub(operation, is_urgent, reports, none)
     else panic("a local kind has no rival at a shard")
   forwarding.cancel_cleanup()
   (Seat { address, id: @id, ticket, route: :forwarded(pass) }, wake)
+}
+
+// The hub takes an urgent call as a bundle of one part, so its line of single callers stays in
+// order of arrival.
+inline fn Gate.call_hub(
+  self,
+  operation: Operation,
+  is_urgent: Bool,
+  reports: [Report],
+  receipt: Receipt?,
+) -> Answer? {
+  if not is_urgent { return Gates.arrive(@hub, @id, operation, reports, receipt) }
+  Gates.arrive_bundle(@hub, @id, Bundle.new([operation], is_urgent), reports, receipt)
 }
 
 fn Gate.enter_new_shard(self, address: Address, operation: Operation) -> Entry {
@@ -88,9 +113,9 @@ fn Gate.open_shard(self, shard: Int) {
   _ = Gates.set_terms(shard_address(@hub, shard), @id, terms)
 }
 
-fn Gate.arrive_wide(self, operation: Operation) -> (Seat, tasks.Notify?) {
+fn Gate.arrive_wide(self, operation: Operation, is_urgent: Bool) -> (Seat, tasks.Notify?) {
   Arrival { ticket, wake } =
-    @arrive_by([], (reports, receipt) => Gates.arrive(@hub, @id, operation, reports, receipt))
+    @arrive_by([], (reports, receipt) => @call_hub(operation, is_urgent, reports, receipt))
   (Seat { address: @hub, id: @id, ticket, route: :wide }, wake)
 }
 
@@ -100,8 +125,9 @@ internal fn Gate.arrive_bundle(
   self,
   parts: [Operation],
   edit forwardings: List<Forwarding>,
+  is_urgent: Bool = false,
 ) -> (Seat, tasks.Notify?) {
-  bundle = Bundle.new(parts)
+  bundle = Bundle.new(parts, is_urgent)
   guests = @forward_parts(parts, edit forwardings)
   Arrival { ticket, wake } = @arrive_by(guests, (reports, receipt) => {
     Gates.arrive_bundle(@hub, @id, bundle, reports, receipt)

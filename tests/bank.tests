@@ -1,4 +1,5 @@
-// Calls a bank's gate with bundles, as a user would, from tasks whose timing is exact.
+// Calls a bank's gate with bundles and urgent calls, as a user would, from tasks whose timing is
+// exact.
 import gate { Gate, Gates, Part }
 import sim
 import tasks
@@ -34,21 +35,30 @@ type Call = single(Op, Int?) | bundle(List<Part<Op>>)
 fn transfer(from: Int, to: Int) -> Call { :bundle([(:withdraw, from), (:deposit, to)]) }
 
 // It stays inside `until` that second.
-data Visit { call: Call, until: Int = 100, timeout: Duration = forever }
+data Visit { call: Call, until: Int = 100, timeout: Duration = forever, is_urgent: Bool = false }
 
 // The visits arrive a second apart. Returns the second when each one's work began.
 fn entry_times(door: Gate<Op>, visits: [Visit]) -> List<Int?> {
-  start = Clock.monotonic()
-  tasks.map_index(visits.size, at => {
-    Visit { call, until, timeout } = visits[at]
-    _ = tasks.sleep(1s * at)
-    match call {
-      :single(kind, key) => some(door.run(kind, key, timeout, () => stay(start, until)))
-      :bundle(parts) => some(door.run_bundle(parts, timeout, () => stay(start, until)))
-    } catch :timed_out {
-      none
-    }
+  // In a test, one `map_index` runs only 8,192 tasks at once.
+  (start, group_size) = (Clock.monotonic(), 1000)
+  groups = tasks.map_index(visits.size.ceil_div(group_size), group => {
+    first = group * group_size
+    tasks.map_index(min(group_size, visits.size - first), at => {
+      _ = tasks.sleep(1s * (first + at))
+      visits[first + at].make(door, start)
+    })
   })
+
+  groups.flat_map(times => times)
+}
+
+fn Visit.make(self, door: Gate<Op>, start: MonotonicTime) -> Int? {
+  match @call {
+    :single(kind, key) => some(door.run(kind, key, @timeout, @is_urgent, () => stay(start, @until)))
+    :bundle(parts) => some(door.run_bundle(parts, @timeout, @is_urgent, () => stay(start, @until)))
+  } catch :timed_out {
+    none
+  }
 }
 
 fn stay(start: MonotonicTime, until: Int) -> Int {
@@ -198,4 +208,144 @@ test "so does a kind that isn't in the table" {
     () => door.run_bundle([(:read, 1), (:audit, none)], () => 0)
   ) fails tasks.StopReport { reason: :panic, .. }
   expect door.run(:read, 1, timeout: 0s, () => true)
+}
+
+fn ordinary(kind: Op, key: Int?, until: Int = 100) -> Visit {
+  Visit { call: :single(kind, key), until }
+}
+
+fn urgent(kind: Op, key: Int?, until: Int = 100) -> Visit {
+  Visit { ..ordinary(kind, key, until), is_urgent: true }
+}
+
+test "an urgent caller goes ahead of the ordinary waiters, who keep their order" {
+  visits = [
+    ordinary(:withdraw, 1, until: 10),
+    ordinary(:withdraw, 1, until: 30),
+    ordinary(:withdraw, 1),
+    urgent(:read, 1, until: 20),
+  ]
+
+  expect entry_times(open(16), visits) == [0, 20, 30, 10]
+}
+
+test "among urgent waiters the oldest goes first" {
+  visits = [
+    ordinary(:withdraw, 1, until: 10),
+    ordinary(:withdraw, 1),
+    urgent(:withdraw, 1, until: 20),
+    urgent(:withdraw, 1, until: 30),
+  ]
+
+  expect entry_times(open(16), visits) == [0, 30, 10, 20]
+}
+
+test "an ordinary waiter enters along with an urgent one that it's compatible with" {
+  (third, fourth) = each((20, 30), (30, 20))
+  visits = [
+    ordinary(:withdraw, 1, until: 10),
+    ordinary(:withdraw, 1),
+    ordinary(:read, 1, until: third),
+    urgent(:read, 1, until: fourth),
+  ]
+
+  expect entry_times(open(16), visits) == [0, 30, 10, 10]
+}
+
+test "an urgent bundle goes first too, and an urgent call that needn't wait enters at once" {
+  visits = [
+    ordinary(:withdraw, 2, until: 10),
+    ordinary(:read, 2),
+    Visit { call: transfer(1, 2), until: 20, is_urgent: true },
+    urgent(:read, 3),
+  ]
+
+  expect entry_times(open(16), visits) == [0, 20, 10, 3]
+}
+
+test "an urgent waiter holds nothing, so others enter while it's kept out" {
+  visits = [
+    ordinary(:read, 2, until: 10),
+    Visit { call: transfer(1, 2), is_urgent: true },
+    ordinary(:read, 1, until: 20),
+    ordinary(:withdraw, 2, until: 30),
+  ]
+
+  expect entry_times(open(16), visits) == [0, 30, 2, 10]
+}
+
+test "an urgent call with no key goes ahead of a bundle" {
+  visits = [
+    ordinary(:deposit, 1, until: 10),
+    Visit { call: transfer(1, 2) },
+    urgent(:audit, none, until: 20),
+  ]
+
+  expect entry_times(open(16), visits) == [0, 20, 10]
+}
+
+test "an urgent caller that times out or is canceled gives up its place, and its work never runs" {
+  door = open(16)
+  visits = [
+    ordinary(:withdraw, 1, until: 10),
+    ordinary(:withdraw, 1),
+    Visit { ..urgent(:read, 1), timeout: 0s },
+  ]
+
+  (times, _) = tasks.all(
+    () => entry_times(door, visits),
+    () => tasks.cancel_when(
+      () => {
+        _ = tasks.sleep(3s)
+        expect door.run(:read, 1, is_urgent: true, () => panic("it ran")) fails :by_sibling
+      },
+      () => { _ = tasks.sleep(5s) },
+    ),
+  )
+
+  expect times == [0, 10, none] and is_idle(door)
+}
+
+test "an urgent caller's failure passes through, and frees its place" {
+  door = open(16)
+  (kind, key): Part<Op> = each((:read, 1), (:audit, none))
+  expect door.run(kind, key, is_urgent: true, () => { fail Broken {} }) fails Broken {}
+  expect door.run_bundle([(kind, key)], is_urgent: true, () => { fail Broken {} }) fails Broken {}
+  expect is_idle(door)
+}
+
+test "an urgent read passes 10,000 withdrawals, which then enter in the order that they came" {
+  (count, start) = (10_000, 20_000)
+  visits = List.filled_by(count + 2, at => {
+    if at == 0 { return ordinary(:withdraw, 1, until: start) }
+    if at > count { return urgent(:read, 1, until: start + 1) }
+    ordinary(:withdraw, 1, until: start + at + 1)
+  })
+
+  times = entry_times(open(16), visits)
+  expect times[count + 1] == start
+  for at in 1..=count { expect times[at] == start + at }
+}
+
+test "urgent callers overtake a waiter only as often as the gate allows" {
+  limit = each(0, 1, 16)
+  var visits: List<Visit> = [ordinary(:withdraw, 1, until: 100), ordinary(:withdraw, 1, until: 200)]
+  for turn in 1..=limit { visits.push(urgent(:withdraw, 1, until: 100 + turn)) }
+  visits.push(urgent(:withdraw, 1))
+
+  times = entry_times(open(limit), visits)
+  expect times[1] == 100 + limit and times[limit + 2] == 200
+}
+
+test "an urgent waiter that has been overtaken often enough holds back only later callers" {
+  visits = [
+    ordinary(:read, 2, until: 20),
+    ordinary(:withdraw, 1, until: 10),
+    ordinary(:withdraw, 1, until: 30),
+    Visit { call: transfer(1, 2), until: 40, is_urgent: true },
+    ordinary(:read, 2, until: 20),
+    ordinary(:read, 2),
+  ]
+
+  expect entry_times(open(1), visits) == [0, 1, 10, 30, 4, 40]
 }
