@@ -128,3 +128,8 @@ test "a gate's cleanup that's stopped after the hub gives its addresses back whe
   close(door.hub, door.id)
   expect Gate.new(tally.compile(), max_overtakes: 0).hub == door.hub
 }
+
+test "an urgent call that conflicts with nobody uses only its shard" {
+  door = Gate.new(tally.compile(), max_overtakes: 0)
+  expect door.arrive(add, is_urgent: true).0.route is :guest
+}

@@ -5,7 +5,7 @@ import random
 import sim
 import ./tests/checkup { expect_as_good_as_new }
 import ./tests/tally { Op }
-import ./worlds { Kind, KeyPick, KindPick, Pick, Request, World }
+import ./worlds { Kind, KeyPick, KindPick, Mix, Pick, Request, World }
 
 // Counts down the calls that are left before the stop.
 type Countdown { calls_left: Int? = none }
@@ -165,9 +165,9 @@ test "a caller that's stopped between its shard and the hub doesn't keep its key
 data Call { request: Request, delay: Duration, timeout: Duration, stay: Duration }
 
 // Most callers wait forever, so a place that's kept or a wake that's lost ends in a deadlock.
-fn Call.draw(edit rng: random.Rng, bundles: Int) -> Call {
+fn Call.draw(edit rng: random.Rng, mix: Mix) -> Call {
   Call {
-    request: Request.draw(edit rng, bundles, (edit source) => {
+    request: Request.draw(edit rng, mix, (edit source) => {
       Pick { kind: KindPick.all[source.below(4)], key: KeyPick.all[source.between(1, 2)] }
     }),
     delay: 1ms * rng.below(20),
@@ -184,13 +184,12 @@ fn make_calls(door: Gate<Kind>, calls: [Call]) {
   })
 }
 
-// `bundles` callers in four are bundles.
-fn check_stops(seed: u32, bundles: Int) {
+fn check_stops(seed: u32, mix: Mix) {
   sim.set_max_delay(0ms)
   var rng = random.new(seed)
   (rules, max_overtakes) = (World.with_local_kinds(edit rng).table(:packed), rng.below(3))
-  doomed = List.filled_by(rng.between(1, 3), _ => Call.draw(edit rng, bundles))
-  others = List.filled_by(rng.below(6), _ => Call.draw(edit rng, bundles))
+  doomed = List.filled_by(rng.between(1, 3), _ => Call.draw(edit rng, mix))
+  others = List.filled_by(rng.below(6), _ => Call.draw(edit rng, mix))
   stop_at_each_call(calls => with Gates = provider(), Fuse = Countdown { calls_left: calls } {
     door = Gate.open(rules, max_overtakes, period: 0)
     (was_stopped, _) = tasks.all(
@@ -211,10 +210,12 @@ fn check_stops(seed: u32, bundles: Int) {
 }
 
 test "callers can be stopped at any call, and the gate is then as good as new" (seed: u32) {
-  check_stops(seed, bundles: 0)
+  check_stops(seed, Mix {})
 }
 
-test "so can bundles" (seed: u32) { check_stops(seed, bundles: 3) }
+test "so can bundles" (seed: u32) { check_stops(seed, Mix { bundles: 3 }) }
+
+test "so can urgent callers" (seed: u32) { check_stops(seed, Mix { bundles: 1, urgent: 2 }) }
 
 // A shard that reopened too soon could admit a rival of a bundle that's still inside.
 test "wherever a bundle is stopped, it leaves the hub before any of its buckets opens" {

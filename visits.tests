@@ -6,7 +6,7 @@ import sim
 import ./tests/checkup { expect_as_good_as_new }
 import ./tests/judges { Referee }
 import ./tests/tally { Op }
-import ./worlds { Kind, KeyPick, KindPick, Numbering, Pick, Request, World }
+import ./worlds { Kind, KeyPick, KindPick, Mix, Numbering, Pick, Request, World }
 
 // A provider can't wait, so this one lets the real code be run a call at a time. Each run gets the
 // replies so far over again, then makes one real call, and after that gets made-up replies.
@@ -156,9 +156,11 @@ fn hold_up(edit rng: random.Rng) -> Bool {
 
 // Each run makes a bundle's forwardings over again, so `visit` releases their passes instead.
 fn arrive_as(door: Gate<Kind>, request: Request) -> (Seat, tasks.Notify?) {
-  if request is :single(pick) { return door.arrive(pick.operation(:packed)) }
+  Request { shape, is_urgent } = request
+  if shape is :single(pick) { return door.arrive(pick.operation(:packed), is_urgent) }
   var forwardings = List<Forwarding>()
-  arrival = door.arrive_bundle(Numbering.packed.operations(request.parts()), edit forwardings)
+  parts = Numbering.packed.operations(request.parts())
+  arrival = door.arrive_bundle(parts, edit forwardings, is_urgent)
   for forwarding in take forwardings { forwarding.cancel_cleanup() }
   arrival
 }
@@ -222,8 +224,7 @@ fn stay(seat: Seat, wake: tasks.Notify?, edit rng: random.Rng) {
   leave_in_steps(seat, edit rng)
 }
 
-// `bundles` callers in four are bundles.
-fn check_crowd(size: Int, bundles: Int, edit rng: random.Rng) {
+fn check_crowd(size: Int, mix: Mix, edit rng: random.Rng) {
   (world, max_overtakes) = (World.with_local_kinds(edit rng), rng.below(3))
   (gap, rarity, key_count) = (rng.between(2, 40), rng.between(2, 12), rng.between(1, 4))
   seed = rng.below(1 << 32)
@@ -232,7 +233,7 @@ fn check_crowd(size: Int, bundles: Int, edit rng: random.Rng) {
     door = Gate.open(world.table(:packed), max_overtakes, period)
     tasks.each_index(size, caller => {
       var own = random.new(seed + caller)
-      request = Request.draw(edit own, bundles, (edit source) => {
+      request = Request.draw(edit own, mix, (edit source) => {
         kind = if source.below(rarity) == 0 { :d } else { KindPick.all[source.below(3)] }
         Pick { kind, key: KeyPick.all[source.below(key_count)] }
       })
@@ -249,15 +250,26 @@ fn check_crowd(size: Int, bundles: Int, edit rng: random.Rng) {
 test "the rules hold in any order of the calls on shards and hub" (seed: u32) {
   sim.set_max_delay(0ms)
   var rng = random.new(seed)
-  for _ in 0..30 { check_crowd(rng.between(3, 12), 0, edit rng) }
-  check_crowd(60, 0, edit rng)
+  for _ in 0..30 { check_crowd(rng.between(3, 12), Mix {}, edit rng) }
+  check_crowd(60, Mix {}, edit rng)
 }
 
 test "they hold with bundles among the callers" (seed: u32) {
   sim.set_max_delay(0ms)
   var rng = random.new(seed)
-  for _ in 0..20 { check_crowd(rng.between(3, 12), rng.between(1, 3), edit rng) }
-  check_crowd(40, rng.between(1, 4), edit rng)
+  for _ in 0..20 {
+    check_crowd(rng.between(3, 12), Mix { bundles: rng.between(1, 3) }, edit rng)
+  }
+
+  check_crowd(40, Mix { bundles: rng.between(1, 4) }, edit rng)
+}
+
+test "they hold with urgent callers among them" (seed: u32) {
+  sim.set_max_delay(0ms)
+  var rng = random.new(seed)
+  mix = Mix { bundles: rng.below(3), urgent: rng.between(1, 3) }
+  for _ in 0..20 { check_crowd(rng.between(3, 12), mix, edit rng) }
+  check_crowd(40, mix, edit rng)
 }
 
 test "a reset gets in however many others come between its calls" with Gates = provider() {

@@ -46,30 +46,32 @@ pub fn Numbering.operations(self, parts: [Pick]) -> List<Operation> {
   parts.map(pick => pick.operation(self))
 }
 
-pub type Request = single(Pick) | bundle(List<Pick>)
+pub type Shape = single(Pick) | bundle(List<Pick>)
+pub data Request { shape: Shape, is_urgent: Bool = false }
 
 pub fn Request.parts(self) -> List<Pick> {
-  match self {
+  match @shape {
     :single(pick) => [pick]
     :bundle(parts) => parts
   }
 }
 
-// `bundles` in four are bundles, of up to three parts.
-pub fn Request.draw(
-  edit rng: random.Rng,
-  bundles: Int,
-  pick: fn(edit random.Rng) -> Pick,
-) -> Request {
-  if rng.below(4) >= bundles { return :single(pick(edit rng)) }
-  :bundle(List.filled_by([0, 1, 2, 2, 2, 3][rng.below(6)], _ => pick(edit rng)))
+// How many callers in four are bundles, and how many are urgent.
+pub data Mix { bundles: Int = 0, urgent: Int = 0 }
+
+// A bundle has up to three parts.
+pub fn Request.draw(edit rng: random.Rng, mix: Mix, pick: fn(edit random.Rng) -> Pick) -> Request {
+  is_urgent = mix.urgent > 0 and rng.below(4) < mix.urgent
+  if rng.below(4) >= mix.bundles { return Request { shape: :single(pick(edit rng)), is_urgent } }
+  parts = List.filled_by([0, 1, 2, 2, 2, 3][rng.below(6)], _ => pick(edit rng))
+  Request { shape: :bundle(parts), is_urgent }
 }
 
 // Makes the call as a user would, on a packed table.
 pub fn Request.run<R: Owned>(self, door: gate.Gate<Kind>, timeout: Duration, work: fn() -> R) -> R {
   parts = @parts().map(pick => (Numbering.packed.kind(pick.kind), pick.argument()))
-  if self is :bundle(_) { return door.run_bundle(parts, timeout, work) }
-  door.run(parts[0].0, parts[0].1, timeout, work)
+  if @shape is :bundle(_) { return door.run_bundle(parts, timeout, @is_urgent, work) }
+  door.run(parts[0].0, parts[0].1, timeout, @is_urgent, work)
 }
 
 // An answer for each of the ten pairs of kinds.

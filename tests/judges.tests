@@ -1,11 +1,12 @@
 // Two separate checks of who is inside a gate: one against the first three rules in NOTES.md, and
 // one against a plain gate.
-import ../worlds { Pick, World }
+import ../worlds { Pick, Request, World }
 
 // Ids rise in order of arrival. A single call has one part.
 data Caller {
   id: Int,
   parts: List<Pick>,
+  is_urgent: Bool = false,
   is_inside: Bool = false,
   is_leaving: Bool = false,
   overtaken: Int = 0,
@@ -69,10 +70,10 @@ fn Referee.has_reason_to_wait(self, waiter: Caller) -> Bool {
 // A gate that keeps one list, and compares every pair in it.
 type PlainGate { world: World, max_overtakes: Int, callers: List<Caller> = [] }
 
-// Admits the oldest waiter who may enter, until there's none. Returns their ids.
+// Admits the waiter who is next, until there's none. Returns their ids.
 fn PlainGate.admit_all(edit self) -> List<Int> {
   var admitted = List<Int>()
-  while @callers.find_where(caller => @may_enter(caller)) is some(at) {
+  while @find_next() is some(at) {
     @callers[at].is_inside = true
     admitted.push(@callers[at].id)
     parts = @callers[at].parts
@@ -82,6 +83,12 @@ fn PlainGate.admit_all(edit self) -> List<Int> {
   }
 
   admitted
+}
+
+// The oldest urgent waiter who may enter, or else the oldest ordinary one.
+fn PlainGate.find_next(self) -> Int? {
+  @callers.find_where(caller => caller.is_urgent and @may_enter(caller))
+    else @callers.find_where(caller => @may_enter(caller))
 }
 
 fn PlainGate.may_enter(self, caller: Caller) -> Bool {
@@ -98,8 +105,9 @@ pub fn Judges.new(world: World, max_overtakes: Size) -> Judges {
   Judges { referee: Referee.new(world, max_overtakes), plain: PlainGate { world, max_overtakes } }
 }
 
-pub fn Judges.arrived(edit self, parts: [Pick]) {
-  @plain.callers.push(Caller { id: @referee.arrivals, parts })
+pub fn Judges.arrived(edit self, request: Request) {
+  parts = request.parts()
+  @plain.callers.push(Caller { id: @referee.arrivals, parts, is_urgent: request.is_urgent })
   @referee.arrived(parts)
 }
 
@@ -108,9 +116,10 @@ pub fn Judges.left(edit self, at: Int) {
   _ = @plain.callers.remove(at)
 }
 
+// Returns the ids of those who have entered, in the order that they should have.
 pub fn Judges.check(edit self, is_inside: [Bool]) -> List<Int> {
-  admitted = @referee.check(is_inside)
-  expect admitted == @plain.admit_all()
+  admitted = @plain.admit_all()
+  expect @referee.check(is_inside) == admitted.sorted()
   expect is_inside == @plain.callers.map(each => each.is_inside)
   admitted
 }

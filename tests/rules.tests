@@ -8,7 +8,7 @@ import ../gate { Forwarding, Gate, Gates, Seat }
 import ../conflicts { Compatible }
 import ../line { Ticket }
 import ../scheduler { Scheduler }
-import ../worlds { KeyPick, KindPick, Numbering, Pick, Request, World }
+import ../worlds { KeyPick, KindPick, Mix, Numbering, Pick, Request, Shape, World }
 import ./judges { Judges }
 
 // A departure's number picks one of those present, who may be a holder or a waiter.
@@ -23,14 +23,17 @@ fn check_scheduler(world: World, max_overtakes: Size, steps: [Step]) {
     var admitted = List<Int>()
     match step {
       :arrive(request) => {
-        (ticket, has_entered) = match request {
-          :single(pick) => alone.arrive(pick.operation(numbering))
-          :bundle(parts) => alone.arrive_bundle(Bundle.new(numbering.operations(parts)))
+        (ticket, has_entered) = match request.shape {
+          :single(pick) if not request.is_urgent => alone.arrive(pick.operation(numbering))
+          else => {
+            parts = numbering.operations(request.parts())
+            alone.arrive_bundle(Bundle.new(parts, request.is_urgent))
+          }
         }
 
         present.push(ticket)
         if has_entered { admitted.push(ticket.number) }
-        judges.arrived(request.parts())
+        judges.arrived(request)
       }
       :leave(choice) => if not present.is_empty() {
         at = Int(choice) % present.size
@@ -54,15 +57,16 @@ fn check_gate(world: World, max_overtakes: Size, steps: [Step]) {
       match step {
         :arrive(request) => {
           var own = List<Forwarding>()
-          (seat, wake) = match request {
-            :single(pick) => door.arrive(pick.operation(numbering))
-            :bundle(parts) => door.arrive_bundle(numbering.operations(parts), edit own)
+          Request { shape, is_urgent } = request
+          (seat, wake) = match shape {
+            :single(pick) => door.arrive(pick.operation(numbering), is_urgent)
+            :bundle(parts) => door.arrive_bundle(numbering.operations(parts), edit own, is_urgent)
           }
 
           forwardings.push(own)
           expect seat.is_inside() == (wake is none)
           present.push(seat)
-          judges.arrived(request.parts())
+          judges.arrived(request)
         }
         :leave(choice) => if not present.is_empty() {
           at = Int(choice) % present.size
@@ -123,7 +127,7 @@ fn check_tasks(world: World, max_overtakes: Size, steps: [Step]) {
   for now in 0..steps.size + stays.size {
     if stays.find_where(stay => stay.from == now) is some(id) {
       present.push(id)
-      judges.arrived(stays[id].request.parts())
+      judges.arrived(stays[id].request)
     } else if present.find_where(id => stays[id].until == now) is some(at) {
       _ = present.remove(at)
       judges.left(at)
@@ -143,12 +147,21 @@ type SingleStep = arrive(Pick) | leave(u8)
 
 test "the rules hold in short runs" (world: World, max_overtakes: Limit, steps: List<SingleStep>) {
   check_all(world, max_overtakes, steps.map(step => match step {
-    :arrive(pick) => Step.arrive(:single(pick))
+    :arrive(pick) => Step.arrive(Request { shape: :single(pick) })
     :leave(choice) => Step.leave(choice)
   }))
 }
 
-test "they hold with bundles among them" (world: World, max_overtakes: Limit, steps: List<Step>) {
+type OrdinaryStep = arrive(Shape) | leave(u8)
+
+test "they hold with bundles among them" (world: World, limit: Limit, steps: List<OrdinaryStep>) {
+  check_all(world, limit, steps.map(step => match step {
+    :arrive(shape) => Step.arrive(Request { shape })
+    :leave(choice) => Step.leave(choice)
+  }))
+}
+
+test "they hold when some are urgent" (world: World, max_overtakes: Limit, steps: List<Step>) {
   check_all(world, max_overtakes, steps)
 }
 
@@ -159,10 +172,10 @@ fn draw_pick(edit rng: random.Rng, rarity: Int) -> Pick {
 }
 
 // Arrivals are likelier at first, and departures later.
-fn rise_and_fall(edit rng: random.Rng, count: Int, rarity: Int, bundles: Int) -> List<Step> {
+fn rise_and_fall(edit rng: random.Rng, count: Int, rarity: Int, mix: Mix) -> List<Step> {
   List<Step>.filled_by(count, at => {
     if rng.below(count) >= at {
-      :arrive(Request.draw(edit rng, bundles, (edit source) => draw_pick(edit source, rarity)))
+      :arrive(Request.draw(edit rng, mix, (edit source) => draw_pick(edit source, rarity)))
     } else {
       // Half of the departures are of the oldest few, who are likelier to be inside.
       :leave(u8(rng.below(if at % 2 == 0 { 3 } else { 256 })))
@@ -170,53 +183,68 @@ fn rise_and_fall(edit rng: random.Rng, count: Int, rarity: Int, bundles: Int) ->
   })
 }
 
-fn check_crowd(seed: u32, max_overtakes: Size, bundles: Int) {
+fn check_crowd(seed: u32, max_overtakes: Size, mix: Mix) {
   var rng = random.new(seed)
   var world = World { answers: [:never; 10] }
   for edit answer in world.answers { answer = Compatible.all[rng.below(3)] }
-  check_scheduler(world, max_overtakes, rise_and_fall(edit rng, 200, rarity: 4, bundles: bundles))
+  check_scheduler(world, max_overtakes, rise_and_fall(edit rng, 200, rarity: 4, mix: mix))
 }
 
-fn check_shards(seed: u32, max_overtakes: Size, bundles: Int) {
+fn check_shards(seed: u32, max_overtakes: Size, mix: Mix) {
   var rng = random.new(seed), steps = List<Step>()
   world = World.with_local_kinds(edit rng)
   while steps.size < 200 {
     (count, rarity) = (rng.between(10, 120), rng.between(3, 20))
-    steps.append(rise_and_fall(edit rng, count, rarity, bundles))
+    steps.append(rise_and_fall(edit rng, count, rarity, mix))
   }
 
   check_gate(world, max_overtakes, steps)
 }
 
-fn check_wakes(seed: u32, max_overtakes: Size, bundles: Int) {
+fn check_wakes(seed: u32, max_overtakes: Size, mix: Mix) {
   var rng = random.new(seed)
   world = World.with_local_kinds(edit rng)
-  check_tasks(world, max_overtakes, rise_and_fall(edit rng, 80, rarity: 6, bundles: bundles))
+  check_tasks(world, max_overtakes, rise_and_fall(edit rng, 80, rarity: 6, mix: mix))
 }
 
-// How many callers in four are bundles.
+// How many callers in four are bundles, or are urgent.
 type Share = Int where 1 <= it <= 4
 
 test "the rules hold as a crowd builds up and drains" (seed: u32, max_overtakes: Limit) {
-  check_crowd(seed, max_overtakes, bundles: 0)
+  check_crowd(seed, max_overtakes, Mix {})
 }
 
 test "they hold in a crowd with bundles" (seed: u32, max_overtakes: Limit, bundles: Share) {
-  check_crowd(seed, max_overtakes, bundles)
+  check_crowd(seed, max_overtakes, Mix { bundles })
 }
 
 test "shards decide as one gate would" (seed: u32, max_overtakes: Limit) {
-  check_shards(seed, max_overtakes, bundles: 0)
+  check_shards(seed, max_overtakes, Mix {})
 }
 
 test "they do with bundles too" (seed: u32, max_overtakes: Limit, bundles: Share) {
-  check_shards(seed, max_overtakes, bundles)
+  check_shards(seed, max_overtakes, Mix { bundles })
 }
 
 test "each waiter is woken as soon as it has entered" (seed: u32, max_overtakes: Limit) {
-  check_wakes(seed, max_overtakes, bundles: 0)
+  check_wakes(seed, max_overtakes, Mix {})
 }
 
 test "so is each bundle" (seed: u32, max_overtakes: Limit, bundles: Share) {
-  check_wakes(seed, max_overtakes, bundles)
+  check_wakes(seed, max_overtakes, Mix { bundles })
+}
+
+// A small limit soon protects a whole crowd, and then urgency changes nothing.
+fn draw_limit(seed: u32) -> Size { [0, 1, 2, 3, 16, 1000][Int(seed) % 6] }
+
+test "the urgent go first in a crowd" (seed: u32, bundles: Share, urgent: Share) {
+  check_crowd(seed, draw_limit(seed), Mix { bundles: bundles - 1, urgent })
+}
+
+test "they go first past the shards too" (seed: u32, bundles: Share, urgent: Share) {
+  check_shards(seed, draw_limit(seed), Mix { bundles: bundles - 1, urgent })
+}
+
+test "each is woken as soon as it has entered" (seed: u32, bundles: Share, urgent: Share) {
+  check_wakes(seed, draw_limit(seed), Mix { bundles: bundles - 1, urgent })
 }
