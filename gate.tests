@@ -48,7 +48,8 @@ test "a report that's late doesn't bring back a guest who has left" {
   _ = Gates.leave_shard(guest.address, door.id, guest.ticket)
   other = each(get, reset)
   expect door.arrive(other).0.is_inside()
-  answer = Gates.arrive(door.hub, door.id, get, [late_report], none)
+  answer =
+    Gates.arrive(door.hub, door.id, get, is_urgent: false, reports: [late_report], receipt: none)
   expect answer is some(:arrived(arrival)) and (arrival.wake is none) == (other == get)
 }
 

@@ -146,6 +146,7 @@ internal fn Roster.earliest(self, chain: Chain) -> Int? {
     if @has(chain, number) { result is some(first) and first <= number }
   }
 
+  if @rows.is_empty() { return none }
   front = try @front_from(chain)
   if front.chain == chain { front.number } else { none }
 }

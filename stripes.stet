@@ -95,9 +95,16 @@ internal fn Stripe.arrive(
   address: Address,
   id: GateId,
   operation: Operation,
+  is_urgent: Bool,
   reports: [Report],
   receipt: Receipt?,
 ) -> Answer? uses tasks {
+  // The hub takes an urgent call as a bundle of one part, so its line of single callers stays in
+  // order of arrival.
+  if is_urgent {
+    return @arrive_bundle(address, id, Bundle.new([operation], is_urgent), reports, receipt)
+  }
+
   edit hub = try @hub(address, id)
   catch_up(edit hub, reports, receipt)
   if hub.needs_recall(operation.kind) { return :recall(hub.start_recall(operation.kind)) }

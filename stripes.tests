@@ -56,10 +56,11 @@ Stopper is Gates {
     at: Address,
     id: GateId,
     operation: Operation,
+    is_urgent: Bool,
     reports: [Report],
     receipt: Receipt?,
   ) -> Answer? {
-    unless_stopped(() => Gates.arrive(at, id, operation, reports, receipt))
+    unless_stopped(() => Gates.arrive(at, id, operation, is_urgent, reports, receipt))
   }
 
   fn arrive_bundle(

@@ -84,23 +84,11 @@ fn Gate.arrive_slowly(
     reports.push(Gates.report(address, @id) else wrong_provider())
   }
 
-  some(:arrived(Arrival { ticket, wake })) = @call_hub(operation, is_urgent, reports, none)
-    else panic("a local kind has no rival at a shard")
+  some(:arrived(Arrival { ticket, wake })) = Gates.arrive(
+    @hub, @id, operation, is_urgent, reports, none,
+  ) else panic("a local kind has no rival at a shard")
   forwarding.cancel_cleanup()
   (Seat { address, id: @id, ticket, route: :forwarded(pass) }, wake)
-}
-
-// The hub takes an urgent call as a bundle of one part, so its line of single callers stays in
-// order of arrival.
-inline fn Gate.call_hub(
-  self,
-  operation: Operation,
-  is_urgent: Bool,
-  reports: [Report],
-  receipt: Receipt?,
-) -> Answer? {
-  if not is_urgent { return Gates.arrive(@hub, @id, operation, reports, receipt) }
-  Gates.arrive_bundle(@hub, @id, Bundle.new([operation], is_urgent), reports, receipt)
 }
 
 fn Gate.enter_new_shard(self, address: Address, operation: Operation) -> Entry {
@@ -114,8 +102,10 @@ fn Gate.open_shard(self, shard: Int) {
 }
 
 fn Gate.arrive_wide(self, operation: Operation, is_urgent: Bool) -> (Seat, tasks.Notify?) {
-  Arrival { ticket, wake } =
-    @arrive_by([], (reports, receipt) => @call_hub(operation, is_urgent, reports, receipt))
+  Arrival { ticket, wake } = @arrive_by(
+    [],
+    (reports, receipt) => Gates.arrive(@hub, @id, operation, is_urgent, reports, receipt),
+  )
   (Seat { address: @hub, id: @id, ticket, route: :wide }, wake)
 }
 

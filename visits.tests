@@ -72,10 +72,13 @@ Stepper is Gates {
     at: Address,
     id: GateId,
     operation: Operation,
+    is_urgent: Bool,
     reports: [Report],
     receipt: Receipt?,
   ) -> Answer? {
-    @reply(() => Reply { answer: Gates.arrive(at, id, operation, reports, receipt) }).answer
+    @reply(() => Reply {
+      answer: Gates.arrive(at, id, operation, is_urgent, reports, receipt),
+    }).answer
   }
 
   fn forward_part(edit self, at: Address, id: GateId, key: Int, mask: Mask) -> (Pass, Bool)? {
