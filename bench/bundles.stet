@@ -1,4 +1,5 @@
 // Times bundles at a bank's gate: transfers, payrolls of growing size, and long lines of transfers.
+// It also times urgent calls, which are bundles at the hub.
 import gate { Gate, Gates, Part }
 import random
 import tasks
@@ -77,6 +78,33 @@ fn time_backlog(title: Str, accounts_of: pure fn(Int) -> (Int, Int)) {
   }
 }
 
+// The read comes when 10,000 withdrawals are in line, and only its own time is reported.
+fn time_read_behind_batch(title: Str, is_urgent: Bool) {
+  (door, count) = (open(), 10_000)
+  tasks.each_index(count + 2, n => {
+    if n == 0 {
+      door.run(:withdraw, 1, () => { _ = tasks.sleep(200ms) })
+    } else if n <= count {
+      door.run(:withdraw, 1, () => stay_busy(50us))
+    } else {
+      _ = tasks.sleep(250ms)
+      report(title, 1, () => door.run(:read, 1, is_urgent: is_urgent, () => {}))
+    }
+  })
+}
+
+fn time_urgent_calls() {
+  door = open()
+  time_alone("a read, which its shard admits", n => door.run(:read, n, is_urgent: true, () => {}))
+  time_alone("an audit, at the hub", _ => door.run(:audit, is_urgent: true, () => {}))
+  report("100,000 in line, half of them urgent", 100_000, () => tasks.each_index(100_000, n => {
+    door.run(:withdraw, 1, is_urgent: n % 2 == 1, () => let_others_run())
+  }))
+
+  time_read_behind_batch("a read behind a batch", is_urgent: true)
+  time_read_behind_batch("the same, if it's ordinary", is_urgent: false)
+}
+
 fn main() {
   with Gates = gate.provider() {
     door = open()
@@ -112,5 +140,8 @@ fn main() {
         (rng.below(accounts), rng.below(accounts))
       })
     }
+
+    Console.print("Urgent calls")
+    time_urgent_calls()
   }
 }

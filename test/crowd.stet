@@ -36,7 +36,7 @@ const snapshots: Rules = [
 const one_writer: Rules = [(:get, :get, :always), (:add, :get, :on_different_keys)]
 
 // With one part it's a single call, and otherwise a bundle.
-data Visit { parts: List<Part<Op>> }
+data Visit { parts: List<Part<Op>>, is_urgent: Bool }
 
 fn clash(rules: Rules, one: Visit, other: Visit) -> Bool {
   one.parts.any(a => other.parts.any(b => parts_clash(rules, a, b)))
@@ -111,8 +111,8 @@ fn Visit.work(self, caller: Int) {
 
 fn Visit.run(self, door: Gate<Op>, timeout: Duration, caller: Int) {
   match @parts {
-    [(kind, key)] => door.run(kind, key, timeout, () => @work(caller))
-    else => door.run_bundle(@parts, timeout, () => @work(caller))
+    [(kind, key)] => door.run(kind, key, timeout, @is_urgent, () => @work(caller))
+    else => door.run_bundle(@parts, timeout, @is_urgent, () => @work(caller))
   }
 }
 
@@ -130,8 +130,8 @@ fn Visit.make_watched(self, door: Gate<Op>, timeout: Duration) {
   operations = @parts.map(((kind, key)) => Operation { kind: kind.index(), key: key else 0 })
   var forwardings = List<Forwarding>()
   (seat, wake) = match operations {
-    [operation] => door.arrive(operation)
-    else => door.arrive_bundle(operations, edit forwardings)
+    [operation] => door.arrive(operation, @is_urgent)
+    else => door.arrive_bundle(operations, edit forwardings, @is_urgent)
   }
 
   Witness.wait(caller, self)
@@ -145,7 +145,8 @@ fn Visit.make_watched(self, door: Gate<Op>, timeout: Duration) {
   seat.leave()
 }
 
-// One part in `reset_rarity` is a reset. Half of the rest are on the first two keys.
+// One part in `reset_rarity` is a reset. Half of the rest are on the first two keys. If it
+// `has_urgent` visits, they're one in three.
 data Crowd {
   threads: Int,
   tasks_each: Int,
@@ -154,6 +155,7 @@ data Crowd {
   keys: Int = 2,
   rules: Rules = tally,
   max_parts: Int = 1,
+  has_urgent: Bool = false,
 }
 
 fn Crowd.draw_part(self, edit rng: random.Rng) -> Part<Op> {
@@ -164,7 +166,8 @@ fn Crowd.draw_part(self, edit rng: random.Rng) -> Part<Op> {
 fn Crowd.make_visits(self, door: Gate<Op>, seed: Int) {
   var rng = random.new(seed)
   for _ in 0..@visits_each {
-    visit = Visit { parts: List.filled_by(rng.between(1, @max_parts), _ => @draw_part(edit rng)) }
+    parts = List.filled_by(rng.between(1, @max_parts), _ => @draw_part(edit rng))
+    visit = Visit { parts, is_urgent: @has_urgent and rng.below(3) == 0 }
 
     // Most callers wait forever, so that a lost wake can't go unnoticed.
     timeout = if rng.below(4) == 0 { 10us * rng.below(3) } else { forever }
@@ -210,6 +213,8 @@ fn main() -> u8 {
       max_parts: 3,
     },
     Crowd { threads: 4, tasks_each: 4, visits_each: 2000, rules: one_writer, max_parts: 2 },
+    Crowd { threads: 4, tasks_each: 4, visits_each: 2000, reset_rarity: 100, has_urgent: true },
+    Crowd { threads: 4, tasks_each: 20, visits_each: 400, max_parts: 2, has_urgent: true },
   ]
 
   for crowd in crowds {

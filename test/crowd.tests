@@ -8,7 +8,17 @@ test "in any order of threads, no conflicting two are inside and none is stuck" 
 
 test "the same goes for larger crowds, on each table" (seed: u32) {
   (rules, max_parts) = (each(tally, snapshots, one_writer), each(1, 3))
-  crowd = Crowd { threads: 4, tasks_each: 2, visits_each: 4, keys: 40, rules, max_parts }
+  has_urgent = each(false, true)
+  crowd = Crowd {
+    threads: 4,
+    tasks_each: 2,
+    visits_each: 4,
+    keys: 40,
+    rules,
+    max_parts,
+    has_urgent,
+  }
+
   max_overtakes = Int(seed) % 3
   totals = simulate(only: [], () => crowd.run(max_overtakes, seed))
   expect totals.clashes == 0 and totals.entered + totals.gave_up == 32

@@ -1,5 +1,5 @@
 // Runs bundles on real threads and under real limits. It panics if an audit sees half a transfer,
-// if a payroll that was stopped leaves anything behind, or if a large one is slow.
+// if a payroll that was stopped leaves anything behind, or if a large one or a long line is slow.
 import cores
 import gate { Gate, Gates, Part }
 import random
@@ -89,6 +89,21 @@ fn pay_a_million(door: Gate<Op>) {
   }
 }
 
+// Every other caller is urgent. As above, this would take minutes if it grew as the square.
+fn drain_a_long_line(door: Gate<Op>) {
+  tasks.isolated(limits: tasks.Limits { cpu: :total(30s) }, () => tasks.each_index(100_000, n => {
+    is_urgent = n % 2 == 1
+    if n % 3 == 0 {
+      door.run(:withdraw, 0, is_urgent: is_urgent, () => { _ = tasks.sleep(0s) })
+    } else {
+      parts: List<Part<Op>> = [(:withdraw, n % 3), (:deposit, 0)]
+      door.run_bundle(parts, is_urgent: is_urgent, () => { _ = tasks.sleep(0s) })
+    }
+  })) catch _ {
+    panic("the line didn't drain")
+  }
+}
+
 fn main() {
   with Gates = gate.provider(), Accounts = Balances {} {
     door = Gate.new(gate.compile(Op.all, rules), max_overtakes: 16)
@@ -98,5 +113,6 @@ fn main() {
     }
 
     pay_a_million(door)
+    drain_a_long_line(door)
   }
 }
