@@ -105,13 +105,17 @@ internal type Bundles {
     @visits.get(number) is some(visit)
       and not visit.is_inside
       and visit.bundle.chains.has(spot.chain)
+      and visit.bundle.is_urgent == spot.is_urgent
   }
   claim every number, visit in @visits {
-    visit.is_inside or @will_find(number, visit.bundle.chains)
+    visit.is_inside or @will_find(number, visit.bundle.chains, visit.bundle.is_urgent)
+  }
+  claim every number, visit in @visits {
+    visit.is_inside or visit.bundle.is_urgent or not @parking.has_urgent_look(number)
   }
   claim every earlier, _ in @twins { @visits.get(earlier) is some(visit) and not visit.is_inside }
-  claim every (chains, _), number in @latest_waiters {
-    @waits_with(number, chains) and not @twins.has(number)
+  claim every (chains, is_urgent), number in @latest_waiters {
+    @waits_with(number, chains, is_urgent) and not @twins.has(number)
   }
 
 internal fn Bundles.new() -> Bundles {
@@ -148,7 +152,7 @@ internal fn Bundles.add_waiter(
   blocked_at: Size,
 ) {
   proved require every earlier, _ in @visits { earlier < number }
-  proved require blocked_at < bundle.chains.size
+  proved require blocked_at < bundle.chains.size and @parking.next_look() is none
   claim @differs_only_at(old self, number)
   claim @visits.get(number) is some(visit)
     and not visit.is_inside
@@ -194,7 +198,7 @@ internal fn Bundles.remove(edit self, number: Int) -> Bundle {
   }
 
   prove every other, waiter in @visits {
-    waiter.is_inside or (old self).will_find(other, waiter.bundle.chains)
+    waiter.is_inside or (old self).will_find(other, waiter.bundle.chains, waiter.bundle.is_urgent)
   }
 
   prove every earlier, twin in old @twins {

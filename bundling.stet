@@ -5,6 +5,7 @@ part of tables
 // entered.
 internal fn Tables.arrive_bundle(edit self, take bundle: Bundle, number: Int) -> Bool {
   proved require @is_before(number) and @has_unique_numbers()
+  proved require @bundles.parking.next_look() is none
   claim @bundles.has_added(old @bundles, number, old bundle, result)
   claim @entries
     == if result {
@@ -262,6 +263,7 @@ fn Tables.unpark_all_clashes(edit self, chains: [Chain]) -> Mask {
 // Takes one step of the next look, which is at this bundle. Returns true if it has entered.
 fn Tables.look_at(edit self, number: Int) -> Bool {
   proved require @bundles.parking.next_look()?.number == number
+  proved require @is_turn_of(number)
   claim @keeps_reasons(old self) and @has_only_admitted(old self)
   claim if (old self).has_unique_numbers() { @has_unique_numbers() }
 
@@ -275,7 +277,7 @@ fn Tables.look_at(edit self, number: Int) -> Bool {
 
 // Parks a waiter where it's blocked. If it isn't, it admits it and returns true.
 fn Tables.move_on(edit self, number: Int, from: Size) -> Bool {
-  proved require @bundles.standing(number) is :waiting
+  proved require @bundles.standing(number) is :waiting and @is_turn_of(number)
   claim @keeps_reasons(old self) and @has_only_admitted(old self)
   claim if (old self).has_unique_numbers() { @has_unique_numbers() }
 

@@ -28,17 +28,41 @@ internal type Parking {
   claim every chain: Chain {
     every number: Int { @parked.has(chain, number) == @has(chain, number) }
   }
+  claim every chain: Chain {
+    every number: Int {
+      @urgent.has(chain, number) == (@has(chain, number) and @is_urgent(number))
+    }
+  }
 
 internal spec fn Parking.has(self, chain: Chain, number: Int) -> Bool {
   @spots.get(number) is some(spot) and spot.chain == chain
 }
 
-// Whether a waiter is parked at a chain, where neither it nor an earlier one is due a look.
+internal spec fn Parking.is_urgent(self, number: Int) -> Bool {
+  @spots.get(number) is some(spot) and spot.is_urgent
+}
+
+internal spec fn Parking.has_urgent_look(self, number: Int) -> Bool {
+  any look in @looks.items() { look.is_urgent and look.number == number }
+}
+
+// Whether each new urgent look is at someone who was parked as urgent.
+internal spec fn Parking.hurries_only_the_urgent(self, before: Parking) -> Bool {
+  every number: Int {
+    if @has_urgent_look(number) { before.has_urgent_look(number) or before.is_urgent(number) }
+  }
+}
+
+// Whether a waiter is parked at a chain, where neither it nor an earlier one is due a look. For an
+// urgent waiter, only an urgent look counts.
 internal spec fn Parking.skips(self, chain: Chain, number: Int) -> Bool {
   opaque
 
-  @has(chain, number)
-    and not any look in @looks.items() { look.number <= number and @has(chain, look.number) }
+  @has(chain, number) and not any look in @looks.items() {
+    look.number <= number
+      and @has(chain, look.number)
+      and (look.is_urgent or not @is_urgent(number))
+  }
 }
 
 internal spec fn Parking.skips_no_more(self, before: Parking) -> Bool {
@@ -72,7 +96,7 @@ internal fn Parking.park(edit self, number: Int, spot: Spot) {
     @spots.get(other) == if other == number { some(spot) } else { (old @spots).get(other) }
   }
 
-  claim @skips_one_more(old self, spot.chain, number)
+  claim @skips_one_more(old self, spot.chain, number) and @hurries_only_the_urgent(old self)
   claim (old @spots).has(number) or @next_look() == (old self).next_look()
 
   @remove(number)
@@ -87,7 +111,7 @@ internal fn Parking.remove(edit self, number: Int) {
     @spots.get(other) == if other == number { none } else { (old @spots).get(other) }
   }
 
-  claim @skips_no_more(old self)
+  claim @skips_no_more(old self) and @hurries_only_the_urgent(old self)
   claim (old @spots).has(number) or @next_look() == (old self).next_look()
 
   spot = @spots.swap_remove(number) else return
@@ -98,13 +122,14 @@ internal fn Parking.remove(edit self, number: Int) {
 
 // Call it when someone with these chains has left.
 internal fn Parking.plan_looks(edit self, masks: Masks, chains: [Chain]) {
+  claim @hurries_only_the_urgent(old self)
   claim @skips_no_more(old self) and every chain: Chain {
     if masks.reaches(chains, chain) { @skips_none_at(chain) }
   }
 
   freed = @parked.clashes(masks, chains)
   for chain in freed {
-    invariant @skips_no_more(old self)
+    invariant @skips_no_more(old self) and @hurries_only_the_urgent(old self)
     invariant every done in freed { _rest.has(done) or @skips_none_at(done) }
 
     @plan_look(chain)
@@ -112,7 +137,7 @@ internal fn Parking.plan_looks(edit self, masks: Masks, chains: [Chain]) {
 }
 
 internal fn Parking.plan_look(edit self, chain: Chain) {
-  claim @skips_no_more(old self) and @skips_none_at(chain)
+  claim @skips_no_more(old self) and @skips_none_at(chain) and @hurries_only_the_urgent(old self)
 
   earliest = @parked.earliest(chain) else return
   @looks.push(Look { number: earliest, is_urgent: false }, goes_first)
@@ -124,8 +149,21 @@ internal fn Parking.plan_look(edit self, chain: Chain) {
 // The earliest of the urgent looks that are due, or else of the others.
 internal fn Parking.next_look(self) -> Look? { @looks.peek() }
 
+internal proof fn urgent_looks_come_first(parking: Parking) {
+  claim if parking.next_look() is some(look) and look.is_urgent {
+    parking.has_urgent_look(look.number)
+  } else {
+    every number, spot in parking.spots {
+      if spot.is_urgent { parking.skips(spot.chain, number) }
+    }
+  }
+
+  heap_root_is_minimum(parking.looks.items(), goes_first)
+}
+
 // Call it once that one is blocked where it's parked, or isn't parked any more.
 internal fn Parking.finish_look(edit self) {
+  claim @hurries_only_the_urgent(old self)
   claim every chain: Chain {
     every number: Int {
       if @skips(chain, number) and not (old self).skips(chain, number) {

@@ -241,6 +241,7 @@ internal inline fn Tables.admit_waiters(edit self, freed: Mask, on_admit: fn(Tic
     single = @find_candidate(kinds)
     kinds = single?.kinds else 0
     spec before = self
+    proof urgent_waiters_go_first(self)
     if @bundles.parking.next_look() is some(Look { number, is_urgent })
         and (is_urgent or single is not some(candidate) or number < candidate.ticket.number) {
       if @look_at(number) { on_admit(Ticket.of_bundle(number)) }
@@ -254,7 +255,7 @@ internal inline fn Tables.admit_waiters(edit self, freed: Mask, on_admit: fn(Tic
 }
 
 inline fn Tables.admit(edit self, slot: Slot) {
-  proved require @may_enter(slot)
+  proved require @may_enter(slot) and @blocks_the_urgent()
   claim @callers() == with_standing((old self).callers(), slot, :inside)
   claim @entries == old @entries + [@callers()[slot].party()]
   claim @has_only_admitted(old self)

@@ -92,6 +92,25 @@ internal spec fn Tables.blocks_waiters(self, except: Mask) -> Bool {
   }
 }
 
+// Whether each urgent waiter is blocked. An ordinary waiter is only admitted if so.
+spec fn Tables.blocks_the_urgent(self) -> Bool {
+  opaque
+
+  every number, visit in @bundles.visits {
+    if visit.bundle.is_urgent and not visit.is_inside {
+      any part in visit.bundle.parts { @is_blocked(part, number) }
+    }
+  }
+}
+
+// Whether admitting this bundle would pass over no urgent waiter in favor of an ordinary one.
+spec fn Tables.is_turn_of(self, number: Int) -> Bool {
+  @bundles.visits.get(number) is not some(visit)
+    or visit.is_inside
+    or visit.bundle.is_urgent
+    or @blocks_the_urgent()
+}
+
 // This is why a search may skip the waiters that are parked.
 internal spec fn Tables.parks_only_the_blocked(self) -> Bool {
   every visitor in @line.visitors {
@@ -488,16 +507,41 @@ proof fn counted_after_an_entry(before: Tables, after: Bundles, entry: Party) {
 }
 
 internal proof fn waiting_bundle_is_blocked(tables: Tables, number: Int) {
-  require tables.skips_only_the_blocked(), tables.bundles.parking.next_look() is none
-  require tables.bundles.standing(number) is :waiting
+  require tables.skips_only_the_blocked(), tables.bundles.standing(number) is :waiting
+  require tables.bundles.parking.next_look() is not some(look)
+    or (tables.bundles.get(number).is_urgent and not look.is_urgent)
   claim any part in tables.bundles.get(number).parts { tables.is_blocked(part, number) }
 
   bundles.someone_is_parked_for(tables.bundles, number)
+  parking.urgent_looks_come_first(tables.bundles.parking)
   prove every earlier, spot in tables.bundles.parking.spots {
-    tables.bundles.parking.skips(spot.chain, earlier) and tables.is_blocked_at(spot.chain, earlier)
+    if spot.is_urgent == tables.bundles.get(number).is_urgent {
+      tables.bundles.parking.skips(spot.chain, earlier)
+        and tables.is_blocked_at(spot.chain, earlier)
+    }
   }
 
   prove any chain in tables.bundles.get(number).chains { tables.is_blocked_at(chain, number) }
+}
+
+proof fn urgent_waiters_go_first(tables: Tables) {
+  require tables.skips_only_the_blocked()
+  claim if tables.bundles.parking.next_look() is some(look) and look.is_urgent {
+    tables.is_turn_of(look.number)
+  } else {
+    tables.blocks_the_urgent()
+  }
+
+  parking.urgent_looks_come_first(tables.bundles.parking)
+  if tables.bundles.parking.next_look() is not some(look) or not look.is_urgent {
+    prove every number, visit in tables.bundles.visits {
+      if visit.bundle.is_urgent and not visit.is_inside {
+        any part in visit.bundle.parts { tables.is_blocked(part, number) }
+      }
+    } by {
+      waiting_bundle_is_blocked(tables, number)
+    }
+  }
 }
 
 proof fn admissions_add_up(first: Tables, second: Tables, third: Tables) {
