@@ -149,18 +149,6 @@ internal fn Parking.plan_look(edit self, chain: Chain) {
 // The earliest of the urgent looks that are due, or else of the others.
 internal fn Parking.next_look(self) -> Look? { @looks.peek() }
 
-internal proof fn urgent_looks_come_first(parking: Parking) {
-  claim if parking.next_look() is some(look) and look.is_urgent {
-    parking.has_urgent_look(look.number)
-  } else {
-    every number, spot in parking.spots {
-      if spot.is_urgent { parking.skips(spot.chain, number) }
-    }
-  }
-
-  heap_root_is_minimum(parking.looks.items(), goes_first)
-}
-
 // Call it once that one is blocked where it's parked, or isn't parked any more.
 internal fn Parking.finish_look(edit self) {
   claim @hurries_only_the_urgent(old self)

@@ -513,7 +513,6 @@ internal proof fn waiting_bundle_is_blocked(tables: Tables, number: Int) {
   claim any part in tables.bundles.get(number).parts { tables.is_blocked(part, number) }
 
   bundles.someone_is_parked_for(tables.bundles, number)
-  parking.urgent_looks_come_first(tables.bundles.parking)
   prove every earlier, spot in tables.bundles.parking.spots {
     if spot.is_urgent == tables.bundles.get(number).is_urgent {
       tables.bundles.parking.skips(spot.chain, earlier)
@@ -532,7 +531,6 @@ proof fn urgent_waiters_go_first(tables: Tables) {
     tables.blocks_the_urgent()
   }
 
-  parking.urgent_looks_come_first(tables.bundles.parking)
   if tables.bundles.parking.next_look() is not some(look) or not look.is_urgent {
     prove every number, visit in tables.bundles.visits {
       if visit.bundle.is_urgent and not visit.is_inside {
