@@ -40,10 +40,10 @@ demo/main.stet guards a real structure.
 | `compile(kinds, rules)` | Returns a table, of any number of kinds. It fails if a pair has two answers, or if a rule compares the keys of a kind that has none. |
 | `provider()` | Holds all of your gates. Provide it once, around the call that starts the threads. |
 | `Gate.new(rules, max_overtakes)` | Opens a gate. With 0, operations that conflict enter in the order that they arrived. More makes larger groups. |
-| `door.run(kind, key, timeout, work)` | Waits its turn, and returns what `work` does. It leaves however `work` ends, even by a panic. If the wait times out or is canceled, it fails with a `tasks.CancelReason`. |
-| `door.run_bundle(parts, timeout, work)` | The same, for several operations at once (see Bundles). |
+| `door.run(kind, key, timeout, is_urgent, work)` | Waits its turn, and returns what `work` does. It leaves however `work` ends, even by a panic. If the wait times out or is canceled, it fails with a `tasks.CancelReason`. |
+| `door.run_bundle(parts, timeout, is_urgent, work)` | The same, for several operations at once (see Bundles). |
 
-A waiter is *overtaken* when a conflicting operation that came later gets in first. After `max_overtakes` of those, it's *protected*. An operation enters as soon as it conflicts with nobody inside, and with no protected waiter that came before it.
+A waiter is *overtaken* when a conflicting operation that came later gets in first. After `max_overtakes` of those, it's *protected*. An operation enters as soon as it conflicts with nobody inside, and with no protected waiter that came before it. When several may enter, the oldest goes first, unless some are urgent (see Urgent calls).
 
 A caller *arrives* at one moment during its call of `run`: when a shard admits it, or else when the hub admits it or puts it in line (see Speed). "Before" and "later" go by that moment, and so does the start of a timeout. On its way there a caller waits only for locks, but one such as a reset may first have to visit each shard in use, to recall the kinds that it conflicts with. Whoever gets in meanwhile came before it, and isn't counted as overtaking it. It goes round only once. With `max_overtakes: 0` and three other busy threads on four cores, about 10 calls got in during that trip. With fifteen, where a thread can lose its core while it holds a lock, the worst of 1,000 trips let in 160,000.
 
@@ -93,6 +93,51 @@ fn main() {
 - It enters with all of its parts at once, and holds none while it waits. So callers that don't nest their calls can't block each other forever.
 - It has one place in line and one count of overtakes, and it counts once against each waiter that it overtakes. Once it's protected, it holds back each later caller that conflicts with any of its parts.
 
+## Urgent calls
+Pass `is_urgent: true` to `run` or `run_bundle`, and a caller that has to wait goes ahead of the ordinary waiters. Here the balance check comes last, and enters second.
+
+```stet
+import local/gate { Gate, Gates }
+import tasks
+
+type Op = read | withdraw
+
+Op is gate.Kind {
+  fn index(self) -> Int { Int(self) }
+
+  fn has_key(self) -> Bool { true }
+}
+
+fn withdraw(number: Int) {
+  Console.print("withdrawal {number}")
+  _ = tasks.sleep(100ms)
+}
+
+fn main() {
+  rules = gate.compile(Op.all, [
+    (:read, :read, :always),
+    (:read, :withdraw, :on_different_keys),
+    (:withdraw, :withdraw, :on_different_keys),
+  ])
+
+  with Gates = gate.provider() {
+    door = Gate.new(rules, max_overtakes: 16)
+    tasks.each_index(4, number => {
+      if number < 3 {
+        door.run(:withdraw, key: 1, () => withdraw(number))
+      } else {
+        door.run(:read, key: 1, is_urgent: true, () => Console.print("balance check"))
+      }
+    })
+  }
+}
+```
+
+- When a departure lets several enter, the urgent ones go first, oldest first. Ordinary waiters that are compatible with them enter too.
+- **`max_overtakes` still holds.** An urgent caller overtakes each conflicting waiter that it passes, and it doesn't pass one that's protected. So with a limit of 16, the first 16 urgent reads get past a batch of withdrawals, and the next waits for the rest of the batch. Choose a limit that allows for the urgent calls that you expect during one wait. With 0, urgency gains nothing.
+- It disturbs nobody who is inside, and holds nothing while it waits. So an urgent caller that needs two busy accounts still waits until both are free at once, and others enter meanwhile.
+- It times out, is canceled, returns and fails as any other caller does.
+
 ## Speed
 A gate spreads keys over 64 *shards*, each with a lock. An operation that conflicts with nobody takes only its key's lock, once to enter and once to leave, and a few word operations admit it. Any other goes to the gate's *hub*, which has one lock and all of the waiters. Together they admit just what a single line would.
 
@@ -133,29 +178,32 @@ These are from bench/bundles.stet.
 | A payroll of a million parts | 380 ms |
 | 10,000 transfers in line, among 2 to 100 accounts | 4 to 13 us |
 
+An urgent call that its shard admits costs what any other does. At the hub it's a bundle of one part, which takes about 0.3 us, or 5 us in a line of 100,000. Behind 10,000 withdrawals of 50 us each, an urgent read takes 0.2 ms, and an ordinary one 460 ms. These are from bench/bundles.stet too, but on a machine that's about half as fast.
+
 Three things can make a gate slow, though not wrong:
 - The hash of keys is fixed, since they're assumed not to be chosen by an attacker. A crowd of 20,000 whose keys were picked to collide takes about 90 us a call, where others take 2.
-- A caller that overtakes takes a step for each waiter that it passes. That only adds up with a large limit: passing 10,000 takes 30 us.
+- A caller that overtakes takes a step for each waiter that it passes. That only adds up with a large limit: passing 10,000 takes 30 us, or about 450 us if they're bundles. An urgent caller usually passes the whole line.
 - When a caller that kept a bundle out leaves, the hub looks on through the bundle for a part that's still blocked. That's usually one or two passes in all. But callers that take turns to keep it out, because they came earlier or the limit is large, can cost a pass each: about 120 us with 10,000 parts.
 
 ## What's proved
 The proofs are about calls that return. None shows that a call ends, or that it can't panic.
 
 - **Tables.** A table is refused exactly when it contradicts itself. Any other is compiled to just the conflicts that its rules give, and the one-word masks miss none of them. The kinds that are chosen for shards conflict with each other only over keys, and never compare keys with another kind.
-- **The hub.** Among the single callers and bundles that are at the hub, after any arrivals and departures, on a table of any size:
+- **The hub.** Among the single callers and bundles that are at the hub, urgent or not, after any arrivals and departures, on a table of any size:
   1. Two callers that conflict are never inside together.
   2. No waiter has been overtaken more than the limit.
   3. Each waiter conflicts with a holder, or with an earlier waiter that has been overtaken exactly as often as the limit.
   4. A bundle is inside with all of the parts that it came with or with none, and nobody waits unless someone is inside.
+  5. An ordinary waiter is only admitted when each urgent waiter is kept out by a holder, or by an earlier protected waiter.
 
   The proof counts overtakes in its own record of who has entered, once for each caller, and not by the gate's counters. It judges conflicts by comparing parts, and not by the gate's indexes. A departure frees its place, and changes nobody else's except by letting waiters in.
 - **A shard.** It admits a caller exactly when it has room, it has been lent the caller's kind, none of its holders is of a kind that it's told to keep from that key, and nobody that it sent to the hub with a key in the same bucket is still away. That includes each part of a bundle that it was shown. Its reports have each holder that a caller or such a part conflicted with, or whose kind was recalled, until that holder leaves.
 - **Loans.** No kind counts as lent to the shards while an operation that conflicts with all of that kind is at the hub, alone or in a bundle. A kind goes on counting as lent for as long as a shard could have it, provided that a caller finishes a recall only after taking it to every shard. Nothing is lent while a recall is under way, and once it's finished, the kinds that it recalled no longer count as lent.
 
-**The hub's rules aren't proved of the whole gate,** since the proofs stop at each lock. These are only tested, of single calls and bundles alike:
-- That callers pass the right table, limit, key and masks to the hub and the shards, and carry reports, recalls and loans between them, so that the hub knows of the holders that matter. Generated runs compare the whole gate with a plain one, on tables of 4, 64, 65 and 130 kinds. Others hold callers up or stop them between any two of their locked calls, and check the first three rules after each. Simulated and real threads check the first two rules, and that none is stuck.
+**The hub's rules aren't proved of the whole gate,** since the proofs stop at each lock. These are only tested, of single calls and bundles alike, urgent or not:
+- That callers pass the right table, limit, key, urgency and masks to the hub and the shards, and carry reports, recalls and loans between them, so that the hub knows of the holders that matter. Generated runs compare the whole gate with a plain one, on tables of 4, 64, 65 and 130 kinds. Others hold callers up or stop them between any two of their locked calls, and check the first three rules after each. Simulated and real threads check the first two rules, and that none is stuck.
 - That a bundle shows each of its parts to the right shard, and keeps those keys from the shards until it has left the hub.
-- That a waiter is woken once it has entered, so that no caller is stuck, and that the oldest goes first.
+- That a waiter is woken once it has entered, so that no caller is stuck, and that the oldest goes first, among urgent waiters and among ordinary ones.
 - That a caller that fails, panics, times out or is canceled gives up its place. Generated runs also stop callers before each of their locked calls that change anything, and check that nobody is left behind and that the shards admit every key again.
 - That a dropped gate frees its hub, its shards and its addresses, even if its owner is stopped.
 
