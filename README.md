@@ -186,25 +186,34 @@ Three things can make a gate slow, though not wrong:
 - When a caller that kept a bundle out leaves, the hub looks on through the bundle for a part that's still blocked. That's usually one or two passes in all. But callers that take turns to keep it out, because they came earlier or the limit is large, can cost a pass each: about 120 us with 10,000 parts.
 
 ## What's proved
-The proofs are about calls that return. None shows that a call ends, or that it can't panic.
+The hub and the shards (see Speed) are each proved by themselves. **That they work together as one gate is only tested.** The proofs are about calls that return: none shows that a call ends, how long it takes, or that it can't panic.
 
-- **Tables.** A table is refused exactly when it contradicts itself. Any other is compiled to just the conflicts that its rules give, and the one-word masks miss none of them. The kinds that are chosen for shards conflict with each other only over keys, and never compare keys with another kind.
-- **The hub.** Among the single callers and bundles that are at the hub, urgent or not, after any arrivals and departures, on a table of any size:
+- **Tables.** A table is refused exactly when it contradicts itself. Any other is compiled to just the conflicts that its rules give, and the bit masks miss none of them. The kinds that shards may admit conflict with each other only on the same key, and keys play no part in their conflicts with other kinds.
+- **The hub.** These hold among the single callers and bundles that are at the hub, urgent or not, after any arrivals and departures, on a table of any size:
   1. Two callers that conflict are never inside together.
   2. No waiter has been overtaken more than the limit.
-  3. Each waiter conflicts with a holder, or with an earlier waiter that has been overtaken exactly as often as the limit.
-  4. A bundle is inside with all of the parts that it came with or with none, and nobody waits unless someone is inside.
-  5. An ordinary waiter is only admitted when each urgent waiter is kept out by a holder, or by an earlier protected waiter.
+  3. Each waiter conflicts with someone inside, or with an earlier protected waiter. So nobody waits unless someone is inside.
+  4. A bundle is inside with all of its parts or with none.
+  5. An ordinary waiter is admitted only when no urgent waiter could be.
+  6. A caller that leaves frees its place, and changes nobody else's except by letting waiters in.
+- **Loans.** A shard admits only the kinds that the hub has *lent* it. The hub *recalls* a kind before it takes a caller, such as a reset, that conflicts with that kind on every key.
+  - No kind counts as lent while such a caller is at the hub, alone or in a bundle.
+  - A kind counts as lent for as long as any shard could have it, provided that each recall is taken to every shard before it's finished.
+  - A kind isn't lent again while it's being recalled, and it stops counting as lent when the recall is finished.
+- **A shard.** It admits a caller exactly when all of these hold, and otherwise sends it to the hub:
+  - The shard has room, and has been lent the caller's kind.
+  - Nobody that it admitted and who is still inside conflicts with the caller, going by the mask that the caller brings.
+  - Each call or part of a bundle that it sent to the hub with a key in the same *bucket* has come back. A bucket is one in 1,024 of the keys.
+- **A shard's reports to the hub.** If someone that a shard admitted conflicts with a later call or part, or has its kind recalled, it's in each report until it leaves.
 
-  The proof counts overtakes in its own record of who has entered, once for each caller, and not by the gate's counters. It judges conflicts by comparing parts, and not by the gate's indexes. A departure frees its place, and changes nobody else's except by letting waiters in.
-- **A shard.** It admits a caller exactly when it has room, it has been lent the caller's kind, none of its holders is of a kind that it's told to keep from that key, and nobody that it sent to the hub with a key in the same bucket is still away. That includes each part of a bundle that it was shown. Its reports have each holder that a caller or such a part conflicted with, or whose kind was recalled, until that holder leaves.
-- **Loans.** No kind counts as lent to the shards while an operation that conflicts with all of that kind is at the hub, alone or in a bundle. A kind goes on counting as lent for as long as a shard could have it, provided that a caller finishes a recall only after taking it to every shard. Nothing is lent while a recall is under way, and once it's finished, the kinds that it recalled no longer count as lent.
-
-**The hub's rules aren't proved of the whole gate,** since the proofs stop at each lock. These are only tested, of single calls and bundles alike, urgent or not:
-- That callers pass the right table, limit, key, urgency and masks to the hub and the shards, and carry reports, recalls and loans between them, so that the hub knows of the holders that matter. Generated runs compare the whole gate with a plain one, on tables of 4, 64, 65 and 130 kinds. Others hold callers up or stop them between any two of their locked calls, and check the first three rules after each. Simulated and real threads check the first two rules, and that none is stuck.
+These are only tested, of single calls and bundles alike, urgent or not:
+- That callers pass the right table, limit, key, urgency and masks to the hub and the shards, and carry reports, recalls and loans between them, so that the hub's rules hold of the whole gate. Generated runs compare the whole gate with a plain one, on tables of 4, 64, 65 and 130 kinds. Others hold callers up or stop them between any two of the locks that they take, and check the first three rules after each. Simulated and real threads check the first two rules, and that no caller is stuck.
 - That a bundle shows each of its parts to the right shard, and keeps those keys from the shards until it has left the hub.
-- That a waiter is woken once it has entered, so that no caller is stuck, and that the oldest goes first, among urgent waiters and among ordinary ones.
-- That a caller that fails, panics, times out or is canceled gives up its place. Generated runs also stop callers before each of their locked calls that change anything, and check that nobody is left behind and that the shards admit every key again.
-- That a dropped gate frees its hub, its shards and its addresses, even if its owner is stopped.
+- That the oldest goes first, among urgent waiters and among ordinary ones.
+- That a waiter is woken once it has been admitted, and that its work doesn't start before then.
+- That a caller that fails, panics, times out or is canceled gives up its place. Generated runs also stop callers before each step that changes the gate, and check that nobody is left behind and that the shards admit every key again.
+- That a dropped gate frees its hub and its shards, even if its owner is stopped.
 
-Each call checks at run time that its kind is in the table, that it has a key just if its kind does, and that it's under the `with` where its gate was made. A bundle checks all of its parts before it takes anything. If a check fails, the caller panics. The hub also checks on every arrival that the caller's rivals have been recalled, and that no recall is finished twice.
+Each call checks at run time that its kind is in the table, that it has a key just if its kind does, and that it's under the `with` where its gate was made. A bundle checks all of its parts before it takes anything. If a check fails, the caller panics.
+
+The hub also checks on every arrival that the kinds that had to be recalled have been, and that no recall is finished twice. Only a bug in this package could fail those checks, and that would end the process.
