@@ -6,7 +6,7 @@
 ## Rules that must always hold
 A caller is a single call or a bundle. Two callers conflict just if some part of one is incompatible with some part of the other, where a single call has one part. These hold whether a caller is urgent or ordinary.
 
-1. Two callers that conflict are never inside together.
+1. Two callers that conflict are never inside together, however a program provides its gates.
 2. No waiter is overtaken by conflicting arrivals more than the chosen number of times.
 3. Nobody waits unless a conflicting caller is inside, or a conflicting waiter that came earlier is protected, which means that it has been overtaken as often as it may be.
 4. A table that contradicts itself is refused, and any other means just what it says.

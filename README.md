@@ -38,7 +38,7 @@ demo/main.stet guards a real structure.
 | Call | What it does |
 |-|-|
 | `compile(kinds, rules)` | Returns a table, of any number of kinds. It fails if a pair has two answers, or if a rule compares the keys of a kind that has none. |
-| `provider()` | Holds all of your gates. Provide it once, around the call that starts the threads. |
+| `provider()` | Holds all of your gates. Provide it once, around the call that starts the threads. It's a list with a lock for each item, so a shorter one makes gates slower, but not wrong. An empty one panics. |
 | `Gate.new(rules, max_overtakes)` | Opens a gate. With 0, operations that conflict enter in the order that they arrived. More makes larger groups. |
 | `door.run(kind, key, timeout, is_urgent, work)` | Waits its turn, and returns what `work` does. It leaves however `work` ends, even by a panic. If the wait times out or is canceled, it fails with a `tasks.CancelReason`. |
 | `door.run_bundle(parts, timeout, is_urgent, work)` | The same, for several operations at once (see Bundles). |
@@ -212,6 +212,7 @@ These are only tested, of single calls and bundles alike, urgent or not:
 - That the oldest goes first, among urgent waiters and among ordinary ones.
 - That a waiter is woken once it has been admitted, and that its work doesn't start before then.
 - That a caller that fails, panics, times out or is canceled gives up its place. Generated runs also stop callers before each step that changes the gate, and check that nobody is left behind and that the shards admit every key again.
+- That gates keep the rules, and leave each other alone, when the list that holds them has any size from 1 to 256.
 - That a dropped gate frees its hub and its shards, even if its owner is stopped.
 
 Each call checks at run time that its kind is in the table, that it has a key just if its kind does, and that it's under the `with` where its gate was made. A bundle checks all of its parts before it takes anything. If a check fails, the caller panics.

@@ -8,47 +8,19 @@
 // locks, since a package may use `atomic` only if its users trust it with all of their rights.
 part of gate
 
-// The runtime gives a lock of its own to each of this many.
-const stripe_count = 128
-
-// Says where a hub or a shard is kept. Its remainder by `stripe_count` is the stripe, and its
-// quotient is the row. A gate has a run of addresses, which are its shards' and then its hub's.
-type Address = Int
-
+// A gate has a run of addresses, which are its shards' and then its hub's.
 const addresses_per_gate = shard_count + 1
 
 fn shard_address(hub: Address, shard: Int) -> Address { hub - shard_count + shard }
 
 fn hub_address(address: Address) -> Address { address - address % addresses_per_gate + shard_count }
 
-// Only `Notify.new` gives ids that no other set of stripes has. Nothing waits on these.
-type GateId = tasks.Notify
-
 // Stripe 0 also hands out the hubs' addresses. They're used again once their gate has closed.
 pub port type Stripe {
-  shards: List<Box<OpenShard>?> = [],
-  hubs: List<Box<OpenHub>?> = [],
+  shards: Shelf<Shard> = Shelf.new(),
+  hubs: Shelf<Hub> = Shelf.new(),
   owners: List<GateId?> = [],  // It has an item for each run of addresses that's been handed out.
   free_addresses: List<Address> = [],
-}
-
-type OpenShard { id: GateId, shard: Shard }
-type OpenHub { id: GateId, hub: Hub }
-
-inline fn Stripe.shard(self, address: Address, id: GateId) -> edit Shard? {
-  if edit @shards.get(address / stripe_count) is some(some(open)) and open.id == id {
-    return open.shard
-  }
-
-  none
-}
-
-inline fn Stripe.hub(self, address: Address, id: GateId) -> edit Hub? {
-  if edit @hubs.get(address / stripe_count) is some(some(open)) and open.id == id {
-    return open.hub
-  }
-
-  none
 }
 
 internal fn Stripe.take_address(edit self, _stripe: Int, id: GateId) -> Address {
@@ -68,19 +40,18 @@ internal fn Stripe.give_back_address(edit self, _stripe: Int, address: Address, 
 // Calls to a hub. One that returns an optional returns none if there's no such gate.
 
 internal fn Stripe.open_hub(edit self, address: Address, id: GateId, take hub: Hub) {
-  while @hubs.size <= address / stripe_count { @hubs.push(none) }
-  @hubs[address / stripe_count] = Box.of(OpenHub { id, hub })
+  @hubs.add(address, id, hub)
 }
 
 // Returns the shards that it had.
 internal fn Stripe.close_hub(edit self, address: Address, id: GateId) -> ShardSet? {
-  shards = (try @hub(address, id)).opened
-  @hubs[address / stripe_count] = none
+  shards = (try @hubs.get(address, id)).opened
+  @hubs.remove(address, id)
   shards
 }
 
 internal fn Stripe.open_shard(edit self, address: Address, id: GateId, shard: Int) -> Terms? {
-  edit hub = try @hub(address, id)
+  edit hub = try @hubs.get(address, id)
   hub.open_shard(shard)
 }
 
@@ -105,7 +76,7 @@ internal fn Stripe.arrive(
     return @arrive_bundle(address, id, Bundle.new([operation], is_urgent), reports, receipt)
   }
 
-  edit hub = try @hub(address, id)
+  edit hub = try @hubs.get(address, id)
   catch_up(edit hub, reports, receipt)
   if hub.needs_recall(operation.kind) { return :recall(hub.start_recall(operation.kind)) }
   :arrived(hub.arrive(operation))
@@ -119,7 +90,7 @@ internal fn Stripe.arrive_bundle(
   reports: [Report],
   receipt: Receipt?,
 ) -> Answer? uses tasks {
-  edit hub = try @hub(address, id)
+  edit hub = try @hubs.get(address, id)
   catch_up(edit hub, reports, receipt)
   if hub.needs_bundle_recall(bundle) { return :recall(hub.start_bundle_recall(bundle)) }
   :arrived(hub.arrive_bundle(bundle))
@@ -137,11 +108,11 @@ inline fn catch_up(edit hub: Hub, reports: [Report], receipt: Receipt?) uses tas
 }
 
 internal fn Stripe.give_up_recall(edit self, address: Address, id: GateId, recall: RecallId) {
-  if edit @hub(address, id) is some(hub) { hub.give_up_recall(recall) }
+  if edit @hubs.get(address, id) is some(hub) { hub.give_up_recall(recall) }
 }
 
 internal fn Stripe.is_inside(self, address: Address, id: GateId, ticket: Ticket) -> Bool {
-  @hub(address, id) is some(hub) and hub.is_inside(ticket)
+  @hubs.get(address, id) is some(hub) and hub.is_inside(ticket)
 }
 
 // Returns none if the waiter has entered.
@@ -151,7 +122,7 @@ internal fn Stripe.next_wake(
   id: GateId,
   ticket: Ticket,
 ) -> tasks.Notify? uses tasks {
-  edit hub = @hub(address, id) else panic("a waiter's gate is open")
+  edit hub = @hubs.get(address, id) else panic("a waiter's gate is open")
   hub.next_wake(ticket)
 }
 
@@ -161,7 +132,7 @@ data Chores { wakes: List<tasks.Notify> = [], loan: Loan? = none, terms: Terms? 
 
 internal fn Stripe.leave(edit self, address: Address, id: GateId, ticket: Ticket) -> Chores
     uses tasks {
-  edit hub = @hub(address, id) else return Chores {}
+  edit hub = @hubs.get(address, id) else return Chores {}
   var due = Due()
   hub.leave(ticket, edit due)
   Chores { wakes: due, loan: hub.lend(), terms: hub.terms() }
@@ -174,7 +145,7 @@ internal fn Stripe.mirror(
   id: GateId,
   report: Report,
 ) -> List<tasks.Notify> uses tasks {
-  edit hub = @hub(address, id) else return []
+  edit hub = @hubs.get(address, id) else return []
   var due = Due()
   hub.mirror(report, edit due)
   due
@@ -189,7 +160,7 @@ internal fn Stripe.enter_shard(
   operation: Operation,
   clashes: Mask,
 ) -> Entry? {
-  edit shard = try @shard(address, id)
+  edit shard = try @shards.get(address, id)
   shard.arrive(operation, clashes)
 }
 
@@ -200,32 +171,32 @@ internal fn Stripe.forward_part(
   key: Int,
   clashes: Mask,
 ) -> (Pass, Bool)? {
-  edit shard = try @shard(address, id)
+  edit shard = try @shards.get(address, id)
   shard.forward(key, clashes)
 }
 
 // Returns false if the hub needs a report.
 internal fn Stripe.leave_shard(edit self, address: Address, id: GateId, ticket: Ticket) -> Bool {
-  edit shard = @shard(address, id) else return true
+  edit shard = @shards.get(address, id) else return true
   shard.leave(ticket)
 }
 
 internal fn Stripe.has_guest(self, address: Address, id: GateId, ticket: Ticket) -> Bool {
-  @shard(address, id) is some(shard) and shard.has(ticket)
+  @shards.get(address, id) is some(shard) and shard.has(ticket)
 }
 
 internal fn Stripe.report(edit self, address: Address, id: GateId) -> Report? {
-  (try @shard(address, id)).report(address % addresses_per_gate)
+  (try @shards.get(address, id)).report(address % addresses_per_gate)
 }
 
 internal fn Stripe.release(edit self, address: Address, id: GateId, pass: Pass, terms: Terms?) {
-  edit shard = @shard(address, id) else return
+  edit shard = @shards.get(address, id) else return
   shard.release(pass)
   if terms is some(latest) { shard.accept(latest) }
 }
 
 internal fn Stripe.lend(edit self, address: Address, id: GateId, terms: Terms) {
-  if edit @shard(address, id) is some(shard) { shard.accept(terms) }
+  if edit @shards.get(address, id) is some(shard) { shard.accept(terms) }
 }
 
 // It opens the shard if need be, so a recall can't miss one that's about to open on older terms.
@@ -236,17 +207,13 @@ internal fn Stripe.set_terms(
   id: GateId,
   terms: Terms,
 ) -> (Int, Report?) {
-  if @shard(address, id) is none {
-    while @shards.size <= address / stripe_count { @shards.push(none) }
-    @shards[address / stripe_count] = Box.of(OpenShard { id, shard: Shard.new() })
-  }
-
-  edit shard = @shard(address, id) else panic("it has just been opened")
+  if @shards.get(address, id) is none { @shards.add(address, id, Shard.new()) }
+  edit shard = @shards.get(address, id) else panic("it has just been opened")
   shard.accept(terms)
   report = if shard.has_exports() { some(shard.report(address % addresses_per_gate)) } else { none }
   (shard.take_admissions(), report)
 }
 
 internal fn Stripe.close_shard(edit self, address: Address, id: GateId) {
-  if @shard(address, id) is not none { @shards[address / stripe_count] = none }
+  @shards.remove(address, id)
 }
