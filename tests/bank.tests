@@ -349,3 +349,51 @@ test "an urgent waiter that has been overtaken often enough holds back only late
 
   expect entry_times(open(1), visits) == [0, 1, 10, 30, 4, 40]
 }
+
+// Keeps the thread busy without waiting.
+fn compute(time: Duration) { sim.block_core(time) }
+
+// Returns why the call failed, or none if its work ran.
+fn Visit.attempt(self, door: Gate<Op>, work: fn()) -> tasks.CancelReason? {
+  match @call {
+    :single(kind, key) => door.run(kind, key, @timeout, @is_urgent, work)
+    :bundle(parts) => door.run_bundle(parts, @timeout, @is_urgent, work)
+  } catch reason {
+    return reason
+  }
+
+  none
+}
+
+test "a waiter whose time runs out while the holder computes fails, and the next one enters" {
+  (door, withdrawal) = (open(16), ordinary(:withdraw, 1))
+  (deadline, timeout) = each((10ms, forever), (forever, 10ms))
+  late = Visit {
+    call: each(withdrawal.call, transfer(1, 2)),
+    timeout,
+    is_urgent: each(false, true),
+  }
+
+  reasons = tasks.map_index(3, at => match at {
+    0 => withdrawal.attempt(door, () => {
+      _ = tasks.sleep(1ms)
+      compute(500ms)
+    })
+    1 => tasks.limit_waits(deadline, () => late.attempt(door, () => panic("it ran")))
+    else => withdrawal.attempt(door, () => {})
+  })
+
+  expect reasons == [none, some(:timed_out), none] and is_idle(door)
+}
+
+test "timeouts hold in a line whose work only computes" {
+  (door, withdrawal) = (open(16), Visit { ..ordinary(:withdraw, 1), timeout: 100ms })
+  reasons = tasks.map_index(1000, at => withdrawal.attempt(door, () => {
+    if at == 0 { _ = tasks.sleep(50ms) }
+    compute(5ms)
+  }))
+
+  expect reasons[..10].all(reason => reason is none)
+  expect reasons[10..].all(reason => reason is some(:timed_out))
+  expect door.run(:audit, timeout: 0s, () => true)
+}
