@@ -1,7 +1,7 @@
 # Notes
 
 ## Open questions
-- Should an urgent caller pass a protected waiter? The ticket sends it "ahead of the ordinary waiters", but SPEC.md limits how often any waiter is overtaken (rule 2), and the ticket doesn't lift that. So it doesn't pass one that it conflicts with. With a limit of 16, only the first 16 urgent reads get past a batch of withdrawals, and the next waits for what's left of the batch. To let them all pass, rule 2 would need an exception, and a stream of urgent callers could then keep an ordinary one out forever.
+None.
 
 ## Rules that must always hold
 A caller is a single call or a bundle. Two callers conflict just if some part of one is incompatible with some part of the other, where a single call has one part. These hold whether a caller is urgent or ordinary.
@@ -13,6 +13,7 @@ A caller is a single call or a bundle. Two callers conflict just if some part of
 5. A caller that fails, panics, times out, is canceled or is stopped by a limit gives up its place, and leaves the gate no slower for later callers.
 6. A bundle is inside with all of its parts or with none. So callers that don't nest their calls never block each other forever, in whatever order they list their parts.
 7. Where no caller is urgent, the oldest waiter that may enter goes first.
+8. A caller that had to wait starts its work only if, when it gets to go on, its timeout hasn't run out, its deadline hasn't passed and it isn't canceled. Otherwise it fails with that reason, and leaves nobody stuck behind it.
 
 ## Other rules
 - A pair that a table leaves out is never compatible. That goes for a kind paired with itself too.
@@ -25,6 +26,6 @@ A caller is a single call or a bundle. Two callers conflict just if some part of
 - When several waiters may enter, the urgent ones go first, oldest first, and then the ordinary ones, oldest first. That's all that urgency changes.
 - "Earlier" and "later" go by arrival, even for an urgent caller. So it overtakes each earlier conflicting waiter that it passes, and an earlier waiter that enters before it hasn't overtaken it.
 - A caller that's already canceled or past its deadline doesn't enter, even an empty gate or with an empty bundle.
-- A timeout limits only the wait. With 0s, a caller enters at once or fails.
+- A waiter that's both canceled and out of time fails with the cancel's reason.
 - A holder that panics stays inside until the cleanups of its own values have run. The gate undoes nothing, and doesn't tell the next holder.
 - A gate keeps the memory of its largest crowd until it's dropped.

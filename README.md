@@ -51,6 +51,12 @@ A caller *arrives* at one moment during its call of `run`: when a shard admits i
 - A key is an Int. For a name, use its id or a hash of it. Names with the same hash count as one key, which can only cause a wait.
 - Don't call a gate from inside its own `work`, since that can wait forever. Use a bundle instead. Enter several gates in a fixed order, as you would take locks.
 
+## Timeouts
+A caller that had to wait starts its work only if, when it gets to go on, its timeout hasn't run out, its task's deadline hasn't passed and it isn't canceled. Otherwise it fails with that reason and gives up its place, even if its turn came in time. Such a turn still counts as an overtake of those that it passed.
+
+- A timeout never cuts short work that has started. Like any time limit on a task, it's rounded up to a whole millisecond.
+- With a timeout of zero, a caller enters at once or fails. It may count as a waiter for the moment that it takes to fail, and so make another such call fail.
+
 ## Bundles
 A transfer touches two accounts, so it enters with a *bundle* of two *parts*. Each is a `gate.Part`, which is a kind and its key, or `none` if the kind has no key.
 
@@ -211,6 +217,7 @@ These are only tested, of single calls and bundles alike, urgent or not:
 - That a bundle shows each of its parts to the right shard, and keeps those keys from the shards until it has left the hub.
 - That the oldest goes first, among urgent waiters and among ordinary ones.
 - That a waiter is woken once it has been admitted, and that its work doesn't start before then.
+- That a waiter whose time is up, or that's canceled, doesn't start its work, even when other tasks keep its thread busy.
 - That a caller that fails, panics, times out or is canceled gives up its place. Generated runs also stop callers before each step that changes the gate, and check that nobody is left behind and that the shards admit every key again.
 - That gates keep the rules, and leave each other alone, when the list that holds them has any size from 1 to 256.
 - That a dropped gate frees its hub and its shards, even if its owner is stopped.

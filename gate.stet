@@ -115,7 +115,8 @@ pub fn Gate.new(rules: Table<K>, max_overtakes: Size) -> Gate<K> uses Gates, tas
 // kind has one, and not otherwise. The operation leaves however `work` ends, even by a panic.
 //
 // It fails without calling `work` if the task is canceled, or with `:timed_out` if `timeout` or the
-// task's deadline passes first. `timeout` limits only the wait, so with 0s it enters now or never.
+// task's deadline passes first. A waiter is judged when it gets to go on, even if its turn came in
+// time. `timeout` limits only the wait, so with 0s it enters now or never.
 //
 // If it `is_urgent` and has to wait, it goes ahead of the ordinary waiters. That counts as
 // overtaking them, so it still waits for one that it conflicts with and that can't be overtaken any
@@ -171,22 +172,22 @@ pub fn Gate.run_bundle<K: Kind, R: Any, E>(
   work()
 }
 
-// Returns false if the wait ended before the caller had entered. There mustn't be a wait between
-// the arrival and this call, or the wake could be missed.
+// Returns true if the caller has entered, and is still in time and isn't canceled. There mustn't be
+// a wait between the arrival and this call, or the wake could be missed.
 internal fn wait_for_turn(seat: Seat, wake: tasks.Notify, timeout: Duration) -> Bool {
-  has_entered = if timeout < forever {
-    tasks.limit_waits(timeout, () => wait_until_inside(seat, wake))
+  if timeout < forever {
+    tasks.limit_waits(timeout, () => enters_in_time(seat, wake))
   } else {
-    wait_until_inside(seat, wake)
+    enters_in_time(seat, wake)
   }
-
-  // Its turn may have come just as its time ran out.
-  has_entered or (not tasks.is_canceled() and seat.is_inside())
 }
 
-fn wait_until_inside(seat: Seat, first_wake: tasks.Notify) -> Bool {
+fn enters_in_time(seat: Seat, first_wake: tasks.Notify) -> Bool {
   var wake = first_wake
-  while wake.wait() is :woke { wake = seat.next_wake() else return true }
+  while wake.wait() is :woke {
+    // Other tasks may have kept the thread for a long time since the wake.
+    wake = seat.next_wake() else return not tasks.is_canceled()
+  }
 
   false
 }

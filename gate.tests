@@ -79,14 +79,14 @@ test "a shard admits callers again once a conflict is over" {
   expect door.arrive(add).0.route is :guest
 }
 
-test "a waiter whose turn came before its wake did enters, unless it's canceled" {
+test "a waiter whose turn came before its wake did still times out, or is canceled" {
   door = Gate.new(tally.compile(), max_overtakes: 0)
   holder = door.arrive(reset).0
   (waiter, some(wake)) = door.arrive(each(add, reset)) else panic("a reset is inside")
   expect not wait_for_turn(waiter, wake, 1s)
 
   _ = Gates.leave(door.hub, door.id, holder.ticket)  // The holder hasn't sent its wakes yet.
-  expect wait_for_turn(waiter, wake, 1s)
+  expect waiter.is_inside() and not wait_for_turn(waiter, wake, 1s)
   expect not tasks.cancel_when(() => wait_for_turn(waiter, wake, forever), () => {})
 }
 

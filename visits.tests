@@ -221,8 +221,10 @@ fn visit(door: Gate<Kind>, request: Request, edit rng: random.Rng) {
 fn stay(seat: Seat, wake: tasks.Notify?, edit rng: random.Rng) {
   // Most callers wait forever, so that a lost wake can't go unnoticed.
   timeout = if rng.below(4) == 0 { 1ms * rng.below(30) } else { forever }
+  start = Clock.monotonic()
   has_entered = if wake is some(entered) { wait_for_turn(seat, entered, timeout) } else { true }
-  expect has_entered == seat.is_inside()
+  is_in_time = wake is none or Clock.monotonic() - start < timeout
+  expect has_entered == (seat.is_inside() and is_in_time)
   if has_entered { _ = tasks.sleep(1ms * rng.below(20)) }
   leave_in_steps(seat, edit rng)
 }
