@@ -134,3 +134,10 @@ test "an urgent call that conflicts with nobody uses only its shard" {
   door = Gate.new(tally.compile(), max_overtakes: 0)
   expect door.arrive(add, is_urgent: true).0.route is :guest
 }
+
+test "overlapping additions go back to their shard once a reset has gone" {
+  door = Gate.new(tally.compile(), max_overtakes: 16)
+  seats = [add, reset, add].map(operation => door.arrive(operation).0)
+  for seat in seats[..2] { seat.leave() }
+  expect seats[2].is_inside() and door.arrive(add).0.route is :guest
+}
