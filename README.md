@@ -209,12 +209,14 @@ The hub and the shards (see Speed) are each proved by themselves. **That they wo
 - **A shard.** It admits a caller exactly when all of these hold, and otherwise sends it to the hub:
   - The shard has room, and has been lent the caller's kind.
   - Nobody that it admitted and who is still inside conflicts with the caller, going by the mask that the caller brings.
-  - Each call or part of a bundle that it sent to the hub with a key in the same *bucket* has come back. A bucket is one in 1,024 of the keys.
+  - Each single call that it sent to the hub and that conflicts with the caller has come back, going by the same mask.
+  - Each part of a bundle that it sent to the hub with a key in the same *bucket* has come back. A bucket is one in 1,024 of the keys.
 - **A shard's reports to the hub.** If someone that a shard admitted conflicts with a later call or part, or has its kind recalled, it's in each report until it leaves.
 
 These are only tested, of single calls and bundles alike, urgent or not:
 - That callers pass the right table, limit, key, urgency and masks to the hub and the shards, and carry reports, recalls and loans between them, so that the hub's rules hold of the whole gate. Generated runs compare the whole gate with a plain one, on tables of 4, 64, 65 and 130 kinds. Others hold callers up or stop them between any two of the locks that they take, and check the first three rules after each. Simulated and real threads check the first two rules, and that no caller is stuck.
 - That a bundle shows each of its parts to the right shard, and keeps those keys from the shards until it has left the hub.
+- That a caller goes back to using its shard as soon as those that it conflicts with have gone, even if traffic never pauses.
 - That the oldest goes first, among urgent waiters and among ordinary ones.
 - That a waiter is woken once it has been admitted, and that its work doesn't start before then.
 - That a waiter whose time is up, or that's canceled, doesn't start its work, even when other tasks keep its thread busy.

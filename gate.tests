@@ -46,6 +46,7 @@ test "a report that's late doesn't bring back a guest who has left" {
 
   // The guest leaves its shard, and another caller gets to the hub before either report does.
   _ = Gates.leave_shard(guest.address, door.id, guest.ticket)
+  _ = Gates.forward_part(guest.address, door.id, get.key, 0)  // Or the shard would admit a get.
   other = each(get, reset)
   expect door.arrive(other).0.is_inside()
   answer =
@@ -63,7 +64,7 @@ test "a guest that's stopped before its report gives one when it leaves again" {
   expect waiter.is_inside()
 }
 
-test "leaving twice doesn't open a bucket that another caller has closed" {
+test "leaving twice doesn't make a shard forget another caller that's at the hub" {
   door = Gate.new(tally.compile(), max_overtakes: 0)
   guest = door.arrive(add).0
   (first, second) = (door.arrive(get).0, door.arrive(get).0)

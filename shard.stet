@@ -3,8 +3,9 @@
 // waiters.
 //
 // So that the hub can decide exactly, two things hold while a caller is there:
-// - The shard admits nobody who conflicts with it. A forwarded caller closes its key's *bucket*,
-//   and a wide one has the kinds of its rivals recalled.
+// - The shard admits nobody who conflicts with it. It remembers each call that it has forwarded, a
+//   bundle's part closes its key's whole *bucket*, and a wide caller has its rivals' kinds
+//   recalled.
 // - The guests that it conflicts with are *exported*, which means that they're in every report.
 import ./groups { Operation }
 import ./line { Ticket }
@@ -41,22 +42,41 @@ internal data Report { shard: Int, version: Int, guests: List<Guest> }
 // Names one forwarded caller. A shard never gives the same one twice.
 internal type Pass = Int
 
+// Whom a pass was given to. A single call mustn't close its bucket, or it would send the next one
+// to the hub, which would send the next, for as long as they overlapped.
+type Away = call(Operation) | part_in(u8)
+
+fn Away.bucket(self) -> u8 {
+  match self {
+    :call(operation) => bucket_of(operation.key)
+    :part_in(bucket) => bucket
+  }
+}
+
 // The fields that every call uses come first, so that they share a cache line.
 internal type Shard {
   lent: Mask = 0,
   clock: Int = 0,
-  closed: u32 = 0,   // It has a bit for each bucket whose count in `forwarded` isn't 0.
+  watched: u32 = 0,  // It has a bit for each bucket whose count in `forwarded` isn't 0.
   exported: u8 = 0,  // It has a bit for each place in the lobby.
   lobby: Lobby,
   forwarded: [u32; 1 << bucket_bits] = [0; 1 << bucket_bits],
-  away: Map<Pass, u8> = Map(),  // The bucket of each forwarded caller that hasn't been released.
+  away: Map<Pass, Away> = Map(),  // Each forwarded caller that hasn't been released.
+  parts_away: [u32; 1 << bucket_bits] = [0; 1 << bucket_bits],
+  one_call_away: Operation? = none,
+  calls_away: Map<Operation, Int> = Map(),  // It counts the others. Usually there are none.
   next_pass: Pass = 0,
   epoch: Int = -1,
   version: Int = 0,
   counted: Int = 0,  // The clock at the last `take_admissions`.
 }
-  claim every bucket, count in @forwarded { has_bit(@closed, bucket) == (count > 0) }
+  claim every bucket, count in @forwarded { has_bit(@watched, bucket) == (count > 0) }
   claim every bucket, count in @forwarded { count == @away_from(bucket) }
+  claim every bucket, count in @parts_away { count == @count_away(:part_in(u8(bucket))) }
+  claim every call: Operation {
+    (@calls_away.get(call) else 0) + Int(@one_call_away == call) == @count_away(:call(call))
+  }
+  claim every _, count in @calls_away { count > 0 }
   claim every pass, _ in @away { pass < @next_pass }
   claim every slot in 1..=lobby_size {
     if @exports(slot) { @lobby.guest_in(slot) is not none }
@@ -73,7 +93,7 @@ internal type Shard {
   // Only new terms change what it's been lent, and only a release ends a caller's time away.
   claim every method except [accept] { @lent == old @lent and @epoch == old @epoch }
   claim every method except [release] {
-    every pass, bucket in old @away { @away.get(pass) == bucket }
+    every pass, caller in old @away { @away.get(pass) == caller }
   }
   // A recall misses no guest.
   claim every slot in 1..=lobby_size {
@@ -91,7 +111,17 @@ internal type Shard {
     every slot in 1..=lobby_size { @keeps(old self, slot) }
   }
 
-spec fn Shard.away_from(self, bucket: Int) -> Int { @away.values().count(each => each == bucket) }
+spec fn Shard.away_from(self, bucket: Int) -> Int {
+  @away.values().count(each => each.bucket() == bucket)
+}
+
+spec fn Shard.count_away(self, caller: Away) -> Int { @away.values().count(each => each == caller) }
+
+spec fn Shard.may_have_rival_away(self, key: Int, clashes: Mask) -> Bool {
+  @count_away(:part_in(bucket_of(key))) > 0 or any kind in 0..64 {
+    has_bit(clashes, kind) and @count_away(:call(Operation { kind, key })) > 0
+  }
+}
 
 spec fn Shard.exports(self, slot: Int) -> Bool { has_bit(@exported, slot - 1) }
 
@@ -120,13 +150,11 @@ internal inline fn Shard.arrive(edit self, operation: Operation, clashes: Mask) 
     (old self).has_rival_in(slot, operation.key, clashes)
   }
 
-  spec own = bucket_of(operation.key)
-
   // It admits just those who can't conflict with a guest or with anyone at the hub, if it has room.
   claim (result is :admitted(_))
     == (not has_rival
       and has_kind(old @lent, operation.kind)
-      and (old self).away_from(own) == 0
+      and not (old self).may_have_rival_away(operation.key, clashes)
       and (old @lobby).has_room())
   claim if result is :admitted(ticket) {
     @lobby.guest_in(ticket.slot) is some(guest)
@@ -135,9 +163,9 @@ internal inline fn Shard.arrive(edit self, operation: Operation, clashes: Mask) 
       and guest.operation() == operation
   }
 
-  // Any other closes its bucket, and is told to report each guest that it conflicts with.
+  // Any other counts as away, and is told to report each guest that it conflicts with.
   claim if result is :forwarded(pass) | :forwarded_past_guests(pass) {
-    pass == old @next_pass and @next_pass > pass and @away.get(pass) == own
+    pass == old @next_pass and @next_pass > pass and @away.get(pass) == Away.call(operation)
   }
 
   claim every pass: Pass {
@@ -151,15 +179,15 @@ internal inline fn Shard.arrive(edit self, operation: Operation, clashes: Mask) 
   }
 
   rivals = @rival_guests(operation.key, clashes)
-  bucket = bucket_of(operation.key)
-  is_open = @lent & bit_of(operation.kind) != 0 and @closed & (u32(1) << bucket) == 0
-  if is_open and rivals == 0 and @lobby.has_room() {
+  is_open = @lent & bit_of(operation.kind) != 0 and rivals == 0 and @lobby.has_room()
+  is_watched = @watched & (u32(1) << bucket_of(operation.key)) != 0
+  if is_open and not (is_watched and @may_meet_at_hub(operation.key, clashes)) {
     number = @clock
     @clock += 1
     return :admitted(Ticket { number, slot: @lobby.add(number, operation) })
   }
 
-  pass = @close_bucket(bucket)
+  pass = @give_pass(:call(operation))
   @export_guests(rivals)
   if rivals == 0 { :forwarded(pass) } else { :forwarded_past_guests(pass) }
 }
@@ -169,7 +197,8 @@ internal inline fn Shard.arrive(edit self, operation: Operation, clashes: Mask) 
 internal fn Shard.forward(edit self, key: Int, clashes: Mask) -> (Pass, Bool) {
   claim result.0 == old @next_pass and @next_pass > result.0
   claim every pass: Pass {
-    @away.get(pass) == if pass == result.0 { some(bucket_of(key)) } else { (old @away).get(pass) }
+    @away.get(pass)
+      == if pass == result.0 { some(Away.part_in(bucket_of(key))) } else { (old @away).get(pass) }
   }
 
   claim result.1 == any slot in 1..=lobby_size { (old self).has_rival_in(slot, key, clashes) }
@@ -178,7 +207,7 @@ internal fn Shard.forward(edit self, key: Int, clashes: Mask) -> (Pass, Bool) {
   }
 
   rivals = @rival_guests(key, clashes)
-  pass = @close_bucket(bucket_of(key))
+  pass = @give_pass(:part_in(bucket_of(key)))
   @export_guests(rivals)
   (pass, rivals != 0)
 }
@@ -191,11 +220,38 @@ inline fn Shard.rival_guests(self, key: Int, clashes: Mask) -> u8 {
   @lobby.places_where(guest => guest.key == key and clashes & bit_of(guest.kind) != 0)
 }
 
-fn Shard.close_bucket(edit self, bucket: u8) -> Pass {
+fn Shard.may_meet_at_hub(self, key: Int, clashes: Mask) -> Bool {
+  claim result == @may_have_rival_away(key, clashes)
+
+  for kind in bits_of(clashes) {
+    invariant every left in 0..64 {
+      if has_bit(_rest.left, left) { has_bit(clashes, left) }
+    }
+
+    invariant every done in 0..64 {
+      if has_bit(clashes, done) and @count_away(:call(Operation { kind: done, key })) > 0 {
+        has_bit(_rest.left, done)
+      }
+    }
+
+    call = Operation { kind, key }
+    if @one_call_away == call or @calls_away.has(call) { return true }
+  }
+
+  @parts_away[bucket_of(key)] > 0
+}
+
+fn Shard.give_pass(edit self, caller: Away) -> Pass {
   pass = replace(edit @next_pass, @next_pass + 1)
-  @away[pass] = bucket
-  @forwarded[bucket] += 1
-  @closed |= u32(1) << bucket
+  @away[pass] = caller
+  @forwarded[caller.bucket()] += 1
+  @watched |= u32(1) << caller.bucket()
+  match caller {
+    :call(operation) if @one_call_away is none => @one_call_away = operation
+    :call(operation) => @calls_away.get_or_insert(operation, 0) += 1
+    :part_in(bucket) => @parts_away[bucket] += 1
+  }
+
   pass
 }
 
@@ -204,9 +260,16 @@ internal fn Shard.release(edit self, pass: Pass) {
   claim not @away.has(pass)
   claim every other: Pass { other == pass or @away.get(other) == (old @away).get(other) }
 
-  bucket = @away.swap_remove(pass) else return
-  @forwarded[bucket] -= 1
-  if @forwarded[bucket] == 0 { @closed &= ~(u32(1) << bucket) }
+  caller = @away.swap_remove(pass) else return
+  @forwarded[caller.bucket()] -= 1
+  if @forwarded[caller.bucket()] == 0 { @watched &= ~(u32(1) << caller.bucket()) }
+  match caller {
+    :call(operation) if @one_call_away == operation => @one_call_away = none
+    :call(operation) => if @calls_away.swap_remove(operation) is some(count) and count > 1 {
+      @calls_away[operation] = count - 1
+    }
+    :part_in(bucket) => @parts_away[bucket] -= 1
+  }
 }
 
 internal fn Shard.has(self, ticket: Ticket) -> Bool { @lobby.has(ticket.slot, ticket.number) }

@@ -17,17 +17,21 @@ fn lent_everything() -> Shard {
 }
 
 expect shard_of(0) == shard_of(34) and bucket_of(0) != bucket_of(34)
+expect shard_of(0) == shard_of(610) and bucket_of(0) == bucket_of(610)
 
-test "a conflict exports the guest, and closes only its bucket until the caller is back" {
+test "a conflict exports the guest, and keeps out only its own rivals until the caller is back" {
   var shard = lent_everything()
   guest = shard.admit(0, 0)
   :forwarded_past_guests(first) = shard.visit(0, 0) else panic("it conflicts with the guest")
   expect shard.exported_keys() == [0]
-  :forwarded(second) = shard.visit(1, 0) else panic("its bucket is closed")
-  expect shard.visit(0, 34) is :admitted(_)
+  expect shard.visit(1, 0) is :admitted(_) and shard.visit(0, 34) is :admitted(_)
+  expect shard.visit(0, 610) is :admitted(_)
 
   expect not shard.leave(guest) and shard.exported_keys().is_empty()
-  for pass in [first, first, second] { shard.release(pass) }
+  :forwarded(second) = shard.visit(0, 0) else panic("it conflicts with the first")
+  for pass in [first, first] { shard.release(pass) }
+  :forwarded(third) = shard.visit(0, 0) else panic("it conflicts with the second")
+  for pass in [second, third] { shard.release(pass) }
   again = shard.admit(0, 0)
   expect not shard.leave(guest) and shard.leave(again)
 }
