@@ -1,32 +1,10 @@
 // Times a built gate, and panics if it's too slow. It needs four cores to itself, so it isn't among
 // the scripts in test/, which run side by side.
 import cores
-import gate { Gate, Gates }
+import gate { Gates }
 import tasks
 import ../bench/timing { stay_busy }
-
-type Op = read | deposit | withdraw | audit
-
-Op is gate.Kind {
-  fn index(self) -> Int { Int(self) }
-
-  fn has_key(self) -> Bool { self is not :audit }
-}
-
-type Rules = List<(Op, Op, gate.Compatible)>
-
-const bank: Rules = [
-  (:read, :read, :always),
-  (:deposit, :deposit, :always),
-  (:read, :audit, :always),
-  (:audit, :audit, :always),
-  (:read, :deposit, :on_different_keys),
-  (:read, :withdraw, :on_different_keys),
-  (:deposit, :withdraw, :on_different_keys),
-  (:withdraw, :withdraw, :on_different_keys),
-]
-
-fn open(rules: Rules) -> Gate<Op> { Gate.new(gate.compile(Op.all, rules), max_overtakes: 16) }
+import ../test/lines { drain_a_round, drain_payments, open_bank }
 
 fn median_time<E>(run: fn() fails E) -> Duration fails E {
   var times = List<Duration>()
@@ -47,7 +25,7 @@ fn compare<E>(title: Str, max_ratio: Int, run: fn(Bool) fails E) fails E {
 }
 
 fn time_out_in_a_busy_line() {
-  door = open(bank)
+  door = open_bank()
   entered = tasks.map_index(1000, at => {
     door.run(:withdraw, 1, timeout: 100ms, () => {
       if at == 0 { _ = tasks.sleep(50ms) }
@@ -64,7 +42,7 @@ fn time_out_in_a_busy_line() {
 
 // One task also calls an audit, if that's given a timeout.
 fn overlap_deposits(audit_timeout: Duration?) {
-  door = open(bank)
+  door = open_bank()
   cores.each(4, account => tasks.each_index(2, task => {
     for done in 0..2_000_000 {
       if (account, task, done) == (0, 0, 10_000) and audit_timeout is some(timeout) {
@@ -86,5 +64,8 @@ fn main() {
     compare("deposits after an audit that enters", 2, has_audit => {
       overlap_deposits(if has_audit { forever } else { none })
     })
+
+    compare("transfers among audits", 5, has_audits => drain_payments(has_audits))
+    compare("transfers that try first", 5, tries_first => drain_a_round(tries_first))
   }
 }
