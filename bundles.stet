@@ -1,16 +1,13 @@
 // Tracks the bundles at a hub: which are inside, and how often each waiter has been overtaken. A
 // bundle goes by its arrival's number.
-//
-// A waiter that has the same chains and urgency as an earlier one is its *twin*, and isn't parked
-// until that one stops waiting. Otherwise a crowd on a few keys would all be moved at each
-// departure.
 part proofs/bundles
 
 import ./callers { Chain, Standing, chains_of, lane_of, queue_of }
 import ./groups { Operation }
 import ./masks { Mask, Masks, has_kind }
-import ./parking { Parking, Spot }
+import ./parking { Parking }
 import ./roster { Roster }
+import ./twins { Likeness, Twins }
 
 // The lanes and the queues of a caller's parts. Two callers conflict just if two of their chains
 // clash.
@@ -36,8 +33,6 @@ internal fn Bundle.new(parts: [Operation], is_urgent: Bool = false) -> Bundle {
   prove every chain in chains { all.has(chain) }
   Bundle { chains, is_urgent, parts: proof_only(parts) }
 }
-
-fn Bundle.spot(self, at: Size) -> Spot { Spot { chain: @chains[at], at, is_urgent: @is_urgent } }
 
 // The kinds that some part conflicts with, whatever their keys are.
 internal fn Bundle.rivals(self, masks: Masks) -> Mask {
@@ -72,8 +67,7 @@ internal type Bundles {
   waiters: Roster = Roster.new(),
   protected: Roster = Roster.new(),
   internal readonly parking: Parking = Parking.new(),
-  twins: Map<Int, Int> = Map(),                           // A waiter's twin may have given up.
-  latest_waiters: Map<(List<Chain>, Bool), Int> = Map(),  // By their chains and urgency.
+  twins: Twins = Twins.new(),
 }
   // The rosters agree with the visits.
   claim every chain: Chain {
@@ -101,21 +95,13 @@ internal type Bundles {
     }
   }
   // Only waiters are parked, and none is forgotten.
-  claim every number, spot in @parking.spots {
-    @visits.get(number) is some(visit)
-      and not visit.is_inside
-      and visit.bundle.chains.has(spot.chain)
-      and visit.bundle.is_urgent == spot.is_urgent
-  }
-  claim every number, visit in @visits {
-    visit.is_inside or @will_find(number, visit.bundle.chains, visit.bundle.is_urgent)
+  claim @twins.are_parked_in(@parking)
+  claim every number, visit in @visits { visit.is_inside or @twins.likenesses.has(number) }
+  claim every number, likeness in @twins.likenesses {
+    @visits.get(number) is some(visit) and not visit.is_inside and visit.bundle.fits(likeness)
   }
   claim every number, visit in @visits {
     visit.is_inside or visit.bundle.is_urgent or not @parking.has_urgent_look(number)
-  }
-  claim every earlier, _ in @twins { @visits.get(earlier) is some(visit) and not visit.is_inside }
-  claim every (chains, is_urgent), number in @latest_waiters {
-    @waits_with(number, chains, is_urgent) and not @twins.has(number)
   }
 
 internal fn Bundles.new() -> Bundles {
@@ -163,12 +149,8 @@ internal fn Bundles.add_waiter(
 
   @waiters.add(bundle.chains, number)
   if max_overtakes == 0 { @protected.add(bundle.chains, number) }
-  if @latest_waiters.put((bundle.chains, bundle.is_urgent), number) is some(earlier) {
-    @twins[earlier] = number
-  } else {
-    @parking.park(number, bundle.spot(blocked_at))
-  }
-
+  likeness = Likeness { chains: bundle.chains, is_urgent: bundle.is_urgent }
+  @twins.join(edit @parking, number, likeness, blocked_at)
   @visits[number] = Visit { bundle, is_inside: false, overtakes_left: max_overtakes }
 }
 
@@ -187,28 +169,7 @@ internal fn Bundles.remove(edit self, number: Int) -> Bundle {
 
   @waiters.remove(chains, number)
   if visit.overtakes_left == 0 { @protected.remove(chains, number) }
-  likeness = (chains[..], visit.bundle.is_urgent)
-  if @latest_waiters.get(likeness) == number { _ = @latest_waiters.swap_remove(likeness) }
-  @parking.remove(number)
-  if @twins.swap_remove(number) is some(twin)
-      and @visits.get(twin) is some(next)
-      and not next.is_inside {
-    @parking.park(twin, next.bundle.spot(0))
-    @parking.plan_look(next.bundle.chains[0])
-  }
-
-  prove every other, waiter in @visits {
-    waiter.is_inside or (old self).will_find(other, waiter.bundle.chains, waiter.bundle.is_urgent)
-  }
-
-  prove every earlier, twin in old @twins {
-    if earlier == number {
-      not (@visits.get(twin) is some(next) and not next.is_inside) or @parking.spots.has(twin)
-    } else {
-      @twins.get(earlier) == twin
-    }
-  }
-
+  @twins.leave(edit @parking, number)
   take visit.bundle
 }
 
@@ -292,12 +253,20 @@ fn Bundles.count_overtake(edit self, number: Int) {
   if visit.overtakes_left == 0 { @protected.add(visit.bundle.chains, number) }
 }
 
-// Moves a waiter to another of its chains.
-internal fn Bundles.park(edit self, number: Int, at: Size) {
-  proved require @standing(number) is :waiting and at < @get(number).chains.size
-  claim @parking.skips_one_more(old @parking, @get(number).chains[at], number)
+// The chains that a waiter shares with its twins.
+internal fn Bundles.shared_chains(self, number: Int) -> [Chain] {
+  proved require @standing(number) is :waiting
+  claim every chain in result { @get(number).chains.has(chain) }
 
-  @parking.park(number, @get(number).spot(at))
+  @twins.likenesses[number].chains
+}
+
+// Moves a waiter, along with its twins, to another of the chains that they share.
+internal fn Bundles.park(edit self, number: Int, at: Size) {
+  proved require @parking.spots.has(number) and at < @shared_chains(number).size
+  claim @parking.skips_one_more(old @parking, (old self).shared_chains(number)[at], number)
+
+  @parking.park(number, @twins.likenesses[number].spot(at))
 }
 
 // Call it when someone with these chains has left.

@@ -59,7 +59,7 @@ test "a departure gives a look to the earliest waiter at each chain that it free
   expect bundles.take_looks() == [3]
 }
 
-test "a twin gets no look until the one before it stops waiting" {
+test "a twin gets no look until all before it have stopped waiting" {
   var bundles = Bundles.new()
   for number in 0..3 {
     bundles.add_waiter(on_keys([1, 2]), number, 9, blocked_at: 1)
@@ -70,10 +70,10 @@ test "a twin gets no look until the one before it stops waiting" {
 
   gone = each(0, 1)
   _ = bundles.remove(gone)
-  expect bundles.take_looks() == [gone + 1]
+  expect bundles.take_looks() == [1][gone..]
 
   for number in [2, 1 - gone] { _ = bundles.remove(number) }
-  expect bundles.is_empty() and bundles.latest_waiters.is_empty()
+  expect bundles.is_empty() and bundles.twins.likenesses.is_empty()
 }
 
 test "the earliest urgent waiter at a chain gets the first look, even behind its ordinary like" {
@@ -82,10 +82,10 @@ test "the earliest urgent waiter at a chain gets the first look, even behind its
     bundles.add_waiter(on_keys([1, 2], is_urgent), number, 9, blocked_at: 1)
   }
 
-  expect bundles.twins == Map.of_pairs([(1, 2)])
+  expect bundles.parking.spots.keys() == [0, 1]
   bundles.plan_looks(one_kind(), on_keys([1]).chains)
   expect bundles.take_looks() == [1, 0]
 
   for number in 0..3 { _ = bundles.remove(number) }
-  expect bundles.is_empty() and bundles.latest_waiters.is_empty()
+  expect bundles.is_empty() and bundles.twins.likenesses.is_empty()
 }

@@ -277,11 +277,11 @@ fn Tables.look_at(edit self, number: Int) -> Bool {
 
 // Parks a waiter where it's blocked. If it isn't, it admits it and returns true.
 fn Tables.move_on(edit self, number: Int, from: Size) -> Bool {
-  proved require @bundles.standing(number) is :waiting and @is_turn_of(number)
+  proved require @bundles.parking.spots.has(number) and @is_turn_of(number)
   claim @keeps_reasons(old self) and @has_only_admitted(old self)
   claim if (old self).has_unique_numbers() { @has_unique_numbers() }
 
-  if @find_block(@bundles.get(number).chains, number, from) is some(at) {
+  if @find_block(@bundles.shared_chains(number), number, from) is some(at) {
     @bundles.park(number, at)
     proof blocks_last(old self, self)
     return false

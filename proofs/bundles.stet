@@ -124,40 +124,17 @@ internal spec fn Bundles.has_admitted(self, before: Bundles, number: Int) -> Boo
     and not then.is_inside
 }
 
-spec fn Bundles.waits_with(self, number: Int, chains: [Chain], is_urgent: Bool) -> Bool {
-  @visits.get(number) is some(visit)
-    and not visit.is_inside
-    and visit.bundle.chains == chains
-    and visit.bundle.is_urgent == is_urgent
+spec fn Bundle.fits(self, likeness: Likeness) -> Bool {
+  likeness.is_urgent == @is_urgent and likeness.chains == @chains
 }
 
-// Whether a waiter is parked, or is the twin of an earlier one.
-spec fn Bundles.will_find(self, number: Int, chains: [Chain], is_urgent: Bool) -> Bool {
-  @parking.spots.has(number) or any earlier, twin in @twins {
-    twin == number and earlier < number and @waits_with(earlier, chains, is_urgent)
-  }
-}
-
-// So if all who are parked are blocked there, then all waiters are blocked.
+// If all who are parked are blocked there, then all waiters are blocked.
 internal proof fn someone_is_parked_for(bundles: Bundles, number: Int) {
   spec bundle = bundles.get(number)
 
   require bundles.standing(number) is :waiting
-  decreases number - Int.min_value()
 
   claim any earlier, spot in bundles.parking.spots {
     earlier <= number and bundle.chains.has(spot.chain) and spot.is_urgent == bundle.is_urgent
-  }
-
-  prove every earlier, twin in bundles.twins {
-    if twin == number
-        and earlier < number
-        and bundles.waits_with(earlier, bundle.chains, bundle.is_urgent) {
-      any first, spot in bundles.parking.spots {
-        first <= number and bundle.chains.has(spot.chain) and spot.is_urgent == bundle.is_urgent
-      }
-    }
-  } by {
-    someone_is_parked_for(bundles, earlier)
   }
 }
