@@ -5,7 +5,7 @@ part proofs/bundles
 import ./callers { Chain, Standing, chains_of, lane_of, queue_of }
 import ./groups { Operation }
 import ./masks { Mask, Masks, has_kind }
-import ./parking { Parking }
+import ./parking { Parking, Spot }
 import ./roster { Roster }
 import ./twins { Likeness, Twins }
 
@@ -266,7 +266,32 @@ internal fn Bundles.park(edit self, number: Int, at: Size) {
   proved require @parking.spots.has(number) and at < @shared_chains(number).size
   claim @parking.skips_one_more(old @parking, (old self).shared_chains(number)[at], number)
 
-  @parking.park(number, @twins.likenesses[number].spot(at))
+  spot = Spot { ..@twins.likenesses[number].spot(at), moves: @parking.spots[number].moves + 1 }
+
+  // Each of its twins then takes over its old spot, and follows it.
+  if @twins.are_too_few(number, spot.moves) { return @regroup(number, [spot.chain], 0) }
+  @parking.park(number, spot)
+}
+
+// Moves a waiter to any of its chains, without its twins.
+internal fn Bundles.park_apart(edit self, number: Int, at: Size) {
+  proved require @standing(number) is :waiting and at < @get(number).chains.size
+  claim @parking.skips_one_more(old @parking, @get(number).chains[at], number)
+
+  blocked = @get(number).chains[at]
+  shared = twins.widen(@shared_chains(number), @get(number).chains, blocked)
+  position = shared.find(blocked) else panic("it has just been added")
+  @regroup(number, shared, position)
+}
+
+fn Bundles.regroup(edit self, number: Int, take chains: List<Chain>, at: Size) {
+  proved require @standing(number) is :waiting and at < chains.size
+  proved require every chain in chains { @get(number).chains.has(chain) }
+  claim @parking.skips_one_more(old @parking, (old chains)[at], number)
+
+  likeness = Likeness { chains, is_urgent: @get(number).is_urgent }
+  @twins.leave(edit @parking, number)
+  @twins.join(edit @parking, number, likeness, at)
 }
 
 // Call it when someone with these chains has left.

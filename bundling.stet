@@ -287,6 +287,13 @@ fn Tables.move_on(edit self, number: Int, from: Size) -> Bool {
     return false
   }
 
+  if @bundles.shared_chains(number) != @bundles.get(number).chains
+      and @find_block(@bundles.get(number).chains, number, from: 0) is some(at) {
+    @bundles.park_apart(number, at)
+    proof blocks_last(old self, self)
+    return false
+  }
+
   proof unblocked_is_apart(self, @bundles.get(number), number)
   @add_bundle_holder(@bundles.remove(number), number)
   proof blocks_last(old self, self)

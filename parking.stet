@@ -9,8 +9,9 @@ import ./callers { Chain }
 import ./masks { Masks }
 import ./roster { Roster }
 
-// A chain, its position among a bundle's, and whether that bundle is urgent.
-internal data Spot { chain: Chain, at: Size, is_urgent: Bool }
+// A chain, its position among those that a waiter shares with its twins, whether they're urgent,
+// and how often they've been moved.
+internal data Spot { chain: Chain, at: Size, is_urgent: Bool, moves: Int = 0 }
 
 internal data Look { number: Int, is_urgent: Bool }
 

@@ -2,15 +2,35 @@
 //
 // Waiters that have the same *likeness* are *twins*. Only the earliest of them is parked, at one of
 // the likeness's chains. Whatever blocks it there blocks the rest.
+//
+// A likeness starts as all of a bundle's chains, so payments from one account to many aren't twins.
+// Once a waiter has been moved too often, its likeness starts again from the chain where it's
+// blocked, and gains only those that block it later. That affects only speed.
 import sorted { SortedMap }
 import ./callers { Chain }
 import ./parking { Parking, Spot }
 
-// A bundle's chains, and its urgency.
+// Changing a likeness costs a few moves, so it's put off until that many have been made.
+const moves_per_twin = 3
+
+// Gaining a chain takes a pass through the bundle, so a likeness of this many gains all of the
+// rest.
+const max_gained_chains = 16
+
+// Some of a bundle's chains, in the bundle's order, and its urgency.
 internal data Likeness { chains: List<Chain>, is_urgent: Bool }
 
 internal fn Likeness.spot(self, at: Size) -> Spot {
   Spot { chain: @chains[at], at, is_urgent: @is_urgent }
+}
+
+// Returns which of a bundle's `chains` it shares, once it's been blocked at one outside `shared`.
+internal fn widen(shared: [Chain], chains: [Chain], blocked: Chain) -> List<Chain> {
+  claim every chain in result { chains.has(chain) }
+  claim result.has(blocked) == chains.has(blocked)
+
+  if shared.size >= max_gained_chains { return copy chains }
+  chains.filter(chain => chain == blocked or shared.has(chain))
 }
 
 // A set of waiters' numbers.
@@ -90,6 +110,14 @@ spec fn Twins.is_earliest(self, first: Int?, likeness: Likeness) -> Bool {
 }
 
 internal fn Twins.new() -> Twins { Twins {} }
+
+// Whether a waiter has too few twins to be worth this many moves. Counting them takes a pass
+// through their likeness, so each of its chains allows for a move too.
+internal fn Twins.are_too_few(self, number: Int, moves: Int) -> Bool {
+  likeness = @likenesses[number]
+  excess = moves - likeness.chains.size
+  excess > moves_per_twin and excess > moves_per_twin * @members[likeness].numbers.size
+}
 
 // Adds a waiter that's blocked at one of its likeness's chains.
 internal fn Twins.join(

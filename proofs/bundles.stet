@@ -125,7 +125,7 @@ internal spec fn Bundles.has_admitted(self, before: Bundles, number: Int) -> Boo
 }
 
 spec fn Bundle.fits(self, likeness: Likeness) -> Bool {
-  likeness.is_urgent == @is_urgent and likeness.chains == @chains
+  likeness.is_urgent == @is_urgent and every chain in likeness.chains { @chains.has(chain) }
 }
 
 // If all who are parked are blocked there, then all waiters are blocked.
