@@ -270,7 +270,9 @@ internal fn Bundles.park(edit self, number: Int, at: Size) {
 
   // Each of its twins then takes over its old spot, and follows it.
   if @twins.are_too_few(number, spot.moves) { return @regroup(number, [spot.chain], 0) }
+  prove hurries_rightly(@visits, @parking)
   @parking.park(number, spot)
+  prove hurries_rightly(@visits, @parking)
 }
 
 // Moves a waiter to any of its chains, without its twins.
@@ -291,7 +293,9 @@ fn Bundles.regroup(edit self, number: Int, take chains: List<Chain>, at: Size) {
 
   likeness = Likeness { chains, is_urgent: @get(number).is_urgent }
   @twins.leave(edit @parking, number)
+  prove hurries_rightly(@visits, @parking)
   @twins.join(edit @parking, number, likeness, at)
+  prove hurries_rightly(@visits, @parking)
 }
 
 // Call it when someone with these chains has left.

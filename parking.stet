@@ -44,6 +44,8 @@ internal spec fn Parking.is_urgent(self, number: Int) -> Bool {
 }
 
 internal spec fn Parking.has_urgent_look(self, number: Int) -> Bool {
+  opaque
+
   any look in @looks.items() { look.is_urgent and look.number == number }
 }
 

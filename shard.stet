@@ -181,6 +181,10 @@ internal inline fn Shard.arrive(edit self, operation: Operation, clashes: Mask) 
   rivals = @rival_guests(operation.key, clashes)
   is_open = @lent & bit_of(operation.kind) != 0 and rivals == 0 and @lobby.has_room()
   is_watched = @watched & (u32(1) << bucket_of(operation.key)) != 0
+  prove is_watched or not @may_have_rival_away(operation.key, clashes) by {
+    prove is_watched or every each in @away.values() { each.bucket() != bucket_of(operation.key) }
+  }
+
   if is_open and not (is_watched and @may_meet_at_hub(operation.key, clashes)) {
     number = @clock
     @clock += 1

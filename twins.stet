@@ -163,6 +163,15 @@ internal fn Twins.leave(edit self, edit parking: Parking, number: Int) {
   if next is some(twin) {
     parking.park(twin, spot)
     parking.plan_look(spot.chain)
+    prove parking.spots.has(twin)
+      and every first, _ in (old parking).spots { first == number or parking.spots.has(first) }
+
+    prove every other, likeness in @likenesses {
+      any first, _ in parking.spots { first <= other and @likenesses.get(first) == likeness }
+    } by {
+      prove (old @likenesses).get(other) == likeness
+      cases @likenesses.get(twin) == likeness
+    }
   }
 }
 

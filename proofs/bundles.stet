@@ -128,6 +128,17 @@ spec fn Bundle.fits(self, likeness: Likeness) -> Bool {
   likeness.is_urgent == @is_urgent and every chain in likeness.chains { @chains.has(chain) }
 }
 
+spec fn may_hurry(visits: Visits, number: Int) -> Bool {
+  visits.get(number) is not some(visit) or visit.is_inside or visit.bundle.is_urgent
+}
+
+// Whether no ordinary waiter is parked as urgent, or is due an urgent look.
+spec fn hurries_rightly(visits: Visits, lot: Parking) -> Bool {
+  every number: Int {
+    if lot.is_urgent(number) or lot.has_urgent_look(number) { may_hurry(visits, number) }
+  }
+}
+
 // If all who are parked are blocked there, then all waiters are blocked.
 internal proof fn someone_is_parked_for(bundles: Bundles, number: Int) {
   spec bundle = bundles.get(number)
