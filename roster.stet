@@ -161,6 +161,7 @@ internal fn Roster.has_clash(self, masks: Masks, chain: Chain, number: Int? = no
     }
   }
 
+  if @rows.is_empty() { return false }
   var from = 0
   while @front_among(chain.key, masks.clashing_kinds(chain), from) is some(front) {
     invariant every other: Chain {

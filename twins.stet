@@ -33,32 +33,35 @@ internal fn widen(shared: [Chain], chains: [Chain], blocked: Chain) -> List<Chai
   chains.filter(chain => chain == blocked or shared.has(chain))
 }
 
-// A set of waiters' numbers.
-type Members { numbers: SortedMap<Int, ()> }
-  claim @numbers.is_valid()
+// A set of waiters' numbers. Most sets have just one, which then takes no memory of its own.
+type Members { one: Int? = none, others: SortedMap<Int, ()> }
+  claim @others.is_valid()
 
 spec fn Members.has(self, number: Int) -> Bool {
   opaque
 
-  @numbers.has(number)
+  @one == number or @others.has(number)
 }
 
 fn Members.new() -> Members {
   claim every number: Int { not result.has(number) }
 
-  Members { numbers: SortedMap.new() }
+  Members { others: SortedMap.new() }
 }
+
+fn Members.count(self) -> Int { Int(@one is not none) + @others.size }
 
 fn Members.add(edit self, number: Int) {
   claim every other: Int { @has(other) == (other == number or (old self).has(other)) }
 
-  _ = @numbers.put(number, ())
+  if @one is none { @one = number } else { _ = @others.put(number, ()) }
 }
 
 fn Members.remove(edit self, number: Int) {
   claim every other: Int { @has(other) == (other != number and (old self).has(other)) }
 
-  _ = @numbers.remove(number)
+  if @one == number { @one = none }
+  _ = @others.remove(number)
 }
 
 fn Members.earliest(self) -> Int? {
@@ -67,7 +70,8 @@ fn Members.earliest(self) -> Int? {
     if @has(number) { result is some(first) and first <= number }
   }
 
-  @numbers.first()?.key
+  other = @others.first()?.key else return @one
+  min(other, @one else other)
 }
 
 internal type Twins {
@@ -116,7 +120,7 @@ internal fn Twins.new() -> Twins { Twins {} }
 internal fn Twins.are_too_few(self, number: Int, moves: Int) -> Bool {
   likeness = @likenesses[number]
   excess = moves - likeness.chains.size
-  excess > moves_per_twin and excess > moves_per_twin * @members[likeness].numbers.size
+  excess > moves_per_twin and excess > moves_per_twin * @members[likeness].count()
 }
 
 // Adds a waiter that's blocked at one of its likeness's chains.
