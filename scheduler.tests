@@ -140,3 +140,18 @@ test "an urgent bundle that's held back doesn't hide an earlier bundle that isn'
   _ = (gate.arrive(reset), gate.urgent([add(1)]))
   expect gate.admitted_after(holder) == [earlier.number]
 }
+
+// There are more keys than a likeness gains one by one.
+test "bundles that are kept out at many keys by turns enter when the last is free" {
+  (key_count, turns) = (20, each(0..=20) * 5)
+  var gate = tally(1000)
+  var holder = gate.arrive(get(0)).0
+  busy = List.filled_by(key_count, add)
+  waiters = [1, 2, 1].map(own => gate.bundle(busy + [add(-own)]).number)
+  for turn in 1..=turns {
+    next = gate.arrive(get(turn % key_count)).0
+    expect gate.admitted_after(replace(edit holder, next)).is_empty()
+  }
+
+  expect gate.admitted_after(holder) == waiters
+}

@@ -248,3 +248,20 @@ test "they go first past the shards too" (seed: u32, bundles: Share, urgent: Sha
 test "each is woken as soon as it has entered" (seed: u32, bundles: Share, urgent: Share) {
   check_wakes(seed, draw_limit(seed), Mix { bundles: bundles - 1, urgent })
 }
+
+// The oldest few leave as others come, so bundles wait long enough to change their twins.
+test "the order is kept in a line that stays long" (seed: u32, urgent: Share) {
+  var rng = random.new(seed)
+  (world, mix) = (World.with_local_kinds(edit rng), Mix { bundles: 3, urgent: urgent - 1 })
+  check_scheduler(
+    world,
+    draw_limit(seed),
+    List<Step>.filled_by(200, at => {
+      if at < 30 or at % 2 == 0 {
+        :arrive(Request.draw(edit rng, mix, (edit source) => draw_pick(edit source, rarity: 10)))
+      } else {
+        :leave(u8(rng.below(2)))
+      }
+    }),
+  )
+}
