@@ -186,10 +186,19 @@ These are from bench/bundles.stet.
 
 An urgent call that its shard admits costs what any other does. At the hub it's a bundle of one part, which takes about 0.3 us, or 5 us in a line of 100,000. Behind 10,000 withdrawals of 50 us each, an urgent read takes 0.2 ms, and an ordinary one 460 ms. These are from bench/bundles.stet too, but on a machine that's about half as fast.
 
-Three things can make a gate slow, though not wrong:
+These are from slow/times.stet, on that slower machine.
+
+| | With | Without |
+|-|-|-|
+| 16 million overlapping deposits on four threads, with one early audit | 1.1 s | 1.1 s |
+| A line of 50,000 transfers from one account, with audits for a tenth of them | 0.56 s | 0.44 s |
+| A line of 20,000 transfers, with a first try by each that times out | 0.15 s | 0.14 s |
+
+Four things can make a gate slow, though not wrong:
 - The hash of keys is fixed, since they're assumed not to be chosen by an attacker. A crowd of 20,000 whose keys were picked to collide takes about 90 us a call, where others take 2.
 - A caller that overtakes takes a step for each waiter that it passes. That only adds up with a large limit: passing 10,000 takes 30 us, or about 450 us if they're bundles. An urgent caller usually passes the whole line.
 - When a caller that kept a bundle out leaves, the hub looks on through the bundle for a part that's still blocked. That's usually one or two passes in all. But callers that take turns to keep it out, because they came earlier or the limit is large, can cost a pass each: about 120 us with 10,000 parts.
+- Waiting bundles share one look if they have the same parts, or keep being blocked at the same 16 places or fewer. Otherwise a departure can take a step for each, so a line in which many different sets of busy keys block bundles by turns can take time as the square of its size.
 
 ## What's proved
 The hub and the shards (see Speed) are each proved by themselves. **That they work together as one gate is only tested.** The proofs are about calls that return: none shows that a call ends, how long it takes, or that it can't panic.
@@ -216,7 +225,8 @@ The hub and the shards (see Speed) are each proved by themselves. **That they wo
 These are only tested, of single calls and bundles alike, urgent or not:
 - That callers pass the right table, limit, key, urgency and masks to the hub and the shards, and carry reports, recalls and loans between them, so that the hub's rules hold of the whole gate. Generated runs compare the whole gate with a plain one, on tables of 4, 64, 65 and 130 kinds. Others hold callers up or stop them between any two of the locks that they take, and check the first three rules after each. Simulated and real threads check the first two rules, and that no caller is stuck.
 - That a bundle shows each of its parts to the right shard, and keeps those keys from the shards until it has left the hub.
-- That a caller goes back to using its shard as soon as those that it conflicts with have gone, even if traffic never pauses.
+- That calls go back to their shards once the conflicts and bundles that sent them to the hub have gone, even if traffic never pauses.
+- That a long line of a few sorts of bundle drains in step with its size, even if each has a key of its own, or some give up.
 - That the oldest goes first, among urgent waiters and among ordinary ones.
 - That a waiter is woken once it has been admitted, and that its work doesn't start before then.
 - That a waiter whose time is up, or that's canceled, doesn't start its work, even when other tasks keep its thread busy.
