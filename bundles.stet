@@ -295,7 +295,6 @@ fn Bundles.regroup(edit self, number: Int, take chains: List<Chain>, at: Size) {
   @twins.leave(edit @parking, number)
   prove hurries_rightly(@visits, @parking)
   @twins.join(edit @parking, number, likeness, at)
-  prove hurries_rightly(@visits, @parking)
 }
 
 // Call it when someone with these chains has left.

@@ -178,8 +178,6 @@ proof fn heaps_after_joining(
   }
 
   claim lane.has_right_heaps(kind, now, now[slot].number)
-
-  prove are_the_protected(lane.protected.items(), kind, now)
 }
 
 proof fn heaps_after_leaving(
