@@ -55,6 +55,7 @@ A caller *arrives* at one moment during its call of `run`: when a shard admits i
 A caller that had to wait starts its work only if, when it gets to go on, its timeout hasn't run out, its task's deadline hasn't passed and it isn't canceled. Otherwise it fails with that reason and gives up its place, even if its turn came in time. Such a turn still counts as an overtake of those that it passed.
 
 - A timeout never cuts short work that has started. Like any time limit on a task, it's rounded up to a whole millisecond.
+- A task counts as canceled once `tasks.is_canceled` says so. A cancel that's still on its way, such as a wake for `cancel_on_wake` that comes just after the gate's own, reaches the work at its first wait.
 - With a timeout of zero, a caller enters at once or fails. It may count as a waiter for the moment that it takes to fail, and so make another such call fail.
 
 ## Bundles
