@@ -19,7 +19,7 @@ internal type Hub {
   bundle_wakes: Map<Int, tasks.Notify> = Map(),  // Like `wakes`, by a bundle's number.
 }
   // Only local kinds are lent, and none is for as long as a rival of it is here.
-  claim @lender.maybe_lent & ~@scheduler.tables.masks.local == 0
+  claim @lender.maybe_lent & ~@scheduler.hall.masks.local == 0
   claim @scheduler.has_no_rival_in(@lender.maybe_lent)
   // It forgets no shard, and stops counting a kind as lent only when a recall has finished.
   claim every method { old @opened & ~@opened == 0 }
@@ -47,8 +47,8 @@ internal type Due = List<tasks.Notify>
 const max_due = 256
 
 internal fn Hub.new(take masks: Masks, max_overtakes: Size, period: Size) -> Hub {
-  claim identical(result.scheduler.tables.masks, masks)
-  claim result.scheduler.tables.max_overtakes == max_overtakes
+  claim identical(result.scheduler.hall.masks, masks)
+  claim result.scheduler.hall.max_overtakes == max_overtakes
 
   lender = Lender.new(masks.local, period)
   Hub { scheduler: Scheduler.new(masks, max_overtakes), lender }
@@ -142,7 +142,7 @@ internal fn Hub.mirror(edit self, report: Report, edit due: Due) {
     arrival = @arrive(guest.operation())
 
     // A double never waits, since its guest is inside already.
-    prove @scheduler.tables.masks.local == 0 or arrival.wake is none
+    prove @scheduler.hall.masks.local == 0 or arrival.wake is none
     doubles.push(Double { guest_number: guest.number, ticket: arrival.ticket })
   }
 
@@ -181,10 +181,10 @@ fn Hub.join_batch(edit self, operation: Operation) -> tasks.Notify? {
     return none
   }
 
-  if @scheduler.tables.has_company(operation) { return none }
+  if @scheduler.hall.has_company(operation) { return none }
   while @batches.size <= operation.kind { @batches.push(Batch { wake: tasks.Notify.new() }) }
   edit batch = @batches[operation.kind]
-  if batch.passed_over == @scheduler.tables.max_overtakes { return batch.wake }
+  if batch.passed_over == @scheduler.hall.max_overtakes { return batch.wake }
   batch.passed_over += 1
   none
 }

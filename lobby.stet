@@ -3,7 +3,7 @@
 import ./groups { Operation, Slot }
 import ./masks { Mask, bit_of, bits_of }
 
-// Its places have slots 1 to `lobby_size`, which a guest keeps if it's moved to the tables.
+// Its places have slots 1 to `lobby_size`, which a guest keeps if it's moved to the hall.
 internal const lobby_size = 8
 
 const all_places = (1 << lobby_size) - 1
@@ -61,7 +61,7 @@ internal inline fn Lobby.add(edit self, number: Int, operation: Operation) -> Sl
   slot
 }
 
-// Call it when the owner of one of these slots leaves the gate, from here or from the tables.
+// Call it when the owner of one of these slots leaves the gate, from here or from the hall.
 internal fn Lobby.vacate(edit self, slot: Slot) {
   claim @is_vacant(slot) and @guest_in(slot) is none and @differs_only_at(old self, slot)
 
@@ -92,7 +92,7 @@ internal inline fn Lobby.places_where(self, test: pure fn(Guest) -> Bool) -> u8 
   places
 }
 
-// Takes out a guest that's moving to the tables.
+// Takes out a guest that's moving to the hall.
 internal fn Lobby.move_out(edit self, slot: Slot) -> Guest {
   claim if (old self).guest_in(slot) is some(guest) { result == guest and not @is_vacant(slot) }
   claim @guest_in(slot) is none and @differs_only_at(old self, slot)

@@ -11,51 +11,50 @@ import ./groups { Operation, Slot }
 import ./line { Ticket }
 import ./lobby { Lobby, lobby_size }
 import ./masks { Mask, Masks, bits_of, has_kind }
-import ./tables { Tables }
+import ./hall { Hall }
 
 // The fields that every call uses come first, so that they share cache lines.
 internal type Scheduler {
   internal readonly clock: Int = 0,  // The next arrival's number.
   lobby: Lobby,
-  internal readonly tables: Tables,
+  internal readonly hall: Hall,
 }
   // Every waiter is blocked, and no two holders conflict.
-  claim @tables.blocks_waiters(except: 0) and @tables.parks_only_the_blocked()
-  claim @tables.skips_only_the_blocked() and @tables.bundles.parking.next_look() is none
-  claim @tables.has_no_clash()
+  claim @hall.blocks_waiters(except: 0) and @hall.parks_only_the_blocked()
+  claim @hall.skips_only_the_blocked() and @hall.bundles.parking.next_look() is none
+  claim @hall.has_no_clash()
   claim every a in 1..=lobby_size {
     every b in 1..=lobby_size {
       if a != b and @lobby.guest_in(a) is some(one) and @lobby.guest_in(b) is some(other) {
-        not @tables.masks.clash(one.operation(), other.operation())
+        not @hall.masks.clash(one.operation(), other.operation())
       }
     }
   }
   // Overtakes are counted in `entries`, which has each holder once, and nobody who is waiting.
-  claim every caller in @tables.callers() {
-    if caller.standing is :inside { @tables.has_entry(caller) }
+  claim every caller in @hall.callers() {
+    if caller.standing is :inside { @hall.has_entry(caller) }
   }
   claim every slot in 1..=lobby_size {
     if @lobby.guest_in(slot) is some(guest) {
-      @tables.has_entry(holder(guest.operation(), guest.number))
+      @hall.has_entry(holder(guest.operation(), guest.number))
     }
   }
-  claim @tables.has_unique_numbers() and @tables.is_before(@clock)
-  // The lobby's slots aren't in use in the tables, and its guests conflict with nobody there.
+  claim @hall.has_unique_numbers() and @hall.is_before(@clock)
+  // The lobby's slots aren't in use in the hall, and its guests conflict with nobody there.
   claim every slot in 1..=lobby_size {
     if @lobby.is_vacant(slot) or @lobby.guest_in(slot) is not none {
-      @tables.callers()[slot].standing is :gone
+      @hall.callers()[slot].standing is :gone
     }
   }
   claim every slot in 1..=lobby_size {
     if @lobby.guest_in(slot) is some(guest) {
-      @tables.masks.is_kind(guest.kind)
-        and not @tables.has_clash_with(guest.operation())
-        and @tables.bundles.is_empty()
+      @hall.masks.is_kind(guest.kind)
+        and not @hall.has_clash_with(guest.operation())
+        and @hall.bundles.is_empty()
     }
   }
   claim every method {
-    identical(@tables.masks, old @tables.masks)
-      and @tables.max_overtakes == old @tables.max_overtakes
+    identical(@hall.masks, old @hall.masks) and @hall.max_overtakes == old @hall.max_overtakes
   }
 
 // The first three rules of NOTES.md follow from those claims, for any scheduler. A ticket may be a
@@ -70,7 +69,7 @@ internal proof fn holders_are_compatible(scheduler: Scheduler, a: Ticket, b: Tic
 // Rule 2: no waiter is overtaken more than the chosen number of times.
 internal proof fn overtaking_is_limited(scheduler: Scheduler, waiter: Ticket) {
   require scheduler.standing(waiter) is :waiting
-  claim scheduler.overtakes_of(waiter) <= scheduler.tables.max_overtakes
+  claim scheduler.overtakes_of(waiter) <= scheduler.hall.max_overtakes
 }
 
 // Rule 3: nobody waits without a conflicting holder or an earlier protected waiter.
@@ -82,11 +81,11 @@ internal proof fn no_wait_is_needless(scheduler: Scheduler, waiter: Ticket) {
 
   parts = scheduler.party(waiter).parts
   if waiter.is_bundle() {
-    tables.waiting_bundle_is_blocked(scheduler.tables, waiter.number)
+    hall.waiting_bundle_is_blocked(scheduler.hall, waiter.number)
   }
 
   prove every part in parts {
-    if scheduler.tables.is_blocked(part, waiter.number) { scheduler.has_reason_to_wait(waiter) }
+    if scheduler.hall.is_blocked(part, waiter.number) { scheduler.has_reason_to_wait(waiter) }
   } by {
     blocked_part_is_a_reason(scheduler, waiter, part)
   }
@@ -110,17 +109,17 @@ internal proof fn nobody_waits_at_an_empty_gate(scheduler: Scheduler, waiter: Ti
 
 // The claims in this file are written in terms of these definitions.
 
-spec fn Scheduler.slot_count(self) -> Int { @tables.callers().size }
+spec fn Scheduler.slot_count(self) -> Int { @hall.callers().size }
 
-// Who has a slot, whether in the lobby or in the tables.
+// Who has a slot, whether in the lobby or in the hall.
 internal spec fn Scheduler.caller(self, slot: Int) -> Caller {
   if @lobby.guest_in(slot) is some(guest) { return holder(guest.operation(), guest.number) }
-  @tables.callers().get(slot)
+  @hall.callers().get(slot)
     else Caller { number: 0, operation: Operation { kind: 0 }, standing: :gone }
 }
 
 internal spec fn Scheduler.party(self, ticket: Ticket) -> Party {
-  if ticket.is_bundle() and @tables.bundles.visits.get(ticket.number) is some(visit) {
+  if ticket.is_bundle() and @hall.bundles.visits.get(ticket.number) is some(visit) {
     return Party { number: ticket.number, parts: visit.bundle.parts }
   }
 
@@ -128,36 +127,36 @@ internal spec fn Scheduler.party(self, ticket: Ticket) -> Party {
 }
 
 spec fn Scheduler.clash(self, a: Ticket, b: Ticket) -> Bool {
-  @tables.masks.clash_any(@party(a).parts, @party(b).parts)
+  @hall.masks.clash_any(@party(a).parts, @party(b).parts)
 }
 
-spec fn Scheduler.overtakes_of(self, waiter: Ticket) -> Int { @tables.overtakes_of(@party(waiter)) }
+spec fn Scheduler.overtakes_of(self, waiter: Ticket) -> Int { @hall.overtakes_of(@party(waiter)) }
 
 spec fn Scheduler.holds_back(self, rival: Ticket, waiter: Ticket) -> Bool {
-  is_protected = @standing(rival) is :waiting and @overtakes_of(rival) == @tables.max_overtakes
+  is_protected = @standing(rival) is :waiting and @overtakes_of(rival) == @hall.max_overtakes
   @standing(rival) is :inside or (is_protected and rival.number < waiter.number)
 }
 
 internal spec fn Scheduler.has_clash_with(self, operation: Operation) -> Bool {
-  @tables.bundles.has_clash_with(@tables.masks, operation) or any slot in 0..@slot_count() {
-    @caller(slot).standing is not :gone and @tables.masks.clash(operation, @caller(slot).operation)
+  @hall.bundles.has_clash_with(@hall.masks, operation) or any slot in 0..@slot_count() {
+    @caller(slot).standing is not :gone and @hall.masks.clash(operation, @caller(slot).operation)
   }
 }
 
 // Whether nobody here has a rival among these kinds, each of which has a bit of its own.
 internal spec fn Scheduler.has_no_rival_in(self, kinds: Mask) -> Bool {
-  (every _, visit in @tables.bundles.visits { visit.bundle.has_no_rival_in(@tables.masks, kinds) })
+  (every _, visit in @hall.bundles.visits { visit.bundle.has_no_rival_in(@hall.masks, kinds) })
     and every slot: Int {
       every kind in 0..64 {
         if @caller(slot).standing is not :gone and has_bit(kinds, kind) {
-          not @tables.masks.clash_always(@caller(slot).operation.kind, kind)
+          not @hall.masks.clash_always(@caller(slot).operation.kind, kind)
         }
       }
     }
 }
 
 internal spec fn Scheduler.standing(self, ticket: Ticket) -> Standing {
-  if ticket.is_bundle() { return @tables.bundles.standing(ticket.number) }
+  if ticket.is_bundle() { return @hall.bundles.standing(ticket.number) }
   if @caller(ticket.slot).number == ticket.number { @caller(ticket.slot).standing } else { :gone }
 }
 
@@ -174,38 +173,37 @@ spec fn Scheduler.keeps_other_singles(self, before: Scheduler, except: Ticket) -
 internal spec fn Scheduler.keeps_other_bundles(self, before: Scheduler, except: Ticket) -> Bool {
   every number: Int {
     Ticket.of_bundle(number) == except
-      or @tables.bundles.keeps(before.tables.bundles, number)
-      or @tables.bundles.has_admitted(before.tables.bundles, number)
+      or @hall.bundles.keeps(before.hall.bundles, number)
+      or @hall.bundles.has_admitted(before.hall.bundles, number)
   }
 }
 
 spec fn Scheduler.records_only_the_admitted(self, before: Scheduler) -> Bool {
-  before.tables.entries.is_prefix_of(@tables.entries)
-    and every at in before.tables.entries.size..@tables.entries.size {
-      @tables.has_admitted_bundle(before.tables, @tables.entries[at])
-        or any slot in 0..@slot_count() {
-          @caller(slot).party() == @tables.entries[at]
-            and @caller(slot).has_entered(before.caller(slot))
-        }
+  before.hall.entries.is_prefix_of(@hall.entries)
+    and every at in before.hall.entries.size..@hall.entries.size {
+      @hall.has_admitted_bundle(before.hall, @hall.entries[at]) or any slot in 0..@slot_count() {
+        @caller(slot).party() == @hall.entries[at]
+          and @caller(slot).has_entered(before.caller(slot))
+      }
     }
 }
 
 internal fn Scheduler.new(take masks: Masks, max_overtakes: Size) -> Scheduler {
   claim every slot: Int { result.caller(slot).standing is :gone }
-  claim result.tables.entries.size == 0 and result.tables.bundles.is_empty()
-  claim identical(result.tables.masks, masks) and result.tables.max_overtakes == max_overtakes
+  claim result.hall.entries.size == 0 and result.hall.bundles.is_empty()
+  claim identical(result.hall.masks, masks) and result.hall.max_overtakes == max_overtakes
 
-  Scheduler { lobby: Lobby.new(), tables: Tables.new(masks, max_overtakes) }
+  Scheduler { lobby: Lobby.new(), hall: Hall.new(masks, max_overtakes) }
 }
 
-internal fn Scheduler.masks(self) -> read Masks { @tables.masks }
+internal fn Scheduler.masks(self) -> read Masks { @hall.masks }
 
 internal fn Scheduler.is_inside(self, ticket: Ticket) -> Bool {
   claim result == (@standing(ticket) is :inside)
 
-  if ticket.is_bundle() { return @tables.bundles.standing(ticket.number) is :inside }
+  if ticket.is_bundle() { return @hall.bundles.standing(ticket.number) is :inside }
   @is_guest(ticket)
-    or (@tables.line.has(ticket) and @tables.line.visitors[ticket.slot].state is :inside)
+    or (@hall.line.has(ticket) and @hall.line.visitors[ticket.slot].state is :inside)
 }
 
 fn Scheduler.is_guest(self, ticket: Ticket) -> Bool { @lobby.has(ticket.slot, ticket.number) }
@@ -216,41 +214,41 @@ internal fn Scheduler.present(self) -> Mask {
     @caller(slot).standing is :gone or has_kind(result, @caller(slot).operation.kind)
   }
 
-  claim every _, visit in @tables.bundles.visits {
+  claim every _, visit in @hall.bundles.visits {
     every part in visit.bundle.parts { has_kind(result, part.kind) }
   }
 
-  @lobby.kinds() | @tables.present() | @tables.bundles.present()
+  @lobby.kinds() | @hall.present() | @hall.bundles.present()
 }
 
 // Whether a local operation conflicts with anyone who is inside or waiting.
 internal fn Scheduler.meets(self, operation: Operation) -> Bool {
-  require operation.kind < @tables.masks.kind_count()
-  claim if @tables.masks.local != 0 { result == @has_clash_with(operation) }
+  require operation.kind < @hall.masks.kind_count()
+  claim if @hall.masks.local != 0 { result == @has_clash_with(operation) }
 
   @rival_guests(operation) != 0
-    or @tables.meets(operation)
-    or @tables.bundles.meets(@tables.masks, operation)
+    or @hall.meets(operation)
+    or @hall.bundles.meets(@hall.masks, operation)
 }
 
 // Returns the places of the guests that an operation conflicts with.
 inline fn Scheduler.rival_guests(self, operation: Operation) -> u8 {
-  proved require @tables.masks.is_kind(operation.kind)
+  proved require @hall.masks.is_kind(operation.kind)
   claim every place in 0..lobby_size {
     has_bit(result, place)
       == (@lobby.guest_in(place + 1) is some(guest)
-        and @tables.masks.clash(operation, guest.operation()))
+        and @hall.masks.clash(operation, guest.operation()))
   }
 
-  @lobby.places_where(guest => @tables.masks.conflict(operation, guest.operation()))
+  @lobby.places_where(guest => @hall.masks.conflict(operation, guest.operation()))
 }
 
 // Admits an operation if it may enter, and otherwise puts it in line. Returns true if it entered.
 internal fn Scheduler.arrive(edit self, operation: Operation) -> (Ticket, Bool) {
-  require operation.kind < @tables.masks.kind_count()
+  require operation.kind < @hall.masks.kind_count()
 
   claim result.0.number == old @clock and @clock == old @clock + 1
-  claim not result.0.is_bundle() and @tables.bundles.keeps_all(old @tables.bundles)
+  claim not result.0.is_bundle() and @hall.bundles.keeps_all(old @hall.bundles)
   claim result.1 or (old self).has_clash_with(operation)
   claim (old self).caller(result.0.slot).standing is :gone
   claim @caller(result.0.slot) == Caller {
@@ -263,18 +261,18 @@ internal fn Scheduler.arrive(edit self, operation: Operation) -> (Ticket, Bool) 
     slot == result.0.slot or @caller(slot) == (old self).caller(slot)
   }
 
-  claim @tables.entries
+  claim @hall.entries
     == if result.1 {
-      old @tables.entries + [@caller(result.0.slot).party()]
+      old @hall.entries + [@caller(result.0.slot).party()]
     } else {
-      old @tables.entries
+      old @hall.entries
     }
 
   number = @clock
   @clock += 1
   rivals = @rival_guests(operation)
-  if rivals == 0 and @lobby.has_room() and @tables.is_apart_from(operation) {
-    @tables.note_guest(proof_only(holder(operation, number)))
+  if rivals == 0 and @lobby.has_room() and @hall.is_apart_from(operation) {
+    @hall.note_guest(proof_only(holder(operation, number)))
     return (Ticket { number, slot: @lobby.add(number, operation) }, true)
   }
 
@@ -283,13 +281,13 @@ internal fn Scheduler.arrive(edit self, operation: Operation) -> (Ticket, Bool) 
     invariant every left in 0..64 {
       has_bit(_rest.left, left)
         == (@lobby.guest_in(left + 1) is some(guest)
-          and @tables.masks.clash(operation, guest.operation()))
+          and @hall.masks.clash(operation, guest.operation()))
     }
 
-    @move_to_tables(u32(place + 1))
+    @move_to_hall(u32(place + 1))
   }
 
-  (slot, has_entered) = @tables.arrive(operation, number)
+  (slot, has_entered) = @hall.arrive(operation, number)
   (Ticket { number, slot }, has_entered)
 }
 
@@ -297,10 +295,10 @@ internal fn Scheduler.arrive(edit self, operation: Operation) -> (Ticket, Bool) 
 internal fn Scheduler.arrive_bundle(edit self, take bundle: Bundle) -> (Ticket, Bool) {
   claim result.0 == Ticket.of_bundle(old @clock) and @clock == old @clock + 1
   claim (old self).standing(result.0) is :gone
-  claim @tables.bundles.has_added(old @tables.bundles, old @clock, old bundle, result.1)
+  claim @hall.bundles.has_added(old @hall.bundles, old @clock, old bundle, result.1)
   claim every slot: Int { @caller(slot) == (old self).caller(slot) }
-  claim @tables.entries
-    == if result.1 { old @tables.entries + [@party(result.0)] } else { old @tables.entries }
+  claim @hall.entries
+    == if result.1 { old @hall.entries + [@party(result.0)] } else { old @hall.entries }
 
   // The lobby isn't used while a bundle is here.
   for place in bits_of(@lobby.places_where(_ => true)) {
@@ -308,15 +306,15 @@ internal fn Scheduler.arrive_bundle(edit self, take bundle: Bundle) -> (Ticket, 
       has_bit(_rest.left, left) == (@lobby.guest_in(left + 1) is not none)
     }
 
-    @move_to_tables(u32(place + 1))
+    @move_to_hall(u32(place + 1))
   }
 
   number = @clock
   @clock += 1
-  (Ticket.of_bundle(number), @tables.arrive_bundle(bundle, number))
+  (Ticket.of_bundle(number), @hall.arrive_bundle(bundle, number))
 }
 
-fn Scheduler.move_to_tables(edit self, slot: Slot) {
+fn Scheduler.move_to_hall(edit self, slot: Slot) {
   proved require @lobby.guest_in(slot) is not none
   claim every other: Int { @caller(other) == (old self).caller(other) }
   claim every other: Int {
@@ -324,7 +322,7 @@ fn Scheduler.move_to_tables(edit self, slot: Slot) {
   }
 
   guest = @lobby.move_out(slot)
-  @tables.add_guest(slot, guest.operation(), guest.number)
+  @hall.add_guest(slot, guest.operation(), guest.number)
 }
 
 // Removes a holder or a waiter, and calls `on_admit` for each waiter who enters as a result, in
@@ -352,10 +350,10 @@ inline fn Scheduler.leave_single(edit self, ticket: Ticket, on_admit: fn(Ticket)
     return true
   }
 
-  if not @tables.line.has(ticket) { return false }
+  if not @hall.line.has(ticket) { return false }
   if ticket.slot <= lobby_size { @lobby.vacate(ticket.slot) }
-  kinds = @tables.remove(ticket.slot)
-  @tables.admit_waiters(kinds, on_admit)
+  kinds = @hall.remove(ticket.slot)
+  @hall.admit_waiters(kinds, on_admit)
   true
 }
 
@@ -365,8 +363,8 @@ fn Scheduler.leave_bundle(edit self, ticket: Ticket, on_admit: fn(Ticket)) -> Bo
   claim @keeps_other_singles(old self, ticket) and @keeps_other_bundles(old self, ticket)
   claim @records_only_the_admitted(old self)
 
-  if @tables.bundles.standing(ticket.number) is :gone { return false }
-  kinds = @tables.remove_bundle(ticket.number)
-  @tables.admit_waiters(kinds, on_admit)
+  if @hall.bundles.standing(ticket.number) is :gone { return false }
+  kinds = @hall.remove_bundle(ticket.number)
+  @hall.admit_waiters(kinds, on_admit)
   true
 }

@@ -11,25 +11,25 @@ proof fn rival_is_a_reason(scheduler: Scheduler, waiter: Ticket, rival: Ticket) 
 }
 
 proof fn blocked_part_is_a_reason(scheduler: Scheduler, waiter: Ticket, part: Operation) {
-  spec tables = scheduler.tables
+  spec hall = scheduler.hall
 
-  require scheduler.party(waiter).parts.has(part), tables.is_blocked(part, waiter.number)
+  require scheduler.party(waiter).parts.has(part), hall.is_blocked(part, waiter.number)
 
   claim scheduler.has_reason_to_wait(waiter)
 
-  prove every slot, rival in tables.callers() {
-    if tables.holds_back(rival, waiter.number) and tables.masks.clash(part, rival.operation) {
+  prove every slot, rival in hall.callers() {
+    if hall.holds_back(rival, waiter.number) and hall.masks.clash(part, rival.operation) {
       scheduler.has_reason_to_wait(waiter)
     }
   } by {
-    prove tables.masks.clash_any(scheduler.party(waiter).parts, [rival.operation])
+    prove hall.masks.clash_any(scheduler.party(waiter).parts, [rival.operation])
     rival_is_a_reason(scheduler, waiter, Ticket { number: rival.number, slot: u32(slot) })
   }
 
-  bundles.bundles_meet_a_single(tables.bundles.visits, tables.masks, part)
-  prove every number, visit in tables.bundles.visits {
+  bundles.bundles_meet_a_single(hall.bundles.visits, hall.masks, part)
+  prove every number, visit in hall.bundles.visits {
     if (visit.is_inside or (visit.is_protected() and number < waiter.number))
-        and tables.masks.clash_any(visit.bundle.parts, [part]) {
+        and hall.masks.clash_any(visit.bundle.parts, [part]) {
       scheduler.has_reason_to_wait(waiter)
     }
   } by {

@@ -1,5 +1,7 @@
-// Everyone at a hub who isn't in its lobby, and the searches for who blocks whom among them.
-part bundling, proofs/tables
+// A hub's *hall* has all of its callers who aren't in its lobby, inside or waiting, and finds who
+// blocks whom among them. This file has the steps for a single call, and the loop that admits
+// waiters. hall_bundles.stet has the steps for a bundle.
+part hall_bundles, proofs/hall
 
 import ./bundles { Bundle, Bundles, Visits, bundles_meet_a_single, keep_out }
 import ./callers { Caller, Chain, Party, chains_of, holder, lane_of, queue_of, with_standing }
@@ -10,7 +12,7 @@ import ./masks { KindCounts, Mask, Masks, bit_of, clashes_are_mutual, has_kind, 
 import ./parking { Look }
 
 // The fields that every call uses come first, so that they share cache lines.
-internal type Tables {
+internal type Hall {
   holders: KindCounts,
   groups: Groups,
   internal readonly line: Line,
@@ -48,7 +50,7 @@ internal type Tables {
 // The earliest waiter that may enter. No kind outside `kinds` has one that may.
 data Candidate { ticket: Ticket, kinds: Mask }
 
-internal fn Tables.new(take masks: Masks, max_overtakes: Size) -> Tables {
+internal fn Hall.new(take masks: Masks, max_overtakes: Size) -> Hall {
   claim every caller in result.callers() { caller.standing is :gone }
   claim result.is_before(0) and result.entries.size == 0
   claim result.bundles.is_empty()
@@ -57,7 +59,7 @@ internal fn Tables.new(take masks: Masks, max_overtakes: Size) -> Tables {
   claim identical(result.masks, masks) and result.max_overtakes == max_overtakes
 
   kind_count = masks.kind_count()
-  Tables {
+  Hall {
     holders: KindCounts.new(kind_count),
     groups: Groups.new(),
     line: Line.new(kind_count),
@@ -67,7 +69,7 @@ internal fn Tables.new(take masks: Masks, max_overtakes: Size) -> Tables {
 }
 
 // The kinds of the single callers that are inside or waiting.
-internal fn Tables.present(self) -> Mask {
+internal fn Hall.present(self) -> Mask {
   claim every caller in @callers() {
     caller.standing is :gone or has_kind(result, caller.operation.kind)
   }
@@ -84,14 +86,14 @@ internal fn Tables.present(self) -> Mask {
 }
 
 // Whether a waiter for this operation isn't the only one with its key.
-internal fn Tables.has_company(self, operation: Operation) -> Bool {
+internal fn Hall.has_company(self, operation: Operation) -> Bool {
   @groups.with_key(operation.key).any(group => {
     group.kind != operation.kind or group.holders > 0 or group.queue.first != group.queue.last
   })
 }
 
 // Whether a local operation conflicts with a single caller who is inside or waiting.
-internal fn Tables.meets(self, operation: Operation) -> Bool {
+internal fn Hall.meets(self, operation: Operation) -> Bool {
   claim if @masks.local != 0 { result == @has_clash_with(operation) }
 
   proof callers_are_counted(self)
@@ -112,7 +114,7 @@ internal fn Tables.meets(self, operation: Operation) -> Bool {
 }
 
 // A quick test, which is only true of an operation that conflicts with nobody.
-internal inline fn Tables.is_apart_from(self, operation: Operation) -> Bool {
+internal inline fn Hall.is_apart_from(self, operation: Operation) -> Bool {
   claim if result { not @has_clash_with(operation) and @bundles.is_empty() }
 
   proof callers_are_counted(self)
@@ -123,7 +125,7 @@ internal inline fn Tables.is_apart_from(self, operation: Operation) -> Bool {
 }
 
 // Admits an operation if it may enter, and otherwise puts it in line. Returns true if it entered.
-internal inline fn Tables.arrive(edit self, operation: Operation, number: Int) -> (Slot, Bool) {
+internal inline fn Hall.arrive(edit self, operation: Operation, number: Int) -> (Slot, Bool) {
   proved require @masks.is_kind(operation.kind) and @is_before(number)
   claim result.1 == not (old self).is_blocked(operation, number)
   claim result.1
@@ -151,7 +153,7 @@ internal inline fn Tables.arrive(edit self, operation: Operation, number: Int) -
   (@add_holder(operation, number), true)
 }
 
-inline fn Tables.add_waiter(
+inline fn Hall.add_waiter(
   edit self,
   operation: Operation,
   number: Int,
@@ -180,7 +182,7 @@ inline fn Tables.add_waiter(
   slot
 }
 
-inline fn Tables.add_holder(edit self, operation: Operation, number: Int) -> Slot {
+inline fn Hall.add_holder(edit self, operation: Operation, number: Int) -> Slot {
   proved require @masks.is_kind(operation.kind) and not @is_blocked(operation, number)
   proved require not @bundles.visits.has(number)
   claim result > lobby_size and @has_added(old self, result, holder(operation, number))
@@ -198,7 +200,7 @@ inline fn Tables.add_holder(edit self, operation: Operation, number: Int) -> Slo
 }
 
 // Adds one who has entered the lobby to `entries`, so in a build it does nothing.
-internal inline fn Tables.note_guest(edit self, guest: ProofOnly<Caller>) {
+internal inline fn Hall.note_guest(edit self, guest: ProofOnly<Caller>) {
   proved require not @has_clash_with(guest.operation) and @bundles.is_empty()
   claim @entries == old @entries + [guest.party()]
   claim @keeps_reasons(old self)
@@ -209,7 +211,7 @@ internal inline fn Tables.note_guest(edit self, guest: ProofOnly<Caller>) {
 }
 
 // Takes in a holder from the lobby, who keeps its slot.
-internal fn Tables.add_guest(edit self, slot: Slot, operation: Operation, number: Int) {
+internal fn Hall.add_guest(edit self, slot: Slot, operation: Operation, number: Int) {
   proved require 0 < slot <= lobby_size and @callers()[slot].standing is :gone
   proved require @bundles.is_empty()
   claim @has_added(old self, slot, holder(operation, number))
@@ -223,7 +225,7 @@ internal fn Tables.add_guest(edit self, slot: Slot, operation: Operation, number
 
 // Admits each waiter who may enter, the urgent ones first and otherwise the oldest. Only single
 // callers of the `freed` kinds may, and bundles that are due a look.
-internal inline fn Tables.admit_waiters(edit self, freed: Mask, on_admit: fn(Ticket)) {
+internal inline fn Hall.admit_waiters(edit self, freed: Mask, on_admit: fn(Ticket)) {
   proved require @parks_only_the_blocked() and @blocks_waiters(except: freed)
   proved require @has_no_clash() and @has_unique_numbers() and @skips_only_the_blocked()
   claim @parks_only_the_blocked() and @blocks_waiters(except: 0)
@@ -254,7 +256,7 @@ internal inline fn Tables.admit_waiters(edit self, freed: Mask, on_admit: fn(Tic
   }
 }
 
-inline fn Tables.admit(edit self, slot: Slot) {
+inline fn Hall.admit(edit self, slot: Slot) {
   proved require @may_enter(slot) and @blocks_the_urgent()
   claim @callers() == with_standing((old self).callers(), slot, :inside)
   claim @entries == old @entries + [@callers()[slot].party()]
@@ -297,7 +299,7 @@ inline fn count_holder(edit holders: KindCounts, edit groups: Groups, operation:
 }
 
 // Call it as arrival `number` enters. It counts an overtake for each waiter that's passed.
-inline fn Tables.overtake(edit self, operation: Operation, number: Int) {
+inline fn Hall.overtake(edit self, operation: Operation, number: Int) {
   proved require not @is_blocked(operation, number) and @bundles.standing(number) is not :waiting
   claim @bundles.keeps_all(old @bundles) and @bundles.outlasts(old @bundles)
   claim @entries == old @entries + [holder(operation, number).party()]
@@ -343,7 +345,7 @@ inline fn Tables.overtake(edit self, operation: Operation, number: Int) {
 }
 
 // Removes a holder or a waiter. Returns the kinds whose waiters it might have been keeping out.
-internal inline fn Tables.remove(edit self, slot: Slot) -> Mask {
+internal inline fn Hall.remove(edit self, slot: Slot) -> Mask {
   proved require @parks_only_the_blocked() and @blocks_waiters(except: 0)
   proved require slot < @callers().size and @callers()[slot].standing is not :gone
   claim @callers() == with_standing((old self).callers(), slot, :gone)
@@ -375,7 +377,7 @@ internal inline fn Tables.remove(edit self, slot: Slot) -> Mask {
 // Whom a departure may have let go: those that it conflicted with over its key, and its rivals.
 data Freed { key: Bool, rivals: Bool }
 
-inline fn Tables.take_out(edit self, slot: Slot) -> Freed {
+inline fn Hall.take_out(edit self, slot: Slot) -> Freed {
   proved require @parks_only_the_blocked()
   proved require slot < @callers().size and @callers()[slot].standing is not :gone
   claim @callers() == with_standing((old self).callers(), slot, :gone)
@@ -431,7 +433,7 @@ inline fn Tables.take_out(edit self, slot: Slot) -> Freed {
 
 // Unparks the front of each queue that conflicts with an operation over its key. Returns their
 // kinds.
-inline fn Tables.unpark_clashes(edit self, operation: Operation) -> Mask {
+inline fn Hall.unpark_clashes(edit self, operation: Operation) -> Mask {
   claim every slot, before in old @line.visitors {
     if @line.visitors[slot].is_parked_front() {
       before.is_parked_front() and not @shares_key(operation, @callers()[slot])
@@ -473,7 +475,7 @@ inline fn Tables.unpark_clashes(edit self, operation: Operation) -> Mask {
   kinds
 }
 
-inline fn Tables.find_candidate(edit self, kinds: Mask) -> Candidate? {
+inline fn Hall.find_candidate(edit self, kinds: Mask) -> Candidate? {
   proved require @parks_only_the_blocked() and @blocks_waiters(except: kinds)
   claim if result is some(candidate) {
     @may_enter(candidate.ticket.slot)
@@ -507,7 +509,7 @@ inline fn Tables.find_candidate(edit self, kinds: Mask) -> Candidate? {
 }
 
 // Returns the earliest waiter of a kind that may enter, and parks those before it.
-inline fn Tables.first_to_enter(edit self, kind: Size) -> Slot {
+inline fn Hall.first_to_enter(edit self, kind: Size) -> Slot {
   proved require @parks_only_the_blocked()
   claim result == nobody or @may_enter(result)
   claim @parks_only_the_blocked()
@@ -534,7 +536,7 @@ inline fn Tables.first_to_enter(edit self, kind: Size) -> Slot {
 }
 
 // Other cores wrote the records of the waiters that come next, so this fetches them early.
-inline fn Tables.look_ahead(self, slot: Slot) {
+inline fn Hall.look_ahead(self, slot: Slot) {
   if @line.visitors[slot].state is not :unseen { return }
   next = @line.visitors[@line.visitors[slot].in_lane.next]
   @groups.prefetch(next.key)
@@ -542,7 +544,7 @@ inline fn Tables.look_ahead(self, slot: Slot) {
 }
 
 // Whether arrival `number` is kept out whatever its key is.
-inline fn Tables.blocks_kind(self, kind: Size, number: Int) -> Bool {
+inline fn Hall.blocks_kind(self, kind: Size, number: Int) -> Bool {
   claim result == @is_blocked_by_kind(kind, number)
 
   @holders.has_rival(@masks, kind)
@@ -550,7 +552,7 @@ inline fn Tables.blocks_kind(self, kind: Size, number: Int) -> Bool {
     or @bundles.blocks(@masks, lane_of(kind), number)
 }
 
-inline fn Tables.blocks_key(self, operation: Operation, number: Int) -> Bool {
+inline fn Hall.blocks_key(self, operation: Operation, number: Int) -> Bool {
   claim result == @is_blocked_by_key(operation, number)
 
   proof callers_are_counted(self)

@@ -1,9 +1,10 @@
-// What the tables do for a bundle, which has to be compared with single callers and with bundles.
-part of tables
+// How the hall admits, blocks and removes a bundle, which has to be compared with single callers
+// and with other bundles.
+part of hall
 
 // Admits a bundle if all of it may enter, and otherwise puts it in line. Returns true if it
 // entered.
-internal fn Tables.arrive_bundle(edit self, take bundle: Bundle, number: Int) -> Bool {
+internal fn Hall.arrive_bundle(edit self, take bundle: Bundle, number: Int) -> Bool {
   proved require @is_before(number) and @has_unique_numbers()
   proved require @bundles.parking.next_look() is none
   claim @bundles.has_added(old @bundles, number, old bundle, result)
@@ -32,7 +33,7 @@ internal fn Tables.arrive_bundle(edit self, take bundle: Bundle, number: Int) ->
 
 // Returns the position of a chain where arrival `number` is kept out. The search starts at `from`,
 // and goes round the end, so a waiter's looks don't all begin with the chains that it has passed.
-fn Tables.find_block(self, chains: [Chain], number: Int, from: Size) -> Size? {
+fn Hall.find_block(self, chains: [Chain], number: Int, from: Size) -> Size? {
   claim if result is some(at) {
     at < chains.size and @is_blocked_at(chains[at], number)
   } else {
@@ -50,14 +51,14 @@ fn Tables.find_block(self, chains: [Chain], number: Int, from: Size) -> Size? {
   none
 }
 
-fn Tables.blocks(self, chain: Chain, number: Int) -> Bool {
+fn Hall.blocks(self, chain: Chain, number: Int) -> Bool {
   claim result == @is_blocked_at(chain, number)
 
   key = chain.key else return @blocks_kind(chain.kind, number)
   @blocks_key(Operation { kind: chain.kind, key }, number)
 }
 
-fn Tables.add_bundle_holder(edit self, take bundle: Bundle, number: Int) {
+fn Hall.add_bundle_holder(edit self, take bundle: Bundle, number: Int) {
   proved require not @bundles.visits.has(number) and is_unused(number, @entries, @callers())
   proved require is_apart(bundle, number, @bundles.visits, @callers(), @masks)
   proved require @may_overtake(bundle, number)
@@ -91,7 +92,7 @@ fn Tables.add_bundle_holder(edit self, take bundle: Bundle, number: Int) {
 }
 
 // Returns chains that clash with a bundle. It leaves out none that has a single waiter.
-fn Tables.waiting_clashes(self, bundle: Bundle) -> Set<Chain> {
+fn Hall.waiting_clashes(self, bundle: Bundle) -> Set<Chain> {
   claim every waiter in @callers() {
     if waiter.standing is :waiting {
       is_in(waiter.operation, result) == @masks.clash_any(bundle.parts, [waiter.operation])
@@ -118,7 +119,7 @@ fn Tables.waiting_clashes(self, bundle: Bundle) -> Set<Chain> {
   found
 }
 
-fn Tables.find_clashing_queues(self, operation: Operation, edit found: Set<Chain>) {
+fn Hall.find_clashing_queues(self, operation: Operation, edit found: Set<Chain>) {
   claim every chain: Chain {
     if @has_waiter_in(chain) {
       found.has(chain)
@@ -142,7 +143,7 @@ fn Tables.find_clashing_queues(self, operation: Operation, edit found: Set<Chain
   }
 }
 
-fn Tables.find_clashing_lanes(self, kind: Size, edit found: Set<Chain>) {
+fn Hall.find_clashing_lanes(self, kind: Size, edit found: Set<Chain>) {
   claim every chain: Chain {
     if @has_waiter_in(chain) {
       found.has(chain) == ((old found).has(chain) or @masks.chains_clash(lane_of(kind), chain))
@@ -197,7 +198,7 @@ fn overtake_chains(edit line: Line, groups: Groups, chains: Set<Chain>, number: 
 
 // Removes a holder or a waiter. Returns the kinds whose single waiters it might have been keeping
 // out.
-internal fn Tables.remove_bundle(edit self, number: Int) -> Mask {
+internal fn Hall.remove_bundle(edit self, number: Int) -> Mask {
   proved require @parks_only_the_blocked()
     and @blocks_waiters(except: 0)
     and @skips_only_the_blocked()
@@ -212,7 +213,7 @@ internal fn Tables.remove_bundle(edit self, number: Int) -> Mask {
 
 // Unparks the front of each queue that clashes with one of these chains. Returns the kinds of all
 // the single waiters that do.
-fn Tables.unpark_all_clashes(edit self, chains: [Chain]) -> Mask {
+fn Hall.unpark_all_clashes(edit self, chains: [Chain]) -> Mask {
   claim every slot, before in old @line.visitors {
     if @line.visitors[slot].is_parked_front() {
       before.is_parked_front() and not @masks.reaches(chains, queue_of(before.operation()))
@@ -261,7 +262,7 @@ fn Tables.unpark_all_clashes(edit self, chains: [Chain]) -> Mask {
 }
 
 // Takes one step of the next look, which is at this bundle. Returns true if it has entered.
-fn Tables.look_at(edit self, number: Int) -> Bool {
+fn Hall.look_at(edit self, number: Int) -> Bool {
   proved require @bundles.parking.next_look()?.number == number
   proved require @is_turn_of(number)
   claim @keeps_reasons(old self) and @has_only_admitted(old self)
@@ -276,7 +277,7 @@ fn Tables.look_at(edit self, number: Int) -> Bool {
 }
 
 // Parks a waiter where it's blocked. If it isn't, it admits it and returns true.
-fn Tables.move_on(edit self, number: Int, from: Size) -> Bool {
+fn Hall.move_on(edit self, number: Int, from: Size) -> Bool {
   proved require @bundles.parking.spots.has(number) and @is_turn_of(number)
   claim @keeps_reasons(old self) and @has_only_admitted(old self)
   claim if (old self).has_unique_numbers() { @has_unique_numbers() }

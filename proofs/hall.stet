@@ -1,14 +1,14 @@
-// The definitions and lemmas that the claims on the tables use.
-part of tables
+// The definitions and lemmas that the claims on the hall use.
+part of hall
 
-internal spec fn Tables.callers(self) -> [Caller] { @line.callers }
+internal spec fn Hall.callers(self) -> [Caller] { @line.callers }
 
-internal spec fn Tables.has_entry(self, caller: Caller) -> Bool {
+internal spec fn Hall.has_entry(self, caller: Caller) -> Bool {
   any entry in @entries { entry == caller.party() }
 }
 
 // How many later arrivals that conflict with a waiter have entered.
-internal spec fn Tables.overtakes_of(self, waiter: Party) -> Int {
+internal spec fn Hall.overtakes_of(self, waiter: Party) -> Int {
   count_overtakes(@entries, @masks, waiter.parts, waiter.number)
 }
 
@@ -19,34 +19,34 @@ spec fn count_overtakes(entries: [Party], masks: Masks, parts: [Operation], numb
 }
 
 // Whether `rival` keeps arrival `number` out, if the two conflict.
-internal spec fn Tables.holds_back(self, rival: Caller, number: Int) -> Bool {
+internal spec fn Hall.holds_back(self, rival: Caller, number: Int) -> Bool {
   rival.standing is :inside
     or (rival.standing is :waiting
       and rival.number < number
       and @overtakes_of(rival.party()) == @max_overtakes)
 }
 
-spec fn Tables.is_blocked_by_kind(self, kind: Size, number: Int) -> Bool {
+spec fn Hall.is_blocked_by_kind(self, kind: Size, number: Int) -> Bool {
   keep_out(@bundles.visits, @masks, lane_of(kind), number) or any rival in @callers() {
     @holds_back(rival, number) and @masks.clash_always(kind, rival.operation.kind)
   }
 }
 
-spec fn Tables.is_blocked_by_key(self, operation: Operation, number: Int) -> Bool {
+spec fn Hall.is_blocked_by_key(self, operation: Operation, number: Int) -> Bool {
   keep_out(@bundles.visits, @masks, queue_of(operation), number)
     or any rival in @callers() { @holds_back(rival, number) and @shares_key(operation, rival) }
 }
 
-spec fn Tables.shares_key(self, operation: Operation, caller: Caller) -> Bool {
+spec fn Hall.shares_key(self, operation: Operation, caller: Caller) -> Bool {
   caller.operation.key == operation.key
     and @masks.clash_over_keys(operation.kind, caller.operation.kind)
 }
 
-internal spec fn Tables.is_blocked(self, operation: Operation, number: Int) -> Bool {
+internal spec fn Hall.is_blocked(self, operation: Operation, number: Int) -> Bool {
   @is_blocked_by_kind(operation.kind, number) or @is_blocked_by_key(operation, number)
 }
 
-spec fn Tables.is_blocked_at(self, chain: Chain, number: Int) -> Bool {
+spec fn Hall.is_blocked_at(self, chain: Chain, number: Int) -> Bool {
   if chain.key is some(key) {
     @is_blocked_by_key(Operation { kind: chain.kind, key }, number)
   } else {
@@ -54,26 +54,26 @@ spec fn Tables.is_blocked_at(self, chain: Chain, number: Int) -> Bool {
   }
 }
 
-internal spec fn Tables.may_enter(self, slot: Int) -> Bool {
+internal spec fn Hall.may_enter(self, slot: Int) -> Bool {
   @callers().get(slot) is some(waiter)
     and waiter.standing is :waiting
     and not @is_blocked(waiter.operation, waiter.number)
 }
 
-internal spec fn Tables.has_clash_with(self, operation: Operation) -> Bool {
+internal spec fn Hall.has_clash_with(self, operation: Operation) -> Bool {
   any caller in @callers() {
     caller.standing is not :gone and @masks.clash(operation, caller.operation)
   }
 }
 
 // Whether everyone who has waited or entered arrived before `number`.
-internal spec fn Tables.is_before(self, number: Int) -> Bool {
+internal spec fn Hall.is_before(self, number: Int) -> Bool {
   @line.latest_waiter < number
     and (every earlier, _ in @bundles.visits { earlier < number })
     and every entry in @entries { entry.number < number }
 }
 
-internal spec fn Tables.has_no_clash(self) -> Bool {
+internal spec fn Hall.has_no_clash(self) -> Bool {
   every a, one in @callers() {
     every b, other in @callers() {
       if a != b and one.standing is :inside and other.standing is :inside {
@@ -84,7 +84,7 @@ internal spec fn Tables.has_no_clash(self) -> Bool {
 }
 
 // Whether each waiter is blocked, apart from those of some kinds.
-internal spec fn Tables.blocks_waiters(self, except: Mask) -> Bool {
+internal spec fn Hall.blocks_waiters(self, except: Mask) -> Bool {
   every waiter in @callers() {
     if waiter.standing is :waiting {
       has_kind(except, waiter.operation.kind) or @is_blocked(waiter.operation, waiter.number)
@@ -93,7 +93,7 @@ internal spec fn Tables.blocks_waiters(self, except: Mask) -> Bool {
 }
 
 // Whether each urgent waiter is blocked. An ordinary waiter is only admitted if so.
-spec fn Tables.blocks_the_urgent(self) -> Bool {
+spec fn Hall.blocks_the_urgent(self) -> Bool {
   opaque
 
   every number, visit in @bundles.visits {
@@ -104,7 +104,7 @@ spec fn Tables.blocks_the_urgent(self) -> Bool {
 }
 
 // Whether admitting this bundle would pass over no urgent waiter in favor of an ordinary one.
-spec fn Tables.is_turn_of(self, number: Int) -> Bool {
+spec fn Hall.is_turn_of(self, number: Int) -> Bool {
   @bundles.visits.get(number) is not some(visit)
     or visit.is_inside
     or visit.bundle.is_urgent
@@ -112,14 +112,14 @@ spec fn Tables.is_turn_of(self, number: Int) -> Bool {
 }
 
 // This is why a search may skip the waiters that are parked.
-internal spec fn Tables.parks_only_the_blocked(self) -> Bool {
+internal spec fn Hall.parks_only_the_blocked(self) -> Bool {
   every visitor in @line.visitors {
     if visitor.is_parked_front() { @is_blocked_by_key(visitor.operation(), visitor.number) }
   }
 }
 
 // The same, for bundles.
-internal spec fn Tables.skips_only_the_blocked(self) -> Bool {
+internal spec fn Hall.skips_only_the_blocked(self) -> Bool {
   opaque
 
   every chain: Chain {
@@ -129,7 +129,7 @@ internal spec fn Tables.skips_only_the_blocked(self) -> Bool {
   }
 }
 
-spec fn Tables.still_blocks(self, before: Tables) -> Bool {
+spec fn Hall.still_blocks(self, before: Hall) -> Bool {
   every operation: Operation {
     every number: Int {
       (if before.is_blocked_by_kind(operation.kind, number) {
@@ -143,7 +143,7 @@ spec fn Tables.still_blocks(self, before: Tables) -> Bool {
 }
 
 // Whether a step that removes nobody has left each wait with its reason.
-internal spec fn Tables.keeps_reasons(self, before: Tables) -> Bool {
+internal spec fn Hall.keeps_reasons(self, before: Hall) -> Bool {
   (if before.parks_only_the_blocked() { @parks_only_the_blocked() })
     and (if before.skips_only_the_blocked() { @skips_only_the_blocked() })
     and every except: Mask {
@@ -152,7 +152,7 @@ internal spec fn Tables.keeps_reasons(self, before: Tables) -> Bool {
 }
 
 // No two of the entries and the waiters have the same number.
-internal spec fn Tables.has_unique_numbers(self) -> Bool {
+internal spec fn Hall.has_unique_numbers(self) -> Bool {
   (every later, entry in @entries {
     every earlier in 0..later { @entries[earlier].number != entry.number }
   })
@@ -167,7 +167,7 @@ internal spec fn Tables.has_unique_numbers(self) -> Bool {
 }
 
 // Whether all that has happened is that `caller` came to a free slot.
-internal spec fn Tables.has_added(self, before: Tables, slot: Int, caller: Caller) -> Bool {
+internal spec fn Hall.has_added(self, before: Hall, slot: Int, caller: Caller) -> Bool {
   if slot == before.callers().size {
     @callers() == before.callers() + [caller]
   } else {
@@ -178,7 +178,7 @@ internal spec fn Tables.has_added(self, before: Tables, slot: Int, caller: Calle
 }
 
 // Whether all that has happened is that some waiters entered.
-internal spec fn Tables.has_only_admitted(self, before: Tables) -> Bool {
+internal spec fn Hall.has_only_admitted(self, before: Hall) -> Bool {
   @callers().size == before.callers().size
     and before.entries.is_prefix_of(@entries)
     and (every slot, caller in @callers() {
@@ -195,7 +195,7 @@ internal spec fn Tables.has_only_admitted(self, before: Tables) -> Bool {
     }
 }
 
-internal spec fn Tables.has_admitted_bundle(self, before: Tables, entry: Party) -> Bool {
+internal spec fn Hall.has_admitted_bundle(self, before: Hall, entry: Party) -> Bool {
   any number, visit in @bundles.visits {
     @bundles.has_admitted(before.bundles, number)
       and entry == Party { number, parts: visit.bundle.parts }
@@ -257,7 +257,7 @@ spec fn is_apart(
 }
 
 // Whether no single waiter that a bundle would pass is protected.
-spec fn Tables.may_overtake(self, bundle: Bundle, number: Int) -> Bool {
+spec fn Hall.may_overtake(self, bundle: Bundle, number: Int) -> Bool {
   every visitor in @line.visitors {
     if visitor.is_protected() and visitor.number < number {
       not @masks.clash_any(bundle.parts, [visitor.operation()])
@@ -265,7 +265,7 @@ spec fn Tables.may_overtake(self, bundle: Bundle, number: Int) -> Bool {
   }
 }
 
-spec fn Tables.has_waiter_in(self, chain: Chain) -> Bool {
+spec fn Hall.has_waiter_in(self, chain: Chain) -> Bool {
   any waiter in @callers() {
     waiter.standing is :waiting
       and (chain == lane_of(waiter.operation.kind) or chain == queue_of(waiter.operation))
@@ -280,24 +280,24 @@ spec fn is_passed(visitor: Visitor, chains: Set<Chain>, number: Int) -> Bool {
   visitor.is_waiting() and visitor.number < number and is_in(visitor.operation(), chains)
 }
 
-proof fn unblocked_is_apart(tables: Tables, bundle: Bundle, number: Int) {
-  require every chain in bundle.chains { not tables.is_blocked_at(chain, number) }
-  claim is_apart(bundle, number, tables.bundles.visits, tables.callers(), tables.masks)
-  claim tables.may_overtake(bundle, number)
+proof fn unblocked_is_apart(hall: Hall, bundle: Bundle, number: Int) {
+  require every chain in bundle.chains { not hall.is_blocked_at(chain, number) }
+  claim is_apart(bundle, number, hall.bundles.visits, hall.callers(), hall.masks)
+  claim hall.may_overtake(bundle, number)
 
-  prove every _, visit in tables.bundles.visits {
-    if visit.is_inside { not tables.masks.clash_any(visit.bundle.parts, bundle.parts) }
+  prove every _, visit in hall.bundles.visits {
+    if visit.is_inside { not hall.masks.clash_any(visit.bundle.parts, bundle.parts) }
   } by {
-    bundles.chains_speak_for_parts(tables.masks, visit.bundle.chains, visit.bundle.parts, bundle)
+    bundles.chains_speak_for_parts(hall.masks, visit.bundle.chains, visit.bundle.parts, bundle)
   }
 
-  prove every part in bundle.parts { not tables.is_blocked(part, number) }
-  prove every slot, visitor in tables.line.visitors {
+  prove every part in bundle.parts { not hall.is_blocked(part, number) }
+  prove every slot, visitor in hall.line.visitors {
     if visitor.is_protected() and visitor.number < number {
-      every part in bundle.parts { not tables.masks.clash(part, visitor.operation()) }
+      every part in bundle.parts { not hall.masks.clash(part, visitor.operation()) }
     }
   } by {
-    prove tables.holds_back(tables.callers()[slot], number)
+    prove hall.holds_back(hall.callers()[slot], number)
   }
 }
 
@@ -322,46 +322,45 @@ proof fn one_more_entry(entries: [Party], entry: Party, masks: Masks) {
 }
 
 // A group says whether any caller of its operation is here, and whether one holds an arrival back.
-proof fn group_speaks_for_its_callers(tables: Tables, operation: Operation, number: Int) {
-  spec group = tables.groups.get(operation)
-  claim (tables.groups.position_of(operation) is not none) == any caller in tables.callers() {
+proof fn group_speaks_for_its_callers(hall: Hall, operation: Operation, number: Int) {
+  spec group = hall.groups.get(operation)
+  claim (hall.groups.position_of(operation) is not none) == any caller in hall.callers() {
     caller.operation == operation and caller.standing is not :gone
   }
 
-  claim (group.holders > 0 or tables.line.has_protected_front(group.queue, number))
-    == any rival in tables.callers() {
-      rival.operation == operation and tables.holds_back(rival, number)
+  claim (group.holders > 0 or hall.line.has_protected_front(group.queue, number))
+    == any rival in hall.callers() {
+      rival.operation == operation and hall.holds_back(rival, number)
     }
 
-  prove queue_of(operation).links(tables.callers(), nobody, group.queue.first)
-  front = tables.callers()[group.queue.first]
-  prove (group.holders > 0) == any caller in tables.callers() {
-    caller.standing is :inside and caller.operation == operation
-  }
+  prove queue_of(operation).links(hall.callers(), nobody, group.queue.first)
+  front = hall.callers()[group.queue.first]
+  prove (group.holders > 0)
+    == any caller in hall.callers() { caller.standing is :inside and caller.operation == operation }
 
   // Whoever overtakes a waiter overtakes those before it in its queue, so the front is the first
   // to be protected.
-  prove every rival in tables.callers() {
+  prove every rival in hall.callers() {
     if rival.operation == operation and rival.standing is :waiting {
       group.queue.first != nobody
         and front.number <= rival.number
-        and tables.overtakes_of(front.party()) >= tables.overtakes_of(rival.party())
+        and hall.overtakes_of(front.party()) >= hall.overtakes_of(rival.party())
     }
   }
 }
 
-proof fn callers_are_counted(tables: Tables) {
-  claim every caller in tables.callers() {
-    if caller.standing is :waiting { has_kind(tables.line.waiting.mask, caller.operation.kind) }
+proof fn callers_are_counted(hall: Hall) {
+  claim every caller in hall.callers() {
+    if caller.standing is :waiting { has_kind(hall.line.waiting.mask, caller.operation.kind) }
   }
 
-  claim every caller in tables.callers() {
-    caller.standing is :gone or tables.groups.position_of(caller.operation) is not none
+  claim every caller in hall.callers() {
+    caller.standing is :gone or hall.groups.position_of(caller.operation) is not none
   }
 }
 
 // Only a departure unblocks anyone, since a protected waiter who enters blocks all that it did.
-proof fn blocks_last(before: Tables, after: Tables) {
+proof fn blocks_last(before: Hall, after: Hall) {
   require identical(before.masks, after.masks), before.max_overtakes == after.max_overtakes
   require before.entries.is_prefix_of(after.entries), after.bundles.outlasts(before.bundles)
   require every slot, then in before.callers() {
@@ -401,35 +400,34 @@ proof fn overtakes_only_grow(
 }
 
 // If its queue's front is parked, a waiter is blocked by whoever blocks that.
-proof fn waiters_are_blocked_or_found(tables: Tables) {
-  require tables.parks_only_the_blocked()
-  claim every waiter in tables.callers() {
+proof fn waiters_are_blocked_or_found(hall: Hall) {
+  require hall.parks_only_the_blocked()
+  claim every waiter in hall.callers() {
     if waiter.standing is :waiting {
-      tables.is_blocked_by_key(waiter.operation, waiter.number)
-        or any front in tables.line.visitors {
-          front.kind == waiter.operation.kind
-            and front.state is :unseen | :unparked
-            and front.number <= waiter.number
-        }
+      hall.is_blocked_by_key(waiter.operation, waiter.number) or any front in hall.line.visitors {
+        front.kind == waiter.operation.kind
+          and front.state is :unseen | :unparked
+          and front.number <= waiter.number
+      }
     }
   } by {
-    first = tables.groups.get(waiter.operation).queue.first
-    unfold queue_of(waiter.operation).links(tables.callers(), nobody, first)
-    prove tables.line.visitors[first].is_waiting()
-      and tables.line.visitors[first].number <= waiter.number
+    first = hall.groups.get(waiter.operation).queue.first
+    unfold queue_of(waiter.operation).links(hall.callers(), nobody, first)
+    prove hall.line.visitors[first].is_waiting()
+      and hall.line.visitors[first].number <= waiter.number
   }
 }
 
-proof fn parked_fronts_are_first(tables: Tables) {
-  claim every slot, visitor in tables.line.visitors {
+proof fn parked_fronts_are_first(hall: Hall) {
+  claim every slot, visitor in hall.line.visitors {
     if visitor.is_parked_front() {
-      tables.groups.get(visitor.operation()).queue.first == slot
-        and tables.groups.position_of(visitor.operation()) is not none
+      hall.groups.get(visitor.operation()).queue.first == slot
+        and hall.groups.position_of(visitor.operation()) is not none
     }
   }
 }
 
-proof fn single_frees_only_its_clashes(before: Tables, after: Tables, slot: Slot) {
+proof fn single_frees_only_its_clashes(before: Hall, after: Hall, slot: Slot) {
   require identical(before.masks, after.masks), before.max_overtakes == after.max_overtakes
   require identical(before.entries, after.entries),
     identical(before.bundles.visits, after.bundles.visits)
@@ -445,7 +443,7 @@ proof fn single_frees_only_its_clashes(before: Tables, after: Tables, slot: Slot
   claim if before.skips_only_the_blocked() { after.skips_only_the_blocked() }
 }
 
-proof fn bundle_frees_only_its_clashes(before: Tables, after: Tables, leaver: Int) {
+proof fn bundle_frees_only_its_clashes(before: Hall, after: Hall, leaver: Int) {
   require before.bundles.visits.has(leaver), after.bundles.differs_only_at(before.bundles, leaver)
   claim every chain: Chain {
     every number: Int {
@@ -473,7 +471,7 @@ proof fn apart_after_a_bundle(
 
 // It's for a step after which the only new holder is one of this operation.
 proof fn apart_after_a_single(
-  before: Tables,
+  before: Hall,
   after: Bundles,
   callers: [Caller],
   operation: Operation,
@@ -494,7 +492,7 @@ proof fn apart_after_a_single(
   }
 }
 
-proof fn counted_after_an_entry(before: Tables, after: Bundles, entry: Party) {
+proof fn counted_after_an_entry(before: Hall, after: Bundles, entry: Party) {
   require after.keeps_all(before.bundles)
   require every waiter, then in before.bundles.visits {
     is_passed = not then.is_inside
@@ -506,43 +504,42 @@ proof fn counted_after_an_entry(before: Tables, after: Bundles, entry: Party) {
   claim are_counted(after.visits, before.entries + [entry], before.masks, before.max_overtakes)
 }
 
-internal proof fn waiting_bundle_is_blocked(tables: Tables, number: Int) {
-  require tables.skips_only_the_blocked(), tables.bundles.standing(number) is :waiting
-  require tables.bundles.parking.next_look() is not some(look)
-    or (tables.bundles.get(number).is_urgent and not look.is_urgent)
-  claim any part in tables.bundles.get(number).parts { tables.is_blocked(part, number) }
+internal proof fn waiting_bundle_is_blocked(hall: Hall, number: Int) {
+  require hall.skips_only_the_blocked(), hall.bundles.standing(number) is :waiting
+  require hall.bundles.parking.next_look() is not some(look)
+    or (hall.bundles.get(number).is_urgent and not look.is_urgent)
+  claim any part in hall.bundles.get(number).parts { hall.is_blocked(part, number) }
 
-  bundles.someone_is_parked_for(tables.bundles, number)
-  prove every earlier, spot in tables.bundles.parking.spots {
-    if spot.is_urgent == tables.bundles.get(number).is_urgent {
-      tables.bundles.parking.skips(spot.chain, earlier)
-        and tables.is_blocked_at(spot.chain, earlier)
+  bundles.someone_is_parked_for(hall.bundles, number)
+  prove every earlier, spot in hall.bundles.parking.spots {
+    if spot.is_urgent == hall.bundles.get(number).is_urgent {
+      hall.bundles.parking.skips(spot.chain, earlier) and hall.is_blocked_at(spot.chain, earlier)
     }
   }
 
-  prove any chain in tables.bundles.get(number).chains { tables.is_blocked_at(chain, number) }
+  prove any chain in hall.bundles.get(number).chains { hall.is_blocked_at(chain, number) }
 }
 
-proof fn urgent_waiters_go_first(tables: Tables) {
-  require tables.skips_only_the_blocked()
-  claim if tables.bundles.parking.next_look() is some(look) and look.is_urgent {
-    tables.is_turn_of(look.number)
+proof fn urgent_waiters_go_first(hall: Hall) {
+  require hall.skips_only_the_blocked()
+  claim if hall.bundles.parking.next_look() is some(look) and look.is_urgent {
+    hall.is_turn_of(look.number)
   } else {
-    tables.blocks_the_urgent()
+    hall.blocks_the_urgent()
   }
 
-  if tables.bundles.parking.next_look() is not some(look) or not look.is_urgent {
-    prove every number, visit in tables.bundles.visits {
+  if hall.bundles.parking.next_look() is not some(look) or not look.is_urgent {
+    prove every number, visit in hall.bundles.visits {
       if visit.bundle.is_urgent and not visit.is_inside {
-        any part in visit.bundle.parts { tables.is_blocked(part, number) }
+        any part in visit.bundle.parts { hall.is_blocked(part, number) }
       }
     } by {
-      waiting_bundle_is_blocked(tables, number)
+      waiting_bundle_is_blocked(hall, number)
     }
   }
 }
 
-proof fn admissions_add_up(first: Tables, second: Tables, third: Tables) {
+proof fn admissions_add_up(first: Hall, second: Hall, third: Hall) {
   require second.has_only_admitted(first), third.has_only_admitted(second)
   claim third.has_only_admitted(first)
 

@@ -30,18 +30,18 @@ fn draw_sort(edit rng: random.Rng) -> List<Operation> {
 }
 
 // `inside` has the holders, in the order that they entered.
-type Watched { tables: Tables, inside: Deque<Int> = Deque(), arrivals: Int = 0, looks: Int = 0 }
+type Watched { hall: Hall, inside: Deque<Int> = Deque(), arrivals: Int = 0, looks: Int = 0 }
 
 fn Watched.arrive(edit self, parts: [Operation]) {
-  if @tables.arrive_bundle(Bundle.new(parts), @arrivals) { @inside.push_back(@arrivals) }
+  if @hall.arrive_bundle(Bundle.new(parts), @arrivals) { @inside.push_back(@arrivals) }
   @arrivals += 1
 }
 
 fn Watched.leave(edit self, number: Int) {
-  _ = @tables.remove_bundle(number)
-  while @tables.bundles.parking.next_look() is some(look) {
+  _ = @hall.remove_bundle(number)
+  while @hall.bundles.parking.next_look() is some(look) {
     @looks += 1
-    if @tables.look_at(look.number) { @inside.push_back(look.number) }
+    if @hall.look_at(look.number) { @inside.push_back(look.number) }
   }
 }
 
@@ -49,7 +49,7 @@ fn Watched.leave(edit self, number: Int) {
 test "a line of a few sorts of bundle takes only so many looks for each" (seed: u32) {
   set_time_limit(120s)
   var rng = random.new(seed)
-  var watched = Watched { tables: Tables.new(draw_masks(edit rng), [0, 1, 16][rng.below(3)]) }
+  var watched = Watched { hall: Hall.new(draw_masks(edit rng), [0, 1, 16][rng.below(3)]) }
   (size, sorts) = (1000, List.filled_by(rng.between(2, 5), _ => draw_sort(edit rng)))
   own_parts = List.filled_by(size, at => Operation { kind: 2, key: -1 - at })
   (has_own_parts, has_quitters) = (rng.below(3) > 0, rng.below(2) == 0)
@@ -58,7 +58,7 @@ test "a line of a few sorts of bundle takes only so many looks for each" (seed: 
     sort = sorts[rng.below(sorts.size)]
     watched.arrive(if has_own_parts { sort + [own] } else { sort })
     quitter = watched.arrivals - rng.between(1, 8)
-    if has_quitters and watched.tables.bundles.standing(quitter) is :waiting {
+    if has_quitters and watched.hall.bundles.standing(quitter) is :waiting {
       watched.leave(quitter)
     }
   }
@@ -68,5 +68,5 @@ test "a line of a few sorts of bundle takes only so many looks for each" (seed: 
     expect watched.looks <= 50 * size
   }
 
-  expect watched.tables.bundles.is_empty()
+  expect watched.hall.bundles.is_empty()
 }
