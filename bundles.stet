@@ -56,52 +56,53 @@ internal fn Bundle.rivals(self, masks: Masks) -> Mask {
   rivals
 }
 
-internal data Visit { bundle: Bundle, is_inside: Bool, overtakes_left: Size = 0 }
+// What the hub knows of one bundle.
+internal data BundleRecord { bundle: Bundle, is_inside: Bool, overtakes_left: Size = 0 }
 
-internal type Visits = Map<Int, Visit>
+internal type BundleRecords = Map<Int, BundleRecord>
 
 // A roster has a bundle under all of its chains.
 internal type Bundles {
-  internal readonly visits: Visits = Map(),
+  internal readonly records: BundleRecords = Map(),
   holders: Roster = Roster.new(),
   waiters: Roster = Roster.new(),
   protected: Roster = Roster.new(),
   internal readonly parking: Parking = Parking.new(),
   twins: Twins = Twins.new(),
 }
-  // The rosters agree with the visits.
+  // The rosters agree with the records.
   claim every chain: Chain {
     every number: Int {
       @holders.has(chain, number)
-        == (@visits.get(number) is some(visit)
-          and visit.is_inside
-          and visit.bundle.chains.has(chain))
+        == (@records.get(number) is some(record)
+          and record.is_inside
+          and record.bundle.chains.has(chain))
     }
   }
   claim every chain: Chain {
     every number: Int {
       @waiters.has(chain, number)
-        == (@visits.get(number) is some(visit)
-          and not visit.is_inside
-          and visit.bundle.chains.has(chain))
+        == (@records.get(number) is some(record)
+          and not record.is_inside
+          and record.bundle.chains.has(chain))
     }
   }
   claim every chain: Chain {
     every number: Int {
       @protected.has(chain, number)
-        == (@visits.get(number) is some(visit)
-          and visit.is_protected()
-          and visit.bundle.chains.has(chain))
+        == (@records.get(number) is some(record)
+          and record.is_protected()
+          and record.bundle.chains.has(chain))
     }
   }
   // Only waiters are parked, and none is forgotten.
   claim @twins.are_parked_in(@parking)
-  claim every number, visit in @visits { visit.is_inside or @twins.likenesses.has(number) }
+  claim every number, record in @records { record.is_inside or @twins.likenesses.has(number) }
   claim every number, likeness in @twins.likenesses {
-    @visits.get(number) is some(visit) and not visit.is_inside and visit.bundle.fits(likeness)
+    @records.get(number) is some(record) and not record.is_inside and record.bundle.fits(likeness)
   }
-  claim every number, visit in @visits {
-    visit.is_inside or visit.bundle.is_urgent or not @parking.has_urgent_look(number)
+  claim every number, record in @records {
+    record.is_inside or record.bundle.is_urgent or not @parking.has_urgent_look(number)
   }
 
 internal fn Bundles.new() -> Bundles {
@@ -110,24 +111,24 @@ internal fn Bundles.new() -> Bundles {
   Bundles {}
 }
 
-internal fn Bundles.is_empty(self) -> Bool { @visits.is_empty() }
+internal fn Bundles.is_empty(self) -> Bool { @records.is_empty() }
 
 internal fn Bundles.standing(self, number: Int) -> Standing {
-  visit = @visits.get(number) else return :gone
-  if visit.is_inside { :inside } else { :waiting }
+  record = @records.get(number) else return :gone
+  if record.is_inside { :inside } else { :waiting }
 }
 
-internal fn Bundles.get(self, number: Int) -> read Bundle { @visits[number].bundle }
+internal fn Bundles.get(self, number: Int) -> read Bundle { @records[number].bundle }
 
 internal fn Bundles.add_holder(edit self, take bundle: Bundle, number: Int) {
-  proved require not @visits.has(number)
+  proved require not @records.has(number)
   claim @differs_only_at(old self, number)
-  claim @visits.get(number) is some(visit)
-    and visit.is_inside
-    and identical(visit.bundle, old bundle)
+  claim @records.get(number) is some(record)
+    and record.is_inside
+    and identical(record.bundle, old bundle)
 
   @holders.add(bundle.chains, number)
-  @visits[number] = Visit { bundle, is_inside: true }
+  @records[number] = BundleRecord { bundle, is_inside: true }
 }
 
 internal fn Bundles.add_waiter(
@@ -137,13 +138,13 @@ internal fn Bundles.add_waiter(
   max_overtakes: Size,
   blocked_at: Size,
 ) {
-  proved require every earlier, _ in @visits { earlier < number }
+  proved require every earlier, _ in @records { earlier < number }
   proved require blocked_at < bundle.chains.size and @parking.next_look() is none
   claim @differs_only_at(old self, number)
-  claim @visits.get(number) is some(visit)
-    and not visit.is_inside
-    and visit.overtakes_left == max_overtakes
-    and identical(visit.bundle, old bundle)
+  claim @records.get(number) is some(record)
+    and not record.is_inside
+    and record.overtakes_left == max_overtakes
+    and identical(record.bundle, old bundle)
   claim @parking.skips_one_more(old @parking, (old bundle).chains[blocked_at], number)
   claim @parking.next_look() == (old @parking).next_look()
 
@@ -151,32 +152,32 @@ internal fn Bundles.add_waiter(
   if max_overtakes == 0 { @protected.add(bundle.chains, number) }
   likeness = Likeness { chains: bundle.chains, is_urgent: bundle.is_urgent }
   @twins.join(edit @parking, number, likeness, blocked_at)
-  @visits[number] = Visit { bundle, is_inside: false, overtakes_left: max_overtakes }
+  @records[number] = BundleRecord { bundle, is_inside: false, overtakes_left: max_overtakes }
 }
 
 // Takes out a holder or a waiter.
 internal fn Bundles.remove(edit self, number: Int) -> Bundle {
-  claim @differs_only_at(old self, number) and not @visits.has(number)
-  claim (old @visits).get(number) is some(visit) and identical(result, visit.bundle)
+  claim @differs_only_at(old self, number) and not @records.has(number)
+  claim (old @records).get(number) is some(record) and identical(result, record.bundle)
   claim @parking.skips_no_more(old @parking)
 
-  visit = @visits.swap_remove(number) else panic("only a bundle that's here is removed")
-  chains = visit.bundle.chains
-  if visit.is_inside {
+  record = @records.swap_remove(number) else panic("only a bundle that's here is removed")
+  chains = record.bundle.chains
+  if record.is_inside {
     @holders.remove(chains, number)
-    return take visit.bundle
+    return take record.bundle
   }
 
   @waiters.remove(chains, number)
-  if visit.overtakes_left == 0 { @protected.remove(chains, number) }
+  if record.overtakes_left == 0 { @protected.remove(chains, number) }
   @twins.leave(edit @parking, number)
-  take visit.bundle
+  take record.bundle
 }
 
 // The kinds that are inside or waiting.
 internal inline fn Bundles.present(self) -> Mask {
-  claim every _, visit in @visits {
-    every part in visit.bundle.parts { has_kind(result, part.kind) }
+  claim every _, record in @records {
+    every part in record.bundle.parts { has_kind(result, part.kind) }
   }
 
   if @is_empty() { 0 } else { @holders.kinds() | @waiters.kinds() }
@@ -186,20 +187,20 @@ internal inline fn Bundles.present(self) -> Mask {
 internal fn Bundles.meets(self, masks: Masks, operation: Operation) -> Bool {
   claim result == @has_clash_with(masks, operation)
 
-  proof bundles_meet_a_single(@visits, masks, operation)
+  proof bundles_meet_a_single(@records, masks, operation)
   not @is_empty()
     and (@meets_at(masks, lane_of(operation.kind)) or @meets_at(masks, queue_of(operation)))
 }
 
 fn Bundles.meets_at(self, masks: Masks, chain: Chain) -> Bool {
-  claim result == any _, visit in @visits { masks.reaches(visit.bundle.chains, chain) }
+  claim result == any _, record in @records { masks.reaches(record.bundle.chains, chain) }
 
   @holders.has_clash(masks, chain) or @waiters.has_clash(masks, chain)
 }
 
 // Whether a bundle keeps arrival `number` out, if it's in this chain.
 internal inline fn Bundles.blocks(self, masks: Masks, chain: Chain, number: Int) -> Bool {
-  claim result == keep_out(@visits, masks, chain, number)
+  claim result == keep_out(@records, masks, chain, number)
 
   if @is_empty() { return false }
   @holders.has_clash(masks, chain) or @protected.has_clash(masks, chain, number)
@@ -208,8 +209,8 @@ internal inline fn Bundles.blocks(self, masks: Masks, chain: Chain, number: Int)
 // Call it as arrival `number` enters. It counts one overtake for each waiter that's passed.
 internal fn Bundles.overtake(edit self, masks: Masks, chains: [Chain], number: Int) {
   claim @keeps_all(old self) and @outlasts(old self)
-  claim every waiter, before in old @visits {
-    @visits[waiter].overtakes_left
+  claim every waiter, before in old @records {
+    @records[waiter].overtakes_left
       == before.overtakes_left
         - Int(not before.is_inside and waiter < number and before.bundle.is_reached(masks, chains))
   }
@@ -226,15 +227,15 @@ internal fn Bundles.overtake(edit self, masks: Masks, chains: [Chain], number: I
     @waiters.find_earlier(chain, number, edit passed)
   }
 
-  prove every waiter, visit in @visits {
+  prove every waiter, record in @records {
     passed.has(waiter)
-      == (not visit.is_inside and waiter < number and visit.bundle.is_reached(masks, chains))
+      == (not record.is_inside and waiter < number and record.bundle.is_reached(masks, chains))
   }
 
   for waiter in passed {
     invariant @keeps_all(old self)
-    invariant every other, before in old @visits {
-      @visits[other].overtakes_left
+    invariant every other, before in old @records {
+      @records[other].overtakes_left
         == before.overtakes_left - Int(passed.has(other) and not _rest.has(other))
     }
 
@@ -245,12 +246,12 @@ internal fn Bundles.overtake(edit self, masks: Masks, chains: [Chain], number: I
 fn Bundles.count_overtake(edit self, number: Int) {
   proved require @standing(number) is :waiting
   claim @differs_only_at(old self, number) and @keeps(old self, number)
-  claim (old @visits).get(number) is some(before)
-    and @visits[number].overtakes_left == before.overtakes_left - 1
+  claim (old @records).get(number) is some(before)
+    and @records[number].overtakes_left == before.overtakes_left - 1
 
-  edit visit = @visits[number]
-  visit.overtakes_left -= 1
-  if visit.overtakes_left == 0 { @protected.add(visit.bundle.chains, number) }
+  edit record = @records[number]
+  record.overtakes_left -= 1
+  if record.overtakes_left == 0 { @protected.add(record.bundle.chains, number) }
 }
 
 // The chains that a waiter shares with its twins.
@@ -270,9 +271,9 @@ internal fn Bundles.park(edit self, number: Int, at: Size) {
 
   // Each of its twins then takes over its old spot, and follows it.
   if @twins.are_too_few(number, spot.moves) { return @regroup(number, [spot.chain], 0) }
-  prove hurries_rightly(@visits, @parking)
+  prove hurries_rightly(@records, @parking)
   @parking.park(number, spot)
-  prove hurries_rightly(@visits, @parking)
+  prove hurries_rightly(@records, @parking)
 }
 
 // Moves a waiter to any of its chains, without its twins.
@@ -293,7 +294,7 @@ fn Bundles.regroup(edit self, number: Int, take chains: List<Chain>, at: Size) {
 
   likeness = Likeness { chains, is_urgent: @get(number).is_urgent }
   @twins.leave(edit @parking, number)
-  prove hurries_rightly(@visits, @parking)
+  prove hurries_rightly(@records, @parking)
   @twins.join(edit @parking, number, likeness, at)
 }
 

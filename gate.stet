@@ -8,7 +8,7 @@
 
 pub module
 
-part stripes, visits
+part stripes, route
 
 import tasks
 import ./bundles { Bundle }

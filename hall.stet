@@ -3,10 +3,10 @@
 // waiters. hall_bundles.stet has the steps for a bundle.
 part hall_bundles, proofs/hall
 
-import ./bundles { Bundle, Bundles, Visits, bundles_meet_a_single, keep_out }
+import ./bundles { Bundle, Bundles, BundleRecords, bundles_meet_a_single, keep_out }
 import ./callers { Caller, Chain, Party, chains_of, holder, lane_of, queue_of, with_standing }
 import ./groups { Groups, Operation, Slot, nobody }
-import ./line { Line, Ticket, Visitor }
+import ./line { Line, Ticket, CallRecord }
 import ./lobby { lobby_size }
 import ./masks { KindCounts, Mask, Masks, bit_of, clashes_are_mutual, has_kind, masks_combine }
 import ./parking { Look }
@@ -37,15 +37,15 @@ internal type Hall {
   // A waiter's counter agrees with the entries.
   claim every slot, caller in @line.callers {
     if caller.standing is :waiting {
-      @line.visitors[slot].overtakes_left
+      @line.records[slot].overtakes_left
           + count_overtakes(@entries, @masks, [caller.operation], caller.number)
         == @max_overtakes
     }
   }
-  claim are_counted(@bundles.visits, @entries, @masks, @max_overtakes)
+  claim are_counted(@bundles.records, @entries, @masks, @max_overtakes)
   // A bundle is in the entries just if it's inside, and then it conflicts with no other holder.
-  claim are_recorded(@bundles.visits, @entries, @line.callers)
-  claim are_apart(@bundles.visits, @line.callers, @masks)
+  claim are_recorded(@bundles.records, @entries, @line.callers)
+  claim are_apart(@bundles.records, @line.callers, @masks)
 
 // The earliest waiter that may enter. No kind outside `kinds` has one that may.
 data Candidate { ticket: Ticket, kinds: Mask }
@@ -144,7 +144,7 @@ internal inline fn Hall.arrive(edit self, operation: Operation, number: Int) -> 
   claim @line.latest_waiter <= number
   claim @bundles.keeps_all(old @bundles)
 
-  proof bundles_meet_a_single(@bundles.visits, @masks, operation)
+  proof bundles_meet_a_single(@bundles.records, @masks, operation)
   by_kind = @blocks_kind(operation.kind, number)
   if by_kind or @blocks_key(operation, number) {
     return (@add_waiter(operation, number, not by_kind), false)
@@ -184,7 +184,7 @@ inline fn Hall.add_waiter(
 
 inline fn Hall.add_holder(edit self, operation: Operation, number: Int) -> Slot {
   proved require @masks.is_kind(operation.kind) and not @is_blocked(operation, number)
-  proved require not @bundles.visits.has(number)
+  proved require not @bundles.records.has(number)
   claim result > lobby_size and @has_added(old self, result, holder(operation, number))
   claim @bundles.keeps_all(old @bundles)
   claim @entries == old @entries + [holder(operation, number).party()]
@@ -266,7 +266,7 @@ inline fn Hall.admit(edit self, slot: Slot) {
   claim if (old self).has_no_clash() { @has_no_clash() }
   claim if (old self).has_unique_numbers() { @has_unique_numbers() }
 
-  (operation, number) = (@line.visitors[slot].operation(), @line.visitors[slot].number)
+  (operation, number) = (@line.records[slot].operation(), @line.records[slot].number)
   @overtake(operation, number)
   at = count_holder(edit @holders, edit @groups, operation)
   var group = @groups.at(at)
@@ -303,18 +303,18 @@ inline fn Hall.overtake(edit self, operation: Operation, number: Int) {
   proved require not @is_blocked(operation, number) and @bundles.standing(number) is not :waiting
   claim @bundles.keeps_all(old @bundles) and @bundles.outlasts(old @bundles)
   claim @entries == old @entries + [holder(operation, number).party()]
-  claim every slot, before in old @line.visitors {
-    @line.visitors[slot].is_parked_front() == before.is_parked_front()
+  claim every slot, before in old @line.records {
+    @line.records[slot].is_parked_front() == before.is_parked_front()
   }
 
-  proof bundles_meet_a_single(@bundles.visits, @masks, operation)
+  proof bundles_meet_a_single(@bundles.records, @masks, operation)
   proof one_more_entry(@entries, holder(operation, number).party(), @masks)
   proof callers_are_counted(self)
-  prove every visitor in @line.visitors {
-    if visitor.is_waiting()
-        and visitor.number < number
-        and @masks.clash(operation, visitor.operation()) {
-      visitor.overtakes_left > 0
+  prove every record in @line.records {
+    if record.is_waiting()
+        and record.number < number
+        and @masks.clash(operation, record.operation()) {
+      record.overtakes_left > 0
     }
   }
 
@@ -327,8 +327,8 @@ inline fn Hall.overtake(edit self, operation: Operation, number: Int) {
     @line.overtake_rivals(@masks, operation.kind, number)
     for other in @groups.with_key(operation.key) {
       invariant _rest.key == operation.key and identical(_rest.groups, @groups)
-      invariant every slot, before in old @line.visitors {
-        @line.visitors[slot].follows(
+      invariant every slot, before in old @line.records {
+        @line.records[slot].follows(
           before,
           before.is_waiting()
             and before.number < number
@@ -352,7 +352,7 @@ internal inline fn Hall.remove(edit self, slot: Slot) -> Mask {
   claim @parks_only_the_blocked() and @blocks_waiters(except: result)
   claim if (old self).skips_only_the_blocked() { @skips_only_the_blocked() }
 
-  operation = @line.visitors[slot].operation()
+  operation = @line.records[slot].operation()
   Freed { key, rivals } = @take_out(slot)
   @bundles.plan_looks(@masks, chains_of(operation))
   proof single_frees_only_its_clashes(old self, self, slot)
@@ -396,18 +396,18 @@ inline fn Hall.take_out(edit self, slot: Slot) -> Freed {
     }
   }
 
-  claim every visitor in @line.visitors {
-    if visitor.is_parked_front() {
-      (old self).is_blocked_by_key(visitor.operation(), visitor.number)
+  claim every record in @line.records {
+    if record.is_parked_front() {
+      (old self).is_blocked_by_key(record.operation(), record.number)
     }
   }
 
-  operation = @line.visitors[slot].operation()
+  operation = @line.records[slot].operation()
   proof group_speaks_for_its_callers(self, operation, 0)
   at = @groups.find(operation)
-  was_protected = @line.visitors[slot].is_protected()
+  was_protected = @line.records[slot].is_protected()
   var group = @groups.at(at), freed = Freed { key: was_protected, rivals: was_protected }
-  if @line.visitors[slot].state is :inside {
+  if @line.records[slot].state is :inside {
     group.holders -= 1
     @holders.remove(operation.kind)
     freed = Freed { key: group.holders == 0, rivals: @holders.count(operation.kind) == 0 }
@@ -434,8 +434,8 @@ inline fn Hall.take_out(edit self, slot: Slot) -> Freed {
 // Unparks the front of each queue that conflicts with an operation over its key. Returns their
 // kinds.
 inline fn Hall.unpark_clashes(edit self, operation: Operation) -> Mask {
-  claim every slot, before in old @line.visitors {
-    if @line.visitors[slot].is_parked_front() {
+  claim every slot, before in old @line.records {
+    if @line.records[slot].is_parked_front() {
       before.is_parked_front() and not @shares_key(operation, @callers()[slot])
     }
   }
@@ -451,8 +451,8 @@ inline fn Hall.unpark_clashes(edit self, operation: Operation) -> Mask {
 
   var kinds: Mask = 0
   for other in @groups.with_key(operation.key) {
-    invariant every slot, before in old @line.visitors {
-      if @line.visitors[slot].is_parked_front() {
+    invariant every slot, before in old @line.records {
+      if @line.records[slot].is_parked_front() {
         before.is_parked_front()
           and (_rest.has(before.kind) or not @shares_key(operation, @callers()[slot]))
       }
@@ -500,7 +500,7 @@ inline fn Hall.find_candidate(edit self, kinds: Mask) -> Candidate? {
 
     slot = @first_to_enter(kind)
     if slot == nobody { continue }
-    number = @line.visitors[slot].number
+    number = @line.records[slot].number
     if still_open == 0 or number < earliest.number { earliest = Ticket { number, slot } }
     still_open |= bit_of(kind)
   }
@@ -525,7 +525,7 @@ inline fn Hall.first_to_enter(edit self, kind: Size) -> Slot {
     proof waiters_are_blocked_or_found(self)
     slot = @line.first_unparked(kind)
     if slot == nobody { return nobody }
-    Visitor { number, key, .. } = @line.visitors[slot]
+    CallRecord { number, key, .. } = @line.records[slot]
 
     // Whatever blocks a waiter by its kind blocks every later one of that kind.
     if @blocks_kind(kind, number) { return nobody }
@@ -537,10 +537,10 @@ inline fn Hall.first_to_enter(edit self, kind: Size) -> Slot {
 
 // Other cores wrote the records of the waiters that come next, so this fetches them early.
 inline fn Hall.look_ahead(self, slot: Slot) {
-  if @line.visitors[slot].state is not :unseen { return }
-  next = @line.visitors[@line.visitors[slot].in_lane.next]
+  if @line.records[slot].state is not :unseen { return }
+  next = @line.records[@line.records[slot].in_lane.next]
   @groups.prefetch(next.key)
-  @line.visitors.prefetch(next.in_lane.next)
+  @line.records.prefetch(next.in_lane.next)
 }
 
 // Whether arrival `number` is kept out whatever its key is.

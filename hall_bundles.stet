@@ -59,25 +59,25 @@ fn Hall.blocks(self, chain: Chain, number: Int) -> Bool {
 }
 
 fn Hall.add_bundle_holder(edit self, take bundle: Bundle, number: Int) {
-  proved require not @bundles.visits.has(number) and is_unused(number, @entries, @callers())
-  proved require is_apart(bundle, number, @bundles.visits, @callers(), @masks)
+  proved require not @bundles.records.has(number) and is_unused(number, @entries, @callers())
+  proved require is_apart(bundle, number, @bundles.records, @callers(), @masks)
   proved require @may_overtake(bundle, number)
   claim @bundles.has_added(old @bundles, number, old bundle, true)
     and @bundles.outlasts(old @bundles)
   claim @entries == old @entries + [Party { number, parts: (old bundle).parts }]
   claim if (old self).has_unique_numbers() { @has_unique_numbers() }
-  claim every slot, before in old @line.visitors {
-    @line.visitors[slot].is_parked_front() == before.is_parked_front()
+  claim every slot, before in old @line.records {
+    @line.records[slot].is_parked_front() == before.is_parked_front()
   }
 
   spec entry = Party { number, parts: bundle.parts }
   proof one_more_entry(@entries, entry, @masks)
   proof callers_are_counted(self)
-  prove every _, visit in @bundles.visits {
-    visit.bundle.is_reached(@masks, bundle.chains)
-      == @masks.clash_any(bundle.parts, visit.bundle.parts)
+  prove every _, record in @bundles.records {
+    record.bundle.is_reached(@masks, bundle.chains)
+      == @masks.clash_any(bundle.parts, record.bundle.parts)
   } by {
-    bundles.chains_speak_for_parts(@masks, bundle.chains, bundle.parts, visit.bundle)
+    bundles.chains_speak_for_parts(@masks, bundle.chains, bundle.parts, record.bundle)
   }
 
   if @line.waiting.mask != 0 {
@@ -167,23 +167,23 @@ fn Hall.find_clashing_lanes(self, kind: Size, edit found: Set<Chain>) {
 // Counts one overtake for each earlier waiter in these chains, even if it's in two of them.
 fn overtake_chains(edit line: Line, groups: Groups, chains: Set<Chain>, number: Int) {
   proved require are_groups_of(groups, line.callers)
-  proved require every visitor in line.visitors {
-    if is_passed(visitor, chains, number) { visitor.overtakes_left > 0 }
+  proved require every record in line.records {
+    if is_passed(record, chains, number) { record.overtakes_left > 0 }
   }
 
-  claim every slot, before in old line.visitors {
-    line.visitors[slot].follows(before, is_passed(before, chains, number))
+  claim every slot, before in old line.records {
+    line.records[slot].follows(before, is_passed(before, chains, number))
   }
 
   for chain in chains {
-    invariant every slot, before in old line.visitors {
+    invariant every slot, before in old line.records {
       own = if chains.has(lane_of(before.kind)) {
         lane_of(before.kind)
       } else {
         queue_of(before.operation())
       }
 
-      line.visitors[slot].follows(before, is_passed(before, chains, number) and not _rest.has(own))
+      line.records[slot].follows(before, is_passed(before, chains, number) and not _rest.has(own))
     }
 
     if chain.key is some(key) {
@@ -202,7 +202,7 @@ internal fn Hall.remove_bundle(edit self, number: Int) -> Mask {
   proved require @parks_only_the_blocked()
     and @blocks_waiters(except: 0)
     and @skips_only_the_blocked()
-  claim @bundles.differs_only_at(old @bundles, number) and not @bundles.visits.has(number)
+  claim @bundles.differs_only_at(old @bundles, number) and not @bundles.records.has(number)
   claim @parks_only_the_blocked() and @blocks_waiters(except: result) and @skips_only_the_blocked()
 
   bundle = @bundles.remove(number)
@@ -214,8 +214,8 @@ internal fn Hall.remove_bundle(edit self, number: Int) -> Mask {
 // Unparks the front of each queue that clashes with one of these chains. Returns the kinds of all
 // the single waiters that do.
 fn Hall.unpark_all_clashes(edit self, chains: [Chain]) -> Mask {
-  claim every slot, before in old @line.visitors {
-    if @line.visitors[slot].is_parked_front() {
+  claim every slot, before in old @line.records {
+    if @line.records[slot].is_parked_front() {
       before.is_parked_front() and not @masks.reaches(chains, queue_of(before.operation()))
     }
   }
@@ -231,8 +231,8 @@ fn Hall.unpark_all_clashes(edit self, chains: [Chain]) -> Mask {
   if @line.waiting.mask == 0 { return 0 }
   var kinds: Mask = 0
   for at, chain in chains {
-    invariant every slot, before in old @line.visitors {
-      if @line.visitors[slot].is_parked_front() {
+    invariant every slot, before in old @line.records {
+      if @line.records[slot].is_parked_front() {
         before.is_parked_front() and every done in 0..at {
           not @masks.chains_clash(chains[done], queue_of(before.operation()))
         }

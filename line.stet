@@ -24,8 +24,9 @@ internal fn Ticket.is_bundle(self) -> Bool { @slot == nobody }
 // A waiter is `unseen` until a search reaches it, and `unparked` once it's worth another look.
 internal type State = gone | inside | unseen | parked | unparked
 
-// The lists are linked both ways, since a waiter can give up from the middle.
-internal data Visitor {
+// What the line knows of one call. The lists are linked both ways, since a waiter can give up from
+// the middle.
+internal data CallRecord {
   number: Int = 0,
   key: Int = 0,
   overtakes_left: Size = 0,
@@ -37,11 +38,11 @@ internal data Visitor {
 
 internal data Links { previous: Slot = nobody, next: Slot = nobody }
 
-internal fn Visitor.operation(self) -> Operation { Operation { kind: @kind, key: @key } }
+internal fn CallRecord.operation(self) -> Operation { Operation { kind: @kind, key: @key } }
 
-internal fn Visitor.is_waiting(self) -> Bool { @state is :unseen | :parked | :unparked }
+internal fn CallRecord.is_waiting(self) -> Bool { @state is :unseen | :parked | :unparked }
 
-internal fn Visitor.is_protected(self) -> Bool { @is_waiting() and @overtakes_left == 0 }
+internal fn CallRecord.is_protected(self) -> Bool { @is_waiting() and @overtakes_left == 0 }
 
 // The heaps may have tickets that aren't waiting any more, but not at the top of `protected`.
 type Lane {
@@ -56,7 +57,7 @@ fn is_earlier(a: Ticket, b: Ticket) -> Bool { a.number < b.number }
 
 internal type Line {
   free_slot: Slot = nobody,
-  internal readonly visitors: List<Visitor>,  // Indexed by slot. The first stands for nobody.
+  internal readonly records: List<CallRecord>,  // Indexed by slot. The first stands for nobody.
   internal readonly waiting: KindCounts,
   protected: KindCounts,
   lanes: List<Lane>,  // Indexed by kind.
@@ -64,19 +65,19 @@ internal type Line {
   internal readonly latest_waiter: ProofOnly<Int> = proof_only(-1),  // Its number.
   free: ProofOnly<List<Slot>> = proof_only([]),
 }
-  claim @visitors.size == @callers.size
+  claim @records.size == @callers.size
     and lobby_size < @callers.size <= 1 << 32
     and @callers[nobody].standing is :gone
   claim @lanes.size == @waiting.counts.size and @lanes.size == @protected.counts.size
-  claim every slot, caller in @callers { caller == @visitors[slot].caller() }
+  claim every slot, caller in @callers { caller == @records[slot].caller() }
   claim every caller in @callers {
     if caller.standing is :waiting {
       caller.operation.kind < @lanes.size and caller.number <= @latest_waiter
     }
   }
-  claim is_free_list(@free, @free_slot, @visitors)
-  claim lanes_are_linked(@visitors, @callers)
-  claim queues_are_linked(@visitors, @callers)
+  claim is_free_list(@free, @free_slot, @records)
+  claim lanes_are_linked(@records, @callers)
+  claim queues_are_linked(@records, @callers)
   claim every kind, lane in @lanes {
     lane_of(kind).has_ends(@callers, Queue { first: lane.first, last: lane.last })
   }
@@ -84,32 +85,32 @@ internal type Line {
     count == @callers.count(caller => caller.standing is :waiting and caller.operation.kind == kind)
   }
   claim every kind, count in @protected.counts {
-    count == @visitors.count(visitor => visitor.is_protected() and visitor.kind == kind)
+    count == @records.count(record => record.is_protected() and record.kind == kind)
   }
-  claim every kind, lane in @lanes { lane.has_right_heaps(kind, @visitors, @latest_waiter) }
-  claim every kind, lane in @lanes { is_first_unseen(lane.first_unseen, kind, @visitors) }
+  claim every kind, lane in @lanes { lane.has_right_heaps(kind, @records, @latest_waiter) }
+  claim every kind, lane in @lanes { is_first_unseen(lane.first_unseen, kind, @records) }
 
 internal fn Line.new(kind_count: Size) -> Line {
   claim every caller in result.callers { caller.standing is :gone }
   claim result.waiting.counts.size == kind_count and result.latest_waiter < 0
 
   Line {
-    visitors: List.filled(1 + lobby_size, Visitor {}),
+    records: List.filled(1 + lobby_size, CallRecord {}),
     waiting: KindCounts.new(kind_count),
     protected: KindCounts.new(kind_count),
     lanes: List.filled_by(kind_count, _ => Lane {}),
-    callers: proof_only(List.filled(1 + lobby_size, Visitor {}.caller())),
+    callers: proof_only(List.filled(1 + lobby_size, CallRecord {}.caller())),
   }
 }
 
-internal spec fn Visitor.is_parked_front(self) -> Bool {
+internal spec fn CallRecord.is_parked_front(self) -> Bool {
   @state is :parked and @in_queue.previous == nobody
 }
 
 internal spec fn Line.keeps_waiters(self, before: Line) -> Bool {
-  every slot, then in before.visitors {
+  every slot, then in before.records {
     if then.is_waiting() {
-      @visitors.get(slot) is some(now)
+      @records.get(slot) is some(now)
         and now.overtakes_left == then.overtakes_left
         and now.is_parked_front() == then.is_parked_front()
     }
@@ -118,14 +119,14 @@ internal spec fn Line.keeps_waiters(self, before: Line) -> Bool {
 
 // Whether a ticket hasn't left. Someone else may have its slot by now.
 internal fn Line.has(self, ticket: Ticket) -> Bool {
-  @visitors[ticket.slot].number == ticket.number and @visitors[ticket.slot].state is not :gone
+  @records[ticket.slot].number == ticket.number and @records[ticket.slot].state is not :gone
 }
 
-fn is_waiting(visitors: [Visitor], ticket: Ticket) -> Bool {
-  visitors[ticket.slot].number == ticket.number and visitors[ticket.slot].is_waiting()
+fn is_waiting(records: [CallRecord], ticket: Ticket) -> Bool {
+  records[ticket.slot].number == ticket.number and records[ticket.slot].is_waiting()
 }
 
-// Adds a visitor who is inside, unless `start_waiting` is called next.
+// Adds a caller who is inside, unless `start_waiting` is called next.
 internal inline fn Line.add(edit self, number: Int, operation: Operation) -> Slot {
   claim result > lobby_size and result < @callers.size
   claim @keeps_waiters(old self)
@@ -139,13 +140,13 @@ internal inline fn Line.add(edit self, number: Int, operation: Operation) -> Slo
 
   if @free_slot == nobody { @add_slot() }
   slot = @free_slot
-  @free_slot = @visitors[slot].in_lane.next
+  @free_slot = @records[slot].in_lane.next
   @free = proof_only(@free[..@free.size - 1])
   @put(slot, number, operation)
   slot
 }
 
-// The same, for a visitor who has a slot already.
+// The same, for a caller who has a slot already.
 internal inline fn Line.put(edit self, slot: Slot, number: Int, operation: Operation) {
   proved require nobody < slot < @callers.size and @callers[slot].standing is :gone
   proved require slot <= lobby_size or not @free.has(slot)
@@ -153,41 +154,41 @@ internal inline fn Line.put(edit self, slot: Slot, number: Int, operation: Opera
     == (old @callers).with_item_at(slot, Caller { number, operation, standing: :inside })
   claim @keeps_waiters(old self)
 
-  edit visitor = @visitors[slot]
-  (visitor.number, visitor.key, visitor.kind) = (number, operation.key, u32(operation.kind))
-  visitor.state = :inside
-  @callers = proof_only(@callers.with_item_at(slot, @visitors[slot].caller()))
+  edit record = @records[slot]
+  (record.number, record.key, record.kind) = (number, operation.key, u32(operation.kind))
+  record.state = :inside
+  @callers = proof_only(@callers.with_item_at(slot, @records[slot].caller()))
   proof callers.other_links_stay(old @callers, @callers, slot)
 }
 
 fn Line.add_slot(edit self) {
   proved require @free_slot == nobody
-  claim @free_slot == old @callers.size and @callers == old @callers + [Visitor {}.caller()]
+  claim @free_slot == old @callers.size and @callers == old @callers + [CallRecord {}.caller()]
   claim @keeps_waiters(old self)
 
-  @free_slot = u32(@visitors.size)
-  @visitors.push(Visitor {})
-  @callers = proof_only(@callers + [Visitor {}.caller()])
+  @free_slot = u32(@records.size)
+  @records.push(CallRecord {})
+  @callers = proof_only(@callers + [CallRecord {}.caller()])
   @free = proof_only([@free_slot])
   proof callers.other_links_stay(old @callers, @callers, @free_slot)
 }
 
-// Removes a visitor who isn't waiting.
+// Removes a caller who isn't waiting.
 internal fn Line.remove(edit self, slot: Slot) {
   proved require slot < @callers.size and @callers[slot].standing is :inside
   claim @callers == with_standing(old @callers, slot, :gone)
   claim @keeps_waiters(old self)
 
-  @visitors[slot].state = :gone
+  @records[slot].state = :gone
   @callers = proof_only(with_standing(@callers, slot, :gone))
   proof callers.other_links_stay(old @callers, @callers, slot)
   if slot <= lobby_size { return }
-  @visitors[slot].in_lane.next = @free_slot
+  @records[slot].in_lane.next = @free_slot
   @free_slot = slot
   @free = proof_only(@free + [slot])
 }
 
-// Puts the latest visitor at the end of its lane and its queue.
+// Puts the latest caller at the end of its lane and its queue.
 internal fn Line.start_waiting(
   edit self,
   slot: Slot,
@@ -205,12 +206,12 @@ internal fn Line.start_waiting(
     and @latest_waiter == @callers[slot].number
   claim queue_of(operation).has_ends(@callers, queue)
   claim @keeps_waiters(old self)
-  claim @visitors[slot].overtakes_left == max_overtakes
-  claim is_blocked_by_key or not @visitors[slot].is_parked_front()
+  claim @records[slot].overtakes_left == max_overtakes
+  claim is_blocked_by_key or not @records[slot].is_parked_front()
 
-  kind = @visitors[slot].kind
+  kind = @records[slot].kind
   @callers = proof_only(with_standing(@callers, slot, :waiting))
-  @latest_waiter = proof_only(@visitors[slot].number)
+  @latest_waiter = proof_only(@records[slot].number)
   proof {
     callers.other_links_stay(old @callers, @callers, slot)
     callers.links_after_joining(lane_of(kind), old @callers, @callers, slot, @lanes[kind].last)
@@ -218,29 +219,29 @@ internal fn Line.start_waiting(
   }
 
   edit lane = @lanes[kind]
-  edit waiter = @visitors[slot]
+  edit waiter = @records[slot]
   waiter.overtakes_left = max_overtakes
   (waiter.in_lane, waiter.in_queue) =
     (Links { previous: lane.last }, Links { previous: queue.last })
   waiter.state = if is_blocked_by_key and lane.first_unseen == nobody { :parked } else { :unseen }
   if waiter.state is :unseen and lane.first_unseen == nobody { lane.first_unseen = slot }
 
-  if lane.last == nobody { lane.first = slot } else { @visitors[lane.last].in_lane.next = slot }
-  if queue.last == nobody { queue.first = slot } else { @visitors[queue.last].in_queue.next = slot }
+  if lane.last == nobody { lane.first = slot } else { @records[lane.last].in_lane.next = slot }
+  if queue.last == nobody { queue.first = slot } else { @records[queue.last].in_queue.next = slot }
   (lane.last, queue.last) = (slot, slot)
   @waiting.add(kind)
   if max_overtakes == 0 {
     @protected.add(kind)
-    push(edit lane.protected, Ticket { number: @visitors[slot].number, slot })
+    push(edit lane.protected, Ticket { number: @records[slot].number, slot })
   }
 
-  prove every other, each in @lanes { each.has_right_heaps(other, @visitors, @latest_waiter) } by {
+  prove every other, each in @lanes { each.has_right_heaps(other, @records, @latest_waiter) } by {
     heaps_after_joining(
       (old @lanes)[other],
       each,
       other,
-      old @visitors,
-      @visitors,
+      old @records,
+      @records,
       slot,
       old @latest_waiter,
     )
@@ -254,20 +255,20 @@ internal fn Line.stop_waiting(edit self, slot: Slot, edit queue: Queue) {
   proved require queue_of(operation).has_ends(@callers, queue)
   claim @callers == with_standing(old @callers, slot, :inside)
   claim queue_of(operation).has_ends(@callers, queue)
-  claim every other, before in old @visitors {
-    @visitors[other].overtakes_left == before.overtakes_left
+  claim every other, before in old @records {
+    @records[other].overtakes_left == before.overtakes_left
   }
 
-  claim every other, before in old @visitors {
-    if @visitors[other].is_parked_front() and not before.is_parked_front() {
-      (old @visitors)[slot].is_parked_front()
+  claim every other, before in old @records {
+    if @records[other].is_parked_front() and not before.is_parked_front() {
+      (old @records)[slot].is_parked_front()
         and before.operation() == operation
         and before.number > @callers[slot].number
     }
   }
 
-  Visitor { kind, state, overtakes_left, in_lane, in_queue, .. } = @visitors[slot]
-  @visitors[slot].state = :inside
+  CallRecord { kind, state, overtakes_left, in_lane, in_queue, .. } = @records[slot]
+  @records[slot].state = :inside
   @callers = proof_only(with_standing(@callers, slot, :inside))
   proof {
     callers.other_links_stay(old @callers, @callers, slot)
@@ -296,40 +297,40 @@ internal fn Line.stop_waiting(edit self, slot: Slot, edit queue: Queue) {
   if in_lane.previous == nobody {
     lane.first = in_lane.next
   } else {
-    @visitors[in_lane.previous].in_lane.next = in_lane.next
+    @records[in_lane.previous].in_lane.next = in_lane.next
   }
 
   if in_lane.next == nobody {
     lane.last = in_lane.previous
   } else {
-    @visitors[in_lane.next].in_lane.previous = in_lane.previous
+    @records[in_lane.next].in_lane.previous = in_lane.previous
   }
 
   if in_queue.next == nobody {
     queue.last = in_queue.previous
   } else {
-    @visitors[in_queue.next].in_queue.previous = in_queue.previous
+    @records[in_queue.next].in_queue.previous = in_queue.previous
   }
 
   if in_queue.previous == nobody {
     queue.first = in_queue.next
   } else {
-    @visitors[in_queue.previous].in_queue.next = in_queue.next
+    @records[in_queue.previous].in_queue.next = in_queue.next
   }
 
   if overtakes_left == 0 {
     @protected.remove(kind)
-    sweep(edit lane.protected, @visitors, @protected.count(kind))
+    sweep(edit lane.protected, @records, @protected.count(kind))
   }
 
-  prove are_only_relinked(@visitors, old @visitors, slot)
-  prove every other, each in @lanes { each.has_right_heaps(other, @visitors, @latest_waiter) } by {
+  prove are_only_relinked(@records, old @records, slot)
+  prove every other, each in @lanes { each.has_right_heaps(other, @records, @latest_waiter) } by {
     heaps_after_leaving(
       (old @lanes)[other],
       each,
       other,
-      old @visitors,
-      @visitors,
+      old @records,
+      @records,
       slot,
       @latest_waiter,
     )
@@ -342,31 +343,31 @@ internal fn Line.stop_waiting(edit self, slot: Slot, edit queue: Queue) {
 // Returns the earliest waiter of a kind that isn't parked.
 internal fn Line.first_unparked(edit self, kind: Int) -> Slot {
   claim result == nobody or (@may_park(result) and @callers[result].operation.kind == kind)
-  claim every visitor in @visitors {
-    if visitor.kind == kind and visitor.state is :unseen | :unparked {
-      result != nobody and @visitors[result].number <= visitor.number
+  claim every record in @records {
+    if record.kind == kind and record.state is :unseen | :unparked {
+      result != nobody and @records[result].number <= record.number
     }
   }
 
   edit lane = @lanes[kind]
-  pop_old_tickets(edit lane.unparked, @visitors)
+  pop_old_tickets(edit lane.unparked, @records)
   lane.unparked.peek()?.slot else lane.first_unseen
 }
 
 internal spec fn Line.may_park(self, slot: Slot) -> Bool {
-  @visitors.get(slot) is some(visitor)
-    and visitor.is_waiting()
-    and @lanes.get(visitor.kind) is some(lane)
-    and lane.would_park(slot, visitor)
+  @records.get(slot) is some(record)
+    and record.is_waiting()
+    and @lanes.get(record.kind) is some(lane)
+    and lane.would_park(slot, record)
 }
 
 // Parks the waiter that `first_unparked` has just returned.
 internal fn Line.park(edit self, slot: Slot) {
   proved require @may_park(slot)
-  claim @visitors
-    == (old @visitors).with_item_at(slot, Visitor { ..(old @visitors)[slot], state: :parked })
+  claim @records
+    == (old @records).with_item_at(slot, CallRecord { ..(old @records)[slot], state: :parked })
 
-  edit waiter = @visitors[slot]
+  edit waiter = @records[slot]
   edit lane = @lanes[waiter.kind]
   if waiter.state is :unseen {
     lane.first_unseen = waiter.in_lane.next
@@ -378,13 +379,13 @@ internal fn Line.park(edit self, slot: Slot) {
 }
 
 internal fn Line.unpark(edit self, slot: Slot) {
-  spec before = (old @visitors)[slot]
-  claim @visitors == (old @visitors).with_item_at(
+  spec before = (old @records)[slot]
+  claim @records == (old @records).with_item_at(
     slot,
-    if before.state is :parked { Visitor { ..before, state: :unparked } } else { before },
+    if before.state is :parked { CallRecord { ..before, state: :unparked } } else { before },
   )
 
-  edit waiter = @visitors[slot]
+  edit waiter = @records[slot]
   if waiter.state is not :parked { return }
   waiter.state = :unparked
   push(edit @lanes[waiter.kind].unparked, Ticket { number: waiter.number, slot })
@@ -392,17 +393,17 @@ internal fn Line.unpark(edit self, slot: Slot) {
 
 // Whether a protected waiter of a rival kind arrived before `number`.
 internal inline fn Line.has_protected_rival(self, masks: Masks, kind: Int, number: Int) -> Bool {
-  claim result == any visitor in @visitors {
-    visitor.is_protected() and masks.clash_always(kind, visitor.kind) and visitor.number < number
+  claim result == any record in @records {
+    record.is_protected() and masks.clash_always(kind, record.kind) and record.number < number
   }
 
   for rival in masks.kinds_in(masks.rivals(kind) & @protected.mask) {
     invariant _rest.kind_count == masks.conflicts.size
-    invariant every visitor in @visitors {
-      if visitor.is_protected()
-          and masks.clash_always(kind, visitor.kind)
-          and visitor.number < number {
-        _rest.has(visitor.kind)
+    invariant every record in @records {
+      if record.is_protected()
+          and masks.clash_always(kind, record.kind)
+          and record.number < number {
+        _rest.has(record.kind)
       }
     }
 
@@ -422,13 +423,13 @@ internal inline fn Line.has_protected_rival(self, masks: Masks, kind: Int, numbe
 
 internal fn Line.has_protected_front(self, queue: Queue, number: Int) -> Bool {
   queue.first != nobody
-    and @visitors[queue.first].overtakes_left == 0
-    and @visitors[queue.first].number < number
+    and @records[queue.first].overtakes_left == 0
+    and @records[queue.first].number < number
 }
 
-// Whether all that has changed about a visitor is one overtake, or else nothing.
-internal spec fn Visitor.follows(self, before: Visitor, is_overtaken: Bool) -> Bool {
-  before == Visitor { ..self, overtakes_left: before.overtakes_left }
+// Whether all that has changed about a record is one overtake, or else nothing.
+internal spec fn CallRecord.follows(self, before: CallRecord, is_overtaken: Bool) -> Bool {
+  before == CallRecord { ..self, overtakes_left: before.overtakes_left }
     and @overtakes_left == before.overtakes_left - Int(is_overtaken)
 }
 
@@ -439,19 +440,19 @@ internal spec fn Line.is_ahead(self, chain: Chain, slot: Int, number: Int) -> Bo
 // Counts an overtake for each waiter of a kind that arrived before `number`. None of them may be
 // protected, so a waiter is visited at most `max_overtakes` times.
 internal inline fn Line.overtake_lane(edit self, kind: Size, number: Int) {
-  proved require every slot, visitor in @visitors {
-    if @is_ahead(lane_of(kind), slot, number) { visitor.overtakes_left > 0 }
+  proved require every slot, record in @records {
+    if @is_ahead(lane_of(kind), slot, number) { record.overtakes_left > 0 }
   }
 
-  claim every slot, before in old @visitors {
-    @visitors[slot].follows(before, @is_ahead(lane_of(kind), slot, number))
+  claim every slot, before in old @records {
+    @records[slot].follows(before, @is_ahead(lane_of(kind), slot, number))
   }
 
   var at = @lanes[kind].first
-  while at != nobody and @visitors[at].number < number {
+  while at != nobody and @records[at].number < number {
     invariant at == nobody or lane_of(kind).has(@callers, at)
-    invariant every slot, before in old @visitors {
-      @visitors[slot].follows(
+    invariant every slot, before in old @records {
+      @records[slot].follows(
         before,
         @is_ahead(lane_of(kind), slot, number)
           and (at == nobody or before.number < @callers[at].number),
@@ -459,23 +460,23 @@ internal inline fn Line.overtake_lane(edit self, kind: Size, number: Int) {
     }
 
     @overtake(at)
-    at = @visitors[at].in_lane.next
+    at = @records[at].in_lane.next
   }
 }
 
 // The same, for each of a kind's rivals.
 internal inline fn Line.overtake_rivals(edit self, masks: Masks, kind: Int, number: Int) {
-  proved require every visitor in @visitors {
-    if visitor.is_rival_ahead(masks, kind, number) { visitor.overtakes_left > 0 }
+  proved require every record in @records {
+    if record.is_rival_ahead(masks, kind, number) { record.overtakes_left > 0 }
   }
 
-  claim every slot, before in old @visitors {
-    @visitors[slot].follows(before, before.is_rival_ahead(masks, kind, number))
+  claim every slot, before in old @records {
+    @records[slot].follows(before, before.is_rival_ahead(masks, kind, number))
   }
 
   for rival in masks.kinds_in(masks.rivals(kind) & @waiting.mask) {
-    invariant every slot, before in old @visitors {
-      @visitors[slot].follows(
+    invariant every slot, before in old @records {
+      @records[slot].follows(
         before,
         before.is_rival_ahead(masks, kind, number) and not _rest.has(before.kind),
       )
@@ -485,7 +486,7 @@ internal inline fn Line.overtake_rivals(edit self, masks: Masks, kind: Int, numb
   }
 }
 
-internal spec fn Visitor.is_rival_ahead(self, masks: Masks, kind: Int, number: Int) -> Bool {
+internal spec fn CallRecord.is_rival_ahead(self, masks: Masks, kind: Int, number: Int) -> Bool {
   @is_waiting() and masks.clash_always(kind, @kind) and @number < number
 }
 
@@ -498,41 +499,41 @@ internal inline fn Line.overtake_queue(
 ) {
   spec chain = queue_of(operation)
   proved require chain.has_ends(@callers, queue)
-  proved require every slot, visitor in @visitors {
-    if @is_ahead(chain, slot, number) { visitor.overtakes_left > 0 }
+  proved require every slot, record in @records {
+    if @is_ahead(chain, slot, number) { record.overtakes_left > 0 }
   }
 
-  claim every slot, before in old @visitors {
-    @visitors[slot].follows(before, @is_ahead(chain, slot, number))
+  claim every slot, before in old @records {
+    @records[slot].follows(before, @is_ahead(chain, slot, number))
   }
 
   var at = queue.first
-  while at != nobody and @visitors[at].number < number {
+  while at != nobody and @records[at].number < number {
     invariant at == nobody or chain.has(@callers, at)
-    invariant every slot, before in old @visitors {
-      @visitors[slot].follows(
+    invariant every slot, before in old @records {
+      @records[slot].follows(
         before,
         @is_ahead(chain, slot, number) and (at == nobody or before.number < @callers[at].number),
       )
     }
 
     @overtake(at)
-    at = @visitors[at].in_queue.next
+    at = @records[at].in_queue.next
   }
 }
 
 inline fn Line.overtake(edit self, slot: Slot) {
   proved require slot < @callers.size
     and @callers[slot].standing is :waiting
-    and @visitors[slot].overtakes_left > 0
-  claim @visitors == (old @visitors).with_item_at(slot, Visitor {
-    ..(old @visitors)[slot],
-    overtakes_left: @visitors[slot].overtakes_left,
+    and @records[slot].overtakes_left > 0
+  claim @records == (old @records).with_item_at(slot, CallRecord {
+    ..(old @records)[slot],
+    overtakes_left: @records[slot].overtakes_left,
   })
 
-  claim @visitors[slot].overtakes_left == (old @visitors)[slot].overtakes_left - 1
+  claim @records[slot].overtakes_left == (old @records)[slot].overtakes_left - 1
 
-  edit waiter = @visitors[slot]
+  edit waiter = @records[slot]
   waiter.overtakes_left -= 1
   if waiter.overtakes_left == 0 {
     @protected.add(waiter.kind)
@@ -542,24 +543,24 @@ inline fn Line.overtake(edit self, slot: Slot) {
 
 // Call it when a protected waiter has stopped waiting, and `count` are left. Old tickets are swept
 // out once they're the majority, so a long wait at the top can't make the heap grow without end.
-fn sweep(edit heap: Heap<Ticket>, visitors: [Visitor], count: Int) {
+fn sweep(edit heap: Heap<Ticket>, records: [CallRecord], count: Int) {
   proved require is_heap(heap.items(), is_earlier)
-  claim is_swept(heap.items(), (old heap).items(), visitors)
-    and has_waiter_on_top(heap.items(), visitors)
+  claim is_swept(heap.items(), (old heap).items(), records)
+    and has_waiter_on_top(heap.items(), records)
 
   if heap.size > 2 * count {
-    heap.retain(ticket => is_waiting(visitors, ticket), is_earlier)
+    heap.retain(ticket => is_waiting(records, ticket), is_earlier)
   }
 
-  pop_old_tickets(edit heap, visitors)
+  pop_old_tickets(edit heap, records)
 }
 
-inline fn pop_old_tickets(edit heap: Heap<Ticket>, visitors: [Visitor]) {
+inline fn pop_old_tickets(edit heap: Heap<Ticket>, records: [CallRecord]) {
   proved require is_heap(heap.items(), is_earlier)
-  claim is_swept(heap.items(), (old heap).items(), visitors)
-    and has_waiter_on_top(heap.items(), visitors)
+  claim is_swept(heap.items(), (old heap).items(), records)
+    and has_waiter_on_top(heap.items(), records)
 
-  while heap.peek() is some(top) and not is_waiting(visitors, top) { pop(edit heap) }
+  while heap.peek() is some(top) and not is_waiting(records, top) { pop(edit heap) }
 }
 
 fn push(edit heap: Heap<Ticket>, ticket: Ticket) {

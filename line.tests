@@ -71,5 +71,5 @@ test "those who come and go behind a long wait leave nothing behind" {
     if number > 0 { line.give_up(edit queue, slot) }
   }
 
-  expect line.lanes[0].protected.size <= 2 and line.visitors[1 + lobby_size..].size == 2
+  expect line.lanes[0].protected.size <= 2 and line.records[1 + lobby_size..].size == 2
 }

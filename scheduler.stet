@@ -119,8 +119,8 @@ internal spec fn Scheduler.caller(self, slot: Int) -> Caller {
 }
 
 internal spec fn Scheduler.party(self, ticket: Ticket) -> Party {
-  if ticket.is_bundle() and @hall.bundles.visits.get(ticket.number) is some(visit) {
-    return Party { number: ticket.number, parts: visit.bundle.parts }
+  if ticket.is_bundle() and @hall.bundles.records.get(ticket.number) is some(record) {
+    return Party { number: ticket.number, parts: record.bundle.parts }
   }
 
   @caller(ticket.slot).party()
@@ -145,7 +145,7 @@ internal spec fn Scheduler.has_clash_with(self, operation: Operation) -> Bool {
 
 // Whether nobody here has a rival among these kinds, each of which has a bit of its own.
 internal spec fn Scheduler.has_no_rival_in(self, kinds: Mask) -> Bool {
-  (every _, visit in @hall.bundles.visits { visit.bundle.has_no_rival_in(@hall.masks, kinds) })
+  (every _, record in @hall.bundles.records { record.bundle.has_no_rival_in(@hall.masks, kinds) })
     and every slot: Int {
       every kind in 0..64 {
         if @caller(slot).standing is not :gone and has_bit(kinds, kind) {
@@ -202,8 +202,7 @@ internal fn Scheduler.is_inside(self, ticket: Ticket) -> Bool {
   claim result == (@standing(ticket) is :inside)
 
   if ticket.is_bundle() { return @hall.bundles.standing(ticket.number) is :inside }
-  @is_guest(ticket)
-    or (@hall.line.has(ticket) and @hall.line.visitors[ticket.slot].state is :inside)
+  @is_guest(ticket) or (@hall.line.has(ticket) and @hall.line.records[ticket.slot].state is :inside)
 }
 
 fn Scheduler.is_guest(self, ticket: Ticket) -> Bool { @lobby.has(ticket.slot, ticket.number) }
@@ -214,8 +213,8 @@ internal fn Scheduler.present(self) -> Mask {
     @caller(slot).standing is :gone or has_kind(result, @caller(slot).operation.kind)
   }
 
-  claim every _, visit in @hall.bundles.visits {
-    every part in visit.bundle.parts { has_kind(result, part.kind) }
+  claim every _, record in @hall.bundles.records {
+    every part in record.bundle.parts { has_kind(result, part.kind) }
   }
 
   @lobby.kinds() | @hall.present() | @hall.bundles.present()

@@ -80,7 +80,7 @@ test "a steady turnover needs no more slots" {
     for ticket in gate.arrive_all([add(key), get(key)]) { _ = gate.admitted_after(ticket) }
   }
 
-  expect gate.hall.line.visitors[1 + lobby_size..].size == 1
+  expect gate.hall.line.records[1 + lobby_size..].size == 1
 }
 
 fn Scheduler.bundle(edit self, parts: [Operation]) -> Ticket { @arrive_bundle(Bundle.new(parts)).0 }

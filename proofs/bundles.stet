@@ -28,20 +28,24 @@ internal proof fn chains_speak_to_singles(masks: Masks, bundle: Bundle, operatio
       or masks.reaches(bundle.chains, queue_of(operation)))
 }
 
-internal proof fn bundles_meet_a_single(visits: Visits, masks: Masks, operation: Operation) {
-  claim every _, visit in visits {
-    clashes = masks.clash_any(visit.bundle.parts, [operation])
-    clashes == visit.bundle.is_reached(masks, chains_of(operation))
+internal proof fn bundles_meet_a_single(
+  records: BundleRecords,
+  masks: Masks,
+  operation: Operation,
+) {
+  claim every _, record in records {
+    clashes = masks.clash_any(record.bundle.parts, [operation])
+    clashes == record.bundle.is_reached(masks, chains_of(operation))
       and clashes
-        == (masks.reaches(visit.bundle.chains, lane_of(operation.kind))
-          or masks.reaches(visit.bundle.chains, queue_of(operation)))
+        == (masks.reaches(record.bundle.chains, lane_of(operation.kind))
+          or masks.reaches(record.bundle.chains, queue_of(operation)))
   } by {
-    chains_speak_for_parts(masks, chains_of(operation), [operation], visit.bundle)
+    chains_speak_for_parts(masks, chains_of(operation), [operation], record.bundle)
   }
 }
 
 internal spec fn Bundles.has_clash_with(self, masks: Masks, operation: Operation) -> Bool {
-  any _, visit in @visits { masks.clash_any(visit.bundle.parts, [operation]) }
+  any _, record in @records { masks.clash_any(record.bundle.parts, [operation]) }
 }
 
 // Whether no part has a rival among these kinds, each of which has a bit of its own.
@@ -59,22 +63,22 @@ internal spec fn Bundle.is_reached(self, masks: Masks, chains: [Chain]) -> Bool 
   any own in @chains { masks.reaches(chains, own) }
 }
 
-internal spec fn Visit.is_protected(self) -> Bool { not @is_inside and @overtakes_left == 0 }
+internal spec fn BundleRecord.is_protected(self) -> Bool { not @is_inside and @overtakes_left == 0 }
 
 // Whether a bundle keeps arrival `number` out, if it's in this chain.
-internal spec fn keep_out(visits: Visits, masks: Masks, chain: Chain, number: Int) -> Bool {
+internal spec fn keep_out(records: BundleRecords, masks: Masks, chain: Chain, number: Int) -> Bool {
   opaque
 
-  any own, visit in visits {
-    (visit.is_inside or (visit.is_protected() and own < number))
-      and masks.reaches(visit.bundle.chains, chain)
+  any own, record in records {
+    (record.is_inside or (record.is_protected() and own < number))
+      and masks.reaches(record.bundle.chains, chain)
   }
 }
 
 // Whether every bundle is still here, and holds back as many as it did.
 internal spec fn Bundles.outlasts(self, before: Bundles) -> Bool {
-  every number, then in before.visits {
-    @visits.get(number) is some(now)
+  every number, then in before.records {
+    @records.get(number) is some(now)
       and identical(now.bundle, then.bundle)
       and (now.is_inside or (not then.is_inside and now.overtakes_left <= then.overtakes_left))
   }
@@ -82,18 +86,18 @@ internal spec fn Bundles.outlasts(self, before: Bundles) -> Bool {
 
 internal spec fn Bundles.differs_only_at(self, before: Bundles, number: Int) -> Bool {
   every other: Int {
-    other == number or identical(@visits.get(other), before.visits.get(other))
+    other == number or identical(@records.get(other), before.records.get(other))
   }
 }
 
 // Whether a bundle has the parts that it had, and is where it was.
 internal spec fn Bundles.keeps(self, before: Bundles, number: Int) -> Bool {
-  if before.visits.get(number) is some(then) {
-    @visits.get(number) is some(now)
+  if before.records.get(number) is some(then) {
+    @records.get(number) is some(now)
       and identical(now.bundle, then.bundle)
       and now.is_inside == then.is_inside
   } else {
-    not @visits.has(number)
+    not @records.has(number)
   }
 }
 
@@ -109,16 +113,16 @@ internal spec fn Bundles.has_added(
   bundle: Bundle,
   is_inside: Bool,
 ) -> Bool {
-  @visits.get(number) is some(visit)
-    and identical(visit.bundle, bundle)
-    and visit.is_inside == is_inside
+  @records.get(number) is some(record)
+    and identical(record.bundle, bundle)
+    and record.is_inside == is_inside
     and every other: Int { other == number or @keeps(before, other) }
 }
 
 // Whether a waiter has entered, with all of its parts.
 internal spec fn Bundles.has_admitted(self, before: Bundles, number: Int) -> Bool {
-  before.visits.get(number) is some(then)
-    and @visits.get(number) is some(now)
+  before.records.get(number) is some(then)
+    and @records.get(number) is some(now)
     and identical(now.bundle, then.bundle)
     and now.is_inside
     and not then.is_inside
@@ -128,14 +132,14 @@ spec fn Bundle.fits(self, likeness: Likeness) -> Bool {
   likeness.is_urgent == @is_urgent and every chain in likeness.chains { @chains.has(chain) }
 }
 
-spec fn may_hurry(visits: Visits, number: Int) -> Bool {
-  visits.get(number) is not some(visit) or visit.is_inside or visit.bundle.is_urgent
+spec fn may_hurry(records: BundleRecords, number: Int) -> Bool {
+  records.get(number) is not some(record) or record.is_inside or record.bundle.is_urgent
 }
 
 // Whether no ordinary waiter is parked as urgent, or is due an urgent look.
-spec fn hurries_rightly(visits: Visits, lot: Parking) -> Bool {
+spec fn hurries_rightly(records: BundleRecords, lot: Parking) -> Bool {
   every number: Int {
-    if lot.is_urgent(number) or lot.has_urgent_look(number) { may_hurry(visits, number) }
+    if lot.is_urgent(number) or lot.has_urgent_look(number) { may_hurry(records, number) }
   }
 }
 

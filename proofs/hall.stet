@@ -27,13 +27,13 @@ internal spec fn Hall.holds_back(self, rival: Caller, number: Int) -> Bool {
 }
 
 spec fn Hall.is_blocked_by_kind(self, kind: Size, number: Int) -> Bool {
-  keep_out(@bundles.visits, @masks, lane_of(kind), number) or any rival in @callers() {
+  keep_out(@bundles.records, @masks, lane_of(kind), number) or any rival in @callers() {
     @holds_back(rival, number) and @masks.clash_always(kind, rival.operation.kind)
   }
 }
 
 spec fn Hall.is_blocked_by_key(self, operation: Operation, number: Int) -> Bool {
-  keep_out(@bundles.visits, @masks, queue_of(operation), number)
+  keep_out(@bundles.records, @masks, queue_of(operation), number)
     or any rival in @callers() { @holds_back(rival, number) and @shares_key(operation, rival) }
 }
 
@@ -69,7 +69,7 @@ internal spec fn Hall.has_clash_with(self, operation: Operation) -> Bool {
 // Whether everyone who has waited or entered arrived before `number`.
 internal spec fn Hall.is_before(self, number: Int) -> Bool {
   @line.latest_waiter < number
-    and (every earlier, _ in @bundles.visits { earlier < number })
+    and (every earlier, _ in @bundles.records { earlier < number })
     and every entry in @entries { entry.number < number }
 }
 
@@ -96,25 +96,25 @@ internal spec fn Hall.blocks_waiters(self, except: Mask) -> Bool {
 spec fn Hall.blocks_the_urgent(self) -> Bool {
   opaque
 
-  every number, visit in @bundles.visits {
-    if visit.bundle.is_urgent and not visit.is_inside {
-      any part in visit.bundle.parts { @is_blocked(part, number) }
+  every number, record in @bundles.records {
+    if record.bundle.is_urgent and not record.is_inside {
+      any part in record.bundle.parts { @is_blocked(part, number) }
     }
   }
 }
 
 // Whether admitting this bundle would pass over no urgent waiter in favor of an ordinary one.
 spec fn Hall.is_turn_of(self, number: Int) -> Bool {
-  @bundles.visits.get(number) is not some(visit)
-    or visit.is_inside
-    or visit.bundle.is_urgent
+  @bundles.records.get(number) is not some(record)
+    or record.is_inside
+    or record.bundle.is_urgent
     or @blocks_the_urgent()
 }
 
 // This is why a search may skip the waiters that are parked.
 internal spec fn Hall.parks_only_the_blocked(self) -> Bool {
-  every visitor in @line.visitors {
-    if visitor.is_parked_front() { @is_blocked_by_key(visitor.operation(), visitor.number) }
+  every record in @line.records {
+    if record.is_parked_front() { @is_blocked_by_key(record.operation(), record.number) }
   }
 }
 
@@ -196,9 +196,9 @@ internal spec fn Hall.has_only_admitted(self, before: Hall) -> Bool {
 }
 
 internal spec fn Hall.has_admitted_bundle(self, before: Hall, entry: Party) -> Bool {
-  any number, visit in @bundles.visits {
+  any number, record in @bundles.records {
     @bundles.has_admitted(before.bundles, number)
-      and entry == Party { number, parts: visit.bundle.parts }
+      and entry == Party { number, parts: record.bundle.parts }
   }
 }
 
@@ -208,33 +208,40 @@ spec fn is_unused(number: Int, entries: [Party], callers: [Caller]) -> Bool {
     and every caller in callers { caller.standing is not :waiting or caller.number != number }
 }
 
-spec fn are_counted(visits: Visits, entries: [Party], masks: Masks, max_overtakes: Int) -> Bool {
+spec fn are_counted(
+  records: BundleRecords,
+  entries: [Party],
+  masks: Masks,
+  max_overtakes: Int,
+) -> Bool {
   opaque
 
-  every number, visit in visits {
-    visit.is_inside
-      or visit.overtakes_left + count_overtakes(entries, masks, visit.bundle.parts, number)
+  every number, record in records {
+    record.is_inside
+      or record.overtakes_left + count_overtakes(entries, masks, record.bundle.parts, number)
         == max_overtakes
   }
 }
 
-spec fn are_recorded(visits: Visits, entries: [Party], callers: [Caller]) -> Bool {
+spec fn are_recorded(records: BundleRecords, entries: [Party], callers: [Caller]) -> Bool {
   opaque
 
-  every number, visit in visits {
-    if visit.is_inside {
-      any entry in entries { entry.number == number and entry.parts == visit.bundle.parts }
+  every number, record in records {
+    if record.is_inside {
+      any entry in entries {
+        entry.number == number and entry.parts == record.bundle.parts
+      }
     } else {
       is_unused(number, entries, callers)
     }
   }
 }
 
-spec fn are_apart(visits: Visits, callers: [Caller], masks: Masks) -> Bool {
+spec fn are_apart(records: BundleRecords, callers: [Caller], masks: Masks) -> Bool {
   opaque
 
-  every number, visit in visits {
-    if visit.is_inside { is_apart(visit.bundle, number, visits, callers, masks) }
+  every number, record in records {
+    if record.is_inside { is_apart(record.bundle, number, records, callers, masks) }
   }
 }
 
@@ -242,25 +249,25 @@ spec fn are_apart(visits: Visits, callers: [Caller], masks: Masks) -> Bool {
 spec fn is_apart(
   bundle: Bundle,
   number: Int,
-  visits: Visits,
+  records: BundleRecords,
   callers: [Caller],
   masks: Masks,
 ) -> Bool {
   (every caller in callers {
     if caller.standing is :inside { not masks.clash_any(bundle.parts, [caller.operation]) }
   })
-    and every other, visit in visits {
-      if other != number and visit.is_inside {
-        not masks.clash_any(bundle.parts, visit.bundle.parts)
+    and every other, record in records {
+      if other != number and record.is_inside {
+        not masks.clash_any(bundle.parts, record.bundle.parts)
       }
     }
 }
 
 // Whether no single waiter that a bundle would pass is protected.
 spec fn Hall.may_overtake(self, bundle: Bundle, number: Int) -> Bool {
-  every visitor in @line.visitors {
-    if visitor.is_protected() and visitor.number < number {
-      not @masks.clash_any(bundle.parts, [visitor.operation()])
+  every record in @line.records {
+    if record.is_protected() and record.number < number {
+      not @masks.clash_any(bundle.parts, [record.operation()])
     }
   }
 }
@@ -276,25 +283,25 @@ spec fn is_in(operation: Operation, chains: Set<Chain>) -> Bool {
   chains.has(lane_of(operation.kind)) or chains.has(queue_of(operation))
 }
 
-spec fn is_passed(visitor: Visitor, chains: Set<Chain>, number: Int) -> Bool {
-  visitor.is_waiting() and visitor.number < number and is_in(visitor.operation(), chains)
+spec fn is_passed(record: CallRecord, chains: Set<Chain>, number: Int) -> Bool {
+  record.is_waiting() and record.number < number and is_in(record.operation(), chains)
 }
 
 proof fn unblocked_is_apart(hall: Hall, bundle: Bundle, number: Int) {
   require every chain in bundle.chains { not hall.is_blocked_at(chain, number) }
-  claim is_apart(bundle, number, hall.bundles.visits, hall.callers(), hall.masks)
+  claim is_apart(bundle, number, hall.bundles.records, hall.callers(), hall.masks)
   claim hall.may_overtake(bundle, number)
 
-  prove every _, visit in hall.bundles.visits {
-    if visit.is_inside { not hall.masks.clash_any(visit.bundle.parts, bundle.parts) }
+  prove every _, record in hall.bundles.records {
+    if record.is_inside { not hall.masks.clash_any(record.bundle.parts, bundle.parts) }
   } by {
-    bundles.chains_speak_for_parts(hall.masks, visit.bundle.chains, visit.bundle.parts, bundle)
+    bundles.chains_speak_for_parts(hall.masks, record.bundle.chains, record.bundle.parts, bundle)
   }
 
   prove every part in bundle.parts { not hall.is_blocked(part, number) }
-  prove every slot, visitor in hall.line.visitors {
-    if visitor.is_protected() and visitor.number < number {
-      every part in bundle.parts { not hall.masks.clash(part, visitor.operation()) }
+  prove every slot, record in hall.line.records {
+    if record.is_protected() and record.number < number {
+      every part in bundle.parts { not hall.masks.clash(part, record.operation()) }
     }
   } by {
     prove hall.holds_back(hall.callers()[slot], number)
@@ -404,7 +411,7 @@ proof fn waiters_are_blocked_or_found(hall: Hall) {
   require hall.parks_only_the_blocked()
   claim every waiter in hall.callers() {
     if waiter.standing is :waiting {
-      hall.is_blocked_by_key(waiter.operation, waiter.number) or any front in hall.line.visitors {
+      hall.is_blocked_by_key(waiter.operation, waiter.number) or any front in hall.line.records {
         front.kind == waiter.operation.kind
           and front.state is :unseen | :unparked
           and front.number <= waiter.number
@@ -413,16 +420,15 @@ proof fn waiters_are_blocked_or_found(hall: Hall) {
   } by {
     first = hall.groups.get(waiter.operation).queue.first
     unfold queue_of(waiter.operation).links(hall.callers(), nobody, first)
-    prove hall.line.visitors[first].is_waiting()
-      and hall.line.visitors[first].number <= waiter.number
+    prove hall.line.records[first].is_waiting() and hall.line.records[first].number <= waiter.number
   }
 }
 
 proof fn parked_fronts_are_first(hall: Hall) {
-  claim every slot, visitor in hall.line.visitors {
-    if visitor.is_parked_front() {
-      hall.groups.get(visitor.operation()).queue.first == slot
-        and hall.groups.position_of(visitor.operation()) is not none
+  claim every slot, record in hall.line.records {
+    if record.is_parked_front() {
+      hall.groups.get(record.operation()).queue.first == slot
+        and hall.groups.position_of(record.operation()) is not none
     }
   }
 }
@@ -430,7 +436,7 @@ proof fn parked_fronts_are_first(hall: Hall) {
 proof fn single_frees_only_its_clashes(before: Hall, after: Hall, slot: Slot) {
   require identical(before.masks, after.masks), before.max_overtakes == after.max_overtakes
   require identical(before.entries, after.entries),
-    identical(before.bundles.visits, after.bundles.visits)
+    identical(before.bundles.records, after.bundles.records)
   require slot < before.callers().size,
     after.callers() == with_standing(before.callers(), slot, :gone)
   require after.bundles.parking.skips_no_more(before.bundles.parking)
@@ -444,11 +450,11 @@ proof fn single_frees_only_its_clashes(before: Hall, after: Hall, slot: Slot) {
 }
 
 proof fn bundle_frees_only_its_clashes(before: Hall, after: Hall, leaver: Int) {
-  require before.bundles.visits.has(leaver), after.bundles.differs_only_at(before.bundles, leaver)
+  require before.bundles.records.has(leaver), after.bundles.differs_only_at(before.bundles, leaver)
   claim every chain: Chain {
     every number: Int {
-      if keep_out(before.bundles.visits, before.masks, chain, number) {
-        keep_out(after.bundles.visits, before.masks, chain, number)
+      if keep_out(before.bundles.records, before.masks, chain, number) {
+        keep_out(after.bundles.records, before.masks, chain, number)
           or before.masks.reaches(before.bundles.get(leaver).chains, chain)
       }
     }
@@ -463,10 +469,10 @@ proof fn apart_after_a_bundle(
   number: Int,
   bundle: Bundle,
 ) {
-  require are_apart(before.visits, callers, masks),
-    is_apart(bundle, number, before.visits, callers, masks)
+  require are_apart(before.records, callers, masks),
+    is_apart(bundle, number, before.records, callers, masks)
   require after.has_added(before, number, bundle, true)
-  claim are_apart(after.visits, callers, masks)
+  claim are_apart(after.records, callers, masks)
 }
 
 // It's for a step after which the only new holder is one of this operation.
@@ -484,24 +490,24 @@ proof fn apart_after_a_single(
     }
   }
 
-  claim are_apart(after.visits, callers, before.masks)
+  claim are_apart(after.records, callers, before.masks)
 
-  bundles_meet_a_single(before.bundles.visits, before.masks, operation)
-  prove every _, visit in before.bundles.visits {
-    if visit.is_inside { not before.masks.clash_any(visit.bundle.parts, [operation]) }
+  bundles_meet_a_single(before.bundles.records, before.masks, operation)
+  prove every _, record in before.bundles.records {
+    if record.is_inside { not before.masks.clash_any(record.bundle.parts, [operation]) }
   }
 }
 
 proof fn counted_after_an_entry(before: Hall, after: Bundles, entry: Party) {
   require after.keeps_all(before.bundles)
-  require every waiter, then in before.bundles.visits {
+  require every waiter, then in before.bundles.records {
     is_passed = not then.is_inside
       and waiter < entry.number
       and before.masks.clash_any(then.bundle.parts, entry.parts)
-    after.visits[waiter].overtakes_left == then.overtakes_left - Int(is_passed)
+    after.records[waiter].overtakes_left == then.overtakes_left - Int(is_passed)
   }
 
-  claim are_counted(after.visits, before.entries + [entry], before.masks, before.max_overtakes)
+  claim are_counted(after.records, before.entries + [entry], before.masks, before.max_overtakes)
 }
 
 internal proof fn waiting_bundle_is_blocked(hall: Hall, number: Int) {
@@ -529,9 +535,9 @@ proof fn urgent_waiters_go_first(hall: Hall) {
   }
 
   if hall.bundles.parking.next_look() is not some(look) or not look.is_urgent {
-    prove every number, visit in hall.bundles.visits {
-      if visit.bundle.is_urgent and not visit.is_inside {
-        any part in visit.bundle.parts { hall.is_blocked(part, number) }
+    prove every number, record in hall.bundles.records {
+      if record.bundle.is_urgent and not record.is_inside {
+        any part in record.bundle.parts { hall.is_blocked(part, number) }
       }
     } by {
       waiting_bundle_is_blocked(hall, number)

@@ -26,10 +26,10 @@ proof fn blocked_part_is_a_reason(scheduler: Scheduler, waiter: Ticket, part: Op
     rival_is_a_reason(scheduler, waiter, Ticket { number: rival.number, slot: u32(slot) })
   }
 
-  bundles.bundles_meet_a_single(hall.bundles.visits, hall.masks, part)
-  prove every number, visit in hall.bundles.visits {
-    if (visit.is_inside or (visit.is_protected() and number < waiter.number))
-        and hall.masks.clash_any(visit.bundle.parts, [part]) {
+  bundles.bundles_meet_a_single(hall.bundles.records, hall.masks, part)
+  prove every number, record in hall.bundles.records {
+    if (record.is_inside or (record.is_protected() and number < waiter.number))
+        and hall.masks.clash_any(record.bundle.parts, [part]) {
       scheduler.has_reason_to_wait(waiter)
     }
   } by {
