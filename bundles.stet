@@ -2,8 +2,9 @@
 // bundle goes by its arrival's number.
 part proofs/bundles
 
-import ./callers { Chain, Standing, chains_of, lane_of, queue_of }
+import ./chains { Chain, chains_of, lane_of, queue_of }
 import ./groups { Operation }
+import ./line { Standing }
 import ./masks { Mask, Masks, has_kind }
 import ./parking { Parking, Spot }
 import ./roster { Roster }

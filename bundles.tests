@@ -12,7 +12,7 @@ fn on_keys(keys: [Int], is_urgent: Bool = false) -> Bundle {
 
 fn queue(key: Int) -> Chain { Chain { kind: 0, key } }
 
-expect on_keys([2, 1, 2]).chains == [callers.lane_of(0), queue(1), queue(2)]
+expect on_keys([2, 1, 2]).chains == [chains.lane_of(0), queue(1), queue(2)]
 
 test "a holder blocks each of its keys until it's removed, even one that it names twice" {
   var bundles = Bundles.new()

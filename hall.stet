@@ -4,7 +4,8 @@
 part hall_bundles, proofs/hall
 
 import ./bundles { Bundle, Bundles, BundleRecords, bundles_meet_a_single, keep_out }
-import ./callers { Caller, Chain, Party, chains_of, holder, lane_of, queue_of, with_standing }
+import ./callers { Caller, Party, holder, with_standing }
+import ./chains { Chain, chains_of, lane_of, queue_of }
 import ./groups { Groups, Operation, Slot, nobody }
 import ./line { Line, Ticket, CallRecord }
 import ./lobby { lobby_size }
@@ -176,7 +177,7 @@ inline fn Hall.add_waiter(
   var group = @groups.at(at)
   @line.start_waiting(slot, edit group.queue, @max_overtakes, is_blocked_by_key)
   @groups.set(at, group.holders, group.queue)
-  proof callers.other_links_stay(old @line.callers, @line.callers, slot)
+  proof chains.other_links_stay(old @line.callers, @line.callers, slot)
   prove count_overtakes(@entries, @masks, [operation], number) == 0
   proof blocks_last(old self, self)
   slot
@@ -194,7 +195,7 @@ inline fn Hall.add_holder(edit self, operation: Operation, number: Int) -> Slot 
   _ = count_holder(edit @holders, edit @groups, operation)
   slot = @line.add(number, operation)
   proof apart_after_a_single(old self, @bundles, @line.callers, operation, number)
-  proof callers.other_links_stay(old @line.callers, @line.callers, slot)
+  proof chains.other_links_stay(old @line.callers, @line.callers, slot)
   proof blocks_last(old self, self)
   slot
 }
@@ -219,7 +220,7 @@ internal fn Hall.add_guest(edit self, slot: Slot, operation: Operation, number: 
 
   _ = count_holder(edit @holders, edit @groups, operation)
   @line.put(slot, number, operation)
-  proof callers.other_links_stay(old @line.callers, @line.callers, slot)
+  proof chains.other_links_stay(old @line.callers, @line.callers, slot)
   proof blocks_last(old self, self)
 }
 
@@ -273,7 +274,7 @@ inline fn Hall.admit(edit self, slot: Slot) {
   @line.stop_waiting(slot, edit group.queue)
   @groups.set(at, group.holders, group.queue)
   proof apart_after_a_single(old self, @bundles, @line.callers, operation, number)
-  proof callers.other_links_stay(old @line.callers, @line.callers, slot)
+  proof chains.other_links_stay(old @line.callers, @line.callers, slot)
   proof blocks_last(old self, self)
 }
 
@@ -417,7 +418,7 @@ inline fn Hall.take_out(edit self, slot: Slot) -> Freed {
 
   @line.remove(slot)
   if group.is_empty() { @groups.remove(at) } else { @groups.set(at, group.holders, group.queue) }
-  proof callers.other_links_stay(old @line.callers, @line.callers, slot)
+  proof chains.other_links_stay(old @line.callers, @line.callers, slot)
   prove if leaver.standing is :inside and not freed.rivals {
     any other in @callers() {
       other.standing is :inside and other.operation.kind == operation.kind

@@ -7,7 +7,8 @@
 // something with that key leaves. So no search is slowed by a long queue.
 part proofs/line
 
-import ./callers { Caller, Chain, Standing, lane_of, queue_of, with_standing }
+import ./callers { Caller, with_standing }
+import ./chains { Chain, lane_of, queue_of }
 import ./groups { Operation, Queue, Slot, nobody }
 import ./lobby { lobby_size }
 import ./masks { KindCounts, Mask, Masks }
@@ -20,6 +21,9 @@ internal data Ticket { number: Int, slot: Slot }
 internal fn Ticket.of_bundle(number: Int) -> Ticket { Ticket { number, slot: nobody } }
 
 internal fn Ticket.is_bundle(self) -> Bool { @slot == nobody }
+
+// Where a caller is, whether it's a single call or a bundle.
+internal type Standing = gone | inside | waiting
 
 // A waiter is `unseen` until a search reaches it, and `unparked` once it's worth another look.
 internal type State = gone | inside | unseen | parked | unparked
@@ -158,7 +162,7 @@ internal inline fn Line.put(edit self, slot: Slot, number: Int, operation: Opera
   (record.number, record.key, record.kind) = (number, operation.key, u32(operation.kind))
   record.state = :inside
   @callers = proof_only(@callers.with_item_at(slot, @records[slot].caller()))
-  proof callers.other_links_stay(old @callers, @callers, slot)
+  proof chains.other_links_stay(old @callers, @callers, slot)
 }
 
 fn Line.add_slot(edit self) {
@@ -170,7 +174,7 @@ fn Line.add_slot(edit self) {
   @records.push(CallRecord {})
   @callers = proof_only(@callers + [CallRecord {}.caller()])
   @free = proof_only([@free_slot])
-  proof callers.other_links_stay(old @callers, @callers, @free_slot)
+  proof chains.other_links_stay(old @callers, @callers, @free_slot)
 }
 
 // Removes a caller who isn't waiting.
@@ -181,7 +185,7 @@ internal fn Line.remove(edit self, slot: Slot) {
 
   @records[slot].state = :gone
   @callers = proof_only(with_standing(@callers, slot, :gone))
-  proof callers.other_links_stay(old @callers, @callers, slot)
+  proof chains.other_links_stay(old @callers, @callers, slot)
   if slot <= lobby_size { return }
   @records[slot].in_lane.next = @free_slot
   @free_slot = slot
@@ -213,9 +217,9 @@ internal fn Line.start_waiting(
   @callers = proof_only(with_standing(@callers, slot, :waiting))
   @latest_waiter = proof_only(@records[slot].number)
   proof {
-    callers.other_links_stay(old @callers, @callers, slot)
-    callers.links_after_joining(lane_of(kind), old @callers, @callers, slot, @lanes[kind].last)
-    callers.links_after_joining(queue_of(operation), old @callers, @callers, slot, queue.last)
+    chains.other_links_stay(old @callers, @callers, slot)
+    chains.links_after_joining(lane_of(kind), old @callers, @callers, slot, @lanes[kind].last)
+    chains.links_after_joining(queue_of(operation), old @callers, @callers, slot, queue.last)
   }
 
   edit lane = @lanes[kind]
@@ -271,8 +275,8 @@ internal fn Line.stop_waiting(edit self, slot: Slot, edit queue: Queue) {
   @records[slot].state = :inside
   @callers = proof_only(with_standing(@callers, slot, :inside))
   proof {
-    callers.other_links_stay(old @callers, @callers, slot)
-    callers.links_after_leaving(
+    chains.other_links_stay(old @callers, @callers, slot)
+    chains.links_after_leaving(
       lane_of(kind),
       old @callers,
       @callers,
@@ -280,7 +284,7 @@ internal fn Line.stop_waiting(edit self, slot: Slot, edit queue: Queue) {
       in_lane.previous,
       in_lane.next,
     )
-    callers.links_after_leaving(
+    chains.links_after_leaving(
       queue_of(operation),
       old @callers,
       @callers,

@@ -3,7 +3,7 @@
 // Kind k has bit k % 64. With more than 64 kinds some share a bit, so a clear bit means no, and a
 // set one is checked against the table.
 import bitset { BitSet }
-import ./callers { Chain }
+import ./chains { Chain }
 import ./conflicts { Conflicts, are_consistent, are_in_range }
 import ./groups { Operation }
 

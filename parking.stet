@@ -5,7 +5,7 @@
 // blocks the rest, so no search is slowed by a long queue.
 //
 // The earliest urgent waiter at a chain gets a look of its own, and those looks are taken first.
-import ./callers { Chain }
+import ./chains { Chain }
 import ./masks { Masks }
 import ./roster { Roster }
 

@@ -2,7 +2,7 @@
 // single callers, except that a bundle can be in any number of chains, and can join one late.
 import bitset { BitSet }
 import sorted { SortedMap }
-import ./callers { Chain, lane_of }
+import ./chains { Chain, lane_of }
 import ./masks { Mask, Masks, bit_of, has_kind }
 
 data Member { chain: Chain, number: Int }

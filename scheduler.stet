@@ -6,9 +6,9 @@
 part proofs/scheduler
 
 import ./bundles { Bundle }
-import ./callers { Caller, Party, Standing, holder }
+import ./callers { Caller, Party, holder }
 import ./groups { Operation, Slot }
-import ./line { Ticket }
+import ./line { Standing, Ticket }
 import ./lobby { Lobby, lobby_size }
 import ./masks { Mask, Masks, bits_of, has_kind }
 import ./hall { Hall }

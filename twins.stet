@@ -7,7 +7,7 @@
 // Once a waiter has been moved too often, its likeness starts again from the chain where it's
 // blocked, and gains only those that block it later. That affects only speed.
 import sorted { SortedMap }
-import ./callers { Chain }
+import ./chains { Chain }
 import ./parking { Parking, Spot }
 
 // Changing a likeness costs a few moves, so it's put off until that many have been made.
