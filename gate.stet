@@ -11,7 +11,7 @@ pub module
 part stripes, route
 
 import tasks
-import ./bundles { Bundle }
+import ./bundle { Bundle }
 import ./conflicts
 import ./groups { Operation }
 import ./hub { Arrival, Due, Hub, Loan, Recall }

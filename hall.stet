@@ -3,7 +3,8 @@
 // waiters. hall_bundles.stet has the steps for a bundle.
 part hall_bundles, proofs/hall
 
-import ./bundles { Bundle, Bundles, BundleRecords, bundles_meet_a_single, keep_out }
+import ./bundle { Bundle, chains_speak_for_parts, chains_speak_to_singles }
+import ./bundle_line { BundleLine, BundleRecords, bundles_meet_a_single, keep_out }
 import ./callers { Caller, Party, holder, with_standing }
 import ./chains { Chain, chains_of, lane_of, queue_of }
 import ./groups { Groups, Operation, Slot, nobody }
@@ -19,7 +20,7 @@ internal type Hall {
   internal readonly line: Line,
   internal readonly masks: Masks,
   internal readonly max_overtakes: Size,
-  internal readonly bundles: Bundles = Bundles.new(),
+  internal readonly bundles: BundleLine = BundleLine.new(),
 
   // Everyone who has ever entered the hub, even by its lobby.
   internal readonly entries: ProofOnly<List<Party>> = proof_only([]),

@@ -77,7 +77,7 @@ fn Hall.add_bundle_holder(edit self, take bundle: Bundle, number: Int) {
     record.bundle.is_reached(@masks, bundle.chains)
       == @masks.clash_any(bundle.parts, record.bundle.parts)
   } by {
-    bundles.chains_speak_for_parts(@masks, bundle.chains, bundle.parts, record.bundle)
+    chains_speak_for_parts(@masks, bundle.chains, bundle.parts, record.bundle)
   }
 
   if @line.waiting.mask != 0 {
@@ -98,7 +98,7 @@ fn Hall.waiting_clashes(self, bundle: Bundle) -> Set<Chain> {
       is_in(waiter.operation, result) == @masks.clash_any(bundle.parts, [waiter.operation])
     }
   } by {
-    bundles.chains_speak_to_singles(@masks, bundle, waiter.operation)
+    chains_speak_to_singles(@masks, bundle, waiter.operation)
   }
 
   var found = Set<Chain>()

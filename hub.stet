@@ -1,7 +1,7 @@
 // A gate's *hub* decides about every caller that a shard doesn't admit. It's a scheduler, with what
 // it takes to wake waiters and to keep up with the shards.
 import tasks
-import ./bundles { Bundle }
+import ./bundle { Bundle }
 import ./groups { Operation }
 import ./lender { Lender, RecallId }
 import ./line { Ticket }

@@ -5,7 +5,8 @@
 // Only a bundle can be urgent here.
 part proofs/scheduler
 
-import ./bundles { Bundle }
+import ./bundle { Bundle }
+import ./bundle_line { bundles_meet_a_single }
 import ./callers { Caller, Party, holder }
 import ./groups { Operation, Slot }
 import ./line { Standing, Ticket }

@@ -295,7 +295,7 @@ proof fn unblocked_is_apart(hall: Hall, bundle: Bundle, number: Int) {
   prove every _, record in hall.bundles.records {
     if record.is_inside { not hall.masks.clash_any(record.bundle.parts, bundle.parts) }
   } by {
-    bundles.chains_speak_for_parts(hall.masks, record.bundle.chains, record.bundle.parts, bundle)
+    chains_speak_for_parts(hall.masks, record.bundle.chains, record.bundle.parts, bundle)
   }
 
   prove every part in bundle.parts { not hall.is_blocked(part, number) }
@@ -462,8 +462,8 @@ proof fn bundle_frees_only_its_clashes(before: Hall, after: Hall, leaver: Int) {
 }
 
 proof fn apart_after_a_bundle(
-  before: Bundles,
-  after: Bundles,
+  before: BundleLine,
+  after: BundleLine,
   callers: [Caller],
   masks: Masks,
   number: Int,
@@ -478,7 +478,7 @@ proof fn apart_after_a_bundle(
 // It's for a step after which the only new holder is one of this operation.
 proof fn apart_after_a_single(
   before: Hall,
-  after: Bundles,
+  after: BundleLine,
   callers: [Caller],
   operation: Operation,
   number: Int,
@@ -498,7 +498,7 @@ proof fn apart_after_a_single(
   }
 }
 
-proof fn counted_after_an_entry(before: Hall, after: Bundles, entry: Party) {
+proof fn counted_after_an_entry(before: Hall, after: BundleLine, entry: Party) {
   require after.keeps_all(before.bundles)
   require every waiter, then in before.bundles.records {
     is_passed = not then.is_inside
@@ -516,7 +516,7 @@ internal proof fn waiting_bundle_is_blocked(hall: Hall, number: Int) {
     or (hall.bundles.get(number).is_urgent and not look.is_urgent)
   claim any part in hall.bundles.get(number).parts { hall.is_blocked(part, number) }
 
-  bundles.someone_is_parked_for(hall.bundles, number)
+  bundle_line.someone_is_parked_for(hall.bundles, number)
   prove every earlier, spot in hall.bundles.parking.spots {
     if spot.is_urgent == hall.bundles.get(number).is_urgent {
       hall.bundles.parking.skips(spot.chain, earlier) and hall.is_blocked_at(spot.chain, earlier)

@@ -26,7 +26,7 @@ proof fn blocked_part_is_a_reason(scheduler: Scheduler, waiter: Ticket, part: Op
     rival_is_a_reason(scheduler, waiter, Ticket { number: rival.number, slot: u32(slot) })
   }
 
-  bundles.bundles_meet_a_single(hall.bundles.records, hall.masks, part)
+  bundles_meet_a_single(hall.bundles.records, hall.masks, part)
   prove every number, record in hall.bundles.records {
     if (record.is_inside or (record.is_protected() and number < waiter.number))
         and hall.masks.clash_any(record.bundle.parts, [part]) {

@@ -3,7 +3,7 @@
 import random
 import sim
 import tasks
-import ../bundles { Bundle }
+import ../bundle { Bundle }
 import ../gate { Forwarding, Gate, Gates, Seat }
 import ../conflicts { Compatible }
 import ../line { Ticket }

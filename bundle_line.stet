@@ -1,7 +1,9 @@
-// Tracks the bundles at a hub: which are inside, and how often each waiter has been overtaken. A
-// bundle goes by its arrival's number.
-part proofs/bundles
+// Tracks the bundles in a hub's hall, as line.stet does its single calls: which are inside, and how
+// often each waiter has been overtaken. A bundle goes by its arrival's number. Who may enter is
+// decided in hall_bundles.stet.
+part proofs/bundle_line
 
+import ./bundle { Bundle, chains_speak_for_parts }
 import ./chains { Chain, chains_of, lane_of, queue_of }
 import ./groups { Operation }
 import ./line { Standing }
@@ -10,60 +12,13 @@ import ./parking { Parking, Spot }
 import ./roster { Roster }
 import ./twins { Likeness, Twins }
 
-// The lanes and the queues of a caller's parts. Two callers conflict just if two of their chains
-// clash.
-internal type Bundle {
-  internal readonly chains: List<Chain>,
-  internal readonly is_urgent: Bool,
-  internal readonly parts: ProofOnly<List<Operation>>,
-}
-  claim are_chains_of(@chains, @parts)
-
-internal fn Bundle.new(parts: [Operation], is_urgent: Bool = false) -> Bundle {
-  claim result.parts == parts and result.is_urgent == is_urgent
-
-  var chains = List<Chain>()
-  for part in parts { chains.extend(chains_of(part)) }
-
-  // This is the rosters' order. It also makes twins of bundles that list their parts differently.
-  chains.sort_by(chain => (chain.key is not none, chain.key else 0, chain.kind))
-  prove are_chains_of(chains, parts)
-  spec all = chains
-  chains.dedup()
-  prove every chain in all { chains.has(chain) }
-  prove every chain in chains { all.has(chain) }
-  Bundle { chains, is_urgent, parts: proof_only(parts) }
-}
-
-// The kinds that some part conflicts with, whatever their keys are.
-internal fn Bundle.rivals(self, masks: Masks) -> Mask {
-  claim every part in @parts {
-    every kind in 0..64 {
-      if masks.clash_always(part.kind, kind) { has_bit(result, kind) }
-    }
-  }
-
-  var rivals: Mask = 0
-  for at, chain in @chains {
-    invariant every done in 0..at {
-      every kind in 0..64 {
-        if masks.clash_always(@chains[done].kind, kind) { has_bit(rivals, kind) }
-      }
-    }
-
-    rivals |= masks.rivals(chain.kind)
-  }
-
-  rivals
-}
-
 // What the hub knows of one bundle.
 internal data BundleRecord { bundle: Bundle, is_inside: Bool, overtakes_left: Size = 0 }
 
 internal type BundleRecords = Map<Int, BundleRecord>
 
 // A roster has a bundle under all of its chains.
-internal type Bundles {
+internal type BundleLine {
   internal readonly records: BundleRecords = Map(),
   holders: Roster = Roster.new(),
   waiters: Roster = Roster.new(),
@@ -100,28 +55,28 @@ internal type Bundles {
   claim @twins.are_parked_in(@parking)
   claim every number, record in @records { record.is_inside or @twins.likenesses.has(number) }
   claim every number, likeness in @twins.likenesses {
-    @records.get(number) is some(record) and not record.is_inside and record.bundle.fits(likeness)
+    @records.get(number) is some(record) and not record.is_inside and fits(record.bundle, likeness)
   }
   claim every number, record in @records {
     record.is_inside or record.bundle.is_urgent or not @parking.has_urgent_look(number)
   }
 
-internal fn Bundles.new() -> Bundles {
+internal fn BundleLine.new() -> BundleLine {
   claim result.is_empty()
 
-  Bundles {}
+  BundleLine {}
 }
 
-internal fn Bundles.is_empty(self) -> Bool { @records.is_empty() }
+internal fn BundleLine.is_empty(self) -> Bool { @records.is_empty() }
 
-internal fn Bundles.standing(self, number: Int) -> Standing {
+internal fn BundleLine.standing(self, number: Int) -> Standing {
   record = @records.get(number) else return :gone
   if record.is_inside { :inside } else { :waiting }
 }
 
-internal fn Bundles.get(self, number: Int) -> read Bundle { @records[number].bundle }
+internal fn BundleLine.get(self, number: Int) -> read Bundle { @records[number].bundle }
 
-internal fn Bundles.add_holder(edit self, take bundle: Bundle, number: Int) {
+internal fn BundleLine.add_holder(edit self, take bundle: Bundle, number: Int) {
   proved require not @records.has(number)
   claim @differs_only_at(old self, number)
   claim @records.get(number) is some(record)
@@ -132,7 +87,7 @@ internal fn Bundles.add_holder(edit self, take bundle: Bundle, number: Int) {
   @records[number] = BundleRecord { bundle, is_inside: true }
 }
 
-internal fn Bundles.add_waiter(
+internal fn BundleLine.add_waiter(
   edit self,
   take bundle: Bundle,
   number: Int,
@@ -157,7 +112,7 @@ internal fn Bundles.add_waiter(
 }
 
 // Takes out a holder or a waiter.
-internal fn Bundles.remove(edit self, number: Int) -> Bundle {
+internal fn BundleLine.remove(edit self, number: Int) -> Bundle {
   claim @differs_only_at(old self, number) and not @records.has(number)
   claim (old @records).get(number) is some(record) and identical(result, record.bundle)
   claim @parking.skips_no_more(old @parking)
@@ -176,7 +131,7 @@ internal fn Bundles.remove(edit self, number: Int) -> Bundle {
 }
 
 // The kinds that are inside or waiting.
-internal inline fn Bundles.present(self) -> Mask {
+internal inline fn BundleLine.present(self) -> Mask {
   claim every _, record in @records {
     every part in record.bundle.parts { has_kind(result, part.kind) }
   }
@@ -185,7 +140,7 @@ internal inline fn Bundles.present(self) -> Mask {
 }
 
 // Whether an operation conflicts with a bundle that's inside or waiting.
-internal fn Bundles.meets(self, masks: Masks, operation: Operation) -> Bool {
+internal fn BundleLine.meets(self, masks: Masks, operation: Operation) -> Bool {
   claim result == @has_clash_with(masks, operation)
 
   proof bundles_meet_a_single(@records, masks, operation)
@@ -193,14 +148,14 @@ internal fn Bundles.meets(self, masks: Masks, operation: Operation) -> Bool {
     and (@meets_at(masks, lane_of(operation.kind)) or @meets_at(masks, queue_of(operation)))
 }
 
-fn Bundles.meets_at(self, masks: Masks, chain: Chain) -> Bool {
+fn BundleLine.meets_at(self, masks: Masks, chain: Chain) -> Bool {
   claim result == any _, record in @records { masks.reaches(record.bundle.chains, chain) }
 
   @holders.has_clash(masks, chain) or @waiters.has_clash(masks, chain)
 }
 
 // Whether a bundle keeps arrival `number` out, if it's in this chain.
-internal inline fn Bundles.blocks(self, masks: Masks, chain: Chain, number: Int) -> Bool {
+internal inline fn BundleLine.blocks(self, masks: Masks, chain: Chain, number: Int) -> Bool {
   claim result == keep_out(@records, masks, chain, number)
 
   if @is_empty() { return false }
@@ -208,7 +163,7 @@ internal inline fn Bundles.blocks(self, masks: Masks, chain: Chain, number: Int)
 }
 
 // Call it as arrival `number` enters. It counts one overtake for each waiter that's passed.
-internal fn Bundles.overtake(edit self, masks: Masks, chains: [Chain], number: Int) {
+internal fn BundleLine.overtake(edit self, masks: Masks, chains: [Chain], number: Int) {
   claim @keeps_all(old self) and @outlasts(old self)
   claim every waiter, before in old @records {
     @records[waiter].overtakes_left
@@ -244,7 +199,7 @@ internal fn Bundles.overtake(edit self, masks: Masks, chains: [Chain], number: I
   }
 }
 
-fn Bundles.count_overtake(edit self, number: Int) {
+fn BundleLine.count_overtake(edit self, number: Int) {
   proved require @standing(number) is :waiting
   claim @differs_only_at(old self, number) and @keeps(old self, number)
   claim (old @records).get(number) is some(before)
@@ -256,7 +211,7 @@ fn Bundles.count_overtake(edit self, number: Int) {
 }
 
 // The chains that a waiter shares with its twins.
-internal fn Bundles.shared_chains(self, number: Int) -> [Chain] {
+internal fn BundleLine.shared_chains(self, number: Int) -> [Chain] {
   proved require @standing(number) is :waiting
   claim every chain in result { @get(number).chains.has(chain) }
 
@@ -264,7 +219,7 @@ internal fn Bundles.shared_chains(self, number: Int) -> [Chain] {
 }
 
 // Moves a waiter, along with its twins, to another of the chains that they share.
-internal fn Bundles.park(edit self, number: Int, at: Size) {
+internal fn BundleLine.park(edit self, number: Int, at: Size) {
   proved require @parking.spots.has(number) and at < @shared_chains(number).size
   claim @parking.skips_one_more(old @parking, (old self).shared_chains(number)[at], number)
 
@@ -278,7 +233,7 @@ internal fn Bundles.park(edit self, number: Int, at: Size) {
 }
 
 // Moves a waiter to any of its chains, without its twins.
-internal fn Bundles.park_apart(edit self, number: Int, at: Size) {
+internal fn BundleLine.park_apart(edit self, number: Int, at: Size) {
   proved require @standing(number) is :waiting and at < @get(number).chains.size
   claim @parking.skips_one_more(old @parking, @get(number).chains[at], number)
 
@@ -288,7 +243,7 @@ internal fn Bundles.park_apart(edit self, number: Int, at: Size) {
   @regroup(number, shared, position)
 }
 
-fn Bundles.regroup(edit self, number: Int, take chains: List<Chain>, at: Size) {
+fn BundleLine.regroup(edit self, number: Int, take chains: List<Chain>, at: Size) {
   proved require @standing(number) is :waiting and at < chains.size
   proved require every chain in chains { @get(number).chains.has(chain) }
   claim @parking.skips_one_more(old @parking, (old chains)[at], number)
@@ -300,7 +255,7 @@ fn Bundles.regroup(edit self, number: Int, take chains: List<Chain>, at: Size) {
 }
 
 // Call it when someone with these chains has left.
-internal inline fn Bundles.plan_looks(edit self, masks: Masks, chains: [Chain]) {
+internal inline fn BundleLine.plan_looks(edit self, masks: Masks, chains: [Chain]) {
   claim @parking.skips_no_more(old @parking) and every chain: Chain {
     if masks.reaches(chains, chain) { @parking.skips_none_at(chain) }
   }
@@ -308,4 +263,4 @@ internal inline fn Bundles.plan_looks(edit self, masks: Masks, chains: [Chain]) 
   if not @is_empty() { @parking.plan_looks(masks, chains) }
 }
 
-internal fn Bundles.finish_look(edit self) { @parking.finish_look() }
+internal fn BundleLine.finish_look(edit self) { @parking.finish_look() }

@@ -1,32 +1,5 @@
-// The definitions and lemmas that the claims on bundles use.
-part of bundles
-
-internal spec fn are_chains_of(chains: [Chain], parts: [Operation]) -> Bool {
-  opaque
-
-  (every part in parts {
-    chains.has(lane_of(part.kind)) and chains.has(queue_of(part))
-  })
-    and every chain in chains {
-      any part in parts { chain == lane_of(part.kind) or chain == queue_of(part) }
-    }
-}
-
-internal proof fn chains_speak_for_parts(
-  masks: Masks,
-  chains: [Chain],
-  parts: [Operation],
-  other: Bundle,
-) {
-  require are_chains_of(chains, parts)
-  claim other.is_reached(masks, chains) == masks.clash_any(parts, other.parts)
-}
-
-internal proof fn chains_speak_to_singles(masks: Masks, bundle: Bundle, operation: Operation) {
-  claim masks.clash_any(bundle.parts, [operation])
-    == (masks.reaches(bundle.chains, lane_of(operation.kind))
-      or masks.reaches(bundle.chains, queue_of(operation)))
-}
+// The definitions and lemmas that the claims on the line of bundles use.
+part of bundle_line
 
 internal proof fn bundles_meet_a_single(
   records: BundleRecords,
@@ -44,23 +17,8 @@ internal proof fn bundles_meet_a_single(
   }
 }
 
-internal spec fn Bundles.has_clash_with(self, masks: Masks, operation: Operation) -> Bool {
+internal spec fn BundleLine.has_clash_with(self, masks: Masks, operation: Operation) -> Bool {
   any _, record in @records { masks.clash_any(record.bundle.parts, [operation]) }
-}
-
-// Whether no part has a rival among these kinds, each of which has a bit of its own.
-internal spec fn Bundle.has_no_rival_in(self, masks: Masks, kinds: Mask) -> Bool {
-  every part in @parts {
-    every kind in 0..64 {
-      if has_bit(kinds, kind) { not masks.clash_always(part.kind, kind) }
-    }
-  }
-}
-
-internal spec fn Bundle.is_reached(self, masks: Masks, chains: [Chain]) -> Bool {
-  opaque
-
-  any own in @chains { masks.reaches(chains, own) }
 }
 
 internal spec fn BundleRecord.is_protected(self) -> Bool { not @is_inside and @overtakes_left == 0 }
@@ -76,7 +34,7 @@ internal spec fn keep_out(records: BundleRecords, masks: Masks, chain: Chain, nu
 }
 
 // Whether every bundle is still here, and holds back as many as it did.
-internal spec fn Bundles.outlasts(self, before: Bundles) -> Bool {
+internal spec fn BundleLine.outlasts(self, before: BundleLine) -> Bool {
   every number, then in before.records {
     @records.get(number) is some(now)
       and identical(now.bundle, then.bundle)
@@ -84,14 +42,14 @@ internal spec fn Bundles.outlasts(self, before: Bundles) -> Bool {
   }
 }
 
-internal spec fn Bundles.differs_only_at(self, before: Bundles, number: Int) -> Bool {
+internal spec fn BundleLine.differs_only_at(self, before: BundleLine, number: Int) -> Bool {
   every other: Int {
     other == number or identical(@records.get(other), before.records.get(other))
   }
 }
 
 // Whether a bundle has the parts that it had, and is where it was.
-internal spec fn Bundles.keeps(self, before: Bundles, number: Int) -> Bool {
+internal spec fn BundleLine.keeps(self, before: BundleLine, number: Int) -> Bool {
   if before.records.get(number) is some(then) {
     @records.get(number) is some(now)
       and identical(now.bundle, then.bundle)
@@ -101,14 +59,14 @@ internal spec fn Bundles.keeps(self, before: Bundles, number: Int) -> Bool {
   }
 }
 
-internal spec fn Bundles.keeps_all(self, before: Bundles) -> Bool {
+internal spec fn BundleLine.keeps_all(self, before: BundleLine) -> Bool {
   every number: Int { @keeps(before, number) }
 }
 
 // Whether all that has happened is that this bundle came.
-internal spec fn Bundles.has_added(
+internal spec fn BundleLine.has_added(
   self,
-  before: Bundles,
+  before: BundleLine,
   number: Int,
   bundle: Bundle,
   is_inside: Bool,
@@ -120,7 +78,7 @@ internal spec fn Bundles.has_added(
 }
 
 // Whether a waiter has entered, with all of its parts.
-internal spec fn Bundles.has_admitted(self, before: Bundles, number: Int) -> Bool {
+internal spec fn BundleLine.has_admitted(self, before: BundleLine, number: Int) -> Bool {
   before.records.get(number) is some(then)
     and @records.get(number) is some(now)
     and identical(now.bundle, then.bundle)
@@ -128,8 +86,9 @@ internal spec fn Bundles.has_admitted(self, before: Bundles, number: Int) -> Boo
     and not then.is_inside
 }
 
-spec fn Bundle.fits(self, likeness: Likeness) -> Bool {
-  likeness.is_urgent == @is_urgent and every chain in likeness.chains { @chains.has(chain) }
+spec fn fits(bundle: Bundle, likeness: Likeness) -> Bool {
+  likeness.is_urgent == bundle.is_urgent
+    and every chain in likeness.chains { bundle.chains.has(chain) }
 }
 
 spec fn may_hurry(records: BundleRecords, number: Int) -> Bool {
@@ -144,7 +103,7 @@ spec fn hurries_rightly(records: BundleRecords, lot: Parking) -> Bool {
 }
 
 // If all who are parked are blocked there, then all waiters are blocked.
-internal proof fn someone_is_parked_for(bundles: Bundles, number: Int) {
+internal proof fn someone_is_parked_for(bundles: BundleLine, number: Int) {
   spec bundle = bundles.get(number)
 
   require bundles.standing(number) is :waiting

@@ -15,7 +15,7 @@ fn queue(key: Int) -> Chain { Chain { kind: 0, key } }
 expect on_keys([2, 1, 2]).chains == [chains.lane_of(0), queue(1), queue(2)]
 
 test "a holder blocks each of its keys until it's removed, even one that it names twice" {
-  var bundles = Bundles.new()
+  var bundles = BundleLine.new()
   key = each(1..=3)
   bundles.add_holder(on_keys([1, 2, 1]), 5)
   expect bundles.blocks(one_kind(), queue(key), each(0, 9)) == (key != 3)
@@ -24,7 +24,7 @@ test "a holder blocks each of its keys until it's removed, even one that it name
 }
 
 test "a waiter is overtaken once by each caller, and then blocks later ones on all of its keys" {
-  var bundles = Bundles.new()
+  var bundles = BundleLine.new()
   masks = one_kind()
   bundles.add_waiter(on_keys([1, 2, 3]), 1, max_overtakes: 2, blocked_at: 1)
   bundles.overtake(masks, on_keys([1]).chains, 0)  // This one came earlier,
@@ -36,7 +36,7 @@ test "a waiter is overtaken once by each caller, and then blocks later ones on a
   expect bundles.blocks(masks, queue(3), 5) and not bundles.blocks(masks, queue(3), 0)
 }
 
-fn Bundles.take_looks(edit self) -> List<Int> {
+fn BundleLine.take_looks(edit self) -> List<Int> {
   var numbers = List<Int>()
   while @parking.next_look() is some(look) {
     numbers.push(look.number)
@@ -47,7 +47,7 @@ fn Bundles.take_looks(edit self) -> List<Int> {
 }
 
 test "a departure gives a look to the earliest waiter at each chain that it frees, oldest first" {
-  var bundles = Bundles.new()
+  var bundles = BundleLine.new()
   for number, at in [3, 2, 1, 2] {
     bundles.add_waiter(on_keys([1, 2, 3 + number]), number, 9, at)
   }
@@ -60,7 +60,7 @@ test "a departure gives a look to the earliest waiter at each chain that it free
 }
 
 test "a twin gets no look until all before it have stopped waiting" {
-  var bundles = Bundles.new()
+  var bundles = BundleLine.new()
   for number in 0..3 {
     bundles.add_waiter(on_keys([1, 2]), number, 9, blocked_at: 1)
   }
@@ -77,7 +77,7 @@ test "a twin gets no look until all before it have stopped waiting" {
 }
 
 test "the earliest urgent waiter at a chain gets the first look, even behind its ordinary like" {
-  var bundles = Bundles.new()
+  var bundles = BundleLine.new()
   for number, is_urgent in [false, true, true] {
     bundles.add_waiter(on_keys([1, 2], is_urgent), number, 9, blocked_at: 1)
   }
