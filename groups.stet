@@ -1,5 +1,5 @@
-// A hash table of the operations that are at a gate. It hashes only the key, so one short run of
-// cells has every kind that's using a key.
+// Groups the single calls in a hub's hall by their operations, in a hash table. It hashes only the
+// key, so one short run of cells has every kind that's using a key.
 
 // What a caller wants to do. If its kind has no key, `key` is 0.
 internal data Operation { kind: Size, key: Int = 0 }

@@ -1,4 +1,5 @@
-// Tracks who is at a gate, the order of those who wait, and how often each has been overtaken.
+// Tracks the single calls in a hub's hall: which are inside, the order of those that wait, and how
+// often each has been overtaken. Bundles and urgent calls are in bundle_line.stet.
 //
 // A waiter is in two lists, both in order of arrival: its kind's *lane*, and the *queue* for its
 // kind and key. Whatever blocks a queue's front blocks the rest of it.

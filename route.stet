@@ -36,11 +36,6 @@ internal unique type Forwarding { address: Address, id: GateId, pass: Pass }
 unique type Recalling { hub: Address, id: GateId, recall: RecallId }
   cleanup Gates.give_up_recall(hub, id, recall)
 
-internal fn Seat.is_inside(self) -> Bool {
-  if @route is :guest { return Gates.has_guest(@address, @id, @ticket) }
-  Gates.is_inside(hub_address(@address), @id, @ticket)
-}
-
 fn Seat.next_wake(self) -> tasks.Notify? { Gates.next_wake(hub_address(@address), @id, @ticket) }
 
 // If the caller has to wait, the Notify is woken once it has entered.
@@ -212,4 +207,10 @@ inline fn send(take wakes: List<tasks.Notify>) {
 
 fn wake_each(wakes: [tasks.Notify]) {
   for wake in wakes { wake.wake_all() }
+}
+
+// Only tests call this. A real caller learns that it has entered from its arrival or its wake.
+internal fn Seat.is_inside(self) -> Bool {
+  if @route is :guest { return Gates.has_guest(@address, @id, @ticket) }
+  Gates.is_inside(hub_address(@address), @id, @ticket)
 }

@@ -1,4 +1,5 @@
-// Decides who enters a gate, and when. It's a plain value, with no locks and no waits.
+// Decides who of a hub's callers enters, and when. It's a plain value, with no locks and no waits.
+// It knows nothing of the shards, whose guests it sees only when the hub brings them in.
 //
 // There's one rule. A caller enters as soon as it conflicts with no holder, and with no protected
 // waiter that arrived before it. When several may, the urgent go first, and otherwise the oldest.
@@ -58,7 +59,7 @@ internal type Scheduler {
     identical(@hall.masks, old @hall.masks) and @hall.max_overtakes == old @hall.max_overtakes
   }
 
-// The first three rules of NOTES.md follow from those claims, for any scheduler. A ticket may be a
+// These rules of NOTES.md follow from those claims, among the callers at one hub. A ticket may be a
 // single caller's or a bundle's.
 
 // Rule 1: two callers that conflict are never inside together.
@@ -92,7 +93,7 @@ internal proof fn no_wait_is_needless(scheduler: Scheduler, waiter: Ticket) {
   }
 }
 
-// Rule 6: waiters can't keep each other out of an empty gate.
+// Rule 6: waiters can't keep each other out of an empty hub.
 internal proof fn nobody_waits_at_an_empty_gate(scheduler: Scheduler, waiter: Ticket) {
   require scheduler.standing(waiter) is :waiting
   decreases waiter.number - Int.min_value()

@@ -111,10 +111,6 @@ internal fn Stripe.give_up_recall(edit self, address: Address, id: GateId, recal
   if edit @hubs.get(address, id) is some(hub) { hub.give_up_recall(recall) }
 }
 
-internal fn Stripe.is_inside(self, address: Address, id: GateId, ticket: Ticket) -> Bool {
-  @hubs.get(address, id) is some(hub) and hub.is_inside(ticket)
-}
-
 // Returns none if the waiter has entered.
 internal fn Stripe.next_wake(
   edit self,
@@ -181,10 +177,6 @@ internal fn Stripe.leave_shard(edit self, address: Address, id: GateId, ticket: 
   shard.leave(ticket)
 }
 
-internal fn Stripe.has_guest(self, address: Address, id: GateId, ticket: Ticket) -> Bool {
-  @shards.get(address, id) is some(shard) and shard.has(ticket)
-}
-
 internal fn Stripe.report(edit self, address: Address, id: GateId) -> Report? {
   (try @shards.get(address, id)).report(address % addresses_per_gate)
 }
@@ -216,4 +208,15 @@ internal fn Stripe.set_terms(
 
 internal fn Stripe.close_shard(edit self, address: Address, id: GateId) {
   @shards.remove(address, id)
+}
+
+// Only tests call these two, by way of `Seat.is_inside`. The first asks a hub, and the second a
+// shard.
+
+internal fn Stripe.is_inside(self, address: Address, id: GateId, ticket: Ticket) -> Bool {
+  @hubs.get(address, id) is some(hub) and hub.is_inside(ticket)
+}
+
+internal fn Stripe.has_guest(self, address: Address, id: GateId, ticket: Ticket) -> Bool {
+  @shards.get(address, id) is some(shard) and shard.has(ticket)
 }
