@@ -1,5 +1,5 @@
 import ./conflicts { Rule }
-import ./worlds { masks_for }
+import ./test/worlds { masks_for }
 
 // The only kind conflicts with itself over a key.
 fn one_kind() -> Masks {

@@ -1,5 +1,5 @@
 import sim
-import ./tests/tally { Op }
+import ./test/tally { Op }
 
 with Gates = provider()
 

@@ -1,7 +1,7 @@
 // Counts the looks that it takes to drain a long line of bundles.
 import random
 import ./conflicts { Compatible, Rule }
-import ./worlds { masks_for }
+import ./test/worlds { masks_for }
 
 // Reads, deposits and withdrawals are kinds 0 to 2, and an audit conflicts with any of them.
 fn draw_masks(edit rng: random.Rng) -> Masks {

@@ -1,5 +1,5 @@
 import ./conflicts { Rule }
-import ./worlds { masks_for }
+import ./test/worlds { masks_for }
 
 // Everyone who waits in these tests is of kind 0, and has one key. Kind 1 is its rival, and kind 2
 // isn't.

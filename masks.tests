@@ -1,5 +1,5 @@
 import ./conflicts { Rule }
-import ./worlds { World, masks_for }
+import ./test/worlds { World, masks_for }
 
 test "a mask stands for every kind that has one of its bits" (mask: Mask) {
   kind_count = each(0, 1, 63, 64, 65, 128, 130)

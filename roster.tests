@@ -1,5 +1,5 @@
 import ./conflicts { Rule }
-import ./worlds { masks_for }
+import ./test/worlds { masks_for }
 
 // Kind 0 conflicts with kind 1 over a key, and with kind 2 always.
 fn three_kinds() -> Masks {

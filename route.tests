@@ -3,10 +3,10 @@
 // and go, and some are stopped there. A referee checks the rules after every call.
 import random
 import sim
-import ./tests/checkup { expect_as_good_as_new }
-import ./tests/judges { Referee }
-import ./tests/tally { Op }
-import ./worlds { Kind, KeyPick, KindPick, Mix, Numbering, Pick, Request, World }
+import ./test/checkup { expect_as_good_as_new }
+import ./test/judges { Referee }
+import ./test/tally { Op }
+import ./test/worlds { Kind, KeyPick, KindPick, Mix, Numbering, Pick, Request, World }
 
 // A provider can't wait, so this one lets the real code be run a call at a time. Each run gets the
 // replies so far over again, then makes one real call, and after that gets made-up replies.

@@ -1,5 +1,5 @@
 import ./conflicts { Rule }
-import ./worlds { masks_for }
+import ./test/worlds { masks_for }
 
 // A tally. Additions commute, and so do reads, but one of each only on different counters.
 fn add(key: Int) -> Operation { Operation { kind: 0, key } }

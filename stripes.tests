@@ -3,9 +3,9 @@
 // trace.
 import random
 import sim
-import ./tests/checkup { expect_as_good_as_new }
-import ./tests/tally { Op }
-import ./worlds { Kind, KeyPick, KindPick, Mix, Pick, Request, World }
+import ./test/checkup { expect_as_good_as_new }
+import ./test/tally { Op }
+import ./test/worlds { Kind, KeyPick, KindPick, Mix, Pick, Request, World }
 
 // Counts down the calls that are left before the stop.
 type Countdown { calls_left: Int? = none }

@@ -8,7 +8,7 @@ import ../gate { Forwarding, Gate, Gates, Seat }
 import ../conflicts { Compatible }
 import ../line { Ticket }
 import ../scheduler { Scheduler }
-import ../worlds { KeyPick, KindPick, Mix, Numbering, Pick, Request, Shape, World }
+import ./worlds { KeyPick, KindPick, Mix, Numbering, Pick, Request, Shape, World }
 import ./judges { Judges }
 
 // A departure's number picks one of those present, who may be a holder or a waiter.

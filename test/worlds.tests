@@ -1,9 +1,9 @@
 // Small generated tables, and what they mean in the spec's words.
 import random
-import ./gate
-import ./conflicts { Compatible, Rule }
-import ./groups { Operation }
-import ./masks { Masks }
+import ../gate
+import ../conflicts { Compatible, Rule }
+import ../groups { Operation }
+import ../masks { Masks }
 
 // There are few kinds and keys, so that operations often meet.
 pub type KindPick = a | b | c | d

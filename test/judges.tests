@@ -1,6 +1,6 @@
 // Two separate checks of who is inside a gate: one against the first three rules in NOTES.md, and
 // one against a plain gate.
-import ../worlds { Pick, Request, World }
+import ./worlds { Pick, Request, World }
 
 // Ids rise in order of arrival. A single call has one part.
 data Caller {

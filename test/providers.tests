@@ -1,7 +1,7 @@
 // Provides gates with a list that the program has changed.
 import random
 import ../gate { Gate, Gates, Seat }
-import ../worlds { KeyPick, Kind, KindPick, Pick, Request, World }
+import ./worlds { KeyPick, Kind, KindPick, Pick, Request, World }
 import ./judges { Judges }
 
 type Op = put | audit

@@ -3,7 +3,7 @@ import random
 import ../gate { Forwarding, Gate, Gates, Seat }
 import ../lobby { lobby_size }
 import ../masks { bit_of }
-import ../worlds { KeyPick, Kind, KindPick, Mix, Numbering, Pick, Request, World }
+import ./worlds { KeyPick, Kind, KindPick, Mix, Numbering, Pick, Request, World }
 
 type Caller { request: Request, seat: Seat, forwardings: List<Forwarding> }
 

@@ -4,7 +4,7 @@ import random
 import sim
 import tasks
 import ../gate { Gate, Gates }
-import ../worlds { KeyPick, Kind, KindPick, Mix, Pick, Request, World }
+import ./worlds { KeyPick, Kind, KindPick, Mix, Pick, Request, World }
 import ./checkup { expect_as_good_as_new }
 
 fn draw_limit(edit rng: random.Rng) -> Duration {

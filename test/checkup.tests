@@ -1,6 +1,6 @@
 // Checks a gate that all of its callers have left, on a table from `World.with_local_kinds`.
 import ../gate { Gate, Seat }
-import ../worlds { Kind, KeyPick, KindPick, Pick }
+import ./worlds { Kind, KeyPick, KindPick, Pick }
 
 // Goes in and out, and expects not to wait.
 fn pass_through(door: Gate<Kind>, pick: Pick) -> Seat {
