@@ -3,33 +3,11 @@
 import gate { Gate, Gates, Part }
 import random
 import tasks
+import ../test/bank { Op, open }
 import ./timing { report, stay_busy, threads, time_alone, time_threads }
 
-type Op = read | deposit | withdraw | audit
-
-Op is gate.Kind {
-  fn index(self) -> Int { Int(self) }
-
-  fn has_key(self) -> Bool { self is not :audit }
-}
-
-const rules: List<(Op, Op, gate.Compatible)> = [
-  (:read, :read, :always),
-  (:deposit, :deposit, :always),
-  (:read, :audit, :always),
-  (:audit, :audit, :always),
-  (:read, :deposit, :on_different_keys),
-  (:read, :withdraw, :on_different_keys),
-  (:deposit, :withdraw, :on_different_keys),
-  (:withdraw, :withdraw, :on_different_keys),
-]
-
-fn open(max_overtakes: Size = 16) -> Gate<Op> {
-  Gate.new(gate.compile(Op.all, rules), max_overtakes)
-}
-
 fn transfer(door: Gate<Op>, from: Int, to: Int, work: fn()) {
-  door.run_bundle([(:withdraw, from), (:deposit, to)], work)
+  door.run_bundle(bank.transfer(from, to), work)
 }
 
 fn let_others_run() { _ = tasks.sleep(0s) }

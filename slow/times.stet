@@ -4,7 +4,8 @@ import cores
 import gate { Gates }
 import tasks
 import ../bench/timing { stay_busy }
-import ../test/lines { drain_a_round, drain_payments, open_bank }
+import ../test/bank
+import ../test/lines { drain_a_round, drain_payments }
 
 fn median_time<E>(run: fn() fails E) -> Duration fails E {
   var times = List<Duration>()
@@ -25,7 +26,7 @@ fn compare<E>(title: Str, max_ratio: Int, run: fn(Bool) fails E) fails E {
 }
 
 fn time_out_in_a_busy_line() {
-  door = open_bank()
+  door = bank.open()
   entered = tasks.map_index(1000, at => {
     door.run(:withdraw, 1, timeout: 100ms, () => {
       if at == 0 { _ = tasks.sleep(50ms) }
@@ -42,7 +43,7 @@ fn time_out_in_a_busy_line() {
 
 // One task also calls an audit, if that's given a timeout.
 fn overlap_deposits(audit_timeout: Duration?) {
-  door = open_bank()
+  door = bank.open()
   cores.each(4, account => tasks.each_index(2, task => {
     for done in 0..2_000_000 {
       if (account, task, done) == (0, 0, 10_000) and audit_timeout is some(timeout) {

@@ -6,22 +6,7 @@ import random
 import tasks
 import ../gate { Forwarding, Gate, Gates, Part }
 import ../groups { Operation }
-
-type Op = add | get | reset
-
-Op is gate.Kind {
-  fn index(self) -> Int { Int(self) }
-
-  fn has_key(self) -> Bool { self is not :reset }
-}
-
-type Rules = List<(Op, Op, gate.Compatible)>
-
-const tally: Rules = [
-  (:add, :add, :always),
-  (:get, :get, :always),
-  (:add, :get, :on_different_keys),
-]
+import ./tally { Op, Rules }
 
 // Here resets overlap each other, and recall only one of the shards' two kinds.
 const snapshots: Rules = [
@@ -153,7 +138,7 @@ data Crowd {
   visits_each: Int,
   reset_rarity: Int = 5,
   keys: Int = 2,
-  rules: Rules = tally,
+  rules: Rules = tally.rules,
   max_parts: Int = 1,
   has_urgent: Bool = false,
 }

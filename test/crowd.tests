@@ -7,7 +7,7 @@ test "in any order of threads, no conflicting two are inside and none is stuck" 
 }
 
 test "the same goes for larger crowds, on each table" (seed: u32) {
-  (rules, max_parts) = (each(tally, snapshots, one_writer), each(1, 3))
+  (rules, max_parts) = (each(tally.rules, snapshots, one_writer), each(1, 3))
   has_urgent = each(false, true)
   crowd = Crowd {
     threads: 4,

@@ -1,36 +1,8 @@
 // Drains long lines of transfers, and panics if they enter out of order. Each line takes under a
 // second, and would run out of time if that grew as the square of its size.
-import gate { Gate, Gates, Part }
+import gate { Gate, Gates }
 import tasks
-
-pub type Op = read | deposit | withdraw | audit
-
-pub Op is gate.Kind {
-  fn index(self) -> Int { Int(self) }
-
-  fn has_key(self) -> Bool { self is not :audit }
-}
-
-type Rules = List<(Op, Op, gate.Compatible)>
-
-// With just these, an audit runs alone.
-const transfer_rules: Rules = [
-  (:deposit, :deposit, :always),
-  (:deposit, :withdraw, :on_different_keys),
-  (:withdraw, :withdraw, :on_different_keys),
-]
-
-const reading_rules: Rules = [
-  (:read, :read, :always),
-  (:read, :audit, :always),
-  (:audit, :audit, :always),
-  (:read, :deposit, :on_different_keys),
-  (:read, :withdraw, :on_different_keys),
-]
-
-fn open(rules: Rules) -> Gate<Op> { Gate.new(gate.compile(Op.all, rules), max_overtakes: 16) }
-
-pub fn open_bank() -> Gate<Op> { open(transfer_rules + reading_rules) }
+import ./bank { Op, transfer, transfer_rules }
 
 type Counts { in_line: Int = 0, entered: Int = 0 }
 
@@ -45,8 +17,6 @@ fn Counts.enter(edit self, turn: Int) {
   if turn != @entered { panic("a caller entered out of turn") }
   @entered += 1
 }
-
-fn transfer(from: Int, to: Int) -> List<Part<Op>> { [(:withdraw, from), (:deposit, to)] }
 
 // A call may let other tasks run before it arrives, unless its task has only just begun to run.
 fn take_turn() -> Int {
@@ -63,7 +33,7 @@ fn hold_an_audit(door: Gate<Op>, size: Int) {
 
 // Each transfer is from account 0 to an account of its own.
 pub fn drain_payments(has_audits: Bool) {
-  (door, size) = (open(transfer_rules), 50_000)
+  (door, size) = (bank.open(rules: transfer_rules), 50_000)
   with Turns = Counts {} {
     tasks.each_index(size + 1, n => {
       if n == 0 { return hold_an_audit(door, size) }
@@ -79,7 +49,7 @@ pub fn drain_payments(has_audits: Bool) {
 
 // The transfers go round three accounts.
 pub fn drain_a_round(tries_first: Bool) {
-  (door, size) = (open_bank(), 20_000)
+  (door, size) = (bank.open(), 20_000)
   with Turns = Counts {} {
     tasks.each_index(size + 1, n => {
       if n == 0 { return hold_an_audit(door, size) }

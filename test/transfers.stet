@@ -4,25 +4,7 @@ import cores
 import gate { Gate, Gates, Part }
 import random
 import tasks
-
-type Op = read | deposit | withdraw | audit
-
-Op is gate.Kind {
-  fn index(self) -> Int { Int(self) }
-
-  fn has_key(self) -> Bool { self is not :audit }
-}
-
-const rules: List<(Op, Op, gate.Compatible)> = [
-  (:read, :read, :always),
-  (:deposit, :deposit, :always),
-  (:read, :audit, :always),
-  (:audit, :audit, :always),
-  (:read, :deposit, :on_different_keys),
-  (:read, :withdraw, :on_different_keys),
-  (:deposit, :withdraw, :on_different_keys),
-  (:withdraw, :withdraw, :on_different_keys),
-]
+import ./bank { Op, transfer }
 
 const account_count = 10
 
@@ -49,7 +31,7 @@ fn make_calls(door: Gate<Op>, seed: Int) {
     }
 
     (from, to) = (rng.below(account_count), rng.below(account_count))
-    var parts: List<Part<Op>> = [(:withdraw, from), (:deposit, to)]
+    var parts = transfer(from, to)
     rng.shuffle(edit parts)
     door.run_bundle(parts, () => {
       Accounts.add(from, -1)
@@ -96,8 +78,7 @@ fn drain_a_long_line(door: Gate<Op>) {
     if n % 3 == 0 {
       door.run(:withdraw, 0, is_urgent: is_urgent, () => { _ = tasks.sleep(0s) })
     } else {
-      parts: List<Part<Op>> = [(:withdraw, n % 3), (:deposit, 0)]
-      door.run_bundle(parts, is_urgent: is_urgent, () => { _ = tasks.sleep(0s) })
+      door.run_bundle(transfer(n % 3, 0), is_urgent: is_urgent, () => { _ = tasks.sleep(0s) })
     }
   })) catch _ {
     panic("the line didn't drain")
@@ -106,7 +87,7 @@ fn drain_a_long_line(door: Gate<Op>) {
 
 fn main() {
   with Gates = gate.provider(), Accounts = Balances {} {
-    door = Gate.new(gate.compile(Op.all, rules), max_overtakes: 16)
+    door = bank.open()
     tasks.limit_waits(2m, () => cores.each(4, thread => make_calls(door, thread)))
     for step in 1..=20 {
       stop_a_payroll(door, tasks.Limits { cpu: :total(50ms), memory: step << 18 })

@@ -3,36 +3,18 @@
 import gate { Gate, Gates, Part }
 import sim
 import tasks
+import ./bank { Op }
 
 with Gates = gate.provider()
 
-type Op = read | deposit | withdraw | audit
-
-Op is gate.Kind {
-  fn index(self) -> Int { Int(self) }
-
-  fn has_key(self) -> Bool { self is not :audit }
-}
-
 fn open(max_overtakes: Size) -> Gate<Op> {
   sim.set_max_delay(0ms)
-  rules = gate.compile(Op.all, [
-    (:read, :read, :always),
-    (:deposit, :deposit, :always),
-    (:read, :audit, :always),
-    (:audit, :audit, :always),
-    (:read, :deposit, :on_different_keys),
-    (:read, :withdraw, :on_different_keys),
-    (:deposit, :withdraw, :on_different_keys),
-    (:withdraw, :withdraw, :on_different_keys),
-  ])
-
-  Gate.new(rules, max_overtakes)
+  bank.open(max_overtakes)
 }
 
 type Call = single(Op, Int?) | bundle(List<Part<Op>>)
 
-fn transfer(from: Int, to: Int) -> Call { :bundle([(:withdraw, from), (:deposit, to)]) }
+fn transfer(from: Int, to: Int) -> Call { :bundle(bank.transfer(from, to)) }
 
 // It stays inside `until` that second.
 data Visit { call: Call, until: Int = 100, timeout: Duration = forever, is_urgent: Bool = false }
