@@ -4,56 +4,9 @@ import gate { Gate, Gates, Part }
 import sim
 import tasks
 import ./bank { Op }
+import ./timeline { Visit, compute, entry_times, is_idle, open, ordinary, transfer, urgent }
 
 with Gates = gate.provider()
-
-fn open(max_overtakes: Size) -> Gate<Op> {
-  sim.set_max_delay(0ms)
-  bank.open(max_overtakes)
-}
-
-type Call = single(Op, Int?) | bundle(List<Part<Op>>)
-
-fn transfer(from: Int, to: Int) -> Call { :bundle(bank.transfer(from, to)) }
-
-// It stays inside `until` that second.
-data Visit { call: Call, until: Int = 100, timeout: Duration = forever, is_urgent: Bool = false }
-
-// The visits arrive a second apart. Returns the second when each one's work began.
-fn entry_times(door: Gate<Op>, visits: [Visit]) -> List<Int?> {
-  // In a test, one `map_index` runs only 8,192 tasks at once.
-  (start, group_size) = (Clock.monotonic(), 1000)
-  groups = tasks.map_index(visits.size.ceil_div(group_size), group => {
-    first = group * group_size
-    tasks.map_index(min(group_size, visits.size - first), at => {
-      _ = tasks.sleep(1s * (first + at))
-      visits[first + at].make(door, start)
-    })
-  })
-
-  groups.flat_map(times => times)
-}
-
-fn Visit.make(self, door: Gate<Op>, start: MonotonicTime) -> Int? {
-  match @call {
-    :single(kind, key) => some(door.run(kind, key, @timeout, @is_urgent, () => stay(start, @until)))
-    :bundle(parts) => some(door.run_bundle(parts, @timeout, @is_urgent, () => stay(start, @until)))
-  } catch :timed_out {
-    none
-  }
-}
-
-fn stay(start: MonotonicTime, until: Int) -> Int {
-  now = (Clock.monotonic() - start).seconds()
-  _ = tasks.sleep(1s * (until - now))
-  now
-}
-
-fn is_idle(door: Gate<Op>) -> Bool {
-  door.run_bundle([(:audit, none), (:withdraw, 1), (:withdraw, 2)], 0s, () => true) catch _ {
-    false
-  }
-}
 
 test "transfers overlap just if all of their parts commute" {
   visits = [
@@ -192,14 +145,6 @@ test "so does a kind that isn't in the table" {
   expect door.run(:read, 1, timeout: 0s, () => true)
 }
 
-fn ordinary(kind: Op, key: Int?, until: Int = 100) -> Visit {
-  Visit { call: :single(kind, key), until }
-}
-
-fn urgent(kind: Op, key: Int?, until: Int = 100) -> Visit {
-  Visit { ..ordinary(kind, key, until), is_urgent: true }
-}
-
 test "an urgent caller goes ahead of the ordinary waiters, who keep their order" {
   visits = [
     ordinary(:withdraw, 1, until: 10),
@@ -330,21 +275,6 @@ test "an urgent waiter that has been overtaken often enough holds back only late
   ]
 
   expect entry_times(open(1), visits) == [0, 1, 10, 30, 4, 40]
-}
-
-// Keeps the thread busy without waiting.
-fn compute(time: Duration) { sim.block_core(time) }
-
-// Returns why the call failed, or none if its work ran.
-fn Visit.attempt(self, door: Gate<Op>, work: fn()) -> tasks.CancelReason? {
-  match @call {
-    :single(kind, key) => door.run(kind, key, @timeout, @is_urgent, work)
-    :bundle(parts) => door.run_bundle(parts, @timeout, @is_urgent, work)
-  } catch reason {
-    return reason
-  }
-
-  none
 }
 
 test "a waiter whose time runs out while the holder computes fails, and the next one enters" {

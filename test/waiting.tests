@@ -2,70 +2,43 @@
 import gate { Gate, Gates }
 import sim
 import tasks
-import ./tally { Op }
+import ./bank { Op }
+import ./timeline {
+  Visit, audit, deposit, entry_times, for_ten_seconds, is_idle, open, open_strict, pause,
+}
 
 with Gates = gate.provider()
 
-fn open(max_overtakes: Size = 0) -> Gate<Op> {
-  sim.set_max_delay(0ms)
-  Gate.new(tally.compile(), max_overtakes)
-}
-
-fn pause(seconds: Int) { _ = tasks.sleep(1s * seconds) }
-
-// Only a gate with nobody inside admits a reset at once.
-fn is_idle(door: Gate<Op>) -> Bool {
-  door.run(:reset, timeout: 0s, () => true) catch _ { false }
-}
-
-data Visit { kind: Op, key: Int? = none, timeout: Duration = forever }
-
-// The visits arrive a second apart, and stay for ten. Returns the second when each entered.
-fn entry_times(door: Gate<Op>, visits: [Visit]) -> List<Int?> {
-  start = Clock.monotonic()
-  tasks.map_index(visits.size, at => {
-    pause(at)
-    door.run(visits[at].kind, visits[at].key, visits[at].timeout, () => {
-      entered = Clock.monotonic() - start
-      pause(10)
-      some(entered.seconds())
-    }) catch :timed_out {
-      none
-    }
-  })
-}
-
-const add = Visit { kind: :add, key: 1 }
-const reset = Visit { kind: :reset }
-
 test "compatible operations overlap, and a conflicting one waits for them all" {
-  visits = [add, add, Visit { kind: :get, key: 2 }, Visit { kind: :get, key: 1 }]
-  expect entry_times(open(), visits) == [0, 1, 2, 11]
+  visits = [deposit, deposit, for_ten_seconds(:read, 2), for_ten_seconds(:read, 1)]
+  expect entry_times(open(0), visits) == [0, 1, 2, 11]
 }
 
 test "a waiter is overtaken as often as the gate allows" {
-  expect entry_times(open(0), [add, reset, add, add]) == [0, 10, 20, 20]
-  expect entry_times(open(1), [add, reset, add, add]) == [0, 12, 2, 22]
-  expect entry_times(open(2), [add, reset, add, add]) == [0, 13, 2, 3]
+  expect entry_times(open_strict(0), [deposit, audit, deposit, deposit]) == [0, 10, 20, 20]
+  expect entry_times(open_strict(1), [deposit, audit, deposit, deposit]) == [0, 12, 2, 22]
+  expect entry_times(open_strict(2), [deposit, audit, deposit, deposit]) == [0, 13, 2, 3]
 }
 
 test "a large limit is kept just as exactly" {
   limit = each(255, 256, 1000)
-  times =
-    entry_times(open(limit), List.filled_by(limit + 3, at => if at == 1 { reset } else { add }))
+  times = entry_times(
+    open_strict(limit),
+    List.filled_by(limit + 3, at => if at == 1 { audit } else { deposit }),
+  )
   expect times[limit + 1..] == [limit + 1, limit + 21] and times[1] == limit + 11
 }
 
 // The hub sends wakes 256 at a time. With no overtakes these waiters share one, and with 1,000 each
 // has its own.
 test "a whole crowd is woken when the holder that kept it out leaves" {
-  (door, count) = (open(each(0, 1000)), each(255, 256, 257, 600))
+  (door, count) = (open_strict(each(0, 1000)), each(255, 256, 257, 600))
   start = Clock.monotonic()
   (_, times) = tasks.all(
-    () => door.run(:reset, () => pause(2)),
+    () => door.run(:audit, () => pause(2)),
     () => tasks.map_index(count, key => {
       pause(1)
-      door.run(:add, key, () => (Clock.monotonic() - start).seconds())
+      door.run(:deposit, key, () => (Clock.monotonic() - start).seconds())
     }),
   )
 
@@ -73,26 +46,27 @@ test "a whole crowd is woken when the holder that kept it out leaves" {
 }
 
 test "a waiter that times out lets in those that it held back" {
-  door = open()
-  expect entry_times(door, [add, Visit { ..reset, timeout: 3s }, add]) == [0, none, 4]
+  door = open_strict()
+  expect entry_times(door, [deposit, Visit { ..audit, timeout: 3s }, deposit]) == [0, none, 4]
   expect is_idle(door)
 }
 
 test "a waiter whose time runs out just as its turn comes leaves nothing behind" {
-  door = open()
-  times = simulate(only: [], () => entry_times(door, [add, Visit { ..reset, timeout: 9s }, add]))
+  door = open_strict()
+  times =
+    simulate(only: [], () => entry_times(door, [deposit, Visit { ..audit, timeout: 9s }, deposit]))
   expect times[2] is not none and is_idle(door)
 }
 
 test "a canceled caller doesn't enter, whether or not it has to wait" {
-  door = open()
+  door = open_strict()
   door.run(
-    :add,
+    :deposit,
     1,
     () => tasks.cancel_when(
       () => {
-        expect door.run(:reset, () => 0) fails :by_sibling
-        expect door.run(:add, 1, () => 0) fails :by_sibling
+        expect door.run(:audit, () => 0) fails :by_sibling
+        expect door.run(:deposit, 1, () => 0) fails :by_sibling
       },
       () => pause(1),
     ),
@@ -102,29 +76,29 @@ test "a canceled caller doesn't enter, whether or not it has to wait" {
 }
 
 test "the task's deadline ends a wait" {
-  door = open()
-  door.run(:reset, () => {
-    expect tasks.limit_waits(1s, () => door.run(:reset, () => 0)) fails :timed_out
+  door = open_strict()
+  door.run(:audit, () => {
+    expect tasks.limit_waits(1s, () => door.run(:audit, () => 0)) fails :timed_out
   })
 }
 
 data Broken {}
 
 test "a failure passes through, and frees the gate" {
-  door = open()
-  expect door.run(:reset, () => { fail Broken {} }) fails Broken {}
+  door = open_strict()
+  expect door.run(:audit, () => { fail Broken {} }) fails Broken {}
   expect is_idle(door)
 }
 
 test "a holder that panics lets the next waiter in" {
   sim.allow_panics(1)
-  door = open()
+  door = open_strict()
   (times, _) = tasks.all(
     () => {
       pause(1)
-      entry_times(door, [reset])
+      entry_times(door, [audit])
     },
-    () => tasks.isolated(() => door.run(:reset, () => {
+    () => tasks.isolated(() => door.run(:audit, () => {
       pause(5)
       panic("on purpose")
     })) catch _ {},
@@ -135,11 +109,11 @@ test "a holder that panics lets the next waiter in" {
 
 test "a waiter that's stopped by a panic beside it leaves the line" {
   sim.allow_panics(1)
-  door = open()
-  door.run(:add, 1, () => {
+  door = open_strict()
+  door.run(:deposit, 1, () => {
     _ = tasks.isolated(
       () => tasks.all(
-        () => door.run(:reset, () => {}),
+        () => door.run(:audit, () => {}),
         () => {
           pause(1)
           panic("on purpose")
@@ -147,7 +121,7 @@ test "a waiter that's stopped by a panic beside it leaves the line" {
       )
     ) catch _ {}
 
-    expect door.run(:add, 1, timeout: 1s, () => true)
+    expect door.run(:deposit, 1, timeout: 1s, () => true)
   })
 
   expect is_idle(door)
@@ -155,9 +129,9 @@ test "a waiter that's stopped by a panic beside it leaves the line" {
 
 test "a missing or a stray key stops only its caller" {
   sim.allow_panics(1)
-  door = open()
-  visit = each(Visit { kind: :add }, Visit { kind: :reset, key: 1 })
-  expect tasks.isolated(() => door.run(visit.kind, visit.key, () => 0)) fails tasks.StopReport {
+  door = open_strict()
+  (kind, key): gate.Part<Op> = each((:deposit, none), (:audit, 1))
+  expect tasks.isolated(() => door.run(kind, key, () => 0)) fails tasks.StopReport {
     reason: :panic,
     ..,
   }
@@ -167,34 +141,34 @@ test "a missing or a stray key stops only its caller" {
 
 test "a kind that isn't in the table stops only its caller" {
   sim.allow_panics(1)
-  door = Gate.new(gate.compile([Op.add], []), max_overtakes: 0)
-  expect tasks.isolated(() => door.run(:reset, () => 0)) fails tasks.StopReport {
+  door = Gate.new(gate.compile([Op.read], []), max_overtakes: 0)
+  expect tasks.isolated(() => door.run(:audit, () => 0)) fails tasks.StopReport {
     reason: :panic,
     ..,
   }
 
-  expect door.run(:add, 1, timeout: 0s, () => true)
+  expect door.run(:read, 1, timeout: 0s, () => true)
 }
 
 test "gates are independent, even if they share a lock" {
-  doors = List.filled_by(130, _ => open())
-  expect doors[0].run(:reset, () => doors.count(is_idle)) == 129
+  doors = List.filled_by(130, _ => open_strict())
+  expect doors[0].run(:audit, () => doors.count(is_idle)) == 129
 }
 
 test "a new gate can take the place of one that has closed" {
-  kept = open()
+  kept = open_strict()
   for _ in 0..3 {
-    door = open()
-    expect kept.run(:reset, () => is_idle(door))
-    expect door.run(:reset, () => is_idle(kept) and not is_idle(door))
+    door = open_strict()
+    expect kept.run(:audit, () => is_idle(door))
+    expect door.run(:audit, () => is_idle(kept) and not is_idle(door))
   }
 }
 
 test "a gate isn't mistaken for one of another provider's" {
   sim.allow_panics(1)
-  door = open()
+  door = open_strict()
   with Gates = gate.provider() {
-    other = open()
+    other = open_strict()
     expect tasks.isolated(() => is_idle(door)) fails tasks.StopReport { reason: :panic, .. }
     expect is_idle(other)
   }
@@ -204,10 +178,10 @@ unique type SlowUndo { seconds: Int } cleanup pause(seconds)
 
 test "a holder that panics stays inside until its own cleanups have run" {
   sim.allow_panics(1)
-  door = open()
+  door = open_strict()
   (times, _) = tasks.all(
-    () => entry_times(door, [reset]),
-    () => tasks.isolated(() => door.run(:reset, () => {
+    () => entry_times(door, [audit]),
+    () => tasks.isolated(() => door.run(:audit, () => {
       _undo = SlowUndo { seconds: 2 }
       pause(1)
       panic("on purpose")
