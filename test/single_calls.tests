@@ -1,7 +1,9 @@
 // Checks when single calls enter, and how often they're overtaken.
 import gate { Gates }
 import tasks
-import ./timeline { audit, deposit, entry_times, for_ten_seconds, open, open_strict, pause }
+import ./timeline {
+  audit, deposit, entry_times, for_ten_seconds, open, open_strict, ordinary, pause,
+}
 
 with Gates = gate.provider()
 
@@ -39,4 +41,22 @@ test "a whole crowd is woken when the holder that kept it out leaves" {
   )
 
   expect times == List.filled(count, 2)
+}
+
+test "a nested call is a new arrival, so a protected waiter holds it back" {
+  door = open(0)
+  (_, times) = tasks.all(
+    () => door.run(:read, 1, () => {
+      pause(2)
+      expect door.run(:read, 1, timeout: 100ms, () => panic("it ran")) fails :timed_out
+      expect door.run(:read, 2, timeout: 0s, () => true)
+      pause(1)
+    }),
+    () => {
+      pause(1)
+      entry_times(door, [ordinary(:withdraw, 1)])
+    },
+  )
+
+  expect times == [2]
 }

@@ -1,6 +1,7 @@
 // Checks waits that end by a timeout, a deadline or a cancel. lateness.tests has generated runs.
-import gate { Gates }
+import gate { Gate, Gates }
 import tasks
+import ./bank { Op }
 import ./timeline {
   Visit, audit, compute, deposit, entry_times, is_idle, open, open_strict, ordinary, pause,
   transfer, urgent,
@@ -34,6 +35,26 @@ test "with a timeout of zero, a bundle enters whole at once or leaves nothing be
   door = open(0)
   expect entry_times(door, visits) == [0, none, 2]
   expect entry_times(door, [visits[1]]) == [0]
+}
+
+test "a timeout below zero is like one of zero" {
+  (door, start) = (open(16), Clock.monotonic())
+  expect door.run(:withdraw, 1, timeout: -1s, () => 7) == 7
+  door.run(:withdraw, 1, () => {
+    expect door.run(:read, 1, timeout: -1s, () => panic("it ran")) fails :timed_out
+    expect door.run_bundle(bank.transfer(1, 2), -1s, () => panic("it ran")) fails :timed_out
+  })
+
+  expect Clock.monotonic() == start
+}
+
+test "a caller that's past its deadline doesn't enter an empty gate, even with an empty bundle" {
+  door = open(16)
+  tasks.limit_waits(10ms, () => {
+    compute(50ms)
+    expect door.run(:read, 1, () => panic("it ran")) fails :timed_out
+    expect door.run_bundle([], () => panic("it ran")) fails :timed_out
+  })
 }
 
 test "the task's deadline ends a wait" {
@@ -137,4 +158,34 @@ test "timeouts hold in a line whose work only computes" {
   expect reasons[..10].all(reason => reason is none)
   expect reasons[10..].all(reason => reason is some(:timed_out))
   expect door.run(:audit, timeout: 0s, () => true)
+}
+
+// Returns the millisecond when a withdrawal entered. It stays for a second.
+fn time_withdrawal(door: Gate<Op>, start: MonotonicTime, is_urgent: Bool) -> Int {
+  door.run(:withdraw, 1, is_urgent: is_urgent, () => {
+    entered = Clock.monotonic() - start
+    pause(1)
+    entered.ms()
+  })
+}
+
+test "a turn that comes too late still counts as an overtake" {
+  (door, start, has_late_caller) = (open(1), Clock.monotonic(), each(true, false))
+  late = Visit { ..urgent(:withdraw, 1), timeout: 100ms }
+  times = tasks.map_index(4, at => {
+    match at {
+      0 => door.run(:withdraw, 1, () => {
+        _ = tasks.sleep(1ms)
+        compute(500ms)
+      })
+      2 => if has_late_caller {
+        expect late.attempt(door, () => panic("it ran")) == :timed_out
+      }
+      else => return some(time_withdrawal(door, start, is_urgent: at == 3))
+    }
+
+    none
+  })
+
+  expect times == if has_late_caller { [none, 501, none, 1501] } else { [none, 1501, none, 501] }
 }

@@ -1,6 +1,7 @@
 // Checks whom an urgent caller passes, and whom it doesn't.
 import gate { Gates }
-import ./timeline { Visit, entry_times, open, ordinary, transfer, urgent }
+import tasks
+import ./timeline { Visit, entry_times, open, ordinary, pause, transfer, urgent }
 
 with Gates = gate.provider()
 
@@ -104,4 +105,24 @@ test "an urgent waiter that has been overtaken often enough holds back only late
   ]
 
   expect entry_times(open(1), visits) == [0, 1, 10, 30, 4, 40]
+}
+
+test "ordinary callers use up the same allowance of overtakes as urgent ones" {
+  door = open(2)
+  visits = [
+    ordinary(:withdraw, 1, until: 10),
+    ordinary(:withdraw, 1, until: 30),
+    ordinary(:read, 1, until: 20),
+    urgent(:read, 1, until: 20),
+  ]
+
+  (times, later_times) = tasks.all(
+    () => entry_times(door, visits),
+    () => {
+      pause(15)
+      entry_times(door, [urgent(:read, 1)])
+    },
+  )
+
+  expect times == [0, 20, 10, 10] and later_times == [30 - 15]
 }
