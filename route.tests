@@ -6,7 +6,7 @@ import sim
 import ./test/checkup { expect_as_good_as_new }
 import ./test/judges { Referee }
 import ./test/tally { Op }
-import ./test/worlds { Kind, KeyPick, KindPick, Mix, Numbering, Pick, Request, World }
+import ./test/worlds { Arrived, Kind, KeyPick, KindPick, Mix, Pick, Request, World }
 
 // A provider can't wait, so this one lets the real code be run a call at a time. Each run gets the
 // replies so far over again, then makes one real call, and after that gets made-up replies.
@@ -159,13 +159,9 @@ fn hold_up(edit rng: random.Rng) -> Bool {
 
 // Each run makes a bundle's forwardings over again, so `visit` releases their passes instead.
 fn arrive_as(door: Gate<Kind>, request: Request) -> (Seat, tasks.Notify?) {
-  Request { shape, is_urgent } = request
-  if shape is :single(pick) { return door.arrive(pick.operation(:packed), is_urgent) }
-  var forwardings = List<Forwarding>()
-  parts = Numbering.packed.operations(request.parts())
-  arrival = door.arrive_bundle(parts, edit forwardings, is_urgent)
+  Arrived { seat, wake, forwardings } = request.arrive(door)
   for forwarding in take forwardings { forwarding.cancel_cleanup() }
-  arrival
+  (seat, wake)
 }
 
 // Returns none if the caller was stopped before it had arrived.

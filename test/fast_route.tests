@@ -1,22 +1,11 @@
 // Checks that callers take the fast route, by their shard, in crowds that never quite leave.
 import random
-import ../gate { Forwarding, Gate, Gates, Seat }
+import ../gate { Gate, Gates }
 import ../lobby { lobby_size }
 import ../masks { bit_of }
-import ./worlds { KeyPick, Kind, KindPick, Mix, Numbering, Pick, Request, World }
+import ./worlds { Arrived, KeyPick, KindPick, Mix, Pick, Request, World }
 
-type Caller { request: Request, seat: Seat, forwardings: List<Forwarding> }
-
-fn Caller.arrive(door: Gate<Kind>, request: Request) -> Caller {
-  var forwardings = List<Forwarding>()
-  operations = Numbering.packed.operations(request.parts())
-  (seat, _) = match request.shape {
-    :single(_) => door.arrive(operations[0], request.is_urgent)
-    :bundle(_) => door.arrive_bundle(operations, edit forwardings, request.is_urgent)
-  }
-
-  Caller { request, seat, forwardings }
-}
+type Caller { request: Request, arrived: Arrived }
 
 // No two of the worlds' keys share a bucket.
 fn Caller.keeps_from_shard(self, world: World, pick: Pick) -> Bool {
@@ -36,14 +25,14 @@ test "only those who are still at a gate can keep a caller from its shard" (seed
         Pick { kind: KindPick.all[source.below(4)], key: KeyPick.all[source.between(1, 3)] }
       })
 
-      caller = Caller.arrive(door, request)
+      caller = Caller { request, arrived: request.arrive(door) }
       if request.shape is :single(pick) and local & bit_of(Int(pick.kind)) != 0 {
-        expect caller.seat.route is :guest
+        expect caller.arrived.seat.route is :guest
           or present.any(other => other.keeps_from_shard(world, pick))
       }
 
       present.push(caller)
-      if present.size == crowd_size { present.remove(rng.below(crowd_size)).seat.leave() }
+      if present.size == crowd_size { present.remove(rng.below(crowd_size)).arrived.seat.leave() }
     }
   }
 }

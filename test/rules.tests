@@ -4,11 +4,11 @@ import random
 import sim
 import tasks
 import ../bundle { Bundle }
-import ../gate { Forwarding, Gate, Gates, Seat }
+import ../gate { Gate, Gates }
 import ../conflicts { Compatible }
 import ../line { Ticket }
 import ../scheduler { Scheduler }
-import ./worlds { KeyPick, KindPick, Mix, Numbering, Pick, Request, Shape, World }
+import ./worlds { Arrived, KeyPick, KindPick, Mix, Numbering, Pick, Request, Shape, World }
 import ./judges { Judges }
 
 // A departure's number picks one of those present, who may be a holder or a waiter.
@@ -51,33 +51,24 @@ fn check_gate(world: World, max_overtakes: Size, steps: [Step]) {
   numbering = each(Numbering.all)
   with Gates = gate.provider() {
     door = Gate.open(world.table(numbering), max_overtakes, period: each(0, 20))
-    var present = List<Seat>(), judges = Judges.new(world, max_overtakes)
-    var forwardings = List<List<Forwarding>>()
+    var present = List<Arrived>(), judges = Judges.new(world, max_overtakes)
     for step in steps {
       match step {
         :arrive(request) => {
-          var own = List<Forwarding>()
-          Request { shape, is_urgent } = request
-          (seat, wake) = match shape {
-            :single(pick) => door.arrive(pick.operation(numbering), is_urgent)
-            :bundle(parts) => door.arrive_bundle(numbering.operations(parts), edit own, is_urgent)
-          }
-
-          forwardings.push(own)
-          expect seat.is_inside() == (wake is none)
-          present.push(seat)
+          caller = request.arrive(door, numbering)
+          expect caller.seat.is_inside() == (caller.wake is none)
+          present.push(caller)
           judges.arrived(request)
         }
         :leave(choice) => if not present.is_empty() {
           at = Int(choice) % present.size
-          seat = present.remove(at)
-          for _ in 0..1 + Int(choice) % 2 { seat.leave() }  // A cleanup may be repeated.
-          _ = forwardings.remove(at)
+          caller = present.remove(at)
+          for _ in 0..1 + Int(choice) % 2 { caller.seat.leave() }  // A cleanup may be repeated.
           judges.left(at)
         }
       }
 
-      _ = judges.check(present.map(seat => seat.is_inside()))
+      _ = judges.check(present.map(caller => caller.seat.is_inside()))
     }
   }
 }

@@ -1,6 +1,7 @@
 // Small generated tables, and what they mean in the spec's words.
 import random
-import ../gate
+import tasks
+import ../gate { Forwarding, Seat }
 import ../conflicts { Compatible, Rule }
 import ../groups { Operation }
 import ../masks { Masks }
@@ -72,6 +73,20 @@ pub fn Request.run<R: Owned>(self, door: gate.Gate<Kind>, timeout: Duration, wor
   parts = @parts().map(pick => (Numbering.packed.kind(pick.kind), pick.argument()))
   if @shape is :bundle(_) { return door.run_bundle(parts, timeout, @is_urgent, work) }
   door.run(parts[0].0, parts[0].1, timeout, @is_urgent, work)
+}
+
+// A caller that has arrived. A bundle has to keep its `forwardings` until it has left its seat.
+pub data Arrived { seat: Seat, wake: tasks.Notify?, forwardings: List<Forwarding> }
+
+// Takes only the first step of the call, so that a test can take the rest by hand.
+pub fn Request.arrive(self, door: gate.Gate<Kind>, numbering: Numbering = :packed) -> Arrived {
+  var forwardings = List<Forwarding>()
+  (seat, wake) = match @shape {
+    :single(pick) => door.arrive(pick.operation(numbering), @is_urgent)
+    :bundle(parts) => door.arrive_bundle(numbering.operations(parts), edit forwardings, @is_urgent)
+  }
+
+  Arrived { seat, wake, forwardings }
 }
 
 // An answer for each of the ten pairs of kinds.
