@@ -1,6 +1,6 @@
 import random
 
-test "it holds what a Map does, as it grows and empties" (seed: u32) {
+test "the groups hold what a Map does, as they grow and empty" (seed: u32) {
   var rng = random.new(seed), groups = Groups.new(), model = Map<Operation, u32>()
   stride = [1, -1, 1 << 32, 1 << 57][rng.below(4)]
   for step in 0..300 {

@@ -27,7 +27,7 @@ test "giving a recall up twice doesn't end another" {
   expect lender.lend(0b11, period) is none
 }
 
-test "it rests after several poor loans" {
+test "a lender rests after several poor loans" {
   admissions = each(fair_admissions - 1, fair_admissions)
   var lender = Lender.new(0b1, period)
   for _ in 0..max_poor_loans {

@@ -248,14 +248,14 @@ fn check_crowd(size: Int, mix: Mix, edit rng: random.Rng) {
 }
 
 // A large crowd mostly ends up at the hub, so the small ones try the shards more.
-test "the rules hold in any order of the calls on shards and hub" (seed: u32) {
+test "single calls keep the rules in any order of their locked calls" (seed: u32) {
   sim.set_max_delay(0ms)
   var rng = random.new(seed)
   for _ in 0..30 { check_crowd(rng.between(3, 12), Mix {}, edit rng) }
   check_crowd(60, Mix {}, edit rng)
 }
 
-test "they hold with bundles among the callers" (seed: u32) {
+test "bundles keep the rules in any order of their locked calls" (seed: u32) {
   sim.set_max_delay(0ms)
   var rng = random.new(seed)
   for _ in 0..20 {
@@ -265,7 +265,7 @@ test "they hold with bundles among the callers" (seed: u32) {
   check_crowd(40, Mix { bundles: rng.between(1, 4) }, edit rng)
 }
 
-test "they hold with urgent callers among them" (seed: u32) {
+test "urgent callers keep the rules in any order of their locked calls" (seed: u32) {
   sim.set_max_delay(0ms)
   var rng = random.new(seed)
   mix = Mix { bundles: rng.below(3), urgent: rng.between(1, 3) }

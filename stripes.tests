@@ -185,9 +185,10 @@ fn make_calls(door: Gate<Kind>, calls: [Call]) {
   })
 }
 
-fn check_stops(seed: u32, mix: Mix) {
+test "callers can be stopped at any call, and the gate is then as good as new" (seed: u32) {
+  mix = each(Mix {}, Mix { bundles: 3 }, Mix { bundles: 1, urgent: 2 })
   sim.set_max_delay(0ms)
-  var rng = random.new(seed)
+  var rng = random.new(Int(seed) * 4 + each(0..4))  // A slow test is given only 200 seeds.
   (rules, max_overtakes) = (World.with_local_kinds(edit rng).table(:packed), rng.below(3))
   doomed = List.filled_by(rng.between(1, 3), _ => Call.draw(edit rng, mix))
   others = List.filled_by(rng.below(6), _ => Call.draw(edit rng, mix))
@@ -209,14 +210,6 @@ fn check_stops(seed: u32, mix: Mix) {
     was_stopped
   })
 }
-
-test "callers can be stopped at any call, and the gate is then as good as new" (seed: u32) {
-  check_stops(seed, Mix {})
-}
-
-test "so can bundles" (seed: u32) { check_stops(seed, Mix { bundles: 3 }) }
-
-test "so can urgent callers" (seed: u32) { check_stops(seed, Mix { bundles: 1, urgent: 2 }) }
 
 // A shard that reopened too soon could admit a rival of a bundle that's still inside.
 test "wherever a bundle is stopped, it leaves the hub before any of its buckets opens" {

@@ -6,7 +6,7 @@ test "in any order of threads, no conflicting two are inside and none is stuck" 
   expect totals.most_overtakes <= max_overtakes
 }
 
-test "the same goes for larger crowds, on each table" (seed: u32) {
+test "larger crowds of threads keep the rules on each table" (seed: u32) {
   (rules, max_parts) = (each(tally.rules, snapshots, one_writer), each(1, 3))
   has_urgent = each(false, true)
   crowd = Crowd {

@@ -128,32 +128,31 @@ fn check_tasks(world: World, max_overtakes: Size, steps: [Step]) {
   }
 }
 
-fn check_all(world: World, max_overtakes: Size, steps: [Step]) {
+// Which callers a run has. Each variety takes in those before it, so the first failure is usually
+// the simplest.
+type Variety = single_calls | with_bundles | with_urgent
+
+// Makes a step fit the variety. A bundle may become its first part, and none is left of an empty
+// one.
+fn Variety.narrow(self, step: Step) -> Step? {
+  :arrive(request) = step else return step
+  match self {
+    :single_calls => Step.arrive(Request { shape: :single(try request.parts().first()) })
+    :with_bundles => Step.arrive(Request { shape: request.shape })
+    :with_urgent => step
+  }
+}
+
+test "a scheduler, a gate and its tasks keep the rules in short runs" (
+  world: World,
+  max_overtakes: Limit,
+  any_steps: List<Step>,
+) {
+  variety = each(Variety.all)
+  steps = any_steps.filter_map(step => variety.narrow(step))
   check_scheduler(world, max_overtakes, steps)
   check_gate(world, max_overtakes, steps)
   check_tasks(world, max_overtakes, steps)
-}
-
-type SingleStep = arrive(Pick) | leave(u8)
-
-test "the rules hold in short runs" (world: World, max_overtakes: Limit, steps: List<SingleStep>) {
-  check_all(world, max_overtakes, steps.map(step => match step {
-    :arrive(pick) => Step.arrive(Request { shape: :single(pick) })
-    :leave(choice) => Step.leave(choice)
-  }))
-}
-
-type OrdinaryStep = arrive(Shape) | leave(u8)
-
-test "they hold with bundles among them" (world: World, limit: Limit, steps: List<OrdinaryStep>) {
-  check_all(world, limit, steps.map(step => match step {
-    :arrive(shape) => Step.arrive(Request { shape })
-    :leave(choice) => Step.leave(choice)
-  }))
-}
-
-test "they hold when some are urgent" (world: World, max_overtakes: Limit, steps: List<Step>) {
-  check_all(world, max_overtakes, steps)
 }
 
 // The last kind comes once in `rarity`.
@@ -174,15 +173,38 @@ fn rise_and_fall(edit rng: random.Rng, count: Int, rarity: Int, mix: Mix) -> Lis
   })
 }
 
-fn check_crowd(seed: u32, max_overtakes: Size, mix: Mix) {
-  var rng = random.new(seed)
+// How many callers in four are bundles, or are urgent.
+type Share = Int where 1 <= it <= 4
+
+// What's generated for a long run.
+data Draw { seed: u32, small_limit: Limit, bundles: Share, urgent: Share }
+
+// Returns a limit and a mix for each variety in turn.
+fn Draw.each_variety(self) -> (Size, Mix) {
+  match each(Variety.all) {
+    :single_calls => (@small_limit, Mix {})
+    :with_bundles => (@small_limit, Mix { bundles: @bundles })
+    :with_urgent => (limit_for_urgency(@seed), Mix { bundles: @bundles - 1, urgent: @urgent })
+  }
+}
+
+// A slow test is given only 200 draws, so this makes several runs of each.
+fn Draw.each_rng(self, runs: Int) -> random.Rng { random.new(Int(@seed) * runs + each(0..runs)) }
+
+// A small limit soon protects a whole crowd, and then urgency changes nothing.
+fn limit_for_urgency(seed: u32) -> Size { [0, 1, 2, 3, 16, 1000][Int(seed) % 6] }
+
+test "a scheduler keeps the rules and the order as a crowd builds up and drains" (draw: Draw) {
+  (max_overtakes, mix) = draw.each_variety()
+  var rng = draw.each_rng(runs: 2)
   var world = World { answers: [:never; 10] }
   for edit answer in world.answers { answer = Compatible.all[rng.below(3)] }
   check_scheduler(world, max_overtakes, rise_and_fall(edit rng, 200, rarity: 4, mix: mix))
 }
 
-fn check_shards(seed: u32, max_overtakes: Size, mix: Mix) {
-  var rng = random.new(seed), steps = List<Step>()
+test "a gate's shards and hub together decide as a plain gate would" (draw: Draw) {
+  (max_overtakes, mix) = draw.each_variety()
+  var rng = random.new(draw.seed), steps = List<Step>()
   world = World.with_local_kinds(edit rng)
   while steps.size < 200 {
     (count, rarity) = (rng.between(10, 120), rng.between(3, 20))
@@ -192,61 +214,20 @@ fn check_shards(seed: u32, max_overtakes: Size, mix: Mix) {
   check_gate(world, max_overtakes, steps)
 }
 
-fn check_wakes(seed: u32, max_overtakes: Size, mix: Mix) {
-  var rng = random.new(seed)
+test "each waiter is woken as soon as it has entered" (draw: Draw) {
+  (max_overtakes, mix) = draw.each_variety()
+  var rng = draw.each_rng(runs: 14)
   world = World.with_local_kinds(edit rng)
   check_tasks(world, max_overtakes, rise_and_fall(edit rng, 80, rarity: 6, mix: mix))
 }
 
-// How many callers in four are bundles, or are urgent.
-type Share = Int where 1 <= it <= 4
-
-test "the rules hold as a crowd builds up and drains" (seed: u32, max_overtakes: Limit) {
-  check_crowd(seed, max_overtakes, Mix {})
-}
-
-test "they hold in a crowd with bundles" (seed: u32, max_overtakes: Limit, bundles: Share) {
-  check_crowd(seed, max_overtakes, Mix { bundles })
-}
-
-test "shards decide as one gate would" (seed: u32, max_overtakes: Limit) {
-  check_shards(seed, max_overtakes, Mix {})
-}
-
-test "they do with bundles too" (seed: u32, max_overtakes: Limit, bundles: Share) {
-  check_shards(seed, max_overtakes, Mix { bundles })
-}
-
-test "each waiter is woken as soon as it has entered" (seed: u32, max_overtakes: Limit) {
-  check_wakes(seed, max_overtakes, Mix {})
-}
-
-test "so is each bundle" (seed: u32, max_overtakes: Limit, bundles: Share) {
-  check_wakes(seed, max_overtakes, Mix { bundles })
-}
-
-// A small limit soon protects a whole crowd, and then urgency changes nothing.
-fn draw_limit(seed: u32) -> Size { [0, 1, 2, 3, 16, 1000][Int(seed) % 6] }
-
-test "the urgent go first in a crowd" (seed: u32, bundles: Share, urgent: Share) {
-  check_crowd(seed, draw_limit(seed), Mix { bundles: bundles - 1, urgent })
-}
-
-test "they go first past the shards too" (seed: u32, bundles: Share, urgent: Share) {
-  check_shards(seed, draw_limit(seed), Mix { bundles: bundles - 1, urgent })
-}
-
-test "each is woken as soon as it has entered" (seed: u32, bundles: Share, urgent: Share) {
-  check_wakes(seed, draw_limit(seed), Mix { bundles: bundles - 1, urgent })
-}
-
 // The oldest few leave as others come, so bundles wait long enough to change their twins.
-test "the order is kept in a line that stays long" (seed: u32, urgent: Share) {
+test "a scheduler keeps the order in a line that stays long" (seed: u32, urgent: Share) {
   var rng = random.new(seed)
   (world, mix) = (World.with_local_kinds(edit rng), Mix { bundles: 3, urgent: urgent - 1 })
   check_scheduler(
     world,
-    draw_limit(seed),
+    limit_for_urgency(seed),
     List<Step>.filled_by(200, at => {
       if at < 30 or at % 2 == 0 {
         :arrive(Request.draw(edit rng, mix, (edit source) => draw_pick(edit source, rarity: 10)))
