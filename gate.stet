@@ -13,12 +13,13 @@ part stripes, route
 import tasks
 import ./bundle { Bundle }
 import ./conflicts
+import ./forwarded { Pass }
 import ./groups { Operation }
 import ./hub { Arrival, Due, Hub, Loan, Recall }
 import ./lender { RecallId }
 import ./line { Ticket }
 import ./masks { Mask, Masks, bit_of, bits_of }
-import ./shard { Entry, Pass, Report, Shard, ShardSet, Terms, all_shards, shard_count, shard_of }
+import ./shard { Entry, Report, Shard, ShardSet, Terms, all_shards, shard_count, shard_of }
 import ./shelf { Address, GateId, Shelf, stripe_count }
 
 // A kind of operation, which is usually a case of your own variant.

@@ -7,6 +7,7 @@
 //   bundle's part closes its key's whole *bucket*, and a wide caller has its rivals' kinds
 //   recalled.
 // - The guests that it conflicts with are *exported*, which means that they're in every report.
+import ./forwarded { Bearer, Forwarded, Pass }
 import ./groups { Operation }
 import ./line { Ticket }
 import ./lobby { Guest, Lobby, lobby_size }
@@ -16,6 +17,7 @@ import ./masks { Mask, bit_of, bits_of, has_kind }
 const shard_bits = 6
 const bucket_bits = 4
 internal const shard_count = 1 << shard_bits
+internal const bucket_count = 1 << bucket_bits  // In each shard.
 
 // It has a bit for each shard.
 internal type ShardSet = u64
@@ -29,9 +31,7 @@ fn top_bits(key: Int, count: Int) -> Int {
 
 internal fn shard_of(key: Int) -> Int { top_bits(key, shard_bits) }
 
-internal fn bucket_of(key: Int) -> u8 {
-  u8(top_bits(key, shard_bits + bucket_bits) % (1 << bucket_bits))
-}
+internal fn bucket_of(key: Int) -> u8 { u8(top_bits(key, shard_bits + bucket_bits) % bucket_count) }
 
 // The kinds that the hub has lent to its shards. Terms with a higher `epoch` replace earlier ones.
 internal data Terms { epoch: Int, kinds: Mask }
@@ -39,45 +39,17 @@ internal data Terms { epoch: Int, kinds: Mask }
 // A shard's exported guests. A report with a higher `version` replaces earlier ones.
 internal data Report { shard: Int, version: Int, guests: List<Guest> }
 
-// Names one forwarded caller. A shard never gives the same one twice.
-internal type Pass = Int
-
-// Whom a pass was given to. A single call mustn't close its bucket, or it would send the next one
-// to the hub, which would send the next, for as long as they overlapped.
-type Away = call(Operation) | part_in(u8)
-
-fn Away.bucket(self) -> u8 {
-  match self {
-    :call(operation) => bucket_of(operation.key)
-    :part_in(bucket) => bucket
-  }
-}
-
-// The fields that every call uses come first, so that they share a cache line.
+// The fields that every call writes come first, so that they share a cache line.
 internal type Shard {
   lent: Mask = 0,
   clock: Int = 0,
-  watched: u32 = 0,  // It has a bit for each bucket whose count in `forwarded` isn't 0.
   exported: u8 = 0,  // It has a bit for each place in the lobby.
   lobby: Lobby,
-  forwarded: [u32; 1 << bucket_bits] = [0; 1 << bucket_bits],
-  away: Map<Pass, Away> = Map(),  // Each forwarded caller that hasn't been released.
-  parts_away: [u32; 1 << bucket_bits] = [0; 1 << bucket_bits],
-  one_call_away: Operation? = none,
-  calls_away: Map<Operation, Int> = Map(),  // It counts the others. Usually there are none.
-  next_pass: Pass = 0,
+  forwarded: Forwarded = Forwarded.new(),
   epoch: Int = -1,
   version: Int = 0,
   counted: Int = 0,  // The clock at the last `take_admissions`.
 }
-  claim every bucket, count in @forwarded { has_bit(@watched, bucket) == (count > 0) }
-  claim every bucket, count in @forwarded { count == @away_from(bucket) }
-  claim every bucket, count in @parts_away { count == @count_away(:part_in(u8(bucket))) }
-  claim every call: Operation {
-    (@calls_away.get(call) else 0) + Int(@one_call_away == call) == @count_away(:call(call))
-  }
-  claim every _, count in @calls_away { count > 0 }
-  claim every pass, _ in @away { pass < @next_pass }
   claim every slot in 1..=lobby_size {
     if @exports(slot) { @lobby.guest_in(slot) is not none }
   }
@@ -89,11 +61,14 @@ internal type Shard {
       @lobby.is_vacant(slot)
     }
   }
-  claim every method { @clock >= old @clock and @next_pass >= old @next_pass }
-  // Only new terms change what it's been lent, and only a release ends a caller's time away.
+  claim every method {
+    @clock >= old @clock and @forwarded.next_pass >= old @forwarded.next_pass
+  }
+  // Only new terms change what it's been lent, and only a release makes it forget a forwarded
+  // caller.
   claim every method except [accept] { @lent == old @lent and @epoch == old @epoch }
   claim every method except [release] {
-    every pass, caller in old @away { @away.get(pass) == caller }
+    every pass, bearer in old @forwarded.bearers { @bearer_of(pass) == bearer }
   }
   // A recall misses no guest.
   claim every slot in 1..=lobby_size {
@@ -111,17 +86,7 @@ internal type Shard {
     every slot in 1..=lobby_size { @keeps(old self, slot) }
   }
 
-spec fn Shard.away_from(self, bucket: Int) -> Int {
-  @away.values().count(each => each.bucket() == bucket)
-}
-
-spec fn Shard.count_away(self, caller: Away) -> Int { @away.values().count(each => each == caller) }
-
-spec fn Shard.may_have_rival_away(self, key: Int, clashes: Mask) -> Bool {
-  @count_away(:part_in(bucket_of(key))) > 0 or any kind in 0..64 {
-    has_bit(clashes, kind) and @count_away(:call(Operation { kind, key })) > 0
-  }
-}
+spec fn Shard.bearer_of(self, pass: Pass) -> Bearer? { @forwarded.bearers.get(pass) }
 
 spec fn Shard.exports(self, slot: Int) -> Bool { has_bit(@exported, slot - 1) }
 
@@ -154,7 +119,7 @@ internal inline fn Shard.arrive(edit self, operation: Operation, clashes: Mask) 
   claim (result is :admitted(_))
     == (not has_rival
       and has_kind(old @lent, operation.kind)
-      and not (old self).may_have_rival_away(operation.key, clashes)
+      and not (old @forwarded).has_rival(operation.key, clashes)
       and (old @lobby).has_room())
   claim if result is :admitted(ticket) {
     @lobby.guest_in(ticket.slot) is some(guest)
@@ -163,14 +128,16 @@ internal inline fn Shard.arrive(edit self, operation: Operation, clashes: Mask) 
       and guest.operation() == operation
   }
 
-  // Any other counts as away, and is told to report each guest that it conflicts with.
+  // Any other is given a pass, and is told to report each guest that it conflicts with.
   claim if result is :forwarded(pass) | :forwarded_past_guests(pass) {
-    pass == old @next_pass and @next_pass > pass and @away.get(pass) == Away.call(operation)
+    pass == old @forwarded.next_pass
+      and @forwarded.next_pass > pass
+      and @bearer_of(pass) == Bearer.call(operation)
   }
 
   claim every pass: Pass {
-    @away.get(pass) == (old @away).get(pass)
-      or (pass == old @next_pass and result is not :admitted(_))
+    @bearer_of(pass) == (old self).bearer_of(pass)
+      or (pass == old @forwarded.next_pass and result is not :admitted(_))
   }
 
   claim (result is :forwarded_past_guests(_)) == has_rival
@@ -180,29 +147,28 @@ internal inline fn Shard.arrive(edit self, operation: Operation, clashes: Mask) 
 
   rivals = @rival_guests(operation.key, clashes)
   is_open = @lent & bit_of(operation.kind) != 0 and rivals == 0 and @lobby.has_room()
-  is_watched = @watched & (u32(1) << bucket_of(operation.key)) != 0
-  prove is_watched or not @may_have_rival_away(operation.key, clashes) by {
-    prove is_watched or every each in @away.values() { each.bucket() != bucket_of(operation.key) }
-  }
-
-  if is_open and not (is_watched and @may_meet_at_hub(operation.key, clashes)) {
+  if is_open and not @forwarded.keeps_out(operation.key, clashes) {
     number = @clock
     @clock += 1
     return :admitted(Ticket { number, slot: @lobby.add(number, operation) })
   }
 
-  pass = @give_pass(:call(operation))
+  pass = @forwarded.give_pass(:call(operation))
   @export_guests(rivals)
   if rivals == 0 { :forwarded(pass) } else { :forwarded_past_guests(pass) }
 }
 
 // Forwards one part of a bundle, since only the hub can admit all of them at once. Also returns
 // whether a guest conflicts with it.
-internal fn Shard.forward(edit self, key: Int, clashes: Mask) -> (Pass, Bool) {
-  claim result.0 == old @next_pass and @next_pass > result.0
+internal fn Shard.forward_part(edit self, key: Int, clashes: Mask) -> (Pass, Bool) {
+  claim result.0 == old @forwarded.next_pass and @forwarded.next_pass > result.0
   claim every pass: Pass {
-    @away.get(pass)
-      == if pass == result.0 { some(Away.part_in(bucket_of(key))) } else { (old @away).get(pass) }
+    @bearer_of(pass)
+      == if pass == result.0 {
+        some(Bearer.part_in(bucket_of(key)))
+      } else {
+        (old self).bearer_of(pass)
+      }
   }
 
   claim result.1 == any slot in 1..=lobby_size { (old self).has_rival_in(slot, key, clashes) }
@@ -211,7 +177,7 @@ internal fn Shard.forward(edit self, key: Int, clashes: Mask) -> (Pass, Bool) {
   }
 
   rivals = @rival_guests(key, clashes)
-  pass = @give_pass(:part_in(bucket_of(key)))
+  pass = @forwarded.give_pass(:part_in(bucket_of(key)))
   @export_guests(rivals)
   (pass, rivals != 0)
 }
@@ -224,56 +190,14 @@ inline fn Shard.rival_guests(self, key: Int, clashes: Mask) -> u8 {
   @lobby.places_where(guest => guest.key == key and clashes & bit_of(guest.kind) != 0)
 }
 
-fn Shard.may_meet_at_hub(self, key: Int, clashes: Mask) -> Bool {
-  claim result == @may_have_rival_away(key, clashes)
-
-  for kind in bits_of(clashes) {
-    invariant every left in 0..64 {
-      if has_bit(_rest.left, left) { has_bit(clashes, left) }
-    }
-
-    invariant every done in 0..64 {
-      if has_bit(clashes, done) and @count_away(:call(Operation { kind: done, key })) > 0 {
-        has_bit(_rest.left, done)
-      }
-    }
-
-    call = Operation { kind, key }
-    if @one_call_away == call or @calls_away.has(call) { return true }
-  }
-
-  @parts_away[bucket_of(key)] > 0
-}
-
-fn Shard.give_pass(edit self, caller: Away) -> Pass {
-  pass = replace(edit @next_pass, @next_pass + 1)
-  @away[pass] = caller
-  @forwarded[caller.bucket()] += 1
-  @watched |= u32(1) << caller.bucket()
-  match caller {
-    :call(operation) if @one_call_away is none => @one_call_away = operation
-    :call(operation) => @calls_away.get_or_insert(operation, 0) += 1
-    :part_in(bucket) => @parts_away[bucket] += 1
-  }
-
-  pass
-}
-
 // Call it once a forwarded caller has left the hub, or will never get there. It's safe to repeat.
 internal fn Shard.release(edit self, pass: Pass) {
-  claim not @away.has(pass)
-  claim every other: Pass { other == pass or @away.get(other) == (old @away).get(other) }
-
-  caller = @away.swap_remove(pass) else return
-  @forwarded[caller.bucket()] -= 1
-  if @forwarded[caller.bucket()] == 0 { @watched &= ~(u32(1) << caller.bucket()) }
-  match caller {
-    :call(operation) if @one_call_away == operation => @one_call_away = none
-    :call(operation) => if @calls_away.swap_remove(operation) is some(count) and count > 1 {
-      @calls_away[operation] = count - 1
-    }
-    :part_in(bucket) => @parts_away[bucket] -= 1
+  claim @bearer_of(pass) is none
+  claim every other: Pass {
+    other == pass or @bearer_of(other) == (old self).bearer_of(other)
   }
+
+  @forwarded.release(pass)
 }
 
 internal fn Shard.has(self, ticket: Ticket) -> Bool { @lobby.has(ticket.slot, ticket.number) }

@@ -54,7 +54,7 @@ test "a full lobby forwards the next caller" {
 test "a bundle's part exports just the guests that it conflicts with, and closes its bucket" {
   var shard = lent_everything()
   _ = (shard.admit(0, 0), shard.admit(1, 34))
-  (first, second) = (shard.forward(0, 0b01), shard.forward(34, 0b01))
+  (first, second) = (shard.forward_part(0, 0b01), shard.forward_part(34, 0b01))
   expect first.1 and not second.1 and shard.exported_keys() == [0]
 
   shard.release(second.0)

@@ -168,7 +168,7 @@ internal fn Stripe.forward_part(
   clashes: Mask,
 ) -> (Pass, Bool)? {
   edit shard = try @shards.get(address, id)
-  shard.forward(key, clashes)
+  shard.forward_part(key, clashes)
 }
 
 // Returns false if the hub needs a report.
