@@ -10,7 +10,7 @@ import ./line { Standing }
 import ./masks { Mask, Masks, has_kind }
 import ./parking { Parking, Spot }
 import ./roster { Roster }
-import ./twins { Likeness, Twins }
+import ./twins { Likeness, Move, Twins }
 
 // What the hub knows of one bundle.
 internal data BundleRecord { bundle: Bundle, is_inside: Bool, overtakes_left: Size = 0 }
@@ -24,7 +24,7 @@ internal type BundleLine {
   waiters: Roster = Roster.new(),
   protected: Roster = Roster.new(),
   internal readonly parking: Parking = Parking.new(),
-  twins: Twins = Twins.new(),
+  internal readonly twins: Twins = Twins.new(),
 }
   // The rosters agree with the records.
   claim every chain: Chain {
@@ -210,48 +210,24 @@ fn BundleLine.count_overtake(edit self, number: Int) {
   if record.overtakes_left == 0 { @protected.add(record.bundle.chains, number) }
 }
 
-// The chains that a waiter shares with its twins.
-internal fn BundleLine.shared_chains(self, number: Int) -> [Chain] {
-  proved require @standing(number) is :waiting
-  claim every chain in result { @get(number).chains.has(chain) }
+// Carries out the move that `Twins.choose_move` chose for a parked waiter.
+internal fn BundleLine.move(edit self, number: Int, take move: Move) {
+  proved require @parking.spots.has(number)
+    and move.suits(@twins.likenesses[number], @get(number).chains)
+  claim @parking.skips_one_more(old @parking, (old move).chain(), number)
 
-  @twins.likenesses[number].chains
-}
-
-// Moves a waiter, along with its twins, to another of the chains that they share.
-internal fn BundleLine.park(edit self, number: Int, at: Size) {
-  proved require @parking.spots.has(number) and at < @shared_chains(number).size
-  claim @parking.skips_one_more(old @parking, (old self).shared_chains(number)[at], number)
-
-  spot = Spot { ..@twins.likenesses[number].spot(at), moves: @parking.spots[number].moves + 1 }
-
-  // Each of its twins then takes over its old spot, and follows it.
-  if @twins.are_too_few(number, spot.moves) { return @regroup(number, [spot.chain], 0) }
-  prove hurries_rightly(@records, @parking)
-  @parking.park(number, spot)
-  prove hurries_rightly(@records, @parking)
-}
-
-// Moves a waiter to any of its chains, without its twins.
-internal fn BundleLine.park_apart(edit self, number: Int, at: Size) {
-  proved require @standing(number) is :waiting and at < @get(number).chains.size
-  claim @parking.skips_one_more(old @parking, @get(number).chains[at], number)
-
-  blocked = @get(number).chains[at]
-  shared = twins.widen(@shared_chains(number), @get(number).chains, blocked)
-  position = shared.find(blocked) else panic("it has just been added")
-  @regroup(number, shared, position)
-}
-
-fn BundleLine.regroup(edit self, number: Int, take chains: List<Chain>, at: Size) {
-  proved require @standing(number) is :waiting and at < chains.size
-  proved require every chain in chains { @get(number).chains.has(chain) }
-  claim @parking.skips_one_more(old @parking, (old chains)[at], number)
-
-  likeness = Likeness { chains, is_urgent: @get(number).is_urgent }
-  @twins.leave(edit @parking, number)
-  prove hurries_rightly(@records, @parking)
-  @twins.join(edit @parking, number, likeness, at)
+  match take move {
+    :with_twins(spot) => {
+      prove hurries_rightly(@records, @parking)
+      @parking.park(number, spot)
+      prove hurries_rightly(@records, @parking)
+    }
+    :apart(likeness, at) => {
+      @twins.leave(edit @parking, number)
+      prove hurries_rightly(@records, @parking)
+      @twins.join(edit @parking, number, likeness, at)
+    }
+  }
 }
 
 // Call it when someone with these chains has left.

@@ -46,6 +46,13 @@ fn BundleLine.take_looks(edit self) -> List<Int> {
   numbers
 }
 
+// Moves a parked waiter that's now blocked at just one chain.
+fn BundleLine.block_at(edit self, number: Int, blocked: Chain) {
+  (spot, chains) = (@parking.spots[number], @get(number).chains)
+  move = @twins.choose_move(number, spot, chains, (searched, _) => searched.find(blocked))
+  @move(number, move else panic("the chain is one of the bundle's"))
+}
+
 test "a departure gives a look to the earliest waiter at each chain that it frees, oldest first" {
   var bundles = BundleLine.new()
   for number, at in [3, 2, 1, 2] {
@@ -55,7 +62,7 @@ test "a departure gives a look to the earliest waiter at each chain that it free
   bundles.plan_looks(one_kind(), on_keys([1, 2]).chains)
   expect bundles.take_looks() == [1, 2]
 
-  bundles.park(1, 3)
+  bundles.block_at(1, queue(4))
   expect bundles.take_looks() == [3]
 }
 
@@ -65,7 +72,7 @@ test "a twin gets no look until all before it have stopped waiting" {
     bundles.add_waiter(on_keys([1, 2]), number, 9, blocked_at: 1)
   }
 
-  bundles.park(0, 2)
+  bundles.block_at(0, queue(2))
   expect bundles.take_looks().is_empty()
 
   gone = each(0, 1)
@@ -88,4 +95,20 @@ test "the earliest urgent waiter at a chain gets the first look, even behind its
 
   for number in 0..3 { _ = bundles.remove(number) }
   expect bundles.is_empty() and bundles.twins.likenesses.is_empty()
+}
+
+test "a waiter's likeness shrinks after too many moves, and gains each chain that then blocks it" {
+  var bundles = BundleLine.new()
+  bundle = on_keys([1, 2, 3])
+  bundles.add_waiter(bundle, 0, 9, blocked_at: 1)
+
+  // Its four chains and its one twin, which is itself, allow for seven moves.
+  for turn in 1..=7 { bundles.block_at(0, queue(1 + turn % 2)) }
+  expect bundles.twins.likenesses[0].chains == bundle.chains
+
+  bundles.block_at(0, queue(3))
+  expect bundles.twins.likenesses[0].chains == [queue(3)]
+  bundles.block_at(0, queue(1))
+  expect bundles.twins.likenesses[0].chains == [queue(1), queue(3)]
+  expect bundles.parking.spots[0].chain == queue(1)
 }

@@ -11,7 +11,8 @@ import ./groups { Groups, Operation, Slot, nobody }
 import ./line { Line, Ticket, CallRecord }
 import ./lobby { lobby_size }
 import ./masks { KindCounts, Mask, Masks, bit_of, clashes_are_mutual, has_kind, masks_combine }
-import ./parking { Look }
+import ./parking { Look, Spot }
+import ./twins { Move }
 
 // The fields that every call uses come first, so that they share cache lines.
 internal type Hall {

@@ -269,7 +269,7 @@ fn Hall.look_at(edit self, number: Int) -> Bool {
   claim if (old self).has_unique_numbers() { @has_unique_numbers() }
 
   if @bundles.parking.spots.get(number) is some(spot) and not @blocks(spot.chain, number) {
-    return @move_on(number, from: spot.at)
+    return @move_on(number, spot)
   }
 
   @bundles.finish_look()
@@ -277,20 +277,13 @@ fn Hall.look_at(edit self, number: Int) -> Bool {
 }
 
 // Parks a waiter where it's blocked. If it isn't, it admits it and returns true.
-fn Hall.move_on(edit self, number: Int, from: Size) -> Bool {
+fn Hall.move_on(edit self, number: Int, spot: Spot) -> Bool {
   proved require @bundles.parking.spots.has(number) and @is_turn_of(number)
   claim @keeps_reasons(old self) and @has_only_admitted(old self)
   claim if (old self).has_unique_numbers() { @has_unique_numbers() }
 
-  if @find_block(@bundles.shared_chains(number), number, from) is some(at) {
-    @bundles.park(number, at)
-    proof blocks_last(old self, self)
-    return false
-  }
-
-  if @bundles.shared_chains(number) != @bundles.get(number).chains
-      and @find_block(@bundles.get(number).chains, number, from: 0) is some(at) {
-    @bundles.park_apart(number, at)
+  if @find_move(number, spot, @bundles.get(number).chains) is some(move) {
+    @bundles.move(number, move)
     proof blocks_last(old self, self)
     return false
   }
@@ -299,4 +292,21 @@ fn Hall.move_on(edit self, number: Int, from: Size) -> Bool {
   @add_bundle_holder(@bundles.remove(number), number)
   proof blocks_last(old self, self)
   true
+}
+
+// The twins choose where a waiter goes. The hall only tells them where it's blocked.
+inline fn Hall.find_move(self, number: Int, spot: Spot, chains: [Chain]) -> Move? {
+  proved require @bundles.twins.likenesses.get(number) is some(own) and own.is_within(chains)
+  claim if result is some(move) {
+    move.suits(@bundles.twins.likenesses[number], chains) and @is_blocked_at(move.chain(), number)
+  } else {
+    every chain in chains { not @is_blocked_at(chain, number) }
+  }
+
+  @bundles.twins.choose_move(
+    number,
+    spot,
+    chains,
+    (among, from) => @find_block(among, number, from),
+  )
 }

@@ -3,34 +3,16 @@
 // Waiters that have the same *likeness* are *twins*. Only the earliest of them is parked, at one of
 // the likeness's chains. Whatever blocks it there blocks the rest.
 //
-// A likeness starts as all of a bundle's chains, so payments from one account to many aren't twins.
-// Once a waiter has been moved too often, its likeness starts again from the chain where it's
-// blocked, and gains only those that block it later. That affects only speed.
+// `Twins.choose_move` decides when a waiter changes its twins.
 import sorted { SortedMap }
 import ./chains { Chain }
 import ./parking { Parking, Spot }
-
-// Changing a likeness costs a few moves, so it's put off until that many have been made.
-const moves_per_twin = 3
-
-// Gaining a chain takes a pass through the bundle, so a likeness of this many gains all of the
-// rest.
-const max_gained_chains = 16
 
 // Some of a bundle's chains, in the bundle's order, and its urgency.
 internal data Likeness { chains: List<Chain>, is_urgent: Bool }
 
 internal fn Likeness.spot(self, at: Size) -> Spot {
   Spot { chain: @chains[at], at, is_urgent: @is_urgent }
-}
-
-// Returns which of a bundle's `chains` it shares, once it's been blocked at one outside `shared`.
-internal fn widen(shared: [Chain], chains: [Chain], blocked: Chain) -> List<Chain> {
-  claim every chain in result { chains.has(chain) }
-  claim result.has(blocked) == chains.has(blocked)
-
-  if shared.size >= max_gained_chains { return copy chains }
-  chains.filter(chain => chain == blocked or shared.has(chain))
 }
 
 // A set of waiters' numbers. Most sets have just one, which then takes no memory of its own.
@@ -115,12 +97,83 @@ spec fn Twins.is_earliest(self, first: Int?, likeness: Likeness) -> Bool {
 
 internal fn Twins.new() -> Twins { Twins {} }
 
-// Whether a waiter has too few twins to be worth this many moves. Counting them takes a pass
-// through their likeness, so each of its chains allows for a move too.
-internal fn Twins.are_too_few(self, number: Int, moves: Int) -> Bool {
+// Where a parked waiter goes next. If it goes `apart`, it takes a new likeness and is parked at
+// that position in it. The earliest of its old twins then takes over its old spot.
+internal type Move = with_twins(Spot) | apart(Likeness, Size)
+
+// Changing a likeness costs a few moves, so it's put off until that many have been made.
+const moves_per_twin = 3
+
+// Gaining a chain takes a pass through the bundle, so a likeness of this many gains all of the
+// rest.
+const max_gained_chains = 16
+
+// Decides where a waiter goes once it's no longer blocked at its `spot`, and with which twins.
+// `chains` are all of its bundle's, and `find_block` searches some for one where it's blocked,
+// starting at a position. Returns none if it isn't blocked at any.
+//
+// The aim is that waiters who are blocked in the same places move as one. A likeness starts as all
+// of a bundle's chains, so payments from one account to many aren't twins at first. It shrinks when
+// that proves costly, and grows when it leaves out a chain that matters. This affects only speed.
+internal inline fn Twins.choose_move(
+  self,
+  number: Int,
+  spot: Spot,
+  chains: [Chain],
+  find_block: fn([Chain], Size) -> Size?,
+) -> Move? {
   likeness = @likenesses[number]
+  is_urgent = likeness.is_urgent
+
+  // The shared chains are tried first, since one move there serves all of the twins.
+  if find_block(likeness.chains, spot.at) is some(at) {
+    next = Spot { ..likeness.spot(at), moves: spot.moves + 1 }
+    if @is_worth_moves(likeness, next.moves) { return :with_twins(next) }
+
+    // It has too few twins for so many moves, so it joins all those who share only this chain.
+    return :apart(Likeness { chains: [next.chain], is_urgent }, 0)
+  }
+
+  // What blocks it now may not block its twins, so its likeness has to gain that chain.
+  if likeness.chains == chains { return none }
+  at = try find_block(chains, 0)
+  if likeness.chains.size >= max_gained_chains { return :apart(Likeness { chains, is_urgent }, at) }
+  wider = chains.filter(chain => chain == chains[at] or likeness.chains.has(chain))
+  position = wider.find(chains[at]) else panic("it has just been added")
+  :apart(Likeness { chains: wider, is_urgent }, position)
+}
+
+// Counting the twins takes a pass through their likeness, so each of its chains allows for a move
+// too.
+fn Twins.is_worth_moves(self, likeness: Likeness, moves: Int) -> Bool {
   excess = moves - likeness.chains.size
-  excess > moves_per_twin and excess > moves_per_twin * @members[likeness].count()
+  excess <= moves_per_twin or excess <= moves_per_twin * @members[likeness].count()
+}
+
+internal spec fn Likeness.is_within(self, chains: [Chain]) -> Bool {
+  every chain in @chains { chains.has(chain) }
+}
+
+// Where a move parks its waiter.
+internal spec fn Move.chain(self) -> Chain {
+  require self is not :apart(likeness, at) or at < likeness.chains.size
+
+  match self {
+    :with_twins(spot) => spot.chain
+    :apart(likeness, at) => likeness.chains[at]
+  }
+}
+
+// Whether a waiter with this likeness and these chains can make a move.
+internal spec fn Move.suits(self, own: Likeness, chains: [Chain]) -> Bool {
+  match self {
+    :with_twins(spot) => own.chains.has(spot.chain) and spot.is_urgent == own.is_urgent
+    :apart(likeness, at) => {
+      at < likeness.chains.size
+        and likeness.is_within(chains)
+        and likeness.is_urgent == own.is_urgent
+    }
+  }
 }
 
 // Adds a waiter that's blocked at one of its likeness's chains.
