@@ -138,9 +138,7 @@ pub fn Gate.run<K: Kind, R: Any, E>(
   if not tasks.may_wait() { fail why_interrupted() }
   operation = Operation { kind: kind.index(), key: key else 0 }
   (seat, wake) = @arrive(operation, is_urgent)
-  _place = Place { seat }
-  if wake is some(entered) and not wait_for_turn(seat, entered, timeout) { fail why_interrupted() }
-  work()
+  work_in_turn(seat, wake, timeout, work)
 }
 
 // One operation of a bundle. It has a key if its kind does, and otherwise none.
@@ -165,9 +163,19 @@ pub fn Gate.run_bundle<K: Kind, R: Any, E>(
   if not tasks.may_wait() { fail why_interrupted() }
   operations = parts.map(((kind, key)) => Operation { kind: kind.index(), key: key else 0 })
 
-  // These are older than the Place, so the buckets open again only after the bundle has left.
+  // These outlive the caller's Place, so the buckets open again only after the bundle has left.
   var forwardings = List<Forwarding>()
   (seat, wake) = @arrive_bundle(operations, edit forwardings, is_urgent)
+  work_in_turn(seat, wake, timeout, work)
+}
+
+// Takes over the place of a caller that has just arrived, and gives it up however this ends.
+inline fn work_in_turn<R: Any, E>(
+  seat: Seat,
+  wake: tasks.Notify?,
+  timeout: Duration,
+  work: fn() -> R fails E,
+) -> R fails E | tasks.CancelReason {
   _place = Place { seat }
   if wake is some(entered) and not wait_for_turn(seat, entered, timeout) { fail why_interrupted() }
   work()

@@ -8,15 +8,15 @@ import ./line { Ticket }
 import ./masks { Mask, Masks, bit_of }
 import ./scheduler { Scheduler }
 import ./shard { Report, ShardSet, Terms, shard_count }
+import ./wakes { Wakes }
 
 internal type Hub {
   scheduler: Scheduler,
-  wakes: List<tasks.Notify> = [],  // Indexed by slot. It has what each waiter is waiting on.
-  batches: List<Batch> = [],       // Indexed by kind.
+  wakes: Wakes = Wakes.new(),
+  batches: List<Batch> = [],  // Indexed by kind.
   lender: Lender,
   internal readonly opened: ShardSet = 0,
-  mirrors: List<Mirror> = [],                    // Indexed by shard. It's empty until one reports.
-  bundle_wakes: Map<Int, tasks.Notify> = Map(),  // Like `wakes`, by a bundle's number.
+  mirrors: List<Mirror> = [],  // Indexed by shard. It's empty until one reports.
 }
   // Only local kinds are lent, and none is for as long as a rival of it is here.
   claim @lender.maybe_lent & ~@scheduler.hall.masks.local == 0
@@ -158,7 +158,7 @@ internal inline fn Hub.arrive(edit self, operation: Operation) -> Arrival {
 
   (ticket, has_entered) = @scheduler.arrive(operation)
   if has_entered { return Arrival { ticket } }
-  Arrival { ticket, wake: @set_wake(ticket, @join_batch(operation)) }
+  Arrival { ticket, wake: @wakes.assign(ticket, @join_batch(operation)) }
 }
 
 internal fn Hub.arrive_bundle(edit self, take bundle: Bundle) -> Arrival {
@@ -170,7 +170,7 @@ internal fn Hub.arrive_bundle(edit self, take bundle: Bundle) -> Arrival {
   (ticket, has_entered) = @scheduler.arrive_bundle(bundle)
   if has_entered { return Arrival { ticket } }
   @batches.clear()
-  Arrival { ticket, wake: @bundle_wake(ticket) }
+  Arrival { ticket, wake: @wakes.assign(ticket) }
 }
 
 // Returns none if a new waiter might well enter at another time than its batch. That's so if it has
@@ -189,46 +189,26 @@ fn Hub.join_batch(edit self, operation: Operation) -> tasks.Notify? {
   none
 }
 
-fn Hub.set_wake(edit self, ticket: Ticket, shared: tasks.Notify? = none) -> tasks.Notify {
-  wake = shared else tasks.Notify.new()
-  @wakes.grow_to(ticket.slot + 1, wake)
-  @wakes[ticket.slot] = wake
-  wake
-}
-
-// A bundle's wake is never shared, so one lasts it until it leaves.
-fn Hub.bundle_wake(edit self, ticket: Ticket) -> tasks.Notify {
-  @bundle_wakes.get_or_insert_by(ticket.number, () => tasks.Notify.new())
-}
-
-fn Hub.forget_wake(edit self, ticket: Ticket) { _ = @bundle_wakes.swap_remove(ticket.number) }
-
 // Call it after a wake. Returns none if the waiter has entered, and otherwise what to wait on next.
 internal fn Hub.next_wake(edit self, ticket: Ticket) -> tasks.Notify? {
-  if @is_inside(ticket) { return none }
-  if ticket.is_bundle() { @bundle_wake(ticket) } else { @set_wake(ticket) }
+  if @is_inside(ticket) { none } else { @wakes.assign(ticket) }
 }
 
 // It does nothing if the ticket has left already.
 internal inline fn Hub.leave(edit self, ticket: Ticket, edit due: Due) {
   spec before = old @scheduler
 
-  claim @scheduler.standing(ticket) is :gone and @scheduler.keeps_other_bundles(before, ticket)
-  claim every slot: Int {
-    (slot == ticket.slot and before.standing(ticket) is not :gone)
-      or @scheduler.caller(slot) == before.caller(slot)
-      or @scheduler.caller(slot).has_entered(before.caller(slot))
-  }
+  claim @scheduler.standing(ticket) is :gone
+  claim @scheduler.keeps_other_singles(before, ticket)
+    and @scheduler.keeps_other_bundles(before, ticket)
 
-  if ticket.is_bundle() { @forget_wake(ticket) }
+  @wakes.forget(ticket)
   _ = @scheduler.leave(ticket, admitted => {
     if due.size == max_due {
       for wake in due { wake.wake_all() }
       due.clear()
     }
 
-    due.push_unique(
-      if admitted.is_bundle() { @bundle_wakes[admitted.number] } else { @wakes[admitted.slot] }
-    )
+    due.push_unique(@wakes.get(admitted))
   })
 }

@@ -163,7 +163,7 @@ internal spec fn Scheduler.standing(self, ticket: Ticket) -> Standing {
 }
 
 // Whether each single caller but one is as it was, or has entered.
-spec fn Scheduler.keeps_other_singles(self, before: Scheduler, except: Ticket) -> Bool {
+internal spec fn Scheduler.keeps_other_singles(self, before: Scheduler, except: Ticket) -> Bool {
   every slot: Int {
     (slot == except.slot and before.standing(except) is not :gone)
       or @caller(slot) == before.caller(slot)
