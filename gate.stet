@@ -15,7 +15,7 @@ import ./bundle { Bundle }
 import ./conflicts
 import ./forwarded { Pass }
 import ./groups { Operation }
-import ./hub { Arrival, Due, Hub, Loan, Recall }
+import ./hub { Arrival, Due, Hub, Loan, Newcomer, Recall }
 import ./lender { RecallId }
 import ./line { Ticket }
 import ./masks { Mask, Masks, bit_of, bits_of }

@@ -49,8 +49,7 @@ test "a report that's late doesn't bring back a guest who has left" {
   _ = Gates.forward_part(guest.address, door.id, get.key, 0)  // Or the shard would admit a get.
   other = each(get, reset)
   expect door.arrive(other).0.is_inside()
-  answer =
-    Gates.arrive(door.hub, door.id, get, is_urgent: false, reports: [late_report], receipt: none)
+  answer = Gates.arrive(door.hub, door.id, :single(get), reports: [late_report], receipt: none)
   expect answer is some(:arrived(arrival)) and (arrival.wake is none) == (other == get)
 }
 

@@ -37,6 +37,17 @@ data Double { guest_number: Int, ticket: Ticket }
 // share a wake, since each wake is sent to every core. One that's woken too soon then gets its own.
 data Batch { wake: tasks.Notify, passed_over: Int = 0 }
 
+// A caller on its way to the hub.
+internal type Newcomer = single(Operation) | bundle(read Bundle)
+
+// The kinds that it conflicts with, whatever their keys are.
+inline fn Newcomer.rivals(self, masks: Masks) -> Mask {
+  match self {
+    :single(operation) => masks.rivals(operation.kind)
+    :bundle(bundle) => bundle.rivals(masks)
+  }
+}
+
 // If the caller has to wait, `wake` is woken once it has entered.
 internal data Arrival { ticket: Ticket, wake: tasks.Notify? = none }
 
@@ -56,13 +67,9 @@ internal fn Hub.new(take masks: Masks, max_overtakes: Size, period: Size) -> Hub
 
 internal fn Hub.is_inside(self, ticket: Ticket) -> Bool { @scheduler.is_inside(ticket) }
 
-// Whether a shard may still have a rival of this kind that the hub doesn't know of.
-internal fn Hub.needs_recall(self, kind: Int) -> Bool {
-  @lender.may_have_lent(@scheduler.masks().rivals(kind))
-}
-
-internal fn Hub.needs_bundle_recall(self, bundle: Bundle) -> Bool {
-  @lender.may_have_lent(bundle.rivals(@scheduler.masks()))
+// Whether a shard may still have a rival of this caller that the hub doesn't know of.
+internal inline fn Hub.needs_recall(self, newcomer: Newcomer) -> Bool {
+  @lender.may_have_lent(newcomer.rivals(@scheduler.masks()))
 }
 
 internal fn Hub.terms(self) -> Terms { @lender.terms }
@@ -71,23 +78,15 @@ internal fn Hub.terms(self) -> Terms { @lender.terms }
 internal data Loan { terms: Terms, shards: ShardSet }
 internal data Recall { id: RecallId, terms: Terms, shards: ShardSet }
 
-internal fn Hub.start_recall(edit self, kind: Int) -> Recall {
+// One recall serves all of a bundle's parts.
+internal fn Hub.start_recall(edit self, newcomer: Newcomer) -> Recall {
   claim result.shards == @opened and @lender.recalls.get(result.id) == result.terms
-  claim result.terms.kinds & @scheduler.masks().rivals(kind) == 0
+  claim match newcomer {
+    :single(operation) => result.terms.kinds & @scheduler.masks().rivals(operation.kind) == 0
+    :bundle(bundle) => bundle.has_no_rival_in(@scheduler.masks(), result.terms.kinds)
+  }
 
-  @recall(@scheduler.masks().rivals(kind))
-}
-
-// One recall serves all of the parts.
-internal fn Hub.start_bundle_recall(edit self, bundle: Bundle) -> Recall {
-  claim result.shards == @opened and @lender.recalls.get(result.id) == result.terms
-  claim bundle.has_no_rival_in(@scheduler.masks(), result.terms.kinds)
-
-  @recall(bundle.rivals(@scheduler.masks()))
-}
-
-fn Hub.recall(edit self, kinds: Mask) -> Recall {
-  id = @lender.start_recall(kinds)
+  id = @lender.start_recall(newcomer.rivals(@scheduler.masks()))
   Recall { id, terms: @lender.terms, shards: @opened }
 }
 
@@ -149,8 +148,10 @@ internal fn Hub.mirror(edit self, report: Report, edit due: Due) {
   @mirrors[report.shard] = Mirror { version: report.version, doubles }
 }
 
+// This stays apart from `arrive_bundle` for speed. A single call can use the lobby and a slot, and
+// needs no memory of its own, so it takes well under half as long as a bundle of one part.
 internal inline fn Hub.arrive(edit self, operation: Operation) -> Arrival {
-  require not @needs_recall(operation.kind)
+  require not @lender.may_have_lent(@scheduler.masks().rivals(operation.kind))
   claim @scheduler.standing(result.ticket) is not :gone
   claim @scheduler.caller(result.ticket.slot).operation == operation
   claim (result.wake is none) == @is_inside(result.ticket)
@@ -162,7 +163,7 @@ internal inline fn Hub.arrive(edit self, operation: Operation) -> Arrival {
 }
 
 internal fn Hub.arrive_bundle(edit self, take bundle: Bundle) -> Arrival {
-  require not @needs_bundle_recall(bundle)
+  require not @lender.may_have_lent(bundle.rivals(@scheduler.masks()))
   claim @scheduler.standing(result.ticket) is not :gone
   claim @scheduler.party(result.ticket).parts == (old bundle).parts
   claim (result.wake is none) == @is_inside(result.ticket)

@@ -79,9 +79,7 @@ fn Gate.arrive_slowly(
     reports.push(Gates.report(address, @id) else wrong_provider())
   }
 
-  some(:arrived(Arrival { ticket, wake })) = Gates.arrive(
-    @hub, @id, operation, is_urgent, reports, none,
-  ) else panic("a local kind has no rival at a shard")
+  Arrival { ticket, wake } = @arrive_as_single(operation, is_urgent, reports)
   forwarding.cancel_cleanup()
   (Seat { address, id: @id, ticket, route: :forwarded(pass) }, wake)
 }
@@ -97,10 +95,7 @@ fn Gate.open_shard(self, shard: Int) {
 }
 
 fn Gate.arrive_wide(self, operation: Operation, is_urgent: Bool) -> (Seat, tasks.Notify?) {
-  Arrival { ticket, wake } = @arrive_by(
-    [],
-    (reports, receipt) => Gates.arrive(@hub, @id, operation, is_urgent, reports, receipt),
-  )
+  Arrival { ticket, wake } = @arrive_as_single(operation, is_urgent, [])
   (Seat { address: @hub, id: @id, ticket, route: :wide }, wake)
 }
 
@@ -114,10 +109,7 @@ internal fn Gate.arrive_bundle(
 ) -> (Seat, tasks.Notify?) {
   bundle = Bundle.new(parts, is_urgent)
   guests = @forward_parts(parts, edit forwardings)
-  Arrival { ticket, wake } = @arrive_by(guests, (reports, receipt) => {
-    Gates.arrive_bundle(@hub, @id, bundle, reports, receipt)
-  })
-
+  Arrival { ticket, wake } = @arrive_by(:bundle(bundle), guests)
   (Seat { address: @hub, id: @id, ticket, route: :bundled }, wake)
 }
 
@@ -144,19 +136,28 @@ fn Gate.forward_parts(
     .map(shard => Gates.report(shard_address(@hub, shard), @id) else wrong_provider())
 }
 
-// `arrive` calls the hub. If that asks for a recall, it's called again after one.
-inline fn Gate.arrive_by(
+// The hub takes an urgent call as a bundle of one part, so its line of single callers stays in
+// order of arrival.
+inline fn Gate.arrive_as_single(
   self,
+  operation: Operation,
+  is_urgent: Bool,
   reports: [Report],
-  arrive: fn([Report], Receipt?) -> Answer?,
 ) -> Arrival {
-  match arrive(reports, none) else wrong_provider() {
+  if not is_urgent { return @arrive_by(:single(operation), reports) }
+  bundle = Bundle.new([operation], is_urgent)
+  @arrive_by(:bundle(bundle), reports)
+}
+
+// If the hub asks for a recall, it's called again after one.
+inline fn Gate.arrive_by(self, newcomer: Newcomer, reports: [Report]) -> Arrival {
+  match Gates.arrive(@hub, @id, newcomer, reports, none) else wrong_provider() {
     :arrived(arrival) => arrival
-    :recall(recall) => @arrive_after(recall, arrive)
+    :recall(recall) => @arrive_after(recall, newcomer)
   }
 }
 
-fn Gate.arrive_after(self, recall: Recall, arrive: fn([Report], Receipt?) -> Answer?) -> Arrival {
+fn Gate.arrive_after(self, recall: Recall, newcomer: Newcomer) -> Arrival {
   recalling = Recalling { hub: @hub, id: @id, recall: recall.id }
   var reports = List<Report>(), receipt = Receipt { recall: recall.id, admissions: 0 }
   for shard in bits_of(recall.shards) {
@@ -165,7 +166,8 @@ fn Gate.arrive_after(self, recall: Recall, arrive: fn([Report], Receipt?) -> Ans
     if exports is some(report) { reports.push(report) }
   }
 
-  some(:arrived(arrival)) = arrive(reports, receipt) else panic("nothing is lent during a recall")
+  some(:arrived(arrival)) = Gates.arrive(@hub, @id, newcomer, reports, receipt)
+    else panic("nothing is lent during a recall")
   recalling.cancel_cleanup()
   arrival
 }

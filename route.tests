@@ -71,31 +71,17 @@ Stepper is Gates {
     edit self,
     at: Address,
     id: GateId,
-    operation: Operation,
-    is_urgent: Bool,
+    newcomer: Newcomer,
     reports: [Report],
     receipt: Receipt?,
   ) -> Answer? {
-    @reply(() => Reply {
-      answer: Gates.arrive(at, id, operation, is_urgent, reports, receipt),
-    }).answer
+    @reply(() => Reply { answer: Gates.arrive(at, id, newcomer, reports, receipt) }).answer
   }
 
   fn forward_part(edit self, at: Address, id: GateId, key: Int, mask: Mask) -> (Pass, Bool)? {
     part = @reply(() => Reply { part: Gates.forward_part(at, id, key, mask) }).part
     if @calls == @allowed and part is some((pass, _)) { @passes.push((at, pass)) }
     part
-  }
-
-  fn arrive_bundle(
-    edit self,
-    at: Address,
-    id: GateId,
-    bundle: Bundle,
-    reports: [Report],
-    receipt: Receipt?,
-  ) -> Answer? {
-    @reply(() => Reply { answer: Gates.arrive_bundle(at, id, bundle, reports, receipt) }).answer
   }
 
   fn open_shard(edit self, at: Address, id: GateId, shard: Int) -> Terms? {

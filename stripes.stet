@@ -61,43 +61,16 @@ type Answer = arrived(Arrival) | recall(Recall)
 // `admissions` is how many the shards have admitted since the recall before.
 data Receipt { recall: RecallId, admissions: Int }
 
+// It first tells the hub what the caller has brought from the shards.
 internal fn Stripe.arrive(
   edit self,
   address: Address,
   id: GateId,
-  operation: Operation,
-  is_urgent: Bool,
-  reports: [Report],
-  receipt: Receipt?,
-) -> Answer? uses tasks {
-  // The hub takes an urgent call as a bundle of one part, so its line of single callers stays in
-  // order of arrival.
-  if is_urgent {
-    return @arrive_bundle(address, id, Bundle.new([operation], is_urgent), reports, receipt)
-  }
-
-  edit hub = try @hubs.get(address, id)
-  catch_up(edit hub, reports, receipt)
-  if hub.needs_recall(operation.kind) { return :recall(hub.start_recall(operation.kind)) }
-  :arrived(hub.arrive(operation))
-}
-
-internal fn Stripe.arrive_bundle(
-  edit self,
-  address: Address,
-  id: GateId,
-  bundle: Bundle,
+  newcomer: Newcomer,
   reports: [Report],
   receipt: Receipt?,
 ) -> Answer? uses tasks {
   edit hub = try @hubs.get(address, id)
-  catch_up(edit hub, reports, receipt)
-  if hub.needs_bundle_recall(bundle) { return :recall(hub.start_bundle_recall(bundle)) }
-  :arrived(hub.arrive_bundle(bundle))
-}
-
-// Tells a hub what an arrival has brought from the shards.
-inline fn catch_up(edit hub: Hub, reports: [Report], receipt: Receipt?) uses tasks {
   for report in reports {
     var due = Due()
     hub.mirror(report, edit due)
@@ -105,6 +78,11 @@ inline fn catch_up(edit hub: Hub, reports: [Report], receipt: Receipt?) uses tas
   }
 
   if receipt is some(Receipt { recall, admissions }) { hub.finish_recall(recall, admissions) }
+  if hub.needs_recall(newcomer) { return :recall(hub.start_recall(newcomer)) }
+  :arrived(match newcomer {
+    :single(operation) => hub.arrive(operation)
+    :bundle(bundle) => hub.arrive_bundle(bundle)
+  })
 }
 
 internal fn Stripe.give_up_recall(edit self, address: Address, id: GateId, recall: RecallId) {

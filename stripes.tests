@@ -55,23 +55,11 @@ Stopper is Gates {
     self,
     at: Address,
     id: GateId,
-    operation: Operation,
-    is_urgent: Bool,
+    newcomer: Newcomer,
     reports: [Report],
     receipt: Receipt?,
   ) -> Answer? {
-    unless_stopped(() => Gates.arrive(at, id, operation, is_urgent, reports, receipt))
-  }
-
-  fn arrive_bundle(
-    self,
-    at: Address,
-    id: GateId,
-    bundle: Bundle,
-    reports: [Report],
-    receipt: Receipt?,
-  ) -> Answer? {
-    unless_stopped(() => Gates.arrive_bundle(at, id, bundle, reports, receipt))
+    unless_stopped(() => Gates.arrive(at, id, newcomer, reports, receipt))
   }
 
   fn give_up_recall(self, at: Address, id: GateId, recall: RecallId) {
