@@ -137,7 +137,7 @@ pub fn Gate.run<K: Kind, R: Any, E>(
 
   if not tasks.may_wait() { fail why_interrupted() }
   operation = Operation { kind: kind.index(), key: key else 0 }
-  (seat, wake) = @arrive(operation, is_urgent)
+  (seat, wake) = @arrive_single(operation, is_urgent)
   work_in_turn(seat, wake, timeout, work)
 }
 

@@ -11,9 +11,11 @@ fn add_on(key: Int) -> Operation { Operation { ..add, key } }
 
 test "waiters share a wake, unless they might enter at different times" {
   door = Gate.new(tally.compile(), max_overtakes: 1)
-  _ = door.arrive(reset)
+  _ = door.arrive_single(reset)
   wakes = [add_on(1), add_on(2), add_on(3), add_on(3), reset, add_on(4), add_on(5)].map(
-    operation => { door.arrive(operation).1 else panic("a reset is inside") }
+    operation => {
+      door.arrive_single(operation).1 else panic("a reset is inside")
+    }
   )
 
   expect wakes.map(wake => wakes.find(wake)) == [0, 1, 1, 3, 4, 5, 6]
@@ -22,8 +24,8 @@ test "waiters share a wake, unless they might enter at different times" {
 test "a waiter that's woken too soon keeps its place and its timeout" {
   sim.set_max_delay(0ms)
   door = Gate.new(tally.compile(), max_overtakes: 0)
-  holder = door.arrive(reset).0
-  (sibling, shared) = door.arrive(add_on(1))
+  holder = door.arrive_single(reset).0
+  (sibling, shared) = door.arrive_single(add_on(1))
   timeout = each(2500ms, 1m, forever)
   (has_entered, _) = tasks.all(
     () => door.run(:add, 2, timeout, () => true) catch :timed_out { false },
@@ -40,7 +42,7 @@ test "a waiter that's woken too soon keeps its place and its timeout" {
 
 test "a report that's late doesn't bring back a guest who has left" {
   door = Gate.new(tally.compile(), max_overtakes: 0)
-  guest = door.arrive(add).0
+  guest = door.arrive_single(add).0
   _ = Gates.enter_shard(guest.address, door.id, get, door.clashes[get.kind])
   late_report = Gates.report(guest.address, door.id) else panic("the shard is open")
 
@@ -48,15 +50,15 @@ test "a report that's late doesn't bring back a guest who has left" {
   _ = Gates.leave_shard(guest.address, door.id, guest.ticket)
   _ = Gates.forward_part(guest.address, door.id, get.key, 0)  // Or the shard would admit a get.
   other = each(get, reset)
-  expect door.arrive(other).0.is_inside()
+  expect door.arrive_single(other).0.is_inside()
   answer = Gates.arrive(door.hub, door.id, :single(get), reports: [late_report], receipt: none)
   expect answer is some(:arrived(arrival)) and (arrival.wake is none) == (other == get)
 }
 
 test "a guest that's stopped before its report gives one when it leaves again" {
   door = Gate.new(tally.compile(), max_overtakes: 0)
-  guest = door.arrive(add).0
-  waiter = door.arrive(each(get, reset)).0
+  guest = door.arrive_single(add).0
+  waiter = door.arrive_single(each(get, reset)).0
   _ = Gates.leave_shard(guest.address, door.id, guest.ticket)
   expect not waiter.is_inside()
   guest.leave()
@@ -65,24 +67,27 @@ test "a guest that's stopped before its report gives one when it leaves again" {
 
 test "leaving twice doesn't make a shard forget another caller that's at the hub" {
   door = Gate.new(tally.compile(), max_overtakes: 0)
-  guest = door.arrive(add).0
-  (first, second) = (door.arrive(get).0, door.arrive(get).0)
+  guest = door.arrive_single(add).0
+  (first, second) = (door.arrive_single(get).0, door.arrive_single(get).0)
   guest.leave()
   first.leave()
   first.leave()
-  expect second.is_inside() and not door.arrive(add).0.is_inside()
+  expect second.is_inside() and not door.arrive_single(add).0.is_inside()
 }
 
 test "a shard admits callers again once a conflict is over" {
   door = Gate.new(tally.compile(), max_overtakes: 0)
-  for seat in [add, each(get, reset)].map(operation => door.arrive(operation).0) { seat.leave() }
-  expect door.arrive(add).0.route is :guest
+  for seat in [add, each(get, reset)].map(operation => door.arrive_single(operation).0) {
+    seat.leave()
+  }
+
+  expect door.arrive_single(add).0.route is :guest
 }
 
 test "a waiter whose turn came before its wake did still times out, or is canceled" {
   door = Gate.new(tally.compile(), max_overtakes: 0)
-  holder = door.arrive(reset).0
-  (waiter, some(wake)) = door.arrive(each(add, reset)) else panic("a reset is inside")
+  holder = door.arrive_single(reset).0
+  (waiter, some(wake)) = door.arrive_single(each(add, reset)) else panic("a reset is inside")
   expect not wait_for_turn(waiter, wake, 1s)
 
   _ = Gates.leave(door.hub, door.id, holder.ticket)  // The holder hasn't sent its wakes yet.
@@ -110,7 +115,7 @@ test "a gate that's dropped frees its hub, its shards and its addresses" {
 
   // A cleanup may be repeated, and mustn't touch the gate that has the addresses by then.
   heir = Gate.new(tally.compile(), max_overtakes: 0)
-  guest = heir.arrive(add).0
+  guest = heir.arrive_single(add).0
   close(hub, id)
   expect heir.hub == hub and guest.is_inside() and Gates.take_address(0, id) != hub
 }
@@ -132,12 +137,12 @@ test "a gate's cleanup that's stopped after the hub gives its addresses back whe
 
 test "an urgent call that conflicts with nobody uses only its shard" {
   door = Gate.new(tally.compile(), max_overtakes: 0)
-  expect door.arrive(add, is_urgent: true).0.route is :guest
+  expect door.arrive_single(add, is_urgent: true).0.route is :guest
 }
 
 test "overlapping additions go back to their shard once a reset has gone" {
   door = Gate.new(tally.compile(), max_overtakes: 16)
-  seats = [add, reset, add].map(operation => door.arrive(operation).0)
+  seats = [add, reset, add].map(operation => door.arrive_single(operation).0)
   for seat in seats[..2] { seat.leave() }
-  expect seats[2].is_inside() and door.arrive(add).0.route is :guest
+  expect seats[2].is_inside() and door.arrive_single(add).0.route is :guest
 }

@@ -1,8 +1,14 @@
-// Takes a caller in and out of a gate, by calls on its hub and its shards.
+// A caller's route in and out of a gate, by calls on its shards and its hub. The way in has up to
+// three steps:
 //
-// A local operation tries its key's shard, and usually that's all. The caller itself carries what
-// the hub and the shards have to tell each other. It can be stopped before any of those calls, so
-// each step that has to be undone has a cleanup, which is safe to repeat.
+// 1. Its shards. A local call asks its key's shard, which usually admits it, and otherwise forwards
+//    it. A bundle has each local part forwarded. A wide call has no shard, and skips this step.
+// 2. The hub, in `ask_hub`. That admits the caller or puts it in line, unless it needs a recall.
+// 3. A recall, in `recall_and_ask_again`. It goes to every open shard, and then back to the hub.
+//
+// The caller itself carries what the hub and the shards have to tell each other. It can be stopped
+// before any of those calls, so each step that has to be undone has a cleanup, which is safe to
+// repeat.
 part of gate
 
 // Tests pass a short `period`, so that a few steps can outlast one.
@@ -38,53 +44,29 @@ unique type Recalling { hub: Address, id: GateId, recall: RecallId }
 
 fn Seat.next_wake(self) -> tasks.Notify? { Gates.next_wake(hub_address(@address), @id, @ticket) }
 
-// If the caller has to wait, the Notify is woken once it has entered.
-internal inline fn Gate.arrive(
+// Takes a single call through all of the steps. If it has to wait, the Notify is woken once it has
+// entered. Only a guest's route is inline, which keeps the others out of the caller's frame.
+internal inline fn Gate.arrive_single(
   self,
   operation: Operation,
   is_urgent: Bool = false,
 ) -> (Seat, tasks.Notify?) {
-  if @local_kinds & bit_of(operation.kind) == 0 {
-    return @arrive_slowly(operation, is_urgent, none)
-  }
-
+  if not @is_local(operation.kind) { return @go_straight_to_hub(operation, is_urgent) }
   address = shard_address(@hub, shard_of(operation.key))
   entry = Gates.enter_shard(address, @id, operation, @clashes[operation.kind])
-  if entry is some(:admitted(ticket)) {
-    return (Seat { address, id: @id, ticket, route: :guest }, none)
-  }
-
-  @arrive_slowly(operation, is_urgent, entry)
-}
-
-// `entry` is what the shard said, if there's one open. All of the rare cases are behind this one
-// call, which keeps them out of the caller's frame.
-fn Gate.arrive_slowly(
-  self,
-  operation: Operation,
-  is_urgent: Bool,
-  entry: Entry?,
-) -> (Seat, tasks.Notify?) {
-  if @local_kinds & bit_of(operation.kind) == 0 { return @arrive_wide(operation, is_urgent) }
-  address = shard_address(@hub, shard_of(operation.key))
-  (pass, needs_report) = match entry else @enter_new_shard(address, operation) {
+    else @open_and_enter_shard(address, operation)
+  (pass, needs_report) = match entry {
     :admitted(ticket) => return (Seat { address, id: @id, ticket, route: :guest }, none)
     :forwarded(pass) => (pass, false)
     :forwarded_past_guests(pass) => (pass, true)
   }
 
-  forwarding = Forwarding { address, id: @id, pass }
-  var reports = List<Report>()
-  if needs_report {
-    reports.push(Gates.report(address, @id) else wrong_provider())
-  }
-
-  Arrival { ticket, wake } = @arrive_as_single(operation, is_urgent, reports)
-  forwarding.cancel_cleanup()
-  (Seat { address, id: @id, ticket, route: :forwarded(pass) }, wake)
+  @go_from_shard_to_hub(operation, is_urgent, address, pass, needs_report)
 }
 
-fn Gate.enter_new_shard(self, address: Address, operation: Operation) -> Entry {
+fn Gate.is_local(self, kind: Int) -> Bool { @local_kinds & bit_of(kind) != 0 }
+
+fn Gate.open_and_enter_shard(self, address: Address, operation: Operation) -> Entry {
   @open_shard(shard_of(operation.key))
   Gates.enter_shard(address, @id, operation, @clashes[operation.kind]) else wrong_provider()
 }
@@ -94,13 +76,35 @@ fn Gate.open_shard(self, shard: Int) {
   _ = Gates.set_terms(shard_address(@hub, shard), @id, terms)
 }
 
-fn Gate.arrive_wide(self, operation: Operation, is_urgent: Bool) -> (Seat, tasks.Notify?) {
-  Arrival { ticket, wake } = @arrive_as_single(operation, is_urgent, [])
+fn Gate.go_straight_to_hub(self, operation: Operation, is_urgent: Bool) -> (Seat, tasks.Notify?) {
+  Arrival { ticket, wake } = @ask_hub_for_call(operation, is_urgent, [])
   (Seat { address: @hub, id: @id, ticket, route: :wide }, wake)
 }
 
-// Each local part is forwarded by its shard, and the hub then takes the whole bundle in one call.
-// The caller has to keep `forwardings` until it has left the hub.
+// The shard at `address` has forwarded the call. It `needs_report` if a guest conflicts with it.
+fn Gate.go_from_shard_to_hub(
+  self,
+  operation: Operation,
+  is_urgent: Bool,
+  address: Address,
+  pass: Pass,
+  needs_report: Bool,
+) -> (Seat, tasks.Notify?) {
+  forwarding = Forwarding { address, id: @id, pass }
+
+  // Two calls are quicker than one that needs a list.
+  Arrival { ticket, wake } = if needs_report {
+    @ask_hub_for_call(operation, is_urgent, [Gates.report(address, @id) else wrong_provider()])
+  } else {
+    @ask_hub_for_call(operation, is_urgent, [])
+  }
+
+  forwarding.cancel_cleanup()
+  (Seat { address, id: @id, ticket, route: :forwarded(pass) }, wake)
+}
+
+// Takes a bundle through all of the steps. Only the hub can admit all of its parts at once. The
+// caller has to keep `forwardings` until it has left the hub.
 internal fn Gate.arrive_bundle(
   self,
   parts: [Operation],
@@ -109,7 +113,7 @@ internal fn Gate.arrive_bundle(
 ) -> (Seat, tasks.Notify?) {
   bundle = Bundle.new(parts, is_urgent)
   guests = @forward_parts(parts, edit forwardings)
-  Arrival { ticket, wake } = @arrive_by(:bundle(bundle), guests)
+  Arrival { ticket, wake } = @ask_hub(:bundle(bundle), guests)
   (Seat { address: @hub, id: @id, ticket, route: :bundled }, wake)
 }
 
@@ -121,7 +125,7 @@ fn Gate.forward_parts(
 ) -> List<Report> {
   var to_report: ShardSet = 0
   for Operation { kind, key } in parts {
-    if @local_kinds & bit_of(kind) == 0 { continue }
+    if not @is_local(kind) { continue }
     address = shard_address(@hub, shard_of(key))
     (pass, needs_report) = Gates.forward_part(address, @id, key, @clashes[kind]) else {
       @open_shard(shard_of(key))
@@ -138,26 +142,26 @@ fn Gate.forward_parts(
 
 // The hub takes an urgent call as a bundle of one part, so its line of single callers stays in
 // order of arrival.
-inline fn Gate.arrive_as_single(
+inline fn Gate.ask_hub_for_call(
   self,
   operation: Operation,
   is_urgent: Bool,
   reports: [Report],
 ) -> Arrival {
-  if not is_urgent { return @arrive_by(:single(operation), reports) }
+  if not is_urgent { return @ask_hub(:single(operation), reports) }
   bundle = Bundle.new([operation], is_urgent)
-  @arrive_by(:bundle(bundle), reports)
+  @ask_hub(:bundle(bundle), reports)
 }
 
-// If the hub asks for a recall, it's called again after one.
-inline fn Gate.arrive_by(self, newcomer: Newcomer, reports: [Report]) -> Arrival {
+inline fn Gate.ask_hub(self, newcomer: Newcomer, reports: [Report]) -> Arrival {
   match Gates.arrive(@hub, @id, newcomer, reports, none) else wrong_provider() {
     :arrived(arrival) => arrival
-    :recall(recall) => @arrive_after(recall, newcomer)
+    :recall(recall) => @recall_and_ask_again(recall, newcomer)
   }
 }
 
-fn Gate.arrive_after(self, recall: Recall, newcomer: Newcomer) -> Arrival {
+// Takes back from each open shard the kinds that the newcomer conflicts with on every key.
+fn Gate.recall_and_ask_again(self, recall: Recall, newcomer: Newcomer) -> Arrival {
   recalling = Recalling { hub: @hub, id: @id, recall: recall.id }
   var reports = List<Report>(), receipt = Receipt { recall: recall.id, admissions: 0 }
   for shard in bits_of(recall.shards) {

@@ -268,7 +268,10 @@ test "a reset gets in however many others come between its calls" with Gates = p
     }
 
     stepper.allow_a_call()
-    (seat, _) = with Gates = edit stepper { door.arrive(Operation { kind: Op.reset.index() }) }
+    (seat, _) = with Gates = edit stepper {
+      door.arrive_single(Operation { kind: Op.reset.index() })
+    }
+
     if stepper.has_finished() {
       expect seat.is_inside()
       break

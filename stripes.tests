@@ -147,7 +147,7 @@ test "a caller that's stopped between its shard and the hub doesn't keep its key
       expect tasks.isolated(() => door.run(:get, 0, 0s, () => {})) fails tasks.StopReport { .. }
     })
 
-    expect door.arrive(Operation { kind: Op.add.index() }).0.route is :guest
+    expect door.arrive_single(Operation { kind: Op.add.index() }).0.route is :guest
   }
 }
 
@@ -224,7 +224,7 @@ test "a bundle keeps only its own keys' buckets from the shards" with Gates = pr
 
 fn is_guest_by_second_call(door: Gate<Op>) -> Bool {
   door.run(:add, 0, () => {})
-  door.arrive(Operation { kind: Op.add.index() }).0.route is :guest
+  door.arrive_single(Operation { kind: Op.add.index() }).0.route is :guest
 }
 
 test "a reset that's stopped as it leaves doesn't keep the loan from a shard" {

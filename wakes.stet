@@ -15,7 +15,11 @@ internal inline fn Wakes.get(self, ticket: Ticket) -> tasks.Notify {
 }
 
 // Gives a waiter the `shared` wake, or else a new one of its own, and returns it.
-internal fn Wakes.assign(edit self, ticket: Ticket, shared: tasks.Notify? = none) -> tasks.Notify {
+internal inline fn Wakes.assign(
+  edit self,
+  ticket: Ticket,
+  shared: tasks.Notify? = none,
+) -> tasks.Notify {
   wake = shared else tasks.Notify.new()
   if ticket.is_bundle() {
     @bundles[ticket.number] = wake

@@ -4,7 +4,7 @@ import ./worlds { Kind, KeyPick, KindPick, Pick }
 
 // Goes in and out, and expects not to wait.
 fn pass_through(door: Gate<Kind>, pick: Pick) -> Seat {
-  (seat, wake) = door.arrive(pick.operation(:packed))
+  (seat, wake) = door.arrive_single(pick.operation(:packed))
   expect wake is none
   seat.leave()
   seat

@@ -115,7 +115,7 @@ fn Visit.make_watched(self, door: Gate<Op>, timeout: Duration) {
   operations = @parts.map(((kind, key)) => Operation { kind: kind.index(), key: key else 0 })
   var forwardings = List<Forwarding>()
   (seat, wake) = match operations {
-    [operation] => door.arrive(operation, @is_urgent)
+    [operation] => door.arrive_single(operation, @is_urgent)
     else => door.arrive_bundle(operations, edit forwardings, @is_urgent)
   }
 

@@ -37,7 +37,7 @@ fn Judged.open(edit rng: random.Rng) -> Judged {
 fn Judged.take_a_step(edit self, edit rng: random.Rng) {
   if @present.is_empty() or rng.below(2) == 0 {
     pick = Pick { kind: KindPick.all[rng.below(4)], key: KeyPick.all[rng.below(4)] }
-    @present.push(@door.arrive(pick.operation(:packed)).0)
+    @present.push(@door.arrive_single(pick.operation(:packed)).0)
     @judges.arrived(Request { shape: :single(pick) })
   } else {
     at = rng.below(@present.size)

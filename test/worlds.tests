@@ -82,7 +82,7 @@ pub data Arrived { seat: Seat, wake: tasks.Notify?, forwardings: List<Forwarding
 pub fn Request.arrive(self, door: gate.Gate<Kind>, numbering: Numbering = :packed) -> Arrived {
   var forwardings = List<Forwarding>()
   (seat, wake) = match @shape {
-    :single(pick) => door.arrive(pick.operation(numbering), @is_urgent)
+    :single(pick) => door.arrive_single(pick.operation(numbering), @is_urgent)
     :bundle(parts) => door.arrive_bundle(numbering.operations(parts), edit forwardings, @is_urgent)
   }
 
