@@ -55,13 +55,13 @@ internal inline fn Gate.arrive_single(
   address = shard_address(@hub, shard_of(operation.key))
   entry = Gates.enter_shard(address, @id, operation, @clashes[operation.kind])
     else @open_and_enter_shard(address, operation)
-  (pass, needs_report) = match entry {
-    :admitted(ticket) => return (Seat { address, id: @id, ticket, route: :guest }, none)
-    :forwarded(pass) => (pass, false)
-    :forwarded_past_guests(pass) => (pass, true)
+  match entry {
+    :admitted(ticket) => (Seat { address, id: @id, ticket, route: :guest }, none)
+    :forwarded(pass) =>
+      @go_from_shard_to_hub(operation, is_urgent, address, pass, needs_report: false)
+    :forwarded_past_guests(pass) =>
+      @go_from_shard_to_hub(operation, is_urgent, address, pass, needs_report: true)
   }
-
-  @go_from_shard_to_hub(operation, is_urgent, address, pass, needs_report)
 }
 
 fn Gate.is_local(self, kind: Int) -> Bool { @local_kinds & bit_of(kind) != 0 }
