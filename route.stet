@@ -11,6 +11,8 @@
 // repeat.
 part of gate
 
+import hint
+
 // Tests pass a short `period`, so that a few steps can outlast one.
 internal fn Gate.open(rules: Table<K>, max_overtakes: Size, period: Size) -> Gate<K> {
   (id, kinds, masks) = (GateId.new(), copy rules.kinds, rules.masks)
@@ -45,7 +47,7 @@ unique type Recalling { hub: Address, id: GateId, recall: RecallId }
 fn Seat.next_wake(self) -> tasks.Notify? { Gates.next_wake(hub_address(@address), @id, @ticket) }
 
 // Takes a single call through all of the steps. If it has to wait, the Notify is woken once it has
-// entered. Only a guest's route is inline, which keeps the others out of the caller's frame.
+// entered. Only a guest's route is inline. The others would crowd the caller's code, and slow it.
 internal inline fn Gate.arrive_single(
   self,
   operation: Operation,
@@ -67,6 +69,7 @@ internal inline fn Gate.arrive_single(
 fn Gate.is_local(self, kind: Int) -> Bool { @local_kinds & bit_of(kind) != 0 }
 
 fn Gate.open_and_enter_shard(self, address: Address, operation: Operation) -> Entry {
+  hint.no_inline()
   @open_shard(shard_of(operation.key))
   Gates.enter_shard(address, @id, operation, @clashes[operation.kind]) else wrong_provider()
 }
@@ -77,6 +80,7 @@ fn Gate.open_shard(self, shard: Int) {
 }
 
 fn Gate.go_straight_to_hub(self, operation: Operation, is_urgent: Bool) -> (Seat, tasks.Notify?) {
+  hint.no_inline()
   Arrival { ticket, wake } = @ask_hub_for_call(operation, is_urgent, [])
   (Seat { address: @hub, id: @id, ticket, route: :wide }, wake)
 }
@@ -90,6 +94,7 @@ fn Gate.go_from_shard_to_hub(
   pass: Pass,
   needs_report: Bool,
 ) -> (Seat, tasks.Notify?) {
+  hint.no_inline()
   forwarding = Forwarding { address, id: @id, pass }
 
   // Two calls are quicker than one that needs a list.
