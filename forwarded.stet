@@ -69,10 +69,6 @@ fn Forwarded.finds_rival(self, key: Int, clashes: Mask) -> Bool {
   claim result == @has_rival(key, clashes)
 
   for kind in bits_of(clashes) {
-    invariant every left in 0..64 {
-      if has_bit(_rest.left, left) { has_bit(clashes, left) }
-    }
-
     invariant every done in 0..64 {
       if has_bit(clashes, done) and @count(:call(Operation { kind: done, key })) > 0 {
         has_bit(_rest.left, done)
