@@ -11,8 +11,6 @@
 // repeat.
 part of gate
 
-import hint
-
 // Tests pass a short `period`, so that a few steps can outlast one.
 internal fn Gate.open(rules: Table<K>, max_overtakes: Size, period: Size) -> Gate<K> {
   (id, kinds, masks) = (GateId.new(), copy rules.kinds, rules.masks)
@@ -47,7 +45,8 @@ unique type Recalling { hub: Address, id: GateId, recall: RecallId }
 fn Seat.next_wake(self) -> tasks.Notify? { Gates.next_wake(hub_address(@address), @id, @ticket) }
 
 // Takes a single call through all of the steps. If it has to wait, the Notify is woken once it has
-// entered. Only a guest's route is inline. The others would crowd the caller's code, and slow it.
+// entered. Only a guest's route should be inlined into the caller, which the others would slow.
+// They stay out because `open_shard_and_start_again` gives each a second place that calls it.
 internal inline fn Gate.arrive_single(
   self,
   operation: Operation,
@@ -55,23 +54,27 @@ internal inline fn Gate.arrive_single(
 ) -> (Seat, tasks.Notify?) {
   if not @is_local(operation.kind) { return @go_straight_to_hub(operation, is_urgent) }
   address = shard_address(@hub, shard_of(operation.key))
-  entry = Gates.enter_shard(address, @id, operation, @clashes[operation.kind])
-    else @open_and_enter_shard(address, operation)
-  match entry {
-    :admitted(ticket) => (Seat { address, id: @id, ticket, route: :guest }, none)
-    :forwarded(pass) =>
+  match Gates.enter_shard(address, @id, operation, @clashes[operation.kind]) {
+    some(:admitted(ticket)) => (Seat { address, id: @id, ticket, route: :guest }, none)
+    some(:forwarded(pass)) =>
       @go_from_shard_to_hub(operation, is_urgent, address, pass, needs_report: false)
-    :forwarded_past_guests(pass) =>
+    some(:forwarded_past_guests(pass)) =>
       @go_from_shard_to_hub(operation, is_urgent, address, pass, needs_report: true)
+    // allow(may-not-terminate): the shard is open the second time.
+    none => @open_shard_and_start_again(operation, is_urgent)
   }
 }
 
 fn Gate.is_local(self, kind: Int) -> Bool { @local_kinds & bit_of(kind) != 0 }
 
-fn Gate.open_and_enter_shard(self, address: Address, operation: Operation) -> Entry {
-  hint.no_inline()
+// A shard is opened by its first caller.
+fn Gate.open_shard_and_start_again(
+  self,
+  operation: Operation,
+  is_urgent: Bool,
+) -> (Seat, tasks.Notify?) {
   @open_shard(shard_of(operation.key))
-  Gates.enter_shard(address, @id, operation, @clashes[operation.kind]) else wrong_provider()
+  @arrive_single(operation, is_urgent)
 }
 
 fn Gate.open_shard(self, shard: Int) {
@@ -80,7 +83,6 @@ fn Gate.open_shard(self, shard: Int) {
 }
 
 fn Gate.go_straight_to_hub(self, operation: Operation, is_urgent: Bool) -> (Seat, tasks.Notify?) {
-  hint.no_inline()
   Arrival { ticket, wake } = @ask_hub_for_call(operation, is_urgent, [])
   (Seat { address: @hub, id: @id, ticket, route: :wide }, wake)
 }
@@ -94,7 +96,6 @@ fn Gate.go_from_shard_to_hub(
   pass: Pass,
   needs_report: Bool,
 ) -> (Seat, tasks.Notify?) {
-  hint.no_inline()
   forwarding = Forwarding { address, id: @id, pass }
 
   // Two calls are quicker than one that needs a list.
